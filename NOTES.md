@@ -1,0 +1,45 @@
+# Notes
+
+## Open questions
+1. **If staff move a problem to another party, should old reviews move too?** Today they don't. A review is charged by the list as its buyer saw it, so nobody's rating changes behind their back.
+2. **Should five stars with a ticked problem reward the party at fault?** The brief says that they receive the buyer's rating, so today they get five stars and the others get none. The form shows this before it's sent.
+3. **Should one star with nothing ticked count against all three?** The brief says so, and it does. The form asks the buyer to tick what went wrong, but doesn't insist.
+4. **Who checks that a sale happened?** Nobody does. A reseller could name a second address of her own as the buyer, or leave a bad sale unrecorded. Staff choose the resellers and can read their sales.
+5. **Do all buyers have email?** A buyer is named by an email address, since that's what an account confirms.
+
+## Rules that must always hold
+A *party* is a maker, a reseller or a courier. The screens call them *partners*.
+
+### Reviews
+- Only the buyer who is named on a sale can review it.
+- A sale is reviewed only once. Nobody can change or remove the review, not even staff.
+- A party that answers for a ticked problem receives the buyer's rating, once, however many of its problems were ticked. The others receive nothing from that review.
+- A review with no problems counts for all three.
+- A review rates the parties of its own sale, and charges each problem as the staff's list did at that moment.
+- Nobody reviews a sale in which the party that they work for took part.
+- A canceled sale is never reviewed, and a reviewed sale is never canceled.
+
+### Sales
+- Only someone who works for a reseller can record a sale, and only in that reseller's name.
+- A sale names one maker, one reseller and one courier, none of them paused when it's recorded.
+- A sale is never removed or rewritten. It can only be canceled.
+
+### Staff
+- Only staff change the list of problems, the parties, and who works for them.
+- A party is never removed, and never becomes another kind of party.
+- The history of the list is never rewritten.
+
+### Who may see and do what
+| Who | Sees | Does |
+|-|-|-|
+| A visitor | The sign-in page | Joins, or signs in |
+| Anyone who is signed in | Every party's rating and reviews, without the buyers' names. The list of problems and its history | |
+| A buyer | The sales that name their address | Reviews each once, or cancels one that isn't theirs |
+| Someone who works for a party | The same as anyone | Replies to reviews that counted for that party |
+| Someone who works for a reseller | That reseller's sales, with the buyers' names and addresses | Records sales, and cancels one within 24 hours |
+| Staff | Every reseller's sales, and every account | Keep the list and the parties, say who works for whom, cancel sales, hide comments and remove replies |
+| An admin | The same as staff | Also gives out roles |
+
+## Other rules
+- A buyer needs no account when the sale is recorded. It's waiting for them when they join with that address.
+- A person works for at most one party, and a party may have several people.
