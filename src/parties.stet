@@ -1,0 +1,48 @@
+// The makers, resellers and couriers. Staff keep them, and every member may see them.
+import calls
+import fields
+import unicode
+import server/backend { Staff, Tx, User }
+import ../share/party_kinds { PartyKind }
+import ./state { Name, State, Town }
+
+pub data PartyDetails { name: Name, town: Town }
+pub data Party { key id: Text, kind: PartyKind, name: Text, town: Text, is_paused: Bool }
+
+pub Party is fields.Fields
+
+fn shown(id: Str, saved: state.Party) -> Party {
+  Party { id, kind: saved.kind, name: saved.name, town: saved.town, is_paused: saved.is_paused }
+}
+
+export query list(_user: User, db: State) -> List<Party> {
+  db.parties.all().map(row => shown(row.key(), row.value()))
+}
+
+export mutation add(
+  _staff: Staff,
+  edit db: State,
+  edit tx: Tx,
+  kind: PartyKind,
+  details: PartyDetails,
+) -> Text {
+  id = tx.new_id()
+  party = state.Party { kind, name: details.name, town: details.town }
+  check_no_twin(db, id, party)
+  db.parties.insert(id, party)
+  id
+}
+
+// A reseller picks a party by its name and town, so a twin would be sent the other's reviews.
+fn check_no_twin(db: State, id: Str, party: state.Party) {
+  wanted = identity(party)
+  for row in db.parties.all() {
+    if row.key() != id and identity(row.value()) == wanted {
+      fail calls.invalid("That town already has a partner with this name.", field: "name")
+    }
+  }
+}
+
+fn identity(party: state.Party) -> (PartyKind, Text, Text) {
+  (party.kind, unicode.name_key(party.name), unicode.name_key(party.town))
+}
