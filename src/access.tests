@@ -13,6 +13,8 @@ test "each route keeps users apart" with scenarios {
     :shared("/_calls/account/join"),
     :shared("/_calls/reset/*"),
     :shared("/_calls/parties/list"),
+    :shared("/_calls/problems/list"),
+    :shared("/_calls/problems/history"),
   ])
 }
 
@@ -47,7 +49,10 @@ fn set_up_users(name: Str) -> Customer {
   Customer {
     people: [user],
     staff: [copy admin, copy clerk],  // They may see every user's data.
-    staff_only: ["/_calls/people/*", "/_calls/parties/add"],
+    staff_only: [
+      "/_calls/people/*", "/_calls/parties/add", "/_calls/problems/add",
+      "/_calls/problems/add_usual", "/_calls/problems/update", "/_calls/problems/set_retired",
+    ],
     refused: [(signed_out, "/_calls/account/me"), (clerk, only_for_admins)],
     leavers: [(leaver, admin.new_call(Server.people.set_disabled(leaver_id, true)))],
   }

@@ -4,6 +4,7 @@ import server/members
 import server/saved_state
 import server/store
 import ../share/party_kinds { PartyKind }
+import ../share/wording { Wording }
 import ./roles { Role }
 
 // A form shows the message that follows each `where`.
@@ -14,10 +15,18 @@ pub type Town = Text where it.char_count() <= 100, "Keep the town to 100 charact
 
 pub data Party { kind: PartyKind, name: Name, town: Town, is_paused: Bool = false }
 
+// A kind of problem that buyers can tick, until it's retired.
+pub data Problem { wording: Wording, charged_to: PartyKind, is_retired: Bool = false }
+
+// `was` is none if the problem was added.
+pub data ListChange { at: Moment, staff_id: Text, was: Problem?, became: Problem }
+
 pub type State {
   // By user id. Show these to others, and not email addresses.
   pub names: store.Table<Text, Name> = store.Table(),
-  pub parties: store.Table<Text, Party> = store.Table(),  // by id
+  pub parties: store.Table<Text, Party> = store.Table(),            // by id
+  pub problems: store.Table<Text, Problem> = store.Table(),         // by id
+  pub list_history: store.Table<Text, ListChange> = store.Table(),  // oldest first
 }
 
 pub State is store.Tables
@@ -44,7 +53,7 @@ pub State is saved_state.Stored {
   // nothing is saved. Each `proved require` has `stet prove` show that no change breaks that rule.
   fn rules(before: State, after: State, edit tx: saved_state.Tx) {
     // A new table won't compile until it's listed here.
-    State { names, parties } = after
+    State { names, parties, problems, list_history } = after
     is_staff = tx.role >= Role.staff.rank()
 
     only_own_name = names.all_changes(before.names, (member_id, _, _) => member_id == tx.user_id)
@@ -62,5 +71,17 @@ pub State is saved_state.Stored {
 
     kept_kinds = tx.keeps_rule("a party is never removed, and keeps its kind", kinds_are_fixed)
     proved require kept_kinds
+
+    kept_list = tx.keeps_rule(
+      "only staff change the list of problems",
+      problems.all_changes(before.problems, (_, _, _) => is_staff),
+    )
+    proved require kept_list
+
+    kept_history = tx.keeps_rule(
+      "the list's history is never rewritten",
+      list_history.all_old_rows(before.list_history, _ => false),
+    )
+    proved require kept_history
   }
 }

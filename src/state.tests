@@ -4,7 +4,20 @@
 fn sample_state() -> State {
   var sample = State {}
   for kind in PartyKind.all { sample.parties.insert(kind.name, party(kind)) }
+  sample.problems.insert("late", late)
+  sample.list_history.insert("1", ListChange {
+    at: Moment.epoch(),
+    staff_id: "staff",
+    was: none,
+    became: late,
+  })
+
   sample
+}
+
+const late = Problem {
+  wording: Wording { english: "Late", indonesian: "Terlambat" },
+  charged_to: :courier,
 }
 
 fn party(kind: PartyKind) -> Party { Party { kind, name: "Someone", town: "" } }
@@ -36,4 +49,16 @@ test "a party is never removed, and keeps its kind" {
   rule = "a party is never removed, and keeps its kind"
   expect broken_by("staff", db => db.parties.remove("maker")) == rule
   expect broken_by("staff", db => db.parties.put("maker", party(:courier))) == rule
+}
+
+test "only staff change the list of problems" {
+  moved = Problem { ..late, charged_to: :maker }
+  expect broken_by("staff", db => db.problems.put("late", moved)) == ""
+  expect broken_by("ann", db => db.problems.put(each("late", "new"), moved))
+    == "only staff change the list of problems"
+}
+
+test "the list's history is never rewritten" {
+  expect broken_by("staff", db => db.list_history.remove("1"))
+    == "the list's history is never rewritten"
 }

@@ -1,0 +1,146 @@
+// The list that says which party answers for each kind of problem. Staff keep it. Every member may
+// read it and its history, since their ratings depend on it.
+import calls { Edit, Seen }
+import unicode { name_key }
+import server/backend { Staff, Tx, User }
+import ../share/party_kinds { PartyKind }
+import ../share/wording { Label, Wording }
+import ./account
+import ./state { State }
+
+pub data ProblemDetails { wording: Wording, charged_to: PartyKind }
+pub data Problem { key id: Text, details: ProblemDetails, is_retired: Bool }
+
+pub type Event = added | moved(PartyKind) | reworded | retired | restored
+
+// `problem` is as the change left it, so `moved` has the party that it was moved from.
+pub data HistoryEntry {
+  key id: Text,
+  at: Moment,
+  staff_name: Text,
+  event: Event,
+  problem: ProblemDetails,
+}
+
+const history_size = 30
+
+fn details_of(saved: state.Problem) -> ProblemDetails {
+  ProblemDetails { wording: saved.wording, charged_to: saved.charged_to }
+}
+
+pub fn shown(id: Str, saved: state.Problem) -> Problem {
+  Problem { id, details: details_of(saved), is_retired: saved.is_retired }
+}
+
+export query list(_user: User, db: State) -> List<Problem> {
+  db.problems.all().map(row => shown(row.key(), row.value()))
+}
+
+export query history(_user: User, db: State) -> List<HistoryEntry> {
+  db.list_history.all().reversed().limit(history_size).map(row => {
+    change = row.value()
+    HistoryEntry {
+      id: row.key(),
+      at: change.at,
+      staff_name: account.name_of(db, change.staff_id),
+      event: event_of(change),
+      problem: details_of(change.became),
+    }
+  })
+}
+
+fn event_of(change: state.ListChange) -> Event {
+  was = change.was else return :added
+  if was.charged_to != change.became.charged_to { return :moved(was.charged_to) }
+  if was.is_retired == change.became.is_retired { return :reworded }
+  if was.is_retired { :restored } else { :retired }
+}
+
+export mutation add(_staff: Staff, edit db: State, edit tx: Tx, details: ProblemDetails) {
+  id = tx.new_id()
+  save(edit db, edit tx, id, state.Problem {
+    wording: details.wording,
+    charged_to: details.charged_to,
+  })
+}
+
+export mutation update(
+  _staff: Staff,
+  edit db: State,
+  edit tx: Tx,
+  id: Text,
+  change: Edit<ProblemDetails>,
+) -> ProblemDetails {
+  saved = find(db, id)
+  details = change.over(details_of(saved))
+  save(edit db, edit tx, id, state.Problem {
+    ..saved,
+    wording: details.wording,
+    charged_to: details.charged_to,
+  })
+
+  details
+}
+
+export mutation set_retired(
+  _staff: Staff,
+  edit db: State,
+  edit tx: Tx,
+  seen: Seen<Problem>,
+  is_retired: Bool,
+) {
+  id = seen.value.id
+  saved = find(db, id)
+  seen.check_unchanged(shown(id, saved))
+  save(edit db, edit tx, id, state.Problem { ..saved, is_retired })
+}
+
+table Usual   | charged_to: PartyKind | english: Label             | indonesian: Label {
+  faulty      | :maker                | "Poor quality or faulty"   | "Mutu buruk atau cacat"
+  expired     | :maker                | "Stale or expired"         | "Basi atau kedaluwarsa"
+  unlike      | :maker                | "Not like the catalog"     | "Tidak sesuai katalog"
+  wrong_order | :reseller             | "Order taken down wrong"   | "Pesanan salah dicatat"
+  overcharged | :reseller             | "Charged more than agreed" | "Harga melebihi kesepakatan"
+  unhelpful   | :reseller             | "Messages went unanswered" | "Pesan tidak dibalas"
+  late        | :courier              | "Arrived late"             | "Datang terlambat"
+  damaged     | :courier              | "Parcel crushed or wet"    | "Paket penyok atau basah"
+  lost        | :courier              | "Never arrived"            | "Paket tidak sampai"
+}
+
+// Gives staff a list to start from.
+export mutation add_usual(_staff: Staff, edit db: State, edit tx: Tx) {
+  if db.problems.size() > 0 { fail calls.invalid("Someone has already started the list.") }
+  for usual in Usual.all {
+    id = tx.new_id()
+    wording = Wording { english: usual.english, indonesian: usual.indonesian }
+    save(edit db, edit tx, id, state.Problem { wording, charged_to: usual.charged_to })
+  }
+}
+
+fn find(db: State, id: Str) -> state.Problem {
+  db.problems.get(id) else fail calls.not_found("That problem isn't on the list.")
+}
+
+fn save(edit db: State, edit tx: Tx, id: Str, problem: state.Problem) {
+  was = db.problems.get(id)
+  if was == problem { return }
+  check_no_twin(db, id, problem)
+  db.problems.put(id, problem)
+  change = state.ListChange { at: tx.now, staff_id: tx.user_id, was, became: problem }
+  db.list_history.insert(tx.new_id(), change)
+}
+
+// If the same words were listed under two parties, the buyer would decide who answers for them.
+fn check_no_twin(db: State, id: Str, problem: state.Problem) {
+  if problem.is_retired { return }
+  for row in db.problems.all() {
+    other = row.value()
+    if row.key() != id and not other.is_retired and read_alike(other.wording, problem.wording) {
+      fail calls.invalid("That problem is already on the list.")
+    }
+  }
+}
+
+fn read_alike(a: Wording, b: Wording) -> Bool {
+  name_key(a.english) == name_key(b.english) or name_key(a.indonesian) == name_key(b.indonesian)
+}

@@ -1,0 +1,80 @@
+import server/scenarios { TestClient }
+import ./account { joined, signed_in }
+import ./main { play }
+
+with scenarios
+
+// Returns the problem with these English words, as it's listed now.
+pub fn listed(member: TestClient, english: Str) -> Problem {
+  problems = member.send(Server.problems.list())
+  copy (problems.first_where(it => it.details.wording.english == english) else panic("not listed"))
+}
+
+pub fn move_problem(staff: TestClient, english: Str, to: PartyKind) {
+  Problem { id, details, .. } = listed(staff, english)
+  _ = staff.send(Server.problems.update(id, Edit.of(details, ProblemDetails {
+    ..details,
+    charged_to: to,
+  })))
+}
+
+pub fn retire(staff: TestClient, english: Str, is_retired: Bool = true) {
+  staff.send(Server.problems.set_retired(Seen.of(listed(staff, english)), is_retired))
+}
+
+test "only staff change the list" {
+  play(() => {
+    (admin, ann) = (signed_in("admin"), joined("ann"))
+    expect ann.send(Server.problems.add_usual()) fails e and e.kind is :forbidden
+    admin.send(Server.problems.add_usual())
+    expect move_problem(ann, "Arrived late", :maker) fails e and e.kind is :forbidden
+    expect retire(ann, "Arrived late") fails e and e.kind is :forbidden
+    expect ann.send(Server.problems.add(listed(ann, "Arrived late").details)) fails e
+      and e.kind is :forbidden
+  })
+}
+
+test "the same words are never listed twice, even by restoring a retired problem" {
+  play(() => {
+    admin = signed_in("admin")
+    admin.send(Server.problems.add_usual())
+    expect admin.send(Server.problems.add_usual()) fails e
+      and e.message == "Someone has already started the list."
+
+    wording = each(
+      Wording { english: "arrived LATE ", indonesian: "Telat" },
+      Wording { english: "Slow", indonesian: "datang terlambat" },
+    )
+    adding = Server.problems.add(ProblemDetails { wording, charged_to: :reseller })
+    expect admin.send(adding) fails e and e.message == "That problem is already on the list."
+    retire(admin, "Arrived late")
+    admin.send(adding)
+    expect retire(admin, "Arrived late", false) fails e
+      and e.message == "That problem is already on the list."
+  })
+}
+
+test "a screen that's behind can't undo another's move, or retire what it hasn't seen" {
+  play(() => {
+    admin = signed_in("admin")
+    admin.send(Server.problems.add_usual())
+    stale = listed(admin, "Arrived late")
+    move_problem(admin, "Arrived late", :maker)
+    change = Edit.of(stale.details, ProblemDetails { ..stale.details, charged_to: :reseller })
+    expect admin.send(Server.problems.update(stale.id, change)) fails e
+      and e.code == "changed_elsewhere"
+    expect admin.send(Server.problems.set_retired(Seen.of(stale), true)) fails e
+      and e.code == "changed_elsewhere"
+  })
+}
+
+test "the history has each change, newest first, and no save that changed nothing" {
+  play(() => {
+    admin = signed_in("admin")
+    admin.send(Server.problems.add_usual())
+    for _ in 0..2 { move_problem(admin, "Arrived late", :maker) }
+    for is_retired in [true, false] { retire(admin, "Arrived late", is_retired) }
+    events = joined("ann").send(Server.problems.history()).map(entry => entry.event)
+    expect events.size == 12 and events[..4] == [Event.restored, :retired, :moved(:courier), :added]
+  })
+}
