@@ -9,9 +9,30 @@
   --star: light-dark(#e59400, #fbbf24);
 }
 
+/* Each kind of party has one color throughout. */
+.kind-maker { --kind: light-dark(#b4460f, #fb9a62) }
+.kind-reseller { --kind: light-dark(#0b7261, #4fd6bb) }
+.kind-courier { --kind: light-dark(#1d5bc7, #86b4ff) }
+[class*="kind-"] { --kind-tint: color-mix(in oklab, var(--kind) 11%, var(--card)) }
+
+.tile {
+  display: inline-grid;
+  flex: none;
+  place-items: center;
+  width: 2.25em;
+  height: 2.25em;
+  border-radius: 0.6em;
+  color: var(--kind);
+  background: var(--kind-tint);
+}
+
+.tile svg { width: 1.2em; height: 1.2em }
+
 .brand { display: flex; align-items: center; gap: 0.5rem; color: inherit; font-weight: 650; text-decoration: none }
 .brand svg { color: var(--star); fill: currentColor }
 .account { margin-inline-start: auto; color: inherit; text-decoration: none }
+.thirds { display: grid; gap: 1rem; grid-template-columns: repeat(auto-fit, minmax(min(17rem, 100%), 1fr)) }
+.thirds > * { align-content: start }
 .short-form { max-width: 30rem }
 
 .sign-in { width: 100%; max-width: 24rem; margin-inline: auto }

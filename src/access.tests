@@ -1,9 +1,10 @@
 import server/access_test { Customer }
-import server/scenarios { anonymous }
+import server/scenarios { TestClient, anonymous }
 import server/two_worlds
 import ./account { joined, signed_in }
 import ./main { play }
 import ./people { invited }
+import ./problems
 
 // This fails if a user can see or change what's another's, or use what's only for staff. It finds
 // each export by itself. What the app is meant to share is listed here.
@@ -30,7 +31,13 @@ test "only staff can tell what a member's email address is" with scenarios {
       () => admin.post_call(Server.people.invite("Ann", "ann@example.com", :member)),
       () => admin.post_call(Server.people.invite("Ann", "amy@example.com", :member)),
     )
+    try_staff_calls([bo, anonymous()])
   })
+}
+
+// two_worlds can't make this call by itself.
+fn try_staff_calls(outsiders: [TestClient]) {
+  for outsider in outsiders { expect outsider.send(Server.problems.add_usual()) fails _ }
 }
 
 // List what a lower role may use after `except`, so that a route that's added later is refused too.

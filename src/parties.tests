@@ -11,7 +11,7 @@ test "staff add a partner, but not twice" with scenarios, test_tabs {
       tab.type("Kind", "courier")
       tab.type("Business name", name)
       tab.type(css("input[name=town]"), "Bandung")
-      tab.click("Add")
+      tab.click("Save")
     }
 
     expect tab.is_visible("That town already has a partner with this name.")

@@ -1,3 +1,4 @@
+import test_tabs { css }
 import server/scenarios { TestClient }
 import ./account { joined, signed_in }
 import ./main { play }
@@ -76,5 +77,45 @@ test "the history has each change, newest first, and no save that changed nothin
     for is_retired in [true, false] { retire(admin, "Arrived late", is_retired) }
     events = joined("ann").send(Server.problems.history()).map(entry => entry.event)
     expect events.size == 12 and events[..4] == [Event.restored, :retired, :moved(:courier), :added]
+  })
+}
+
+// ## Through the page
+
+test "staff start the list, and then add, move and retire a problem" with test_tabs {
+  play(() => {
+    tab = signed_in("admin").open_tab("/problems")
+    tab.click("Start with the usual problems")
+    tab.click("Add a problem")
+    tab.type("In English", "Rude driver")
+    tab.type("In Indonesian", "Kurir tidak sopan")
+    tab.type("Who answers for it", "reseller")
+    tab.click("Save")
+    expect tab.texts(css("section.kind-reseller li p")).last() == "Rude driver"
+
+    tab.click("Edit Rude driver")
+    tab.type("Who answers for it", "courier")
+    tab.click("Save")
+    tab.click("Retire Never arrived")
+    expect tab.texts(css("section.kind-courier li p"))
+      == ["Arrived late", "Parcel crushed or wet", "Rude driver"]
+    expect tab.texts(css(".history li p"))[..3] == [
+      "“Never arrived” was retired.",
+      "“Rude driver” moved from Reseller to Courier.",
+      "“Rude driver” was added under Reseller.",
+    ]
+
+    tab.click("Restore Never arrived")
+    expect tab.count(css("section.kind-courier li")) == 4
+  })
+}
+
+test "a member reads the list, and is offered no way to change it" with test_tabs {
+  play(() => {
+    signed_in("admin").send(Server.problems.add_usual())
+    tab = joined("ann").open_tab("/problems")
+    expect tab.texts(css("section.kind-maker li p"))
+      == ["Poor quality or faulty", "Stale or expired", "Not like the catalog"]
+    expect tab.count(css("main button")) == 0
   })
 }

@@ -7,6 +7,7 @@ import ./layout { Layout }
 import ./account_screen
 import ./ratings_screen
 import ./people_screen
+import ./problems_screen
 import ./reset_screens
 import ./sign_in { SignInForm }
 

@@ -36,6 +36,7 @@ pub view Shell(children: view()) in Layout {
       <Brand/>
       <nav>
         <NavLink to="" icon={icons.trophy} label={translate("Ratings")}/>
+        <NavLink to="problems" icon={icons.list_checks} label={translate("Problems")}/>
         if @me.is_staff {
           <NavLink to="people" icon={icons.users} label={translate("People")}/>
         }
@@ -65,3 +66,11 @@ view NavLink(to: Str, icon: icons.Drawing, label: Str) {
 // An input and its label. If what's typed is refused, Stet puts the reason after the label, inside
 // the div.
 pub view Field(label: Str, ...input) {<div><label>{label} <input .../></label></div>}
+
+// The foot of a form in a dialog.
+pub view FormButtons(on.cancel) {
+  <footer>
+    <button type="button" on.click={on.cancel()}>{translate("Cancel")}</button>
+    <button class="primary">{translate("Save")}</button>
+  </footer>
+}

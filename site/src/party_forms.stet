@@ -3,8 +3,8 @@ import messages { translate }
 import widgets/dialog
 import ../../share/party_kinds { PartyKind }
 import ../../src/parties { PartyDetails }
-import ./kinds
-import ./layout { Field }
+import ./kinds { KindOptions }
+import ./layout { Field, FormButtons }
 
 pub view NewPartyDialog(suggested: PartyKind, on.add: PartyKind, on.close) {
   action add(kind: PartyKind, details: PartyDetails) {
@@ -21,15 +21,12 @@ pub view NewPartyDialog(suggested: PartyKind, on.add: PartyKind, on.close) {
       <label>
         {translate("Kind")}
         <select name="kind" value={suggested.name}>
-          for kind in PartyKind.all { <option value={kind.name}>{kinds.label(kind)}</option> }
+          <KindOptions/>
         </select>
       </label>
       <Field label={translate("Business name")} name="name" required autocomplete="off" autofocus/>
       <Field label={translate("Town")} name="town" autocomplete="off"/>
-      <footer>
-        <button type="button" on.click={on.close()}>{translate("Cancel")}</button>
-        <button class="primary">{translate("Add")}</button>
-      </footer>
+      <FormButtons on.cancel={on.close()}/>
     </form>
   </dialog.Dialog>
 }
