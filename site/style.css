@@ -28,6 +28,9 @@
 
 .tile svg { width: 1.2em; height: 1.2em }
 
+.party-chip { display: inline-flex; align-items: center; gap: 0.35em; color: var(--kind); font-weight: 550 }
+.party-chip svg { flex: none }
+
 .brand { display: flex; align-items: center; gap: 0.5rem; color: inherit; font-weight: 650; text-decoration: none }
 .brand svg { color: var(--star); fill: currentColor }
 .account { margin-inline-start: auto; color: inherit; text-decoration: none }

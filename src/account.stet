@@ -4,19 +4,21 @@ import server/backend { Password, Session, User }
 import ../share/joining { anyone_may_join }
 import ./access
 import ./account_mail
+import ./parties { Party }
 import ./state { database, State }
 
 pub type Name = state.Name
 
 pub fn name_of(db: State, user_id: Str) -> Text { db.names.get(user_id) else "" }
 
-pub data Me { name: Text, is_staff: Bool, is_admin: Bool }
+pub data Me { name: Text, is_staff: Bool, is_admin: Bool, workplace: Party? }
 
 export query me(user: User, db: State) -> Me {
   Me {
     name: name_of(db, user.id),
     is_staff: access.is_staff(user),
     is_admin: access.is_admin(user),
+    workplace: parties.workplace_of(db, user.id),
   }
 }
 

@@ -15,6 +15,12 @@ fn shown(id: Str, saved: state.Party) -> Party {
   Party { id, kind: saved.kind, name: saved.name, town: saved.town, is_paused: saved.is_paused }
 }
 
+pub fn find(db: State, id: Str) -> Party {
+  shown(id, db.parties.get(id) else fail calls.not_found("There's no such partner."))
+}
+
+pub fn workplace_of(db: State, user_id: Str) -> Party? { find(db, try db.workplaces.get(user_id)) }
+
 export query list(_user: User, db: State) -> List<Party> {
   db.parties.all().map(row => shown(row.key(), row.value()))
 }

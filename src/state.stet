@@ -24,7 +24,9 @@ pub data ListChange { at: Moment, staff_id: Text, was: Problem?, became: Problem
 pub type State {
   // By user id. Show these to others, and not email addresses.
   pub names: store.Table<Text, Name> = store.Table(),
-  pub parties: store.Table<Text, Party> = store.Table(),            // by id
+  pub parties: store.Table<Text, Party> = store.Table(),  // by id
+  // The id of the party that each person works for, by user id.
+  pub workplaces: store.Table<Text, Text> = store.Table(),
   pub problems: store.Table<Text, Problem> = store.Table(),         // by id
   pub list_history: store.Table<Text, ListChange> = store.Table(),  // oldest first
 }
@@ -53,7 +55,7 @@ pub State is saved_state.Stored {
   // nothing is saved. Each `proved require` has `stet prove` show that no change breaks that rule.
   fn rules(before: State, after: State, edit tx: saved_state.Tx) {
     // A new table won't compile until it's listed here.
-    State { names, parties, problems, list_history } = after
+    State { names, parties, workplaces, problems, list_history } = after
     is_staff = tx.role >= Role.staff.rank()
 
     only_own_name = names.all_changes(before.names, (member_id, _, _) => member_id == tx.user_id)
@@ -71,6 +73,12 @@ pub State is saved_state.Stored {
 
     kept_kinds = tx.keeps_rule("a party is never removed, and keeps its kind", kinds_are_fixed)
     proved require kept_kinds
+
+    kept_workplaces = tx.keeps_rule(
+      "only staff say who works for whom",
+      workplaces.all_changes(before.workplaces, (_, _, _) => is_staff),
+    )
+    proved require kept_workplaces
 
     kept_list = tx.keeps_rule(
       "only staff change the list of problems",

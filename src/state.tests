@@ -51,6 +51,12 @@ test "a party is never removed, and keeps its kind" {
   expect broken_by("staff", db => db.parties.put("maker", party(:courier))) == rule
 }
 
+test "only staff say who works for whom" {
+  expect broken_by("staff", db => db.workplaces.put("ann", "maker")) == ""
+  expect broken_by("ann", db => db.workplaces.put("ann", "maker"))
+    == "only staff say who works for whom"
+}
+
 test "only staff change the list of problems" {
   moved = Problem { ..late, charged_to: :maker }
   expect broken_by("staff", db => db.problems.put("late", moved)) == ""

@@ -2,6 +2,7 @@
 import icons { Icon }
 import messages { translate }
 import ../../share/party_kinds { PartyKind }
+import ../../src/parties { Party }
 
 pub fn label(kind: PartyKind) -> Text {
   match kind {
@@ -34,4 +35,14 @@ pub view KindTile(kind: PartyKind) {
 
 pub view KindOptions() {
   for kind in PartyKind.all { <option value={kind.name}>{label(kind)}</option> }
+}
+
+// A party's name, in its kind's color.
+pub view PartyChip(party: Party) {
+  <span class="party-chip kind-{party.kind.name}"><KindIcon kind={party.kind}/>{party.name}</span>
+}
+
+// Two parties of a kind may share a name, but not a town as well.
+pub fn full_name(party: Party) -> Text {
+  if party.town.is_blank() { party.name } else { "{party.name}, {party.town}" }
 }

@@ -1,77 +1,101 @@
 // The staff's list of accounts. For anyone else the query is refused, and they get the error page.
+import icons { Icon }
+import messages { translate }
+import extra/data_table
+import widgets/menus
 import ../../src/account
 import ../../src/people { Person }
 import ../../src/roles { Role }
-import ./layout { Field, Shell }
+import ./kinds { PartyChip }
+import ./layout { Shell }
+import ./people_forms { InviteDialog, WorkplaceDialog, role_label }
+
+table Say              | text: Literal? {
+  actions(email: Text) | `Actions for {email}`
+}
+
+Say is translated
 
 view PeopleScreen() at "/people" in Shell {
   live everyone = await Server.people.list()
   live me = await Server.account.me()
-  live is_admin = @me.is_admin
+  live columns = [
+    data_table.column("name", translate("Name")),
+    data_table.column("email", translate("Email")),
+    data_table.column("workplace.name", translate("Works for")),
+    data_table.column("role", translate("Role")),
+    data_table.actions_column(translate("Actions")),
+  ]
+  live table = data_table.table(@everyone, person => person.id, @columns, default_sort: "name")
+  var is_inviting = false
 
-  <title>"People"</title>
-  <h1>"People"</h1>
-  <ul class="list">
-    for person in @everyone { <PersonRow person={person} is_admin={@is_admin}/> }
-  </ul>
-  <h2>"Invite someone"</h2>
-  <form
-    class="card"
-    on.submit={
-      await Server.people.invite(form)
-      form.reset()
+  <title>{translate("People")}</title>
+  <header>
+    <hgroup>
+      <h1>{translate("People")}</h1>
+      <p>
+        {translate(
+          "Anyone can join as a buyer. To record sales or reply to reviews, they have to work for a partner."
+        )}
+      </p>
+    </hgroup>
+    <button class="primary" on.click={@is_inviting = true}>
+      <Icon name={icons.plus}/>{translate("Invite someone")}
+    </button>
+  </header>
+  <data_table.Search table={@table}/>
+  <data_table.Table table={@table} label={translate("Accounts")}>
+    view cell(person, field) {
+      match field {
+        "workplace.name" => if person.workplace is some(party) { <PartyChip party={party}/> }
+        "role" => <Standing person={person}/>
+        "actions" => <PersonMenu person={person} is_admin={@me.is_admin}/>
+        else => "{@table.cell_text(person, field)}"
+      }
     }
-  >
-    <Field label="Their name" name="name" required autocomplete="off"/>
-    <Field label="Their email" name="email" type="email" required autocomplete="off"/>
-    <label>
-      "Their role"
-      <select name="role">
-        for role in Role.all.filter(it => @is_admin or it is :member) key role {
-          <option value={role}>{role.name}</option>
-        }
-      </select>
-    </label>
-    if @is_admin {
-      <p class="muted">"An admin can demote or disable any other admin, including you."</p>
-    }
-    <button class="primary">"Invite"</button>
-  </form>
+  </data_table.Table>
+  <data_table.Footer table={@table}/>
+  if @is_inviting {
+    <InviteDialog is_admin={@me.is_admin} on.close={@is_inviting = false}/>
+  }
 }
 
-view PersonRow(person: Person, is_admin: Bool) {
-  <li tabindex="-1">
-    <div>
-      "{person.name} ({person.email})"
-      <small>
-        {person.role.name}
-        if person.is_invited { ", invited" }
-      </small>
-    </div>
+view Standing(person: Person) {
+  "{role_label(person.role)} "
+  if person.is_invited { <span class="badge warning">{translate("Invited")}</span> }
+  if person.is_disabled { <span class="badge danger">{translate("Disabled")}</span> }
+}
+
+view PersonMenu(person: Person, is_admin: Bool) {
+  var is_placing = false
+
+  <menus.Menu class="ghost icon small" aria-label={say(:actions(person.email))}>
+    view label() { <Icon name={icons.ellipsis}/> }
+    <menus.MenuItem on.click={@is_placing = true}>
+      {translate("Choose their partner")}
+    </menus.MenuItem>
     if person.may_change {
-      for role in Role.all.filter(it => is_admin and it != person.role) key role {
-        <button
-          aria-label="Make {person.email} {role.name}"
+      for role in Role.all if is_admin {
+        <menus.RadioItem
+          checked={role == person.role}
           on.click={await Server.people.set_role(person.id, role)}
         >
-          "Make {role.name}"
-        </button>
+          {role_label(role)}
+        </menus.RadioItem>
       }
-      verb = if person.is_disabled { "Enable" } else { "Disable" }
-      <button
-        aria-label="{verb} {person.email}"
+      <menus.MenuItem
         on.click={await Server.people.set_disabled(person.id, not person.is_disabled)}
       >
-        {verb}
-      </button>
+        {if person.is_disabled { translate("Enable") } else { translate("Disable") }}
+      </menus.MenuItem>
       if person.is_invited {
-        <button
-          aria-label="Delete {person.email}"
-          on.click={await Server.people.withdraw(person.id)}
-        >
-          "Delete"
-        </button>
+        <menus.MenuItem on.click={await Server.people.withdraw(person.id)}>
+          {translate("Withdraw the invitation")}
+        </menus.MenuItem>
       }
     }
-  </li>
+  </menus.Menu>
+  if @is_placing {
+    <WorkplaceDialog person={person} on.close={@is_placing = false}/>
+  }
 }
