@@ -1,10 +1,13 @@
 import server/access_test { Customer }
 import server/scenarios { TestClient, anonymous }
 import server/two_worlds
+import ../share/party_kinds { Trio }
 import ./account { joined, signed_in }
 import ./main { play }
+import ./market { add_party, new_sale, open_market }
 import ./people { invited }
 import ./problems
+import ./sales
 
 // This fails if a user can see or change what's another's, or use what's only for staff. It finds
 // each export by itself. What the app is meant to share is listed here.
@@ -16,6 +19,9 @@ test "each route keeps users apart" with scenarios {
     :shared("/_calls/parties/list"),
     :shared("/_calls/problems/list"),
     :shared("/_calls/problems/history"),
+    // Any reseller may work with any maker and any courier.
+    :shared_input("POST /_calls/sales/record", "maker_id"),
+    :shared_input("POST /_calls/sales/record", "courier_id"),
   ])
 }
 
@@ -35,6 +41,25 @@ test "only staff can tell what a member's email address is" with scenarios {
   })
 }
 
+test "a sale's maker, its courier and other members can't tell who the buyer is" with scenarios {
+  set_time_limit(5m)
+  two_worlds.run(play, worlds => {
+    market = open_market()
+    outsiders = [
+      invited("nenek", party_id: market.ids.maker).0,
+      invited("joko", party_id: market.ids.courier).0,
+      joined("bo"),
+    ]
+    _ = worlds.secretly_either(
+      owner: market.sari,
+      outsiders: outsiders,
+      () => market.sari.post_call(Server.sales.record(new_sale(market.ids, "dewi"))),
+      () => market.sari.post_call(Server.sales.record(new_sale(market.ids, "budi"))),
+    )
+    try_staff_calls(outsiders)
+  })
+}
+
 // two_worlds can't make this call by itself.
 fn try_staff_calls(outsiders: [TestClient]) {
   for outsider in outsiders { expect outsider.send(Server.problems.add_usual()) fails _ }
@@ -46,19 +71,32 @@ const only_for_admins = """
   /_calls/people/set_disabled /_calls/people/set_workplace
   """
 
-// This is called for each of two users, on one server. If the test can't make an export work, it
-// prints a line to add here, and a release waits for that.
+// This is called twice on one server. Each customer is a reseller, with her buyer.
 fn set_up_users(name: Str) -> Customer {
-  (user, signed_out, admin) = (joined(name), joined("old-{name}"), signed_in("admin"))
+  (buyer, signed_out, admin) = (joined("buyer-{name}"), joined("old-{name}"), signed_in("admin"))
   expect signed_out.post("/_calls/sign_out", "").status() == 204
-  ((clerk, _), (leaver, leaver_id)) =
-    (invited("clerk-{name}", :staff), invited("left-{name}", :staff))
+
+  // Every member may see a party's name, so these don't have the customer's in them.
+  ids = Trio {
+    maker: add_party(admin, :maker, "Maker {name.size}"),
+    reseller: add_party(admin, :reseller, "Reseller {name.size}"),
+    courier: add_party(admin, :courier, "Courier {name.size}"),
+  }
+
+  (seller, _) = invited(name, party_id: ids.reseller)
+  (clerk, _) = invited("clerk-{name}", :staff)
+  (leaver, leaver_id) = invited("left-{name}", :staff)
+  _ = seller.send(Server.sales.record(new_sale(ids, "buyer-{name}")))
   Customer {
-    people: [user],
+    people: [seller, buyer],
     staff: [copy admin, copy clerk],  // They may see every user's data.
     staff_only: [
-      "/_calls/people/*", "/_calls/parties/add", "/_calls/problems/add",
-      "/_calls/problems/add_usual", "/_calls/problems/update", "/_calls/problems/set_retired",
+      "/_calls/people/*",
+      "/_calls/parties/add",
+      "/_calls/problems/add",
+      "/_calls/problems/add_usual",
+      "/_calls/problems/update",
+      "/_calls/problems/set_retired",
     ],
     refused: [(signed_out, "/_calls/account/me"), (clerk, only_for_admins)],
     leavers: [(leaver, admin.new_call(Server.people.set_disabled(leaver_id, true)))],

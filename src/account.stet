@@ -4,6 +4,7 @@ import server/backend { Password, Session, User }
 import ../share/joining { anyone_may_join }
 import ./access
 import ./account_mail
+import ./mailbox
 import ./parties { Party }
 import ./state { database, State }
 
@@ -39,6 +40,7 @@ export mutation join(
   account_mail.check_can_send()
   backend.sign_up_with_code(edit session, email, password, code, database, (draft, user) => {
     draft.state.names.insert(user.id, name)
+    draft.state.mailboxes.insert(user.id, mailbox.of(user.name))
   })
 }
 

@@ -3,7 +3,7 @@ import calls
 import fields
 import unicode
 import server/backend { Staff, Tx, User }
-import ../share/party_kinds { PartyKind }
+import ../share/party_kinds { PartyKind, Trio }
 import ./state { Name, State, Town }
 
 pub data PartyDetails { name: Name, town: Town }
@@ -17,6 +17,14 @@ fn shown(id: Str, saved: state.Party) -> Party {
 
 pub fn find(db: State, id: Str) -> Party {
   shown(id, db.parties.get(id) else fail calls.not_found("There's no such partner."))
+}
+
+pub fn find_all(db: State, ids: Trio<Text>) -> Trio<Party> {
+  Trio {
+    maker: find(db, ids.maker),
+    reseller: find(db, ids.reseller),
+    courier: find(db, ids.courier),
+  }
 }
 
 pub fn workplace_of(db: State, user_id: Str) -> Party? { find(db, try db.workplaces.get(user_id)) }

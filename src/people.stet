@@ -11,6 +11,7 @@ import server/members
 import server/password_reset
 import ./account { Name }
 import ./account_mail
+import ./mailbox
 import ./parties { Party }
 import ./roles { Role }
 import ./state { database, State }
@@ -23,7 +24,10 @@ pub fn add_first_admin() {
     "ADMIN_PASSWORD",
     database,
     Role.admin.rank(),
-    (draft, admin) => { draft.state.names.insert(admin.id, "Admin") },
+    (draft, admin) => {
+      draft.state.names.insert(admin.id, "Admin")
+      draft.state.mailboxes.insert(admin.id, mailbox.of(admin.name))
+    },
   )
 }
 
@@ -76,6 +80,7 @@ Invitation is backend.Change {
     member = password_reset.invite(edit tx, @email, members.as_staff(staff), database)
     members.set_role(edit tx, member.id, @role.rank(), members.as_staff(staff), database)
     db.names.put(member.id, @name)
+    db.mailboxes.put(member.id, mailbox.of(member.name))
     if @party_id is not none { save_workplace(edit db, member.id, @party_id) }
   }
 }
@@ -109,6 +114,7 @@ fn save_workplace(edit db: State, user_id: Str, party_id: Text?) {
 export mutation withdraw(staff: Staff, edit db: State, edit tx: Tx, id: Text) {
   members.withdraw_invitation(edit tx, id, members.as_staff(staff), database)
   db.names.remove(id)
+  db.mailboxes.remove(id)
   db.workplaces.remove(id)
 }
 

@@ -1,10 +1,12 @@
 // What the server saves, and the rules that it follows. Rows are held in memory, and each change is
 // synced to a log on disk before the reply is sent.
 import server/members
+import server/private_rows { Private }
 import server/saved_state
 import server/store
-import ../share/party_kinds { PartyKind }
+import ../share/party_kinds { PartyKind, Trio }
 import ../share/wording { Wording }
+import ./mailbox { Mailbox }
 import ./roles { Role }
 
 // A form shows the message that follows each `where`.
@@ -12,6 +14,9 @@ pub type Name = Text
   where not it.is_blank() and it.char_count() <= 100, "Enter a name of up to 100 characters."
 
 pub type Town = Text where it.char_count() <= 100, "Keep the town to 100 characters."
+
+pub type Item = Text
+  where not it.is_blank() and it.char_count() <= 120, "Say what was sold, in up to 120 characters."
 
 pub data Party { kind: PartyKind, name: Name, town: Town, is_paused: Bool = false }
 
@@ -21,14 +26,41 @@ pub data Problem { wording: Wording, charged_to: PartyKind, is_retired: Bool = f
 // `was` is none if the problem was added.
 pub data ListChange { at: Moment, staff_id: Text, was: Problem?, became: Problem }
 
+// `parties` has their ids.
+pub data Sale { item: Item, parties: Trio<Text>, buyer: Mailbox, recorded_at: Moment }
+
+pub data SaleIndexes { reseller: store.Index<Text>, buyer: store.Index<Mailbox> }
+
+pub SaleIndexes is store.Indexes<Text, Sale> {
+  fn add_keys(edit self, _id: Text, sale: Sale) {
+    @reseller.add(sale.parties.reseller)
+    @buyer.add(sale.buyer)
+  }
+}
+
+pub data Contact { name: Name, email: Text }
+
 pub type State {
   // By user id. Show these to others, and not email addresses.
   pub names: store.Table<Text, Name> = store.Table(),
-  pub parties: store.Table<Text, Party> = store.Table(),  // by id
+  pub mailboxes: store.Table<Text, Mailbox> = store.Table(),  // by user id
+  pub parties: store.Table<Text, Party> = store.Table(),      // by id
   // The id of the party that each person works for, by user id.
   pub workplaces: store.Table<Text, Text> = store.Table(),
-  pub problems: store.Table<Text, Problem> = store.Table(),         // by id
-  pub list_history: store.Table<Text, ListChange> = store.Table(),  // oldest first
+  pub problems: store.Table<Text, Problem> = store.Table(),                         // by id
+  pub list_history: store.Table<Text, ListChange> = store.Table(),                  // oldest first
+  pub sales: store.Table<Text, Sale, store.InMemory, SaleIndexes> = store.Table(),  // by id
+  // Each sale's buyer, by the sale's id. A row's owner is the reseller.
+  pub contacts: store.Table<Text, Private<Contact>> = store.Table(),
+}
+
+// Returns whether this party can be put on a new sale as its `kind`.
+pub fn State.is_active(self, party_id: Str, kind: PartyKind) -> Bool {
+  // The rules and the mutations both call this, so only this claim would notice a mistake in it.
+  claim result
+    == (@parties.row(party_id)?.kind == kind and @parties.row(party_id)?.is_paused == false)
+
+  @parties.get(party_id) is some(party) and party.kind == kind and not party.is_paused
 }
 
 pub State is store.Tables
@@ -55,11 +87,17 @@ pub State is saved_state.Stored {
   // nothing is saved. Each `proved require` has `stet prove` show that no change breaks that rule.
   fn rules(before: State, after: State, edit tx: saved_state.Tx) {
     // A new table won't compile until it's listed here.
-    State { names, parties, workplaces, problems, list_history } = after
+    State { names, mailboxes, parties, workplaces, problems, list_history, sales, contacts } = after
     is_staff = tx.role >= Role.staff.rank()
 
     only_own_name = names.all_changes(before.names, (member_id, _, _) => member_id == tx.user_id)
     tx.guard_rule("only staff can set someone else's name", only_own_name or is_staff)
+
+    are_own_mailboxes = mailboxes.all_changes(before.mailboxes, (member_id, _, saved) => {
+      saved == tx.members.get(member_id).map(member => mailbox.of(member.name))
+    })
+
+    tx.guard_rule("an account's mailbox is the one that it signs in with", are_own_mailboxes)
 
     kept_parties = tx.keeps_rule(
       "only staff change the parties",
@@ -91,5 +129,34 @@ pub State is saved_state.Stored {
       list_history.all_old_rows(before.list_history, _ => false),
     )
     proved require kept_history
+
+    kept_sellers = tx.keeps_rule(
+      "only a reseller's own people record its sales",
+      sales.all_new_values(
+        before.sales,
+        sale => sale.parties.reseller,
+        id => before.workplaces.get(tx.user_id) == id,
+      ),
+    )
+    proved require kept_sellers
+
+    have_all_three = sales.all_new_values(
+      before.sales,
+      sale => sale.parties,
+      ids => {
+        before.is_active(ids.maker, :maker)
+          and before.is_active(ids.reseller, :reseller)
+          and before.is_active(ids.courier, :courier)
+      },
+    )
+    kept_all_three = tx.keeps_rule("a new sale has an active party of each kind", have_all_three)
+    proved require kept_all_three
+
+    kept_sales = tx.keeps_rule(
+      "a sale is never removed or rewritten",
+      sales.all_old_rows(before.sales, _ => false)
+        and contacts.all_old_rows(before.contacts, _ => false),
+    )
+    proved require kept_sales
   }
 }

@@ -1,6 +1,7 @@
 // These tests break each rule in `State.rules` on purpose. The mutations never do, so nothing else
 // would notice if a rule were weakened or removed.
 
+// Sari works for the reseller, and has sold Dewi some sambal.
 fn sample_state() -> State {
   var sample = State {}
   for kind in PartyKind.all { sample.parties.insert(kind.name, party(kind)) }
@@ -12,7 +13,17 @@ fn sample_state() -> State {
     became: late,
   })
 
+  sample.workplaces.insert("sari", "reseller")
+  sample.mailboxes.insert("dewi", mailbox.of("dewi@example.com"))
+  sample.sales.insert("sambal", sambal)
   sample
+}
+
+const sambal = Sale {
+  item: "Sambal",
+  parties: Trio { maker: "maker", reseller: "reseller", courier: "courier" },
+  buyer: mailbox.of("dewi@example.com"),
+  recorded_at: Moment.epoch(),
 }
 
 const late = Problem {
@@ -67,4 +78,30 @@ test "only staff change the list of problems" {
 test "the list's history is never rewritten" {
   expect broken_by("staff", db => db.list_history.remove("1"))
     == "the list's history is never rewritten"
+}
+
+test "an account's mailbox is the one that it signs in with" {
+  expect broken_by(each("ann", "staff"), db => db.mailboxes.put("ann", sambal.buyer))
+    == "an account's mailbox is the one that it signs in with"
+}
+
+test "only a reseller's own people record its sales" {
+  expect broken_by("sari", db => db.sales.put("new", sambal)) == ""
+  expect broken_by(each("dewi", "staff"), db => db.sales.put("new", sambal))
+    == "only a reseller's own people record its sales"
+}
+
+test "a new sale has an active party of each kind" {
+  odd = Sale { ..sambal, parties: Trio { ..sambal.parties, courier: each("maker", "nobody") } }
+  expect broken_by("sari", db => db.sales.put("new", odd))
+    == "a new sale has an active party of each kind"
+}
+
+test "a sale is never removed or rewritten" {
+  (user, rule) = (each("sari", "staff"), "a sale is never removed or rewritten")
+  expect broken_by(user, db => db.sales.remove("sambal")) == rule
+  expect broken_by(user, db => db.sales.put("sambal", Sale {
+    ..sambal,
+    buyer: mailbox.of("a@b.id"),
+  })) == rule
 }

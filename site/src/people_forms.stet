@@ -25,6 +25,7 @@ pub view InviteDialog(is_admin: Bool, on.close) {
   <dialog.Dialog aria-label={translate("New invitation")} on.close={on.close()}>
     <form
       on.submit={
+        // allow(unchecked-edit): This form starts blank, and only its options come from the server.
         await Server.people.invite(form)
         on.close()
       }

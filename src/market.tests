@@ -1,0 +1,40 @@
+// The small market that most scenes start from.
+import email { Email }
+import server/scenarios { TestClient }
+import ../share/party_kinds { PartyKind, Trio }
+import ./account { signed_in }
+import ./parties { PartyDetails }
+import ./people { invited }
+import ./problems
+import ./sales { NewSale }
+import ./state { Item, Name }
+
+// Sari works for the reseller.
+pub data Market { admin: TestClient, sari: TestClient, ids: Trio<Text> }
+
+// Adds the usual problems, and one party of each kind.
+pub fn open_market() -> Market {
+  admin = signed_in("admin")
+  admin.send(Server.problems.add_usual())
+  ids = Trio {
+    maker: add_party(admin, :maker, "Dapur Nenek"),
+    reseller: add_party(admin, :reseller, "Warung Sari"),
+    courier: add_party(admin, :courier, "Kilat"),
+  }
+
+  Market { admin, sari: invited("sari", party_id: ids.reseller).0, ids }
+}
+
+pub fn add_party(staff: TestClient, kind: PartyKind, name: Name) -> Text {
+  staff.send(Server.parties.add(kind, PartyDetails { name, town: "" }))
+}
+
+pub fn new_sale(ids: Trio<Text>, buyer: Name, item: Item = "Sambal") -> NewSale {
+  buyer_email = Email.read("{buyer}@example.com") else panic("that isn't an address")
+  NewSale { buyer_name: buyer, buyer_email, item, maker_id: ids.maker, courier_id: ids.courier }
+}
+
+// Has Sari record a sale, and returns its id.
+pub fn Market.sell(self, buyer: Name, item: Item = "Sambal") -> Text {
+  @sari.send(Server.sales.record(new_sale(@ids, buyer, item)))
+}

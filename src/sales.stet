@@ -1,0 +1,92 @@
+// A reseller's sales, as she and the staff see them.
+import calls
+import email { Email }
+import fields
+import server/backend { Tx, User }
+import server/private_rows { Private }
+import ../share/party_kinds { PartyKind, Trio }
+import ./access
+import ./mailbox
+import ./parties { Party }
+import ./state { Contact, Item, Name, State }
+
+pub data NewSale {
+  buyer_name: Name,
+  buyer_email: Email,
+  item: Item,
+  maker_id: Text,
+  courier_id: Text,
+}
+
+pub data Sale {
+  key id: Text,
+  item: Text,
+  parties: Trio<Party>,
+  buyer_name: Text,
+  buyer_email: Text,
+  recorded_at: Moment,
+}
+
+pub Sale is fields.Fields
+
+pub data Ledger { reseller: Party, may_record: Bool, sales: List<Sale> }
+
+fn shown(db: State, user: User, id: Str) -> Sale {
+  buyer = access.buyer_contact(db, user, id)
+  saved = access.sale(db, user, id)
+  Sale {
+    id,
+    item: saved.item,
+    parties: parties.find_all(db, saved.parties),
+    buyer_name: buyer.name,
+    buyer_email: buyer.email,
+    recorded_at: saved.recorded_at,
+  }
+}
+
+// Gives the newest first.
+export query ledger(user: User, db: State, reseller_id: Text) -> Ledger {
+  sales = access.sale_ids(db, user, reseller_id).map(id => shown(db, user, id))
+  reseller = parties.find(db, reseller_id)
+  Ledger {
+    reseller,
+    may_record: access.works_for(db, user, reseller_id) and not reseller.is_paused,
+    sales,
+  }
+}
+
+export query one(user: User, db: State, id: Text) -> Sale { shown(db, user, id) }
+
+export mutation record(user: User, edit db: State, edit tx: Tx, sale: NewSale) -> Text {
+  reseller_id = access.own_shop(db, user)
+  check_available(db, sale.maker_id, :maker)
+  check_available(db, sale.courier_id, :courier)
+
+  address: Text = "{sale.buyer_email}"
+  if tx.members.by_name(address) is some(buyer) and db.workplaces.get(buyer.id) == reseller_id {
+    fail calls.invalid(
+      "The buyer can't be you, or anyone else from your shop.",
+      field: "buyer_email",
+    )
+  }
+
+  id = tx.new_id()
+  db.sales.insert(id, state.Sale {
+    item: sale.item,
+    parties: Trio { maker: sale.maker_id, reseller: reseller_id, courier: sale.courier_id },
+    buyer: mailbox.of(address),
+    recorded_at: tx.now,
+  })
+
+  db.contacts.insert(id, Private(reseller_id, Contact { name: sale.buyer_name, email: address }))
+  id
+}
+
+fn check_available(db: State, id: Str, kind: PartyKind) {
+  if not db.is_active(id, kind) {
+    fail calls.invalid(
+      "That partner isn't taking new sales. Choose another.",
+      field: "{kind.name}_id",
+    )
+  }
+}
