@@ -36,6 +36,8 @@
 .account { margin-inline-start: auto; color: inherit; text-decoration: none }
 .thirds { display: grid; gap: 1rem; grid-template-columns: repeat(auto-fit, minmax(min(17rem, 100%), 1fr)) }
 .thirds > * { align-content: start }
+.halves { display: grid; gap: 1rem; grid-template-columns: repeat(auto-fit, minmax(min(16rem, 100%), 1fr)) }
+.sheet { --gap: 1.25rem; width: 100%; max-width: 44rem; margin-inline: auto }
 .short-form { max-width: 30rem }
 
 .sign-in { width: 100%; max-width: 24rem; margin-inline: auto }

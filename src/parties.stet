@@ -29,9 +29,14 @@ pub fn find_all(db: State, ids: Trio<Text>) -> Trio<Party> {
 
 pub fn workplace_of(db: State, user_id: Str) -> Party? { find(db, try db.workplaces.get(user_id)) }
 
-export query list(_user: User, db: State) -> List<Party> {
-  db.parties.all().map(row => shown(row.key(), row.value()))
+// Gives them in the order of their names.
+pub fn all(db: State) -> List<Party> {
+  db.parties.all()
+    .map(row => shown(row.key(), row.value()))
+    .sorted_by(party => unicode.name_key(party.name))
 }
+
+export query list(_user: User, db: State) -> List<Party> { all(db) }
 
 export mutation add(
   _staff: Staff,

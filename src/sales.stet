@@ -44,8 +44,9 @@ fn shown(db: State, user: User, id: Str) -> Sale {
   }
 }
 
-// Gives the newest first.
-export query ledger(user: User, db: State, reseller_id: Text) -> Ledger {
+// Gives a reseller's sales, newest first. With no id, that's the reseller whom the user works for.
+export query ledger(user: User, db: State, wanted_id: Text?) -> Ledger {
+  reseller_id = wanted_id else db.workplaces.get(user.id) else ""
   sales = access.sale_ids(db, user, reseller_id).map(id => shown(db, user, id))
   reseller = parties.find(db, reseller_id)
   Ledger {
@@ -56,6 +57,12 @@ export query ledger(user: User, db: State, reseller_id: Text) -> Ledger {
 }
 
 export query one(user: User, db: State, id: Text) -> Sale { shown(db, user, id) }
+
+// The makers and couriers that this reseller can put on a new sale.
+export query suppliers(user: User, db: State) -> List<Party> {
+  _ = access.own_shop(db, user)
+  parties.all(db).filter(party => party.kind is not :reseller and not party.is_paused)
+}
 
 export mutation record(user: User, edit db: State, edit tx: Tx, sale: NewSale) -> Text {
   reseller_id = access.own_shop(db, user)

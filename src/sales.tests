@@ -1,3 +1,4 @@
+import test_tabs { css }
 import server/scenarios
 import ./account { joined }
 import ./main { play }
@@ -63,5 +64,44 @@ test "a sale's buyer is shown to its reseller and the staff, and not to its make
       expect outsider.send(Server.sales.ledger(market.ids.reseller)) fails e
         and e.kind is :forbidden
     }
+  })
+}
+
+// ## Through the page
+
+test "a reseller records a sale, and finds it first in her list" with test_tabs {
+  play(() => {
+    market = open_market()
+    tab = market.sari.open_tab("/sales")
+    expect tab.is_visible("No sales have been recorded yet.")
+    _ = market.sell("budi", "Coffee")
+
+    tab.click("Record a sale")
+    tab.type("What was sold", "Sambal")
+    tab.type("Buyer's name", "Dewi")
+    tab.type("Buyer's email", "sari@example.com")
+    for (field, typed) in [("Maker", "nenek"), ("Courier", "kil")] {
+      tab.type(field, typed)
+      tab.press("enter")
+    }
+
+    tab.click("Record the sale")
+    expect tab.is_visible("The buyer can't be you, or anyone else from your shop.")
+    tab.type("Buyer's email", "Dewi@example.com")
+    tab.click("Record the sale")
+    expect tab.is_visible("Sold to Dewi (dewi@example.com) on Mar 1, 2027")
+    expect tab.texts(css(".who > :last-child")) == ["Dapur Nenek", "Warung Sari", "Kilat"]
+
+    tab.click("Sales")
+    expect tab.texts(css("tbody a")) == ["Sambal", "Coffee"]
+  })
+}
+
+test "a buyer is offered no sales, and is told why if she goes there" with test_tabs {
+  play(() => {
+    tab = joined("dewi").open_tab("/")
+    expect not tab.is_visible("Sales")
+    tab.visit("/sales/new")
+    expect tab.is_visible("Only a reseller can record a sale.")
   })
 }

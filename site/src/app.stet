@@ -6,9 +6,12 @@ import site
 import ./layout { Layout }
 import ./account_screen
 import ./ratings_screen
+import ./new_sale_screen
 import ./people_screen
 import ./problems_screen
 import ./reset_screens
+import ./sale_screen
+import ./sales_screen
 import ./sign_in { SignInForm }
 
 // The page's settings, which an ordinary app leaves as they are.

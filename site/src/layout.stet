@@ -35,6 +35,9 @@ pub view Shell(children: view()) in Layout {
     <header>
       <Brand/>
       <nav>
+        if @me.workplace?.kind == :reseller {
+          <NavLink to="sales" icon={icons.notebook_pen} label={translate("Sales")}/>
+        }
         <NavLink to="" icon={icons.trophy} label={translate("Ratings")}/>
         <NavLink to="problems" icon={icons.list_checks} label={translate("Problems")}/>
         if @me.is_staff {

@@ -1,0 +1,21 @@
+.trio { display: grid; grid-template-columns: repeat(3, 1fr); gap: 0.5rem; margin: 0; padding: 0; list-style: none }
+
+li {
+  display: grid;
+  grid-template-columns: auto 1fr;
+  align-content: space-between;
+  align-items: center;
+  gap: 0.5rem 0.6rem;
+  padding: 0.6rem 0.7rem;
+  border: 1px solid var(--border);
+  border-radius: var(--radius);
+  background: var(--card);
+}
+
+.who { display: grid; font-weight: 550; line-height: 1.25; overflow-wrap: anywhere }
+.who small { color: var(--muted-foreground); font-weight: 400 }
+
+@media (max-width: 40rem) {
+  .trio { grid-template-columns: 1fr; gap: 0.35rem }
+  li { grid-template-columns: auto 1fr auto; padding-block: 0.4rem }
+}

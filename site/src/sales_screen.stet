@@ -1,0 +1,57 @@
+// A reseller's list of sales. Staff open anyone's, by naming the reseller in the address.
+import icons { Icon }
+import locale
+import messages { translate }
+import extra/data_table
+import ../../src/sales
+import ./layout { Shell }
+
+view SalesScreen(reseller: Text? = none) at "/sales" in Shell {
+  live ledger = await Server.sales.ledger(reseller)
+  live columns = [
+    data_table.column("item", translate("Item"), cell_class: "wrap"),
+    data_table.column("buyer_name", translate("Buyer"), also_shows: ["buyer_email"]),
+    data_table.column(
+      "parties.maker.name",
+      translate("Maker"),
+      filter: true,
+      cell_class: "wide-only",
+    ),
+    data_table.column(
+      "parties.courier.name",
+      translate("Courier"),
+      filter: true,
+      cell_class: "wide-only",
+    ),
+    data_table.column("recorded_at", translate("Recorded")),
+  ]
+  live table = data_table.table(@ledger.sales, sale => sale.id, @columns)
+
+  <title>{translate("Sales")}</title>
+  <header>
+    <hgroup><h1>{translate("Sales")}</h1><p>{@ledger.reseller.name}</p></hgroup>
+    if @ledger.may_record {
+      <a class="button primary" href="/sales/new">
+        <Icon name={icons.plus}/>{translate("Record a sale")}
+      </a>
+    }
+  </header>
+  if @ledger.reseller.is_paused {
+    <p class="alert warning">
+      {translate("Staff have paused this partner, so it can't be on a new sale.")}
+    </p>
+  }
+  <data_table.DataTable
+    table={@table}
+    label={translate("Recorded sales")}
+    empty={translate("No sales have been recorded yet.")}
+  >
+    view cell(sale, field) {
+      match field {
+        "item" => <a class="row-link" href="/sales/{sale.id}">{sale.item}</a>
+        "recorded_at" => "{locale.moment_date(sale.recorded_at)}"
+        else => "{@table.cell_text(sale, field)}"
+      }
+    }
+  </data_table.DataTable>
+}
