@@ -11,3 +11,7 @@ pub fn Trio.of<T: Owned + Copy>(self, kind: PartyKind) -> T {
     :courier => @courier
   }
 }
+
+pub fn Trio.has<T: Owned + Equal>(self, value: T) -> Bool {
+  @maker == value or @reseller == value or @courier == value
+}

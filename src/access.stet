@@ -1,5 +1,5 @@
 // Who may see and do what. Queries and mutations ask here, and don't test the user themselves.
-import calls
+import calls { CallError }
 import server/backend { User }
 import server/private_rows
 import ./roles { Role }
@@ -63,4 +63,40 @@ pub fn buyer_contact(db: State, user: User, sale_id: Str) -> Contact {
   }
 
   fail calls.not_found(no_such_sale)
+}
+
+// ## A buyer's purchases
+
+// Gives the newest first.
+pub fn purchase_ids(db: State, user: User) -> List<Text> {
+  own_mailbox = db.mailboxes.get(user.id) else return []
+  db.sales.all_with_key(it => it.buyer, own_mailbox).reversed().keys()
+}
+
+pub fn purchase(db: State, user: User, id: Str) -> Sale {
+  claim succeeds == (db.sales.row(id) is some(row) and db.mailboxes.row(user.id) == row.buyer)
+
+  if db.sales.get(id) is some(saved) and db.mailboxes.get(user.id) == saved.buyer { return saved }
+  fail calls.not_found(
+    "That purchase isn't in your name. Sign in with the email address that you gave the reseller."
+  )
+}
+
+// Returns why its buyer may not review this sale, or none if they may.
+pub fn review_refusal(db: State, user: User, id: Str, bought: Sale) -> CallError? {
+  // The store's rules would all hold if every review were refused, so this says when one isn't.
+  spec own = db.workplaces.row(user.id)
+  spec is_outsider =
+    own != bought.parties.maker and own != bought.parties.reseller and own != bought.parties.courier
+  claim (result is none) == (db.reviews.row(id) is none and is_outsider)
+
+  if db.reviews.has(id) {
+    return calls.invalid("You've already reviewed this purchase.")
+  }
+
+  if db.workplaces.get(user.id) is some(party_id) and bought.parties.has(party_id) {
+    return calls.forbidden("You work for one of this sale's partners, so you can't review it.")
+  }
+
+  none
 }

@@ -4,7 +4,7 @@ import server/two_worlds
 import ../share/party_kinds { Trio }
 import ./account { joined, signed_in }
 import ./main { play }
-import ./market { add_party, new_sale, open_market }
+import ./market { add_party, new_sale, open_market, reviewing }
 import ./people { invited }
 import ./problems
 import ./sales
@@ -13,12 +13,13 @@ import ./sales
 // each export by itself. What the app is meant to share is listed here.
 test "each route keeps users apart" with scenarios {
   set_time_limit(5m)
-  access_test.run(play, set_up_users, [
+  access_test.run(play_with_problems, set_up_users, [
     :shared("/_calls/account/join"),
     :shared("/_calls/reset/*"),
     :shared("/_calls/parties/list"),
     :shared("/_calls/problems/list"),
     :shared("/_calls/problems/history"),
+    :shared("/_calls/problems/to_tick"),
     // Any reseller may work with any maker and any courier.
     :shared_reply("POST /_calls/sales/suppliers"),
     :shared_input("POST /_calls/sales/record", "maker_id"),
@@ -72,6 +73,13 @@ const only_for_admins = """
   /_calls/people/set_disabled /_calls/people/set_workplace
   """
 
+fn play_with_problems(scene: fn()) {
+  play(() => {
+    signed_in("admin").send(Server.problems.add_usual())
+    scene()
+  })
+}
+
 // This is called twice on one server. Each customer is a reseller, with her buyer.
 fn set_up_users(name: Str) -> Customer {
   (buyer, signed_out, admin) = (joined("buyer-{name}"), joined("old-{name}"), signed_in("admin"))
@@ -87,7 +95,9 @@ fn set_up_users(name: Str) -> Customer {
   (seller, _) = invited(name, party_id: ids.reseller)
   (clerk, _) = invited("clerk-{name}", :staff)
   (leaver, leaver_id) = invited("left-{name}", :staff)
-  _ = seller.send(Server.sales.record(new_sale(ids, "buyer-{name}")))
+  reviewed = seller.send(Server.sales.record(new_sale(ids, "buyer-{name}")))
+  buyer.send(reviewing(buyer, reviewed, 4, ["Arrived late", "Messages went unanswered"]))
+  _ = seller.send(Server.sales.record(new_sale(ids, "buyer-{name}", "Tea for {name}")))
   Customer {
     people: [seller, buyer],
     staff: [copy admin, copy clerk],  // They may see every user's data.

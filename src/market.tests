@@ -1,13 +1,16 @@
 // The small market that most scenes start from.
+import calls { ExportCall, Seen }
 import email { Email }
 import server/scenarios { TestClient }
+import ../share/charging { Stars }
 import ../share/party_kinds { PartyKind, Trio }
 import ./account { signed_in }
 import ./parties { PartyDetails }
 import ./people { invited }
-import ./problems
+import ./problems { listed }
+import ./purchases { NewReview }
 import ./sales { NewSale }
-import ./state { Item, Name }
+import ./state { Comment, Item, Name }
 
 // Sari works for the reseller.
 pub data Market { admin: TestClient, sari: TestClient, ids: Trio<Text> }
@@ -37,4 +40,17 @@ pub fn new_sale(ids: Trio<Text>, buyer: Name, item: Item = "Sambal") -> NewSale 
 // Has Sari record a sale, and returns its id.
 pub fn Market.sell(self, buyer: Name, item: Item = "Sambal") -> Text {
   @sari.send(Server.sales.record(new_sale(@ids, buyer, item)))
+}
+
+// Returns the call that the buyer's page would make now. `ticked` has problems' English words.
+pub fn reviewing(
+  buyer: TestClient,
+  sale_id: Str,
+  stars: Stars,
+  ticked: [Str] = [],
+  comment: Comment = "",
+) -> ExportCall<()> {
+  seen_list = Seen.of(buyer.send(Server.problems.to_tick()))
+  written = NewReview { stars, ticked: ticked.map(words => listed(buyer, words).id), comment }
+  Server.purchases.review(sale_id, seen_list, written)
 }

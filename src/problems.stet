@@ -32,9 +32,15 @@ pub fn shown(id: Str, saved: state.Problem) -> Problem {
   Problem { id, details: details_of(saved), is_retired: saved.is_retired }
 }
 
-export query list(_user: User, db: State) -> List<Problem> {
+pub fn all(db: State) -> List<Problem> {
   db.problems.all().map(row => shown(row.key(), row.value()))
 }
+
+pub fn tickable(db: State) -> List<Problem> { all(db).filter(problem => not problem.is_retired) }
+
+export query list(_user: User, db: State) -> List<Problem> { all(db) }
+
+export query to_tick(_user: User, db: State) -> List<Problem> { tickable(db) }
 
 export query history(_user: User, db: State) -> List<HistoryEntry> {
   db.list_history.all().reversed().limit(history_size).map(row => {

@@ -6,6 +6,7 @@ import ./account_mail
 import ./parties
 import ./people
 import ./problems
+import ./purchases
 import ./reset
 import ./sales
 import ./state { database }
@@ -23,6 +24,7 @@ pub fn add(edit router: backend.Router) {
   parties.add_routes(edit router)
   people.add_routes(edit router)
   problems.add_routes(edit router)
+  purchases.add_routes(edit router)
   reset.add_routes(edit router)
   sales.add_routes(edit router)
   backend.add_sign_out(edit router, database)

@@ -4,6 +4,7 @@ import server/members
 import server/private_rows { Private }
 import server/saved_state
 import server/store
+import ../share/charging { Stars }
 import ../share/party_kinds { PartyKind, Trio }
 import ../share/wording { Wording }
 import ./mailbox { Mailbox }
@@ -17,6 +18,8 @@ pub type Town = Text where it.char_count() <= 100, "Keep the town to 100 charact
 
 pub type Item = Text
   where not it.is_blank() and it.char_count() <= 120, "Say what was sold, in up to 120 characters."
+
+pub type Comment = Text where it.char_count() <= 600, "Keep the comment to 600 characters."
 
 pub data Party { kind: PartyKind, name: Name, town: Town, is_paused: Bool = false }
 
@@ -40,6 +43,25 @@ pub SaleIndexes is store.Indexes<Text, Sale> {
 
 pub data Contact { name: Name, email: Text }
 
+// A ticked problem, as the list had it at the time.
+pub data Complaint { problem_id: Text, wording: Wording, charged_to: PartyKind }
+
+// It has its own copy of the sale's `parties`, so that it can be indexed by them.
+pub data Review {
+  parties: Trio<Text>,
+  stars: Stars,
+  complaints: List<Complaint>,
+  comment: Comment,
+  written_at: Moment,
+}
+
+pub fn Review.stars_for(self, party: PartyKind) -> Stars? {
+  spec is_charged = any complaint in @complaints { complaint.charged_to == party }
+  claim if is_charged or @complaints.size == 0 { result == some(@stars) } else { result is none }
+
+  charging.stars_for(party, @stars, @complaints.map(complaint => complaint.charged_to))
+}
+
 pub type State {
   // By user id. Show these to others, and not email addresses.
   pub names: store.Table<Text, Name> = store.Table(),
@@ -52,6 +74,13 @@ pub type State {
   pub sales: store.Table<Text, Sale, store.InMemory, SaleIndexes> = store.Table(),  // by id
   // Each sale's buyer, by the sale's id. A row's owner is the reseller.
   pub contacts: store.Table<Text, Private<Contact>> = store.Table(),
+  pub reviews: store.Table<Text, Review> = store.Table(),  // by the sale's id
+}
+
+// Returns what ticking this problem would put in a review now, or none if it can't be ticked.
+pub fn State.complaint_about(self, problem_id: Str) -> Complaint? {
+  Problem { wording, charged_to, is_retired } = try @problems.get(problem_id)
+  if is_retired { none } else { Complaint { problem_id, wording, charged_to } }
 }
 
 // Returns whether this party can be put on a new sale as its `kind`.
@@ -87,7 +116,18 @@ pub State is saved_state.Stored {
   // nothing is saved. Each `proved require` has `stet prove` show that no change breaks that rule.
   fn rules(before: State, after: State, edit tx: saved_state.Tx) {
     // A new table won't compile until it's listed here.
-    State { names, mailboxes, parties, workplaces, problems, list_history, sales, contacts } = after
+    State {
+      names,
+      mailboxes,
+      parties,
+      workplaces,
+      problems,
+      list_history,
+      sales,
+      contacts,
+      reviews,
+    } = after
+
     is_staff = tx.role >= Role.staff.rank()
 
     only_own_name = names.all_changes(before.names, (member_id, _, _) => member_id == tx.user_id)
@@ -158,5 +198,50 @@ pub State is saved_state.Stored {
         and contacts.all_old_rows(before.contacts, _ => false),
     )
     proved require kept_sales
+
+    are_by_buyers = reviews.all_changes(before.reviews, (id, _, _) => {
+      before.sales.get(id) is some(sale) and before.mailboxes.get(tx.user_id) == sale.buyer
+    })
+
+    kept_buyers = tx.keeps_rule("only the named buyer reviews a sale", are_by_buyers)
+    proved require kept_buyers
+
+    // A review is saved under its sale's id, so a second one would have to replace the first.
+    kept_once = tx.keeps_rule(
+      "a sale is reviewed once, and for good",
+      reviews.all_old_rows(before.reviews, _ => false),
+    )
+    proved require kept_once
+
+    rate_own_sale = reviews.all_changes(
+      before.reviews,
+      (id, _, review) => review?.parties == sales.get(id)?.parties,
+    )
+    kept_own_sale = tx.keeps_rule("a review rates the parties of its own sale", rate_own_sale)
+    proved require kept_own_sale
+
+    follow_list = reviews.all_new_values(
+      before.reviews,
+      review => review.complaints,
+      complaints => {
+        complaints.all(
+          it => before.problems.get(it.problem_id)
+            == Problem { wording: it.wording, charged_to: it.charged_to, is_retired: false }
+        )
+      },
+    )
+    kept_charges = tx.keeps_rule("each problem is charged as the list says", follow_list)
+    proved require kept_charges
+
+    are_by_outsiders = reviews.all_new_values(
+      before.reviews,
+      review => review.parties,
+      ids => {
+        own = before.workplaces.get(tx.user_id)
+        own != ids.maker and own != ids.reseller and own != ids.courier
+      },
+    )
+    kept_outsiders = tx.keeps_rule("nobody reviews the party that they work for", are_by_outsiders)
+    proved require kept_outsiders
   }
 }

@@ -1,7 +1,7 @@
 // These tests break each rule in `State.rules` on purpose. The mutations never do, so nothing else
 // would notice if a rule were weakened or removed.
 
-// Sari works for the reseller, and has sold Dewi some sambal.
+// Sari works for the reseller, and has sold Dewi some sambal. Dewi has reviewed her coffee.
 fn sample_state() -> State {
   var sample = State {}
   for kind in PartyKind.all { sample.parties.insert(kind.name, party(kind)) }
@@ -16,6 +16,8 @@ fn sample_state() -> State {
   sample.workplaces.insert("sari", "reseller")
   sample.mailboxes.insert("dewi", mailbox.of("dewi@example.com"))
   sample.sales.insert("sambal", sambal)
+  sample.sales.insert("coffee", Sale { ..sambal, item: "Coffee" })
+  sample.reviews.insert("coffee", two_stars)
   sample
 }
 
@@ -31,12 +33,25 @@ const late = Problem {
   charged_to: :courier,
 }
 
+const lateness = Complaint { problem_id: "late", wording: late.wording, charged_to: :courier }
+
+const two_stars = Review {
+  parties: sambal.parties,
+  stars: 2,
+  complaints: [lateness],
+  comment: "",
+  written_at: Moment.epoch(),
+}
+
 fn party(kind: PartyKind) -> Party { Party { kind, name: "Someone", town: "" } }
 
 // Returns the name of the rule that this edit breaks, or "" if it's allowed. Only the user called
 // "staff" is on the staff.
 fn broken_by(user_id: Str, make_edit: fn(edit State)) -> Text {
-  before = sample_state()
+  broken_from(sample_state(), user_id, make_edit)
+}
+
+fn broken_from(before: State, user_id: Str, make_edit: fn(edit State)) -> Text {
   role = if user_id == "staff" { Role.staff } else { Role.member }
   var after = copy before, tx = saved_state.fake_tx(user_id, Moment.epoch(), role.rank())
   make_edit(edit after)
@@ -104,4 +119,38 @@ test "a sale is never removed or rewritten" {
     ..sambal,
     buyer: mailbox.of("a@b.id"),
   })) == rule
+}
+
+test "only the named buyer reviews a sale" {
+  rule = "only the named buyer reviews a sale"
+  expect broken_by("dewi", db => db.reviews.put("sambal", two_stars)) == ""
+  expect broken_by(each("sari", "staff", ""), db => db.reviews.put("sambal", two_stars)) == rule
+  expect broken_by("dewi", db => db.reviews.put("unsold", two_stars)) == rule
+}
+
+test "a sale is reviewed once, and for good" {
+  rule = "a sale is reviewed once, and for good"
+  expect broken_by("dewi", db => db.reviews.put("coffee", Review { ..two_stars, stars: 5 })) == rule
+  expect broken_by("dewi", db => db.reviews.remove("coffee")) == rule
+}
+
+test "a review rates the parties of its own sale" {
+  astray = Review { ..two_stars, parties: Trio { ..sambal.parties, courier: "another" } }
+  expect broken_by("dewi", db => db.reviews.put("sambal", astray))
+    == "a review rates the parties of its own sale"
+}
+
+test "each problem is charged as the list says" {
+  forged =
+    each(Complaint { ..lateness, charged_to: :reseller }, Complaint { ..lateness, problem_id: "x" })
+  review = Review { ..two_stars, complaints: [lateness, forged] }
+  expect broken_by("dewi", db => db.reviews.put("sambal", review))
+    == "each problem is charged as the list says"
+}
+
+test "nobody reviews the party that they work for" {
+  var before = sample_state()
+  before.workplaces.put("dewi", each("maker", "reseller", "courier"))
+  expect broken_from(before, "dewi", db => db.reviews.put("sambal", two_stars))
+    == "nobody reviews the party that they work for"
 }

@@ -21,6 +21,7 @@ view NewSaleScreen() at "/sales/new" in Shell {
     <form
       class="card"
       on.submit={
+        // allow(unchecked-edit): This form starts blank, and only its options come from the server.
         id = await Server.sales.record(form)
         router.replace("/sales/{id}")
       }

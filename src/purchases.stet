@@ -1,0 +1,88 @@
+// A buyer's side of a sale, and their one review of it.
+import calls { Seen }
+import server/backend { Tx, User }
+import ../share/charging { Stars }
+import ../share/party_kinds { Trio }
+import ./access
+import ./parties { Party }
+import ./problems { Problem }
+import ./reviews { Review }
+import ./state { Comment, Complaint, State }
+
+pub data Purchase {
+  key id: Text,
+  item: Text,
+  parties: Trio<Party>,
+  recorded_at: Moment,
+  review: Review?,
+}
+
+// `ticked` has the ids of problems.
+pub data NewReview { stars: Stars, ticked: List<Text>, comment: Comment }
+
+fn shown(db: State, user: User, id: Str) -> Purchase {
+  sale = access.purchase(db, user, id)
+  Purchase {
+    id,
+    item: sale.item,
+    parties: parties.find_all(db, sale.parties),
+    recorded_at: sale.recorded_at,
+    review: reviews.of_sale(db, id),
+  }
+}
+
+// Gives the newest first.
+export query mine(user: User, db: State) -> List<Purchase> {
+  access.purchase_ids(db, user).map(id => shown(db, user, id))
+}
+
+export query one(user: User, db: State, id: Text) -> Purchase { shown(db, user, id) }
+
+// The buyer was shown who would receive their stars, so the list has to be the one that they saw.
+export mutation review(
+  user: User,
+  edit db: State,
+  edit tx: Tx,
+  id: Text,
+  seen_list: Seen<List<Problem>>,
+  written: NewReview,
+) {
+  // What's saved has the buyer's own stars, each problem that they ticked, and no other.
+  claim if succeeds {
+    db.reviews.row(id) is some(saved)
+      and saved.stars == written.stars
+      and (every ticked in written.ticked {
+        any it in saved.complaints { it.problem_id == ticked }
+      })
+      and (every it in saved.complaints { written.ticked.has(it.problem_id) })
+  }
+
+  sale = access.purchase(db, user, id)
+  if access.review_refusal(db, user, id, sale) is some(refusal) { fail refusal }
+  seen_list.check_unchanged(
+    problems.tickable(db),
+    message: "The list of problems has just changed. Check who gets your stars, and send it again.",
+  )
+
+  complaints = complaints_for(db, written.ticked)
+  db.reviews.insert(id, state.Review {
+    parties: sale.parties,
+    stars: written.stars,
+    complaints,
+    comment: written.comment,
+    written_at: tx.now,
+  })
+}
+
+// Copies each ticked problem from the list, once however often it was sent.
+fn complaints_for(db: State, ticked: [Text]) -> List<Complaint> {
+  var complaints = List<Complaint>()
+  for id in ticked {
+    if complaints.any(it => it.problem_id == id) { continue }
+    complaints.push(
+      db.complaint_about(id) else fail calls.invalid("That problem isn't on the list.")
+    )
+  }
+
+  complaints
+}
