@@ -3,6 +3,8 @@ import ./party_kinds { PartyKind }
 
 pub type Stars = Int where 1 <= it <= 5, "Choose from 1 to 5 stars."
 
+pub const all_stars: List<Stars> = [1, 2, 3, 4, 5]
+
 // Returns what one party receives from a review. `at_fault` has the party that answers for each
 // ticked problem.
 pub fn stars_for(party: PartyKind, stars: Stars, at_fault: [PartyKind]) -> Stars? {

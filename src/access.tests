@@ -99,7 +99,7 @@ fn set_up_users(name: Str) -> Customer {
   buyer.send(reviewing(buyer, reviewed, 4, ["Arrived late", "Messages went unanswered"]))
   _ = seller.send(Server.sales.record(new_sale(ids, "buyer-{name}", "Tea for {name}")))
   Customer {
-    people: [seller, buyer],
+    people: [buyer, seller],
     staff: [copy admin, copy clerk],  // They may see every user's data.
     staff_only: [
       "/_calls/people/*",

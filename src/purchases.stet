@@ -7,14 +7,18 @@ import ./access
 import ./parties { Party }
 import ./problems { Problem }
 import ./reviews { Review }
-import ./state { Comment, Complaint, State }
+import ./state { Complaint, State }
 
+pub type Comment = state.Comment
+
+// `refusal` says why it can't be reviewed now, if it can't.
 pub data Purchase {
   key id: Text,
   item: Text,
   parties: Trio<Party>,
   recorded_at: Moment,
   review: Review?,
+  refusal: Text?,
 }
 
 // `ticked` has the ids of problems.
@@ -28,6 +32,7 @@ fn shown(db: State, user: User, id: Str) -> Purchase {
     parties: parties.find_all(db, sale.parties),
     recorded_at: sale.recorded_at,
     review: reviews.of_sale(db, id),
+    refusal: access.review_refusal(db, user, id, sale)?.message,
   }
 }
 

@@ -1,4 +1,6 @@
-import server/scenarios { TestClient, anonymous }
+import test_tabs { BrowserTab, css }
+import server/scenarios { TestClient, anonymous, wait }
+import ../share/party_kinds { PartyKind }
 import ./account { joined }
 import ./main { play }
 import ./market { open_market, reviewing }
@@ -74,5 +76,61 @@ test "a retired problem is refused, since dropping it would charge all three" {
     retire(market.admin, "Arrived late")
     expect dewi.send(reviewing(dewi, market.sell("dewi"), 1, ["Arrived late"])) fails e
       and e.message == "That problem isn't on the list."
+  })
+}
+
+// ## Through the page
+
+// How many stars are lit under the maker, the reseller and the courier.
+fn lit(tab: BrowserTab) -> List<Int> {
+  PartyKind.all.map(kind => tab.count(css(".trio li.kind-{kind.name} .lit")))
+}
+
+test "the form shows where the stars will go, and that's where they go" with test_tabs {
+  play(() => {
+    market = open_market()
+    _ = (market.sell("dewi", "Sambal"), market.sell("dewi", "Coffee"))
+    tab = joined("dewi").open_tab("/purchases")
+    expect tab.texts(css(".waiting h2")) == ["Coffee", "Sambal"]
+    tab.click("Write a review of Sambal")
+    tab.click("Send my review")
+    expect tab.count(css("fieldset[name=stars] .field-error")) == 1
+
+    tab.click("2 stars")
+    expect lit(tab) == [2, 2, 2] and tab.has_text(css("form"), "this counts against all three")
+    tab.click("Stale or expired")
+    tab.click("Arrived late")
+    expect lit(tab) == [2, 0, 2]
+    tab.click("Stale or expired")
+    expect lit(tab) == [0, 0, 2] and not tab.has_text(css("form"), "this counts against all three")
+
+    tab.type("Anything to add?", "Four days late.")
+    tab.click("Send my review")
+    expect tab.is_visible("Thank you. This is where your stars went.") and lit(tab) == [0, 0, 2]
+    expect tab.texts(css(".complaint")) == ["Arrived late"] and tab.is_visible("Four days late.")
+
+    tab.click("Purchases")
+    expect tab.texts(css(".waiting h2")) == ["Coffee"]
+      and tab.texts(css(".earlier a")) == ["Sambal"]
+    expect tab.count(css(".earlier .lit")) == 2
+  })
+}
+
+test "a buyer is stopped if a problem that she has ticked is retired meanwhile" with test_tabs {
+  play(() => {
+    (market, dewi) = (open_market(), joined("dewi"))
+    id = market.sell("dewi")
+    tab = dewi.open_tab("/purchases/{id}")
+    tab.click("1 star")
+    tab.click("Arrived late")
+    retire(market.admin, "Arrived late")
+    wait(2s)
+    tab.click("Send my review")
+    expect tab.has_text(css("body"), "has changed since") and lit(tab) == [1, 1, 1]
+    expect received(dewi, id) is none
+
+    tab.click("Never arrived")
+    tab.click("Send my review")
+    expect received(dewi, id) == (0, 0, 1)
   })
 }

@@ -9,6 +9,7 @@ import ./ratings_screen
 import ./new_sale_screen
 import ./people_screen
 import ./problems_screen
+import ./purchase_screens
 import ./reset_screens
 import ./sale_screen
 import ./sales_screen

@@ -38,6 +38,7 @@ pub view Shell(children: view()) in Layout {
         if @me.workplace?.kind == :reseller {
           <NavLink to="sales" icon={icons.notebook_pen} label={translate("Sales")}/>
         }
+        <NavLink to="purchases" icon={icons.shopping_bag} label={translate("Purchases")}/>
         <NavLink to="" icon={icons.trophy} label={translate("Ratings")}/>
         <NavLink to="problems" icon={icons.list_checks} label={translate("Problems")}/>
         if @me.is_staff {

@@ -15,7 +15,13 @@ li {
 .who { display: grid; font-weight: 550; line-height: 1.25; overflow-wrap: anywhere }
 .who small { color: var(--muted-foreground); font-weight: 400 }
 
+.outcome { display: flex; grid-column: 1 / -1; align-items: center; gap: 0.3em; min-height: 1.3rem }
+.spared { color: var(--muted-foreground); font-size: 0.85em }
+li:has(.rated) { border-color: color-mix(in oklab, var(--kind) 45%, var(--card)) }
+li:has(.spared) { border-style: dashed; background: none }
+
 @media (max-width: 40rem) {
   .trio { grid-template-columns: 1fr; gap: 0.35rem }
   li { grid-template-columns: auto 1fr auto; padding-block: 0.4rem }
+  .outcome { grid-column: auto }
 }

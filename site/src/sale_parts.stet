@@ -1,7 +1,11 @@
 // A sale's three parties, side by side.
+import icons { Icon }
+import messages { translate }
+import ../../share/charging { Stars }
 import ../../share/party_kinds { PartyKind, Trio }
 import ../../src/parties { Party }
 import ./kinds { KindTile }
+import ./stars { StarRow }
 
 // `outcome` draws what goes under each name.
 pub view SaleParties(parties: Trio<Party>, outcome: view(PartyKind)) {
@@ -16,4 +20,13 @@ pub view SaleParties(parties: Trio<Party>, outcome: view(PartyKind)) {
       </li>
     }
   </ul>
+}
+
+// What one party gets from a review.
+pub view Received(stars: Stars?) {
+  if stars is some(count) {
+    <span class="outcome rated"><StarRow stars={count}/></span>
+  } else {
+    <span class="outcome spared"><Icon name={icons.shield_check}/>{translate("Not counted")}</span>
+  }
 }

@@ -1,0 +1,4 @@
+.review { --gap: 0.65rem }
+h3 { min-width: 0; overflow-wrap: anywhere }
+.complaint { color: var(--kind); background: var(--kind-tint) }
+.words { white-space: pre-line; overflow-wrap: anywhere }

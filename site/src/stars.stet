@@ -1,0 +1,54 @@
+// Stars to read, and stars to choose.
+import icons { Icon }
+import messages { translate }
+import ../../share/charging { Stars }
+
+table Say           | text: Literal? {
+  stars(count: Int) | `{count, plural, one {# star} other {# stars}}`
+}
+
+Say is translated
+
+pub fn in_words(count: Int) -> Text { say(:stars(count)) }
+
+pub view StarRow(stars: Int) {
+  <span class="stars" role="img" aria-label={in_words(stars)}>
+    for place in 1..=5 {
+      <Icon name={icons.star} class={if place <= stars { "lit" } else { "unlit" }}/>
+    }
+  </span>
+}
+
+// These are radio buttons underneath, so the arrow keys and screen readers work as usual.
+pub view StarPicker(edit stars: Stars?) {
+  <fieldset name="stars">
+    <legend>{translate("How was it?")}</legend>
+    <div class="picker">
+      for choice in charging.all_stars {
+        <label>
+          <input
+            type="radio"
+            name="stars"
+            value={choice}
+            required
+            aria-label={in_words(choice)}
+            checked={@stars == choice}
+            on.change={@stars = choice}
+          />
+          <Icon name={icons.star} class={if choice <= (@stars else 0) { "lit" } else { "unlit" }}/>
+        </label>
+      }
+      if @stars is some(chosen) { <strong>{verdict(chosen)}</strong> }
+    </div>
+  </fieldset>
+}
+
+fn verdict(stars: Stars) -> Text {
+  match stars {
+    1 => translate("Very bad")
+    2 => translate("Bad")
+    3 => translate("All right")
+    4 => translate("Good")
+    else => translate("Excellent")
+  }
+}
