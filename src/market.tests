@@ -54,3 +54,17 @@ pub fn reviewing(
   written = NewReview { stars, ticked: ticked.map(words => listed(buyer, words).id), comment }
   Server.purchases.review(sale_id, seen_list, written)
 }
+
+// Has Sari sell something to Dewi, who reviews it. Returns the sale's id.
+pub fn Market.reviewed(
+  self,
+  dewi: TestClient,
+  stars: Stars,
+  ticked: [Str] = [],
+  comment: Comment = "",
+  item: Item = "Sambal",
+) -> Text {
+  id = @sell("dewi", item)
+  dewi.send(reviewing(dewi, id, stars, ticked, comment))
+  id
+}

@@ -7,6 +7,7 @@ import ./parties
 import ./people
 import ./problems
 import ./purchases
+import ./ratings
 import ./reset
 import ./sales
 import ./state { database }
@@ -25,6 +26,7 @@ pub fn add(edit router: backend.Router) {
   people.add_routes(edit router)
   problems.add_routes(edit router)
   purchases.add_routes(edit router)
+  ratings.add_routes(edit router)
   reset.add_routes(edit router)
   sales.add_routes(edit router)
   backend.add_sign_out(edit router, database)

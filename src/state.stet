@@ -62,6 +62,54 @@ pub fn Review.stars_for(self, party: PartyKind) -> Stars? {
   charging.stars_for(party, @stars, @complaints.map(complaint => complaint.charged_to))
 }
 
+// The brief's rule, for proofs: a party is owed a review of its sale if it answers for a ticked
+// problem, or if nothing was ticked.
+pub spec fn Review.is_owed_to(self, party_id: Text) -> Bool {
+  any kind: PartyKind {
+    @parties.of(kind) == party_id
+      and (@complaints.size == 0 or any it in @complaints { it.charged_to == kind })
+  }
+}
+
+// Each key begins with the id of one of the review's three parties.
+pub data ReviewIndexes {
+  received: store.Index<(Text, Int)>,          // with the stars, if the party received them
+  spared: store.Index<(Text, Int)>,            // with the stars, if it didn't
+  complaints: store.Index<(Text, Text, Int)>,  // with a problem's id, and the kind that was charged
+}
+
+pub ReviewIndexes is store.Indexes<Text, Review> {
+  fn add_keys(edit self, _id: Text, review: Review) {
+    claim every key: (Text, Int) {
+      @received.has(key)
+        == (old @received.has(key) or (key.1 == review.stars and review.is_owed_to(key.0)))
+    }
+
+    @add_party(review, :maker)
+    @add_party(review, :reseller)
+    @add_party(review, :courier)
+  }
+}
+
+fn ReviewIndexes.add_party(edit self, review: Review, kind: PartyKind) {
+  claim every key: (Text, Int) {
+    @received.has(key)
+      == (old @received.has(key)
+        or (key.0 == review.parties.of(kind) and review.stars_for(kind) == key.1))
+  }
+
+  party_id = review.parties.of(kind)
+  if review.stars_for(kind) is some(stars) {
+    @received.add((party_id, stars))
+  } else {
+    @spared.add((party_id, review.stars))
+  }
+
+  for it in review.complaints {
+    @complaints.add((party_id, it.problem_id, Int(it.charged_to)))
+  }
+}
+
 pub type State {
   // By user id. Show these to others, and not email addresses.
   pub names: store.Table<Text, Name> = store.Table(),
@@ -74,7 +122,8 @@ pub type State {
   pub sales: store.Table<Text, Sale, store.InMemory, SaleIndexes> = store.Table(),  // by id
   // Each sale's buyer, by the sale's id. A row's owner is the reseller.
   pub contacts: store.Table<Text, Private<Contact>> = store.Table(),
-  pub reviews: store.Table<Text, Review> = store.Table(),  // by the sale's id
+  // by the sale's id
+  pub reviews: store.Table<Text, Review, store.InMemory, ReviewIndexes> = store.Table(),
 }
 
 // Returns what ticking this problem would put in a review now, or none if it can't be ticked.
