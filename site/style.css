@@ -28,6 +28,8 @@
 
 .tile svg { width: 1.2em; height: 1.2em }
 
+.party-title { --gap: 0.9rem; flex: 1 1 14rem; flex-wrap: nowrap }
+.party-title .tile { font-size: 1.5rem }
 .party-chip { display: inline-flex; align-items: center; gap: 0.35em; color: var(--kind); font-weight: 550 }
 .party-chip svg { flex: none }
 

@@ -1,8 +1,9 @@
-import server/scenarios { kill, start }
+import test_tabs { css }
+import server/scenarios { becomes_true, kill, start }
 import ../share/party_kinds { Trio }
 import ./account { joined }
 import ./main { play }
-import ./market { add_party, new_sale, open_market, reviewing }
+import ./market { Market, add_party, new_sale, open_market, reviewing }
 import ./problems { move_problem }
 import ./sales
 
@@ -66,5 +67,70 @@ test "every rating matches a tally kept by hand, even after a restart" (steps: S
           == withheld.count(it => it == (standing.party.id, stars))
       }
     }
+  })
+}
+
+// ## Through the page
+
+// The maker gets 5, 5 and 2, the reseller 5, 5 and 4, and the courier 5, 5, 1, 2 and 2.
+fn busy_market() -> Market {
+  (market, dewi) = (open_market(), joined("dewi"))
+  for _ in 0..2 { _ = market.reviewed(dewi, 5) }
+  _ = market.reviewed(dewi, 4, ["Messages went unanswered"])
+  _ = market.reviewed(dewi, 1, ["Arrived late", "Parcel crushed or wet"])
+  _ = market.reviewed(dewi, 2, ["Arrived late"])
+  _ = market.reviewed(dewi, 2, ["Arrived late", "Stale or expired"])
+  _ = market.sell("dewi")
+  market
+}
+
+test "a reseller sees that late parcels haven't spoiled her name" with test_tabs {
+  play(() => {
+    market = busy_market()
+    tab = market.sari.open_tab("/partners/{market.ids.reseller}")
+    expect tab.texts(css(".own-rating p")) == ["4.7", "From 3 reviews"]
+    expect tab.texts(css(".spread .number")) == ["2", "1", "0", "0", "0"]
+    expect tab.attribute(css(".spread li:first-child .fill"), "style")?.contains("66%") == true
+    expect tab.texts(css(".shield p")) == [
+      "3 reviews were about other partners’ mistakes, and didn’t count for Warung Sari.",
+      "If every review counted, the rating would be 3.2.",
+    ]
+
+    expect tab.texts(css(".own-problems .name, .own-problems .number"))
+      == ["Messages went unanswered", "1"]
+    expect tab.texts(css(".other-problems .name"))
+      == ["Arrived late", "Stale or expired", "Parcel crushed or wet"]
+    expect tab.texts(css(".other-problems .number")) == ["3", "1", "1"]
+  })
+}
+
+test "the board has each kind's ratings, with the unrated last, and adds up the lost stars"
+    with test_tabs {
+  play(() => {
+    market = busy_market()
+    _ = add_party(market.admin, :courier, "Andalan")
+    tab = joined("budi").open_tab("/")
+    expect tab.texts(css(".legend strong")) == ["3 stars", "1 star", "10 stars"]
+    expect tab.attribute(css(".band .kind-courier"), "style")?.contains("71%") == true
+    cells = css("tbody th, tbody td")
+    expect tab.texts(cells) == ["Warung Sari", "", "4.7", "3", "1", "3"]
+    tab.click(test_tabs.role(:tab, "Makers"))
+    expect tab.texts(cells) == ["Dapur Nenek", "", "4.0", "3", "3", "3"]
+    tab.click(test_tabs.role(:tab, "Couriers"))
+    expect tab.texts(cells)
+      == ["Kilat", "", "3.0", "5", "10", "1", "Andalan", "", "–", "0", "0", "0"]
+  })
+}
+
+test "an open scorecard follows new reviews, and a party with none has no rating" with test_tabs {
+  play(() => {
+    (market, dewi) = (open_market(), joined("dewi"))
+    tab = market.sari.open_tab("/partners/{market.ids.reseller}")
+    _ = market.reviewed(dewi, 1, ["Never arrived"])
+    expect becomes_true(
+      2s,
+      () => tab.is_visible("If every review counted, the rating would be 1.0."),
+    )
+    expect tab.texts(css(".own-rating p")) == ["–", "No review has counted yet"]
   })
 }

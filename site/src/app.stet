@@ -7,6 +7,7 @@ import ./layout { Layout }
 import ./account_screen
 import ./ratings_screen
 import ./new_sale_screen
+import ./party_screen
 import ./people_screen
 import ./problems_screen
 import ./purchase_screens

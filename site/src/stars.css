@@ -1,5 +1,7 @@
 .stars { display: inline-flex; flex: none; gap: 0.08em; vertical-align: -0.15em }
 .stars svg { width: 1.1em; height: 1.1em }
+.average { display: inline-flex; align-items: center; gap: 0.2em; font-weight: 650 }
+.average svg { width: 0.9em; height: 0.9em }
 svg { fill: currentColor; stroke-width: 1.25 }
 .lit { color: var(--star) }
 .unlit { color: var(--border) }

@@ -1,7 +1,9 @@
 // Stars to read, and stars to choose.
 import icons { Icon }
+import locale
 import messages { translate }
 import ../../share/charging { Stars }
+import ../../share/rating { Rating }
 
 table Say           | text: Literal? {
   stars(count: Int) | `{count, plural, one {# star} other {# stars}}`
@@ -16,6 +18,18 @@ pub view StarRow(stars: Int) {
     for place in 1..=5 {
       <Icon name={icons.star} class={if place <= stars { "lit" } else { "unlit" }}/>
     }
+  </span>
+}
+
+pub fn average_text(rating: Rating) -> Text {
+  tenths = rating.tenths() else return "–"
+  locale.number(F64(tenths) / 10.0, decimals: 1)
+}
+
+pub view Average(rating: Rating) {
+  <span class="average">
+    <Icon name={icons.star} class={if rating.review_count() > 0 { "lit" } else { "unlit" }}/>
+    {average_text(rating)}
   </span>
 }
 
