@@ -21,6 +21,7 @@ test "each route keeps users apart" with scenarios {
     :shared("/_calls/problems/history"),
     :shared("/_calls/problems/to_tick"),
     :shared("/_calls/ratings/*"),
+    :shared("/_calls/reviews/of_party"),
     // Any reseller may work with any maker and any courier.
     :shared_reply("POST /_calls/sales/suppliers"),
     :shared_input("POST /_calls/sales/record", "maker_id"),

@@ -23,7 +23,7 @@ test "staff add a partner, but not twice" with scenarios, test_tabs {
 test "a member can't add a partner" with scenarios, test_tabs {
   play(() => {
     ann = joined("ann")
-    expect not ann.open_tab("/").is_visible("Add a partner")
+    expect not ann.open_tab("/ratings").is_visible("Add a partner")
     adding = Server.parties.add(:maker, PartyDetails { name: "Ann's", town: "" })
     expect ann.send(adding) fails e and e.kind is :forbidden
   })

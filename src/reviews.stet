@@ -1,4 +1,5 @@
 // A review as every member may see it, which says nothing of who wrote it.
+import server/backend { User }
 import ../share/charging { Stars }
 import ../share/party_kinds { PartyKind, Trio }
 import ../share/wording { Wording }
@@ -17,6 +18,24 @@ pub data Review {
   received: Trio<Stars?>,
   comment: Text,
   written_at: Moment,
+}
+
+// `next` is what to pass as `after` for the following page, if there is one.
+pub data ReviewPage { reviews: List<Review>, next: Text? }
+
+const page_size = 10
+
+// Gives the reviews of a party's sales that counted for it, or those that didn't, newest first.
+export query of_party(
+  _user: User,
+  db: State,
+  party_id: Text,
+  counted: Bool,
+  after: Text,
+) -> ReviewPage {
+  newest_first = db.reviews.all_by(it => it.timeline).under((party_id, counted)).reversed()
+  page = newest_first.page(after, page_size, (id, _) => of_sale(db, id))
+  ReviewPage { reviews: page.items, next: page.next }
 }
 
 pub fn of_sale(db: State, id: Str) -> Review? {

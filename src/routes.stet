@@ -9,6 +9,7 @@ import ./problems
 import ./purchases
 import ./ratings
 import ./reset
+import ./reviews
 import ./sales
 import ./state { database }
 
@@ -28,6 +29,7 @@ pub fn add(edit router: backend.Router) {
   purchases.add_routes(edit router)
   ratings.add_routes(edit router)
   reset.add_routes(edit router)
+  reviews.add_routes(edit router)
   sales.add_routes(edit router)
   backend.add_sign_out(edit router, database)
   router.background(() => account_mail.send_codes(database))

@@ -8,6 +8,7 @@ import ../share/party_kinds { PartyKind, Trio }
 import ./access
 import ./mailbox
 import ./parties { Party }
+import ./reviews { Review }
 import ./state { Contact, Item, Name, State }
 
 pub data NewSale {
@@ -25,6 +26,7 @@ pub data Sale {
   buyer_name: Text,
   buyer_email: Text,
   recorded_at: Moment,
+  review: Review?,
 }
 
 pub Sale is fields.Fields
@@ -41,6 +43,7 @@ fn shown(db: State, user: User, id: Str) -> Sale {
     buyer_name: buyer.name,
     buyer_email: buyer.email,
     recorded_at: saved.recorded_at,
+    review: reviews.of_sale(db, id),
   }
 }
 

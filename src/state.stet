@@ -73,8 +73,9 @@ pub spec fn Review.is_owed_to(self, party_id: Text) -> Bool {
 
 // Each key begins with the id of one of the review's three parties.
 pub data ReviewIndexes {
-  received: store.Index<(Text, Int)>,          // with the stars, if the party received them
-  spared: store.Index<(Text, Int)>,            // with the stars, if it didn't
+  received: store.Index<(Text, Int)>,  // with the stars, if the party received them
+  spared: store.Index<(Text, Int)>,  // with the stars, if it didn't
+  timeline: store.Index<(Text, Bool, Moment)>,  // with whether it did, and the review's time
   complaints: store.Index<(Text, Text, Int)>,  // with a problem's id, and the kind that was charged
 }
 
@@ -105,6 +106,7 @@ fn ReviewIndexes.add_party(edit self, review: Review, kind: PartyKind) {
     @spared.add((party_id, review.stars))
   }
 
+  @timeline.add((party_id, review.stars_for(kind) is not none, review.written_at))
   for it in review.complaints {
     @complaints.add((party_id, it.problem_id, Int(it.charged_to)))
   }

@@ -6,6 +6,7 @@ import site
 import ./layout { Layout }
 import ./account_screen
 import ./ratings_screen
+import ./home_screen
 import ./new_sale_screen
 import ./party_screen
 import ./people_screen

@@ -5,7 +5,7 @@ import messages { translate }
 import router
 import widgets/dialog
 import widgets/toasts
-import ../../src/account
+import ../../src/account { Me }
 import ./sign_in { SignInAgain }
 
 // Goes around every screen.
@@ -34,17 +34,7 @@ pub view Shell(children: view()) in Layout {
   <div class="shell">
     <header>
       <Brand/>
-      <nav>
-        if @me.workplace?.kind == :reseller {
-          <NavLink to="sales" icon={icons.notebook_pen} label={translate("Sales")}/>
-        }
-        <NavLink to="purchases" icon={icons.shopping_bag} label={translate("Purchases")}/>
-        <NavLink to="" icon={icons.trophy} label={translate("Ratings")}/>
-        <NavLink to="problems" icon={icons.list_checks} label={translate("Problems")}/>
-        if @me.is_staff {
-          <NavLink to="people" icon={icons.users} label={translate("People")}/>
-        }
-      </nav>
+      <Navigation me={@me}/>
       <a class="row account" href="/account" aria-label={translate("Your account")}>
         <Avatar name={@me.name}/>
         <span class="wide-only">{@me.name}</span>
@@ -60,8 +50,25 @@ pub view Brand() {
   <a class="brand" href="/"><Icon name={icons.star}/>"Whose Star Was Lost"</a>
 }
 
-view NavLink(to: Str, icon: icons.Drawing, label: Str) {
-  <a href="/{to}" aria-current={if router.segments().first() == to { "page" }}>
+view Navigation(me: Me) {
+  <nav>
+    if me.workplace is some(party) {
+      <NavLink to="/partners/{party.id}" icon={icons.star} label={translate("My rating")}/>
+      if party.kind is :reseller {
+        <NavLink to="/sales" icon={icons.notebook_pen} label={translate("Sales")}/>
+      }
+    }
+    <NavLink to="/purchases" icon={icons.shopping_bag} label={translate("Purchases")}/>
+    <NavLink to="/ratings" icon={icons.trophy} label={translate("Ratings")}/>
+    <NavLink to="/problems" icon={icons.list_checks} label={translate("Problems")}/>
+    if me.is_staff {
+      <NavLink to="/people" icon={icons.users} label={translate("People")}/>
+    }
+  </nav>
+}
+
+view NavLink(to: Href, icon: icons.Drawing, label: Str) {
+  <a href={to} aria-current={if router.url.starts_with("{to}") { "page" }}>
     <Icon name={icon}/>
     {label}
   </a>

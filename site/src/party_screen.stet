@@ -1,12 +1,26 @@
 // One party's own page.
+import messages { translate }
+import widgets/tabs
 import ../../src/ratings
+import ../../src/reviews
 import ./kinds { KindTile }
 import ./layout { Shell }
+import ./review_card { ReviewCard }
 import ./scorecard { ScorecardView }
 
-view PartyScreen(id: Text) at "/partners/{id}" in Shell {
+view PartyScreen(
+  id: Text,
+  edit counted: Bool = true,
+  edit after: Text = "",
+) at "/partners/{id}" in Shell {
   live card = await Server.ratings.scorecard(id)
+  live page = await Server.reviews.of_party(id, @counted, @after)
   live party = @card.standing.party
+
+  fn turn_to(cursor: Str) {
+    @after = cursor
+    Window.focus("reviews-heading")
+  }
 
   <title>{@party.name}</title>
   <header>
@@ -21,4 +35,32 @@ view PartyScreen(id: Text) at "/partners/{id}" in Shell {
     </div>
   </header>
   <ScorecardView card={@card}/>
+  <section>
+    <h2 id="reviews-heading" tabindex="-1">{translate("Reviews")}</h2>
+    <tabs.Tabs
+      id="reviews"
+      aria-label={translate("Reviews")}
+      items={[true, false]}
+      selected={@counted}
+      on.select={(@counted, @after) = (value, "")}
+    >
+      view label(is_counted) {
+        {if is_counted { translate("Counted") } else { translate("Charged to others") }}
+      }
+    </tabs.Tabs>
+    <tabs.Panel id="reviews" class="stack">
+      if @page.reviews.is_empty() {
+        <p class="empty">{translate("There are no such reviews yet.")}</p>
+      }
+      for review in @page.reviews { <ReviewCard review={review}/> }
+      <div class="row">
+        if @after != "" {
+          <button on.click={turn_to("")}>{translate("Newest reviews")}</button>
+        }
+        if @page.next is some(next) {
+          <button class="end" on.click={turn_to(next)}>{translate("Older reviews")}</button>
+        }
+      </div>
+    </tabs.Panel>
+  </section>
 }

@@ -31,7 +31,7 @@ fn row_for(standing: Standing) -> Row {
   }
 }
 
-view RatingsScreen(edit kind: PartyKind = :reseller) at "/" in Shell {
+view RatingsScreen(edit kind: PartyKind = :reseller) at "/ratings" in Shell {
   live me = await Server.account.me()
   live board = await Server.ratings.board()
   var is_adding = false

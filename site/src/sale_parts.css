@@ -13,6 +13,8 @@ li {
 }
 
 .who { display: grid; font-weight: 550; line-height: 1.25; overflow-wrap: anywhere }
+.who a { color: inherit; text-decoration: none }
+.who a:hover { text-decoration: underline }
 .who small { color: var(--muted-foreground); font-weight: 400 }
 
 .outcome { display: flex; grid-column: 1 / -1; align-items: center; gap: 0.3em; min-height: 1.3rem }

@@ -14,7 +14,8 @@ pub view SaleParties(parties: Trio<Party>, outcome: view(PartyKind)) {
       <li class="kind-{kind.name}">
         <KindTile kind={kind}/>
         <div class="who">
-          <small>{kinds.label(kind)}</small><span>{parties.of(kind).name}</span>
+          <small>{kinds.label(kind)}</small>
+          <a href="/partners/{parties.of(kind).id}">{parties.of(kind).name}</a>
         </div>
         outcome(kind)
       </li>

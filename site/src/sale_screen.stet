@@ -3,6 +3,7 @@ import locale
 import messages
 import ../../src/sales
 import ./layout { Shell }
+import ./review_card { ReviewCard }
 import ./sale_parts { SaleParties }
 
 table Say                                  | text: Literal? {
@@ -22,6 +23,10 @@ view SaleScreen(id: Text) at "/sales/{id}" in Shell {
         {say(:sold(@sale.buyer_name, @sale.buyer_email, locale.moment_date(@sale.recorded_at)))}
       </p>
     </hgroup>
-    <SaleParties parties={@sale.parties}/>
+    if @sale.review is some(review) {
+      <ReviewCard review={review}/>
+    } else {
+      <SaleParties parties={@sale.parties}/>
+    }
   </div>
 }

@@ -1,0 +1,33 @@
+import test_tabs { css }
+import server/scenarios
+import ./account { joined }
+import ./main { play }
+import ./market { open_market }
+
+with scenarios
+
+test "each person starts on their own screen" with test_tabs {
+  play(() => {
+    market = open_market()
+    expect market.sari.open_tab("/").address() == "/partners/{market.ids.reseller}"
+    expect market.admin.open_tab("/").address() == "/ratings"
+    expect joined("dewi").open_tab("/").address() == "/purchases"
+  })
+}
+
+test "a party's reviews come ten at a time, apart from those charged to others" with test_tabs {
+  play(() => {
+    (market, dewi) = (open_market(), joined("dewi"))
+    for number in 1..=12 { _ = market.reviewed(dewi, 5, item: "Jar {number}") }
+    _ = market.reviewed(dewi, 1, ["Arrived late"], item: "Late jar")
+
+    tab = market.sari.open_tab("/")
+    items = css(".review h3")
+    expect tab.texts(items) == List.filled_by(10, i => Text("Jar {12 - i}"))
+    tab.click("Older reviews")
+    expect tab.texts(items) == ["Jar 2", "Jar 1"] and not tab.is_visible("Older reviews")
+    tab.click("Charged to others")
+    expect tab.texts(items) == ["Late jar"]
+    expect tab.texts(css(".trio .kind-reseller .outcome")) == ["Not counted"]
+  })
+}
