@@ -39,7 +39,11 @@
 .thirds { display: grid; gap: 1rem; grid-template-columns: repeat(auto-fit, minmax(min(17rem, 100%), 1fr)) }
 .thirds > * { align-content: start }
 .halves { display: grid; gap: 1rem; grid-template-columns: repeat(auto-fit, minmax(min(16rem, 100%), 1fr)) }
+.sidebar-first { display: grid; align-items: start; gap: 2rem; grid-template-columns: minmax(0, 1fr) }
+@media (min-width: 64rem) { .sidebar-first { grid-template-columns: 24rem minmax(0, 1fr) } }
 .sheet { --gap: 1.25rem; width: 100%; max-width: 44rem; margin-inline: auto }
+label :has(> [role=combobox]), label [role=combobox] { width: 100% }
+h1, h2, hgroup { overflow-wrap: anywhere }
 .short-form { max-width: 30rem }
 
 .sign-in { width: 100%; max-width: 24rem; margin-inline: auto }

@@ -8,6 +8,7 @@ import ./market { add_party, new_sale, open_market, reviewing }
 import ./people { invited }
 import ./problems
 import ./sales
+import ./reviews
 
 // This fails if a user can see or change what's another's, or use what's only for staff. It finds
 // each export by itself. What the app is meant to share is listed here.
@@ -48,7 +49,7 @@ test "only staff can tell what a member's email address is" with scenarios {
 test "a sale's maker, its courier and other members can't tell who the buyer is" with scenarios {
   set_time_limit(5m)
   two_worlds.run(play, worlds => {
-    market = open_market()
+    (market, dewi, budi) = (open_market(), joined("dewi"), joined("budi"))
     outsiders = [
       invited("nenek", party_id: market.ids.maker).0,
       invited("joko", party_id: market.ids.courier).0,
@@ -57,10 +58,13 @@ test "a sale's maker, its courier and other members can't tell who the buyer is"
     _ = worlds.secretly_either(
       owner: market.sari,
       outsiders: outsiders,
-      () => market.sari.post_call(Server.sales.record(new_sale(market.ids, "dewi"))),
-      () => market.sari.post_call(Server.sales.record(new_sale(market.ids, "budi"))),
+      () => dewi.post_call(reviewing(dewi, market.sell("dewi"), 2, ["Arrived late"])),
+      () => budi.post_call(reviewing(budi, market.sell("budi"), 2, ["Arrived late"])),
     )
     try_staff_calls(outsiders)
+    for outsider in outsiders {
+      expect outsider.send(Server.reviews.of_party(market.ids.courier, true, "")).reviews.size == 1
+    }
   })
 }
 

@@ -16,7 +16,11 @@ view NewSaleScreen() at "/sales/new" in Shell {
   <div class="stack sheet">
     <hgroup>
       <h1>{translate("New sale")}</h1>
-      <p>{translate("Only the owner of this email address will be able to review it.")}</p>
+      <p>
+        {translate(
+          "Only the buyer can review it. Their review shows other members what was sold, but not to whom."
+        )}
+      </p>
     </hgroup>
     <form
       class="card"

@@ -34,33 +34,35 @@ view PartyScreen(
       </hgroup>
     </div>
   </header>
-  <ScorecardView card={@card}/>
-  <section>
-    <h2 id="reviews-heading" tabindex="-1">{translate("Reviews")}</h2>
-    <tabs.Tabs
-      id="reviews"
-      aria-label={translate("Reviews")}
-      items={[true, false]}
-      selected={@counted}
-      on.select={(@counted, @after) = (value, "")}
-    >
-      view label(is_counted) {
-        {if is_counted { translate("Counted") } else { translate("Charged to others") }}
-      }
-    </tabs.Tabs>
-    <tabs.Panel id="reviews" class="stack">
-      if @page.reviews.is_empty() {
-        <p class="empty">{translate("There are no such reviews yet.")}</p>
-      }
-      for review in @page.reviews { <ReviewCard review={review}/> }
-      <div class="row">
-        if @after != "" {
-          <button on.click={turn_to("")}>{translate("Newest reviews")}</button>
+  <div class="sidebar-first">
+    <ScorecardView card={@card}/>
+    <section class="stack">
+      <h2 id="reviews-heading" tabindex="-1">{translate("Reviews")}</h2>
+      <tabs.Tabs
+        id="reviews"
+        aria-label={translate("Reviews")}
+        items={[true, false]}
+        selected={@counted}
+        on.select={(@counted, @after) = (value, "")}
+      >
+        view label(is_counted) {
+          {if is_counted { translate("Counted") } else { translate("Charged to others") }}
         }
-        if @page.next is some(next) {
-          <button class="end" on.click={turn_to(next)}>{translate("Older reviews")}</button>
+      </tabs.Tabs>
+      <tabs.Panel id="reviews" class="stack">
+        if @page.reviews.is_empty() {
+          <p class="empty">{translate("There are no such reviews yet.")}</p>
         }
-      </div>
-    </tabs.Panel>
-  </section>
+        for review in @page.reviews { <ReviewCard review={review}/> }
+        <div class="row">
+          if @after != "" {
+            <button on.click={turn_to("")}>{translate("Newest reviews")}</button>
+          }
+          if @page.next is some(next) {
+            <button class="end" on.click={turn_to(next)}>{translate("Older reviews")}</button>
+          }
+        </div>
+      </tabs.Panel>
+    </section>
+  </div>
 }

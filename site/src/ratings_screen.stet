@@ -115,8 +115,7 @@ view RatingsTable(kind: PartyKind, rows: List<Row>) {
     data_table.column("lost", translate("Stars lost"), searchable: false),
     data_table.column("spared", translate("Charged to others"), searchable: false),
   ]
-  live table =
-    data_table.table(rows, row => row.party.id, @columns, default_sort: "-tenths,-counted")
+  live table = data_table.table(rows, row => row.party.id, @columns, default_sort: "-tenths")
 
   <data_table.Search table={@table}/>
   <data_table.Table

@@ -1,4 +1,5 @@
 .review { --gap: 0.65rem }
+.review > * { margin-block: 0 }
 h3 { min-width: 0; overflow-wrap: anywhere }
 .complaint { color: var(--kind); background: var(--kind-tint) }
 .words { white-space: pre-line; overflow-wrap: anywhere }

@@ -14,5 +14,5 @@ form :global(legend), h2 { font-size: 1.05rem; font-weight: 600 }
 }
 
 .group label:has(:checked) { border-color: var(--kind); background: var(--kind-tint) }
-.preview { --gap: 0.6rem; padding: 0.9rem; border-radius: var(--radius); background: var(--muted) }
+.preview { --gap: 0.6rem }
 footer small { flex: 1 1 14rem }

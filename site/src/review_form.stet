@@ -35,7 +35,7 @@ pub view ReviewForm(purchase: Purchase, listed: List<Problem>) {
       <div class="groups">
         for kind in PartyKind.all {
           <div class="group kind-{kind.name}">
-            <span class="party-chip"><KindIcon kind={kind}/>{topic(kind)}</span>
+            <span class="party-chip"><KindIcon kind={kind}/>{kinds.label(kind)}</span>
             for problem in listed if problem.details.charged_to == kind {
               <label>
                 <input
@@ -90,12 +90,4 @@ view Preview(purchase: Purchase, given: Stars, at_fault: [PartyKind]) {
       </p>
     }
   </div>
-}
-
-fn topic(kind: PartyKind) -> Text {
-  match kind {
-    :maker => translate("The goods")
-    :reseller => translate("The service")
-    :courier => translate("The delivery")
-  }
 }

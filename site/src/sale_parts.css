@@ -19,8 +19,8 @@ li {
 
 .outcome { display: flex; grid-column: 1 / -1; align-items: center; gap: 0.3em; min-height: 1.3rem }
 .spared { color: var(--muted-foreground); font-size: 0.85em }
-li:has(.rated) { border-color: color-mix(in oklab, var(--kind) 45%, var(--card)) }
-li:has(.spared) { border-style: dashed; background: none }
+li:has(.rated) { border-color: transparent; background: var(--kind-tint) }
+li:has(.spared) { border-style: dashed }
 
 @media (max-width: 40rem) {
   .trio { grid-template-columns: 1fr; gap: 0.35rem }

@@ -21,7 +21,7 @@ pub view ScorecardView(card: Scorecard) {
   live kind = card.standing.party.kind
   live most = card.problems.first()?.count else 0
 
-  <div class="halves">
+  <div class="stack">
     <OwnRating rating={card.standing.rating}/>
     <Spared standing={card.standing}/>
     <section class="card stack own-problems">

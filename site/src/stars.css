@@ -4,7 +4,7 @@
 .average svg { width: 0.9em; height: 0.9em }
 svg { fill: currentColor; stroke-width: 1.25 }
 .lit { color: var(--star) }
-.unlit { color: var(--border) }
+.unlit { color: color-mix(in oklab, var(--foreground) 18%, var(--card)) }
 
 .picker { display: flex; flex-wrap: wrap; align-items: center }
 .picker label { position: relative; padding: 0.2rem }
