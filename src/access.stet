@@ -3,7 +3,7 @@ import calls { CallError }
 import server/backend { User }
 import server/private_rows
 import ./roles { Role }
-import ./state { Contact, Sale, State }
+import ./state { Canceler, Contact, Sale, State }
 
 pub fn is_staff(user: User) -> Bool { user.role >= Role.staff.rank() }
 pub fn is_admin(user: User) -> Bool { user.role >= Role.admin.rank() }
@@ -88,10 +88,15 @@ pub fn review_refusal(db: State, user: User, id: Str, bought: Sale) -> CallError
   spec own = db.workplaces.row(user.id)
   spec is_outsider =
     own != bought.parties.maker and own != bought.parties.reseller and own != bought.parties.courier
-  claim (result is none) == (db.reviews.row(id) is none and is_outsider)
+  claim (result is none)
+    == (db.reviews.row(id) is none and db.cancellations.row(id) is none and is_outsider)
 
   if db.reviews.has(id) {
     return calls.invalid("You've already reviewed this purchase.")
+  }
+
+  if db.cancellations.has(id) {
+    return calls.invalid("This sale was canceled, so it can't be reviewed.")
   }
 
   if db.workplaces.get(user.id) is some(party_id) and bought.parties.has(party_id) {
@@ -99,4 +104,29 @@ pub fn review_refusal(db: State, user: User, id: Str, bought: Sale) -> CallError
   }
 
   none
+}
+
+// ## Canceling a sale
+
+// This is long enough to mend a slip, and too short to wait and see whether the buyer is pleased.
+const reseller_cancel_time = 24h
+
+// Returns the capacity in which this user may cancel the sale now, or fails with why they may not.
+pub fn canceler(db: State, user: User, id: Str, now: Moment) -> Canceler {
+  saved = db.sales.get(id) else fail calls.not_found(no_such_sale)
+  is_buyer = db.mailboxes.get(user.id) == saved.buyer
+  if not is_buyer and not sees_sales_of(db, user, saved.parties.reseller) {
+    fail calls.not_found(no_such_sale)
+  }
+
+  if db.reviews.has(id) {
+    fail calls.invalid("This sale has been reviewed, so it can't be canceled.")
+  }
+
+  if db.cancellations.has(id) { fail calls.invalid("This sale has already been canceled.") }
+
+  if is_buyer { return :buyer }
+  if is_staff(user) { return :staff }
+  if now < saved.recorded_at + reseller_cancel_time { return :reseller }
+  fail calls.forbidden("A sale can only be canceled in its first 24 hours. Ask the staff to do it.")
 }

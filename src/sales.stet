@@ -2,7 +2,7 @@
 import calls
 import email { Email }
 import fields
-import server/backend { Tx, User }
+import server/backend { Now, Tx, User }
 import server/private_rows { Private }
 import ../share/party_kinds { PartyKind, Trio }
 import ./access
@@ -10,6 +10,9 @@ import ./mailbox
 import ./parties { Party }
 import ./reviews { Review }
 import ./state { Contact, Item, Name, State }
+
+pub type Canceler = state.Canceler
+pub type Status = waiting | reviewed | canceled
 
 pub data NewSale {
   buyer_name: Name,
@@ -26,7 +29,9 @@ pub data Sale {
   buyer_name: Text,
   buyer_email: Text,
   recorded_at: Moment,
+  status: Status,
   review: Review?,
+  canceled_by: Canceler?,
 }
 
 pub Sale is fields.Fields
@@ -43,7 +48,19 @@ fn shown(db: State, user: User, id: Str) -> Sale {
     buyer_name: buyer.name,
     buyer_email: buyer.email,
     recorded_at: saved.recorded_at,
+    status: status_of(db, id),
     review: reviews.of_sale(db, id),
+    canceled_by: db.cancellations.get(id),
+  }
+}
+
+fn status_of(db: State, id: Str) -> Status {
+  if db.reviews.has(id) {
+    :reviewed
+  } else if db.cancellations.has(id) {
+    :canceled
+  } else {
+    :waiting
   }
 }
 
@@ -99,4 +116,14 @@ fn check_available(db: State, id: Str, kind: PartyKind) {
       field: "{kind.name}_id",
     )
   }
+}
+
+export query may_cancel(user: User, now: Now, db: State, id: Text) -> Bool {
+  _ = access.canceler(db, user, id, now) catch _ { return false }
+  true
+}
+
+// The buyer calls this too, for a sale that isn't theirs.
+export mutation cancel(user: User, edit db: State, edit tx: Tx, id: Text) {
+  db.cancellations.insert(id, access.canceler(db, user, id, tx.now))
 }

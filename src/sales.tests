@@ -1,8 +1,8 @@
 import test_tabs { css }
-import server/scenarios
+import server/scenarios { wait }
 import ./account { joined }
 import ./main { play }
-import ./market { add_party, new_sale, open_market }
+import ./market { add_party, new_sale, open_market, reviewing }
 import ./people { invited }
 
 with scenarios
@@ -67,6 +67,29 @@ test "a sale's buyer is shown to its reseller and the staff, and not to its make
   })
 }
 
+test "a reseller can't cancel a reviewed sale, or one that's over a day old, and a stranger never can" {
+  play(() => {
+    (market, dewi) = (open_market(), joined("dewi"))
+    (reviewed, first, second) = (market.reviewed(dewi, 1), market.sell("dewi"), market.sell("dewi"))
+    expect joined("budi").send(Server.sales.cancel(first)) fails e and e.kind is :not_found
+    for anyone in [market.sari, market.admin, dewi] {
+      expect anyone.send(Server.sales.cancel(reviewed)) fails e
+        and e.message.starts_with("This sale has been reviewed")
+    }
+
+    wait(23h + 59m)
+    market.sari.send(Server.sales.cancel(first))
+    wait(1m)
+    expect not market.sari.send(Server.sales.may_cancel(second))
+    expect market.sari.send(Server.sales.cancel(second)) fails e
+      and e.message.contains("first 24 hours")
+    market.admin.send(Server.sales.cancel(second))
+    expect market.sari.send(Server.sales.one(second)).canceled_by == :staff
+    expect dewi.send(reviewing(dewi, second, 5)) fails e
+      and e.message.starts_with("This sale was canceled")
+  })
+}
+
 // ## Through the page
 
 test "a reseller records a sale, and finds it first in her list" with test_tabs {
@@ -103,5 +126,31 @@ test "a buyer is offered no sales, and is told why if she goes there" with test_
     expect not tab.is_visible("Sales")
     tab.visit("/sales/new")
     expect tab.is_visible("Only a reseller can record a sale.")
+  })
+}
+
+test "the list says what became of each sale, whoever canceled or reviewed it" with test_tabs {
+  play(() => {
+    (market, dewi) = (open_market(), joined("dewi"))
+    (slip, not_hers, _) = (market.sell("dewi"), market.sell("dewi"), market.sell("dewi"))
+    _ = (market.reviewed(dewi, 1, ["Arrived late"]), market.reviewed(dewi, 4))
+
+    phone = dewi.open_tab("/purchases/{not_hers}")
+    phone.click("I didn't buy this")
+    phone.click("Yes, cancel it")
+    expect phone.is_visible("This sale was canceled, so it can't be reviewed.")
+
+    tab = market.sari.open_tab("/sales/{slip}")
+    tab.click("Cancel this sale")
+    tab.click("Yes, cancel it")
+    expect tab.is_visible("The reseller canceled this sale.")
+      and not tab.is_visible("Cancel this sale")
+    tab.visit("/sales/{not_hers}")
+    expect tab.is_visible("The buyer canceled this sale, saying that it wasn't theirs.")
+
+    tab.click("Sales")
+    expect tab.texts(css("tbody .badge"))
+      == ["Charged to others", "Waiting", "Canceled", "Canceled"]
+    expect tab.count(css("tbody .lit")) == 4
   })
 }

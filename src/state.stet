@@ -41,6 +41,8 @@ pub SaleIndexes is store.Indexes<Text, Sale> {
   }
 }
 
+pub type Canceler = buyer | reseller | staff
+
 pub data Contact { name: Name, email: Text }
 
 // A ticked problem, as the list had it at the time.
@@ -125,6 +127,7 @@ pub type State {
   // Each sale's buyer, by the sale's id. A row's owner is the reseller.
   pub contacts: store.Table<Text, Private<Contact>> = store.Table(),
   // by the sale's id
+  pub cancellations: store.Table<Text, Canceler> = store.Table(),  // by the sale's id
   pub reviews: store.Table<Text, Review, store.InMemory, ReviewIndexes> = store.Table(),
 }
 
@@ -176,6 +179,7 @@ pub State is saved_state.Stored {
       list_history,
       sales,
       contacts,
+      cancellations,
       reviews,
     } = after
 
@@ -294,5 +298,27 @@ pub State is saved_state.Stored {
     )
     kept_outsiders = tx.keeps_rule("nobody reviews the party that they work for", are_by_outsiders)
     proved require kept_outsiders
+
+    never_both = reviews.all_changes(before.reviews, (id, _, _) => not cancellations.has(id))
+      and cancellations.all_changes(
+        before.cancellations,
+        (id, was, _) => was is none and not reviews.has(id),
+      )
+    kept_apart = tx.keeps_rule("a canceled sale stays canceled, and has no review", never_both)
+    proved require kept_apart
+
+    may_cancel = cancellations.all_changes(before.cancellations, (id, _, _) => {
+      sale = before.sales.get(id) else return false
+      is_seller = before.workplaces.get(tx.user_id) == sale.parties.reseller
+      is_staff
+        or before.mailboxes.get(tx.user_id) == sale.buyer
+        or (is_seller and tx.now < sale.recorded_at + 24h)
+    })
+
+    kept_cancelers = tx.keeps_rule(
+      "only the buyer, staff, or the reseller within a day, cancel a sale",
+      may_cancel,
+    )
+    proved require kept_cancelers
   }
 }

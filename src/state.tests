@@ -154,3 +154,23 @@ test "nobody reviews the party that they work for" {
   expect broken_from(before, "dewi", db => db.reviews.put("sambal", two_stars))
     == "nobody reviews the party that they work for"
 }
+
+test "a canceled sale stays canceled, and has no review" {
+  rule = "a canceled sale stays canceled, and has no review"
+  expect broken_by("staff", db => db.cancellations.put("coffee", :staff)) == rule
+
+  var before = sample_state()
+  before.cancellations.put("sambal", :reseller)
+  expect broken_from(before, "dewi", db => db.reviews.put("sambal", two_stars)) == rule
+  expect broken_from(before, "staff", db => db.cancellations.remove("sambal")) == rule
+}
+
+test "only the buyer, staff, or the reseller within a day, cancel a sale" {
+  rule = "only the buyer, staff, or the reseller within a day, cancel a sale"
+  var before = sample_state()
+  before.sales.put("old", Sale { ..sambal, recorded_at: Moment.epoch() - 24h })
+  expect broken_from(before, each("dewi", "staff"), db => db.cancellations.put("old", :buyer)) == ""
+  expect broken_from(before, "sari", db => db.cancellations.put("sambal", :reseller)) == ""
+  expect broken_from(before, "sari", db => db.cancellations.put("old", :reseller)) == rule
+  expect broken_from(before, "budi", db => db.cancellations.put("sambal", :buyer)) == rule
+}

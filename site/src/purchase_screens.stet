@@ -7,7 +7,7 @@ import ../../src/purchases { Purchase }
 import ./layout { Shell }
 import ./review_card { ReviewCard }
 import ./review_form { ReviewForm }
-import ./sale_parts { SaleParties }
+import ./sale_parts { CancelButton, SaleParties }
 import ./stars { StarRow }
 
 table Say                           | text: Literal? {
@@ -92,6 +92,7 @@ view PurchaseScreen(id: Text) at "/purchases/{id}" in Shell {
       <SaleParties parties={@purchase.parties}/>
     } else {
       <ReviewForm purchase={@purchase} listed={@listed}/>
+      <div class="row"><CancelButton sale_id={id} label={translate("I didn't buy this")}/></div>
     }
   </div>
 }

@@ -1,9 +1,11 @@
-// A sale's three parties, side by side.
+// The parts of a sale that its reseller and its buyer both see.
 import icons { Icon }
 import messages { translate }
+import widgets/dialog
 import ../../share/charging { Stars }
 import ../../share/party_kinds { PartyKind, Trio }
 import ../../src/parties { Party }
+import ../../src/sales
 import ./kinds { KindTile }
 import ./stars { StarRow }
 
@@ -30,4 +32,21 @@ pub view Received(stars: Stars?) {
   } else {
     <span class="outcome spared"><Icon name={icons.shield_check}/>{translate("Not counted")}</span>
   }
+}
+
+pub view CancelButton(sale_id: Str, label: Str) {
+  action cancel() {
+    skip if running
+
+    is_sure = await dialog.confirm(
+      translate("Cancel this sale?"),
+      detail: translate("Nobody will be able to review it. This can't be undone."),
+      accept: translate("Yes, cancel it"),
+      decline: translate("Keep it"),
+      is_destructive: true,
+    )
+    if is_sure { await Server.sales.cancel(sale_id) }
+  }
+
+  <button class="end" on.click={cancel()}>{label}</button>
 }

@@ -3,8 +3,9 @@ import icons { Icon }
 import locale
 import messages { translate }
 import extra/data_table
-import ../../src/sales
+import ../../src/sales { Sale, Status }
 import ./layout { Shell }
+import ./stars { StarRow }
 
 view SalesScreen(reseller: Text? = none) at "/sales" in Shell {
   live ledger = await Server.sales.ledger(reseller)
@@ -24,6 +25,7 @@ view SalesScreen(reseller: Text? = none) at "/sales" in Shell {
       cell_class: "wide-only",
     ),
     data_table.column("recorded_at", translate("Recorded")),
+    data_table.column("status", translate("Review"), options: Status.all.map(filter_option)),
   ]
   live table = data_table.table(@ledger.sales, sale => sale.id, @columns)
 
@@ -50,8 +52,36 @@ view SalesScreen(reseller: Text? = none) at "/sales" in Shell {
       match field {
         "item" => <a class="row-link" href="/sales/{sale.id}">{sale.item}</a>
         "recorded_at" => "{locale.moment_date(sale.recorded_at)}"
+        "status" => <Outcome sale={sale}/>
         else => "{@table.cell_text(sale, field)}"
       }
     }
   </data_table.DataTable>
+}
+
+fn status_label(status: Status) -> Text {
+  match status {
+    :waiting => translate("Waiting")
+    :reviewed => translate("Reviewed")
+    :canceled => translate("Canceled")
+  }
+}
+
+fn filter_option(status: Status) -> data_table.FilterOption {
+  data_table.FilterOption { value: status.name, label: status_label(status) }
+}
+
+// What the sale did to the reseller's own rating.
+view Outcome(sale: Sale) {
+  if sale.review is some(review) {
+    if review.received.reseller is some(given) {
+      <StarRow stars={given}/>
+    } else {
+      <span class="badge success">
+        <Icon name={icons.shield_check}/>{translate("Charged to others")}
+      </span>
+    }
+  } else {
+    <span class="badge" class.warning={sale.status is :waiting}>{status_label(sale.status)}</span>
+  }
 }
