@@ -14,11 +14,12 @@ import server/private_rows
 import server/saved_state
 import ./access
 import ./people
+import ./review_mail
 import ./routes
 import ./state { database }
 
 // No other code can look at a buyer's saved name or address.
-claim never uses private_rows.read_as except [access.buyer_contact]
+claim never uses private_rows.read_as except [access.buyer_contact, review_mail.send_requests]
 
 fn main() {
   system.private_file_modes()  // so that this machine's other users can't read what it saves

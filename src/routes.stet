@@ -9,6 +9,7 @@ import ./problems
 import ./purchases
 import ./ratings
 import ./reset
+import ./review_mail
 import ./reviews
 import ./sales
 import ./state { database }
@@ -34,6 +35,7 @@ pub fn add(edit router: backend.Router) {
   backend.add_sign_out(edit router, database)
   router.background(() => account_mail.send_codes(database))
   router.background(() => account_mail.send_links(database))
+  router.background(() => review_mail.send_requests())
 }
 
 // Says who sent each request.

@@ -3,11 +3,13 @@ import calls
 import email { Email }
 import fields
 import server/backend { Now, Tx, User }
+import server/jobs { Queue }
 import server/private_rows { Private }
 import ../share/party_kinds { PartyKind, Trio }
 import ./access
 import ./mailbox
 import ./parties { Party }
+import ./review_mail { ReviewRequests }
 import ./reviews { Review }
 import ./state { Contact, Item, Name, State }
 
@@ -106,6 +108,7 @@ export mutation record(user: User, edit db: State, edit tx: Tx, sale: NewSale) -
   })
 
   db.contacts.insert(id, Private(reseller_id, Contact { name: sale.buyer_name, email: address }))
+  ReviewRequests {}.add(edit tx, reseller_id, id)
   id
 }
 

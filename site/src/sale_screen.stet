@@ -1,13 +1,17 @@
 // One sale, as its reseller and the staff see it.
+import browser { window }
+import icons { Icon }
 import locale
 import messages { translate }
-import ../../src/sales { Canceler }
+import widgets/toasts
+import ../../src/sales { Canceler, Sale }
 import ./layout { Shell }
 import ./review_card { ReviewCard }
 import ./sale_parts { CancelButton, SaleParties }
 
-table Say                                  | text: Literal? {
-  sold(name: Text, email: Text, day: Text) | `Sold to {name} ({email}) on {day}`
+table Say                                     | text: Literal? {
+  sold(name: Text, email: Text, day: Text)    | `Sold to {name} ({email}) on {day}`
+  request(name: Text, item: Text, link: Text) | `Hello {name}, how was your order ({item})? You can review it here: {link}`
 }
 
 Say is translated
@@ -29,6 +33,7 @@ view SaleScreen(id: Text) at "/sales/{id}" in Shell {
     } else {
       <SaleParties parties={@sale.parties}/>
     }
+    if @sale.status is :waiting { <AskForReview key={id} sale={@sale}/> }
     if @sale.canceled_by is some(canceler) { <p class="alert">{cancellation(canceler)}</p> }
     if @may_cancel {
       <div class="row">
@@ -39,6 +44,37 @@ view SaleScreen(id: Text) at "/sales/{id}" in Shell {
       </div>
     }
   </div>
+}
+
+// The link is no secret, since it only works for the buyer.
+view AskForReview(sale: Sale) {
+  var link: Text = "{window.origin}/purchases/{sale.id}"
+  live request = say(:request(sale.buyer_name, sale.item, @link))
+
+  action copy_link() {
+    skip if running
+
+    if await Clipboard.write(@link) {
+      toasts.show(translate("The link has been copied."), kind: :success)
+    } else {
+      toasts.show(translate("Your browser wouldn't copy the link."), kind: :error)
+    }
+  }
+
+  <section class="card stack">
+    <hgroup>
+      <h2>{translate("Waiting for the buyer's review")}</h2>
+      <p>
+        {translate("We email them a link. A word from you once the parcel has come helps too.")}
+      </p>
+    </hgroup>
+    <div class="row">
+      <a class="button primary" href="https://wa.me/?text={@request}" target="_blank">
+        <Icon name={icons.message_circle}/>{translate("Ask on WhatsApp")}
+      </a>
+      <button on.click={copy_link()}><Icon name={icons.link}/>{translate("Copy the link")}</button>
+    </div>
+  </section>
 }
 
 fn cancellation(canceler: Canceler) -> Text {

@@ -1,0 +1,40 @@
+import test_tabs { open_tab }
+import server/scenarios { checkpoint, last_as_reply, wait }
+import ./account { join_by_form }
+import ./main { play }
+import ./market { open_market }
+
+with scenarios
+
+test "a buyer with no account follows her mail, joins, and reviews" with test_tabs {
+  play(() => {
+    (market, since) = (open_market(), checkpoint())
+    id = market.sell("dewi")
+    wait(5s)
+    mails = since.outgoing_calls("MAIL dewi@example.com")
+    expect since.outgoing_calls("MAIL").size == 1
+    expect last_as_reply(mails).contains("Warung Sari has recorded your order: Sambal.")
+    expect last_as_reply(mails).contains("https://app.example/purchases/{id}")
+
+    tab = open_tab("/purchases/{id}")
+    join_by_form(tab, "dewi")
+    tab.click("5 stars")
+    tab.click("Send my review")
+    expect tab.is_visible("Thank you. This is where your stars went.")
+  })
+}
+
+test "a reseller can pass the same link on herself" with test_tabs {
+  play(() => {
+    market = open_market()
+    id = market.sell("dewi", "Salt & pepper")
+    tab = market.sari.open_tab("/sales/{id}")
+    tab.click("Copy the link")
+    expect tab.copied()?.ends_with("/purchases/{id}") == true
+
+    whatsapp = tab.attribute("Ask on WhatsApp", "href") else ""
+    expect whatsapp.starts_with("https://wa.me/?text=")
+      and whatsapp.ends_with(id)
+      and not whatsapp.has('&')
+  })
+}
