@@ -110,6 +110,8 @@ fn set_up_users(name: Str) -> Customer {
     staff_only: [
       "/_calls/people/*",
       "/_calls/parties/add",
+      "/_calls/parties/update",
+      "/_calls/parties/set_paused",
       "/_calls/problems/add",
       "/_calls/problems/add_usual",
       "/_calls/problems/update",

@@ -1,5 +1,5 @@
 // The makers, resellers and couriers. Staff keep them, and every member may see them.
-import calls
+import calls { Edit, Seen }
 import fields
 import unicode
 import server/backend { Staff, Tx, User }
@@ -7,7 +7,7 @@ import ../share/party_kinds { PartyKind, Trio }
 import ./state { Name, State, Town }
 
 pub data PartyDetails { name: Name, town: Town }
-pub data Party { key id: Text, kind: PartyKind, name: Text, town: Text, is_paused: Bool }
+pub data Party { key id: Text, kind: PartyKind, name: Name, town: Town, is_paused: Bool }
 
 pub Party is fields.Fields
 
@@ -15,9 +15,11 @@ fn shown(id: Str, saved: state.Party) -> Party {
   Party { id, kind: saved.kind, name: saved.name, town: saved.town, is_paused: saved.is_paused }
 }
 
-pub fn find(db: State, id: Str) -> Party {
-  shown(id, db.parties.get(id) else fail calls.not_found("There's no such partner."))
+fn stored(db: State, id: Str) -> state.Party {
+  db.parties.get(id) else fail calls.not_found("There's no such partner.")
 }
+
+pub fn find(db: State, id: Str) -> Party { shown(id, stored(db, id)) }
 
 pub fn find_all(db: State, ids: Trio<Text>) -> Trio<Party> {
   Trio {
@@ -50,6 +52,27 @@ export mutation add(
   check_no_twin(db, id, party)
   db.parties.insert(id, party)
   id
+}
+
+export mutation update(
+  _staff: Staff,
+  edit db: State,
+  id: Text,
+  change: Edit<PartyDetails>,
+) -> PartyDetails {
+  saved = stored(db, id)
+  details = change.over(PartyDetails { name: saved.name, town: saved.town })
+  party = state.Party { ..saved, name: details.name, town: details.town }
+  check_no_twin(db, id, party)
+  db.parties.put(id, party)
+  details
+}
+
+export mutation set_paused(_staff: Staff, edit db: State, seen: Seen<Party>, is_paused: Bool) {
+  id = seen.value.id
+  saved = stored(db, id)
+  seen.check_unchanged(shown(id, saved))
+  db.parties.put(id, state.Party { ..saved, is_paused })
 }
 
 // A reseller picks a party by its name and town, so a twin would be sent the other's reviews.

@@ -1,7 +1,9 @@
 import test_tabs { css }
-import server/scenarios
+import server/scenarios { TestClient }
 import ./account { joined, signed_in }
 import ./main { play }
+import ./market { open_market, reviewing }
+import ./sales
 
 test "staff add a partner, but not twice" with scenarios, test_tabs {
   play(() => {
@@ -26,5 +28,53 @@ test "a member can't add a partner" with scenarios, test_tabs {
     expect not ann.open_tab("/ratings").is_visible("Add a partner")
     adding = Server.parties.add(:maker, PartyDetails { name: "Ann's", town: "" })
     expect ann.send(adding) fails e and e.kind is :forbidden
+  })
+}
+
+fn set_paused_by(member: TestClient, id: Str, is_paused: Bool) {
+  everyone = member.send(Server.parties.list())
+  party = everyone.first_where(it => it.id == id) else panic("not listed")
+  member.send(Server.parties.set_paused(Seen.of(party), is_paused))
+}
+
+test "a paused party gets no new sales, but its old ones can still be reviewed" with scenarios {
+  play(() => {
+    (market, dewi) = (open_market(), joined("dewi"))
+    (sold, paused) = (market.sell("dewi"), market.ids.of(each(:maker, :reseller, :courier)))
+    set_paused_by(market.admin, paused, true)
+    if paused == market.ids.reseller {
+      expect market.sell("dewi") fails e and e.message.starts_with("Staff have paused your shop")
+    } else {
+      expect market.sell("dewi") fails e and e.message.starts_with("That partner isn't taking")
+      expect market.sari.send(Server.sales.suppliers()).size == 1
+    }
+
+    dewi.send(reviewing(dewi, sold, 3))
+    expect set_paused_by(market.sari, paused, false) fails e and e.kind is :forbidden
+    set_paused_by(market.admin, paused, false)
+    _ = market.sell("dewi")
+  })
+}
+
+test "staff rename and pause a reseller and read her sales, and she can't rename herself"
+    with scenarios, test_tabs {
+  play(() => {
+    market = open_market()
+    _ = market.sell("dewi")
+    tab = market.admin.open_tab("/partners/{market.ids.reseller}")
+    tab.click("Edit")
+    tab.type("Business name", "Toko Sari")
+    tab.click("Save")
+    tab.click("Pause")
+    expect tab.texts(css("h1")) == ["Toko Sari"] and tab.is_visible("Resume")
+    tab.click("See the sales")
+    expect tab.texts(css("tbody a")) == ["Sambal"]
+
+    own = market.sari.open_tab("/")
+    expect not own.is_visible("Edit") and not own.is_visible("Record a sale")
+    change =
+      Edit.of(PartyDetails { name: "Toko Sari", town: "" }, PartyDetails { name: "Best", town: "" })
+    expect market.sari.send(Server.parties.update(market.ids.reseller, change)) fails e
+      and e.kind is :forbidden
   })
 }

@@ -1,10 +1,13 @@
 // One party's own page.
+import icons { Icon }
 import messages { translate }
 import widgets/tabs
+import ../../src/account
 import ../../src/ratings
 import ../../src/reviews
 import ./kinds { KindTile }
 import ./layout { Shell }
+import ./party_forms { StaffButtons }
 import ./review_card { ReviewCard }
 import ./scorecard { ScorecardView }
 
@@ -13,6 +16,7 @@ view PartyScreen(
   edit counted: Bool = true,
   edit after: Text = "",
 ) at "/partners/{id}" in Shell {
+  live me = await Server.account.me()
   live card = await Server.ratings.scorecard(id)
   live page = await Server.reviews.of_party(id, @counted, @after)
   live party = @card.standing.party
@@ -33,7 +37,18 @@ view PartyScreen(
         </p>
       </hgroup>
     </div>
+    if @me.is_staff { <StaffButtons party={@party}/> }
+    if @me.workplace?.id == id and @party.kind is :reseller and not @party.is_paused {
+      <a class="button primary" href="/sales/new">
+        <Icon name={icons.plus}/>{translate("Record a sale")}
+      </a>
+    }
   </header>
+  if @party.is_paused {
+    <p class="alert warning">
+      {translate("Staff have paused this partner, so it can't be on a new sale.")}
+    </p>
+  }
   <div class="sidebar-first">
     <ScorecardView card={@card}/>
     <section class="stack">

@@ -125,7 +125,12 @@ view RatingsTable(kind: PartyKind, rows: List<Row>) {
   >
     view cell(row, field) {
       match field {
-        "party.name" => <a class="row-link" href="/partners/{row.party.id}">{row.party.name}</a>
+        "party.name" => {
+          <a class="row-link" href="/partners/{row.party.id}">{row.party.name}</a>
+          if row.party.is_paused {
+            " " <span class="badge warning">{translate("Paused")}</span>
+          }
+        }
         "tenths" => <Average rating={row.rating}/>
         else => "{@table.cell_text(row, field)}"
       }
