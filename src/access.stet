@@ -2,8 +2,9 @@
 import calls { CallError }
 import server/backend { User }
 import server/private_rows
+import ../share/party_kinds { PartyKind }
 import ./roles { Role }
-import ./state { Canceler, Contact, Sale, State }
+import ./state { Canceler, Contact, Review, Sale, State }
 
 pub fn is_staff(user: User) -> Bool { user.role >= Role.staff.rank() }
 pub fn is_admin(user: User) -> Bool { user.role >= Role.admin.rank() }
@@ -129,4 +130,36 @@ pub fn canceler(db: State, user: User, id: Str, now: Moment) -> Canceler {
   if is_staff(user) { return :staff }
   if now < saved.recorded_at + reseller_cancel_time { return :reseller }
   fail calls.forbidden("A sale can only be canceled in its first 24 hours. Ask the staff to do it.")
+}
+
+// ## Reviews and replies
+
+// Every member may read every review.
+pub fn review(db: State, id: Str) -> Review {
+  db.reviews.get(id) else fail calls.not_found("There's no such review.")
+}
+
+// Returns the id of the party in whose name this user may reply, or fails with why they may not.
+pub fn replying_party(db: State, user: User, review_id: Str) -> Text {
+  saved = review(db, review_id)
+  for kind in PartyKind.all {
+    party_id = saved.parties.of(kind)
+    if saved.stars_for(kind) is none or not works_for(db, user, party_id) { continue }
+    if db.replies.has((review_id, party_id)) {
+      fail calls.invalid("You or a colleague have already replied.")
+    }
+
+    return party_id
+  }
+
+  fail calls.forbidden("Only a partner who received these stars can reply.")
+}
+
+pub fn may_reply(db: State, user: User, review_id: Str) -> Bool {
+  _ = replying_party(db, user, review_id) catch _ { return false }
+  true
+}
+
+pub fn may_remove_reply(db: State, user: User, party_id: Str) -> Bool {
+  is_staff(user) or works_for(db, user, party_id)
 }

@@ -8,6 +8,7 @@ import ./market { add_party, new_sale, open_market, reviewing }
 import ./people { invited }
 import ./problems
 import ./sales
+import ./replies
 import ./reviews
 
 // This fails if a user can see or change what's another's, or use what's only for staff. It finds
@@ -103,6 +104,7 @@ fn set_up_users(name: Str) -> Customer {
   (leaver, leaver_id) = invited("left-{name}", :staff)
   reviewed = seller.send(Server.sales.record(new_sale(ids, "buyer-{name}")))
   buyer.send(reviewing(buyer, reviewed, 4, ["Arrived late", "Messages went unanswered"]))
+  seller.send(Server.replies.add(reviewed, "Sorry."))
   _ = seller.send(Server.sales.record(new_sale(ids, "buyer-{name}", "Tea for {name}")))
   Customer {
     people: [buyer, seller],

@@ -31,7 +31,7 @@ fn shown(db: State, user: User, id: Str) -> Purchase {
     item: sale.item,
     parties: parties.find_all(db, sale.parties),
     recorded_at: sale.recorded_at,
-    review: reviews.of_sale(db, id),
+    review: reviews.of_sale(db, user, id),
     refusal: access.review_refusal(db, user, id, sale)?.message,
   }
 }

@@ -3,7 +3,9 @@ import server/backend { User }
 import ../share/charging { Stars }
 import ../share/party_kinds { PartyKind, Trio }
 import ../share/wording { Wording }
+import ./access
 import ./parties { Party }
+import ./replies { ListedReply }
 import ./state { State }
 
 pub data Complaint { key problem_id: Text, wording: Wording, charged_to: PartyKind }
@@ -18,6 +20,8 @@ pub data Review {
   received: Trio<Stars?>,
   comment: Text,
   written_at: Moment,
+  replies: List<ListedReply>,
+  may_reply: Bool,
 }
 
 // `next` is what to pass as `after` for the following page, if there is one.
@@ -27,18 +31,18 @@ const page_size = 10
 
 // Gives the reviews of a party's sales that counted for it, or those that didn't, newest first.
 export query of_party(
-  _user: User,
+  user: User,
   db: State,
   party_id: Text,
   counted: Bool,
   after: Text,
 ) -> ReviewPage {
   newest_first = db.reviews.all_by(it => it.timeline).under((party_id, counted)).reversed()
-  page = newest_first.page(after, page_size, (id, _) => of_sale(db, id))
+  page = newest_first.page(after, page_size, (id, _) => of_sale(db, user, id))
   ReviewPage { reviews: page.items, next: page.next }
 }
 
-pub fn of_sale(db: State, id: Str) -> Review? {
+pub fn of_sale(db: State, user: User, id: Str) -> Review? {
   saved = try db.reviews.get(id)
   Review {
     id,
@@ -57,5 +61,7 @@ pub fn of_sale(db: State, id: Str) -> Review? {
     },
     comment: saved.comment,
     written_at: saved.written_at,
+    replies: replies.to_review(db, user, id, saved),
+    may_reply: access.may_reply(db, user, id),
   }
 }

@@ -8,6 +8,7 @@ import ./people
 import ./problems
 import ./purchases
 import ./ratings
+import ./replies
 import ./reset
 import ./review_mail
 import ./reviews
@@ -29,6 +30,7 @@ pub fn add(edit router: backend.Router) {
   problems.add_routes(edit router)
   purchases.add_routes(edit router)
   ratings.add_routes(edit router)
+  replies.add_routes(edit router)
   reset.add_routes(edit router)
   reviews.add_routes(edit router)
   sales.add_routes(edit router)

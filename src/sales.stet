@@ -51,7 +51,7 @@ fn shown(db: State, user: User, id: Str) -> Sale {
     buyer_email: buyer.email,
     recorded_at: saved.recorded_at,
     status: status_of(db, id),
-    review: reviews.of_sale(db, id),
+    review: reviews.of_sale(db, user, id),
     canceled_by: db.cancellations.get(id),
   }
 }

@@ -21,6 +21,9 @@ pub type Item = Text
 
 pub type Comment = Text where it.char_count() <= 600, "Keep the comment to 600 characters."
 
+pub type ReplyText = Text
+  where not it.is_blank() and it.char_count() <= 600, "Write a reply of up to 600 characters."
+
 pub data Party { kind: PartyKind, name: Name, town: Town, is_paused: Bool = false }
 
 // A kind of problem that buyers can tick, until it's retired.
@@ -114,6 +117,8 @@ fn ReviewIndexes.add_party(edit self, review: Review, kind: PartyKind) {
   }
 }
 
+pub data Reply { text: ReplyText, written_at: Moment }
+
 pub type State {
   // By user id. Show these to others, and not email addresses.
   pub names: store.Table<Text, Name> = store.Table(),
@@ -129,6 +134,8 @@ pub type State {
   // by the sale's id
   pub cancellations: store.Table<Text, Canceler> = store.Table(),  // by the sale's id
   pub reviews: store.Table<Text, Review, store.InMemory, ReviewIndexes> = store.Table(),
+  // by the sale's id and the party's
+  pub replies: store.Table<(Text, Text), Reply> = store.Table(),
 }
 
 // Returns what ticking this problem would put in a review now, or none if it can't be ticked.
@@ -181,6 +188,7 @@ pub State is saved_state.Stored {
       contacts,
       cancellations,
       reviews,
+      replies,
     } = after
 
     is_staff = tx.role >= Role.staff.rank()
@@ -320,5 +328,12 @@ pub State is saved_state.Stored {
       may_cancel,
     )
     proved require kept_cancelers
+
+    are_own_replies = replies.all_changes(before.replies, (key, _, reply) => {
+      before.workplaces.get(tx.user_id) == key.1 or (is_staff and reply is none)
+    })
+
+    kept_replies = tx.keeps_rule("only a party's own people reply in its name", are_own_replies)
+    proved require kept_replies
   }
 }

@@ -2,4 +2,3 @@
 .review > * { margin-block: 0 }
 h3 { min-width: 0; overflow-wrap: anywhere }
 .complaint { color: var(--kind); background: var(--kind-tint) }
-.words { white-space: pre-line; overflow-wrap: anywhere }

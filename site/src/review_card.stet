@@ -1,12 +1,17 @@
 // One review, with whose stars it was.
+import icons { Icon }
 import locale
+import messages { translate }
 import ../../src/reviews { Review }
 import ./kinds { KindIcon }
 import ./language { words }
+import ./reply_parts { ReplyForm, ReplyView }
 import ./sale_parts { Received, SaleParties }
 import ./stars { StarRow }
 
 pub view ReviewCard(review: Review) {
+  var is_replying = false
+
   <article class="card stack review">
     <header class="row">
       <StarRow stars={review.stars}/>
@@ -26,5 +31,17 @@ pub view ReviewCard(review: Review) {
     <SaleParties parties={review.parties}>
       view outcome(kind) { <Received stars={review.received.of(kind)}/> }
     </SaleParties>
+    for listed in review.replies key listed.reply.kind {
+      <ReplyView listed={listed} party={review.parties.of(listed.reply.kind)}/>
+    }
+    if @is_replying {
+      <ReplyForm review_id={review.id} on.close={@is_replying = false}/>
+    } else if review.may_reply {
+      <div>
+        <button class="ghost small" on.click={@is_replying = true}>
+          <Icon name={icons.reply}/>{translate("Reply")}
+        </button>
+      </div>
+    }
   </article>
 }

@@ -1,0 +1,67 @@
+import test_tabs { css }
+import server/scenarios { TestClient }
+import ./account { joined }
+import ./main { play }
+import ./market { open_market }
+import ./people { invited }
+import ./purchases
+
+with scenarios
+
+fn first_reply(buyer: TestClient, id: Str) -> Reply? {
+  review = try buyer.send(Server.purchases.one(id)).review
+  review.replies.first()?.reply
+}
+
+test "only a party that received the stars replies, and only once" {
+  play(() => {
+    (market, dewi) = (open_market(), joined("dewi"))
+    (joko, _) = invited("joko", party_id: market.ids.courier)
+    replying = Server.replies.add(market.reviewed(dewi, 1, ["Arrived late"]), "Sorry.")
+    for other in [market.sari, market.admin, dewi] {
+      expect other.send(replying) fails e and e.kind is :forbidden
+    }
+
+    joko.send(replying)
+    expect joko.send(replying) fails e and e.message == "You or a colleague have already replied."
+  })
+}
+
+test "a reply is removed only by its party or by staff, and only as they saw it" {
+  play(() => {
+    (market, dewi) = (open_market(), joined("dewi"))
+    id = market.reviewed(dewi, 3)
+    market.sari.send(Server.replies.add(id, "Nonsense!"))
+    removing = Server.replies.remove(Seen.of(first_reply(dewi, id) else panic("it was added")))
+    for other in [dewi, invited("joko", party_id: market.ids.courier).0] {
+      expect other.send(removing) fails e and e.kind is :forbidden
+    }
+
+    market.admin.send(removing)
+    market.sari.send(Server.replies.add(id, "Thank you."))
+    expect market.admin.send(removing) fails e and e.code == "changed_elsewhere"
+    expect first_reply(dewi, id)?.text == "Thank you."
+  })
+}
+
+test "a courier answers a complaint, the buyer reads it, and he takes it back" with test_tabs {
+  play(() => {
+    (market, dewi) = (open_market(), joined("dewi"))
+    id = market.reviewed(dewi, 1, ["Arrived late"])
+    expect not market.sari.open_tab("/sales/{id}").is_visible("Reply")
+
+    tab = invited("joko", party_id: market.ids.courier).0.open_tab("/")
+    tab.click("Reply")
+    tab.type("Your reply, which every member can read", "The road was flooded.")
+    tab.click("Send the reply")
+    expect not tab.is_visible("Reply")
+
+    phone = dewi.open_tab("/purchases/{id}")
+    expect phone.texts(css(".reply .party-chip, .reply p")) == ["Kilat", "The road was flooded."]
+    expect not phone.is_visible("Remove this reply")
+
+    tab.click("Remove this reply")
+    tab.click("Remove")
+    expect first_reply(dewi, id) is none and tab.is_visible("Reply")
+  })
+}
