@@ -1,3 +1,4 @@
+import calls { Seen }
 import server/access_test { Customer }
 import server/scenarios { TestClient, anonymous }
 import server/two_worlds
@@ -8,7 +9,7 @@ import ./market { add_party, new_sale, open_market, reviewing }
 import ./people { invited }
 import ./problems
 import ./sales
-import ./replies
+import ./replies { first_reply }
 import ./reviews
 
 // This fails if a user can see or change what's another's, or use what's only for staff. It finds
@@ -104,6 +105,10 @@ fn set_up_users(name: Str) -> Customer {
   (leaver, leaver_id) = invited("left-{name}", :staff)
   reviewed = seller.send(Server.sales.record(new_sale(ids, "buyer-{name}")))
   buyer.send(reviewing(buyer, reviewed, 4, ["Arrived late", "Messages went unanswered"]))
+  seller.send(Server.replies.add(reviewed, "Oops."))
+  seller.send(
+    Server.replies.remove(Seen.of(first_reply(buyer, reviewed) else panic("it was added")))
+  )
   seller.send(Server.replies.add(reviewed, "Sorry."))
   _ = seller.send(Server.sales.record(new_sale(ids, "buyer-{name}", "Tea for {name}")))
   Customer {
@@ -118,6 +123,7 @@ fn set_up_users(name: Str) -> Customer {
       "/_calls/problems/add_usual",
       "/_calls/problems/update",
       "/_calls/problems/set_retired",
+      "/_calls/reviews/set_hidden",
     ],
     refused: [(signed_out, "/_calls/account/me"), (clerk, only_for_admins)],
     leavers: [(leaver, admin.new_call(Server.people.set_disabled(leaver_id, true)))],

@@ -8,7 +8,7 @@ import ./purchases
 
 with scenarios
 
-fn first_reply(buyer: TestClient, id: Str) -> Reply? {
+pub fn first_reply(buyer: TestClient, id: Str) -> Reply? {
   review = try buyer.send(Server.purchases.one(id)).review
   review.replies.first()?.reply
 }

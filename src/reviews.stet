@@ -1,5 +1,5 @@
 // A review as every member may see it, which says nothing of who wrote it.
-import server/backend { User }
+import server/backend { Staff, User }
 import ../share/charging { Stars }
 import ../share/party_kinds { PartyKind, Trio }
 import ../share/wording { Wording }
@@ -10,7 +10,7 @@ import ./state { State }
 
 pub data Complaint { key problem_id: Text, wording: Wording, charged_to: PartyKind }
 
-// Its id is its sale's.
+// Its id is its sale's. A hidden comment is sent only to staff.
 pub data Review {
   key id: Text,
   item: Text,
@@ -19,6 +19,8 @@ pub data Review {
   complaints: List<Complaint>,
   received: Trio<Stars?>,
   comment: Text,
+  is_comment_hidden: Bool,
+  may_hide: Bool,
   written_at: Moment,
   replies: List<ListedReply>,
   may_reply: Bool,
@@ -44,6 +46,7 @@ export query of_party(
 
 pub fn of_sale(db: State, user: User, id: Str) -> Review? {
   saved = try db.reviews.get(id)
+  (is_comment_hidden, is_staff) = (db.hidden_comments.has(id), access.is_staff(user))
   Review {
     id,
     item: db.sales.get(id)?.item else panic("a sale is never removed"),
@@ -59,9 +62,17 @@ pub fn of_sale(db: State, user: User, id: Str) -> Review? {
       reseller: saved.stars_for(:reseller),
       courier: saved.stars_for(:courier),
     },
-    comment: saved.comment,
+    comment: if is_comment_hidden and not is_staff { "" } else { saved.comment },
+    is_comment_hidden,
+    may_hide: is_staff and not saved.comment.is_blank(),
     written_at: saved.written_at,
     replies: replies.to_review(db, user, id, saved),
     may_reply: access.may_reply(db, user, id),
   }
+}
+
+// For words that are abusive or private. The review's stars and problems still count.
+export mutation set_hidden(staff: Staff, edit db: State, id: Text, is_hidden: Bool) {
+  _ = access.review(db, id)
+  if is_hidden { db.hidden_comments.put(id, staff.id) } else { db.hidden_comments.remove(id) }
 }

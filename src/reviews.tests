@@ -31,3 +31,21 @@ test "a party's reviews come ten at a time, apart from those charged to others" 
     expect tab.texts(css(".trio .kind-reseller .outcome")) == ["Not counted"]
   })
 }
+
+test "staff hide a comment's words, and its stars stay" with test_tabs {
+  play(() => {
+    market = open_market()
+    id = market.reviewed(joined("dewi"), 1, comment: "Her number is 0812 555.")
+    expect market.sari.send(Server.reviews.set_hidden(id, true)) fails e and e.kind is :forbidden
+    office = market.admin.open_tab("/partners/{market.ids.maker}")
+    office.click("Hide this comment")
+
+    tab = market.sari.open_tab("/")
+    expect tab.is_visible("Staff have hidden this comment. Its stars still count.")
+    expect not tab.received_text().contains("0812 555") and not tab.is_visible("Show it again")
+    expect tab.texts(css(".figure")) == ["1.0"]
+
+    office.click("Show it again")
+    expect test_tabs.becomes_true(2s, () => tab.is_visible("Her number is 0812 555."))
+  })
+}

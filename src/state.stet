@@ -136,6 +136,8 @@ pub type State {
   pub reviews: store.Table<Text, Review, store.InMemory, ReviewIndexes> = store.Table(),
   // by the sale's id and the party's
   pub replies: store.Table<(Text, Text), Reply> = store.Table(),
+  // Who hid each comment that's hidden, by the sale's id.
+  pub hidden_comments: store.Table<Text, Text> = store.Table(),
 }
 
 // Returns what ticking this problem would put in a review now, or none if it can't be ticked.
@@ -189,6 +191,7 @@ pub State is saved_state.Stored {
       cancellations,
       reviews,
       replies,
+      hidden_comments,
     } = after
 
     is_staff = tx.role >= Role.staff.rank()
@@ -335,5 +338,11 @@ pub State is saved_state.Stored {
 
     kept_replies = tx.keeps_rule("only a party's own people reply in its name", are_own_replies)
     proved require kept_replies
+
+    kept_hiding = tx.keeps_rule(
+      "only staff hide a comment",
+      hidden_comments.all_changes(before.hidden_comments, (_, _, _) => is_staff),
+    )
+    proved require kept_hiding
   }
 }

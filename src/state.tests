@@ -174,3 +174,16 @@ test "only the buyer, staff, or the reseller within a day, cancel a sale" {
   expect broken_from(before, "sari", db => db.cancellations.put("old", :reseller)) == rule
   expect broken_from(before, "budi", db => db.cancellations.put("sambal", :buyer)) == rule
 }
+
+test "only a party's own people reply in its name" {
+  reply = Reply { text: "Sorry.", written_at: Moment.epoch() }
+  expect broken_by("sari", db => db.replies.put(("coffee", "reseller"), reply)) == ""
+  expect broken_by(each("sari", "staff"), db => db.replies.put(("coffee", "courier"), reply))
+    == "only a party's own people reply in its name"
+}
+
+test "only staff hide a comment" {
+  expect broken_by("staff", db => db.hidden_comments.put("coffee", "staff")) == ""
+  expect broken_by("sari", db => db.hidden_comments.put("coffee", "staff"))
+    == "only staff hide a comment"
+}

@@ -27,7 +27,7 @@ pub view ReviewCard(review: Review) {
         }
       </div>
     }
-    if not review.comment.is_blank() { <p class="words">{review.comment}</p> }
+    <CommentView review={review}/>
     <SaleParties parties={review.parties}>
       view outcome(kind) { <Received stars={review.received.of(kind)}/> }
     </SaleParties>
@@ -44,4 +44,31 @@ pub view ReviewCard(review: Review) {
       </div>
     }
   </article>
+}
+
+view CommentView(review: Review) {
+  if not review.comment.is_blank() { <p class="words">{review.comment}</p> }
+  if review.is_comment_hidden or review.may_hide {
+    <div class="row">
+      if review.is_comment_hidden {
+        <small class="muted">
+          {translate("Staff have hidden this comment. Its stars still count.")}
+        </small>
+      }
+      if review.may_hide {
+        <button
+          class="link small"
+          on.click={await Server.reviews.set_hidden(review.id, not review.is_comment_hidden)}
+        >
+          {
+            if review.is_comment_hidden {
+              translate("Show it again")
+            } else {
+              translate("Hide this comment")
+            }
+          }
+        </button>
+      }
+    </div>
+  }
 }
