@@ -14,3 +14,7 @@ pub fn play(scene: fn()) {
 
   scenarios.run(main, settings: settings, scene)
 }
+
+test "the server starts with no settings and no data" with scenarios {
+  scenarios.run(main, () => { expect scenarios.anonymous().get("/healthz").status() == 200 })
+}

@@ -3,7 +3,7 @@
 import calls { CallError }
 import messages { translate }
 import site
-import ./layout { Layout }
+import ./layout { Brand, Layout }
 import ./account_screen
 import ./ratings_screen
 import ./home_screen
@@ -15,7 +15,7 @@ import ./purchase_screens
 import ./reset_screens
 import ./sale_screen
 import ./sales_screen
-import ./sign_in { SignInForm }
+import ./welcome { Welcome }
 
 // The page's settings, which an ordinary app leaves as they are.
 const config = site.Config {}
@@ -25,11 +25,12 @@ const config = site.Config {}
 view ErrorPage(error: CallError) at else in Layout {
   // If a session has just ended, the layout is already offering a sign-in.
   if error.kind is :signed_out and not Server.session_ended {
-    <main class="flow narrow"><SignInForm/></main>
+    <Welcome/>
   } else {
     <main class="flow narrow">
+      <Brand/>
       <h1>{error.message}</h1>
-      <a href="/">{translate("Go to the home page")}</a>
+      <p><a class="button" href="/">{translate("Go to the home page")}</a></p>
     </main>
   }
 }

@@ -9,9 +9,11 @@ import ../../share/rating { Rating }
 import ../../src/account
 import ../../src/parties { Party }
 import ../../src/ratings { Standing }
+import ../../src/setup
 import ./kinds { KindTile }
 import ./layout { Shell }
 import ./party_forms { NewPartyDialog }
+import ./setup_steps { SetupSteps }
 import ./stars { Average }
 
 // A table sorts by fields, so each figure has one.
@@ -34,6 +36,7 @@ fn row_for(standing: Standing) -> Row {
 view RatingsScreen(edit kind: PartyKind = :reseller) at "/ratings" in Shell {
   live me = await Server.account.me()
   live board = await Server.ratings.board()
+  live steps = await Server.setup.steps_left()
   var is_adding = false
 
   <title>{translate("Ratings")}</title>
@@ -48,6 +51,7 @@ view RatingsScreen(edit kind: PartyKind = :reseller) at "/ratings" in Shell {
       </button>
     }
   </header>
+  if not @steps.is_empty() { <SetupSteps steps={@steps}/> }
   <Losses board={@board}/>
   <tabs.Tabs
     id="kinds"

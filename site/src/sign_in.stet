@@ -9,7 +9,10 @@ pub view SignInForm() {
   var is_joining = false
 
   <div class="card stack sign-in">
-    <h1>{translate("Welcome")}</h1>
+    <hgroup>
+      <h2>{translate("Welcome")}</h2>
+      <p>{translate("If you're a buyer, use the email address that you gave your reseller.")}</p>
+    </hgroup>
     if @is_joining {
       <JoinForm/>
     } else {
