@@ -1,0 +1,117 @@
+// What happens when people act at once, replies are lost, or the server stops.
+import tasks
+import test_tabs { css }
+import server/scenarios { TestClient, wait }
+import ../share/charging
+import ./account { joined }
+import ./main { play }
+import ./market { open_market, reviewing }
+import ./problems { move_problem }
+import ./ratings
+import ./sales
+
+with scenarios
+
+fn star_count(member: TestClient, party_id: Str) -> Int {
+  member.send(Server.ratings.scorecard(party_id)).standing.rating.star_count()
+}
+
+test "of five reviews of one sale that are sent at once, exactly one counts" {
+  set_time_limit(2m)
+  play(() => {
+    (market, dewi) = (open_market(), joined("dewi"))
+    id = market.sell("dewi")
+    attempts = charging.all_stars.map(stars => reviewing(dewi, id, stars))
+    simulate(only: [], () => {
+      statuses = tasks.map_index(attempts.size, i => dewi.post_call(attempts[i]).status())
+      expect statuses.count(status => status == 200) == 1
+      expect statuses[star_count(dewi, market.ids.reseller) - 1] == 200
+    })
+  })
+}
+
+test "if a reseller cancels just as her buyer reviews, only one of them succeeds" {
+  set_time_limit(2m)
+  play(() => {
+    (market, dewi) = (open_market(), joined("dewi"))
+    id = market.sell("dewi")
+    rivals = [(dewi, reviewing(dewi, id, 1)), (market.sari, Server.sales.cancel(id))]
+    simulate(only: [], () => {
+      won = tasks.map_index(2, i => rivals[i].0.post_call(rivals[i].1).status() == 200)
+      sale = market.sari.send(Server.sales.one(id))
+      expect won[0] != won[1]
+      expect won == [sale.review is not none, sale.canceled_by is not none]
+    })
+  })
+}
+
+test "if staff move a problem just as a buyer ticks it, no party that she wasn't shown is charged" {
+  set_time_limit(2m)
+  play(() => {
+    (market, dewi) = (open_market(), joined("dewi"))
+    call = reviewing(dewi, market.sell("dewi"), 2, ["Arrived late"])
+    simulate(only: [], () => {
+      won = tasks.map_index(2, i => {
+        if i == 1 { move_problem(market.admin, "Arrived late", :reseller) }
+        i == 0 and dewi.post_call(call).status() == 200
+      })
+
+      expect star_count(dewi, market.ids.reseller) == 0
+      expect star_count(dewi, market.ids.courier) == if won[0] { 2 } else { 0 }
+    })
+  })
+}
+
+test "a review counts once, even if the server crashes or its disk fails" {
+  set_time_limit(5m)
+  play(() => {
+    (market, dewi) = (open_market(), joined("dewi"))
+    call = reviewing(dewi, market.sell("dewi"), 2, ["Arrived late"])
+    retrying = dewi.with_header("idempotency-key", "her-review")
+    _ = simulate(() => retrying.post_call(call))
+    retrying.send(call)
+    expect star_count(dewi, market.ids.courier) == 2 and star_count(dewi, market.ids.reseller) == 0
+  })
+}
+
+test "a buyer on a bad connection is thanked, and her review counts once" with test_tabs {
+  play(() => {
+    (market, dewi) = (open_market(), joined("dewi"))
+    tab = dewi.open_tab("/purchases/{market.sell("dewi")}")
+    tab.click("4 stars")
+    tab.set_network(each(:lost_request(1), :lost_reply(1), :repeat(5s)))
+    tab.click("Send my review")
+    wait(45s)
+    expect tab.is_visible("Thank you. This is where your stars went.")
+    expect not tab.has_text(css("body"), "already reviewed")
+    expect star_count(dewi, market.ids.maker) == 4
+  })
+}
+
+test "a second device is told that the purchase has been reviewed" with test_tabs {
+  play(() => {
+    (market, dewi) = (open_market(), joined("dewi"))
+    id = market.sell("dewi")
+    tab = dewi.open_tab("/purchases/{id}")
+    tab.click("1 star")
+    tab.set_network(:late_request(1s))
+    tab.click("Send my review")
+    dewi.send(reviewing(dewi, id, 5))
+    wait(3s)
+    expect tab.has_text(css("body"), "You've already reviewed this purchase.")
+    expect star_count(dewi, market.ids.maker) == 5
+  })
+}
+
+test "a reload never brings back a buyer's stars without her ticks" with test_tabs {
+  play(() => {
+    (market, dewi) = (open_market(), joined("dewi"))
+    tab = dewi.open_tab("/purchases/{market.sell("dewi")}")
+    tab.click("1 star")
+    tab.click("Arrived late")
+    tab.type("Anything to add?", "Nine days.")
+    wait(2s)
+    tab.reload()
+    expect tab.is_checked("1 star") == tab.is_checked("Arrived late")
+  })
+}
