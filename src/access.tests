@@ -124,6 +124,7 @@ fn set_up_users(name: Str) -> Customer {
       "/_calls/problems/update",
       "/_calls/problems/set_retired",
       "/_calls/reviews/set_hidden",
+      "/_calls/setup/*",
     ],
     refused: [(signed_out, "/_calls/account/me"), (clerk, only_for_admins)],
     leavers: [(leaver, admin.new_call(Server.people.set_disabled(leaver_id, true)))],

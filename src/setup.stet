@@ -1,16 +1,14 @@
 // What staff have to do on a new server before the first sale can be recorded and reviewed.
-import server/backend { User }
+import server/backend { Staff }
 import ../share/party_kinds { PartyKind }
-import ./access
 import ./parties
 import ./problems
 import ./state { State }
 
 pub type Step = list_problems | add_parties | invite_reseller
 
-// Gives the steps that are left, and none to anyone who isn't on the staff.
-export query steps_left(user: User, db: State) -> List<Step> {
-  Step.all.filter(step => access.is_staff(user) and not is_done(db, step))
+export query steps_left(_staff: Staff, db: State) -> List<Step> {
+  Step.all.filter(step => not is_done(db, step))
 }
 
 fn is_done(db: State, step: Step) -> Bool {

@@ -9,7 +9,6 @@ import ../../share/rating { Rating }
 import ../../src/account
 import ../../src/parties { Party }
 import ../../src/ratings { Standing }
-import ../../src/setup
 import ./kinds { KindTile }
 import ./layout { Shell }
 import ./party_forms { NewPartyDialog }
@@ -36,7 +35,6 @@ fn row_for(standing: Standing) -> Row {
 view RatingsScreen(edit kind: PartyKind = :reseller) at "/ratings" in Shell {
   live me = await Server.account.me()
   live board = await Server.ratings.board()
-  live steps = await Server.setup.steps_left()
   var is_adding = false
 
   <title>{translate("Ratings")}</title>
@@ -51,7 +49,7 @@ view RatingsScreen(edit kind: PartyKind = :reseller) at "/ratings" in Shell {
       </button>
     }
   </header>
-  if not @steps.is_empty() { <SetupSteps steps={@steps}/> }
+  if @me.is_staff { <SetupSteps/> }
   <Losses board={@board}/>
   <tabs.Tabs
     id="kinds"

@@ -1,8 +1,13 @@
 // Leads the staff through setting up a new server.
 import messages { translate }
-import ../../src/setup { Step }
+import ../../src/setup
 
-pub view SetupSteps(steps: [Step]) {
+pub view SetupSteps() {
+  live left = Server.setup.steps_left()
+
+  steps = @left else return
+
+  if steps.is_empty() { return }
   <section class="card stack setup">
     <h2>{translate("Before the first sale")}</h2>
     <ol>
