@@ -134,3 +134,19 @@ test "a buyer is stopped if a problem that she has ticked is retired meanwhile" 
     expect received(dewi, id) == (0, 0, 1)
   })
 }
+
+test "a buyer reviews in Indonesian, with the staff's own words for each problem" with test_tabs {
+  play(() => {
+    _ = open_market().sell("dewi")
+    tab = joined("dewi").open_tab("/account")
+    tab.click("Bahasa Indonesia")
+    tab.click("Pembelian")
+    tab.click("Tulis ulasan untuk Sambal")
+    tab.click("2 bintang")
+    tab.click("Datang terlambat")
+    tab.click("Kirim ulasan")
+    expect tab.texts(css(".complaint")) == ["Datang terlambat"] and lit(tab) == [0, 0, 2]
+    tab.click("Kilat")
+    expect tab.texts(css(".own-rating p")) == ["2,0", "Dari 1 ulasan"]
+  })
+}

@@ -1,6 +1,7 @@
 // A user's own account.
 import messages { translate }
 import ../../src/account
+import ./language { LanguageLink }
 import ./layout { Field, Shell }
 
 view AccountScreen() at "/account" in Shell {
@@ -10,6 +11,7 @@ view AccountScreen() at "/account" in Shell {
   <title>{translate("Your account")}</title>
   <header>
     <hgroup><h1>{translate("Your account")}</h1><p>{@me.name}</p></hgroup>
+    <LanguageLink/>
     <button on.click={Server.sign_out("/")}>{translate("Sign out")}</button>
   </header>
   <form

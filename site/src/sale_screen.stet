@@ -33,7 +33,7 @@ view SaleScreen(id: Text) at "/sales/{id}" in Shell {
     } else {
       <SaleParties parties={@sale.parties}/>
     }
-    if @sale.status is :waiting { <AskForReview key={id} sale={@sale}/> }
+    if @sale.status is :waiting { <AskForReview sale={@sale}/> }
     if @sale.canceled_by is some(canceler) { <p class="alert">{cancellation(canceler)}</p> }
     if @may_cancel {
       <div class="row">
@@ -48,8 +48,11 @@ view SaleScreen(id: Text) at "/sales/{id}" in Shell {
 
 // The link is no secret, since it only works for the buyer.
 view AskForReview(sale: Sale) {
-  var link: Text = "{window.origin}/purchases/{sale.id}"
+  var origin = ""
+  live link = "{@origin}/purchases/{sale.id}"
   live request = say(:request(sale.buyer_name, sale.item, @link))
+
+  task find_origin { @origin = window.origin }
 
   action copy_link() {
     skip if running

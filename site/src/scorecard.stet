@@ -11,7 +11,7 @@ import ./stars { Average, average_text }
 
 table Say                        | text: Literal? {
   counted(count: Int)            | `{count, plural, =0 {No review has counted yet} one {From # review} other {From # reviews}}`
-  spared(count: Int, name: Text) | `{count, plural, =0 {No review of these sales has been about another partner’s mistake.} one {# review was about another partner’s mistake, and didn’t count for {name}.} other {# reviews were about other partners’ mistakes, and didn’t count for {name}.}}`
+  spared(count: Int, name: Text) | `{count, plural, =0 {No review of these sales has been only about another partner’s mistake.} one {# review was about another partner’s mistake, and didn’t count for {name}.} other {# reviews were about other partners’ mistakes, and didn’t count for {name}.}}`
   blended(average: Text)         | `If every review counted, the rating would be {average}.`
 }
 

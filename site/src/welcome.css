@@ -16,6 +16,7 @@ h1 { font-size: clamp(1.6rem, 3.4vw, 2.75rem); line-height: 1.12 }
 .pitch > p { color: #d9d7fb; font-size: 1.05rem }
 .example { --gap: 0.6rem; color: var(--foreground) }
 .door { display: grid; align-content: start; gap: 1rem; padding: 1.5rem }
+.door > p { text-align: center }
 
 @media (min-width: 56rem) {
   .welcome { grid-template: 1fr / 6fr 5fr }

@@ -3,6 +3,7 @@ import messages { translate }
 import ../../share/charging
 import ../../share/party_kinds { PartyKind }
 import ./kinds { KindTile }
+import ./language { LanguageLink }
 import ./layout { Brand }
 import ./sale_parts { Received }
 import ./sign_in { SignInForm }
@@ -20,7 +21,7 @@ pub view Welcome() {
       </p>
       <Example/>
     </div>
-    <div class="door"><SignInForm/></div>
+    <div class="door"><SignInForm/><p><LanguageLink/></p></div>
   </main>
 }
 
