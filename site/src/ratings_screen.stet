@@ -114,12 +114,17 @@ view RatingsTable(kind: PartyKind, rows: List<Row>) {
     data_table.column("party.town", translate("Town")),
     data_table.column("tenths", translate("Rating"), cell_class: "card-top", searchable: false),
     data_table.column("counted", translate("Reviews counted"), searchable: false),
-    data_table.column("lost", translate("Stars lost"), searchable: false),
-    data_table.column("spared", translate("Charged to others"), searchable: false),
+    data_table.column("lost", translate("Stars lost"), cell_class: "wide-only", searchable: false),
+    data_table.column(
+      "spared",
+      translate("Charged to others"),
+      cell_class: "wide-only",
+      searchable: false,
+    ),
   ]
   live table = data_table.table(rows, row => row.party.id, @columns, default_sort: "-tenths")
 
-  <data_table.Search table={@table}/>
+  <div><data_table.Search table={@table}/></div>
   <data_table.Table
     table={@table}
     label={kinds.plural(kind)}

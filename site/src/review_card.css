@@ -2,3 +2,8 @@
 .review > * { margin-block: 0 }
 h3 { min-width: 0; overflow-wrap: anywhere }
 .complaint { color: var(--kind); background: var(--kind-tint) }
+
+@media (max-width: 40rem) {
+  .review > header { row-gap: 0.25rem }
+  .review h3 { flex: 1 0 100%; order: 1 }
+}

@@ -9,7 +9,7 @@ form :global(legend), h2 { font-size: 1.05rem; font-weight: 600 }
   padding: 0.55rem 0.6rem;
   border: 1px solid var(--border);
   border-radius: var(--radius);
-  font-size: 0.85rem;
+  font-size: 0.9rem;
   cursor: pointer;
 }
 
