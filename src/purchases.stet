@@ -81,6 +81,10 @@ export mutation review(
 
 // Copies each ticked problem from the list, once however often it was sent.
 fn complaints_for(db: State, ticked: [Text]) -> List<Complaint> {
+  claim if succeeds {
+    every it in result { state.is_as_listed(db, it) }
+  }
+
   var complaints = List<Complaint>()
   for id in ticked {
     if complaints.any(it => it.problem_id == id) { continue }

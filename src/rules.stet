@@ -1,0 +1,137 @@
+// What each of the rules in `State.rules` tests. Each compares the State before a change with the
+// State after it.
+part of state
+
+fn is_by_staff(tx: Tx) -> Bool { tx.role >= Role.staff.rank() }
+
+// ## Reviews
+
+fn reviewed_by_buyers(before: State, after: State, tx: Tx) -> Bool {
+  after.reviews.all_changes(before.reviews, (id, _, _) => {
+    before.sales.get(id) is some(sale) and before.mailboxes.get(tx.user_id) == sale.buyer
+  })
+}
+
+fn reviews_stay(before: State, after: State) -> Bool {
+  // A review is saved under its sale's id, so a second one would have to replace the first.
+  after.reviews.all_old_rows(before.reviews, _ => false)
+}
+
+fn reviewed_by_outsiders(before: State, after: State, tx: Tx) -> Bool {
+  own = before.workplaces.get(tx.user_id)
+  after.reviews.all_new_values(
+    before.reviews,
+    review => review.parties,
+    ids => own != ids.maker and own != ids.reseller and own != ids.courier,
+  )
+}
+
+fn reviews_match_sales(before: State, after: State) -> Bool {
+  after.reviews.all_changes(
+    before.reviews,
+    (id, _, review) => review?.parties == after.sales.get(id)?.parties,
+  )
+}
+
+fn reviews_follow_list(before: State, after: State) -> Bool {
+  after.reviews.all_new_values(
+    before.reviews,
+    review => review.complaints,
+    complaints => complaints.all(complaint => is_as_listed(before, complaint)),
+  )
+}
+
+pub fn is_as_listed(db: State, complaint: Complaint) -> Bool {
+  Complaint { problem_id, wording, charged_to } = complaint
+  db.problems.get(problem_id) == Problem { wording, charged_to, is_retired: false }
+}
+
+fn replies_are_own(before: State, after: State, tx: Tx) -> Bool {
+  after.replies.all_changes(before.replies, ((_, party_id), _, reply) => {
+    before.workplaces.get(tx.user_id) == party_id or (is_by_staff(tx) and reply is none)
+  })
+}
+
+// ## Sales
+
+fn sales_are_own(before: State, after: State, tx: Tx) -> Bool {
+  after.sales.all_new_values(
+    before.sales,
+    sale => sale.parties.reseller,
+    id => before.workplaces.get(tx.user_id) == id,
+  )
+}
+
+fn sales_have_all_three(before: State, after: State) -> Bool {
+  after.sales.all_new_values(
+    before.sales,
+    sale => sale.parties,
+    ids => before.is_active(ids.maker, :maker)
+      and before.is_active(ids.reseller, :reseller)
+      and before.is_active(ids.courier, :courier),
+  )
+}
+
+fn sales_stay(before: State, after: State) -> Bool {
+  after.sales.all_old_rows(before.sales, _ => false)
+    and after.contacts.all_old_rows(before.contacts, _ => false)
+}
+
+fn canceling_is_final(before: State, after: State) -> Bool {
+  State { cancellations, reviews, .. } = after
+  reviews.all_changes(before.reviews, (id, _, _) => not cancellations.has(id))
+    and cancellations.all_changes(
+      before.cancellations,
+      (id, was, _) => was is none and not reviews.has(id),
+    )
+}
+
+fn canceled_by_right(before: State, after: State, tx: Tx) -> Bool {
+  after.cancellations.all_changes(before.cancellations, (id, _, _) => {
+    sale = before.sales.get(id) else return false
+    is_seller = before.workplaces.get(tx.user_id) == sale.parties.reseller
+    is_buyer = before.mailboxes.get(tx.user_id) == sale.buyer
+    is_buyer or is_by_staff(tx) or (is_seller and tx.now < sale.recorded_at + 24h)
+  })
+}
+
+// ## What staff keep
+
+fn staff_keep_list(before: State, after: State, tx: Tx) -> Bool {
+  after.problems.all_changes(before.problems, (_, _, _) => is_by_staff(tx))
+}
+
+fn history_stays(before: State, after: State) -> Bool {
+  after.list_history.all_old_rows(before.list_history, _ => false)
+}
+
+fn staff_keep_parties(before: State, after: State, tx: Tx) -> Bool {
+  after.parties.all_changes(before.parties, (_, _, _) => is_by_staff(tx))
+}
+
+fn kinds_stay(before: State, after: State) -> Bool {
+  after.parties.all_changes(
+    before.parties,
+    (_, was, party) => was is none or was?.kind == party?.kind,
+  )
+}
+
+fn staff_keep_workplaces(before: State, after: State, tx: Tx) -> Bool {
+  after.workplaces.all_changes(before.workplaces, (_, _, _) => is_by_staff(tx))
+}
+
+fn staff_hide_comments(before: State, after: State, tx: Tx) -> Bool {
+  after.hidden_comments.all_changes(before.hidden_comments, (_, _, _) => is_by_staff(tx))
+}
+
+// ## Accounts
+
+fn names_are_own(before: State, after: State, tx: Tx) -> Bool {
+  is_by_staff(tx) or after.names.all_changes(before.names, (id, _, _) => id == tx.user_id)
+}
+
+fn mailboxes_are_own(before: State, after: State, tx: Tx) -> Bool {
+  after.mailboxes.all_changes(before.mailboxes, (id, _, saved) => {
+    saved == tx.members.get(id).map(member => mailbox.of(member.name))
+  })
+}

@@ -1,0 +1,71 @@
+// A review as it's saved, and the indexes from which ratings are counted.
+part of state
+
+// A ticked problem, as the list had it at the time.
+pub data Complaint { problem_id: Text, wording: Wording, charged_to: PartyKind }
+
+// It has its own copy of the sale's `parties`, so that it can be indexed by them.
+pub data Review {
+  parties: Trio<Text>,
+  stars: Stars,
+  complaints: List<Complaint>,
+  comment: Comment,
+  written_at: Moment,
+}
+
+pub fn Review.stars_for(self, party: PartyKind) -> Stars? {
+  spec is_charged = any complaint in @complaints { complaint.charged_to == party }
+  claim if is_charged or @complaints.size == 0 { result == some(@stars) } else { result is none }
+
+  charging.stars_for(party, @stars, @complaints.map(complaint => complaint.charged_to))
+}
+
+// The brief's rule, for proofs: a party is owed a review of its sale if it answers for a ticked
+// problem, or if nothing was ticked.
+pub spec fn Review.is_owed_to(self, party_id: Text) -> Bool {
+  any kind: PartyKind {
+    @parties.of(kind) == party_id
+      and (@complaints.size == 0 or any it in @complaints { it.charged_to == kind })
+  }
+}
+
+// Each key begins with the id of one of the review's three parties.
+pub data ReviewIndexes {
+  received: store.Index<(Text, Int)>,  // with the stars, if the party received them
+  spared: store.Index<(Text, Int)>,  // with the stars, if it didn't
+  timeline: store.Index<(Text, Bool, Moment)>,  // with whether it did, and the review's time
+  complaints: store.Index<(Text, Text, Int)>,  // with a problem's id, and the kind that was charged
+}
+
+pub ReviewIndexes is store.Indexes<Text, Review> {
+  fn add_keys(edit self, _id: Text, review: Review) {
+    claim every key: (Text, Int) {
+      @received.has(key)
+        == (old @received.has(key) or (key.1 == review.stars and review.is_owed_to(key.0)))
+    }
+
+    @add_party(review, :maker)
+    @add_party(review, :reseller)
+    @add_party(review, :courier)
+  }
+}
+
+fn ReviewIndexes.add_party(edit self, review: Review, kind: PartyKind) {
+  claim every key: (Text, Int) {
+    @received.has(key)
+      == (old @received.has(key)
+        or (key.0 == review.parties.of(kind) and review.stars_for(kind) == key.1))
+  }
+
+  party_id = review.parties.of(kind)
+  if review.stars_for(kind) is some(stars) {
+    @received.add((party_id, stars))
+  } else {
+    @spared.add((party_id, review.stars))
+  }
+
+  @timeline.add((party_id, review.stars_for(kind) is not none, review.written_at))
+  for it in review.complaints {
+    @complaints.add((party_id, it.problem_id, Int(it.charged_to)))
+  }
+}
