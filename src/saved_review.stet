@@ -23,10 +23,13 @@ pub fn Review.stars_for(self, party: PartyKind) -> Stars? {
 // The brief's rule, for proofs: a party is owed a review of its sale if it answers for a ticked
 // problem, or if nothing was ticked.
 pub spec fn Review.is_owed_to(self, party_id: Text) -> Bool {
-  any kind: PartyKind {
-    @parties.of(kind) == party_id
-      and (@complaints.size == 0 or any it in @complaints { it.charged_to == kind })
-  }
+  (@parties.maker == party_id and @counts_for(:maker))
+    or (@parties.reseller == party_id and @counts_for(:reseller))
+    or (@parties.courier == party_id and @counts_for(:courier))
+}
+
+spec fn Review.counts_for(self, kind: PartyKind) -> Bool {
+  @complaints.size == 0 or any it in @complaints { it.charged_to == kind }
 }
 
 // Each key begins with the id of one of the review's three parties.
