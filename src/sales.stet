@@ -5,6 +5,7 @@ import fields
 import server/backend { Now, Tx, User }
 import server/jobs { Queue }
 import server/private_rows { Private }
+import ../share/charging { Stars }
 import ../share/party_kinds { PartyKind, Trio }
 import ./access
 import ./mailbox
@@ -36,9 +37,23 @@ pub data Sale {
   canceled_by: Canceler?,
 }
 
-pub Sale is fields.Fields
+// A ledger has every sale, so that the page can search them, and its rows are kept small.
+// `own_stars` is what the reseller received.
+pub data LedgerRow {
+  key id: Text,
+  item: Text,
+  buyer_name: Text,
+  buyer_email: Text,
+  maker: Text,
+  courier: Text,
+  recorded_at: Moment,
+  status: Status,
+  own_stars: Stars?,
+}
 
-pub data Ledger { reseller: Party, may_record: Bool, sales: List<Sale> }
+pub LedgerRow is fields.Fields
+
+pub data Ledger { reseller: Party, may_record: Bool, sales: List<LedgerRow> }
 
 fn shown(db: State, user: User, id: Str) -> Sale {
   buyer = access.buyer_contact(db, user, id)
@@ -56,6 +71,21 @@ fn shown(db: State, user: User, id: Str) -> Sale {
   }
 }
 
+fn ledger_row(db: State, user: User, id: Str) -> LedgerRow {
+  (saved, buyer) = (access.sale(db, user, id), access.buyer_contact(db, user, id))
+  LedgerRow {
+    id,
+    item: saved.item,
+    buyer_name: buyer.name,
+    buyer_email: buyer.email,
+    maker: parties.find(db, saved.parties.maker).name,
+    courier: parties.find(db, saved.parties.courier).name,
+    recorded_at: saved.recorded_at,
+    status: status_of(db, id),
+    own_stars: db.reviews.get(id)?.stars_for(:reseller),
+  }
+}
+
 fn status_of(db: State, id: Str) -> Status {
   if db.reviews.has(id) {
     :reviewed
@@ -69,7 +99,7 @@ fn status_of(db: State, id: Str) -> Status {
 // Gives a reseller's sales, newest first. With no id, that's the reseller whom the user works for.
 export query ledger(user: User, db: State, wanted_id: Text?) -> Ledger {
   reseller_id = wanted_id else db.workplaces.get(user.id) else ""
-  sales = access.sale_ids(db, user, reseller_id).map(id => shown(db, user, id))
+  sales = access.sale_ids(db, user, reseller_id).map(id => ledger_row(db, user, id))
   reseller = parties.find(db, reseller_id)
   Ledger {
     reseller,

@@ -117,6 +117,8 @@ test "a reseller records a sale, and finds it first in her list" with test_tabs 
 
     tab.click("Sales")
     expect tab.texts(css("tbody a")) == ["Sambal", "Coffee"]
+    expect tab.texts(css("tbody tr:first-child > *"))
+      == ["Sambal", "Dewi", "Dapur Nenek", "Kilat", "Mar 1, 2027", "Waiting"]
   })
 }
 

@@ -3,7 +3,7 @@ import icons { Icon }
 import locale
 import messages { translate }
 import extra/data_table
-import ../../src/sales { Sale, Status }
+import ../../src/sales { LedgerRow, Status }
 import ./layout { Shell }
 import ./stars { StarRow }
 
@@ -12,18 +12,8 @@ view SalesScreen(reseller: Text? = none) at "/sales" in Shell {
   live columns = [
     data_table.column("item", translate("Item"), cell_class: "wrap"),
     data_table.column("buyer_name", translate("Buyer"), also_shows: ["buyer_email"]),
-    data_table.column(
-      "parties.maker.name",
-      translate("Maker"),
-      filter: true,
-      cell_class: "wide-only",
-    ),
-    data_table.column(
-      "parties.courier.name",
-      translate("Courier"),
-      filter: true,
-      cell_class: "wide-only",
-    ),
+    data_table.column("maker", translate("Maker"), filter: true, cell_class: "wide-only"),
+    data_table.column("courier", translate("Courier"), filter: true, cell_class: "wide-only"),
     data_table.column("recorded_at", translate("Recorded")),
     data_table.column("status", translate("Review"), options: Status.all.map(filter_option)),
   ]
@@ -72,15 +62,13 @@ fn filter_option(status: Status) -> data_table.FilterOption {
 }
 
 // What the sale did to the reseller's own rating.
-view Outcome(sale: Sale) {
-  if sale.review is some(review) {
-    if review.received.reseller is some(given) {
-      <StarRow stars={given}/>
-    } else {
-      <span class="badge success">
-        <Icon name={icons.shield_check}/>{translate("Charged to others")}
-      </span>
-    }
+view Outcome(sale: LedgerRow) {
+  if sale.own_stars is some(given) {
+    <StarRow stars={given}/>
+  } else if sale.status is :reviewed {
+    <span class="badge success">
+      <Icon name={icons.shield_check}/>{translate("Charged to others")}
+    </span>
   } else {
     <span class="badge" class.warning={sale.status is :waiting}>{status_label(sale.status)}</span>
   }
