@@ -1,0 +1,114 @@
+#!/usr/bin/env python3
+"""Runs the built server with years of one reseller's sales, and checks its ratings after a kill."""
+import contextlib
+import http.client
+import json
+import os
+import re
+import socket
+import subprocess
+import tempfile
+import time
+
+PORT = int(os.environ["PORT"])
+SALES = 2000
+PASSWORD = "a-long-password"
+
+
+class Client:
+    def __init__(self):
+        self.connection = http.client.HTTPConnection("127.0.0.1", PORT, timeout=30)
+        self.headers = {"content-type": "application/json", "origin": f"http://127.0.0.1:{PORT}"}
+
+    def call(self, export, **arguments):
+        self.connection.request("POST", f"/_calls/{export}", json.dumps(arguments), self.headers)
+        reply = self.connection.getresponse()
+        body = reply.read()
+        assert reply.status == 200, (export, reply.status, body)
+        if cookie := reply.getheader("set-cookie"):
+            self.headers["cookie"] = cookie.split(";")[0]
+        return json.loads(body or "null")
+
+
+def wait_for(find):
+    for _ in range(300):
+        with contextlib.suppress(OSError):
+            if found := find():
+                return found
+        time.sleep(0.1)
+    raise TimeoutError
+
+
+@contextlib.contextmanager
+def server(folder):
+    settings = {"DATA": f"{folder}/data", "SMTP": "log"}
+    settings |= {"ADMIN_EMAIL": "admin@example.com", "ADMIN_PASSWORD": PASSWORD}
+    with open(f"{folder}/log", "w") as log:
+        process = subprocess.Popen([os.environ["PROGRAM"]], env=os.environ | settings, stderr=log)
+    try:
+        wait_for(lambda: socket.create_connection(("127.0.0.1", PORT))).close()
+        yield
+    finally:
+        process.kill()
+        process.wait()
+
+
+def admin():
+    client = Client()
+    client.call("account/sign_in", email="admin@example.com", password=PASSWORD)
+    return client
+
+
+def buyer(folder):
+    client = Client()
+    details = {"name": "Dewi", "email": "dewi@example.com", "password": PASSWORD}
+    client.call("account/join", **details)
+    mailed = wait_for(lambda: re.search(r"mail: +(\w+-\w+-\w+)", open(f"{folder}/log").read()))
+    client.call("account/join", **details, code=mailed[1])
+    return client
+
+
+def open_shop(seller):
+    """Adds one party of each kind, and has the admin work for the reseller."""
+    seller.call("problems/add_usual")
+    ids = {
+        kind: seller.call("parties/add", kind=kind, details={"name": kind, "town": "Garut"})
+        for kind in ["maker", "reseller", "courier"]
+    }
+    own_id = next(it["id"] for it in seller.call("people/list") if it["role"] == "admin")
+    seller.call("people/set_workplace", id=own_id, change={"was": None, "now": ids["reseller"]})
+    return ids
+
+
+def trade(seller, dewi, ids):
+    """Every fourth parcel is late and gets one star, and the rest get five."""
+    listed = dewi.call("problems/to_tick")
+    late = next(it["id"] for it in listed if it["details"]["wording"]["english"] == "Arrived late")
+    sale = {"buyer_name": "Dewi", "buyer_email": "dewi@example.com", "item": "s" * 120}
+    sale |= {"maker_id": ids["maker"], "courier_id": ids["courier"]}
+    for number in range(SALES):
+        stars, ticked = (1, [late]) if number % 4 == 0 else (5, [])
+        written = {"stars": stars, "ticked": ticked, "comment": "c" * 600}
+        sale_id = seller.call("sales/record", sale=sale)
+        dewi.call("purchases/review", id=sale_id, seen_list=listed, written=written)
+
+
+def timed(client, export):
+    started = time.monotonic()
+    result = client.call(export)
+    print(f"{export} took {1000 * (time.monotonic() - started):.0f} ms")
+    return result
+
+
+with tempfile.TemporaryDirectory() as folder:
+    with server(folder):
+        seller = admin()
+        trade(seller, buyer(folder), open_shop(seller))
+
+    with server(folder):
+        seller = admin()
+        assert len(timed(seller, "sales/ledger")["sales"]) == SALES
+        board = timed(seller, "ratings/board")
+        counts = {it["party"]["kind"]: it["rating"]["counts"] for it in board}
+        assert counts["maker"] == counts["reseller"] == [0, 0, 0, 0, 1500], counts
+        assert counts["courier"] == [500, 0, 0, 0, 1500], counts
