@@ -6,6 +6,7 @@ import ./parties { PartyDetails }
 import ./people
 import ./reset
 import ./roles { Role }
+import ./setup
 
 // Returns someone whom the admin has invited, and their account's id.
 pub fn invited(name: Str, role: Role = :member, party_id: Text? = none) -> (TestClient, Text) {
@@ -83,5 +84,16 @@ test "staff say whom someone works for, and a member can't" with scenarios, test
       expect (ann.send(Server.account.me()).workplace?.id == shop) == (typed != "")
       expect office.has_text(css("tbody"), "Warung Ann") == (typed != "")
     }
+  })
+}
+
+test "a withdrawn invitation leaves nobody working for its reseller" with scenarios {
+  play(() => {
+    admin = signed_in("admin")
+    shop = admin.send(Server.parties.add(:reseller, PartyDetails { name: "Warung Ann", town: "" }))
+    admin.send(Server.people.invite("Ann", "ann@example.com", :member, shop))
+    expect not admin.send(Server.setup.steps_left()).has(:invite_reseller)
+    admin.send(Server.people.withdraw(id_of(admin, "ann")))
+    expect admin.send(Server.setup.steps_left()).has(:invite_reseller)
   })
 }

@@ -5,6 +5,7 @@ import ./account { joined }
 import ./main { play }
 import ./market { Market, add_party, new_sale, open_market, reviewing }
 import ./problems { move_problem }
+import ./reviews
 import ./sales
 
 with scenarios
@@ -70,6 +71,22 @@ test "every rating matches a tally kept by hand, even after a restart" (steps: S
   })
 }
 
+test "a problem counts once in each review, under whoever answered for it at the time" {
+  play(() => {
+    (market, dewi) = (open_market(), joined("dewi"))
+    _ = market.reviewed(dewi, 1, ["Arrived late"])
+    move_problem(market.admin, "Arrived late", :maker)
+    for _ in 0..2 {
+      _ = market.reviewed(dewi, 1, ["Arrived late", "Arrived late"])
+    }
+
+    card = dewi.send(Server.ratings.scorecard(market.ids.courier))
+    expect card.problems.map(it => "{it.charged_to.name} {it.count}") == ["maker 2", "courier 1"]
+    page = dewi.send(Server.reviews.of_party(market.ids.maker, true, ""))
+    expect page.reviews.map(review => review.complaints.size) == [1, 1]
+  })
+}
+
 // ## Through the page
 
 // The maker gets 5, 5 and 2, the reseller 5, 5 and 4, and the courier 5, 5, 1, 2 and 2.
@@ -101,6 +118,7 @@ test "a reseller sees that late parcels haven't spoiled her name" with test_tabs
     expect tab.texts(css(".other-problems .name"))
       == ["Arrived late", "Stale or expired", "Parcel crushed or wet"]
     expect tab.texts(css(".other-problems .number")) == ["3", "1", "1"]
+    expect tab.attribute(css(".own-problems .fill"), "style")?.contains("33%") == true
   })
 }
 

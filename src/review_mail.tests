@@ -1,8 +1,9 @@
 import test_tabs { open_tab }
-import server/scenarios { checkpoint, last_as_reply, wait }
+import server/scenarios { checkpoint, last_as_reply, start, wait }
 import ./account { join_by_form }
 import ./main { play }
 import ./market { open_market }
+import ./sales
 
 with scenarios
 
@@ -21,6 +22,21 @@ test "a buyer with no account follows her mail, joins, and reviews" with test_ta
     tab.click("5 stars")
     tab.click("Send my review")
     expect tab.is_visible("Thank you. This is where your stars went.")
+  })
+}
+
+test "mail that couldn't be sent goes later, unless its sale has been canceled" {
+  play(() => {
+    (market, since) = (open_market(), checkpoint())
+    start(["MAIL_FROM=broken"])
+    market.sari.send(Server.sales.cancel(market.sell("typo")))
+    _ = market.sell("dewi")
+    expect since.outgoing_calls("MAIL").is_empty()
+
+    start(["MAIL_FROM=app@example.com"])
+    wait(1m)
+    expect since.outgoing_calls("MAIL").size == 1
+    expect since.outgoing_calls("MAIL dewi@example.com").size == 1
   })
 }
 

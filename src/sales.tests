@@ -135,7 +135,10 @@ test "the list says what became of each sale, whoever canceled or reviewed it" w
   play(() => {
     (market, dewi) = (open_market(), joined("dewi"))
     (slip, not_hers, _) = (market.sell("dewi"), market.sell("dewi"), market.sell("dewi"))
-    _ = (market.reviewed(dewi, 1, ["Arrived late"]), market.reviewed(dewi, 4))
+    _ = (
+      market.reviewed(dewi, 1, ["Arrived late"]),
+      market.reviewed(dewi, 4, ["Order taken down wrong"]),
+    )
 
     phone = dewi.open_tab("/purchases/{not_hers}")
     phone.click("I didn't buy this")
