@@ -108,6 +108,7 @@ view ProblemRow(problem: Problem, may_change: Bool) {
       <button
         class="ghost icon small"
         aria-label={say(:edit_problem(@name))}
+        data-tip={say(:edit_problem(@name))}
         on.click={@is_editing = true}
       >
         <Icon name={icons.pencil}/>
@@ -115,6 +116,7 @@ view ProblemRow(problem: Problem, may_change: Bool) {
       <button
         class="ghost icon small"
         aria-label={say(:retire(@name))}
+        data-tip={say(:retire(@name))}
         on.click={await Server.problems.set_retired(@decision.seen, true)}
       >
         <Icon name={icons.archive}/>

@@ -31,6 +31,7 @@ pub view ReplyView(listed: ListedReply, party: Party) {
         <button
           class="ghost icon small end"
           aria-label={translate("Remove this reply")}
+          data-tip={translate("Remove this reply")}
           on.click={remove()}
         >
           <Icon name={icons.trash_2}/>

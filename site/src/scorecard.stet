@@ -71,7 +71,7 @@ view ProblemBars(counts: [ProblemCount], most: Int) {
   <ul class="bars">
     for it in counts key (it.problem_id, it.charged_to) {
       <li class="kind-{it.charged_to.name}">
-        <span class="name" title={kinds.label(it.charged_to)}>
+        <span class="name" data-tip={kinds.label(it.charged_to)}>
           <KindIcon kind={it.charged_to}/>{words(it.wording)}
         </span>
         <Bar part={it.count} whole={most}/>
