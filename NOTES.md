@@ -26,6 +26,7 @@ A *party* is a maker, a reseller or a courier. The screens call them *partners*.
 
 ### Staff
 - Only staff change the list of problems, the parties, and who works for them.
+- Only staff hide a comment, and nobody replies in the name of a party that they don't work for.
 - A party is never removed, and never becomes another kind of party.
 - The history of the list is never rewritten.
 
@@ -43,3 +44,16 @@ A *party* is a maker, a reseller or a courier. The screens call them *partners*.
 ## Other rules
 - A buyer needs no account when the sale is recorded. It's waiting for them when they join with that address.
 - A person works for at most one party, and a party may have several people.
+- A reseller can't name herself, or anyone else from her shop, as a sale's buyer.
+- A rating is the plain average of the stars that a party has received, to a tenth, with a half rounded up. A party that has received none has no rating.
+- "Stars lost" is how far each review fell short of five, for each party that received it.
+- There's no deadline for a review, and the app doesn't know when a parcel arrives.
+- If the list of problems changes while a buyer's form is open, their review is stopped once, so that they can look again.
+- A review keeps the words that its buyer ticked. A scorecard counts them under the problem's present words.
+- A problem needs words in both languages, and no two that can be ticked read alike. It's retired, and never removed.
+- No two parties of one kind have the same name in the same town.
+- A paused party keeps its rating, and its earlier sales can still be reviewed.
+- A review shows every member what was sold. The reseller and the staff can tell who wrote it.
+- A party has at most one reply under a review. Once it's removed, by them or by staff, they can write another.
+- A hidden comment can be read only by staff. The review's stars and problems still count.
+- The buyer is mailed a link when the sale is recorded, unless it's canceled or reviewed before the mail goes.
