@@ -87,11 +87,15 @@ fn canceling_is_final(before: State, after: State) -> Bool {
 }
 
 fn canceled_by_right(before: State, after: State, tx: Tx) -> Bool {
-  after.cancellations.all_changes(before.cancellations, (id, _, _) => {
+  after.cancellations.all_changes(before.cancellations, (id, _, canceler) => {
     sale = before.sales.get(id) else return false
     is_seller = before.workplaces.get(tx.user_id) == sale.parties.reseller
-    is_buyer = before.mailboxes.get(tx.user_id) == sale.buyer
-    is_buyer or is_by_staff(tx) or (is_seller and tx.now < sale.recorded_at + 24h)
+    match canceler {
+      some(:buyer) => before.mailboxes.get(tx.user_id) == sale.buyer
+      some(:staff) => is_by_staff(tx)
+      some(:reseller) => is_seller and tx.now < sale.recorded_at + 24h
+      none => false
+    }
   })
 }
 

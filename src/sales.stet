@@ -12,6 +12,7 @@ import ./mailbox
 import ./parties { Party }
 import ./review_mail { ReviewRequests }
 import ./reviews { Review }
+import ./roles { Role }
 import ./state { Contact, Item, Name, State }
 
 pub type Canceler = state.Canceler
@@ -158,5 +159,16 @@ export query may_cancel(user: User, now: Now, db: State, id: Text) -> Bool {
 
 // The buyer calls this too, for a sale that isn't theirs.
 export mutation cancel(user: User, edit db: State, edit tx: Tx, id: Text) {
+  // The store's rules say who may not cancel, and this says that everyone else can.
+  spec is_open = (old db).reviews.row(id) is none and (old db).cancellations.row(id) is none
+  claim succeeds
+    == (is_open
+      and db.sales.row(id) is some(sale)
+      and (db.mailboxes.row(user.id) == sale.buyer
+        or user.role >= Role.staff.rank()
+        or (db.workplaces.row(user.id) == sale.parties.reseller
+          and tx.now < sale.recorded_at + 24h)))
+  claim if succeeds { db.cancellations.row(id) is not none }
+
   db.cancellations.insert(id, access.canceler(db, user, id, tx.now))
 }

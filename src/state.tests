@@ -165,14 +165,24 @@ test "a canceled sale stays canceled, and has no review" {
   expect broken_from(before, "staff", db => db.cancellations.remove("sambal")) == rule
 }
 
-test "only the buyer, staff, or the reseller within a day, cancel a sale" {
-  rule = "only the buyer, staff, or the reseller within a day, cancel a sale"
+test "only the buyer, staff, or the reseller within a day, cancel a sale, in their own name" {
+  rule = "only the buyer, staff, or the reseller within a day, cancel a sale, in their own name"
   var before = sample_state()
   before.sales.put("old", Sale { ..sambal, recorded_at: Moment.epoch() - 24h })
-  expect broken_from(before, each("dewi", "staff"), db => db.cancellations.put("old", :buyer)) == ""
-  expect broken_from(before, "sari", db => db.cancellations.put("sambal", :reseller)) == ""
-  expect broken_from(before, "sari", db => db.cancellations.put("old", :reseller)) == rule
-  expect broken_from(before, "budi", db => db.cancellations.put("sambal", :buyer)) == rule
+  before.workplaces.put("joko", "courier")
+  allowed: [(Str, Str, Canceler)] = [
+    ("dewi", "sambal", :buyer),
+    ("dewi", "old", :buyer),
+    ("staff", "sambal", :staff),
+    ("staff", "old", :staff),
+    ("sari", "sambal", :reseller),
+  ]
+
+  (user, id) = (each("dewi", "sari", "staff", "joko", "budi", ""), each("sambal", "old", "unsold"))
+  for saved_as in Canceler.all {
+    expect broken_from(before, user, db => db.cancellations.put(id, saved_as))
+      == if allowed.has((user, id, saved_as)) { "" } else { rule }
+  }
 }
 
 test "only a party's own people reply in its name" {
