@@ -24,6 +24,16 @@ pub fn to_review(db: State, user: User, id: Str, review: state.Review) -> List<L
 }
 
 export mutation add(user: User, edit db: State, edit tx: Tx, id: Text, text: ReplyText) {
+  // A party that received the stars can always answer, unless its reply is already there.
+  claim succeeds
+    == (db.workplaces.row(user.id) is some(own)
+      and db.reviews.row(id) is some(review)
+      and review.is_owed_to(own)
+      and (old db).replies.row((id, own)) is none)
+  claim if succeeds {
+    db.workplaces.row(user.id) is some(own) and db.replies.row((id, own))?.text == text
+  }
+
   party_id = access.replying_party(db, user, id)
   db.replies.insert((id, party_id), state.Reply { text, written_at: tx.now })
 }

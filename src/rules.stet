@@ -52,6 +52,16 @@ fn replies_are_own(before: State, after: State, tx: Tx) -> Bool {
   })
 }
 
+fn replies_follow_stars(before: State, after: State) -> Bool {
+  after.replies.all_changes(before.replies, ((id, party_id), _, reply) => {
+    if reply is none { return true }
+    review = before.reviews.get(id) else return false
+    PartyKind.all.any(kind => {
+      review.parties.of(kind) == party_id and review.stars_for(kind) is not none
+    })
+  })
+}
+
 // ## Sales
 
 fn sales_are_own(before: State, after: State, tx: Tx) -> Bool {

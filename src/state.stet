@@ -142,6 +142,12 @@ pub State is saved_state.Stored {
     )
     proved require kept_replies
 
+    kept_repliers = tx.keeps_rule(
+      "a party only replies to a review whose stars it received",
+      replies_follow_stars(before, after),
+    )
+    proved require kept_repliers
+
     kept_sellers = tx.keeps_rule(
       "only a reseller's own people record its sales",
       sales_are_own(before, after, tx),

@@ -1,7 +1,8 @@
 // These tests break each rule in `State.rules` on purpose. The mutations never do, so nothing else
 // would notice if a rule were weakened or removed.
 
-// Sari works for the reseller, and has sold Dewi some sambal. Dewi has reviewed her coffee.
+// Sari works for the reseller, and has sold Dewi some sambal. Dewi has reviewed her coffee, which
+// Joko, who works for the courier, brought late.
 fn sample_state() -> State {
   var sample = State {}
   for kind in PartyKind.all { sample.parties.insert(kind.name, party(kind)) }
@@ -14,6 +15,7 @@ fn sample_state() -> State {
   })
 
   sample.workplaces.insert("sari", "reseller")
+  sample.workplaces.insert("joko", "courier")
   sample.mailboxes.insert("dewi", mailbox.of("dewi@example.com"))
   sample.sales.insert("sambal", sambal)
   sample.sales.insert("coffee", Sale { ..sambal, item: "Coffee" })
@@ -169,7 +171,6 @@ test "only the buyer, staff, or the reseller within a day, cancel a sale, in the
   rule = "only the buyer, staff, or the reseller within a day, cancel a sale, in their own name"
   var before = sample_state()
   before.sales.put("old", Sale { ..sambal, recorded_at: Moment.epoch() - 24h })
-  before.workplaces.put("joko", "courier")
   allowed: [(Str, Str, Canceler)] = [
     ("dewi", "sambal", :buyer),
     ("dewi", "old", :buyer),
@@ -185,11 +186,32 @@ test "only the buyer, staff, or the reseller within a day, cancel a sale, in the
   }
 }
 
+const apology = Reply { text: "Sorry.", written_at: Moment.epoch() }
+
 test "only a party's own people reply in its name" {
-  reply = Reply { text: "Sorry.", written_at: Moment.epoch() }
-  expect broken_by("sari", db => db.replies.put(("coffee", "reseller"), reply)) == ""
-  expect broken_by(each("sari", "staff"), db => db.replies.put(("coffee", "courier"), reply))
-    == "only a party's own people reply in its name"
+  rule = "only a party's own people reply in its name"
+  key: (Text, Text) = ("coffee", "courier")
+  expect broken_by("joko", db => db.replies.put(key, apology)) == ""
+  expect broken_by(each("sari", "staff"), db => db.replies.put(key, apology)) == rule
+
+  var before = sample_state()
+  before.replies.put(key, apology)
+  expect broken_from(before, each("joko", "staff"), db => db.replies.remove(key)) == ""
+  expect broken_from(before, each("sari", "dewi"), db => db.replies.remove(key)) == rule
+  expect broken_from(before, "staff", db => db.replies.put(key, Reply { ..apology, text: "No." }))
+    == rule
+}
+
+test "a party only replies to a review whose stars it received" {
+  var before = sample_state()
+  before.workplaces.put("rina", "rival")
+  (user, id, party_id) = each(
+    ("sari", "coffee", "reseller"),  // The stars went to the courier alone.
+    ("rina", "coffee", "rival"),     // She took no part in the sale.
+    ("joko", "sambal", "courier"),   // It has no review yet.
+  )
+  expect broken_from(before, user, db => db.replies.put((id, party_id), apology))
+    == "a party only replies to a review whose stars it received"
 }
 
 test "only staff hide a comment" {
