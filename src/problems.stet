@@ -63,11 +63,7 @@ fn event_of(change: state.ListChange) -> Event {
 }
 
 export mutation add(_staff: Staff, edit db: State, edit tx: Tx, details: ProblemDetails) {
-  id = tx.new_id()
-  save(edit db, edit tx, id, state.Problem {
-    wording: details.wording,
-    charged_to: details.charged_to,
-  })
+  save_new(edit db, edit tx, details)
 }
 
 export mutation update(
@@ -117,9 +113,8 @@ table Usual   | charged_to: PartyKind | english: Label             | indonesian:
 export mutation add_usual(_staff: Staff, edit db: State, edit tx: Tx) {
   if db.problems.size() > 0 { fail calls.invalid("Someone has already started the list.") }
   for usual in Usual.all {
-    id = tx.new_id()
     wording = Wording { english: usual.english, indonesian: usual.indonesian }
-    save(edit db, edit tx, id, state.Problem { wording, charged_to: usual.charged_to })
+    save_new(edit db, edit tx, ProblemDetails { wording, charged_to: usual.charged_to })
   }
 }
 
@@ -127,12 +122,24 @@ fn find(db: State, id: Str) -> state.Problem {
   db.problems.get(id) else fail calls.not_found("That problem isn't on the list.")
 }
 
+fn save_new(edit db: State, edit tx: Tx, details: ProblemDetails) {
+  id = tx.new_id()
+  problem = state.Problem { wording: details.wording, charged_to: details.charged_to }
+  check_no_twin(db, id, problem)
+  db.problems.insert(id, problem)
+  add_to_history(edit db, edit tx, none, problem)
+}
+
 fn save(edit db: State, edit tx: Tx, id: Str, problem: state.Problem) {
   was = db.problems.get(id)
   if was == problem { return }
   check_no_twin(db, id, problem)
   db.problems.put(id, problem)
-  change = state.ListChange { at: tx.now, staff_id: tx.user_id, was, became: problem }
+  add_to_history(edit db, edit tx, was, problem)
+}
+
+fn add_to_history(edit db: State, edit tx: Tx, was: state.Problem?, became: state.Problem) {
+  change = state.ListChange { at: tx.now, staff_id: tx.user_id, was, became }
   db.list_history.insert(tx.new_id(), change)
 }
 

@@ -115,6 +115,35 @@ fn staff_keep_list(before: State, after: State, tx: Tx) -> Bool {
   after.problems.all_changes(before.problems, (_, _, _) => is_by_staff(tx))
 }
 
+// A scorecard finds its counts by going through the list, so it would lose a removed problem's.
+fn problems_stay(before: State, after: State) -> Bool {
+  after.problems.all_changes(before.problems, (_, _, problem) => problem is not none)
+}
+
+fn history_is_complete(before: State, after: State) -> Bool {
+  after.problems.all_changes(before.problems, (_, was, became) => {
+    is_left_out = after.list_history.all_changes(
+      before.list_history,
+      (_, _, entry) => not tells_of(entry, was, became),
+    )
+    not is_left_out
+  })
+}
+
+fn history_is_true(before: State, after: State, tx: Tx) -> Bool {
+  after.list_history.all_changes(before.list_history, (_, _, entry) => {
+    is_made_up = after.problems.all_changes(
+      before.problems,
+      (_, was, became) => not tells_of(entry, was, became),
+    )
+    not is_made_up and entry?.staff_id == tx.user_id and entry?.at == tx.now
+  })
+}
+
+fn tells_of(entry: ListChange?, was: Problem?, became: Problem?) -> Bool {
+  entry is some(change) and change.was == was and became == change.became
+}
+
 fn history_stays(before: State, after: State) -> Bool {
   after.list_history.all_old_rows(before.list_history, _ => false)
 }

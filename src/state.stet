@@ -179,9 +179,22 @@ pub State is saved_state.Stored {
       tx.keeps_rule("only staff change the list of problems", staff_keep_list(before, after, tx))
     proved require kept_list
 
+    kept_problems = tx.keeps_rule("a problem is never removed", problems_stay(before, after))
+    proved require kept_problems
+
     kept_history =
       tx.keeps_rule("the list's history is never rewritten", history_stays(before, after))
     proved require kept_history
+
+    kept_complete =
+      tx.keeps_rule("each change to the list is in its history", history_is_complete(before, after))
+    proved require kept_complete
+
+    kept_true = tx.keeps_rule(
+      "the history says what changed, who changed it and when",
+      history_is_true(before, after, tx),
+    )
+    proved require kept_true
 
     kept_parties =
       tx.keeps_rule("only staff change the parties", staff_keep_parties(before, after, tx))

@@ -85,16 +85,52 @@ test "only staff say who works for whom" {
     == "only staff say who works for whom"
 }
 
+const moved = Problem { ..late, charged_to: :maker }
+const true_entry = ListChange { at: Moment.epoch(), staff_id: "staff", was: late, became: moved }
+
+fn move_late(edit db: State, entry: ListChange) {
+  db.problems.put("late", moved)
+  db.list_history.put("2", entry)
+}
+
 test "only staff change the list of problems" {
-  moved = Problem { ..late, charged_to: :maker }
-  expect broken_by("staff", db => db.problems.put("late", moved)) == ""
+  expect broken_by("staff", db => move_late(edit db, true_entry)) == ""
   expect broken_by("ann", db => db.problems.put(each("late", "new"), moved))
     == "only staff change the list of problems"
 }
 
+test "a problem is never removed" {
+  expect broken_by("staff", db => db.problems.remove("late")) == "a problem is never removed"
+}
+
 test "the list's history is never rewritten" {
-  expect broken_by("staff", db => db.list_history.remove("1"))
-    == "the list's history is never rewritten"
+  rule = "the list's history is never rewritten"
+  expect broken_by("staff", db => db.list_history.remove("1")) == rule
+  expect broken_by("staff", db => db.list_history.put("1", true_entry)) == rule
+}
+
+test "each change to the list is in its history" {
+  rule = "each change to the list is in its history"
+  reworded = Problem { ..late, wording: Wording { ..late.wording, english: "Slow" } }
+  for changed in [moved, reworded, Problem { ..late, is_retired: true }] {
+    expect broken_by("staff", db => db.problems.put("late", changed)) == rule
+  }
+
+  // An earlier entry that reads the same won't do.
+  expect broken_by("staff", db => db.problems.put("new", late)) == rule
+  for wrong in [ListChange { ..true_entry, was: none }, ListChange { ..true_entry, became: late }] {
+    expect broken_by("staff", db => move_late(edit db, wrong)) == rule
+  }
+}
+
+test "the history says what changed, who changed it and when" {
+  rule = "the history says what changed, who changed it and when"
+  expect broken_by("staff", db => db.list_history.put("2", true_entry)) == rule
+  forged = each(
+    ListChange { ..true_entry, staff_id: "ann" },
+    ListChange { ..true_entry, at: Moment.epoch() - 1h },
+  )
+  expect broken_by("staff", db => move_late(edit db, forged)) == rule
 }
 
 test "an account's mailbox is the one that it signs in with" {
