@@ -18,8 +18,13 @@ import ./review_mail
 import ./routes
 import ./state { database }
 
-// No other code can look at a buyer's saved name or address.
-claim never uses private_rows.read_as except [access.buyer_contact, review_mail.send_requests]
+// No other code can look at a buyer's saved name or address. The rule only compares the address
+// with its sale's.
+claim never uses private_rows.read_as except [
+  access.buyer_contact,
+  review_mail.send_requests,
+  state.contacts_match_sales,
+]
 
 fn main() {
   system.private_file_modes()  // so that this machine's other users can't read what it saves

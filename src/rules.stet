@@ -82,6 +82,23 @@ fn sales_have_all_three(before: State, after: State) -> Bool {
   )
 }
 
+// A later date would give the reseller longer to cancel.
+fn sales_are_dated_now(before: State, after: State, tx: Tx) -> Bool {
+  after.sales.all_new_values(before.sales, sale => sale.recorded_at, at => at == tx.now)
+}
+
+// Otherwise the link would be mailed to someone who can't review, or a rival could read the
+// address.
+fn contacts_match_sales(before: State, after: State) -> Bool {
+  after.sales.all_changes(before.sales, (id, _, _) => after.contacts.has(id))
+    and after.contacts.all_changes(before.contacts, (id, _, contact) => {
+      sale = after.sales.get(id) else return false
+      contact is some(stored)
+        and stored.read(private_rows.read_as(sale.parties.reseller)) is some(buyer)
+        and mailbox.of(buyer.email) == sale.buyer
+    })
+}
+
 fn sales_stay(before: State, after: State) -> Bool {
   after.sales.all_old_rows(before.sales, _ => false)
     and after.contacts.all_old_rows(before.contacts, _ => false)

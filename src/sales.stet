@@ -118,6 +118,26 @@ export query suppliers(user: User, db: State) -> List<Party> {
 }
 
 export mutation record(user: User, edit db: State, edit tx: Tx, sale: NewSale) -> Text {
+  // It's accepted just when all three parties are active, and the buyer isn't from the user's shop.
+  spec buyer_account = (old tx).members.by_name("{sale.buyer_email}")
+  claim succeeds
+    == (db.workplaces.row(user.id) is some(shop)
+      and db.is_active(shop, :reseller)
+      and db.is_active(sale.maker_id, :maker)
+      and db.is_active(sale.courier_id, :courier)
+      and not (buyer_account is some(account) and db.workplaces.row(account.id) == shop))
+
+  // What's saved is what was typed, and the buyer's details belong to the user's own shop.
+  claim if succeeds {
+    db.workplaces.row(user.id) is some(shop)
+      and db.sales.row(result) is some(saved)
+      and saved.item == sale.item
+      and saved.parties == Trio { maker: sale.maker_id, reseller: shop, courier: sale.courier_id }
+      and saved.buyer == mailbox.of("{sale.buyer_email}")
+      and db.contacts.row(result)
+        == Private(shop, Contact { name: sale.buyer_name, email: "{sale.buyer_email}" })
+  }
+
   reseller_id = access.own_shop(db, user)
   check_available(db, sale.maker_id, :maker)
   check_available(db, sale.courier_id, :courier)

@@ -163,6 +163,16 @@ pub State is saved_state.Stored {
     kept_sales = tx.keeps_rule("a sale is never removed or rewritten", sales_stay(before, after))
     proved require kept_sales
 
+    kept_dates =
+      tx.keeps_rule("a sale is dated when it's recorded", sales_are_dated_now(before, after, tx))
+    proved require kept_dates
+
+    kept_contacts = tx.keeps_rule(
+      "a sale has its own buyer's details, which belong to its reseller",
+      contacts_match_sales(before, after),
+    )
+    proved require kept_contacts
+
     kept_canceled = tx.keeps_rule(
       "a canceled sale stays canceled, and has no review",
       canceling_is_final(before, after),

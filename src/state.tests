@@ -17,11 +17,18 @@ fn sample_state() -> State {
   sample.workplaces.insert("sari", "reseller")
   sample.workplaces.insert("joko", "courier")
   sample.mailboxes.insert("dewi", mailbox.of("dewi@example.com"))
-  sample.sales.insert("sambal", sambal)
-  sample.sales.insert("coffee", Sale { ..sambal, item: "Coffee" })
+  sell(edit sample, "sambal", sambal)
+  sell(edit sample, "coffee", Sale { ..sambal, item: "Coffee" })
   sample.reviews.insert("coffee", two_stars)
   sample
 }
+
+fn sell(edit db: State, id: Str, sale: Sale, owner: Str = "reseller", buyer: Contact = dewi) {
+  db.sales.put(id, sale)
+  db.contacts.put(id, Private(owner, buyer))
+}
+
+const dewi = Contact { name: "Dewi", email: "dewi@example.com" }
 
 const sambal = Sale {
   item: "Sambal",
@@ -139,20 +146,41 @@ test "an account's mailbox is the one that it signs in with" {
 }
 
 test "only a reseller's own people record its sales" {
-  expect broken_by("sari", db => db.sales.put("new", sambal)) == ""
-  expect broken_by(each("dewi", "staff"), db => db.sales.put("new", sambal))
+  expect broken_by("sari", db => sell(edit db, "new", sambal)) == ""
+  expect broken_by(each("dewi", "staff"), db => sell(edit db, "new", sambal))
     == "only a reseller's own people record its sales"
 }
 
 test "a new sale has an active party of each kind" {
+  rule = "a new sale has an active party of each kind"
   odd = Sale { ..sambal, parties: Trio { ..sambal.parties, courier: each("maker", "nobody") } }
-  expect broken_by("sari", db => db.sales.put("new", odd))
-    == "a new sale has an active party of each kind"
+  expect broken_by("sari", db => sell(edit db, "new", odd)) == rule
+  for kind in PartyKind.all {
+    var before = sample_state()
+    before.parties.put(kind.name, Party { ..party(kind), is_paused: true })
+    expect broken_from(before, "sari", db => sell(edit db, "new", sambal)) == rule
+  }
+}
+
+test "a sale is dated when it's recorded" {
+  misdated = Sale { ..sambal, recorded_at: each(Moment.epoch() + 1h, Moment.epoch() - 1h) }
+  expect broken_by("sari", db => sell(edit db, "new", misdated))
+    == "a sale is dated when it's recorded"
+}
+
+test "a sale has its own buyer's details, which belong to its reseller" {
+  rule = "a sale has its own buyer's details, which belong to its reseller"
+  budi = Contact { ..dewi, email: "budi@example.com" }
+  expect broken_by("sari", db => sell(edit db, "new", sambal, buyer: budi)) == rule
+  expect broken_by("sari", db => sell(edit db, "new", sambal, owner: "maker")) == rule
+  expect broken_by("sari", db => db.sales.put("new", sambal)) == rule
+  expect broken_by("sari", db => db.contacts.put("new", Private("reseller", dewi))) == rule
 }
 
 test "a sale is never removed or rewritten" {
   (user, rule) = (each("sari", "staff"), "a sale is never removed or rewritten")
   expect broken_by(user, db => db.sales.remove("sambal")) == rule
+  expect broken_by(user, db => db.contacts.remove("sambal")) == rule
   expect broken_by(user, db => db.sales.put("sambal", Sale {
     ..sambal,
     buyer: mailbox.of("a@b.id"),
