@@ -33,10 +33,27 @@ pub fn shown(id: Str, saved: state.Problem) -> Problem {
 }
 
 pub fn all(db: State) -> List<Problem> {
+  claim every id: Text {
+    if db.problems.row(id) is some(saved) { result.has(shown(id, saved)) }
+  }
+
+  claim every it in result {
+    db.problems.row(it.id) is some(saved) and it == shown(it.id, saved)
+  }
+
   db.problems.all().map(row => shown(row.key(), row.value()))
 }
 
-pub fn tickable(db: State) -> List<Problem> { all(db).filter(problem => not problem.is_retired) }
+pub fn tickable(db: State) -> List<Problem> {
+  // A buyer is offered every problem that isn't retired, and no other.
+  claim every id: Text {
+    if db.problems.row(id) is some(saved) and not saved.is_retired { result.has(shown(id, saved)) }
+  }
+
+  claim every it in result { db.problems.row(it.id)?.is_retired == false }
+
+  all(db).filter(problem => not problem.is_retired)
+}
 
 export query list(_user: User, db: State) -> List<Problem> { all(db) }
 

@@ -52,14 +52,33 @@ export mutation review(
   seen_list: Seen<List<Problem>>,
   written: NewReview,
 ) {
-  // What's saved has the buyer's own stars, each problem that they ticked, and no other.
+  // It's accepted just when the named buyer sends the sale's first review, from today's list.
+  claim succeeds
+    == (awaits_review_by(old db, user, id)
+      and seen_list.value == problems.tickable(old db)
+      and every ticked in written.ticked { (old db).problems.row(ticked)?.is_retired == false })
+
+  // What's saved has the buyer's own stars and comment, each problem that they ticked, and no
+  // other.
   claim if succeeds {
     db.reviews.row(id) is some(saved)
       and saved.stars == written.stars
+      and saved.comment == written.comment
       and (every ticked in written.ticked {
         any it in saved.complaints { it.problem_id == ticked }
       })
       and (every it in saved.complaints { written.ticked.has(it.problem_id) })
+  }
+
+  // No party is charged with a problem unless the buyer's form had it under that party.
+  claim if succeeds and db.reviews.row(id) is some(saved) {
+    every it in saved.complaints {
+      any seen in seen_list.value {
+        seen.id == it.problem_id
+          and seen.details.wording == it.wording
+          and seen.details.charged_to == it.charged_to
+      }
+    }
   }
 
   sale = access.purchase(db, user, id)
@@ -77,6 +96,18 @@ export mutation review(
     comment: written.comment,
     written_at: tx.now,
   })
+}
+
+// The user is the sale's buyer and works for none of its parties, and the sale is still open.
+spec fn awaits_review_by(db: State, user: User, id: Text) -> Bool {
+  sale = db.sales.row(id) else return false
+  own = db.workplaces.row(user.id)
+  db.mailboxes.row(user.id) == sale.buyer
+    and own != sale.parties.maker
+    and own != sale.parties.reseller
+    and own != sale.parties.courier
+    and db.reviews.row(id) is none
+    and db.cancellations.row(id) is none
 }
 
 // Copies each ticked problem from the list, once however often it was sent.
