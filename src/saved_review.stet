@@ -28,8 +28,20 @@ pub spec fn Review.is_owed_to(self, party_id: Text) -> Bool {
     or (@parties.courier == party_id and @counts_for(:courier))
 }
 
+// The review is of this party's sale, and only others answer for what was ticked.
+pub spec fn Review.is_kept_off(self, party_id: Text) -> Bool {
+  (@parties.maker == party_id and not @counts_for(:maker))
+    or (@parties.reseller == party_id and not @counts_for(:reseller))
+    or (@parties.courier == party_id and not @counts_for(:courier))
+}
+
 spec fn Review.counts_for(self, kind: PartyKind) -> Bool {
   @complaints.size == 0 or any it in @complaints { it.charged_to == kind }
+}
+
+// `kind` is a PartyKind's number, as in the index.
+pub spec fn Review.charges(self, problem_id: Text, kind: Int) -> Bool {
+  any it in @complaints { it.problem_id == problem_id and Int(it.charged_to) == kind }
 }
 
 // Each key begins with the id of one of the review's three parties.
@@ -47,6 +59,24 @@ pub ReviewIndexes is store.Indexes<Text, Review> {
         == (old @received.has(key) or (key.1 == review.stars and review.is_owed_to(key.0)))
     }
 
+    claim every key: (Text, Int) {
+      @spared.has(key)
+        == (old @spared.has(key) or (key.1 == review.stars and review.is_kept_off(key.0)))
+    }
+
+    claim every key: (Text, Bool, Moment) {
+      @timeline.has(key)
+        == (old @timeline.has(key)
+          or (key.2 == review.written_at
+            and if key.1 { review.is_owed_to(key.0) } else { review.is_kept_off(key.0) }))
+    }
+
+    claim every key: (Text, Text, Int) {
+      @complaints.has(key)
+        == (old @complaints.has(key)
+          or (review.parties.has(key.0) and review.charges(key.1, key.2)))
+    }
+
     @add_party(review, :maker)
     @add_party(review, :reseller)
     @add_party(review, :courier)
@@ -58,6 +88,12 @@ fn ReviewIndexes.add_party(edit self, review: Review, kind: PartyKind) {
     @received.has(key)
       == (old @received.has(key)
         or (key.0 == review.parties.of(kind) and review.stars_for(kind) == key.1))
+  }
+
+  claim every key: (Text, Text, Int) {
+    @complaints.has(key)
+      == (old @complaints.has(key)
+        or (key.0 == review.parties.of(kind) and review.charges(key.1, key.2)))
   }
 
   party_id = review.parties.of(kind)

@@ -89,6 +89,22 @@ pub fn State.is_active(self, party_id: Str, kind: PartyKind) -> Bool {
   @parties.get(party_id) is some(party) and party.kind == kind and not party.is_paused
 }
 
+// A party that had two parts in one sale could both receive a review and be spared it.
+pub spec fn State.has_distinct_parties(self) -> Bool {
+  (every id: Text {
+    if @sales.row(id) is some(sale) { are_distinct(sale.parties) }
+  })
+    and every id: Text {
+      if @reviews.row(id) is some(review) { are_distinct(review.parties) }
+    }
+}
+
+pub proof fn starts_with_distinct_parties() { claim State {}.has_distinct_parties() }
+
+fn are_distinct(ids: Trio<Text>) -> Bool {
+  ids.maker != ids.reseller and ids.maker != ids.courier and ids.reseller != ids.courier
+}
+
 pub State is store.Tables
 
 pub const database = saved_state.Database<State>.new()
@@ -227,5 +243,10 @@ pub State is saved_state.Stored {
       "an account's mailbox is the one that it signs in with",
       mailboxes_are_own(before, after, tx),
     )
+
+    // The rules above make this so, and the proofs in ratings.stet rest on it.
+    if not tx.skips_proof {
+      proved require if before.has_distinct_parties() { after.has_distinct_parties() }
+    }
   }
 }
