@@ -1,11 +1,11 @@
 import test_tabs { css }
-import server/scenarios { becomes_true, kill, start }
+import server/scenarios { TestClient, becomes_true, kill, start }
 import ../share/party_kinds { Trio }
 import ./account { joined }
 import ./main { play }
 import ./market { Market, add_party, new_sale, open_market, reviewing }
-import ./problems { move_problem }
-import ./reviews
+import ./problems { move_problem, retire }
+import ./reviews { all_pages }
 import ./sales
 
 with scenarios
@@ -23,15 +23,34 @@ type Step =
 
 type Steps = List<Step> where it.size <= 12
 
-// The model keeps a plain list of the stars that each party is given, and shares no code with the
-// server. A problem may be ticked twice.
-test "every rating matches a tally kept by hand, even after a restart" (steps: Steps) {
+test "every figure and list matches a tally kept by hand, even after a restart" (steps: Steps) {
   set_time_limit(5m)
+  check_against_tally(steps)
+}
+
+test "the tally also matches when both of a party's lists run to several pages" {
+  set_time_limit(5m)
+  ticks: [List<Trouble>] = [[], [:late], [:rude, :late], [:stale, :crushed]]
+  check_against_tally(List.filled_by(41, i => Step.review(1 + i % 5, ticks[i % 4], i % 7 == 0)))
+}
+
+// What one review meant for one party. `charges` has who answered for each problem at the time.
+data Mark {
+  party_id: Text,
+  sale_id: Text,
+  stars: Stars,
+  is_counted: Bool,
+  charges: List<(Text, PartyKind?)>,
+}
+
+// The model keeps a plain list of marks, and shares no code with the server. A problem may be
+// ticked twice.
+fn check_against_tally(steps: [Step]) {
   play(() => {
     (market, dewi) = (open_market(), joined("dewi"))
     rival = add_party(market.admin, :courier, "Merpati")
     var answers = Map.of(Trouble.all, trouble => (trouble, trouble.usually))
-    var given = List<(Text, Int)>(), withheld = List<(Text, Int)>()
+    var marks = List<Mark>()
     for step in steps {
       match step {
         :move(trouble, to) => {
@@ -48,27 +67,43 @@ test "every rating matches a tally kept by hand, even after a restart" (steps: S
             (PartyKind.courier, ids.courier),
           ] {
             is_blameless = ticked.size > 0 and ticked.all(trouble => answers.get(trouble) != kind)
-            if is_blameless {
-              withheld.push((party_id, stars))
-            } else {
-              given.push((party_id, stars))
-            }
+            charges = ticked.map(trouble => (Text(trouble.words), copy answers.get(trouble)))
+            marks.push(Mark { party_id, sale_id: id, stars, is_counted: not is_blameless, charges })
           }
         }
       }
     }
 
+    retire(market.admin, "Arrived late")  // Its counts have to stay.
     kill()
     start([])
-    for standing in dewi.send(Server.ratings.board()) {
-      for stars in 1..=5 {
-        expect standing.rating.counts[stars - 1]
-          == given.count(it => it == (standing.party.id, stars))
-        expect standing.spared.counts[stars - 1]
-          == withheld.count(it => it == (standing.party.id, stars))
-      }
+    board = dewi.send(Server.ratings.board())
+    expect board.size == 4
+    for standing in board {
+      check_party(dewi, standing, marks.filter(it => it.party_id == standing.party.id))
     }
   })
+}
+
+fn check_party(member: TestClient, standing: Standing, marks: [Mark]) {
+  for (is_counted, figures) in [(true, standing.rating), (false, standing.spared)] {
+    expected = marks.filter(it => it.is_counted == is_counted)
+    expect all_pages(member, standing.party.id, is_counted).map(it => copy it.id)
+      == expected.reversed().map(it => copy it.sale_id)
+    for stars in 1..=5 {
+      expect figures.counts[stars - 1] == expected.count(it => it.stars == stars)
+    }
+  }
+
+  card = member.send(Server.ratings.scorecard(standing.party.id))
+  expect card.standing == standing
+  for trouble in Trouble.all {
+    for kind in PartyKind.all {
+      shown =
+        card.problems.filter(it => it.wording.english == trouble.words and it.charged_to == kind)
+      expect shown.sum(it => it.count) == marks.count(it => it.charges.has((trouble.words, kind)))
+    }
+  }
 }
 
 test "a problem counts once in each review, under whoever answered for it at the time" {

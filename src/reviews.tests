@@ -1,10 +1,21 @@
+import tasks
 import test_tabs { css }
-import server/scenarios
+import server/scenarios { TestClient }
 import ./account { joined }
 import ./main { play }
-import ./market { open_market }
+import ./market { open_market, reviewing }
 
 with scenarios
+
+// Reads every page of one of a party's two lists.
+pub fn all_pages(member: TestClient, party_id: Str, is_counted: Bool) -> List<Review> {
+  var found = List<Review>(), cursor: Text = ""
+  loop {
+    page = member.send(Server.reviews.of_party(party_id, is_counted, cursor))
+    found.extend(page.reviews)
+    cursor = page.next else return found
+  }
+}
 
 test "each person starts on their own screen" with test_tabs {
   play(() => {
@@ -29,6 +40,18 @@ test "a party's reviews come ten at a time, apart from those charged to others" 
     tab.click("Charged to others")
     expect tab.texts(items) == ["Late jar"]
     expect tab.texts(css(".trio .kind-reseller .outcome")) == ["Not counted"]
+  })
+}
+
+test "reviews that were written in the same millisecond are each on just one page" {
+  play(() => {
+    (market, dewi) = (open_market(), joined("dewi"))
+    ids = List.filled_by(12, _ => market.sell("dewi"))
+    sending = ids.map(id => reviewing(dewi, id, 5))
+    _ = tasks.map_index(ids.size, i => dewi.post_call(sending[i]).status())
+    listed = all_pages(dewi, market.ids.maker, true)
+    expect listed.map(it => copy it.id).sorted() == ids
+    expect listed[page_size - 1].written_at == listed[page_size].written_at
   })
 }
 
