@@ -144,7 +144,7 @@ fn save_new(edit db: State, edit tx: Tx, details: ProblemDetails) {
   problem = state.Problem { wording: details.wording, charged_to: details.charged_to }
   check_no_twin(db, id, problem)
   db.problems.insert(id, problem)
-  add_to_history(edit db, edit tx, none, problem)
+  add_to_history(edit db, edit tx, id, none, problem)
 }
 
 fn save(edit db: State, edit tx: Tx, id: Str, problem: state.Problem) {
@@ -152,11 +152,17 @@ fn save(edit db: State, edit tx: Tx, id: Str, problem: state.Problem) {
   if was == problem { return }
   check_no_twin(db, id, problem)
   db.problems.put(id, problem)
-  add_to_history(edit db, edit tx, was, problem)
+  add_to_history(edit db, edit tx, id, was, problem)
 }
 
-fn add_to_history(edit db: State, edit tx: Tx, was: state.Problem?, became: state.Problem) {
-  change = state.ListChange { at: tx.now, staff_id: tx.user_id, was, became }
+fn add_to_history(
+  edit db: State,
+  edit tx: Tx,
+  problem_id: Str,
+  was: state.Problem?,
+  became: state.Problem,
+) {
+  change = state.ListChange { at: tx.now, staff_id: tx.user_id, was, became, problem_id }
   db.list_history.insert(tx.new_id(), change)
 }
 

@@ -138,27 +138,24 @@ fn problems_stay(before: State, after: State) -> Bool {
 }
 
 fn history_is_complete(before: State, after: State) -> Bool {
-  after.problems.all_changes(before.problems, (_, was, became) => {
-    is_left_out = after.list_history.all_changes(
+  after.problems.all_changes(before.problems, (id, _, _) => {
+    entries_added = after.list_history.total_change(
       before.list_history,
-      (_, _, entry) => not tells_of(entry, was, became),
+      change => if change.problem_id == id { 1 } else { 0 },
     )
-    not is_left_out
+    entries_added == 1
   })
 }
 
 fn history_is_true(before: State, after: State, tx: Tx) -> Bool {
   after.list_history.all_changes(before.list_history, (_, _, entry) => {
-    is_made_up = after.problems.all_changes(
-      before.problems,
-      (_, was, became) => not tells_of(entry, was, became),
-    )
-    not is_made_up and entry?.staff_id == tx.user_id and entry?.at == tx.now
+    entry is some(change)
+      and before.problems.get(change.problem_id) == change.was
+      and after.problems.get(change.problem_id) == change.became
+      and change.was != change.became
+      and change.staff_id == tx.user_id
+      and change.at == tx.now
   })
-}
-
-fn tells_of(entry: ListChange?, was: Problem?, became: Problem?) -> Bool {
-  entry is some(change) and change.was == was and became == change.became
 }
 
 fn history_stays(before: State, after: State) -> Bool {

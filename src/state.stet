@@ -32,8 +32,14 @@ pub data Party { kind: PartyKind, name: Name, town: Town, is_paused: Bool = fals
 // A kind of problem that buyers can tick, until it's retired.
 pub data Problem { wording: Wording, charged_to: PartyKind, is_retired: Bool = false }
 
-// `was` is none if the problem was added.
-pub data ListChange { at: Moment, staff_id: Text, was: Problem?, became: Problem }
+// `was` is none if the problem was added. The first release's entries have no `problem_id`.
+pub data ListChange {
+  at: Moment,
+  staff_id: Text,
+  was: Problem?,
+  became: Problem,
+  problem_id: Text = "",
+}
 
 // `parties` has their ids.
 pub data Sale { item: Item, parties: Trio<Text>, buyer: Mailbox, recorded_at: Moment }
@@ -65,8 +71,8 @@ pub type State {
   pub sales: store.Table<Text, Sale, store.InMemory, SaleIndexes> = store.Table(),  // by id
   // Each sale's buyer, by the sale's id. A row's owner is the reseller.
   pub contacts: store.Table<Text, Private<Contact>> = store.Table(),
-  // by the sale's id
   pub cancellations: store.Table<Text, Canceler> = store.Table(),  // by the sale's id
+  // by the sale's id
   pub reviews: store.Table<Text, Review, store.InMemory, ReviewIndexes> = store.Table(),
   // by the sale's id and the party's
   pub replies: store.Table<(Text, Text), Reply> = store.Table(),

@@ -12,6 +12,7 @@ fn sample_state() -> State {
     staff_id: "staff",
     was: none,
     became: late,
+    problem_id: "late",
   })
 
   sample.workplaces.insert("sari", "reseller")
@@ -93,7 +94,14 @@ test "only staff say who works for whom" {
 }
 
 const moved = Problem { ..late, charged_to: :maker }
-const true_entry = ListChange { at: Moment.epoch(), staff_id: "staff", was: late, became: moved }
+
+const true_entry = ListChange {
+  at: Moment.epoch(),
+  staff_id: "staff",
+  was: late,
+  became: moved,
+  problem_id: "late",
+}
 
 fn move_late(edit db: State, entry: ListChange) {
   db.problems.put("late", moved)
@@ -123,17 +131,19 @@ test "each change to the list is in its history" {
     expect broken_by("staff", db => db.problems.put("late", changed)) == rule
   }
 
-  // An earlier entry that reads the same won't do.
   expect broken_by("staff", db => db.problems.put("new", late)) == rule
-  for wrong in [ListChange { ..true_entry, was: none }, ListChange { ..true_entry, became: late }] {
-    expect broken_by("staff", db => move_late(edit db, wrong)) == rule
-  }
+  expect broken_by("staff", db => move_late(edit db, ListChange { ..true_entry, problem_id: "x" }))
+    == rule
 }
 
 test "the history says what changed, who changed it and when" {
   rule = "the history says what changed, who changed it and when"
   expect broken_by("staff", db => db.list_history.put("2", true_entry)) == rule
+  no_change = ListChange { ..true_entry, became: late }
+  expect broken_by("staff", db => db.list_history.put("2", no_change)) == rule
   forged = each(
+    no_change,
+    ListChange { ..true_entry, was: none },
     ListChange { ..true_entry, staff_id: "ann" },
     ListChange { ..true_entry, at: Moment.epoch() - 1h },
   )
