@@ -1,16 +1,18 @@
 import calls { Seen }
 import server/access_test { Customer }
-import server/scenarios { TestClient, anonymous }
+import server/scenarios { Reply, TestClient, anonymous }
 import server/two_worlds
 import ../share/party_kinds { Trio }
+import ../share/wording { Wording }
 import ./account { joined, signed_in }
 import ./main { play }
 import ./market { add_party, new_sale, open_market, reviewing }
 import ./people { invited }
-import ./problems
+import ./problems { ProblemDetails }
 import ./sales
 import ./replies { first_reply }
-import ./reviews
+import ./reviews { all_pages }
+import ./state { Comment }
 
 // This fails if a user can see or change what's another's, or use what's only for staff. It finds
 // each export by itself. What the app is meant to share is listed here.
@@ -70,9 +72,47 @@ test "a sale's maker, its courier and other members can't tell who the buyer is"
   })
 }
 
-// two_worlds can't make this call by itself.
+test "only staff can tell what a hidden comment says" with scenarios {
+  set_time_limit(5m)
+  two_worlds.run(play, worlds => {
+    (market, dewi) = (open_market(), joined("dewi"))
+    id = market.sell("dewi")
+
+    // Sari is sent the review with her sale, and Dewi with her purchase.
+    outsiders = [copy market.sari, copy dewi]
+    _ = worlds.secretly_either(
+      owner: market.admin,
+      outsiders: outsiders,
+      () => write_and_hide(market.admin, dewi, id, "Her number is 0812 555."),
+      () => write_and_hide(market.admin, dewi, id, ""),
+    )
+    try_staff_calls(outsiders)
+
+    // two_worlds doesn't know which lists have the review.
+    for outsider in outsiders {
+      for (party_id, is_counted) in [(market.ids.reseller, true), (market.ids.maker, false)] {
+        expect all_pages(outsider, party_id, is_counted).map(it => it.is_comment_hidden) == [true]
+      }
+    }
+  })
+}
+
+fn write_and_hide(staff: TestClient, buyer: TestClient, id: Str, comment: Comment) -> Reply {
+  buyer.send(reviewing(buyer, id, 1, ["Messages went unanswered"], comment))
+  staff.post_call(Server.reviews.set_hidden(id, true))
+}
+
+// two_worlds can't make these calls by itself.
 fn try_staff_calls(outsiders: [TestClient]) {
-  for outsider in outsiders { expect outsider.send(Server.problems.add_usual()) fails _ }
+  rude = ProblemDetails {
+    wording: Wording { english: "Rude", indonesian: "Kasar" },
+    charged_to: :courier,
+  }
+
+  for outsider in outsiders {
+    expect outsider.send(Server.problems.add_usual()) fails _
+    expect outsider.send(Server.problems.add(rude)) fails _
+  }
 }
 
 // List what a lower role may use after `except`, so that a route that's added later is refused too.

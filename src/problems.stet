@@ -130,6 +130,12 @@ table Usual   | charged_to: PartyKind | english: Label             | indonesian:
 export mutation add_usual(_staff: Staff, edit db: State, edit tx: Tx) {
   if db.problems.size() > 0 { fail calls.invalid("Someone has already started the list.") }
   for usual in Usual.all {
+    // Each problem so far has one new entry in the history. Without this, the proof of the rule on
+    // that comes and goes with unrelated edits.
+    invariant every id: Text {
+      state.entries_added(old db, db, id) == if db.problems.row(id) is none { 0 } else { 1 }
+    }
+
     wording = Wording { english: usual.english, indonesian: usual.indonesian }
     save_new(edit db, edit tx, ProblemDetails { wording, charged_to: usual.charged_to })
   }

@@ -138,13 +138,14 @@ fn problems_stay(before: State, after: State) -> Bool {
 }
 
 fn history_is_complete(before: State, after: State) -> Bool {
-  after.problems.all_changes(before.problems, (id, _, _) => {
-    entries_added = after.list_history.total_change(
-      before.list_history,
-      change => if change.problem_id == id { 1 } else { 0 },
-    )
-    entries_added == 1
-  })
+  after.problems.all_changes(before.problems, (id, _, _) => entries_added(before, after, id) == 1)
+}
+
+pub fn entries_added(before: State, after: State, problem_id: Text) -> i128 {
+  after.list_history.total_change(
+    before.list_history,
+    change => if change.problem_id == problem_id { 1 } else { 0 },
+  )
 }
 
 fn history_is_true(before: State, after: State, tx: Tx) -> Bool {

@@ -1,0 +1,97 @@
+// Proves that what a member is sent doesn't depend on the words of a hidden comment. Nothing calls
+// this code.
+import calls
+import server/backend { User }
+import ./purchases
+import ./reviews
+import ./roles { Role }
+import ./sales
+import ./state { Comment, Review, State }
+
+// Other words for the comment in the review that has this id.
+pub data Rewording { id: Text, comment: Comment }
+
+type Outcome<T, E> = replied(T) | refused(E)
+
+fn outcome<T, E>(db: State, ask: fn(State) -> T fails E) -> Outcome<T, E> {
+  :replied(ask(db) catch refusal { return :refused(refusal) })
+}
+
+// Returns false, and changes nothing, unless that comment is hidden from this user. It tests for
+// staff by itself, so that a mistake in access.stet can't change the rule along with the code.
+fn reword_if_hidden(edit db: State, user: User, rewording: Rewording) -> Bool {
+  Rewording { id, comment } = rewording
+  saved = db.reviews.get(id) else return false
+  if user.role >= Role.staff.rank() or not db.hidden_comments.has(id) { return false }
+  db.reviews.put(id, Review { ..saved, comment })
+  true
+}
+
+// Asks before and after the rewording. A refusal has to be the same both times too.
+inline fn cannot_tell<T: Owned, E>(
+  edit db: State,
+  user: User,
+  rewording: Rewording,
+  ask: fn(State) -> T fails E,
+) -> ProofOnly<Bool> fails nothing {
+  original = copy db
+  if not reword_if_hidden(edit db, user, rewording) { return proof_only(true) }
+  (before, after) = (outcome(original, ask), outcome(db, ask))
+  proof_only(identical(before, after))
+}
+
+// `reviews.of_party` sends a page of these. A proof doesn't know which rows are on a page, so that
+// query is left to the test in access.tests, which also tries every other.
+pub fn in_a_review(edit db: State, user: User, rewording: Rewording, id: Text) -> ProofOnly<Bool> {
+  claim result
+
+  cannot_tell(edit db, user, rewording, it => reviews.of_sale(it, user, id))
+}
+
+pub fn in_a_sale(edit db: State, user: User, rewording: Rewording, id: Text) -> ProofOnly<Bool> {
+  claim result
+
+  cannot_tell(edit db, user, rewording, it => sales.one(user, it, id))
+}
+
+pub fn in_a_ledger(edit db: State, user: User, rewording: Rewording, id: Text?) -> ProofOnly<Bool> {
+  claim result
+
+  cannot_tell(edit db, user, rewording, it => sales.ledger(user, it, id))
+}
+
+pub fn in_a_purchase(
+  edit db: State,
+  user: User,
+  rewording: Rewording,
+  id: Text,
+) -> ProofOnly<Bool> {
+  claim result
+
+  cannot_tell(edit db, user, rewording, it => purchases.one(user, it, id))
+}
+
+pub fn in_purchases(edit db: State, user: User, rewording: Rewording) -> ProofOnly<Bool> {
+  claim result
+
+  original = copy db
+  if not reword_if_hidden(edit db, user, rewording) { return proof_only(true) }
+
+  // The lists agree because each of their items does.
+  prove every id: Text { identical(review(original, user, id), review(db, user, id)) }
+  prove every id: Text {
+    identical(purchase(original, user, id), purchase(db, user, id))
+  }
+
+  before = outcome(original, it => purchases.mine(user, it))
+  after = outcome(db, it => purchases.mine(user, it))
+  proof_only(identical(before, after))
+}
+
+fn review(db: State, user: User, id: Text) -> Outcome<reviews.Review?, calls.CallError>? {
+  outcome(db, it => reviews.of_sale(it, user, id))
+}
+
+fn purchase(db: State, user: User, id: Text) -> purchases.Purchase? {
+  purchases.one(user, db, id) catch _ { return none }
+}
