@@ -11,3 +11,12 @@ pub fn of(address: Str) -> Mailbox { Mailbox(codec.hex(sha256.sha256(address.low
 
 expect of("Kiki@Example.com") == of("kiki@example.com")
 expect of("\u{212A}iki@example.com") != of("kiki@example.com")
+
+// Some mail providers give each of these to a different person.
+expect of(
+  each("ki.ki@example.com", "kiki+1@example.com", "kiki@example.co", "kiki@mail.example.com")
+) != of("kiki@example.com")
+
+// Saved sales hold these, so a change to the hash would take each from its buyer.
+expect of("kiki@example.com")
+  == Mailbox("512a2c0ec1966e5fcb7c0f1e1bcb1bfe5137a1c4fdae294683ce46b94c038dae")

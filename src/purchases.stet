@@ -25,6 +25,8 @@ pub data Purchase {
 pub data NewReview { stars: Stars, ticked: List<Text>, comment: Comment }
 
 fn shown(db: State, user: User, id: Str) -> Purchase {
+  claim if succeeds { result.id == id }
+
   sale = access.purchase(db, user, id)
   Purchase {
     id,
@@ -38,10 +40,22 @@ fn shown(db: State, user: User, id: Str) -> Purchase {
 
 // Gives the newest first.
 export query mine(user: User, db: State) -> List<Purchase> {
+  // It has every sale that names the user, and nobody else's.
+  claim if succeeds {
+    every id: Text {
+      (any it in result { it.id == id })
+        == (db.sales.row(id) is some(sale) and db.mailboxes.row(user.id) == sale.buyer)
+    }
+  }
+
   access.purchase_ids(db, user).map(id => shown(db, user, id))
 }
 
-export query one(user: User, db: State, id: Text) -> Purchase { shown(db, user, id) }
+export query one(user: User, db: State, id: Text) -> Purchase {
+  claim if succeeds { db.sales.row(id) is some(sale) and db.mailboxes.row(user.id) == sale.buyer and result.id == id }
+
+  shown(db, user, id)
+}
 
 // The buyer was shown who would receive their stars, so the list has to be the one that they saw.
 export mutation review(

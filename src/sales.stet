@@ -99,6 +99,15 @@ fn status_of(db: State, id: Str) -> Status {
 
 // Gives a reseller's sales, newest first. With no id, that's the reseller whom the user works for.
 export query ledger(user: User, db: State, wanted_id: Text?) -> Ledger {
+  // It has just one reseller's sales, and goes only to her people and the staff.
+  claim if succeeds {
+    (user.role >= Role.staff.rank() or db.workplaces.row(user.id) == result.reseller.id)
+      and every id: Text {
+        (any row in result.sales { row.id == id })
+          == (db.sales.row(id)?.parties.reseller == result.reseller.id)
+      }
+  }
+
   reseller_id = wanted_id else db.workplaces.get(user.id) else ""
   sales = access.sale_ids(db, user, reseller_id).map(id => ledger_row(db, user, id))
   reseller = parties.find(db, reseller_id)
@@ -109,7 +118,15 @@ export query ledger(user: User, db: State, wanted_id: Text?) -> Ledger {
   }
 }
 
-export query one(user: User, db: State, id: Text) -> Sale { shown(db, user, id) }
+export query one(user: User, db: State, id: Text) -> Sale {
+  claim if succeeds {
+    result.id == id
+      and db.sales.row(id) is some(sale)
+      and (user.role >= Role.staff.rank() or db.workplaces.row(user.id) == sale.parties.reseller)
+  }
+
+  shown(db, user, id)
+}
 
 // The makers and couriers that this reseller can put on a new sale.
 export query suppliers(user: User, db: State) -> List<Party> {
