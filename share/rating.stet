@@ -6,7 +6,11 @@ pub data Rating { counts: [Size; 5] = [0; 5] }
 
 pub fn Rating.with_stars(self, stars: Stars) -> Size { @counts[stars - 1] }
 
-pub fn Rating.review_count(self) -> Int { @counts.sum() }
+pub fn Rating.review_count(self) -> Int {
+  claim result == @counts[0] + @counts[1] + @counts[2] + @counts[3] + @counts[4]
+
+  @counts.sum()
+}
 
 pub fn Rating.star_count(self) -> Int {
   claim result == @counts[0] + 2 * @counts[1] + 3 * @counts[2] + 4 * @counts[3] + 5 * @counts[4]
@@ -15,7 +19,11 @@ pub fn Rating.star_count(self) -> Int {
 }
 
 // How far its reviews fell short of five stars, in all.
-pub fn Rating.stars_lost(self) -> Int { 5 * @review_count() - @star_count() }
+pub fn Rating.stars_lost(self) -> Int {
+  claim result == 4 * @counts[0] + 3 * @counts[1] + 2 * @counts[2] + @counts[3]
+
+  5 * @review_count() - @star_count()
+}
 
 // Returns the average in tenths of a star, or none if there are no reviews. A half rounds up.
 pub fn Rating.tenths(self) -> Int? {
@@ -30,6 +38,8 @@ pub fn Rating.tenths(self) -> Int? {
 }
 
 pub fn Rating.plus(self, other: Rating) -> Rating {
+  claim every i in 0..5 { result.counts[i] == @counts[i] + other.counts[i] }
+
   var both = copy self
   for i, count in other.counts { both.counts[i] += count }
   both

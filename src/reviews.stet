@@ -45,6 +45,14 @@ export query of_party(
 }
 
 pub fn of_sale(db: State, user: User, id: Str) -> Review? {
+  // Its card shows each party the stars that it was given.
+  claim if succeeds and result is some(shown) {
+    db.reviews.row(id) is some(row) and shown.stars == row.stars and every kind: PartyKind {
+      shown.parties.of(kind).id == row.parties.of(kind)
+        and shown.received.of(kind) == row.stars_for(kind)
+    }
+  }
+
   saved = try db.reviews.get(id)
   (is_comment_hidden, is_staff) = (db.hidden_comments.has(id), access.is_staff(user))
   Review {
