@@ -1,5 +1,5 @@
 // A review as every member may see it, which says nothing of who wrote it.
-import server/backend { Staff, User }
+import server/backend { Staff, Tx, User }
 import ../share/charging { Stars }
 import ../share/party_kinds { PartyKind, Trio }
 import ../share/wording { Wording }
@@ -80,7 +80,11 @@ pub fn of_sale(db: State, user: User, id: Str) -> Review? {
 }
 
 // For words that are abusive or private. The review's stars and problems still count.
-export mutation set_hidden(staff: Staff, edit db: State, id: Text, is_hidden: Bool) {
+export mutation set_hidden(_staff: Staff, edit db: State, edit tx: Tx, id: Text, is_hidden: Bool) {
+  // privacy.stet starts from this row.
+  claim succeeds == (db.reviews.row(id) is not none)
+  claim if succeeds { (db.hidden_comments.row(id) is not none) == is_hidden }
+
   _ = access.review(db, id)
-  if is_hidden { db.hidden_comments.put(id, staff.id) } else { db.hidden_comments.remove(id) }
+  if is_hidden { db.hidden_comments.put(id, tx.user_id) } else { db.hidden_comments.remove(id) }
 }

@@ -179,7 +179,9 @@ fn staff_keep_workplaces(before: State, after: State, tx: Tx) -> Bool {
 }
 
 fn staff_hide_comments(before: State, after: State, tx: Tx) -> Bool {
-  after.hidden_comments.all_changes(before.hidden_comments, (_, _, _) => is_by_staff(tx))
+  after.hidden_comments.all_changes(before.hidden_comments, (_, _, hider) => {
+    is_by_staff(tx) and (hider is none or hider == tx.user_id)
+  })
 }
 
 // ## Accounts

@@ -240,7 +240,10 @@ pub State is saved_state.Stored {
       tx.keeps_rule("only staff say who works for whom", staff_keep_workplaces(before, after, tx))
     proved require kept_workplaces
 
-    kept_hiding = tx.keeps_rule("only staff hide a comment", staff_hide_comments(before, after, tx))
+    kept_hiding = tx.keeps_rule(
+      "only staff hide a comment, in their own name",
+      staff_hide_comments(before, after, tx),
+    )
     proved require kept_hiding
 
     tx.guard_rule("only staff can set someone else's name", names_are_own(before, after, tx))

@@ -288,8 +288,14 @@ test "a party only replies to a review whose stars it received" {
     == "a party only replies to a review whose stars it received"
 }
 
-test "only staff hide a comment" {
+test "only staff hide a comment, in their own name" {
+  rule = "only staff hide a comment, in their own name"
   expect broken_by("staff", db => db.hidden_comments.put("coffee", "staff")) == ""
-  expect broken_by("sari", db => db.hidden_comments.put("coffee", "staff"))
-    == "only staff hide a comment"
+  expect broken_by("staff", db => db.hidden_comments.put("coffee", "ann")) == rule
+  expect broken_by("sari", db => db.hidden_comments.put("coffee", each("staff", "sari"))) == rule
+
+  var before = sample_state()
+  before.hidden_comments.put("coffee", "ann")
+  expect broken_from(before, "staff", db => db.hidden_comments.remove("coffee")) == ""
+  expect broken_from(before, "dewi", db => db.hidden_comments.remove("coffee")) == rule
 }
