@@ -56,6 +56,25 @@ test "a paused party gets no new sales, but its old ones can still be reviewed" 
   })
 }
 
+test "a name is only shared across kinds or towns, and an edit leaves a party paused"
+    with scenarios {
+  play(() => {
+    market = open_market()
+    (taken, elsewhere) =
+      (PartyDetails { name: "Kilat", town: "" }, PartyDetails { name: "Kilat", town: "Garut" })
+    _ = market.admin.send(Server.parties.add(:maker, taken))
+    id = market.admin.send(Server.parties.add(:courier, elsewhere))
+    expect market.admin.send(Server.parties.update(id, Edit.of(elsewhere, taken))) fails e
+      and e.message == "That town already has a partner with this name."
+
+    set_paused_by(market.admin, id, true)
+    renaming = Edit.of(elsewhere, PartyDetails { ..elsewhere, name: "Merpati" })
+    _ = market.admin.send(Server.parties.update(id, renaming))
+    paused = market.admin.send(Server.parties.list()).filter(it => it.is_paused)
+    expect paused.map(it => copy it.name) == ["Merpati"]
+  })
+}
+
 test "staff rename and pause a reseller and read her sales, and she can't rename herself"
     with scenarios, test_tabs {
   play(() => {

@@ -69,13 +69,25 @@ test "a screen that's behind can't undo another's move, or retire what it hasn't
   })
 }
 
+test "moving a retired problem doesn't put it back on the buyer's form" {
+  play(() => {
+    admin = signed_in("admin")
+    admin.send(Server.problems.add_usual())
+    retire(admin, "Arrived late")
+    move_problem(admin, "Arrived late", :maker)
+    expect listed(admin, "Arrived late").is_retired
+  })
+}
+
 test "the history has each change, newest first, and no save that changed nothing" {
   play(() => {
     admin = signed_in("admin")
     admin.send(Server.problems.add_usual())
     for _ in 0..2 { move_problem(admin, "Arrived late", :maker) }
     for is_retired in [true, false] { retire(admin, "Arrived late", is_retired) }
-    events = joined("ann").send(Server.problems.history()).map(entry => entry.event)
+    entries = joined("ann").send(Server.problems.history())
+    expect entries.all(entry => entry.staff_name == "Admin")
+    events = entries.map(entry => entry.event)
     expect events.size == 12 and events[..4] == [Event.restored, :retired, :moved(:courier), :added]
   })
 }

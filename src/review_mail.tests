@@ -1,6 +1,6 @@
 import test_tabs { open_tab }
 import server/scenarios { checkpoint, last_as_reply, start, wait }
-import ./account { join_by_form }
+import ./account { join_by_form, joined }
 import ./main { play }
 import ./market { open_market }
 import ./sales
@@ -37,6 +37,20 @@ test "mail that couldn't be sent goes later, unless its sale has been canceled" 
     wait(1m)
     expect since.outgoing_calls("MAIL").size == 1
     expect since.outgoing_calls("MAIL dewi@example.com").size == 1
+  })
+}
+
+test "a buyer who reviews before her mail has gone isn't asked again" {
+  play(() => {
+    (market, dewi) = (open_market(), joined("dewi"))
+    start(["MAIL_FROM=broken"])
+    since = checkpoint()
+    _ = (market.reviewed(dewi, 5), market.sell("budi"))
+
+    start(["MAIL_FROM=app@example.com"])
+    wait(1m)
+    expect since.outgoing_calls("MAIL").size == 1
+    expect since.outgoing_calls("MAIL budi@example.com").size == 1
   })
 }
 

@@ -1,9 +1,12 @@
+import calls { Edit }
 import tasks
 import test_tabs { css }
 import server/scenarios { TestClient }
 import ./account { joined }
 import ./main { play }
 import ./market { open_market, reviewing }
+import ./problems { ProblemDetails, listed }
+import ./ratings
 
 with scenarios
 
@@ -49,9 +52,30 @@ test "reviews that were written in the same millisecond are each on just one pag
     ids = List.filled_by(12, _ => market.sell("dewi"))
     sending = ids.map(id => reviewing(dewi, id, 5))
     _ = tasks.map_index(ids.size, i => dewi.post_call(sending[i]).status())
-    listed = all_pages(dewi, market.ids.maker, true)
-    expect listed.map(it => copy it.id).sorted() == ids
-    expect listed[page_size - 1].written_at == listed[page_size].written_at
+    shown = all_pages(dewi, market.ids.maker, true)
+    expect shown.map(it => copy it.id).sorted() == ids
+    expect shown[page_size - 1].written_at == shown[page_size].written_at
+  })
+}
+
+test "a review keeps the words and the party that were ticked, and a scorecard has today's words" {
+  play(() => {
+    (market, dewi) = (open_market(), joined("dewi"))
+    _ = market.reviewed(dewi, 2, ["Arrived late"])
+    late = listed(dewi, "Arrived late")
+    slow = ProblemDetails {
+      wording: Wording { english: "Sent late", indonesian: "Telat dikirim" },
+      charged_to: :maker,
+    }
+
+    _ = market.admin.send(Server.problems.update(late.id, Edit.of(late.details, slow)))
+
+    shown = all_pages(dewi, market.ids.courier, true)
+    expect shown[0].complaints
+      == [Complaint { problem_id: late.id, wording: late.details.wording, charged_to: :courier }]
+    card = dewi.send(Server.ratings.scorecard(market.ids.courier))
+    expect card.problems.map(it => "{it.wording.english}: {it.charged_to.name}")
+      == ["Sent late: courier"]
   })
 }
 
@@ -62,6 +86,7 @@ test "staff hide a comment's words, and its stars stay" with test_tabs {
     expect market.sari.send(Server.reviews.set_hidden(id, true)) fails e and e.kind is :forbidden
     office = market.admin.open_tab("/partners/{market.ids.maker}")
     office.click("Hide this comment")
+    expect office.is_visible("Her number is 0812 555.")
 
     tab = market.sari.open_tab("/")
     expect tab.is_visible("Staff have hidden this comment. Its stars still count.")

@@ -40,7 +40,12 @@ test "a reseller can't sell to herself or to a colleague" {
   play(() => {
     market = open_market()
     _ = invited("tini", party_id: market.ids.reseller)
-    for buyer in ["sari", "SARI", "tini"] {
+
+    // Wati hasn't accepted yet.
+    market.admin.send(
+      Server.people.invite("Wati", "wati@example.com", :member, market.ids.reseller)
+    )
+    for buyer in ["sari", "SARI", "tini", "wati"] {
       expect market.sell(buyer) fails e and e.message.starts_with("The buyer can't be you")
     }
   })
