@@ -28,7 +28,9 @@ export query board(_user: User, db: State) -> List<Standing> {
 export query scorecard(_user: User, db: State, party_id: Text) -> Scorecard {
   claim succeeds == (db.parties.row(party_id) is not none)
   claim if succeeds {
-    result.standing.party.id == party_id and counts_indexes(db, result.standing)
+    result.standing.party.id == party_id
+      and counts_indexes(db, result.standing)
+      and result.problems == problem_counts(db, party_id)
   }
 
   Scorecard {
