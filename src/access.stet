@@ -70,7 +70,9 @@ pub fn buyer_contact(db: State, user: User, sale_id: Str) -> Contact {
 
 // Gives the newest first.
 pub fn purchase_ids(db: State, user: User) -> List<Text> {
-  claim every id in result { db.sales.row(id) is some(row) and db.mailboxes.row(user.id) == row.buyer }
+  claim every id in result {
+    db.sales.row(id) is some(row) and db.mailboxes.row(user.id) == row.buyer
+  }
 
   own_mailbox = db.mailboxes.get(user.id) else return []
   db.sales.all_with_key(it => it.buyer, own_mailbox).reversed().keys()

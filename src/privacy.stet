@@ -1,5 +1,4 @@
-// Proves that what a member is sent doesn't depend on the words of a hidden comment. Nothing calls
-// this code.
+// Proofs about what a member isn't sent. Nothing calls this code.
 import calls
 import server/backend { User }
 import ./purchases
@@ -7,6 +6,23 @@ import ./reviews
 import ./roles { Role }
 import ./sales
 import ./state { Comment, Review, State }
+
+// ## Someone else's sale
+
+// As claims on the queries themselves, these slow the proofs below.
+pub proof fn sales_stay_private(db: State, user: User, id: Text) {
+  claim if sales.one(user, db, id) returns shown {
+    shown.id == id
+      and db.sales.row(id) is some(sale)
+      and (user.role >= Role.staff.rank() or db.workplaces.row(user.id) == sale.parties.reseller)
+  }
+
+  claim if purchases.one(user, db, id) returns shown {
+    shown.id == id and db.sales.row(id) is some(sale) and db.mailboxes.row(user.id) == sale.buyer
+  }
+}
+
+// ## The words of a hidden comment
 
 // Other words for the comment in the review that has this id.
 pub data Rewording { id: Text, comment: Comment }

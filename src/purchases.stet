@@ -51,11 +51,7 @@ export query mine(user: User, db: State) -> List<Purchase> {
   access.purchase_ids(db, user).map(id => shown(db, user, id))
 }
 
-export query one(user: User, db: State, id: Text) -> Purchase {
-  claim if succeeds { db.sales.row(id) is some(sale) and db.mailboxes.row(user.id) == sale.buyer and result.id == id }
-
-  shown(db, user, id)
-}
+export query one(user: User, db: State, id: Text) -> Purchase { shown(db, user, id) }
 
 // The buyer was shown who would receive their stars, so the list has to be the one that they saw.
 export mutation review(

@@ -118,15 +118,7 @@ export query ledger(user: User, db: State, wanted_id: Text?) -> Ledger {
   }
 }
 
-export query one(user: User, db: State, id: Text) -> Sale {
-  claim if succeeds {
-    result.id == id
-      and db.sales.row(id) is some(sale)
-      and (user.role >= Role.staff.rank() or db.workplaces.row(user.id) == sale.parties.reseller)
-  }
-
-  shown(db, user, id)
-}
+export query one(user: User, db: State, id: Text) -> Sale { shown(db, user, id) }
 
 // The makers and couriers that this reseller can put on a new sale.
 export query suppliers(user: User, db: State) -> List<Party> {
