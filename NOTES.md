@@ -6,6 +6,7 @@
 3. **Should one star with nothing ticked count against all three?** The brief says so, and it does. The form asks the buyer to tick what went wrong, but doesn't insist.
 4. **Who checks that a sale happened?** Nobody does. A reseller could name a second address of her own as the buyer, or leave a bad sale unrecorded. Staff choose the resellers and can read their sales.
 5. **Do all buyers have email?** A buyer is named by an email address, since that's what an account confirms.
+6. **Should members be able to read the list's whole history?** All of it is kept, but only the newest 30 changes are shown, so a move drops out of sight after 30 more edits.
 
 ## Rules that must always hold
 A *party* is a maker, a reseller or a courier. The screens call them *partners*.
@@ -18,17 +19,22 @@ A *party* is a maker, a reseller or a courier. The screens call them *partners*.
 - A review rates the parties of its own sale, and charges each problem as the staff's list did at that moment.
 - Nobody reviews a sale in which the party that they work for took part.
 - A canceled sale is never reviewed, and a reviewed sale is never canceled.
+- Each review of a party's sales is either counted for it or charged to others, and never both, in its figures and its lists alike.
+- A party replies only to a review whose stars it received.
+- A hidden comment can be read only by staff, and not even by its author. The review's stars and problems still count.
 
 ### Sales
 - Only someone who works for a reseller can record a sale, and only in that reseller's name.
 - A sale names one maker, one reseller and one courier, none of them paused when it's recorded.
-- A sale is never removed or rewritten. It can only be canceled.
+- A sale is saved as it was typed, and dated when it's recorded. Its buyer's details belong to its reseller.
+- A sale is never removed or rewritten. It can only be canceled, and then it says truly whether the buyer, the reseller or staff did that.
 
 ### Staff
 - Only staff change the list of problems, the parties, and who works for them.
 - Only staff hide a comment, and nobody replies in the name of a party that they don't work for.
 - A party is never removed, and never becomes another kind of party.
-- The history of the list is never rewritten.
+- A problem is retired, and never removed.
+- Each change to the list is in its history, with who made it and when. The history is never rewritten.
 
 ### Who may see and do what
 | Who | Sees | Does |
@@ -45,15 +51,15 @@ A *party* is a maker, a reseller or a courier. The screens call them *partners*.
 - A buyer needs no account when the sale is recorded. It's waiting for them when they join with that address.
 - A person works for at most one party, and a party may have several people.
 - A reseller can't name herself, or anyone else from her shop, as a sale's buyer.
+- Someone who may cancel a sale in two capacities is recorded as the first of buyer, staff and reseller.
 - A rating is the plain average of the stars that a party has received, to a tenth, with a half rounded up. A party that has received none has no rating.
 - "Stars lost" is how far each review fell short of five, for each party that received it.
 - There's no deadline for a review, and the app doesn't know when a parcel arrives.
 - If the list of problems changes while a buyer's form is open, their review is stopped once, so that they can look again.
 - A review keeps the words that its buyer ticked. A scorecard counts them under the problem's present words.
-- A problem needs words in both languages, and no two that can be ticked read alike. It's retired, and never removed.
+- A problem needs words in both languages, and no two that can be ticked read alike.
 - No two parties of one kind have the same name in the same town.
 - A paused party keeps its rating, and its earlier sales can still be reviewed.
 - A review shows every member what was sold. The reseller and the staff can tell who wrote it.
 - A party has at most one reply under a review. Once it's removed, by them or by staff, they can write another.
-- A hidden comment can be read only by staff. The review's stars and problems still count.
 - The buyer is mailed a link when the sale is recorded, unless it's canceled or reviewed before the mail goes.

@@ -21,33 +21,53 @@ Anyone can join as a buyer, with a code that's mailed to them. Staff say who wor
 No change to the saved data can break these, whichever mutation makes it (src/state.stet):
 - Only an account with the sale's mailbox, which is a hash of the buyer's address, reviews that sale. It does so once, and the review is never changed or removed.
 - A review names its own sale's three parties, and charges each problem as the list did at that moment. Nobody reviews a party that they work for.
-- Only a reseller's own people record its sales, each with an active party of each kind. A sale is never removed or rewritten.
-- Only the buyer, staff, or the reseller within 24 hours cancel a sale, and no sale is both canceled and reviewed.
-- Only staff change the list, the parties and who works for them, or hide a comment. Only a party's own people reply in its name.
+- Only a reseller's own people record its sales, each with an active party of each kind, and the time at which it's saved. A sale is never removed or rewritten.
+- Each sale is saved with its buyer's details, which belong to its reseller. Their address gives that sale's mailbox.
+- Only the buyer, staff, or the reseller within 24 hours cancel a sale, and none is recorded as one of the others. No sale is both canceled and reviewed.
+- Only staff change the list, the parties and who works for them, or hide a comment.
+- No problem is removed. Each change to one gets an entry in the history, which says truly what changed, who changed it and when, and is never rewritten.
+- Only a party's own people reply in its name, and only to a review whose stars it received.
 
-These are proved of the functions that do the work:
-- A review that's accepted is saved with the buyer's stars, and with just the problems that they ticked.
-- A party that answers for a ticked problem receives those stars and the others receive none. With no problems, all three receive them.
-- A party's rating counts no review that this rule doesn't give it, and each review that it does give is put in the index that's counted.
-- An average is right to the nearest tenth.
-- A buyer's saved name and address are only given out to staff and to the party that owns that row. The compiler checks that no other code reads them, but for the job that mails the buyer.
+A server that refused everything would keep those too. So these say just when a call is accepted, and what it saves:
+- A sale is accepted from a reseller's people if all three parties are active, unless the account that's found for the buyer works for that shop. It's saved with the item, the buyer, the maker and the courier that were sent.
+- A review is accepted from the named buyer if they work for none of its parties, the sale is neither reviewed nor canceled, and they ticked from today's list. That list has every problem that isn't retired.
+- It's saved with the buyer's stars and comment, and just the problems that they ticked, each under the party that their form's list gave it.
+- Whoever may cancel an open sale can, a party that received the stars can reply once, and staff can hide or show any comment.
 
-The proofs take Stet's store on trust. That an account's mailbox comes from the address that it signs in with isn't proved, but is checked at every change.
+These are proved of the figures:
+- A party that answers for a ticked problem receives the stars and the others receive none. With no problems, all three receive them. A review is sent with just those stars for each party.
+- Each review of a party's sales is in exactly one of its rating and "Kept off this rating", as that rule says, and no other review is in either. The index behind its two lists files the review the same way. Reading that index a page at a time is only tested.
+- A scorecard counts each problem under the party that was charged with it, even once it's moved or retired.
+- An average is right to the nearest tenth. The stars lost and the sum behind "If every review counted" are exact.
+
+These are proved of who is sent what:
+- `purchases.one` and `purchases.mine` send a buyer only their own sales, and `sales.one` and `sales.ledger` send a reseller's only to her people and the staff. Neither list leaves one out.
+- A buyer's saved name and address are only given out to staff and to that sale's reseller. The compiler checks that no other code reads them, but for the job that mails the buyer and the rule that compares their address with the sale's.
+- For anyone but staff, the words of a hidden comment make no difference to those four queries, even to a refusal (src/privacy.stet). That's also proved of the function that makes each review for a party's lists, but not of a whole page.
+
+Where the proofs stop:
+- They take Stet's store on trust. That no figure misses a review also assumes that the store has finished indexing it.
+- They say nothing of a call that panics, or that the store turns down, as when its disk is full.
+- The rules are about this build's changes, and rows that another release saved aren't checked again.
+
+## What's checked at every change
+These aren't proved, but a change that broke one wouldn't be saved:
+- An account's mailbox comes from the address that it signs in with.
+- Only staff set someone else's name.
 
 ## What's only tested
 - Everything on the page: its figures, lists, forms and messages, and that it sends what the buyer ticked.
-- Signing in, that an address has to be confirmed, and that two spellings of one give the same mailbox.
-- That a sale is saved with the buyer and the parties that were typed, and that its buyer's details belong to its reseller.
-- That a rightful review is accepted. The two checks on who may review are proved to let the buyer through, but not the whole call.
-- That other members can't work out who a buyer is, or read a hidden comment.
-- The counts of problems, of lost stars and of reviews that were charged to others. The list's history, the mail, and who may reply to which review.
+- Signing in, and that an address has to be confirmed. That two spellings of one give the same mailbox and find the same account, and that addresses which only look alike have different mailboxes.
+- That the pages of a party's two lists have each review once, newest first, and that the board has every party. They and the figures are compared with a plain tally.
+- That no other route gives away a hidden comment, and that none tells other members who a buyer is. These tests find each route by themselves, so they cover new ones too.
+- How the history is shown, removing a reply, that no two parties or problems read alike, and the mail.
 - People acting at once, lost replies, crashes and restarts. The built server is run with 2,000 sales.
 
 No native speaker has read the Indonesian. The mail for joining, invitations and passwords is only in English. The lists of accounts, of parties and of one reseller's sales are each sent whole, so they'd need paging on the server beyond a few thousand rows.
 
 ## Reading the code
 - share/charging.stet is the rule for who receives a rating.
-- src/ is the server. state.stet has its data and rules, and access.stet says who may see and do what. The other files export what the page calls, and each .tests file tests its part through the page too.
+- src/ is the server. state.stet has its data and rules, and access.stet says who may see and do what. privacy.stet and rating_proofs.stet hold only proofs. The other files export what the page calls, and each .tests file tests its part through the page too.
 - site/src/ has the screens, and site/catalogs/id.json their Indonesian.
 
 The page uses Stet's look, data table, tabs, dialogs, menus, combobox, toasts, tooltips and icons. It leaves out extra/sortable, which could move problems between the list's three columns, since a slip of the finger shouldn't change who is charged. The stars and the bars are drawn by hand, since Stet has no part for them.
