@@ -22,6 +22,19 @@ test "staff add a partner, but not twice" with scenarios, test_tabs {
   })
 }
 
+test "a doubled space, or a town that's typed in the name, doesn't make a twin" with scenarios {
+  play(() => {
+    admin = signed_in("admin")
+    _ = admin.send(Server.parties.add(:maker, PartyDetails { name: "Dapur Nenek", town: "Garut" }))
+    twin = each(
+      PartyDetails { name: "Dapur  Nenek", town: "Garut" },
+      PartyDetails { name: "Dapur Nenek, Garut", town: "" },
+    )
+    expect admin.send(Server.parties.add(:maker, twin)) fails e
+      and e.message == "That town already has a partner with this name."
+  })
+}
+
 test "a member can't add a partner" with scenarios, test_tabs {
   play(() => {
     ann = joined("ann")

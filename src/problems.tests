@@ -55,6 +55,16 @@ test "the same words are never listed twice, even by restoring a retired problem
   })
 }
 
+test "a doubled space doesn't get the same words listed under a second party" {
+  play(() => {
+    admin = signed_in("admin")
+    admin.send(Server.problems.add_usual())
+    wording = Wording { english: "Arrived  late", indonesian: "Datang  terlambat" }
+    adding = Server.problems.add(ProblemDetails { wording, charged_to: :reseller })
+    expect admin.send(adding) fails e and e.message == "That problem is already on the list."
+  })
+}
+
 test "a screen that's behind can't undo another's move, or retire what it hasn't seen" {
   play(() => {
     admin = signed_in("admin")
