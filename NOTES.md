@@ -59,6 +59,7 @@ A *party* is a maker, a reseller or a courier. The screens call them *partners*.
 - A review keeps the words that its buyer ticked. A scorecard counts them under the problem's present words.
 - A problem needs words in both languages, and no two that can be ticked read alike.
 - No two parties of one kind have the same name in the same town.
+- Capitals, extra spaces and invisible characters don't make two problems or two parties different.
 - A paused party keeps its rating, and its earlier sales can still be reviewed.
 - A review shows every member what was sold. The reseller and the staff can tell who wrote it.
 - A party has at most one reply under a review. Once it's removed, by them or by staff, they can write another.

@@ -4,6 +4,8 @@ import fields
 import unicode
 import server/backend { Staff, Tx, User }
 import ../share/party_kinds { PartyKind, Trio }
+import ../share/party_names
+import ./likeness
 import ./state { Name, State, Town }
 
 pub data PartyDetails { name: Name, town: Town }
@@ -85,6 +87,6 @@ fn check_no_twin(db: State, id: Str, party: state.Party) {
   }
 }
 
-fn identity(party: state.Party) -> (PartyKind, Text, Text) {
-  (party.kind, unicode.name_key(party.name), unicode.name_key(party.town))
+fn identity(party: state.Party) -> (PartyKind, Text) {
+  (party.kind, party_names.in_full(likeness.key(party.name), likeness.key(party.town)))
 }

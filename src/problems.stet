@@ -1,11 +1,11 @@
 // The list that says which party answers for each kind of problem. Staff keep it. Every member may
 // read it and its history, since their ratings depend on it.
 import calls { Edit, Seen }
-import unicode { name_key }
 import server/backend { Staff, Tx, User }
 import ../share/party_kinds { PartyKind }
 import ../share/wording { Label, Wording }
 import ./account
+import ./likeness
 import ./state { State }
 
 pub data ProblemDetails { wording: Wording, charged_to: PartyKind }
@@ -184,5 +184,6 @@ fn check_no_twin(db: State, id: Str, problem: state.Problem) {
 }
 
 fn read_alike(a: Wording, b: Wording) -> Bool {
-  name_key(a.english) == name_key(b.english) or name_key(a.indonesian) == name_key(b.indonesian)
+  likeness.key(a.english) == likeness.key(b.english)
+    or likeness.key(a.indonesian) == likeness.key(b.indonesian)
 }

@@ -2,6 +2,7 @@
 import icons { Icon }
 import messages { translate }
 import ../../share/party_kinds { PartyKind }
+import ../../share/party_names
 import ../../src/parties { Party }
 
 pub fn label(kind: PartyKind) -> Text {
@@ -42,7 +43,4 @@ pub view PartyChip(party: Party) {
   <span class="party-chip kind-{party.kind.name}"><KindIcon kind={party.kind}/>{party.name}</span>
 }
 
-// Two parties of a kind may share a name, but not a town as well.
-pub fn full_name(party: Party) -> Text {
-  if party.town.is_blank() { party.name } else { "{party.name}, {party.town}" }
-}
+pub fn full_name(party: Party) -> Text { party_names.in_full(party.name, party.town) }
