@@ -3,6 +3,7 @@ import server/scenarios { wait }
 import ./account { joined }
 import ./main { play }
 import ./market { add_party, new_sale, open_market, reviewing }
+import ./parties { PartyDetails }
 import ./people { invited }
 
 with scenarios
@@ -124,6 +125,20 @@ test "a reseller records a sale, and finds it first in her list" with test_tabs 
     expect tab.texts(css("tbody a")) == ["Sambal", "Coffee"]
     expect tab.texts(css("tbody tr:first-child > *"))
       == ["Sambal", "Dewi", "Dapur Nenek", "Kilat", "Mar 1, 2027", "Waiting"]
+  })
+}
+
+test "her list tells apart two couriers of one name" with test_tabs {
+  play(() => {
+    market = open_market()
+    for town in ["Garut", "Bandung"] {
+      courier =
+        market.admin.send(Server.parties.add(:courier, PartyDetails { name: "Merpati", town }))
+      _ = market.sari.send(Server.sales.record(new_sale(Trio { ..market.ids, courier }, "dewi")))
+    }
+
+    tab = market.sari.open_tab("/sales")
+    expect tab.texts(css("tbody tr > :nth-child(4)")) == ["Merpati, Bandung", "Merpati, Garut"]
   })
 }
 
