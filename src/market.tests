@@ -10,7 +10,7 @@ import ./people { invited }
 import ./problems { listed }
 import ./purchases { NewReview }
 import ./sales { NewSale }
-import ./state { Comment, Item, Name }
+import ./state { Comment, Item, Name, Town }
 
 // Sari works for the reseller.
 pub data Market { admin: TestClient, sari: TestClient, ids: Trio<Text> }
@@ -28,8 +28,8 @@ pub fn open_market() -> Market {
   Market { admin, sari: invited("sari", party_id: ids.reseller).0, ids }
 }
 
-pub fn add_party(staff: TestClient, kind: PartyKind, name: Name) -> Text {
-  staff.send(Server.parties.add(kind, PartyDetails { name, town: "" }))
+pub fn add_party(staff: TestClient, kind: PartyKind, name: Name, town: Town = "") -> Text {
+  staff.send(Server.parties.add(kind, PartyDetails { name, town }))
 }
 
 pub fn new_sale(ids: Trio<Text>, buyer: Name, item: Item = "Sambal") -> NewSale {

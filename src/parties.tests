@@ -2,7 +2,8 @@ import test_tabs { css }
 import server/scenarios { TestClient }
 import ./account { joined, signed_in }
 import ./main { play }
-import ./market { open_market, reviewing }
+import ./market { add_party, new_sale, open_market, reviewing }
+import ./people { invited }
 import ./sales
 
 test "staff add a partner, but not twice" with scenarios, test_tabs {
@@ -108,5 +109,33 @@ test "staff rename and pause a reseller and read her sales, and she can't rename
       Edit.of(PartyDetails { name: "Toko Sari", town: "" }, PartyDetails { name: "Best", town: "" })
     expect market.sari.send(Server.parties.update(market.ids.reseller, change)) fails e
       and e.kind is :forbidden
+  })
+}
+
+test "each screen that says who took part, or who works where, gives the party's town"
+    with scenarios, test_tabs {
+  play(() => {
+    (admin, dewi) = (signed_in("admin"), joined("dewi"))
+    ids = Trio {
+      maker: add_party(admin, :maker, "Jaya", "Bogor"),
+      reseller: add_party(admin, :reseller, "Jaya", "Depok"),
+      courier: add_party(admin, :courier, "Jaya", "Garut"),
+    }
+
+    (sari, _) = invited("sari", party_id: ids.reseller)
+    id = sari.send(Server.sales.record(new_sale(ids, "dewi")))
+    all_three = ["Jaya, Bogor", "Jaya, Depok", "Jaya, Garut"]
+
+    form = dewi.open_tab("/purchases/{id}")
+    form.click("1 star")
+    expect all_three.all(name => form.screen().contains(name))
+    form.click("Send my review")
+
+    for path in ["/sales?reseller={ids.reseller}", "/sales/{id}", "/partners/{ids.maker}"] {
+      screen = admin.open_tab(path).screen()
+      expect all_three.all(name => screen.contains(name))
+    }
+
+    expect admin.open_tab("/people").has_text(css("tbody"), "Jaya, Depok")
   })
 }

@@ -3,7 +3,6 @@ import server/scenarios { wait }
 import ./account { joined }
 import ./main { play }
 import ./market { add_party, new_sale, open_market, reviewing }
-import ./parties { PartyDetails }
 import ./people { invited }
 
 with scenarios
@@ -132,8 +131,7 @@ test "her list tells apart two couriers of one name" with test_tabs {
   play(() => {
     market = open_market()
     for town in ["Garut", "Bandung"] {
-      courier =
-        market.admin.send(Server.parties.add(:courier, PartyDetails { name: "Merpati", town }))
+      courier = add_party(market.admin, :courier, "Merpati", town)
       _ = market.sari.send(Server.sales.record(new_sale(Trio { ..market.ids, courier }, "dewi")))
     }
 
