@@ -13,6 +13,8 @@ pub data Party { key id: Text, kind: PartyKind, name: Name, town: Town, is_pause
 
 pub Party is fields.Fields
 
+pub fn Party.full_name(self) -> Text { party_names.in_full(@name, @town) }
+
 fn shown(id: Str, saved: state.Party) -> Party {
   Party { id, kind: saved.kind, name: saved.name, town: saved.town, is_paused: saved.is_paused }
 }

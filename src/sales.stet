@@ -79,8 +79,8 @@ fn ledger_row(db: State, user: User, id: Str) -> LedgerRow {
     item: saved.item,
     buyer_name: buyer.name,
     buyer_email: buyer.email,
-    maker: parties.find(db, saved.parties.maker).name,
-    courier: parties.find(db, saved.parties.courier).name,
+    maker: parties.find(db, saved.parties.maker).full_name(),
+    courier: parties.find(db, saved.parties.courier).full_name(),
     recorded_at: saved.recorded_at,
     status: status_of(db, id),
     own_stars: db.reviews.get(id)?.stars_for(:reseller),

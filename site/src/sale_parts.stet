@@ -17,7 +17,7 @@ pub view SaleParties(parties: Trio<Party>, outcome: view(PartyKind)) {
         <KindTile kind={kind}/>
         <div class="who">
           <small>{kinds.label(kind)}</small>
-          <a href="/partners/{parties.of(kind).id}">{parties.of(kind).name}</a>
+          <a href="/partners/{parties.of(kind).id}">{kinds.full_name(parties.of(kind))}</a>
         </div>
         outcome(kind)
       </li>
