@@ -141,3 +141,19 @@ test "a member reads the list, and is offered no way to change it" with test_tab
     expect tab.count(css("main button")) == 0
   })
 }
+
+test "a problem that's reworded as it's moved can still be followed in the history" with test_tabs {
+  play(() => {
+    admin = signed_in("admin")
+    admin.send(Server.problems.add_usual())
+    late = listed(admin, "Arrived late")
+    wording = Wording { ..late.details.wording, english: "Kept me waiting" }
+    change = Edit.of(late.details, ProblemDetails { wording, charged_to: :reseller })
+    _ = admin.send(Server.problems.update(late.id, change))
+
+    expect joined("sari").open_tab("/problems").texts(css(".history li:first-child p")) == [
+      "“Arrived late” was reworded as “Kept me waiting”.",
+      "“Kept me waiting” moved from Courier to Reseller.",
+    ]
+  })
+}
