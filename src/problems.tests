@@ -157,3 +157,34 @@ test "a problem that's reworded as it's moved can still be followed in the histo
     ]
   })
 }
+
+test "the history gives the old and new value of all that an edit changed, and of nothing else"
+    with test_tabs {
+  set_time_limit(2m)
+  play(() => {
+    admin = signed_in("admin")
+    was = ProblemDetails {
+      wording: Wording { english: "Late", indonesian: "Telat" },
+      charged_to: :courier,
+    }
+
+    admin.send(Server.problems.add(was))
+    wording = Wording { english: each("Late", "Slow"), indonesian: each("Telat", "Lambat") }
+    became = ProblemDetails { wording, charged_to: each(:courier, :maker) }
+    _ = admin.send(Server.problems.update(listed(admin, "Late").id, Edit.of(was, became)))
+
+    tab = joined("sari").open_tab("/problems")
+    expect tab.count(css(".history li")) == if became == was { 1 } else { 2 }
+    for (is_changed, old_value, new_value) in [
+      (wording.english != "Late", "Late", "Slow"),
+      (wording.indonesian != "Telat", "Telat", "Lambat"),
+      (became.charged_to != :courier, "Courier", "Maker"),
+    ] {
+      lines = tab.texts(css(".history li:first-child p"))
+      expect lines.any(it => it.contains(old_value) and it.contains(new_value)) == is_changed
+    }
+
+    reworded = tab.texts(css(".history p")).count(it => it.contains("reworded"))
+    expect reworded == [wording.english != "Late", wording.indonesian != "Telat"].count(it => it)
+  })
+}
