@@ -11,14 +11,15 @@ import ./state { State }
 pub data ProblemDetails { wording: Wording, charged_to: PartyKind }
 pub data Problem { key id: Text, details: ProblemDetails, is_retired: Bool }
 
-pub type Event = added | moved(PartyKind) | reworded | retired | restored
+// `reworded` has the old and the new words in one language.
+pub type Event = added | reworded(Label, Label) | moved(PartyKind) | retired | restored
 
 // `problem` is as the change left it, so `moved` has the party that it was moved from.
 pub data HistoryEntry {
   key id: Text,
   at: Moment,
   staff_name: Text,
-  event: Event,
+  events: List<Event>,
   problem: ProblemDetails,
 }
 
@@ -66,17 +67,31 @@ export query history(_user: User, db: State) -> List<HistoryEntry> {
       id: row.key(),
       at: change.at,
       staff_name: account.name_of(db, change.staff_id),
-      event: event_of(change),
+      events: events_of(change),
       problem: details_of(change.became),
     }
   })
 }
 
-fn event_of(change: state.ListChange) -> Event {
-  was = change.was else return :added
-  if was.charged_to != change.became.charged_to { return :moved(was.charged_to) }
-  if was.is_retired == change.became.is_retired { return :reworded }
-  if was.is_retired { :restored } else { :retired }
+// One save can both reword a problem and move it.
+fn events_of(change: state.ListChange) -> List<Event> {
+  state.Problem { wording, charged_to, is_retired } = change.was else return [:added]
+  became = change.became
+  var events = List<Event>()
+  if wording.english != became.wording.english {
+    events.push(:reworded(wording.english, became.wording.english))
+  }
+
+  if wording.indonesian != became.wording.indonesian {
+    events.push(:reworded(wording.indonesian, became.wording.indonesian))
+  }
+
+  if charged_to != became.charged_to { events.push(:moved(charged_to)) }
+  if is_retired != became.is_retired {
+    events.push(if is_retired { :restored } else { :retired })
+  }
+
+  events
 }
 
 export mutation add(_staff: Staff, edit db: State, edit tx: Tx, details: ProblemDetails) {

@@ -97,7 +97,7 @@ test "the history has each change, newest first, and no save that changed nothin
     for is_retired in [true, false] { retire(admin, "Arrived late", is_retired) }
     entries = joined("ann").send(Server.problems.history())
     expect entries.all(entry => entry.staff_name == "Admin")
-    events = entries.map(entry => entry.event)
+    events = entries.flat_map(entry => entry.events)
     expect events.size == 12 and events[..4] == [Event.restored, :retired, :moved(:courier), :added]
   })
 }

@@ -37,7 +37,7 @@
   "site/src/problems_screen.Say.restore: Restore {name}": "Pulihkan {name}",
   "site/src/problems_screen.Say.added: “{name}” was added under {kind}.": "“{name}” ditambahkan sebagai tanggung jawab {kind}.",
   "site/src/problems_screen.Say.moved: “{name}” moved from {was} to {kind}.": "“{name}” dipindahkan dari {was} ke {kind}.",
-  "site/src/problems_screen.Say.reworded: A problem was reworded as “{name}”.": "Sebuah masalah diubah namanya menjadi “{name}”.",
+  "site/src/problems_screen.Say.reworded: “{was}” was reworded as “{name}”.": "“{was}” diubah namanya menjadi “{name}”.",
   "site/src/problems_screen.Say.retired: “{name}” was retired.": "“{name}” diarsipkan.",
   "site/src/problems_screen.Say.restored: “{name}” was restored.": "“{name}” dipulihkan.",
   "site/src/purchase_screens.Say.bought: From {reseller}, {day}": "Dari {reseller}, {day}",

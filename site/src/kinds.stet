@@ -40,7 +40,9 @@ pub view KindOptions() {
 
 // A party's name, in its kind's color.
 pub view PartyChip(party: Party) {
-  <span class="party-chip kind-{party.kind.name}"><KindIcon kind={party.kind}/>{full_name(party)}</span>
+  <span class="party-chip kind-{party.kind.name}">
+    <KindIcon kind={party.kind}/>{full_name(party)}
+  </span>
 }
 
 pub fn full_name(party: Party) -> Text { party_names.in_full(party.name, party.town) }

@@ -5,7 +5,7 @@ import messages { translate }
 import widgets/relative_time { RelativeTime }
 import ../../share/party_kinds { PartyKind }
 import ../../src/account
-import ../../src/problems { HistoryEntry, Problem }
+import ../../src/problems { Event, HistoryEntry, Problem, ProblemDetails }
 import ./kinds { KindTile }
 import ./language { words }
 import ./layout { Shell }
@@ -17,7 +17,7 @@ table Say                                  | text: Literal? {
   restore(name: Text)                      | `Restore {name}`
   added(name: Text, kind: Text)            | `“{name}” was added under {kind}.`
   moved(name: Text, was: Text, kind: Text) | `“{name}” moved from {was} to {kind}.`
-  reworded(name: Text)                     | `A problem was reworded as “{name}”.`
+  reworded(was: Text, name: Text)          | `“{was}” was reworded as “{name}”.`
   retired(name: Text)                      | `“{name}” was retired.`
   restored(name: Text)                     | `“{name}” was restored.`
 }
@@ -134,7 +134,9 @@ view History(entries: [HistoryEntry]) {
     <ul class="list">
       for entry in entries {
         <li>
-          <p>{describe(entry)}</p>
+          <div>
+            for i, change in entry.events key i { <p>{describe(entry.problem, change)}</p> }
+          </div>
           <small class="muted">
             "{entry.staff_name} · "<RelativeTime at={entry.at} is_past={true}/>
           </small>
@@ -144,12 +146,12 @@ view History(entries: [HistoryEntry]) {
   </section>
 }
 
-fn describe(entry: HistoryEntry) -> Text {
-  (name, kind) = (words(entry.problem.wording), kinds.label(entry.problem.charged_to))
-  match entry.event {
+fn describe(problem: ProblemDetails, change: Event) -> Text {
+  (name, kind) = (words(problem.wording), kinds.label(problem.charged_to))
+  match change {
     :added => say(:added(name, kind))
     :moved(was) => say(:moved(name, kinds.label(was), kind))
-    :reworded => say(:reworded(name))
+    :reworded(was, became) => say(:reworded(was, became))
     :retired => say(:retired(name))
     :restored => say(:restored(name))
   }
