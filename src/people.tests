@@ -1,11 +1,13 @@
 import test_tabs { css }
-import server/scenarios { TestClient, anonymous, checkpoint }
+import server/scenarios { TestClient, anonymous, checkpoint, wait }
 import ./account { mailed_code, signed_in }
 import ./main { play }
+import ./market { open_market }
 import ./parties { PartyDetails }
 import ./people
 import ./reset
 import ./roles { Role }
+import ./sales
 import ./setup
 
 // Returns someone whom the admin has invited, and their account's id.
@@ -95,5 +97,17 @@ test "a withdrawn invitation leaves nobody working for its reseller" with scenar
     expect not admin.send(Server.setup.steps_left()).has(:invite_reseller)
     admin.send(Server.people.withdraw(id_of(admin, "ann")))
     expect admin.send(Server.setup.steps_left()).has(:invite_reseller)
+  })
+}
+
+test "someone who is invited again with no partner doesn't get the first one's buyers"
+    with scenarios {
+  play(() => {
+    market = open_market()
+    id = market.sell("dewi")
+    market.admin.send(Server.people.invite("Ann", "ann@example.com", :member, market.ids.reseller))
+    wait(1m)
+    (ann, _) = invited("ann")
+    expect ann.send(Server.sales.one(id)) fails e and e.kind is :not_found
   })
 }
