@@ -2,7 +2,7 @@ import test_tabs { css }
 import server/scenarios { TestClient, anonymous, checkpoint, wait }
 import ./account { mailed_code, signed_in }
 import ./main { play }
-import ./market { open_market }
+import ./market { add_party, open_market }
 import ./parties { PartyDetails }
 import ./people
 import ./reset
@@ -109,5 +109,24 @@ test "someone who is invited again with no partner doesn't get the first one's b
     wait(1m)
     (ann, _) = invited("ann")
     expect ann.send(Server.sales.one(id)) fails e and e.kind is :not_found
+  })
+}
+
+test "an invitation gives just what its form said, whatever an earlier one did" with scenarios {
+  set_time_limit(2m)
+  play(() => {
+    admin = signed_in("admin")
+    (shop, courier) =
+      (add_party(admin, :reseller, "Warung Ann"), add_party(admin, :courier, "Kilat"))
+    choices: [(Name, Role, Text?)] = [
+      ("Ann", :member, none),
+      ("Amy", :staff, shop),
+      ("Ani", :member, courier),
+    ]
+    for (name, role, party_id) in [choices[each(0..3)], choices[each(0..3)]] {
+      admin.send(Server.people.invite(name, "ann@example.com", role, party_id))
+      [_, ann] = admin.send(Server.people.list()) else panic("there are two accounts")
+      expect ann.name == name and ann.role == role and ann.workplace?.id == party_id
+    }
   })
 }
