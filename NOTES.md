@@ -50,6 +50,7 @@ A *party* is a maker, a reseller or a courier. The screens call them *partners*.
 ## Other rules
 - A buyer needs no account when the sale is recorded. It's waiting for them when they join with that address.
 - A person works for at most one party, and a party may have several people.
+- Inviting someone again, before they've accepted, replaces their name, role and party with those on the form. A blank party means none.
 - A reseller can't name herself, or anyone else from her shop, as a sale's buyer.
 - Someone who may cancel a sale in two capacities is recorded as the first of buyer, staff and reseller.
 - A rating is the plain average of the stars that a party has received, to a tenth, with a half rounded up. A party that has received none has no rating.

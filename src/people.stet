@@ -81,7 +81,7 @@ Invitation is backend.Change {
     members.set_role(edit tx, member.id, @role.rank(), members.as_staff(staff), database)
     db.names.put(member.id, @name)
     db.mailboxes.put(member.id, mailbox.of(member.name))
-    if @party_id is not none { save_workplace(edit db, member.id, @party_id) }
+    save_workplace(edit db, member.id, @party_id)
   }
 }
 
