@@ -115,3 +115,17 @@ test "a reload never brings back a buyer's stars without her ticks" with test_ta
     expect tab.is_checked("1 star") == tab.is_checked("Arrived late")
   })
 }
+
+test "a buyer who looks at her courier's rating comes back to her review" with test_tabs {
+  play(() => {
+    (market, dewi) = (open_market(), joined("dewi"))
+    tab = dewi.open_tab("/purchases/{market.sell("dewi")}")
+    tab.click("1 star")
+    tab.click("Arrived late")
+    tab.type("Anything to add?", "Nine days.")
+    tab.click("Kilat")
+    tab.back()
+    expect tab.is_checked("1 star") and tab.is_checked("Arrived late")
+    expect tab.value("Anything to add?") == "Nine days."
+  })
+}
