@@ -1,12 +1,13 @@
 // What happens when people act at once, replies are lost, or the server stops.
 import tasks
-import test_tabs { css }
+import test_tabs { BrowserTab, css }
 import server/scenarios { TestClient, wait }
 import ../share/charging
 import ./account { joined }
 import ./main { play }
 import ./market { open_market, reviewing }
-import ./problems { move_problem }
+import ./problems { move_problem, retire }
+import ./purchases
 import ./ratings
 import ./sales
 
@@ -127,5 +128,65 @@ test "a buyer who looks at her courier's rating comes back to her review" with t
     tab.back()
     expect tab.is_checked("1 star") and tab.is_checked("Arrived late")
     expect tab.value("Anything to add?") == "Nine days."
+  })
+}
+
+type Absence = reload | link_and_back | link_and_return
+
+// Fills in the form, and leaves it for a while.
+fn write_and_leave(buyer: TestClient, id: Str, absence: Absence, meanwhile: fn()) -> BrowserTab {
+  tab = buyer.open_tab("/purchases/{id}")
+  for target in ["2 stars", "Stale or expired", "Never arrived", "Arrived late", "Never arrived"] {
+    tab.click(target)
+  }
+
+  tab.type("Anything to add?", "Nine days.")
+  wait(2s)
+  if absence is :reload { tab.set_network(:offline) } else { tab.click("Purchases") }
+  meanwhile()
+  match absence {
+    :reload => {
+      tab.set_network(:ok)
+      tab.reload()
+    }
+    :link_and_back => tab.back()
+    :link_and_return => tab.click("Write a review of Sambal")
+  }
+
+  wait(2s)
+  tab
+}
+
+test "however a buyer leaves her form, she can send it as it was when she returns" with test_tabs {
+  play(() => {
+    (market, dewi) = (open_market(), joined("dewi"))
+    id = market.sell("dewi")
+    tab = write_and_leave(dewi, id, each(:reload, :link_and_back, :link_and_return), () => {})
+    tab.click("Send my review")
+    review = dewi.send(Server.purchases.one(id)).review
+    expect review?.stars == 2 and review?.comment == "Nine days."
+    expect tab.texts(css(".complaint")) == ["Stale or expired", "Arrived late"]
+  })
+}
+
+test "if the list changed while she was away, one press doesn't charge a party that she hadn't"
+    with test_tabs {
+  set_time_limit(2m)
+  play(() => {
+    (market, dewi) = (open_market(), joined("dewi"))
+    tab = write_and_leave(
+      dewi,
+      market.sell("dewi"),
+      each(:reload, :link_and_back, :link_and_return),
+      () => if each(true, false) {
+        for words in ["Stale or expired", "Arrived late"] { retire(market.admin, words) }
+      } else {
+        move_problem(market.admin, "Arrived late", :reseller)
+      },
+    )
+
+    expect tab.screen().contains("Nine days.")
+    tab.click("Send my review")
+    expect star_count(dewi, market.ids.reseller) == 0
   })
 }
