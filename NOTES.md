@@ -58,6 +58,7 @@ A *party* is a maker, a reseller or a courier. The screens call them *partners*.
 - There's no deadline for a review, and the app doesn't know when a parcel arrives.
 - If the list of problems changes while a buyer's form is open, their review is stopped once, so that they can look again.
 - The history shows a rewording with its old and new words, in each language that was changed.
+- An unsent review is put back after Back or a reload. If the list has changed by then, the form starts blank, and the comment is quoted in a notice.
 - A review keeps the words that its buyer ticked. A scorecard counts them under the problem's present words.
 - A problem needs words in both languages, and no two that can be ticked read alike.
 - No two parties of one kind have the same name in the same town.

@@ -135,6 +135,30 @@ test "a buyer is stopped if a problem that she has ticked is retired meanwhile" 
   })
 }
 
+test "a tick follows its problem if that's moved, and outlasts a comment that's too long"
+    with test_tabs {
+  play(() => {
+    (market, dewi) = (open_market(), joined("dewi"))
+    id = market.sell("dewi")
+    tab = dewi.open_tab("/purchases/{id}")
+    tab.click("1 star")
+    tab.click("Arrived late")
+    tab.type("Anything to add?", "x".repeat(601))
+    tab.click("Send my review")
+    expect tab.is_visible("Keep the comment to 600 characters.") and lit(tab) == [0, 0, 1]
+
+    tab.type("Anything to add?", "Nine days.")
+    move_problem(market.admin, "Arrived late", :maker)
+    wait(2s)
+    tab.click("Send my review")
+    expect tab.is_checked("Arrived late") and lit(tab) == [1, 0, 0] and received(dewi, id) is none
+
+    tab.click("Send my review")
+    wait(2s)
+    expect received(dewi, id) == (1, 0, 0) and not tab.screen().contains("may not have been saved")
+  })
+}
+
 test "a buyer reviews in Indonesian, with the staff's own words for each problem" with test_tabs {
   play(() => {
     _ = open_market().sell("dewi")

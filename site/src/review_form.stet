@@ -1,35 +1,37 @@
 // The buyer's form, which shows where their stars will go as they fill it in.
 import calls
+import editing { Draft }
 import messages { translate }
 import ../../share/charging { Stars }
 import ../../share/party_kinds { PartyKind }
 import ../../src/problems { Problem }
-import ../../src/purchases { Comment, NewReview, Purchase }
+import ../../src/purchases { NewReview, Purchase }
 import ./kinds { KindIcon }
 import ./language { words }
 import ./sale_parts { Received, SaleParties }
 import ./stars { StarPicker }
 
 pub view ReviewForm(purchase: Purchase, listed: List<Problem>) {
-  var chosen: Stars? = none
-  var ticked_ids = Set<Text>()
-  live ticked = listed.filter(problem => @ticked_ids.has(problem.id))
+  // After Back or a reload, the page puts entries back into a draft, but not into a set of our own.
+  var draft = Draft<NewReview>.blank()
+
+  // This is in the form's key, so nothing is put back once the list has changed. Stars that came
+  // back without their ticks would count against all three.
+  var first_listed = copy listed
+  live ticked = listed.filter(problem => @draft.ticked.value()?.has(problem.id) == true)
   live at_fault = @ticked.map(problem => problem.details.charged_to)
   live decision = calls.deciding_on(listed)
 
-  fn tick(id: Str, is_ticked: Bool) {
-    if is_ticked { _ = @ticked_ids.add(id) } else { _ = @ticked_ids.swap_remove(id) }
-  }
-
-  action send(stars: Stars, comment: Comment) {
+  action send(written: NewReview) {
     skip if running
 
-    written = NewReview { stars, ticked: @ticked.map(problem => problem.id), comment }
-    await Server.purchases.review(purchase.id, @decision.seen, written)
+    // The draft still has a ticked problem that has since been retired.
+    shown = NewReview { ..written, ticked: @ticked.map(problem => problem.id) }
+    await Server.purchases.review(purchase.id, @decision.seen, shown)
   }
 
-  <form class="card" key={purchase.id} on.submit={send(form)}>
-    <StarPicker stars={edit @chosen}/>
+  <form class="card" edits={edit @draft} key={(purchase.id, @first_listed)} on.submit={send(form)}>
+    <StarPicker stars={edit @draft.stars}/>
     <fieldset>
       <legend>{translate("Did anything go wrong?")}</legend>
       <div class="groups">
@@ -38,11 +40,7 @@ pub view ReviewForm(purchase: Purchase, listed: List<Problem>) {
             <span class="party-chip"><KindIcon kind={kind}/>{kinds.label(kind)}</span>
             for problem in listed if problem.details.charged_to == kind {
               <label>
-                <input
-                  type="checkbox"
-                  checked={@ticked_ids.has(problem.id)}
-                  on.change={tick(problem.id, checked)}
-                />
+                <input type="checkbox" value={problem.id} checked={edit @draft.ticked}/>
                 {words(problem.details.wording)}
               </label>
             }
@@ -54,13 +52,13 @@ pub view ReviewForm(purchase: Purchase, listed: List<Problem>) {
       <label>
         {translate("Anything to add?")}
         <textarea
-          name="comment"
+          value={edit @draft.comment}
           rows="2"
           placeholder={translate("Other members will read this, without your name.")}
         ></textarea>
       </label>
     </div>
-    if @chosen is some(given) {
+    if @draft.stars.value() is some(given) {
       <Preview purchase={purchase} given={given} at_fault={@at_fault}/>
     }
     <footer>

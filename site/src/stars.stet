@@ -1,4 +1,5 @@
 // Stars to read, and stars to choose.
+import editing { Draft }
 import icons { Icon }
 import locale
 import messages { translate }
@@ -34,7 +35,9 @@ pub view Average(rating: Rating) {
 }
 
 // These are radio buttons underneath, so the arrow keys and screen readers work as usual.
-pub view StarPicker(edit stars: Stars?) {
+pub view StarPicker(edit stars: Draft<Stars>) {
+  live picked = @stars.value()
+
   <fieldset name="stars">
     <legend>{translate("How was it?")}</legend>
     <div class="picker">
@@ -46,13 +49,12 @@ pub view StarPicker(edit stars: Stars?) {
             value={choice}
             required
             aria-label={in_words(choice)}
-            checked={@stars == choice}
-            on.change={@stars = choice}
+            checked={edit @stars}
           />
-          <Icon name={icons.star} class={if choice <= (@stars else 0) { "lit" } else { "unlit" }}/>
+          <Icon name={icons.star} class={if choice <= (@picked else 0) { "lit" } else { "unlit" }}/>
         </label>
       }
-      if @stars is some(chosen) { <strong>{verdict(chosen)}</strong> }
+      if @picked is some(chosen) { <strong>{verdict(chosen)}</strong> }
     </div>
   </fieldset>
 }
