@@ -1,11 +1,15 @@
 // Each screen fits a small phone. These tests need layout, so they run in Chromium.
 import test_tabs { css }
 import server/scenarios { TestClient }
+import ../share/party_kinds { Trio }
 import ../share/wording { Label, Wording }
-import ./account { joined }
+import ./account { joined, signed_in }
 import ./main { play }
-import ./market { open_market }
+import ./market { add_party, new_sale, open_market, reviewing }
+import ./people { invited }
 import ./problems { ProblemDetails }
+import ./replies
+import ./sales { NewSale }
 
 with scenarios, test_tabs
 
@@ -32,5 +36,33 @@ test "a review fits a phone when its problem takes a whole sentence" {
     add_problem(market.admin, words)
     id = market.reviewed(joined("dewi"), 1, [words])
     expect too_wide(market.sari, ["/sales/{id}"]) == []
+  })
+}
+
+test "every screen fits a phone when all that people type is as long as it may be" {
+  set_time_limit(5m)
+  play(() => {
+    (admin, dewi) = (signed_in("admin"), joined("dewi"))
+    text = each("W", "Wide word ").repeat(600)
+    (label, name, words) = (text.first_bytes(60), text.first_bytes(100), text.first_bytes(600))
+    add_problem(admin, label)
+    ids = Trio {
+      maker: add_party(admin, :maker, name, name),
+      reseller: add_party(admin, :reseller, name, name),
+      courier: add_party(admin, :courier, name, name),
+    }
+
+    (sari, _) = invited("sari", party_id: ids.reseller)
+    sale = NewSale { ..new_sale(ids, "dewi", text.first_bytes(120)), buyer_name: name }
+    (reviewed, waiting) =
+      (sari.send(Server.sales.record(sale)), sari.send(Server.sales.record(sale)))
+    dewi.send(reviewing(dewi, reviewed, 1, [label], words))
+    invited("joko", party_id: ids.courier).0.send(Server.replies.add(reviewed, words))
+
+    expect too_wide(dewi, ["/purchases", "/purchases/{reviewed}", "/purchases/{waiting}"])
+        + too_wide(sari, ["/sales", "/sales/new", "/sales/{reviewed}", "/sales/{waiting}"])
+        + too_wide(sari, ["/partners/{ids.reseller}", "/partners/{ids.courier}"])
+        + too_wide(admin, ["/ratings", "/problems", "/people"])
+      == []
   })
 }
