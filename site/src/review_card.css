@@ -1,7 +1,15 @@
 .review { --gap: 0.65rem }
 .review > * { margin-block: 0 }
 h3 { min-width: 0; overflow-wrap: anywhere }
-.complaint { color: var(--kind); background: var(--kind-tint) }
+.complaint {
+  max-width: 100%;
+  color: var(--kind);
+  background: var(--kind-tint);
+  white-space: normal;
+  overflow-wrap: anywhere;
+}
+
+.complaint :global(svg) { flex: none }
 
 @media (max-width: 40rem) {
   .review > header { row-gap: 0.25rem }

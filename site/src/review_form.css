@@ -10,6 +10,7 @@ form :global(legend), h2 { font-size: 1.05rem; font-weight: 600 }
   border: 1px solid var(--border);
   border-radius: var(--radius);
   font-size: 0.9rem;
+  overflow-wrap: anywhere;
   cursor: pointer;
 }
 

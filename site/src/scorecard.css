@@ -1,5 +1,6 @@
 .card { --gap: 0.6rem }
 .card > *, p { margin-block: 0 }
+.shield p, .name { overflow-wrap: anywhere }
 .own-rating { display: flex; flex-wrap: wrap; align-items: center; gap: 1rem 1.5rem }
 .own-rating .bars { flex: 1 1 9rem; grid-template-columns: auto 1fr auto; row-gap: 0.2rem; font-size: 0.85rem }
 .figure { font-size: 3rem; line-height: 1.15; letter-spacing: -0.03em }
