@@ -73,7 +73,15 @@ pub fn in_a_sale(edit db: State, user: User, rewording: Rewording, id: Text) -> 
 pub fn in_a_ledger(edit db: State, user: User, rewording: Rewording, id: Text?) -> ProofOnly<Bool> {
   claim result
 
-  cannot_tell(edit db, user, rewording, it => sales.ledger(user, it, id))
+  original = copy db
+  if not reword_if_hidden(edit db, user, rewording) { return proof_only(true) }
+
+  // The ledgers agree because each of their rows does.
+  prove every sale: Text { identical(row(original, user, sale), row(db, user, sale)) }
+
+  before = outcome(original, it => sales.ledger(user, it, id))
+  after = outcome(db, it => sales.ledger(user, it, id))
+  proof_only(identical(before, after))
 }
 
 pub fn in_a_purchase(
@@ -110,4 +118,8 @@ fn review(db: State, user: User, id: Text) -> Outcome<reviews.Review?, calls.Cal
 
 fn purchase(db: State, user: User, id: Text) -> purchases.Purchase? {
   purchases.one(user, db, id) catch _ { return none }
+}
+
+fn row(db: State, user: User, id: Text) -> Outcome<sales.LedgerRow, calls.CallError>? {
+  outcome(db, it => sales.ledger_row(it, user, id))
 }

@@ -72,7 +72,9 @@ fn shown(db: State, user: User, id: Str) -> Sale {
   }
 }
 
-fn ledger_row(db: State, user: User, id: Str) -> LedgerRow {
+pub fn ledger_row(db: State, user: User, id: Str) -> LedgerRow {
+  claim if succeeds { result.id == id }
+
   (saved, buyer) = (access.sale(db, user, id), access.buyer_contact(db, user, id))
   LedgerRow {
     id,
