@@ -95,6 +95,14 @@ fn events_of(change: state.ListChange) -> List<Event> {
 }
 
 export mutation add(_staff: Staff, edit db: State, edit tx: Tx, details: ProblemDetails) {
+  // It's listed under the party that staff chose, and the rest of the list stays.
+  spec added = state.Problem { wording: details.wording, charged_to: details.charged_to }
+  claim if succeeds {
+    any id: Text {
+      (old db).problems.row(id) is none and changes_only(old db, db, id, added)
+    }
+  }
+
   save_new(edit db, edit tx, details)
 }
 
@@ -105,6 +113,16 @@ export mutation update(
   id: Text,
   change: Edit<ProblemDetails>,
 ) -> ProblemDetails {
+  claim if succeeds {
+    (old db).problems.row(id) is some(was)
+      and change.over(details_of(was)) returns typed
+      and changes_only(old db, db, id, state.Problem {
+        ..was,
+        wording: typed.wording,
+        charged_to: typed.charged_to,
+      })
+  }
+
   saved = find(db, id)
   details = change.over(details_of(saved))
   save(edit db, edit tx, id, state.Problem {
@@ -123,10 +141,21 @@ export mutation set_retired(
   seen: Seen<Problem>,
   is_retired: Bool,
 ) {
+  claim if succeeds {
+    (old db).problems.row(seen.value.id) is some(was)
+      and changes_only(old db, db, seen.value.id, state.Problem { ..was, is_retired })
+  }
+
   id = seen.value.id
   saved = find(db, id)
   seen.check_unchanged(shown(id, saved))
   save(edit db, edit tx, id, state.Problem { ..saved, is_retired })
+}
+
+spec fn changes_only(before: State, after: State, id: Text, became: state.Problem) -> Bool {
+  after.problems.row(id) == became and every other: Text {
+    other == id or after.problems.row(other) == before.problems.row(other)
+  }
 }
 
 table Usual   | charged_to: PartyKind | english: Label             | indonesian: Label {
