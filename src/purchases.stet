@@ -68,12 +68,13 @@ export mutation review(
       and seen_list.value == problems.tickable(old db)
       and every ticked in written.ticked { (old db).problems.row(ticked)?.is_retired == false })
 
-  // What's saved has the buyer's own stars and comment, each problem that they ticked, and no
-  // other.
+  // What's saved has the buyer's own stars and comment, the time, each problem that they ticked,
+  // and no other.
   claim if succeeds {
     db.reviews.row(id) is some(saved)
       and saved.stars == written.stars
       and saved.comment == written.comment
+      and saved.written_at == tx.now
       and (every ticked in written.ticked {
         any it in saved.complaints { it.problem_id == ticked }
       })

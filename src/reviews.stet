@@ -53,6 +53,15 @@ pub fn of_sale(db: State, user: User, id: Str) -> Review? {
     }
   }
 
+  // No review is held back, even if its comment is hidden, and each complaint is shown as charged.
+  claim if succeeds { (result is none) == (db.reviews.row(id) is none) }
+  claim if succeeds and result is some(shown) and db.reviews.row(id) is some(row) {
+    shown.complaints.size == row.complaints.size and every i in 0..row.complaints.size {
+      shown.complaints[i].wording == row.complaints[i].wording
+        and shown.complaints[i].charged_to == row.complaints[i].charged_to
+    }
+  }
+
   saved = try db.reviews.get(id)
   (is_comment_hidden, is_staff) = (db.hidden_comments.has(id), access.is_staff(user))
   Review {

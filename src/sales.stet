@@ -75,6 +75,9 @@ fn shown(db: State, user: User, id: Str) -> Sale {
 pub fn ledger_row(db: State, user: User, id: Str) -> LedgerRow {
   claim if succeeds { result.id == id }
 
+  // Here a reseller sees whether a late parcel counted against her.
+  claim if succeeds { result.own_stars == db.reviews.row(id)?.stars_for(:reseller) }
+
   (saved, buyer) = (access.sale(db, user, id), access.buyer_contact(db, user, id))
   LedgerRow {
     id,
