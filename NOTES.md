@@ -1,12 +1,15 @@
 # Notes
 
 ## Open questions
-1. **If staff move a problem to another party, should old reviews move too?** Today they don't. A review is charged by the list as its buyer saw it, so nobody's rating changes behind their back.
-2. **Should five stars with a ticked problem reward the party at fault?** The brief says that they receive the buyer's rating, so today they get five stars and the others get none. The form shows this before it's sent.
-3. **Should one star with nothing ticked count against all three?** The brief says so, and it does. The form asks the buyer to tick what went wrong, but doesn't insist.
-4. **Who checks that a sale happened?** Nobody does. A reseller could name a second address of her own as the buyer, or leave a bad sale unrecorded. Staff choose the resellers and can read their sales.
-5. **Do all buyers have email?** A buyer is named by an email address, since that's what an account confirms.
-6. **Should members be able to read the list's whole history?** All of it is kept, but only the newest 30 changes are shown, so a move drops out of sight after 30 more edits.
+1. **Should a reseller be able to cancel a sale that really happened?** Today she can for 24 hours, with no reason, even while the buyer is writing the review. With same-day delivery she can cancel each sale whose buyer complains, and only her own list of sales shows it. Instead, staff could approve each one, or the buyer could still review it.
+2. **Who checks that a sale happened, and can a false review be struck out?** Nobody does, and it can't. A reseller who names a second address of her own, even sari+1@ for sari@, can give herself five stars or any maker or courier one, as often as she likes. She can also leave a bad sale unrecorded. Staff can read her sales and pause her, but the ratings stay. Instead, staff could void a review, which "never changed or removed" now forbids.
+3. **May staff work for a party?** Today they may, and they choose their own. So one can leave their party, review its sale and go back, or join any party and reply in its name, and no history shows it. They can also hide its bad comments, and cancel its sales at any time. Instead, only someone else could set a person's party, or staff could have none.
+4. **Should staff be able to hide what was sold?** A review shows every member the reseller's words for the item. If she puts the buyer's name or an insult there, it stays for good, since hiding covers only the comment.
+5. **If staff move a problem to another party, should old reviews move too?** Today they don't. A review is charged by the list as its buyer saw it, so nobody's rating changes behind their back.
+6. **Should five stars with a ticked problem reward the party at fault?** The brief says that they receive the buyer's rating, so today they get five stars and the others get none. The form shows this before it's sent.
+7. **Should one star with nothing ticked count against all three?** The brief says so, and it does. The form asks the buyer to tick what went wrong, but doesn't insist.
+8. **Do all buyers have email?** A buyer is named by an email address, since that's what an account confirms.
+9. **Should members be able to read the list's whole history?** All of it is kept, but only the newest 30 changes are shown, so a move drops out of sight after 30 more edits, even for an admin.
 
 ## Rules that must always hold
 A *party* is a maker, a reseller or a courier. The screens call them *partners*.
@@ -63,6 +66,7 @@ A *party* is a maker, a reseller or a courier. The screens call them *partners*.
 - A problem needs words in both languages, and no two that can be ticked read alike.
 - No two parties of one kind have the same name in the same town.
 - Capitals, extra spaces and invisible characters don't make two problems or two parties different.
+- A party is named with its town on a sale, on a review and as someone's workplace.
 - A paused party keeps its rating, and its earlier sales can still be reviewed.
 - A review shows every member what was sold. The reseller and the staff can tell who wrote it.
 - A party has at most one reply under a review. Once it's removed, by them or by staff, they can write another.

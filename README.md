@@ -5,7 +5,7 @@ Reviews for goods that are sold through neighborhood resellers. A reseller recor
 The page is in English and Indonesian, and fits a phone. NOTES.md has the rules and the open questions.
 
 ## Starting it
-It needs Stet, and Node 22.15 or later.
+It needs Stet, and Node 22.15 or later. The tests of a phone's layout also need Chromium.
 
     ADMIN_EMAIL=you@example.com ADMIN_PASSWORD=a-long-password stet run --watch
 
@@ -20,7 +20,7 @@ Anyone can join as a buyer, with a code that's mailed to them. Staff say who wor
 ## What's proved
 No change to the saved data can break these, whichever mutation makes it (src/state.stet):
 - Only an account with the sale's mailbox, which is a hash of the buyer's address, reviews that sale. It does so once, and the review is never changed or removed.
-- A review names its own sale's three parties, and charges each problem as the list did at that moment. Nobody reviews a party that they work for.
+- A review names its own sale's three parties, and charges each problem as the list did at that moment. Nobody reviews a party that they work for at that moment, though staff can change whom they themselves work for.
 - Only a reseller's own people record its sales, each with an active party of each kind, and the time at which it's saved. A sale is never removed or rewritten.
 - Each sale is saved with its buyer's details, which belong to its reseller. Their address gives that sale's mailbox.
 - Only the buyer, staff, or the reseller within 24 hours cancel a sale, and none is recorded as one of the others. No sale is both canceled and reviewed.
@@ -31,11 +31,12 @@ No change to the saved data can break these, whichever mutation makes it (src/st
 A server that refused everything would keep those too. So these say just when a call is accepted, and what it saves:
 - A sale is accepted from a reseller's people if all three parties are active, unless the account that's found for the buyer works for that shop. It's saved with the item, the buyer, the maker and the courier that were sent.
 - A review is accepted from the named buyer if they work for none of its parties, the sale is neither reviewed nor canceled, and they ticked from today's list. That list has every problem that isn't retired.
-- It's saved with the buyer's stars and comment, and just the problems that they ticked, each under the party that their form's list gave it.
+- It's saved with the buyer's stars and comment, the time, and just the problems that they ticked, each under the party that their form's list gave it.
 - Whoever may cancel an open sale can, a party that received the stars can reply once, and staff can hide or show any comment.
+- A problem that staff add, edit, retire or restore is saved as they sent it, and no other problem changes. When those calls are accepted is only tested.
 
 These are proved of the figures:
-- A party that answers for a ticked problem receives the stars and the others receive none. With no problems, all three receive them. A review is sent with just those stars for each party.
+- A party that answers for a ticked problem receives the stars and the others receive none. With no problems, all three receive them. A review's card has just those stars for each party, and each complaint under the party that was charged. A row in a reseller's list of sales has just the stars that she received.
 - Each review of a party's sales is in exactly one of its rating and "Kept off this rating", as that rule says, and no other review is in either. The index behind its two lists files the review the same way. Reading that index a page at a time is only tested.
 - A scorecard counts each problem under the party that was charged with it, even once it's moved or retired.
 - An average is right to the nearest tenth. The stars lost and the sum behind "If every review counted" are exact.
@@ -61,9 +62,11 @@ These aren't proved, but a change that broke one wouldn't be saved:
 - That the pages of a party's two lists have each review once, newest first, and that the board has every party. They and the figures are compared with a plain tally.
 - That no other route gives away a hidden comment, and that none tells other members who a buyer is. These tests find each route by themselves, so they cover new ones too.
 - How the history is shown, removing a reply, that no two parties or problems read alike, and the mail.
+- That a party, an invitation and a person's workplace are saved as staff sent them.
+- That each screen fits a phone with the longest texts, and that an unsent review comes back after Back or a reload.
 - People acting at once, lost replies, crashes and restarts. The built server is run with 2,000 sales.
 
-No native speaker has read the Indonesian. The mail for joining, invitations and passwords is only in English. The lists of accounts, of parties and of one reseller's sales are each sent whole, so they'd need paging on the server beyond a few thousand rows.
+No native speaker has read the Indonesian. The mail for joining, invitations and passwords is only in English. The lists of accounts, of parties, of one reseller's sales and of one buyer's purchases are each sent whole, so they'd need paging on the server beyond a few thousand rows. Before compression, 20,000 accounts come to 3.3 MB, and the ratings of 5,000 parties to 1 MB.
 
 ## Reading the code
 - share/charging.stet is the rule for who receives a rating.

@@ -113,7 +113,8 @@ pub fn review_refusal(db: State, user: User, id: Str, bought: Sale) -> CallError
 
 // ## Canceling a sale
 
-// This is long enough to mend a slip, and too short to wait and see whether the buyer is pleased.
+// This is to mend a slip. If the parcel comes sooner, it also lets a reseller head off a bad
+// review, which is an open question in NOTES.md.
 const reseller_cancel_time = 24h
 
 // Returns the capacity in which this user may cancel the sale now, or fails with why they may not.
