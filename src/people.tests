@@ -130,3 +130,25 @@ test "an invitation gives just what its form said, whatever an earlier one did" 
     }
   })
 }
+
+// ## An address that can't be mailed
+
+test "an invitation to an address with a % is refused at its field, and one with a + is mailed"
+    with scenarios, test_tabs {
+  play(() => {
+    (admin, since) = (signed_in("admin"), checkpoint())
+    (office, before) = (admin.open_tab("/people"), admin.send(Server.people.list()))
+    office.click("Invite someone")
+    office.type("Their name", "Ann")
+    office.type("Their email", each("a%b@example.com", "a!b@example.com"))
+    office.click("Send the invitation")
+    expect admin.send(Server.people.list()) == before
+    expect office.is_visible("That isn't a valid email address.")
+    expect office.attribute("Their email", "aria-invalid") == "true"
+
+    office.type("Their email", "a+b@example.com")
+    office.click("Send the invitation")
+    anonymous().send(Server.reset.set_password(mailed_code("a+b", since), "a-password"))
+    expect since.outgoing_calls("MAIL").size == 1
+  })
+}
