@@ -152,3 +152,34 @@ test "an invitation to an address with a % is refused at its field, and one with
     expect since.outgoing_calls("MAIL").size == 1
   })
 }
+
+// Each has one odd character where `pattern` has a *.
+fn odd_addresses(pattern: Str) -> List<Text> {
+  odd_characters = List.filled_by(95, i => Text("{Char(u8(32 + i))}")) + ["é", "％", "。", "\n", ""]
+  odd_characters.map(character => pattern.replace("*", character))
+}
+
+test "an address that can join is invited and mailed, and any other is refused at its field"
+    with scenarios {
+  set_time_limit(5m)
+  play(() => {
+    admin = signed_in("admin")
+    for address in odd_addresses(each("a*b@example.com", "*@example.com", "a=*@x.id", "a@*x.id")) {
+      (before, since) = (admin.send(Server.people.list()), checkpoint())
+      refusal: calls.CallError? = {
+        admin.send(Server.people.invite("Ann", address, :member))
+        none
+      } catch e {
+        e
+      }
+
+      wait(5s)
+      expect since.outgoing_calls("MAIL").size == if refusal is none { 1 } else { 0 }
+      if refusal is some(error) {
+        expect error.field == "email" and admin.send(Server.people.list()) == before
+        expect anonymous().send(Server.account.join("Ann", address, "a-password", none)) fails e
+          and e.code == "bad_email"
+      }
+    }
+  })
+}
