@@ -48,6 +48,7 @@ A *party* is a maker, a reseller or a courier. The screens call them *partners*.
 ## Other rules
 - A buyer is named by an email address, and needs no account when the sale is recorded. It's waiting for them when they join with that address.
 - A person works for at most one party, and a party may have several people.
+- An invitation to an address that can't be mailed, such as a%b@example.com, is refused at the email field, and saves nothing.
 - Inviting someone again, before they've accepted, replaces their name, role and party with those on the form. A blank party means none.
 - Giving staff a party, giving a role to someone who has a party, and an invitation with both are each refused, with a message that says which to clear first.
 - Someone who was saved as both staff and a party's worker stays so, and is marked in the list of people. Either can be cleared. Until then they can't be given another party, or any role but member.

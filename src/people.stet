@@ -69,6 +69,7 @@ export mutation invite(
   party_id: Text? = none,
 ) -> After<Invitation, ()> {
   account_mail.check_can_send()
+  account_mail.check_address(email)
   After(Invitation { name, email, role, party_id })
 }
 
