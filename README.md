@@ -23,7 +23,7 @@ No change to the saved data can break these, whichever mutation makes it (src/st
 - A review names its own sale's three parties, and charges each problem as the list did at that moment. Nobody reviews a party that they work for at that moment, though staff can change whom they themselves work for.
 - Only a reseller's own people record its sales, each with an active party of each kind, and the time at which it's saved. A sale is never removed or rewritten.
 - Each sale is saved with its buyer's details, which belong to its reseller. Their address gives that sale's mailbox.
-- Only the buyer, staff, or the reseller within 24 hours cancel a sale, and none is recorded as one of the others. No sale is both canceled and reviewed.
+- Only the buyer, staff, or the reseller cancel a sale, the reseller only while it's less than 15 minutes old, and none is recorded as one of the others. No sale is both canceled and reviewed.
 - Only staff change the list, the parties and who works for them, or hide a comment.
 - No problem is removed. Each change to one gets an entry in the history, which says truly what changed, who changed it and when, and is never rewritten.
 - Only a party's own people reply in its name, and only to a review whose stars it received.

@@ -113,9 +113,8 @@ pub fn review_refusal(db: State, user: User, id: Str, bought: Sale) -> CallError
 
 // ## Canceling a sale
 
-// This is to mend a slip. If the parcel comes sooner, it also lets a reseller head off a bad
-// review, which is an open question in NOTES.md.
-const reseller_cancel_time = 24h
+// This is to mend a slip in typing. With longer, a reseller could head off a bad review.
+const reseller_cancel_time = 15m
 
 // Returns the capacity in which this user may cancel the sale now, or fails with why they may not.
 pub fn canceler(db: State, user: User, id: Str, now: Moment) -> Canceler {
@@ -134,7 +133,7 @@ pub fn canceler(db: State, user: User, id: Str, now: Moment) -> Canceler {
   if is_buyer { return :buyer }
   if is_staff(user) { return :staff }
   if now < saved.recorded_at + reseller_cancel_time { return :reseller }
-  fail calls.forbidden("A sale can only be canceled in its first 24 hours. Ask the staff to do it.")
+  fail calls.forbidden("A sale can only be canceled in its first 15 minutes. Ask the staff to do it.")
 }
 
 // ## Reviews and replies

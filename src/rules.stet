@@ -120,7 +120,7 @@ fn canceled_by_right(before: State, after: State, tx: Tx) -> Bool {
     match canceler {
       some(:buyer) => before.mailboxes.get(tx.user_id) == sale.buyer
       some(:staff) => is_by_staff(tx)
-      some(:reseller) => is_seller and tx.now < sale.recorded_at + 24h
+      some(:reseller) => is_seller and tx.now < sale.recorded_at + 15m
       none => false
     }
   })

@@ -201,7 +201,7 @@ export mutation cancel(user: User, edit db: State, edit tx: Tx, id: Text) {
       and (db.mailboxes.row(user.id) == sale.buyer
         or user.role >= Role.staff.rank()
         or (db.workplaces.row(user.id) == sale.parties.reseller
-          and tx.now < sale.recorded_at + 24h)))
+          and tx.now < sale.recorded_at + 15m)))
   claim if succeeds { db.cancellations.row(id) is not none }
 
   db.cancellations.insert(id, access.canceler(db, user, id, tx.now))

@@ -1,5 +1,5 @@
 import test_tabs { css }
-import server/scenarios { wait }
+import server/scenarios { TestClient, becomes_true, checkpoint, move_clock, wait }
 import ./account { joined }
 import ./main { play }
 import ./market { add_party, new_sale, open_market, reviewing }
@@ -72,7 +72,7 @@ test "a sale's buyer is shown to its reseller and the staff, and not to its make
   })
 }
 
-test "a reseller can't cancel a reviewed sale, or one that's over a day old, and a stranger never can" {
+test "a reseller can't cancel a reviewed sale, or one that's 15 minutes old, and a stranger never can" {
   play(() => {
     (market, dewi) = (open_market(), joined("dewi"))
     (reviewed, first, second) = (market.reviewed(dewi, 1), market.sell("dewi"), market.sell("dewi"))
@@ -82,12 +82,12 @@ test "a reseller can't cancel a reviewed sale, or one that's over a day old, and
         and e.message.starts_with("This sale has been reviewed")
     }
 
-    wait(23h + 59m)
+    wait(14m)
     market.sari.send(Server.sales.cancel(first))
     wait(1m)
     expect not market.sari.send(Server.sales.may_cancel(second))
     expect market.sari.send(Server.sales.cancel(second)) fails e
-      and e.message.contains("first 24 hours")
+      and e.message.contains("first 15 minutes")
     market.admin.send(Server.sales.cancel(second))
     expect market.sari.send(Server.sales.one(second)).canceled_by == :staff
     expect dewi.send(reviewing(dewi, second, 5)) fails e
@@ -95,7 +95,55 @@ test "a reseller can't cancel a reviewed sale, or one that's over a day old, and
   })
 }
 
+test "the buyer and the staff can cancel a sale that's two days old" {
+  play(() => {
+    (market, dewi) = (open_market(), joined("dewi"))
+    id = market.sell("dewi")
+    move_clock(48h)
+    (canceler, saved_as) = each((dewi, Canceler.buyer), (market.admin, Canceler.staff))
+    expect canceler.send(Server.sales.may_cancel(id))
+    canceler.send(Server.sales.cancel(id))
+    expect market.sari.send(Server.sales.one(id)).canceled_by == saved_as
+  })
+}
+
 // ## Through the page
+
+const ask_the_staff = "A sale can only be canceled in its first 15 minutes. Ask the staff to do it."
+
+// Sets the server's clock to when this sale is that old.
+fn age_to(seller: TestClient, id: Str, age: Duration) {
+  then = seller.send(Server.sales.one(id)).recorded_at + age
+  move_clock(Duration.from_ms(then.ms() - checkpoint().at))
+}
+
+test "a reseller cancels at 14:59, and at 15:00 her screen tells her to ask the staff"
+    with test_tabs {
+  play(() => {
+    (market, dewi) = (open_market(), joined("dewi"))
+    (slip, real) = (market.sell("dewi"), market.sell("dewi"))
+    tab = market.sari.open_tab("/sales/{real}")
+    expect tab.is_visible("Cancel this sale") and not tab.is_visible(ask_the_staff)
+
+    age_to(market.sari, slip, 14m + 59s)
+    market.sari.send(Server.sales.cancel(slip))
+    age_to(market.sari, real, 15m)
+    expect market.sari.send(Server.sales.cancel(real)) fails e and e.message == ask_the_staff
+
+    // The screen has been open all along, and nothing has been saved to this sale.
+    expect becomes_true(5s, () => tab.is_visible(ask_the_staff))
+    expect not tab.is_visible("Cancel this sale")
+    office = market.admin.open_tab("/sales/{real}")
+    expect office.is_visible("Cancel this sale") and not office.is_visible(ask_the_staff)
+
+    // Staff can't cancel a sale that's reviewed or canceled, so she isn't sent to them.
+    dewi.send(reviewing(dewi, real, 1))
+    for id in [real, slip] {
+      tab.visit("/sales/{id}")
+      expect tab.is_visible("Sambal") and not tab.is_visible(ask_the_staff)
+    }
+  })
+}
 
 test "a reseller records a sale, and finds it first in her list" with test_tabs {
   play(() => {

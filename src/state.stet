@@ -202,7 +202,7 @@ pub State is saved_state.Stored {
     proved require kept_canceled
 
     kept_cancelers = tx.keeps_rule(
-      "only the buyer, staff, or the reseller within a day, cancel a sale, in their own name",
+      "only the buyer, staff, or the reseller within 15 minutes, cancel a sale, in their own name",
       canceled_by_right(before, after, tx),
     )
     proved require kept_cancelers

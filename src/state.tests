@@ -241,10 +241,12 @@ test "a canceled sale stays canceled, and has no review" {
   expect broken_from(before, "staff", db => db.cancellations.remove("sambal")) == rule
 }
 
-test "only the buyer, staff, or the reseller within a day, cancel a sale, in their own name" {
-  rule = "only the buyer, staff, or the reseller within a day, cancel a sale, in their own name"
+test "only the buyer, staff, or the reseller within 15 minutes, cancel a sale, in their own name" {
+  rule =
+    "only the buyer, staff, or the reseller within 15 minutes, cancel a sale, in their own name"
   var before = sample_state()
-  before.sales.put("old", Sale { ..sambal, recorded_at: Moment.epoch() - 24h })
+  before.sales.put("sambal", Sale { ..sambal, recorded_at: Moment.epoch() - 15m + 1ms })
+  before.sales.put("old", Sale { ..sambal, recorded_at: Moment.epoch() - each(15m, 24h) })
   allowed: [(Str, Str, Canceler)] = [
     ("dewi", "sambal", :buyer),
     ("dewi", "old", :buyer),

@@ -303,7 +303,7 @@
   "text: Notifications": "Pemberitahuan",
   "text: This browser is too old for this page, so parts of it may not work.": "Peramban ini terlalu lama untuk halaman ini, jadi sebagian mungkin tidak berfungsi.",
   "text: A password has to be 1 to 4,096 bytes.": "Kata sandi harus 1 sampai 4.096 bita.",
-  "text: A sale can only be canceled in its first 24 hours. Ask the staff to do it.": "Penjualan hanya bisa dibatalkan dalam 24 jam pertama. Minta staf membatalkannya.",
+  "text: A sale can only be canceled in its first 15 minutes. Ask the staff to do it.": "Penjualan hanya bisa dibatalkan dalam 15 menit pertama. Minta staf membatalkannya.",
   "text: A service that this site needs isn't available. Please try again.": "Layanan yang dibutuhkan situs ini tidak tersedia. Silakan coba lagi.",
   "text: Only a partner who received these stars can reply.": "Hanya mitra yang menerima bintang ini yang bisa membalas.",
   "text: Only a reseller and the staff can see that reseller's sales.": "Hanya reseller itu sendiri dan staf yang bisa melihat penjualannya.",

@@ -42,6 +42,10 @@ view SaleScreen(id: Text) at "/sales/{id}" in Shell {
         </p>
         <CancelButton sale_id={id} label={translate("Cancel this sale")}/>
       </div>
+    } else if @sale.status is :waiting {
+      <p class="muted">
+        {translate("A sale can only be canceled in its first 15 minutes. Ask the staff to do it.")}
+      </p>
     }
   </div>
 }
