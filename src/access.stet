@@ -133,7 +133,9 @@ pub fn canceler(db: State, user: User, id: Str, now: Moment) -> Canceler {
   if is_buyer { return :buyer }
   if is_staff(user) { return :staff }
   if now < saved.recorded_at + reseller_cancel_time { return :reseller }
-  fail calls.forbidden("A sale can only be canceled in its first 15 minutes. Ask the staff to do it.")
+  fail calls.forbidden(
+    "A sale can only be canceled in its first 15 minutes. Ask the staff to do it."
+  )
 }
 
 // ## Reviews and replies

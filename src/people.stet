@@ -1,6 +1,6 @@
 // What staff and admins do to other people's accounts. Each can change those of a lower rank, and
 // admins can also demote or disable each other. Nobody can change their own, so an admin is always
-// left. Rank doesn't limit `set_workplace`, which any of them can use on anyone, or on themselves.
+// left. Rank doesn't limit `set_workplace`, but only a member can be given a party.
 //
 // Nothing here sets a password or an address, since whoever can do that can sign in as anyone, and
 // read what's private to them. People choose their own passwords, by a link that's mailed to them.
@@ -77,12 +77,22 @@ data Invitation { name: Name, email: Text, role: Role, party_id: Text? }
 
 Invitation is backend.Change {
   fn save(self, staff: Staff, edit db: State, edit tx: Tx) {
-    if @role is not :member { roles.check_at_least(staff.role, :admin) }
+    claim if succeeds { @role is :member or @party_id is none }
+
+    if @role is not :member {
+      roles.check_at_least(staff.role, :admin)
+      if @party_id is not none {
+        fail calls.invalid(
+          "Staff and admins can't work for a partner. Clear the partner first, or invite them as a member."
+        )
+      }
+    }
+
     member = password_reset.invite(edit tx, @email, members.as_staff(staff), database)
     members.set_role(edit tx, member.id, @role.rank(), members.as_staff(staff), database)
     db.names.put(member.id, @name)
     db.mailboxes.put(member.id, mailbox.of(member.name))
-    save_workplace(edit db, member.id, @party_id)
+    save_workplace(edit db, tx, member.id, @party_id)
   }
 }
 
@@ -94,17 +104,33 @@ export mutation set_workplace(
   id: Text,
   change: Edit<Text?>,
 ) -> Text? {
-  if tx.members.get(id) is none {
-    fail calls.not_found("That person no longer has an account.")
+  // Anyone's party can be cleared, even if they're staff, and a member can be given any party.
+  claim succeeds
+    == ((old tx).members.get(id) is some(member)
+      and change.over((old db).workplaces.row(id)) returns typed
+      and if typed is some(party) {
+        member.role < Role.staff.rank() and db.parties.row(party) is not none
+      })
+
+  claim if succeeds {
+    change.over((old db).workplaces.row(id)) returns typed and db.workplaces.row(id) == typed
   }
 
   party_id = change.over(db.workplaces.get(id))
-  save_workplace(edit db, id, party_id)
+  save_workplace(edit db, tx, id, party_id)
   party_id
 }
 
-fn save_workplace(edit db: State, user_id: Str, party_id: Text?) {
+fn save_workplace(edit db: State, tx: Tx, user_id: Str, party_id: Text?) {
+  member =
+    tx.members.get(user_id) else fail calls.not_found("That person no longer has an account.")
   if party_id is some(id) {
+    if member.role >= Role.staff.rank() {
+      fail calls.invalid(
+        "Staff and admins can't work for a partner. An admin has to clear their role first, by making them a member."
+      )
+    }
+
     db.workplaces.put(user_id, parties.find(db, id).id)
   } else {
     db.workplaces.remove(user_id)
@@ -119,8 +145,14 @@ export mutation withdraw(staff: Staff, edit db: State, edit tx: Tx, id: Text) {
   db.workplaces.remove(id)
 }
 
-export mutation set_role(staff: Staff, edit _db: State, edit tx: Tx, id: Text, role: Role) {
+export mutation set_role(staff: Staff, edit db: State, edit tx: Tx, id: Text, role: Role) {
+  claim if succeeds and role is not :member { db.workplaces.row(id) is none }
+
   roles.check_at_least(staff.role, :admin)
+  if role is not :member and db.workplaces.has(id) {
+    fail calls.invalid("Staff and admins can't work for a partner. Clear their partner first.")
+  }
+
   members.set_role(edit tx, id, role.rank(), members.as_staff(staff), database)
 }
 

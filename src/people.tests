@@ -1,8 +1,9 @@
+import tasks
 import test_tabs { css }
 import server/scenarios { TestClient, anonymous, checkpoint, wait }
 import ./account { mailed_code, signed_in }
 import ./main { play }
-import ./market { add_party, open_market }
+import ./market { Market, add_party, open_market }
 import ./parties { PartyDetails }
 import ./people
 import ./reset
@@ -120,14 +121,103 @@ test "an invitation gives just what its form said, whatever an earlier one did" 
       (add_party(admin, :reseller, "Warung Ann"), add_party(admin, :courier, "Kilat"))
     choices: [(Name, Role, Text?)] = [
       ("Ann", :member, none),
-      ("Amy", :staff, shop),
+      ("Amy", :staff, none),
+      ("Ami", :member, shop),
       ("Ani", :member, courier),
     ]
-    for (name, role, party_id) in [choices[each(0..3)], choices[each(0..3)]] {
+    for (name, role, party_id) in [choices[each(0..4)], choices[each(0..4)]] {
       admin.send(Server.people.invite(name, "ann@example.com", role, party_id))
       [_, ann] = admin.send(Server.people.list()) else panic("there are two accounts")
       expect ann.name == name and ann.role == role and ann.workplace?.id == party_id
     }
+  })
+}
+
+// ## Staff work for no party
+
+fn placing(id: Str, was: Text?, party_id: Text?) -> calls.ExportCall<Text?> {
+  Server.people.set_workplace(id, Edit<Text?>.of(was, party_id))
+}
+
+fn standing(staff: TestClient, name: Str) -> (Role, Text?) {
+  everyone = staff.send(Server.people.list())
+  person = everyone.first_where(it => it.email == "{name}@example.com") else panic("not listed")
+  (person.role, person.workplace?.id)
+}
+
+const clear_role = "Staff and admins can't work for a partner. An admin has to clear their role first, by making them a member."
+const clear_party = "Staff and admins can't work for a partner. Clear their partner first."
+
+test "staff can't be given a party, and Sari is made staff only once hers is cleared"
+    with scenarios {
+  play(() => {
+    Market { admin, ids, .. } = open_market()
+    (sari_id, (_, ann_id)) = (id_of(admin, "sari"), invited("ann", :staff))
+    (role, before) = (each(Role.staff, Role.admin), admin.send(Server.people.list()))
+    for id in [id_of(admin, "admin"), ann_id] {
+      expect admin.send(placing(id, none, ids.courier)) fails e and e.message == clear_role
+    }
+
+    expect admin.send(Server.people.set_role(sari_id, role)) fails e and e.message == clear_party
+    expect admin.send(Server.people.list()) == before
+
+    _ = admin.send(placing(sari_id, ids.reseller, none))
+    admin.send(Server.people.set_role(sari_id, role))
+    expect standing(admin, "sari") == (role, none)
+  })
+}
+
+test "an invitation with both a role and a party is refused, and either can replace the other"
+    with scenarios {
+  play(() => {
+    (admin, role) = (signed_in("admin"), each(Role.staff, Role.admin))
+    (maker, since) = (add_party(admin, :maker, "Dapur Nenek"), checkpoint())
+    with_both = Server.people.invite("Agus", "agus@example.com", role, maker)
+    expect admin.send(with_both) fails e and e.message.contains("Clear the partner first")
+    wait(1m)
+    expect admin.send(Server.people.list()).size == 1 and since.outgoing_calls("MAIL").is_empty()
+
+    choices: [(Role, Text?)] = [(:member, maker), (:staff, none), (:member, maker)]
+    for (given, party_id) in choices {
+      admin.send(Server.people.invite("Agus", "agus@example.com", given, party_id))
+      expect admin.send(with_both) fails e and e.kind is :invalid
+      expect standing(admin, "agus") == (given, party_id)
+    }
+  })
+}
+
+test "if someone is given a role and a party at the same moment, they get just one" with scenarios {
+  set_time_limit(2m)
+  play(() => {
+    (admin, (clerk, _), (_, id)) = (signed_in("admin"), invited("clerk", :staff), invited("ann"))
+    courier = add_party(admin, :courier, "Kilat")
+    simulate(only: [], () => {
+      statuses = tasks.map_index(2, i => if i == 0 {
+        admin.post_call(Server.people.set_role(id, :staff)).status()
+      } else {
+        clerk.post_call(placing(id, none, courier)).status()
+      })
+
+      expect statuses.sorted() == [200, 400]
+      expect standing(admin, "ann")
+        == if statuses[0] == 200 { (Role.staff, none) } else { (Role.member, some(courier)) }
+    })
+  })
+}
+
+test "the list of people says which to clear first" with scenarios, test_tabs {
+  play(() => {
+    office = open_market().admin.open_tab("/people")
+    office.click("Actions for sari@example.com")
+    office.click(test_tabs.role(:menuitemradio, "Staff"))
+    expect office.has_text(css("body"), clear_party)
+
+    office.click("Actions for admin@example.com")
+    office.click("Choose their partner")
+    office.type(css("dialog input"), "Kilat (Courier)")
+    office.press("tab")
+    office.click("Save")
+    expect office.has_text(css("dialog"), clear_role)
   })
 }
 

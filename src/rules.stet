@@ -178,6 +178,22 @@ fn staff_keep_workplaces(before: State, after: State, tx: Tx) -> Bool {
   after.workplaces.all_changes(before.workplaces, (_, _, _) => is_by_staff(tx))
 }
 
+// These two look only at what the change gave, since an earlier release let someone be both staff
+// and a party's worker.
+fn staff_get_no_party(before: State, after: State, tx: Tx) -> Bool {
+  after.workplaces.all_changes(before.workplaces, (id, _, _) => not is_both(after, tx, id))
+}
+
+fn workers_get_no_role(after: State, tx: Tx) -> Bool {
+  tx.members.new_roles().all(given => not is_both(after, tx, given.id))
+}
+
+fn is_both(db: State, tx: Tx, user_id: Str) -> Bool {
+  db.workplaces.has(user_id)
+    and tx.members.get(user_id) is some(member)
+    and member.role >= Role.staff.rank()
+}
+
 fn staff_hide_comments(before: State, after: State, tx: Tx) -> Bool {
   after.hidden_comments.all_changes(before.hidden_comments, (_, _, hider) => {
     is_by_staff(tx) and (hider is none or hider == tx.user_id)

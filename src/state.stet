@@ -240,11 +240,18 @@ pub State is saved_state.Stored {
       tx.keeps_rule("only staff say who works for whom", staff_keep_workplaces(before, after, tx))
     proved require kept_workplaces
 
+    kept_impartial =
+      tx.keeps_rule("staff are never given a party", staff_get_no_party(before, after, tx))
+    proved require kept_impartial
+
     kept_hiding = tx.keeps_rule(
       "only staff hide a comment, in their own name",
       staff_hide_comments(before, after, tx),
     )
     proved require kept_hiding
+
+    // A proof doesn't know which roles a change has set, so this one is only guarded.
+    tx.guard_rule("a party's worker is never made staff", workers_get_no_role(after, tx))
 
     tx.guard_rule("only staff can set someone else's name", names_are_own(before, after, tx))
 

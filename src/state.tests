@@ -93,6 +93,32 @@ test "only staff say who works for whom" {
     == "only staff say who works for whom"
 }
 
+// As `broken_by`, for a change that also gives Ann a role. She has the parties `was` and `now` on
+// either side of it.
+fn broken_for_ann(role: Role, was: Text?, now: Text?) -> Text {
+  var tx = saved_state.fake_tx("staff", Moment.epoch(), Role.admin.rank())
+  id = members.add_account(edit tx, "ann@example.com", members.no_password(), database).id
+  members.set_role(edit tx, id, role.rank(), members.allowed_by_app(), database)
+  var before = sample_state(), after = sample_state()
+  if was is some(party_id) { before.workplaces.put(id, party_id) }
+  if now is some(party_id) { after.workplaces.put(id, party_id) }
+  saved_state.run_rules(before, after, edit tx)
+  if tx.broken_rule is some(rule) { "{rule.text()}" } else { "" }
+}
+
+test "staff are never given a party" {
+  was: Text? = each(none, "maker")
+  expect broken_for_ann(:member, was, "courier") == ""
+  expect broken_for_ann(each(:staff, :admin), was, "courier") == "staff are never given a party"
+}
+
+test "a party's worker is never made staff" {
+  role = each(Role.staff, Role.admin)
+  expect broken_for_ann(:member, "courier", "courier") == ""
+  expect broken_for_ann(role, "courier", none) == ""
+  expect broken_for_ann(role, "courier", "courier") == "a party's worker is never made staff"
+}
+
 const moved = Problem { ..late, charged_to: :maker }
 
 const true_entry = ListChange {

@@ -53,30 +53,32 @@ def server(folder):
         process.wait()
 
 
-def admin():
+def signed_in(name):
     client = Client()
-    client.call("account/sign_in", email="admin@example.com", password=PASSWORD)
+    client.call("account/sign_in", email=f"{name}@example.com", password=PASSWORD)
     return client
 
 
-def buyer(folder):
-    client = Client()
-    details = {"name": "Dewi", "email": "dewi@example.com", "password": PASSWORD}
+def joined(folder, name):
+    def codes():
+        return re.findall(r"mail: +(\w+-\w+-\w+)", open(f"{folder}/log").read())
+
+    client, earlier = Client(), len(codes())
+    details = {"name": name, "email": f"{name}@example.com", "password": PASSWORD}
     client.call("account/join", **details)
-    mailed = wait_for(lambda: re.search(r"mail: +(\w+-\w+-\w+)", open(f"{folder}/log").read()))
-    client.call("account/join", **details, code=mailed[1])
+    client.call("account/join", **details, code=wait_for(lambda: codes()[earlier:])[0])
     return client
 
 
-def open_shop(seller):
-    """Adds one party of each kind, and has the admin work for the reseller."""
-    seller.call("problems/add_usual")
+def open_shop(admin):
+    """Adds one party of each kind, and has Sari work for the reseller."""
+    admin.call("problems/add_usual")
     ids = {
-        kind: seller.call("parties/add", kind=kind, details={"name": kind, "town": "Garut"})
+        kind: admin.call("parties/add", kind=kind, details={"name": kind, "town": "Garut"})
         for kind in ["maker", "reseller", "courier"]
     }
-    own_id = next(it["id"] for it in seller.call("people/list") if it["role"] == "admin")
-    seller.call("people/set_workplace", id=own_id, change={"was": None, "now": ids["reseller"]})
+    sari_id = next(it["id"] for it in admin.call("people/list") if it["name"] == "sari")
+    admin.call("people/set_workplace", id=sari_id, change={"was": None, "now": ids["reseller"]})
     return ids
 
 
@@ -102,11 +104,11 @@ def timed(client, export):
 
 with tempfile.TemporaryDirectory() as folder:
     with server(folder):
-        seller = admin()
-        trade(seller, buyer(folder), open_shop(seller))
+        seller, dewi = joined(folder, "sari"), joined(folder, "dewi")
+        trade(seller, dewi, open_shop(signed_in("admin")))
 
     with server(folder):
-        seller = admin()
+        seller = signed_in("sari")
         assert len(timed(seller, "sales/ledger")["sales"]) == SALES
         board = timed(seller, "ratings/board")
         counts = {it["party"]["kind"]: it["rating"]["counts"] for it in board}

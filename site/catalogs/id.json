@@ -310,6 +310,9 @@
   "text: Only a reseller can record a sale.": "Hanya reseller yang bisa mencatat penjualan.",
   "text: Sign in again first.": "Masuk lagi terlebih dahulu.",
   "text: Someone has already started the list.": "Seseorang sudah memulai daftarnya.",
+  "text: Staff and admins can't work for a partner. An admin has to clear their role first, by making them a member.": "Staf dan admin tidak boleh bekerja pada mitra. Admin harus mencabut perannya dulu, dengan menjadikannya anggota.",
+  "text: Staff and admins can't work for a partner. Clear the partner first, or invite them as a member.": "Staf dan admin tidak boleh bekerja pada mitra. Kosongkan dulu mitranya, atau undang ia sebagai anggota.",
+  "text: Staff and admins can't work for a partner. Clear their partner first.": "Staf dan admin tidak boleh bekerja pada mitra. Kosongkan dulu mitranya.",
   "text: Staff have paused your shop, so it can't record sales.": "Staf menjeda toko Anda, jadi Anda tidak bisa mencatat penjualan.",
   "text: That account has been disabled.": "Akun itu sudah dinonaktifkan.",
   "text: That account needs a code to sign in, and this page can't take one.": "Akun itu memerlukan kode untuk masuk, dan halaman ini tidak bisa menerimanya.",
