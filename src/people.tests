@@ -135,11 +135,11 @@ test "an invitation gives just what its form said, whatever an earlier one did" 
 
 // ## Staff work for no party
 
-fn placing(id: Str, was: Text?, party_id: Text?) -> calls.ExportCall<Text?> {
+pub fn placing(id: Str, was: Text?, party_id: Text?) -> calls.ExportCall<Text?> {
   Server.people.set_workplace(id, Edit<Text?>.of(was, party_id))
 }
 
-fn standing(staff: TestClient, name: Str) -> (Role, Text?) {
+pub fn standing(staff: TestClient, name: Str) -> (Role, Text?) {
   everyone = staff.send(Server.people.list())
   person = everyone.first_where(it => it.email == "{name}@example.com") else panic("not listed")
   (person.role, person.workplace?.id)

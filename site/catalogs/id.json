@@ -174,6 +174,7 @@
   "text: Send the invitation": "Kirim undangan",
   "text: Invited": "Diundang",
   "text: Disabled": "Nonaktif",
+  "text: Staff with a partner": "Staf merangkap mitra",
   "text: Anyone can join as a buyer. To record sales or reply to reviews, they have to work for a partner.": "Siapa pun bisa mendaftar sebagai pembeli. Untuk mencatat penjualan atau membalas ulasan, ia harus bekerja pada sebuah mitra.",
   "text: Invite someone": "Undang seseorang",
   "text: Accounts": "Akun",

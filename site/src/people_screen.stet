@@ -64,6 +64,11 @@ view Standing(person: Person) {
   "{role_label(person.role)} "
   if person.is_invited { <span class="badge warning">{translate("Invited")}</span> }
   if person.is_disabled { <span class="badge danger">{translate("Disabled")}</span> }
+
+  // Only an earlier release could save someone as both.
+  if person.role is not :member and person.workplace is not none {
+    <span class="badge danger">{translate("Staff with a partner")}</span>
+  }
 }
 
 view PersonMenu(person: Person, is_admin: Bool) {
