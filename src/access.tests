@@ -6,13 +6,13 @@ import ../share/party_kinds { Trio }
 import ../share/wording { Wording }
 import ./account { joined, signed_in }
 import ./main { play }
-import ./market { add_party, new_sale, open_market, reviewing }
+import ./market { Market, add_party, new_sale, open_market, reviewing }
 import ./people { invited }
 import ./problems { ProblemDetails }
 import ./sales
 import ./replies { first_reply }
 import ./reviews { all_pages }
-import ./state { Comment }
+import ./state { Comment, Item }
 
 // This fails if a user can see or change what's another's, or use what's only for staff. It finds
 // each export by itself. What the app is meant to share is listed here.
@@ -102,6 +102,39 @@ fn write_and_hide(staff: TestClient, buyer: TestClient, id: Str, comment: Commen
   staff.post_call(Server.reviews.set_hidden(id, true))
 }
 
+test "a sale's maker, its courier and other members can't tell what a hidden item is"
+    with scenarios {
+  set_time_limit(5m)
+  two_worlds.run(play, worlds => {
+    (market, dewi) = (open_market(), joined("dewi"))
+    rival = add_party(market.admin, :reseller, "Toko Rina")
+    outsiders = [
+      invited("nenek", party_id: market.ids.maker).0,
+      invited("budi", party_id: market.ids.courier).0,
+      invited("rina", party_id: rival).0,
+    ]
+    _ = worlds.secretly_either(
+      owner: market.admin,
+      outsiders: outsiders,
+      () => sell_and_hide(market, dewi, "Keripik for Dewi Lestari, Jl. Melati 4"),
+      () => sell_and_hide(market, dewi, "Keripik"),
+    )
+    try_staff_calls(outsiders)
+
+    // two_worlds doesn't know which lists have the review.
+    for outsider in outsiders {
+      for (party_id, is_counted) in [(market.ids.courier, true), (market.ids.maker, false)] {
+        expect all_pages(outsider, party_id, is_counted).map(it => it.is_item_hidden) == [true]
+      }
+    }
+  })
+}
+
+fn sell_and_hide(market: Market, dewi: TestClient, item: Item) -> Reply {
+  id = market.reviewed(dewi, 2, ["Arrived late"], item: item)
+  market.admin.post_call(Server.reviews.set_item_hidden(id, true))
+}
+
 // two_worlds can't make these calls by itself.
 fn try_staff_calls(outsiders: [TestClient]) {
   rude = ProblemDetails {
@@ -164,6 +197,7 @@ fn set_up_users(name: Str) -> Customer {
       "/_calls/problems/update",
       "/_calls/problems/set_retired",
       "/_calls/reviews/set_hidden",
+      "/_calls/reviews/set_item_hidden",
       "/_calls/setup/*",
     ],
     refused: [(signed_out, "/_calls/account/me"), (clerk, only_for_admins)],

@@ -6,21 +6,24 @@ import ../share/wording { Wording }
 import ./access
 import ./parties { Party }
 import ./replies { ListedReply }
+import ./roles { Role }
 import ./state { State }
 
 pub data Complaint { key problem_id: Text, wording: Wording, charged_to: PartyKind }
 
-// Its id is its sale's. A hidden comment is sent only to staff.
+// Its id is its sale's. A hidden item or comment is sent here only to staff.
 pub data Review {
   key id: Text,
   item: Text,
+  is_item_hidden: Bool,
+  may_hide_item: Bool,
   parties: Trio<Party>,
   stars: Stars,
   complaints: List<Complaint>,
   received: Trio<Stars?>,
   comment: Text,
   is_comment_hidden: Bool,
-  may_hide: Bool,
+  may_hide_comment: Bool,
   written_at: Moment,
   replies: List<ListedReply>,
   may_reply: Bool,
@@ -62,11 +65,26 @@ pub fn of_sale(db: State, user: User, id: Str) -> Review? {
     }
   }
 
+  // Its item is the sale's, unless that's hidden from this user.
+  claim if succeeds and result is some(shown) {
+    shown.id == id
+      and shown.is_item_hidden == (db.hidden_items.row(id) is not none)
+      and if shown.is_item_hidden and user.role < Role.staff.rank() {
+        shown.item == ""
+      } else {
+        shown.item == db.sales.row(id)?.item
+      }
+  }
+
   saved = try db.reviews.get(id)
+  sale = db.sales.get(id) else panic("a sale is never removed")
+  is_item_hidden = db.hidden_items.has(id)
   (is_comment_hidden, is_staff) = (db.hidden_comments.has(id), access.is_staff(user))
   Review {
     id,
-    item: db.sales.get(id)?.item else panic("a sale is never removed"),
+    item: if is_item_hidden and not is_staff { "" } else { sale.item },
+    is_item_hidden,
+    may_hide_item: is_staff,
     parties: parties.find_all(db, saved.parties),
     stars: saved.stars,
     complaints: saved.complaints.map(it => Complaint {
@@ -81,7 +99,7 @@ pub fn of_sale(db: State, user: User, id: Str) -> Review? {
     },
     comment: if is_comment_hidden and not is_staff { "" } else { saved.comment },
     is_comment_hidden,
-    may_hide: is_staff and not saved.comment.is_blank(),
+    may_hide_comment: is_staff and not saved.comment.is_blank(),
     written_at: saved.written_at,
     replies: replies.to_review(db, user, id, saved),
     may_reply: access.may_reply(db, user, id),
@@ -96,4 +114,19 @@ export mutation set_hidden(_staff: Staff, edit db: State, edit tx: Tx, id: Text,
 
   _ = access.review(db, id)
   if is_hidden { db.hidden_comments.put(id, tx.user_id) } else { db.hidden_comments.remove(id) }
+}
+
+// The same for what was sold. The sale keeps its item, which its buyer and its reseller still see.
+export mutation set_item_hidden(
+  _staff: Staff,
+  edit db: State,
+  edit tx: Tx,
+  id: Text,
+  is_hidden: Bool,
+) {
+  claim succeeds == (db.reviews.row(id) is not none)
+  claim if succeeds { (db.hidden_items.row(id) is not none) == is_hidden }
+
+  _ = access.review(db, id)
+  if is_hidden { db.hidden_items.put(id, tx.user_id) } else { db.hidden_items.remove(id) }
 }

@@ -5,8 +5,10 @@ import server/scenarios { TestClient }
 import ./account { joined }
 import ./main { play }
 import ./market { open_market, reviewing }
+import ./people { invited }
 import ./problems { ProblemDetails, listed }
 import ./ratings
+import ./sales
 
 with scenarios
 
@@ -95,5 +97,70 @@ test "staff hide a comment's words, and its stars stay" with test_tabs {
 
     office.click("Show it again")
     expect test_tabs.becomes_true(2s, () => tab.is_visible("Her number is 0812 555."))
+  })
+}
+
+const keripik = "Keripik for Dewi Lestari, Jl. Melati 4"
+const item_is_hidden = "Staff have hidden this item."
+
+test "staff hide a review's item from the courier, and then show it again" with test_tabs {
+  play(() => {
+    (market, dewi) = (open_market(), joined("dewi"))
+    (budi, _) = invited("budi", party_id: market.ids.courier)
+    id = market.reviewed(dewi, 2, comment: "Remuk", item: keripik)
+    board = budi.send(Server.ratings.board())
+    office = market.admin.open_tab("/partners/{market.ids.maker}")
+    expect not office.is_visible(item_is_hidden)
+    office.click("Hide this item")
+    expect office.is_visible(keripik) and office.is_visible(item_is_hidden)
+
+    tab = budi.open_tab("/")
+    expect tab.texts(css(".review h3, .review .words")) == [item_is_hidden, "Remuk"]
+    expect tab.count(css(".review > header .lit")) == 2
+    expect not tab.received_text().contains("Melati")
+    expect budi.send(Server.ratings.board()) == board
+    expect tab.texts(css(".review button")) == ["Reply"]
+    for member in [budi, dewi, market.sari] {
+      for is_hidden in [true, false] {
+        expect member.send(Server.reviews.set_item_hidden(id, is_hidden)) fails e
+          and e.kind is :forbidden
+      }
+    }
+
+    office.click("Show the item again")
+    expect test_tabs.becomes_true(2s, () => tab.is_visible(keripik))
+    expect not tab.is_visible(item_is_hidden)
+  })
+}
+
+test "the buyer and the reseller see a hidden item in their own sale, and not on its review"
+    with test_tabs {
+  play(() => {
+    (market, dewi) = (open_market(), joined("dewi"))
+    id = market.reviewed(dewi, 2, item: keripik)
+    market.admin.send(Server.reviews.set_item_hidden(id, true))
+    (member, list) = each((dewi, "/purchases"), (market.sari, "/sales"))
+    tab = member.open_tab(list)
+    tab.click(keripik)
+    expect tab.texts(css("h1, .review h3")) == [keripik, item_is_hidden]
+  })
+}
+
+test "an item and a comment are hidden apart, each on just its own review" {
+  play(() => {
+    (market, dewi) = (open_market(), joined("dewi"))
+    [id, _] =
+      List.filled_by(2, _ => market.reviewed(dewi, 2, comment: "Remuk")) else panic("there are two")
+    (hides_item, hides_comment) = (each(true, false), each(true, false))
+    for (item, comment) in [(true, true), (hides_item, hides_comment)] {
+      market.admin.send(Server.reviews.set_item_hidden(id, item))
+      market.admin.send(Server.reviews.set_hidden(id, comment))
+    }
+
+    shown = all_pages(dewi, market.ids.maker, true)
+    expect shown.map(it => copy it.item) == ["Sambal", if hides_item { "" } else { "Sambal" }]
+    expect shown.map(it => copy it.comment) == ["Remuk", if hides_comment { "" } else { "Remuk" }]
+    expect market.admin.send(Server.reviews.set_item_hidden(market.sell("dewi"), true)) fails e
+      and e.kind is :not_found
   })
 }

@@ -200,6 +200,12 @@ fn staff_hide_comments(before: State, after: State, tx: Tx) -> Bool {
   })
 }
 
+fn staff_hide_items(before: State, after: State, tx: Tx) -> Bool {
+  after.hidden_items.all_changes(before.hidden_items, (_, _, hider) => {
+    is_by_staff(tx) and (hider is none or hider == tx.user_id)
+  })
+}
+
 // ## Accounts
 
 fn names_are_own(before: State, after: State, tx: Tx) -> Bool {

@@ -78,6 +78,8 @@ pub type State {
   pub replies: store.Table<(Text, Text), Reply> = store.Table(),
   // Who hid each comment that's hidden, by the sale's id.
   pub hidden_comments: store.Table<Text, Text> = store.Table(),
+  // Who hid each review's item that's hidden, by the sale's id.
+  pub hidden_items: store.Table<Text, Text> = store.Table(),
 }
 
 // Returns what ticking this problem would put in a review now, or none if it can't be ticked.
@@ -249,6 +251,12 @@ pub State is saved_state.Stored {
       staff_hide_comments(before, after, tx),
     )
     proved require kept_hiding
+
+    kept_items = tx.keeps_rule(
+      "only staff hide an item, in their own name",
+      staff_hide_items(before, after, tx),
+    )
+    proved require kept_items
 
     // A proof doesn't know which roles a change has set, so this one is only guarded.
     tx.guard_rule("a party's worker is never made staff", workers_get_no_role(after, tx))

@@ -327,3 +327,15 @@ test "only staff hide a comment, in their own name" {
   expect broken_from(before, "staff", db => db.hidden_comments.remove("coffee")) == ""
   expect broken_from(before, "dewi", db => db.hidden_comments.remove("coffee")) == rule
 }
+
+test "only staff hide an item, in their own name" {
+  rule = "only staff hide an item, in their own name"
+  expect broken_by("staff", db => db.hidden_items.put("coffee", "staff")) == ""
+  expect broken_by("staff", db => db.hidden_items.put("coffee", "ann")) == rule
+  expect broken_by("sari", db => db.hidden_items.put("coffee", each("staff", "sari"))) == rule
+
+  var before = sample_state()
+  before.hidden_items.put("coffee", "ann")
+  expect broken_from(before, "staff", db => db.hidden_items.remove("coffee")) == ""
+  expect broken_from(before, "sari", db => db.hidden_items.remove("coffee")) == rule
+}

@@ -236,6 +236,9 @@
   "text: Set password": "Simpan kata sandi",
   "text: Get a new link": "Minta tautan baru",
   "text: Reply": "Balas",
+  "text: Staff have hidden this item.": "Staf menyembunyikan nama barang ini.",
+  "text: Show the item again": "Tampilkan lagi nama barang",
+  "text: Hide this item": "Sembunyikan nama barang",
   "text: Staff have hidden this comment. Its stars still count.": "Staf menyembunyikan komentar ini. Bintangnya tetap dihitung.",
   "text: Show it again": "Tampilkan lagi",
   "text: Hide this comment": "Sembunyikan komentar ini",

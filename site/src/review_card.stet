@@ -15,9 +15,14 @@ pub view ReviewCard(review: Review) {
   <article class="card stack review">
     <header class="row">
       <StarRow stars={review.stars}/>
-      <h3>{review.item}</h3>
+      if review.item.is_empty() {
+        <h3 class="muted">{translate("Staff have hidden this item.")}</h3>
+      } else {
+        <h3>{review.item}</h3>
+      }
       <small class="muted end">{locale.moment_date(review.written_at)}</small>
     </header>
+    if review.may_hide_item { <ItemHiding review={review}/> }
     if not review.complaints.is_empty() {
       <div class="row">
         for complaint in review.complaints {
@@ -46,16 +51,30 @@ pub view ReviewCard(review: Review) {
   </article>
 }
 
+view ItemHiding(review: Review) {
+  <div class="row">
+    if review.is_item_hidden {
+      <small class="muted">{translate("Staff have hidden this item.")}</small>
+    }
+    <button
+      class="link small"
+      on.click={await Server.reviews.set_item_hidden(review.id, not review.is_item_hidden)}
+    >
+      {if review.is_item_hidden { translate("Show the item again") } else { translate("Hide this item") }}
+    </button>
+  </div>
+}
+
 view CommentView(review: Review) {
   if not review.comment.is_blank() { <p class="words">{review.comment}</p> }
-  if review.is_comment_hidden or review.may_hide {
+  if review.is_comment_hidden or review.may_hide_comment {
     <div class="row">
       if review.is_comment_hidden {
         <small class="muted">
           {translate("Staff have hidden this comment. Its stars still count.")}
         </small>
       }
-      if review.may_hide {
+      if review.may_hide_comment {
         <button
           class="link small"
           on.click={await Server.reviews.set_hidden(review.id, not review.is_comment_hidden)}
