@@ -7,8 +7,9 @@ import ../share/wording { Wording }
 import ./account { joined, signed_in }
 import ./main { play }
 import ./market { Market, add_party, new_sale, open_market, reviewing }
-import ./people { invited }
+import ./people { id_of, invited, placing }
 import ./problems { ProblemDetails }
+import ./roles { Role }
 import ./sales
 import ./replies { first_reply }
 import ./reviews { all_pages }
@@ -174,6 +175,16 @@ fn set_up_users(name: Str) -> Customer {
   }
 
   (seller, _) = invited(name, party_id: ids.reseller)
+
+  // By itself, the test would try to make someone both staff and a party's worker, and be refused.
+  admin.send(Server.people.invite("Boss", "boss-{name}@example.com", :admin))
+  for role in Role.all {
+    admin.send(Server.people.set_role(id_of(admin, "boss-{name}"), role))
+  }
+
+  (_, driver_id) = invited("driver-{name}", party_id: ids.courier)
+  _ = admin.send(placing(driver_id, ids.courier, ids.courier))
+
   (clerk, _) = invited("clerk-{name}", :staff)
   (leaver, leaver_id) = invited("left-{name}", :staff)
   reviewed = seller.send(Server.sales.record(new_sale(ids, "buyer-{name}")))
