@@ -23,7 +23,10 @@ pub data HistoryEntry {
   problem: ProblemDetails,
 }
 
-const history_size = 30
+// `next` is what to pass as `after` for older changes, if there are any.
+pub data HistoryPage { entries: List<HistoryEntry>, next: Text? }
+
+const page_size = 30
 
 fn details_of(saved: state.Problem) -> ProblemDetails {
   ProblemDetails { wording: saved.wording, charged_to: saved.charged_to }
@@ -60,17 +63,17 @@ export query list(_user: User, db: State) -> List<Problem> { all(db) }
 
 export query to_tick(_user: User, db: State) -> List<Problem> { tickable(db) }
 
-export query history(_user: User, db: State) -> List<HistoryEntry> {
-  db.list_history.all().reversed().limit(history_size).map(row => {
-    change = row.value()
-    HistoryEntry {
-      id: row.key(),
-      at: change.at,
-      staff_name: account.name_of(db, change.staff_id),
-      events: events_of(change),
-      problem: details_of(change.became),
-    }
-  })
+// Gives the newest first.
+export query history(_user: User, db: State, after: Text) -> HistoryPage {
+  page = db.list_history.all().reversed().page(after, page_size, (id, change) => some(HistoryEntry {
+    id,
+    at: change.at,
+    staff_name: account.name_of(db, change.staff_id),
+    events: events_of(change),
+    problem: details_of(change.became),
+  }))
+
+  HistoryPage { entries: page.items, next: page.next }
 }
 
 // One save can both reword a problem and move it.

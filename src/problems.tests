@@ -95,14 +95,66 @@ test "the history has each change, newest first, and no save that changed nothin
     admin.send(Server.problems.add_usual())
     for _ in 0..2 { move_problem(admin, "Arrived late", :maker) }
     for is_retired in [true, false] { retire(admin, "Arrived late", is_retired) }
-    entries = joined("ann").send(Server.problems.history())
+    entries = joined("ann").send(Server.problems.history("")).entries
     expect entries.all(entry => entry.staff_name == "Admin")
     events = entries.flat_map(entry => entry.events)
     expect events.size == 12 and events[..4] == [Event.restored, :retired, :moved(:courier), :added]
   })
 }
 
+// Adds a problem called "Late 0", and moves it to the maker. The rewordings count up from there.
+pub fn start_history(staff: TestClient, rewordings: Int) {
+  wording = Wording { english: "Late 0", indonesian: "Telat" }
+  staff.send(Server.problems.add(ProblemDetails { wording, charged_to: :courier }))
+  move_problem(staff, "Late 0", :maker)
+  for number in 0..rewordings { reword(staff, "Late {number}", "Late {number + 1}") }
+}
+
+fn reword(staff: TestClient, was: Str, english: Label) {
+  Problem { id, details, .. } = listed(staff, was)
+  became = ProblemDetails { ..details, wording: Wording { ..details.wording, english } }
+  _ = staff.send(Server.problems.update(id, Edit.of(details, became)))
+}
+
+test "the history's pages have each change once, even if staff make more between them" {
+  set_time_limit(2m)
+  play(() => {
+    (admin, ann, size) = (signed_in("admin"), joined("ann"), each(29, 30, 31, 60))
+    start_history(admin, size - 2)
+    var ids = List<Text>(), cursor: Text? = "", turns = 0
+    while cursor is some(after) {
+      page = ann.send(Server.problems.history(after))
+      expect page.entries.size == min(30, size - ids.size)
+      ids.extend(page.entries.map(it => copy it.id))
+      cursor = page.next
+      turns += 1
+      retire(admin, "Late {size - 2}", turns % 2 == 1)
+    }
+
+    expect turns == size.ceil_div(30) and Set.of(ids).size == size
+    expect ids == ids.sorted().reversed()
+  })
+}
+
 // ## Through the page
+
+test "a member reads 65 changes as 30, 30 and 5, back to the move and the adding" with test_tabs {
+  set_time_limit(2m)
+  play(() => {
+    start_history(signed_in("admin"), 63)
+    all = List.filled_by(63, i => Text("“Late {62 - i}” was reworded as “Late {63 - i}”."))
+      + ["“Late 0” moved from Courier to Maker.", "“Late 0” was added under Courier."]
+
+    (tab, lines) = (joined("ann").open_tab("/problems"), css(".history li p"))
+    expect tab.texts(lines) == all[..30] and not tab.is_visible("Newest changes")
+    tab.click("Older changes")
+    expect tab.texts(lines) == all[30..60] and tab.is_focused(css("h2", text: "Earlier changes"))
+    tab.click("Older changes")
+    expect tab.texts(lines) == all[60..] and not tab.is_visible("Older changes")
+    tab.click("Newest changes")
+    expect tab.texts(lines) == all[..30] and tab.is_visible("Latest changes")
+  })
+}
 
 test "staff start the list, and then add, move and retire a problem" with test_tabs {
   play(() => {

@@ -5,7 +5,7 @@ import messages { translate }
 import widgets/relative_time { RelativeTime }
 import ../../share/party_kinds { PartyKind }
 import ../../src/account
-import ../../src/problems { Event, HistoryEntry, Problem, ProblemDetails }
+import ../../src/problems { Event, HistoryPage, Problem, ProblemDetails }
 import ./kinds { KindTile }
 import ./language { words }
 import ./layout { Shell }
@@ -24,10 +24,10 @@ table Say                                  | text: Literal? {
 
 Say is translated
 
-view ProblemsScreen() at "/problems" in Shell {
+view ProblemsScreen(edit after: Text = "") at "/problems" in Shell {
   live me = await Server.account.me()
   live listed = await Server.problems.list()
-  live history = await Server.problems.history()
+  live history = await Server.problems.history(@after)
   live retired = @listed.filter(problem => problem.is_retired)
   var is_adding = false
 
@@ -70,7 +70,7 @@ view ProblemsScreen() at "/problems" in Shell {
         </ul>
       </section>
     }
-    <History entries={@history}/>
+    <History page={@history} after={edit @after}/>
   }
   if @is_adding { <NewProblemDialog on.close={@is_adding = false}/> }
 }
@@ -128,11 +128,18 @@ view ProblemRow(problem: Problem, may_change: Bool) {
   </li>
 }
 
-view History(entries: [HistoryEntry]) {
+view History(page: HistoryPage, edit after: Text) {
+  fn turn_to(cursor: Str) {
+    @after = cursor
+    Window.focus("history-heading")
+  }
+
   <section class="history">
-    <h2>{translate("Latest changes")}</h2>
+    <h2 id="history-heading" tabindex="-1">
+      {if @after == "" { translate("Latest changes") } else { translate("Earlier changes") }}
+    </h2>
     <ul class="list">
-      for entry in entries {
+      for entry in page.entries {
         <li>
           <div>
             for i, change in entry.events key i { <p>{describe(entry.problem, change)}</p> }
@@ -143,6 +150,12 @@ view History(entries: [HistoryEntry]) {
         </li>
       }
     </ul>
+    <div class="row">
+      if @after != "" { <button on.click={turn_to("")}>{translate("Newest changes")}</button> }
+      if page.next is some(next) {
+        <button class="end" on.click={turn_to(next)}>{translate("Older changes")}</button>
+      }
+    </div>
   </section>
 }
 
