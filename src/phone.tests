@@ -1,14 +1,16 @@
 // Each screen fits a small phone. These tests need layout, so they run in Chromium.
 import test_tabs { css }
-import server/scenarios { TestClient }
+import server/scenarios { TestClient, move_clock }
 import ../share/party_kinds { Trio }
 import ../share/wording { Label, Wording }
 import ./account { joined, signed_in }
+import ./earlier_data { play_with_joko }
 import ./main { play }
 import ./market { add_party, new_sale, open_market, reviewing }
 import ./people { invited }
-import ./problems { ProblemDetails }
+import ./problems { ProblemDetails, start_history }
 import ./replies
+import ./reviews
 import ./sales { NewSale }
 
 with scenarios, test_tabs
@@ -64,5 +66,33 @@ test "every screen fits a phone when all that people type is as long as it may b
         + too_wide(sari, ["/partners/{ids.reseller}", "/partners/{ids.courier}"])
         + too_wide(admin, ["/ratings", "/problems", "/people"])
       == []
+  })
+}
+
+test "a hidden item, a sale that's too old to cancel and the history's buttons fit in both languages" {
+  set_time_limit(5m)
+  play(() => {
+    (market, dewi, language) = (open_market(), joined("dewi"), each("en", "id"))
+    (hidden, waiting) =
+      (market.reviewed(dewi, 1, comment: "Remuk", item: "W".repeat(120)), market.sell("dewi"))
+    market.admin.send(Server.reviews.set_item_hidden(hidden, true))
+    start_history(market.admin, 50)
+    middle = dewi.send(Server.problems.history("")).next else panic("there are three pages")
+    move_clock(15m)
+
+    expect too_wide(market.admin, ["/sales/{hidden}?lang={language}"])
+        + too_wide(market.sari, [
+          "/sales/{hidden}?lang={language}",
+          "/sales/{waiting}?lang={language}",
+        ])
+        + too_wide(dewi, ["/problems?after={middle}&lang={language}"])
+      == []
+  })
+}
+
+test "the mark on staff who have a party fits in both languages" {
+  set_time_limit(2m)
+  play_with_joko(:staff, () => {
+    expect too_wide(signed_in("admin"), ["/people?lang=en", "/people?lang=id"]) == []
   })
 }

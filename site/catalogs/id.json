@@ -203,8 +203,8 @@
   "text: Retired problems": "Masalah yang diarsipkan",
   "text: Latest changes": "Perubahan terbaru",
   "text: Earlier changes": "Perubahan sebelumnya",
-  "text: Newest changes": "Kembali ke terbaru",
-  "text: Older changes": "Perubahan lebih lama",
+  "text: Newest changes": "Yang terbaru",
+  "text: Older changes": "Yang lebih lama",
   "text: Thank you. This is where your stars went.": "Terima kasih. Inilah penerima bintang Anda.",
   "text: I didn't buy this": "Saya tidak membeli ini",
   "text: Your purchases": "Pembelian Anda",

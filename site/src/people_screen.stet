@@ -61,7 +61,7 @@ view PeopleScreen() at "/people" in Shell {
 }
 
 view Standing(person: Person) {
-  "{role_label(person.role)} "
+  <span>"{role_label(person.role)} "</span>
   if person.is_invited { <span class="badge warning">{translate("Invited")}</span> }
   if person.is_disabled { <span class="badge danger">{translate("Disabled")}</span> }
 
