@@ -5,7 +5,7 @@ import ./purchases
 import ./reviews
 import ./roles { Role }
 import ./sales
-import ./state { Comment, Review, State }
+import ./state { Comment, Item, Review, Sale, State }
 
 // ## Someone else's sale
 
@@ -122,4 +122,24 @@ fn purchase(db: State, user: User, id: Text) -> purchases.Purchase? {
 
 fn row(db: State, user: User, id: Text) -> Outcome<sales.LedgerRow, calls.CallError>? {
   outcome(db, it => sales.ledger_row(it, user, id))
+}
+
+// ## A hidden item
+
+// A sale goes only to its buyer, its reseller's people and the staff, as is proved above and on the
+// two lists. So anyone else could only get its item from its review.
+pub fn item_in_a_review(
+  edit db: State,
+  user: User,
+  sale_id: Text,
+  item: Item,
+  id: Text,
+) -> ProofOnly<Bool> {
+  claim result
+
+  saved = db.sales.get(sale_id) else return proof_only(true)
+  if user.role >= Role.staff.rank() or not db.hidden_items.has(sale_id) { return proof_only(true) }
+  before = review(db, user, id)
+  db.sales.put(sale_id, Sale { ..saved, item })
+  proof_only(identical(before, review(db, user, id)))
 }

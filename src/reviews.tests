@@ -8,7 +8,6 @@ import ./market { open_market, reviewing }
 import ./people { invited }
 import ./problems { ProblemDetails, listed }
 import ./ratings
-import ./sales
 
 with scenarios
 

@@ -151,7 +151,9 @@ view History(page: HistoryPage, edit after: Text) {
       }
     </ul>
     <div class="row">
-      if @after != "" { <button on.click={turn_to("")}>{translate("Newest changes")}</button> }
+      if @after != "" {
+        <button on.click={turn_to("")}>{translate("Newest changes")}</button>
+      }
       if page.next is some(next) {
         <button class="end" on.click={turn_to(next)}>{translate("Older changes")}</button>
       }

@@ -60,7 +60,13 @@ view ItemHiding(review: Review) {
       class="link small"
       on.click={await Server.reviews.set_item_hidden(review.id, not review.is_item_hidden)}
     >
-      {if review.is_item_hidden { translate("Show the item again") } else { translate("Hide this item") }}
+      {
+        if review.is_item_hidden {
+          translate("Show the item again")
+        } else {
+          translate("Hide this item")
+        }
+      }
     </button>
   </div>
 }
