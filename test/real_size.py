@@ -12,6 +12,7 @@ import time
 
 PORT = int(os.environ["PORT"])
 SALES = 2000
+REWORDINGS = 2000
 PASSWORD = "a-long-password"
 
 
@@ -95,6 +96,27 @@ def trade(seller, dewi, ids):
         dewi.call("purchases/review", id=sale_id, seen_list=listed, written=written)
 
 
+def hide_items(admin, reseller_id):
+    for sale in admin.call("sales/ledger", wanted_id=reseller_id)["sales"]:
+        admin.call("reviews/set_item_hidden", id=sale["id"], is_hidden=True)
+
+
+def reword(admin):
+    problem = admin.call("problems/list")[0]
+    was = problem["details"]
+    for number in range(REWORDINGS):
+        now = was | {"wording": {"english": f"{number:60}", "indonesian": f"{number:60}"}}
+        was = admin.call("problems/update", id=problem["id"], change={"was": was, "now": now})
+
+
+def all_pages(client, export, field, **arguments):
+    found, page = [], {"next": ""}
+    while page.get("next") is not None:
+        page = client.call(export, after=page["next"], **arguments)
+        found += page[field]
+    return found
+
+
 def timed(client, export):
     started = time.monotonic()
     result = client.call(export)
@@ -104,8 +126,11 @@ def timed(client, export):
 
 with tempfile.TemporaryDirectory() as folder:
     with server(folder):
-        seller, dewi = joined(folder, "sari"), joined(folder, "dewi")
-        trade(seller, dewi, open_shop(signed_in("admin")))
+        admin, seller, dewi = signed_in("admin"), joined(folder, "sari"), joined(folder, "dewi")
+        ids = open_shop(admin)
+        trade(seller, dewi, ids)
+        hide_items(admin, ids["reseller"])
+        reword(admin)
 
     with server(folder):
         seller = signed_in("sari")
@@ -114,3 +139,8 @@ with tempfile.TemporaryDirectory() as folder:
         counts = {it["party"]["kind"]: it["rating"]["counts"] for it in board}
         assert counts["maker"] == counts["reseller"] == [0, 0, 0, 0, 1500], counts
         assert counts["courier"] == [500, 0, 0, 0, 1500], counts
+
+        reviews = all_pages(seller, "reviews/of_party", "reviews", party_id=ids["courier"], counted=True)
+        assert [it["item"] for it in reviews] == [""] * SALES
+        changes = [it["id"] for it in all_pages(seller, "problems/history", "entries")]
+        assert len(changes) == 9 + REWORDINGS and changes == sorted(set(changes), reverse=True)
