@@ -2,7 +2,9 @@
 
 Reviews for goods that are sold through neighborhood resellers. A reseller records a sale with its maker and its courier. The buyer gets a link, rates the sale, and ticks what went wrong. The stars go only to whoever answers for those problems, by a list that staff keep, or to all three if nothing went wrong. Each party has its own rating, so a reseller can see that late parcels haven't spoiled her name.
 
-The page is in English and Indonesian, and fits a phone. NOTES.md has the rules and the open questions.
+The page is in English and Indonesian, and fits a phone. NOTES.md has the rules.
+
+**Nobody checks that a sale happened, and the app can't know that two addresses are one person's.** A reseller who names a second address of her own as the buyer can give herself five stars, or a maker or a courier one, as often as she likes. She can also leave a bad sale unrecorded. Staff can read her sales and pause her, but no review can be struck out. In the same way, the rule that staff work for no party is about accounts, and not about the people behind them.
 
 ## Starting it
 It needs Stet, and Node 22.15 or later. The tests of a phone's layout also need Chromium.
@@ -15,24 +17,28 @@ Sign in at http://127.0.0.1:8081, and the first screen lists the three steps tha
     stet prove             # proves the claims
     stet accept            # records the saved types, after they change
 
-Anyone can join as a buyer, with a code that's mailed to them. Staff say who works for each party. Admins give roles, and can demote or disable each other.
+Anyone can join as a buyer, with a code that's mailed to them. Staff say who works for each party, and can't work for one themselves, so use a second account to try a reseller's screens. Admins give roles, and can demote or disable each other.
 
 ## What's proved
 No change to the saved data can break these, whichever mutation makes it (src/state.stet):
 - Only an account with the sale's mailbox, which is a hash of the buyer's address, reviews that sale. It does so once, and the review is never changed or removed.
-- A review names its own sale's three parties, and charges each problem as the list did at that moment. Nobody reviews a party that they work for at that moment, though staff can change whom they themselves work for.
+- A review names its own sale's three parties, and charges each problem as the list did at that moment. Nobody reviews a party that they work for at that moment.
 - Only a reseller's own people record its sales, each with an active party of each kind, and the time at which it's saved. A sale is never removed or rewritten.
 - Each sale is saved with its buyer's details, which belong to its reseller. Their address gives that sale's mailbox.
-- Only the buyer, staff, or the reseller cancel a sale, the reseller only while it's less than 15 minutes old, and none is recorded as one of the others. No sale is both canceled and reviewed.
-- Only staff change the list, the parties and who works for them, or hide a comment.
+- Only the buyer, staff, or the reseller cancel a sale, and none is recorded as one of the others. The reseller can do so only while it's less than 15 minutes old. No sale is both canceled and reviewed.
+- Only staff change the list, the parties and who works for them, or hide a comment or an item.
+- Nobody who is staff or an admin is given a party. Anyone whom an earlier release saved as both stays so until either is cleared.
 - No problem is removed. Each change to one gets an entry in the history, which says truly what changed, who changed it and when, and is never rewritten.
 - Only a party's own people reply in its name, and only to a review whose stars it received.
 
-A server that refused everything would keep those too. So these say just when a call is accepted, and what it saves:
+`people.set_role` never makes someone staff or an admin while they have a party, and an invitation never has both.
+
+A server that refused everything would keep all of those too. So these say just when a call is accepted, and what it saves:
 - A sale is accepted from a reseller's people if all three parties are active, unless the account that's found for the buyer works for that shop. It's saved with the item, the buyer, the maker and the courier that were sent.
 - A review is accepted from the named buyer if they work for none of its parties, the sale is neither reviewed nor canceled, and they ticked from today's list. That list has every problem that isn't retired.
 - It's saved with the buyer's stars and comment, the time, and just the problems that they ticked, each under the party that their form's list gave it.
-- Whoever may cancel an open sale can, a party that received the stars can reply once, and staff can hide or show any comment.
+- Whoever may cancel an open sale can, a party that received the stars can reply once, and staff can hide or show any review's comment or item.
+- Staff can clear anyone's party and give any party to a member, unless it has changed since they looked. It's saved as they sent it.
 - A problem that staff add, edit, retire or restore is saved as they sent it, and no other problem changes. When those calls are accepted is only tested.
 
 These are proved of the figures:
@@ -45,6 +51,7 @@ These are proved of who is sent what:
 - `purchases.one` and `purchases.mine` send a buyer only their own sales, and `sales.one` and `sales.ledger` send a reseller's only to her people and the staff. Neither list leaves one out.
 - A buyer's saved name and address are only given out to staff and to that sale's reseller. The compiler checks that no other code reads them, but for the job that mails the buyer and the rule that compares their address with the sale's.
 - For anyone but staff, the words of a hidden comment make no difference to those four queries, even to a refusal (src/privacy.stet). That's also proved of the function that makes each review for a party's lists, but not of a whole page.
+- That function gives a hidden item only to staff, and what the item is makes no other difference to anyone else's review. It gives every other item as the sale has it. This too isn't proved of a whole page.
 
 Where the proofs stop:
 - They take Stet's store on trust. That no figure misses a review also assumes that the store has finished indexing it.
@@ -53,6 +60,7 @@ Where the proofs stop:
 
 ## What's checked at every change
 These aren't proved, but a change that broke one wouldn't be saved:
+- Nobody who works for a party is made staff or an admin, whichever mutation gives the role.
 - An account's mailbox comes from the address that it signs in with.
 - Only staff set someone else's name.
 
@@ -60,13 +68,14 @@ These aren't proved, but a change that broke one wouldn't be saved:
 - Everything on the page: its figures, lists, forms and messages, and that it sends what the buyer ticked.
 - Signing in, and that an address has to be confirmed. That two spellings of one give the same mailbox and find the same account, and that addresses which only look alike have different mailboxes.
 - That the pages of a party's two lists have each review once, newest first, and that the board has every party. They and the figures are compared with a plain tally.
-- That no other route gives away a hidden comment, and that none tells other members who a buyer is. These tests find each route by themselves, so they cover new ones too.
-- How the history is shown, removing a reply, that no two parties or problems read alike, and the mail.
-- That a party, an invitation and a person's workplace are saved as staff sent them.
+- That no other route gives away a hidden comment or item, and that none tells other members who a buyer is. These tests find each route by themselves, so they cover new ones too.
+- That the history's pages have each change once, newest first. How it's shown, removing a reply, that no two parties or problems read alike, and the mail.
+- That a party and an invitation are saved as staff sent them, and that an invitation which can't be mailed is refused.
+- That someone who was saved as both staff and a party's worker is marked, and can be made a member.
 - That each screen fits a phone with the longest texts, and that an unsent review comes back after Back or a reload.
-- People acting at once, lost replies, crashes and restarts. The built server is run with 2,000 sales.
+- People acting at once, lost replies, crashes and restarts. The built server is run with 2,000 sales and 2,000 changes to the list.
 
-No native speaker has read the Indonesian. The mail for joining, invitations and passwords is only in English. The lists of accounts, of parties, of one reseller's sales and of one buyer's purchases are each sent whole, so they'd need paging on the server beyond a few thousand rows. Before compression, 20,000 accounts come to 3.3 MB, and the ratings of 5,000 parties to 1 MB.
+No native speaker has read the Indonesian. The mail for joining, invitations and passwords is only in English. An address with letters such as é before its @ is accepted, but needs a mail relay that offers SMTPUTF8. The lists of accounts, of parties, of one reseller's sales and of one buyer's purchases are each sent whole, so they'd need paging on the server beyond a few thousand rows. Before compression, 20,000 accounts come to 3.3 MB, and the ratings of 5,000 parties to 1 MB.
 
 ## Reading the code
 - share/charging.stet is the rule for who receives a rating.
@@ -84,3 +93,5 @@ For a hosting service, run `stet release --verify --target x86_64-linux-gnu` and
 - DATA is the folder that it saves in, which has to be on a disk that lasts. After the first start, set DATA_THERE=1, so that it won't start empty if that disk is missing. Back it up with `out/backup --from FOLDER --to NEW_FOLDER`, and never with cp.
 - ADMIN_EMAIL and ADMIN_PASSWORD add an admin. Use an address that's yours, since its mail can reset the password. If no admin can sign in, a new address adds another.
 - SMTP is the mail relay's HOST:PORT, and SMTP_LOGIN is user:password@HOST if it needs a login. MAIL_FROM is the sender's address, and SITE_URL is where a mail's links lead.
+
+Once an item has been hidden, a release from before that was possible refuses the data, since it would show the item (`stet doc STORE-MIGRATIONS.back`).
