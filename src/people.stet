@@ -116,16 +116,18 @@ export mutation set_workplace(
     change.over((old db).workplaces.row(id)) returns typed and db.workplaces.row(id) == typed
   }
 
+  if tx.members.get(id) is none {
+    fail calls.not_found("That person no longer has an account.")
+  }
+
   party_id = change.over(db.workplaces.get(id))
   save_workplace(edit db, tx, id, party_id)
   party_id
 }
 
 fn save_workplace(edit db: State, tx: Tx, user_id: Str, party_id: Text?) {
-  member =
-    tx.members.get(user_id) else fail calls.not_found("That person no longer has an account.")
   if party_id is some(id) {
-    if member.role >= Role.staff.rank() {
+    if tx.members.get(user_id) is some(member) and member.role >= Role.staff.rank() {
       fail calls.invalid(
         "Staff and admins can't work for a partner. An admin has to clear their role first, by making them a member."
       )

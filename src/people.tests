@@ -96,7 +96,9 @@ test "a withdrawn invitation leaves nobody working for its reseller" with scenar
     shop = admin.send(Server.parties.add(:reseller, PartyDetails { name: "Warung Ann", town: "" }))
     admin.send(Server.people.invite("Ann", "ann@example.com", :member, shop))
     expect not admin.send(Server.setup.steps_left()).has(:invite_reseller)
-    admin.send(Server.people.withdraw(id_of(admin, "ann")))
+    id = id_of(admin, "ann")
+    admin.send(Server.people.withdraw(id))
+    expect admin.send(placing(id, shop, shop)) fails e and e.kind is :not_found
     expect admin.send(Server.setup.steps_left()).has(:invite_reseller)
   })
 }
