@@ -8,16 +8,28 @@ A *party* is a maker, a reseller or a courier. The screens call them *partners*.
 
 ### Reviews
 - Only the buyer who is named on a sale can review it.
-- A sale is reviewed only once. Nobody can change or remove the review, not even staff.
-- A party that answers for a ticked problem receives the buyer's rating, once, however many of its problems were ticked. The others receive nothing from that review.
+- A sale is reviewed only once. Nobody can change or remove what the buyer wrote, not even staff.
+- Every figure and list counts a review as its rulings have left it, or as the buyer ticked it if it has none.
+- A party that's charged with a problem receives the buyer's rating, once, however many problems it's charged with. The others receive nothing from that review.
 - A review with no problems counts for all three.
-- A review rates the parties of its own sale, and charges each problem as the staff's list did at that moment.
+- A review rates the parties of its own sale, and until a ruling says otherwise, charges each problem as the staff's list did when it was written.
 - Nobody reviews a sale in which the party that they work for took part.
 - A canceled sale is never reviewed, and a reviewed sale is never canceled.
-- Each review of a party's sales is either counted for it or charged to others, and never both, in its figures and its lists alike.
-- A party replies only to a review whose stars it received.
-- A hidden comment can be read only by staff, and not even by its author. The review's stars and problems still count.
-- A hidden item can be read only by staff, the sale's buyer and its reseller's people. The review's stars and problems still count.
+- Each review of a party's sales is either counted for it or charged to others, and never both, in its figures and its lists alike. A struck-out review is neither, and is in no figure.
+- A party replies only to a review whose stars it receives at that moment. A reply stays when the stars move.
+- A hidden comment can be read only by staff, and not even by its author. Hiding it changes no figure.
+- A hidden item can be read only by staff, the sale's buyer and its reseller's people. Hiding it changes no figure.
+
+### Disputes and rulings
+- Only someone who works for a party that now receives a review's stars disputes it, in that party's name. Each party does so once at most.
+- A dispute changes no figure. Only staff and its party's people can read it, or tell that it exists.
+- A dispute is open until the next ruling on its review, which answers every open one.
+- Only staff rule. Nobody rules on a review that they wrote or disputed, or while they work for one of its parties.
+- A ruling lets a review stand just as it was, charges it afresh, or strikes it out. A struck-out review's sale still can't be reviewed again or canceled.
+- A ruling is refused if another ruling or dispute has come since its form was opened.
+- Nothing changes or removes a dispute's reason or an earlier ruling.
+- Rulings don't change the list of problems, and changes to the list leave them alone.
+- Only staff see earlier rulings, and who made any ruling.
 
 ### Sales
 - Only someone who works for a reseller can record a sale, and only in that reseller's name.
@@ -38,11 +50,11 @@ A *party* is a maker, a reseller or a courier. The screens call them *partners*.
 | Who | Sees | Does |
 |-|-|-|
 | A visitor | The sign-in page | Joins, or signs in |
-| Anyone who is signed in | Every party's rating and reviews, without the buyers' names. The list of problems and its whole history | |
+| Anyone who is signed in | Every party's rating and reviews, without the buyers' names, and each review's latest ruling. The list of problems and its whole history | |
 | A buyer | The sales that name their address | Reviews each once, or cancels one that isn't theirs |
-| Someone who works for a party | The same as anyone | Replies to reviews that counted for that party |
+| Someone who works for a party | That party's disputes | Replies to reviews that count for that party, and disputes them |
 | Someone who works for a reseller | That reseller's sales, with the buyers' names and addresses | Records sales, and cancels one that's less than 15 minutes old |
-| Staff | Every reseller's sales, and every account | Keep the list and the parties, say who works for whom, cancel sales, hide comments and items, and remove replies |
+| Staff | Every reseller's sales, every account, and every dispute and ruling | Rule on reviews, keep the list and the parties, say who works for whom, cancel sales, hide comments and items, and remove replies |
 | An admin | The same as staff | Also gives out roles |
 
 ## Other rules
@@ -73,4 +85,12 @@ A *party* is a maker, a reseller or a courier. The screens call them *partners*.
 - A review shows every member what was sold, unless staff hide that item. The reseller and the staff can tell who wrote it.
 - An item is hidden, and shown again, apart from the comment. Staff still read it on the review, marked as hidden. For everyone else the review says that staff hid it, though the buyer and the reseller's people still see it as part of their own sale.
 - A party has at most one reply under a review. Once it's removed, by them or by staff, they can write another.
+- A dispute's reason and a ruling's note can't be blank, and have 600 characters at most. There's no deadline for either, and neither is mailed to anyone.
+- The staff's screen of disputes has each waiting review once, 10 at a time. A review has waited since the oldest of its open disputes.
+- A ruling that charges afresh may use today's list, and any problem that the buyer ticked or that any earlier ruling gave that review. It gives each problem once, to any one of the three parties, and keeps the words that the problem had on the day of the ruling.
+- The form for a ruling starts from the present charges. A struck-out review has none, so its form starts with nothing ticked.
+- When a ruling is refused because another ruling or dispute has come, the form shows what's new and keeps the note. It can then be sent again.
+- "Ruled on" has each review of a party's sales that has a ruling, once, latest ruling first, 10 at a time. In the other two lists a review keeps the place that its own date gives it.
+- Staff read a review's earlier rulings on the screen where they rule on it, even if they may not rule on that one.
+- A struck-out review is marked on its card, in its buyer's purchases and in its reseller's sales.
 - The buyer is mailed a link when the sale is recorded, unless it's canceled or reviewed before the mail goes.
