@@ -44,7 +44,7 @@ pub proof fn counted_or_kept_off(db: State, party_id: Text, id: Text, review: Re
 pub proof fn problems_are_counted(db: State, key: (Text, Text, Int), id: Text, review: Review) {
   require db.reviews.row(id) == review and is_indexed(db, id)
   claim db.reviews.rows_with(it => it.complaints, key).has(id)
-    == (review.parties.has(key.0) and review.charges(key.1, key.2))
+    == (review.parties.has(key.0) and review.is_charged_with(key.1, key.2))
 }
 
 // This is true of every saved review, since `add_keys` gives each to someone. It has to be required

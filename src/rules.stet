@@ -7,14 +7,18 @@ fn is_by_staff(tx: Tx) -> Bool { tx.role >= Role.staff.rank() }
 // ## Reviews
 
 fn reviewed_by_buyers(before: State, after: State, tx: Tx) -> Bool {
-  after.reviews.all_changes(before.reviews, (id, _, _) => {
-    before.sales.get(id) is some(sale) and before.mailboxes.get(tx.user_id) == sale.buyer
+  after.reviews.all_changes(before.reviews, (id, was, _) => {
+    was is not none
+      or (before.sales.get(id) is some(sale) and before.mailboxes.get(tx.user_id) == sale.buyer)
   })
 }
 
 fn reviews_stay(before: State, after: State) -> Bool {
   // A review is saved under its sale's id, so a second one would have to replace the first.
-  after.reviews.all_old_rows(before.reviews, _ => false)
+  after.reviews.all_changes(before.reviews, (_, was, review) => {
+    written = was else return true
+    review == Review { ..written, ruling: review?.ruling }
+  })
 }
 
 fn reviewed_by_outsiders(before: State, after: State, tx: Tx) -> Bool {
@@ -29,7 +33,7 @@ fn reviewed_by_outsiders(before: State, after: State, tx: Tx) -> Bool {
 fn reviews_match_sales(before: State, after: State) -> Bool {
   after.reviews.all_changes(
     before.reviews,
-    (id, _, review) => review?.parties == after.sales.get(id)?.parties,
+    (id, was, review) => was is not none or review?.parties == after.sales.get(id)?.parties,
   )
 }
 
@@ -60,6 +64,61 @@ fn replies_follow_stars(before: State, after: State) -> Bool {
       review.parties.of(kind) == party_id and review.stars_for(kind) is not none
     })
   })
+}
+
+// ## Rulings
+
+// Tests each ruling that the change made, with its sale's id and its review as that was before. A
+// review can't begin with a ruling, or lose one.
+inline fn all_new_rulings(
+  before: State,
+  after: State,
+  rule: fn(Text, Review, Ruling) -> Bool,
+) -> Bool {
+  after.reviews.all_changes(before.reviews, (id, was, review) => {
+    was?.ruling == review?.ruling
+      or (was is some(earlier) and review?.ruling is some(ruling) and rule(id, earlier, ruling))
+  })
+}
+
+fn staff_make_rulings(before: State, after: State, tx: Tx) -> Bool {
+  all_new_rulings(before, after, (_, _, ruling) => {
+    is_by_staff(tx) and ruling.staff_id == tx.user_id and ruling.at == tx.now
+  })
+}
+
+fn ruled_by_outsiders(before: State, after: State, tx: Tx) -> Bool {
+  own = before.workplaces.get(tx.user_id)
+  all_new_rulings(before, after, (id, review, _) => {
+    ids = review.parties
+    before.sales.get(id) is some(sale)
+      and before.mailboxes.get(tx.user_id) != sale.buyer
+      and own != ids.maker
+      and own != ids.reseller
+      and own != ids.courier
+  })
+}
+
+fn rulings_follow_verdicts(before: State, after: State) -> Bool {
+  all_new_rulings(before, after, (_, review, ruling) => match ruling.verdict {
+    :stand => ruling.charges == review.charges()
+    :charge => ruling.charges is not none
+    :strike => ruling.charges is none
+  })
+}
+
+// The ruling that a new one replaces goes to `earlier_rulings`, and nothing else changes those.
+fn rulings_stay(before: State, after: State) -> Bool {
+  all_new_rulings(before, after, (id, review, _) => {
+    replaced = review.ruling else return true
+    after.earlier_rulings.get((id, replaced.id)) == replaced
+  })
+    and after.earlier_rulings.all_changes(before.earlier_rulings, ((id, ruling_id), was, kept) => {
+      was is none
+        and kept?.id == ruling_id
+        and kept == before.reviews.get(id)?.ruling
+        and kept != after.reviews.get(id)?.ruling
+    })
 }
 
 // ## Sales
@@ -106,7 +165,7 @@ fn sales_stay(before: State, after: State) -> Bool {
 
 fn canceling_is_final(before: State, after: State) -> Bool {
   State { cancellations, reviews, .. } = after
-  reviews.all_changes(before.reviews, (id, _, _) => not cancellations.has(id))
+  reviews.all_changes(before.reviews, (id, was, _) => was is not none or not cancellations.has(id))
     and cancellations.all_changes(
       before.cancellations,
       (id, was, _) => was is none and not reviews.has(id),

@@ -1,50 +1,84 @@
-// A review as it's saved, and the indexes from which ratings are counted.
+// A review and its ruling as they're saved, and the indexes from which ratings are counted.
 part of state
 
-// A ticked problem, as the list had it at the time.
+// A problem that a buyer ticked or a ruling gave, with the words that it had at the time.
 pub data Complaint { problem_id: Text, wording: Wording, charged_to: PartyKind }
 
-// It has its own copy of the sale's `parties`, so that it can be indexed by them.
+pub type Verdict = stand | charge | strike
+
+// `charges` is how the ruling left its review, and is none if that's struck out. So the latest
+// ruling is all that a figure needs. A later ruling's id sorts after an earlier one's.
+pub data Ruling {
+  id: Text,
+  verdict: Verdict,
+  charges: List<Complaint>?,
+  note: Note,
+  staff_id: Text,
+  at: Moment,
+}
+
+// It has its own copy of the sale's `parties`, and the latest `ruling`, so that it can be indexed
+// by them. The rest is the buyer's.
 pub data Review {
   parties: Trio<Text>,
   stars: Stars,
   complaints: List<Complaint>,
   comment: Comment,
   written_at: Moment,
+  ruling: Ruling? = none,
+}
+
+// Returns how it's charged now, or none if it's struck out.
+pub fn Review.charges(self) -> List<Complaint>? {
+  claim if @is_struck_out() { result is none } else { result is some(all) and all == @in_force() }
+
+  if @ruling is some(ruling) { ruling.charges } else { @complaints }
 }
 
 pub fn Review.stars_for(self, party: PartyKind) -> Stars? {
-  spec is_charged = any complaint in @complaints { complaint.charged_to == party }
-  claim if is_charged or @complaints.size == 0 { result == some(@stars) } else { result is none }
+  claim if @counts_for(party) { result == some(@stars) } else { result is none }
 
-  charging.stars_for(party, @stars, @complaints.map(complaint => complaint.charged_to))
+  charges = try @charges()
+  charging.stars_for(party, @stars, charges.map(complaint => complaint.charged_to))
 }
 
-// The brief's rule, for proofs: a party is owed a review of its sale if it answers for a ticked
-// problem, or if nothing was ticked.
+// The brief's rule, for proofs: a party is owed a review of its sale if it's charged with a
+// problem, or if nobody is, unless the review is struck out.
 pub spec fn Review.is_owed_to(self, party_id: Text) -> Bool {
   (@parties.maker == party_id and @counts_for(:maker))
     or (@parties.reseller == party_id and @counts_for(:reseller))
     or (@parties.courier == party_id and @counts_for(:courier))
 }
 
-// The review is of this party's sale, and only others answer for what was ticked.
+// The review is of this party's sale, and only others are charged.
 pub spec fn Review.is_kept_off(self, party_id: Text) -> Bool {
-  (@parties.maker == party_id and not @counts_for(:maker))
-    or (@parties.reseller == party_id and not @counts_for(:reseller))
-    or (@parties.courier == party_id and not @counts_for(:courier))
+  not @is_struck_out()
+    and ((@parties.maker == party_id and not @counts_for(:maker))
+      or (@parties.reseller == party_id and not @counts_for(:reseller))
+      or (@parties.courier == party_id and not @counts_for(:courier)))
 }
 
 spec fn Review.counts_for(self, kind: PartyKind) -> Bool {
-  @complaints.size == 0 or any it in @complaints { it.charged_to == kind }
+  not @is_struck_out()
+    and (@in_force().size == 0 or any it in @in_force() { it.charged_to == kind })
 }
 
 // `kind` is a PartyKind's number, as in the index.
-pub spec fn Review.charges(self, problem_id: Text, kind: Int) -> Bool {
-  any it in @complaints { it.problem_id == problem_id and Int(it.charged_to) == kind }
+pub spec fn Review.is_charged_with(self, problem_id: Text, kind: Int) -> Bool {
+  any it in @in_force() { it.problem_id == problem_id and Int(it.charged_to) == kind }
 }
 
-// Each key begins with the id of one of the review's three parties.
+pub spec fn Review.is_struck_out(self) -> Bool {
+  @ruling is some(ruling) and ruling.charges is none
+}
+
+// The problems as its rulings have left them, or as the buyer ticked them if it has none.
+pub spec fn Review.in_force(self) -> List<Complaint> {
+  ruling = @ruling else return @complaints
+  ruling.charges else []
+}
+
+// Each key begins with the id of one of the review's three parties. A struck-out review has none.
 pub data ReviewIndexes {
   received: store.Index<(Text, Int)>,  // with the stars, if the party received them
   spared: store.Index<(Text, Int)>,  // with the stars, if it didn't
@@ -74,7 +108,7 @@ pub ReviewIndexes is store.Indexes<Text, Review> {
     claim every key: (Text, Text, Int) {
       @complaints.has(key)
         == (old @complaints.has(key)
-          or (review.parties.has(key.0) and review.charges(key.1, key.2)))
+          or (review.parties.has(key.0) and review.is_charged_with(key.1, key.2)))
     }
 
     @add_party(review, :maker)
@@ -93,10 +127,11 @@ fn ReviewIndexes.add_party(edit self, review: Review, kind: PartyKind) {
   claim every key: (Text, Text, Int) {
     @complaints.has(key)
       == (old @complaints.has(key)
-        or (key.0 == review.parties.of(kind) and review.charges(key.1, key.2)))
+        or (key.0 == review.parties.of(kind) and review.is_charged_with(key.1, key.2)))
   }
 
   party_id = review.parties.of(kind)
+  charges = review.charges() else return
   if review.stars_for(kind) is some(stars) {
     @received.add((party_id, stars))
   } else {
@@ -104,7 +139,7 @@ fn ReviewIndexes.add_party(edit self, review: Review, kind: PartyKind) {
   }
 
   @timeline.add((party_id, review.stars_for(kind) is not none, review.written_at))
-  for it in review.complaints {
+  for it in charges {
     @complaints.add((party_id, it.problem_id, Int(it.charged_to)))
   }
 }

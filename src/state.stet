@@ -27,6 +27,9 @@ pub type Comment = Text where it.char_count() <= 600, "Keep the comment to 600 c
 pub type ReplyText = Text
   where not it.is_blank() and it.char_count() <= 600, "Write a reply of up to 600 characters."
 
+pub type Note = Text
+  where not it.is_blank() and it.char_count() <= 600, "Write a note of up to 600 characters."
+
 pub data Party { kind: PartyKind, name: Name, town: Town, is_paused: Bool = false }
 
 // A kind of problem that buyers can tick, until it's retired.
@@ -80,6 +83,8 @@ pub type State {
   pub hidden_comments: store.Table<Text, Text> = store.Table(),
   // Who hid each review's item that's hidden, by the sale's id.
   pub hidden_items: store.Table<Text, Text> = store.Table(),
+  // Each ruling that a later one has replaced, by the sale's id and its own.
+  pub earlier_rulings: store.Table<(Text, Text), Ruling> = store.Table(),
 }
 
 // Returns what ticking this problem would put in a review now, or none if it can't be ticked.
@@ -159,6 +164,26 @@ pub State is saved_state.Stored {
     kept_charges =
       tx.keeps_rule("each problem is charged as the list says", reviews_follow_list(before, after))
     proved require kept_charges
+
+    kept_rulers =
+      tx.keeps_rule("only staff rule, in their own name", staff_make_rulings(before, after, tx))
+    proved require kept_rulers
+
+    kept_neutral = tx.keeps_rule(
+      "nobody rules on a review in which they have a part",
+      ruled_by_outsiders(before, after, tx),
+    )
+    proved require kept_neutral
+
+    kept_verdicts = tx.keeps_rule(
+      "a ruling leaves its review as its verdict says",
+      rulings_follow_verdicts(before, after),
+    )
+    proved require kept_verdicts
+
+    kept_rulings =
+      tx.keeps_rule("a ruling is never changed or removed", rulings_stay(before, after))
+    proved require kept_rulings
 
     kept_replies = tx.keeps_rule(
       "only a party's own people reply in its name",

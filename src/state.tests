@@ -339,3 +339,121 @@ test "only staff hide an item, in their own name" {
   expect broken_from(before, "staff", db => db.hidden_items.remove("coffee")) == ""
   expect broken_from(before, "sari", db => db.hidden_items.remove("coffee")) == rule
 }
+
+// ## Rulings
+
+const struck = Ruling {
+  id: "1",
+  verdict: :strike,
+  charges: none,
+  note: "Not a real sale",
+  staff_id: "staff",
+  at: Moment.epoch(),
+}
+
+const packing = Complaint { ..lateness, charged_to: :maker }
+const recharged = Ruling { ..struck, id: "2", verdict: :charge, charges: [packing] }
+
+fn ruled(ruling: Ruling?) -> Review { Review { ..two_stars, ruling } }
+
+fn struck_state() -> State {
+  var sample = sample_state()
+  sample.reviews.put("coffee", ruled(struck))
+  sample
+}
+
+// Replaces `struck` with this ruling.
+fn rule_again(edit db: State, ruling: Ruling, kept: Ruling = struck) {
+  db.reviews.put("coffee", ruled(ruling))
+  db.earlier_rulings.put(("coffee", kept.id), kept)
+}
+
+// What the maker, the reseller and the courier receive, with 0 for nothing.
+fn shares(review: Review) -> List<Int> {
+  PartyKind.all.map(kind => Int(review.stars_for(kind) else 0))
+}
+
+expect shares(ruled(none)) == [0, 0, 2]
+expect shares(ruled(recharged)) == [2, 0, 0]
+expect shares(ruled(Ruling { ..recharged, charges: [] })) == [2, 2, 2]
+expect shares(ruled(struck)) == [0, 0, 0]
+
+test "only staff rule, in their own name" {
+  rule = "only staff rule, in their own name"
+  expect broken_by("staff", db => db.reviews.put("coffee", ruled(struck))) == ""
+  user = each("dewi", "joko", "budi", "")
+  expect broken_by(user, db => db.reviews.put("coffee", ruled(Ruling { ..struck, staff_id: user })))
+    == rule
+  for forged in [
+    Ruling { ..struck, staff_id: "ann" },
+    Ruling { ..struck, at: Moment.epoch() - 1h },
+  ] {
+    expect broken_by("staff", db => db.reviews.put("coffee", ruled(forged))) == rule
+  }
+
+  expect broken_by("dewi", db => db.reviews.put("sambal", ruled(struck))) == rule
+  expect broken_from(struck_state(), "staff", db => db.reviews.put("coffee", two_stars)) == rule
+}
+
+test "a ruling changes nothing that the buyer wrote" {
+  review = ruled(recharged)
+  changed = each(
+    Review { ..review, stars: 5 },
+    Review { ..review, complaints: [packing] },
+    Review { ..review, comment: "Fine." },
+    Review { ..review, written_at: Moment.epoch() + 1h },
+    Review { ..review, parties: Trio { ..sambal.parties, courier: "another" } },
+  )
+  expect broken_by("staff", db => db.reviews.put("coffee", changed))
+    == "a sale is reviewed once, and for good"
+}
+
+test "nobody rules on a review in which they have a part" {
+  var before = sample_state()
+  if each(true, false) {
+    before.mailboxes.put("staff", sambal.buyer)
+  } else {
+    before.workplaces.put("staff", each("maker", "reseller", "courier"))
+  }
+
+  expect broken_from(before, "staff", db => db.reviews.put("coffee", ruled(struck)))
+    == "nobody rules on a review in which they have a part"
+}
+
+test "a ruling leaves its review as its verdict says" {
+  rule = "a ruling leaves its review as its verdict says"
+  (verdict, charges): (Verdict, List<Complaint>?) =
+    (each(:stand, :charge, :strike), each(none, [], [lateness], [packing]))
+  ruling = Ruling { ..recharged, verdict, charges }
+  (fits_first, fits_after_strike) = match verdict {
+    :stand => (charges == [lateness], charges is none)
+    :charge => (charges is not none, charges is not none)
+    :strike => (charges is none, charges is none)
+  }
+
+  expect broken_by("staff", db => db.reviews.put("coffee", ruled(ruling)))
+    == if fits_first { "" } else { rule }
+  expect broken_from(struck_state(), "staff", db => rule_again(edit db, ruling))
+    == if fits_after_strike { "" } else { rule }
+}
+
+test "a ruling is never changed or removed" {
+  (rule, reworded) = ("a ruling is never changed or removed", Ruling { ..struck, note: "Hm." })
+  var before = struck_state()
+  expect broken_from(before, "staff", db => db.reviews.put("coffee", ruled(recharged))) == rule
+  expect broken_from(before, "staff", db => db.reviews.put("coffee", ruled(reworded))) == rule
+  expect broken_from(before, "staff", db => rule_again(edit db, recharged, kept: reworded)) == rule
+  expect broken_from(before, "staff", db => db.earlier_rulings.put(("coffee", "1"), struck)) == rule
+
+  rule_again(edit before, recharged)
+  expect broken_from(before, "staff", db => db.earlier_rulings.remove(("coffee", "1"))) == rule
+  expect broken_from(before, "staff", db => db.earlier_rulings.put(("coffee", "1"), reworded))
+    == rule
+}
+
+test "the right to reply follows a ruling" {
+  var before = sample_state()
+  before.reviews.put("coffee", ruled(each(struck, recharged)))
+  expect broken_from(before, "joko", db => db.replies.put(("coffee", "courier"), apology))
+    == "a party only replies to a review whose stars it received"
+}
