@@ -1,6 +1,6 @@
 // Who may see and do what. Queries and mutations ask here, and don't test the user themselves.
 import calls { CallError }
-import server/backend { User }
+import server/backend { Staff, User }
 import server/private_rows
 import ../share/party_kinds { PartyKind }
 import ./roles { Role }
@@ -168,4 +168,20 @@ pub fn may_reply(db: State, user: User, review_id: Str) -> Bool {
 
 pub fn may_remove_reply(db: State, user: User, party_id: Str) -> Bool {
   is_staff(user) or works_for(db, user, party_id)
+}
+
+// ## Rulings
+
+// Returns why this member of staff may not rule on the review, or none if they may.
+pub fn ruling_refusal(db: State, staff: Staff, review_id: Str) -> CallError? {
+  reviewed = db.sales.get(review_id) else panic("a sale is never removed")
+  if db.mailboxes.get(staff.id) == reviewed.buyer {
+    return calls.forbidden("You wrote this review, so you can't rule on it.")
+  }
+
+  if db.workplaces.get(staff.id) is some(party_id) and review(db, review_id).parties.has(party_id) {
+    return calls.forbidden("You work for one of this sale's partners, so you can't rule on it.")
+  }
+
+  none
 }

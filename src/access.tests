@@ -6,10 +6,11 @@ import ../share/party_kinds { Trio }
 import ../share/wording { Wording }
 import ./account { joined, signed_in }
 import ./main { play }
-import ./market { Market, add_party, new_sale, open_market, reviewing }
+import ./market { Market, add_party, new_sale, open_market, reviewing, ruling }
 import ./people { id_of, invited, placing }
 import ./problems { ProblemDetails }
 import ./roles { Role }
+import ./rulings
 import ./sales
 import ./replies { first_reply }
 import ./reviews { all_pages }
@@ -194,6 +195,7 @@ fn set_up_users(name: Str) -> Customer {
     Server.replies.remove(Seen.of(first_reply(buyer, reviewed) else panic("it was added")))
   )
   seller.send(Server.replies.add(reviewed, "Sorry."))
+  admin.send(ruling(admin, reviewed, :stand))
   _ = seller.send(Server.sales.record(new_sale(ids, "buyer-{name}", "Tea for {name}")))
   Customer {
     people: [buyer, seller],
@@ -209,6 +211,7 @@ fn set_up_users(name: Str) -> Customer {
       "/_calls/problems/set_retired",
       "/_calls/reviews/set_hidden",
       "/_calls/reviews/set_item_hidden",
+      "/_calls/rulings/*",
       "/_calls/setup/*",
     ],
     refused: [(signed_out, "/_calls/account/me"), (clerk, only_for_admins)],

@@ -9,6 +9,8 @@ import ./parties { PartyDetails }
 import ./people { invited }
 import ./problems { listed }
 import ./purchases { NewReview }
+import ./ratings
+import ./rulings { Charge, Decision, Note }
 import ./sales { NewSale }
 import ./state { Comment, Item, Name, Town }
 
@@ -67,4 +69,31 @@ pub fn Market.reviewed(
   id = @sell("dewi", item)
   dewi.send(reviewing(dewi, id, stars, ticked, comment))
   id
+}
+
+// Returns the call that this member of staff's page would make now.
+pub fn ruling(staff: TestClient, id: Str, decision: Decision, note: Note = "Checked.") -> ExportCall<()> {
+  Server.rulings.rule(Seen.of(staff.send(Server.rulings.case(id)).version), decision, note)
+}
+
+// `charges` has problems' English words.
+pub fn charging_to(member: TestClient, charges: [(Str, PartyKind)]) -> Decision {
+  :charge(charges.map(((words, charged_to)) => Charge { problem_id: listed(member, words).id, charged_to }))
+}
+
+pub fn Market.rule(self, id: Str, decision: Decision, note: Note = "Checked.") {
+  @admin.send(ruling(@admin, id, decision, note))
+}
+
+pub fn Market.charge(self, id: Str, charges: [(Str, PartyKind)], note: Note = "Checked.") {
+  @rule(id, charging_to(@admin, charges), note)
+}
+
+// The maker's, the reseller's and the courier's, as in "4.5 from 8, 0 kept off".
+pub fn Market.figures(self) -> List<Text> {
+  PartyKind.all.map(kind => {
+    standing = @sari.send(Server.ratings.scorecard(@ids.of(kind))).standing
+    rating = standing.rating.tenths().map(it => Text("{it / 10}.{it % 10}")) else "none"
+    Text("{rating} from {standing.rating.review_count()}, {standing.spared.review_count()} kept off")
+  })
 }

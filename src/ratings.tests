@@ -20,6 +20,10 @@ table Trouble | words: Str                 | usually: PartyKind {
 type Step =
   | review(stars: Stars, ticked: List<Trouble>, by_rival: Bool)
   | move(trouble: Trouble, to: PartyKind)
+  | rule(which: u8, fate: Fate)
+
+// If a problem is there twice, the last one counts.
+type Fate = stand | charge(List<(Trouble, PartyKind)>) | strike
 
 type Steps = List<Step> where it.size <= 12
 
@@ -34,12 +38,30 @@ test "the tally also matches when both of a party's lists run to several pages" 
   check_against_tally(List.filled_by(41, i => Step.review(1 + i % 5, ticks[i % 4], i % 7 == 0)))
 }
 
-// What one review meant for one party. `charges` has who answered for each problem at the time.
+test "the tally also matches when reviews on several pages are ruled on, and ruled on again" {
+  set_time_limit(5m)
+  fates: [Fate] = [
+    :strike,
+    :charge([(:late, :maker)]),
+    :stand,
+    :charge([]),
+    :charge([(:stale, :courier), (:late, :reseller)]),
+  ]
+  reviews = List.filled_by(
+    24,
+    i => Step.review(1 + i % 5, if i % 3 == 0 { [:late] } else { [] }, i % 7 == 0),
+  )
+  check_against_tally(reviews + List.filled_by(36, i => Step.rule(u8(i * 7 % 24), fates[i % 5])))
+}
+
+// What one review meant for one party. `charges` has who is charged with each problem.
 data Mark {
   party_id: Text,
+  kind: PartyKind,
   sale_id: Text,
   stars: Stars,
   is_counted: Bool,
+  is_struck: Bool = false,
   charges: List<(Text, PartyKind?)>,
 }
 
@@ -57,6 +79,29 @@ fn check_against_tally(steps: [Step]) {
           move_problem(market.admin, trouble.words, to)
           answers[trouble] = to
         }
+        :rule(which, fate) => {
+          if marks.is_empty() { continue }
+          id = copy marks[Int(which) % (marks.size / 3) * 3].sale_id
+          match fate {
+            :stand => market.rule(id, :stand)
+            :strike => {
+              market.rule(id, :strike)
+              for edit mark in marks {
+                if mark.sale_id == id { mark.is_struck = true }
+              }
+            }
+            :charge(chosen) => {
+              charged = Map.of(chosen, it => it)
+              market.charge(id, charged.map((trouble, kind) => (trouble.words, kind)))
+              for edit mark in marks {
+                if mark.sale_id != id { continue }
+                mark.is_struck = false
+                mark.is_counted = charged.size == 0 or charged.values().has(mark.kind)
+                mark.charges = charged.map((trouble, kind) => (Text(trouble.words), some(kind)))
+              }
+            }
+          }
+        }
         :review(stars, ticked, by_rival) => {
           ids = if by_rival { Trio { ..market.ids, courier: rival } } else { market.ids }
           id = market.sari.send(Server.sales.record(new_sale(ids, "dewi")))
@@ -68,7 +113,14 @@ fn check_against_tally(steps: [Step]) {
           ] {
             is_blameless = ticked.size > 0 and ticked.all(trouble => answers.get(trouble) != kind)
             charges = ticked.map(trouble => (Text(trouble.words), copy answers.get(trouble)))
-            marks.push(Mark { party_id, sale_id: id, stars, is_counted: not is_blameless, charges })
+            marks.push(Mark {
+              party_id,
+              kind,
+              sale_id: id,
+              stars,
+              is_counted: not is_blameless,
+              charges,
+            })
           }
         }
       }
@@ -80,7 +132,11 @@ fn check_against_tally(steps: [Step]) {
     board = dewi.send(Server.ratings.board())
     expect board.size == 4
     for standing in board {
-      check_party(dewi, standing, marks.filter(it => it.party_id == standing.party.id))
+      check_party(
+        dewi,
+        standing,
+        marks.filter(it => it.party_id == standing.party.id and not it.is_struck),
+      )
     }
   })
 }

@@ -12,6 +12,7 @@ import ./replies
 import ./reset
 import ./review_mail
 import ./reviews
+import ./rulings
 import ./sales
 import ./setup
 import ./state { database }
@@ -34,6 +35,7 @@ pub fn add(edit router: backend.Router) {
   replies.add_routes(edit router)
   reset.add_routes(edit router)
   reviews.add_routes(edit router)
+  rulings.add_routes(edit router)
   sales.add_routes(edit router)
   setup.add_routes(edit router)
   backend.add_sign_out(edit router, database)

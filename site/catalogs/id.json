@@ -365,5 +365,10 @@
   "text: You've already been invited. To choose a password, open the link in your invitation. If that's lost or has expired, ask to be invited again.": "Anda sudah diundang. Untuk memilih kata sandi, buka tautan dalam undangan Anda. Jika hilang atau kedaluwarsa, mintalah diundang lagi.",
   "text: You've already reviewed this purchase.": "Anda sudah mengulas pembelian ini.",
   "text: Your account has been created. Please sign in.": "Akun Anda sudah dibuat. Silakan masuk.",
-  "text: The list of problems has just changed. Check who gets your stars, and send it again.": "Daftar masalah baru saja berubah. Periksa penerima bintang Anda, lalu kirim lagi."
+  "text: The list of problems has just changed. Check who gets your stars, and send it again.": "Daftar masalah baru saja berubah. Periksa penerima bintang Anda, lalu kirim lagi.",
+  "text: Write a note of up to 600 characters.": "Tulis catatan, paling banyak 600 karakter.",
+  "text: Another ruling or dispute has come. Read it, and then send yours again.": "Ada putusan atau sanggahan baru. Baca dulu, lalu kirim lagi putusan Anda.",
+  "text: Each problem goes to just one partner.": "Setiap masalah hanya ditanggung satu mitra.",
+  "text: You wrote this review, so you can't rule on it.": "Anda menulis ulasan ini, jadi tidak bisa memutuskannya.",
+  "text: You work for one of this sale's partners, so you can't rule on it.": "Anda bekerja pada salah satu mitra penjualan ini, jadi tidak bisa memutuskannya."
 }

@@ -1,0 +1,93 @@
+// Staff rule on a review. Every member is sent its latest ruling by reviews.stet, and only staff
+// are sent the rest.
+import calls { Seen }
+import server/backend { Staff, Tx, User }
+import ../share/party_kinds { PartyKind }
+import ./access
+import ./problems { Problem }
+import ./state { Complaint, Ruling, State }
+
+pub type Note = state.Note
+
+pub data Charge { problem_id: Text, charged_to: PartyKind }
+pub type Decision = stand | charge(List<Charge>) | strike
+
+// What has come so far for one review. A ruling is refused if more has come since.
+pub data Version { review_id: Text, ruling_id: Text? }
+
+// `problems` has those that a ruling may give the review.
+pub data Case { version: Version, problems: List<Problem> }
+
+export query case(_staff: Staff, db: State, id: Text) -> Case {
+  review = access.review(db, id)
+  Case { version: version_of(id, review), problems: chargeable(db, id, review) }
+}
+
+fn version_of(id: Str, review: state.Review) -> Version {
+  Version { review_id: id, ruling_id: review.ruling?.id }
+}
+
+// Gives the oldest first.
+fn all_rulings(db: State, id: Str, review: state.Review) -> List<Ruling> {
+  var found = db.earlier_rulings.all().under(id).values()
+  if review.ruling is some(latest) { found.push(latest) }
+  found
+}
+
+// Today's list, and any problem that the buyer ticked or a ruling gave this review.
+fn chargeable(db: State, id: Str, review: state.Review) -> List<Problem> {
+  rulings = all_rulings(db, id, review)
+  problems.all(db).filter(problem => {
+    not problem.is_retired
+      or has_problem(review.complaints, problem.id)
+      or rulings.any(it => it.charges is some(charges) and has_problem(charges, problem.id))
+  })
+}
+
+fn has_problem(complaints: [Complaint], problem_id: Str) -> Bool {
+  complaints.any(it => it.problem_id == problem_id)
+}
+
+export mutation rule(
+  staff: Staff,
+  edit db: State,
+  edit tx: Tx,
+  seen: Seen<Version>,
+  decision: Decision,
+  note: Note,
+) {
+  id = seen.value.review_id
+  review = access.review(db, id)
+  if access.ruling_refusal(db, staff, id) is some(refusal) { fail refusal }
+  seen.check_unchanged(
+    version_of(id, review),
+    message: "Another ruling or dispute has come. Read it, and then send yours again.",
+  )
+
+  (verdict, charges): (state.Verdict, List<Complaint>?) = match decision {
+    :stand => (:stand, review.charges())
+    :charge(chosen) => (:charge, complaints_for(chargeable(db, id, review), chosen))
+    :strike => (:strike, none)
+  }
+
+  if review.ruling is some(replaced) { db.earlier_rulings.insert((id, replaced.id), replaced) }
+  ruling = Ruling { id: tx.new_id(), verdict, charges, note, staff_id: tx.user_id, at: tx.now }
+  db.reviews.put(id, state.Review { ..review, ruling })
+}
+
+// Gives each chosen problem its present words.
+fn complaints_for(offered: [Problem], chosen: [Charge]) -> List<Complaint> {
+  var complaints = List<Complaint>()
+  for charge in chosen {
+    Charge { problem_id, charged_to } = charge
+    problem = offered.first_where(it => it.id == problem_id)
+      else fail calls.invalid("That problem isn't on the list.")
+    if has_problem(complaints, problem_id) {
+      fail calls.invalid("Each problem goes to just one partner.")
+    }
+
+    complaints.push(Complaint { problem_id, wording: problem.details.wording, charged_to })
+  }
+
+  complaints
+}

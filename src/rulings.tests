@@ -1,0 +1,89 @@
+import server/scenarios { TestClient }
+import ../share/party_kinds { Trio }
+import ./account { joined }
+import ./main { play }
+import ./market { Market, open_market, reviewing, ruling }
+import ./people { invited }
+import ./problems { listed, move_problem, retire }
+import ./ratings
+import ./replies
+import ./reviews { all_pages }
+import ./sales
+
+with scenarios
+
+test "a ruling may keep a retired problem that the buyer ticked, and can't add another" {
+  play(() => {
+    market = open_market()
+    id = market.reviewed(joined("dewi"), 2, ["Arrived late"])
+    for words in ["Arrived late", "Never arrived"] { retire(market.admin, words) }
+    expect market.charge(id, [("Arrived late", :courier), ("Never arrived", :courier)]) fails e
+      and e.message == "That problem isn't on the list."
+    expect market.admin.send(Server.rulings.case(id)).version.ruling_id is none
+
+    market.charge(id, [("Arrived late", :courier), ("Stale or expired", :maker)])
+    expect market.figures()
+      == ["2.0 from 1, 0 kept off", "none from 0, 1 kept off", "2.0 from 1, 0 kept off"]
+  })
+}
+
+test "a retired problem that any earlier ruling gave a review can come back, on just that review" {
+  play(() => {
+    (market, dewi) = (open_market(), joined("dewi"))
+    (id, other) = (market.reviewed(dewi, 2), market.reviewed(dewi, 4))
+    market.charge(id, [("Never arrived", :courier)])
+    retire(market.admin, "Never arrived")
+    for _ in 0..each(0, 2) { market.rule(id, :strike) }
+
+    expect market.charge(other, [("Never arrived", :maker)]) fails e and e.kind is :invalid
+    market.charge(id, [("Never arrived", :maker)])
+    expect market.figures()
+      == ["3.0 from 2, 0 kept off", "4.0 from 1, 1 kept off", "4.0 from 1, 1 kept off"]
+  })
+}
+
+test "a ruling gives a problem to just one party, and is only made on a review" {
+  play(() => {
+    market = open_market()
+    id = market.reviewed(joined("dewi"), 2)
+    expect market.charge(id, [
+      ("Arrived late", :courier), ("Arrived late", each(:courier, :maker)),
+    ]) fails e and e.message == "Each problem goes to just one partner."
+    unreviewed = Version {
+      ..market.admin.send(Server.rulings.case(id)).version,
+      review_id: market.sell("dewi"),
+    }
+
+    expect market.admin.send(Server.rulings.rule(Seen.of(unreviewed), :strike, "No.")) fails e
+      and e.kind is :not_found
+  })
+}
+
+test "a struck-out review stays so if it's let stand, takes no reply, and keeps its sale closed" {
+  play(() => {
+    (market, dewi) = (open_market(), joined("dewi"))
+    id = market.reviewed(dewi, 5)
+    for decision in [Decision.strike, :stand] {
+      market.rule(id, decision)
+      expect market.figures() == List.filled(3, Text("none from 0, 0 kept off"))
+      expect market.sari.send(Server.replies.add(id, "Thanks!")) fails e and e.kind is :forbidden
+      expect dewi.send(reviewing(dewi, id, 5)) fails e and e.kind is :invalid
+      for member in [dewi, market.sari, market.admin] {
+        expect member.send(Server.sales.cancel(id)) fails e and e.kind is :invalid
+      }
+    }
+  })
+}
+
+test "nobody rules on a review that they wrote, or unless they're staff" {
+  play(() => {
+    (market, (dewi, _)) = (open_market(), invited("dewi", :staff))
+    call = ruling(market.admin, market.reviewed(dewi, 4), :strike)
+    for member in [dewi, market.sari, joined("bo")] {
+      expect member.send(call) fails e and e.kind is :forbidden
+    }
+
+    market.admin.send(call)
+    expect market.admin.send(call) fails e and e.code == "changed_elsewhere"
+  })
+}
