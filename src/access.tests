@@ -6,11 +6,10 @@ import ../share/party_kinds { Trio }
 import ../share/wording { Wording }
 import ./account { joined, signed_in }
 import ./main { play }
-import ./market { Market, add_party, new_sale, open_market, reviewing, ruling }
+import ./market { Market, add_party, charging_to, new_sale, open_market, reviewing, ruling }
 import ./people { id_of, invited, placing }
 import ./problems { ProblemDetails }
 import ./roles { Role }
-import ./rulings
 import ./sales
 import ./replies { first_reply }
 import ./reviews { all_pages }
@@ -195,7 +194,8 @@ fn set_up_users(name: Str) -> Customer {
     Server.replies.remove(Seen.of(first_reply(buyer, reviewed) else panic("it was added")))
   )
   seller.send(Server.replies.add(reviewed, "Sorry."))
-  admin.send(ruling(admin, reviewed, :stand))
+  charges = charging_to(admin, [("Arrived late", :maker), ("Messages went unanswered", :reseller)])
+  admin.send(ruling(admin, reviewed, charges))
   _ = seller.send(Server.sales.record(new_sale(ids, "buyer-{name}", "Tea for {name}")))
   Customer {
     people: [buyer, seller],

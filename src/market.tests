@@ -72,13 +72,21 @@ pub fn Market.reviewed(
 }
 
 // Returns the call that this member of staff's page would make now.
-pub fn ruling(staff: TestClient, id: Str, decision: Decision, note: Note = "Checked.") -> ExportCall<()> {
+pub fn ruling(
+  staff: TestClient,
+  id: Str,
+  decision: Decision,
+  note: Note = "Checked.",
+) -> ExportCall<()> {
   Server.rulings.rule(Seen.of(staff.send(Server.rulings.case(id)).version), decision, note)
 }
 
 // `charges` has problems' English words.
 pub fn charging_to(member: TestClient, charges: [(Str, PartyKind)]) -> Decision {
-  :charge(charges.map(((words, charged_to)) => Charge { problem_id: listed(member, words).id, charged_to }))
+  :charge(charges.map(((words, charged_to)) => Charge {
+    problem_id: listed(member, words).id,
+    charged_to,
+  }))
 }
 
 pub fn Market.rule(self, id: Str, decision: Decision, note: Note = "Checked.") {
@@ -94,6 +102,8 @@ pub fn Market.figures(self) -> List<Text> {
   PartyKind.all.map(kind => {
     standing = @sari.send(Server.ratings.scorecard(@ids.of(kind))).standing
     rating = standing.rating.tenths().map(it => Text("{it / 10}.{it % 10}")) else "none"
-    Text("{rating} from {standing.rating.review_count()}, {standing.spared.review_count()} kept off")
+    Text(
+      "{rating} from {standing.rating.review_count()}, {standing.spared.review_count()} kept off"
+    )
   })
 }

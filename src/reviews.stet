@@ -11,7 +11,14 @@ import ./state { State }
 
 pub data Complaint { key problem_id: Text, wording: Wording, charged_to: PartyKind }
 
-// Its id is its sale's. A hidden item or comment is sent here only to staff.
+pub type Verdict = state.Verdict
+
+// It doesn't say who made it. `charges` is how it left the review, and is none if that's struck
+// out.
+pub data Ruling { verdict: Verdict, charges: List<Complaint>?, note: Text, at: Moment }
+
+// Its id is its sale's. A hidden item or comment is sent here only to staff. `complaints` has what
+// the buyer ticked, and `ruling` is the latest.
 pub data Review {
   key id: Text,
   item: Text,
@@ -21,6 +28,8 @@ pub data Review {
   stars: Stars,
   complaints: List<Complaint>,
   received: Trio<Stars?>,
+  ruling: Ruling?,
+  is_struck_out: Bool,
   comment: Text,
   is_comment_hidden: Bool,
   may_hide_comment: Bool,
@@ -87,16 +96,14 @@ pub fn of_sale(db: State, user: User, id: Str) -> Review? {
     may_hide_item: is_staff,
     parties: parties.find_all(db, saved.parties),
     stars: saved.stars,
-    complaints: saved.complaints.map(it => Complaint {
-      problem_id: it.problem_id,
-      wording: it.wording,
-      charged_to: it.charged_to,
-    }),
+    complaints: shown_complaints(saved.complaints),
     received: Trio {
       maker: saved.stars_for(:maker),
       reseller: saved.stars_for(:reseller),
       courier: saved.stars_for(:courier),
     },
+    ruling: saved.ruling.map(it => shown_ruling(it)),
+    is_struck_out: saved.charges() is none,
     comment: if is_comment_hidden and not is_staff { "" } else { saved.comment },
     is_comment_hidden,
     may_hide_comment: is_staff and not saved.comment.is_blank(),
@@ -106,7 +113,20 @@ pub fn of_sale(db: State, user: User, id: Str) -> Review? {
   }
 }
 
-// For words that are abusive or private. The review's stars and problems still count.
+pub fn shown_ruling(saved: state.Ruling) -> Ruling {
+  charges = saved.charges.map(it => shown_complaints(it))
+  Ruling { verdict: saved.verdict, charges, note: saved.note, at: saved.at }
+}
+
+fn shown_complaints(saved: [state.Complaint]) -> List<Complaint> {
+  saved.map(it => Complaint {
+    problem_id: it.problem_id,
+    wording: it.wording,
+    charged_to: it.charged_to,
+  })
+}
+
+// For words that are abusive or private. It changes no figure.
 export mutation set_hidden(_staff: Staff, edit db: State, edit tx: Tx, id: Text, is_hidden: Bool) {
   // privacy.stet starts from this row.
   claim succeeds == (db.reviews.row(id) is not none)

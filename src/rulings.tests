@@ -1,11 +1,10 @@
-import server/scenarios { TestClient }
-import ../share/party_kinds { Trio }
+import test_tabs { css }
+import server/scenarios { TestClient, move_clock }
 import ./account { joined }
 import ./main { play }
-import ./market { Market, open_market, reviewing, ruling }
+import ./market { Market, charging_to, open_market, reviewing, ruling }
 import ./people { invited }
 import ./problems { listed, move_problem, retire }
-import ./ratings
 import ./replies
 import ./reviews { all_pages }
 import ./sales
@@ -85,5 +84,75 @@ test "nobody rules on a review that they wrote, or unless they're staff" {
 
     market.admin.send(call)
     expect market.admin.send(call) fails e and e.code == "changed_elsewhere"
+  })
+}
+
+// ## Through the page
+
+test "a card has the buyer's own ticks, and beside them the latest ruling" with test_tabs {
+  play(() => {
+    (market, dewi) = (open_market(), joined("dewi"))
+    id = market.reviewed(dewi, 2, ["Parcel crushed or wet"], "Remuk")
+    market.rule(id, :strike, "A first thought")
+    move_clock(48h)
+    market.charge(
+      id,
+      [("Parcel crushed or wet", :maker), ("Arrived late", :reseller)],
+      "Bad packing",
+    )
+    move_problem(market.admin, "Parcel crushed or wet", :reseller)
+
+    (member, path) = each(
+      (dewi, Text("/purchases/{id}")),
+      (market.sari, Text("/sales/{id}")),
+      (joined("bo"), Text("/partners/{market.ids.maker}")),
+    )
+    tab = member.open_tab(path)
+    expect tab.count(css(".review > header .lit")) == 2
+    expect tab.texts(css(".ticks > *, .review > .words"))
+      == ["The buyer ticked:", "Parcel crushed or wet", "Remuk"]
+    expect tab.texts(css(".ruling strong, .ruling small, .ruling p"))
+      == ["Staff charged it afresh", "Mar 3, 2027", "Bad packing"]
+    expect tab.texts(css(".charges li"))
+      == ["Parcel crushed or wet · Dapur Nenek", "Arrived late · Warung Sari"]
+    expect tab.count(css(".trio .rated")) == 2
+    expect tab.texts(css(".trio .kind-courier .outcome")) == ["Not counted"]
+    expect not tab.received_text().contains("A first thought")
+  })
+}
+
+test "a reseller's list of sales follows each ruling" with test_tabs {
+  play(() => {
+    market = open_market()
+    id = market.reviewed(joined("dewi"), 2)
+    tab = market.sari.open_tab("/sales")
+    steps: [(Decision, Int, List<Text>)] = [
+      (charging_to(market.admin, [("Arrived late", :courier)]), 0, ["Charged to others"]),
+      (:strike, 0, ["Struck out"]),
+      (charging_to(market.admin, [("Arrived late", :reseller)]), 2, []),
+    ]
+
+    for (decision, stars, badges) in steps {
+      market.rule(id, decision)
+      tab.reload()
+      expect tab.count(css("tbody .lit")) == stars and tab.texts(css("tbody .badge")) == badges
+    }
+  })
+}
+
+test "a struck-out review is marked for its buyer, and what's hidden stays hidden" with test_tabs {
+  play(() => {
+    (market, dewi) = (open_market(), joined("dewi"))
+    id = market.reviewed(dewi, 2, comment: "Her number is 0812 555.")
+    market.admin.send(Server.reviews.set_hidden(id, true))
+    market.rule(id, :strike)
+
+    tab = dewi.open_tab("/purchases")
+    expect tab.texts(css(".earlier .badge")) == ["Struck out"]
+    tab.click("Sambal")
+    expect tab.texts(css(".review > header .badge")) == ["Struck out"]
+    expect tab.is_visible("It counts for nobody.") and tab.count(css(".trio .rated")) == 0
+    expect tab.is_visible("Staff have hidden this comment.")
+    expect not tab.received_text().contains("0812 555") and not tab.screen().contains("Thank you")
   })
 }

@@ -16,7 +16,7 @@ import ./roles { Role }
 import ./state { Contact, Item, Name, State }
 
 pub type Canceler = state.Canceler
-pub type Status = waiting | reviewed | canceled
+pub type Status = waiting | reviewed | struck_out | canceled
 
 pub data NewSale {
   buyer_name: Name,
@@ -93,8 +93,8 @@ pub fn ledger_row(db: State, user: User, id: Str) -> LedgerRow {
 }
 
 fn status_of(db: State, id: Str) -> Status {
-  if db.reviews.has(id) {
-    :reviewed
+  if db.reviews.get(id) is some(review) {
+    if review.charges() is none { :struck_out } else { :reviewed }
   } else if db.cancellations.has(id) {
     :canceled
   } else {

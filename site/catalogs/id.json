@@ -279,7 +279,6 @@
   "text: Canceled": "Dibatalkan",
   "text: Problems to work on": "Masalah yang perlu dibenahi",
   "text: Problems charged to others": "Masalah mitra lain",
-  "text: Buyers have ticked none.": "Belum ada yang dicentang pembeli.",
   "text: Kept off this rating": "Tidak masuk ke nilai ini",
   "text: Before the first sale": "Sebelum penjualan pertama",
   "text: List the problems that buyers can tick.": "Susun daftar masalah yang bisa dicentang pembeli.",
@@ -370,5 +369,15 @@
   "text: Another ruling or dispute has come. Read it, and then send yours again.": "Ada putusan atau sanggahan baru. Baca dulu, lalu kirim lagi putusan Anda.",
   "text: Each problem goes to just one partner.": "Setiap masalah hanya ditanggung satu mitra.",
   "text: You wrote this review, so you can't rule on it.": "Anda menulis ulasan ini, jadi tidak bisa memutuskannya.",
-  "text: You work for one of this sale's partners, so you can't rule on it.": "Anda bekerja pada salah satu mitra penjualan ini, jadi tidak bisa memutuskannya."
+  "text: You work for one of this sale's partners, so you can't rule on it.": "Anda bekerja pada salah satu mitra penjualan ini, jadi tidak bisa memutuskannya.",
+  "text: Struck out": "Dicoret",
+  "text: There are none.": "Tidak ada.",
+  "text: The buyer ticked nothing.": "Pembeli tidak mencentang apa pun.",
+  "text: The buyer ticked:": "Pembeli mencentang:",
+  "text: Staff have hidden this comment.": "Staf menyembunyikan komentar ini.",
+  "text: No problem is charged, so it counts for all three.": "Tidak ada masalah yang ditanggung, jadi ulasan ini dihitung untuk ketiganya.",
+  "text: It counts for nobody.": "Ulasan ini tidak dihitung untuk siapa pun.",
+  "text: Staff let it stand": "Staf membiarkannya tetap",
+  "text: Staff charged it afresh": "Staf menetapkan ulang penanggungnya",
+  "text: Staff struck it out": "Staf mencoretnya"
 }

@@ -7,6 +7,7 @@ import ../../src/purchases { Purchase }
 import ./layout { Shell }
 import ./review_card { ReviewCard }
 import ./review_form { ReviewForm }
+import ./ruling_parts { StruckOutBadge }
 import ./sale_parts { CancelButton, SaleParties }
 import ./stars { StarRow }
 
@@ -64,6 +65,7 @@ view PurchasesScreen() at "/purchases" in Shell {
               <small>{origin(purchase)}</small>
             </div>
             if purchase.review is some(review) {
+              if review.is_struck_out { <StruckOutBadge/> }
               <StarRow stars={review.stars}/>
             } else {
               <span class="badge">{translate("Can't be reviewed")}</span>
@@ -83,9 +85,11 @@ view PurchaseScreen(id: Text) at "/purchases/{id}" in Shell {
   <div class="stack sheet">
     <hgroup><h1>{@purchase.item}</h1><p>{origin(@purchase)}</p></hgroup>
     if @purchase.review is some(review) {
-      <p class="alert success" role="status">
-        {translate("Thank you. This is where your stars went.")}
-      </p>
+      if not review.is_struck_out {
+        <p class="alert success" role="status">
+          {translate("Thank you. This is where your stars went.")}
+        </p>
+      }
       <ReviewCard review={review}/>
     } else if @purchase.refusal is some(reason) {
       <p class="alert">{translate(reason)}</p>

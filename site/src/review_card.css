@@ -3,8 +3,8 @@
 h3 { min-width: 0; overflow-wrap: anywhere }
 .complaint {
   max-width: 100%;
-  color: var(--kind);
-  background: var(--kind-tint);
+  color: var(--kind, inherit);
+  background: var(--kind-tint, var(--muted));
   white-space: normal;
   overflow-wrap: anywhere;
 }

@@ -6,6 +6,7 @@ import ../../src/reviews { Review }
 import ./kinds { KindIcon }
 import ./language { words }
 import ./reply_parts { ReplyForm, ReplyView }
+import ./ruling_parts { RulingView, StruckOutBadge }
 import ./sale_parts { Received, SaleParties }
 import ./stars { StarRow }
 
@@ -20,19 +21,13 @@ pub view ReviewCard(review: Review) {
       } else {
         <h3>{review.item}</h3>
       }
+      if review.is_struck_out { <StruckOutBadge/> }
       <small class="muted end">{locale.moment_date(review.written_at)}</small>
     </header>
     if review.may_hide_item { <ItemHiding review={review}/> }
-    if not review.complaints.is_empty() {
-      <div class="row">
-        for complaint in review.complaints {
-          <span class="badge complaint kind-{complaint.charged_to.name}">
-            <KindIcon kind={complaint.charged_to}/>{words(complaint.wording)}
-          </span>
-        }
-      </div>
-    }
+    <Ticks review={review}/>
     <CommentView review={review}/>
+    if review.ruling is some(ruling) { <RulingView ruling={ruling} parties={review.parties}/> }
     <SaleParties parties={review.parties}>
       view outcome(kind) { <Received stars={review.received.of(kind)}/> }
     </SaleParties>
@@ -49,6 +44,34 @@ pub view ReviewCard(review: Review) {
       </div>
     }
   </article>
+}
+
+// Once there's a ruling, these no longer say who is charged, so they lose their party's color.
+view Ticks(review: Review) {
+  if review.ruling is not none {
+    <div class="row ticks">
+      <small class="muted">
+        {
+          if review.complaints.is_empty() {
+            translate("The buyer ticked nothing.")
+          } else {
+            translate("The buyer ticked:")
+          }
+        }
+      </small>
+      for complaint in review.complaints {
+        <span class="badge complaint">{words(complaint.wording)}</span>
+      }
+    </div>
+  } else if not review.complaints.is_empty() {
+    <div class="row">
+      for complaint in review.complaints {
+        <span class="badge complaint kind-{complaint.charged_to.name}">
+          <KindIcon kind={complaint.charged_to}/>{words(complaint.wording)}
+        </span>
+      }
+    </div>
+  }
 }
 
 view ItemHiding(review: Review) {
@@ -77,7 +100,13 @@ view CommentView(review: Review) {
     <div class="row">
       if review.is_comment_hidden {
         <small class="muted">
-          {translate("Staff have hidden this comment. Its stars still count.")}
+          {
+            if review.is_struck_out {
+              translate("Staff have hidden this comment.")
+            } else {
+              translate("Staff have hidden this comment. Its stars still count.")
+            }
+          }
         </small>
       }
       if review.may_hide_comment {

@@ -6,6 +6,7 @@ import extra/data_table
 import ../../src/sales { LedgerRow, Status }
 import ./kinds
 import ./layout { Shell }
+import ./ruling_parts { StruckOutBadge }
 import ./stars { StarRow }
 
 view SalesScreen(reseller: Text? = none) at "/sales" in Shell {
@@ -54,6 +55,7 @@ fn status_label(status: Status) -> Text {
   match status {
     :waiting => translate("Waiting")
     :reviewed => translate("Reviewed")
+    :struck_out => translate("Struck out")
     :canceled => translate("Canceled")
   }
 }
@@ -70,6 +72,8 @@ view Outcome(sale: LedgerRow) {
     <span class="badge success">
       <Icon name={icons.shield_check}/>{translate("Charged to others")}
     </span>
+  } else if sale.status is :struck_out {
+    <StruckOutBadge/>
   } else {
     <span class="badge" class.warning={sale.status is :waiting}>{status_label(sale.status)}</span>
   }

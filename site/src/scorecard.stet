@@ -66,7 +66,7 @@ view Spared(standing: Standing) {
 
 view ProblemBars(counts: [ProblemCount], most: Int) {
   if counts.is_empty() {
-    <p class="muted">{translate("Buyers have ticked none.")}</p>
+    <p class="muted">{translate("There are none.")}</p>
   }
   <ul class="bars">
     for it in counts key (it.problem_id, it.charged_to) {
