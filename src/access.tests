@@ -68,7 +68,8 @@ test "a sale's maker, its courier and other members can't tell who the buyer is"
     )
     try_staff_calls(outsiders)
     for outsider in outsiders {
-      expect outsider.send(Server.reviews.of_party(market.ids.courier, true, "")).reviews.size == 1
+      expect outsider.send(Server.reviews.of_party(market.ids.courier, :counted, "")).reviews.size
+        == 1
     }
   })
 }

@@ -5,7 +5,7 @@ import ./account { joined }
 import ./main { play }
 import ./market { Market, add_party, new_sale, open_market, reviewing }
 import ./problems { move_problem, retire }
-import ./reviews { all_pages }
+import ./reviews { all_pages, whole_list }
 import ./sales
 
 with scenarios
@@ -73,6 +73,7 @@ fn check_against_tally(steps: [Step]) {
     rival = add_party(market.admin, :courier, "Merpati")
     var answers = Map.of(Trouble.all, trouble => (trouble, trouble.usually))
     var marks = List<Mark>()
+    var ruled = List<Text>()  // the sales' ids, with the latest ruling first
     for step in steps {
       match step {
         :move(trouble, to) => {
@@ -82,6 +83,8 @@ fn check_against_tally(steps: [Step]) {
         :rule(which, fate) => {
           if marks.is_empty() { continue }
           id = copy marks[Int(which) % (marks.size / 3) * 3].sale_id
+          ruled.retain(other => other != id)
+          ruled.insert(0, id)
           match fate {
             :stand => market.rule(id, :stand)
             :strike => {
@@ -132,6 +135,9 @@ fn check_against_tally(steps: [Step]) {
     board = dewi.send(Server.ratings.board())
     expect board.size == 4
     for standing in board {
+      expect whole_list(dewi, standing.party.id, :ruled_on).map(it => copy it.id) == ruled.filter(
+        id => marks.any(it => it.sale_id == id and it.party_id == standing.party.id)
+      )
       check_party(
         dewi,
         standing,
@@ -173,7 +179,7 @@ test "a problem counts once in each review, under whoever answered for it at the
 
     card = dewi.send(Server.ratings.scorecard(market.ids.courier))
     expect card.problems.map(it => "{it.charged_to.name} {it.count}") == ["maker 2", "courier 1"]
-    page = dewi.send(Server.reviews.of_party(market.ids.maker, true, ""))
+    page = dewi.send(Server.reviews.of_party(market.ids.maker, :counted, ""))
     expect page.reviews.map(review => review.complaints.size) == [1, 1]
   })
 }

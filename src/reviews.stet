@@ -43,16 +43,26 @@ pub data ReviewPage { reviews: List<Review>, next: Text? }
 
 const page_size = 10
 
-// Gives the reviews of a party's sales that counted for it, or those that didn't, newest first.
+pub type PartyList = counted | kept_off | ruled_on
+
+// Gives the reviews of a party's sales that count for it, or those that are charged to others,
+// newest first. Or it gives those that have a ruling, with the latest ruling first.
 export query of_party(
   user: User,
   db: State,
   party_id: Text,
-  counted: Bool,
+  list: PartyList,
   after: Text,
 ) -> ReviewPage {
-  newest_first = db.reviews.all_by(it => it.timeline).under((party_id, counted)).reversed()
-  page = newest_first.page(after, page_size, (id, _) => of_sale(db, user, id))
+  page = if list is :ruled_on {
+    latest_first = db.reviews.all_by(it => it.ruled).under(party_id).reversed()
+    latest_first.page(after, page_size, (id, _) => of_sale(db, user, id))
+  } else {
+    newest_first =
+      db.reviews.all_by(it => it.timeline).under((party_id, list is :counted)).reversed()
+    newest_first.page(after, page_size, (id, _) => of_sale(db, user, id))
+  }
+
   ReviewPage { reviews: page.items, next: page.next }
 }
 

@@ -11,11 +11,15 @@ import ./ratings
 
 with scenarios
 
-// Reads every page of one of a party's two lists.
+// Reads every page of the reviews that count for a party, or of those that are charged to others.
 pub fn all_pages(member: TestClient, party_id: Str, is_counted: Bool) -> List<Review> {
+  whole_list(member, party_id, if is_counted { :counted } else { :kept_off })
+}
+
+pub fn whole_list(member: TestClient, party_id: Str, list: PartyList) -> List<Review> {
   var found = List<Review>(), cursor: Text = ""
   loop {
-    page = member.send(Server.reviews.of_party(party_id, is_counted, cursor))
+    page = member.send(Server.reviews.of_party(party_id, list, cursor))
     found.extend(page.reviews)
     cursor = page.next else return found
   }

@@ -156,3 +156,26 @@ test "a struck-out review is marked for its buyer, and what's hidden stays hidde
     expect not tab.received_text().contains("0812 555") and not tab.screen().contains("Thank you")
   })
 }
+
+test "a party's page lists what was ruled on, once, latest ruling first, ten at a time"
+    with test_tabs {
+  play(() => {
+    (market, dewi) = (open_market(), joined("dewi"))
+    ids = List.filled_by(13, i => market.reviewed(dewi, 5, item: "Jar {i}"))
+    for i in reverse 1..13 {
+      market.rule(ids[i], if i == 2 { :strike } else { :stand })
+    }
+
+    market.charge(ids[12], [("Arrived late", :courier)])
+
+    (tab, items) =
+      (joined("bo").open_tab("/partners/{market.ids.maker}?counted=false"), css(".review h3"))
+    expect tab.texts(items) == ["Jar 12"]
+    tab.click("Ruled on")
+    expect tab.texts(items) == [Text("Jar 12")] + List.filled_by(9, i => Text("Jar {i + 1}"))
+    tab.click("Older rulings")
+    expect tab.texts(items) == ["Jar 10", "Jar 11"] and not tab.is_visible("Older rulings")
+    tab.click("Counted")
+    expect tab.texts(items) == [11, 10, 9, 8, 7, 6, 5, 4, 3, 1].map(i => Text("Jar {i}"))
+  })
+}

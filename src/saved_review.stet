@@ -78,12 +78,14 @@ pub spec fn Review.in_force(self) -> List<Complaint> {
   ruling.charges else []
 }
 
-// Each key begins with the id of one of the review's three parties. A struck-out review has none.
+// Each key begins with the id of one of the review's three parties. A struck-out review is only in
+// `ruled`.
 pub data ReviewIndexes {
   received: store.Index<(Text, Int)>,  // with the stars, if the party received them
   spared: store.Index<(Text, Int)>,  // with the stars, if it didn't
   timeline: store.Index<(Text, Bool, Moment)>,  // with whether it did, and the review's time
   complaints: store.Index<(Text, Text, Int)>,  // with a problem's id, and the kind that was charged
+  ruled: store.Index<(Text, Text)>,  // with its latest ruling's id, if it has one
 }
 
 pub ReviewIndexes is store.Indexes<Text, Review> {
@@ -111,6 +113,11 @@ pub ReviewIndexes is store.Indexes<Text, Review> {
           or (review.parties.has(key.0) and review.is_charged_with(key.1, key.2)))
     }
 
+    claim every key: (Text, Text) {
+      @ruled.has(key)
+        == (old @ruled.has(key) or (review.parties.has(key.0) and review.ruling?.id == key.1))
+    }
+
     @add_party(review, :maker)
     @add_party(review, :reseller)
     @add_party(review, :courier)
@@ -131,6 +138,7 @@ fn ReviewIndexes.add_party(edit self, review: Review, kind: PartyKind) {
   }
 
   party_id = review.parties.of(kind)
+  if review.ruling is some(ruling) { @ruled.add((party_id, ruling.id)) }
   charges = review.charges() else return
   if review.stars_for(kind) is some(stars) {
     @received.add((party_id, stars))

@@ -140,7 +140,7 @@ with tempfile.TemporaryDirectory() as folder:
         assert counts["maker"] == counts["reseller"] == [0, 0, 0, 0, 1500], counts
         assert counts["courier"] == [500, 0, 0, 0, 1500], counts
 
-        reviews = all_pages(seller, "reviews/of_party", "reviews", party_id=ids["courier"], counted=True)
+        reviews = all_pages(seller, "reviews/of_party", "reviews", party_id=ids["courier"], list="counted")
         assert [it["item"] for it in reviews] == [""] * SALES
         changes = [it["id"] for it in all_pages(seller, "problems/history", "entries")]
         assert len(changes) == 9 + REWORDINGS and changes == sorted(set(changes), reverse=True)

@@ -379,5 +379,8 @@
   "text: It counts for nobody.": "Ulasan ini tidak dihitung untuk siapa pun.",
   "text: Staff let it stand": "Staf membiarkannya tetap",
   "text: Staff charged it afresh": "Staf menetapkan ulang penanggungnya",
-  "text: Staff struck it out": "Staf mencoretnya"
+  "text: Staff struck it out": "Staf mencoretnya",
+  "text: Ruled on": "Diputuskan",
+  "text: Latest rulings": "Putusan terbaru",
+  "text: Older rulings": "Putusan lebih lama"
 }

@@ -4,7 +4,7 @@ import messages { translate }
 import widgets/tabs
 import ../../src/account
 import ../../src/ratings
-import ../../src/reviews
+import ../../src/reviews { PartyList }
 import ./kinds { KindTile }
 import ./layout { Shell }
 import ./party_forms { StaffButtons }
@@ -14,11 +14,12 @@ import ./scorecard { ScorecardView }
 view PartyScreen(
   id: Text,
   edit counted: Bool = true,
+  edit ruled: Bool = false,
   edit after: Text = "",
 ) at "/partners/{id}" in Shell {
   live me = await Server.account.me()
   live card = await Server.ratings.scorecard(id)
-  live page = await Server.reviews.of_party(id, @counted, @after)
+  live page = await Server.reviews.of_party(id, list_for(@counted, @ruled), @after)
   live party = @card.standing.party
 
   fn turn_to(cursor: Str) {
@@ -56,13 +57,11 @@ view PartyScreen(
       <tabs.Tabs
         id="reviews"
         aria-label={translate("Reviews")}
-        items={[true, false]}
-        selected={@counted}
-        on.select={(@counted, @after) = (value, "")}
+        items={PartyList.all}
+        selected={list_for(@counted, @ruled)}
+        on.select={(@counted, @ruled, @after) = (value != :kept_off, value == :ruled_on, "")}
       >
-        view label(is_counted) {
-          {if is_counted { translate("Counted") } else { translate("Charged to others") }}
-        }
+        view label(list) { {title_of(list)} }
       </tabs.Tabs>
       <tabs.Panel id="reviews" class="stack">
         if @page.reviews.is_empty() {
@@ -71,13 +70,30 @@ view PartyScreen(
         for review in @page.reviews { <ReviewCard review={review}/> }
         <div class="row">
           if @after != "" {
-            <button on.click={turn_to("")}>{translate("Newest reviews")}</button>
+            <button on.click={turn_to("")}>
+              {if @ruled { translate("Latest rulings") } else { translate("Newest reviews") }}
+            </button>
           }
           if @page.next is some(next) {
-            <button class="end" on.click={turn_to(next)}>{translate("Older reviews")}</button>
+            <button class="end" on.click={turn_to(next)}>
+              {if @ruled { translate("Older rulings") } else { translate("Older reviews") }}
+            </button>
           }
         </div>
       </tabs.Panel>
     </section>
   </div>
+}
+
+// The address has two flags, so that links from before there was a third list still work.
+fn list_for(counted: Bool, ruled: Bool) -> PartyList {
+  if ruled { :ruled_on } else if counted { :counted } else { :kept_off }
+}
+
+fn title_of(list: PartyList) -> Text {
+  match list {
+    :counted => translate("Counted")
+    :kept_off => translate("Charged to others")
+    :ruled_on => translate("Ruled on")
+  }
 }
