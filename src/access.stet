@@ -145,20 +145,25 @@ pub fn review(db: State, id: Str) -> Review {
   db.reviews.get(id) else fail calls.not_found("There's no such review.")
 }
 
-// Returns the id of the party in whose name this user may reply, or fails with why they may not.
-pub fn replying_party(db: State, user: User, review_id: Str) -> Text {
-  saved = review(db, review_id)
+// Returns the id of the party that this user works for, if it now receives the review's stars.
+fn receiving_party(db: State, user: User, saved: Review) -> Text? {
   for kind in PartyKind.all {
     party_id = saved.parties.of(kind)
-    if saved.stars_for(kind) is none or not works_for(db, user, party_id) { continue }
-    if db.replies.has((review_id, party_id)) {
-      fail calls.invalid("You or a colleague have already replied.")
-    }
-
-    return party_id
+    if saved.stars_for(kind) is not none and works_for(db, user, party_id) { return party_id }
   }
 
-  fail calls.forbidden("Only a partner who received these stars can reply.")
+  none
+}
+
+// Returns the id of the party in whose name this user may reply, or fails with why they may not.
+pub fn replying_party(db: State, user: User, review_id: Str) -> Text {
+  party_id = receiving_party(db, user, review(db, review_id))
+    else fail calls.forbidden("Only a partner who received these stars can reply.")
+  if db.replies.has((review_id, party_id)) {
+    fail calls.invalid("You or a colleague have already replied.")
+  }
+
+  party_id
 }
 
 pub fn may_reply(db: State, user: User, review_id: Str) -> Bool {
@@ -170,7 +175,36 @@ pub fn may_remove_reply(db: State, user: User, party_id: Str) -> Bool {
   is_staff(user) or works_for(db, user, party_id)
 }
 
-// ## Rulings
+// ## Disputes and rulings
+
+// Returns the id of the party in whose name this user may dispute, or fails with why they may not.
+pub fn disputing_party(db: State, user: User, review_id: Str) -> Text {
+  party_id = receiving_party(db, user, review(db, review_id))
+    else fail calls.forbidden("Only a partner who receives these stars can dispute them.")
+  if db.disputes.has((review_id, party_id)) {
+    fail calls.invalid("You or a colleague have already disputed this review.")
+  }
+
+  party_id
+}
+
+pub fn may_dispute(db: State, user: User, review_id: Str) -> Bool {
+  _ = disputing_party(db, user, review_id) catch _ { return false }
+  true
+}
+
+// Returns the reason and the time of a party's dispute, or none if there's none that this user may
+// know of.
+pub fn dispute(db: State, user: User, review_id: Str, party_id: Str) -> (Text, Moment)? {
+  claim if result is not none {
+    user.role >= Role.staff.rank() or db.workplaces.row(user.id) == party_id
+  }
+
+  if not is_staff(user) and not works_for(db, user, party_id) { return none }
+  saved = try db.disputes.get((review_id, party_id))
+  reason = saved.reason.read(private_rows.read_as(party_id)) else panic("its party owns it")
+  (reason, saved.written_at)
+}
 
 // Returns why this member of staff may not rule on the review, or none if they may.
 pub fn ruling_refusal(db: State, staff: Staff, review_id: Str) -> CallError? {
@@ -179,8 +213,13 @@ pub fn ruling_refusal(db: State, staff: Staff, review_id: Str) -> CallError? {
     return calls.forbidden("You wrote this review, so you can't rule on it.")
   }
 
-  if db.workplaces.get(staff.id) is some(party_id) and review(db, review_id).parties.has(party_id) {
+  ids = review(db, review_id).parties
+  if db.workplaces.get(staff.id) is some(party_id) and ids.has(party_id) {
     return calls.forbidden("You work for one of this sale's partners, so you can't rule on it.")
+  }
+
+  if PartyKind.all.any(kind => db.disputes.get((review_id, ids.of(kind)))?.user_id == staff.id) {
+    return calls.forbidden("You disputed this review, so you can't rule on it.")
   }
 
   none

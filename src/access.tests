@@ -14,6 +14,7 @@ import ./sales
 import ./replies { first_reply }
 import ./reviews { all_pages }
 import ./state { Comment, Item }
+import ./disputes
 
 // This fails if a user can see or change what's another's, or use what's only for staff. It finds
 // each export by itself. What the app is meant to share is listed here.
@@ -197,6 +198,7 @@ fn set_up_users(name: Str) -> Customer {
   seller.send(Server.replies.add(reviewed, "Sorry."))
   charges = charging_to(admin, [("Arrived late", :maker), ("Messages went unanswered", :reseller)])
   admin.send(ruling(admin, reviewed, charges))
+  seller.send(Server.disputes.add(reviewed, "Unfair to {name}."))
   _ = seller.send(Server.sales.record(new_sale(ids, "buyer-{name}", "Tea for {name}")))
   Customer {
     people: [buyer, seller],

@@ -19,10 +19,11 @@ import ./review_mail
 import ./routes
 import ./state { database }
 
-// No other code can look at a buyer's saved name or address. The rule only compares the address
-// with its sale's.
+// No other code can look at a buyer's saved name or address, or at a dispute's reason. The rule
+// only compares the address with its sale's.
 claim never uses private_rows.read_as except [
   access.buyer_contact,
+  access.dispute,
   review_mail.send_requests,
   state.contacts_match_sales,
 ]

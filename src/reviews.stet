@@ -4,6 +4,7 @@ import ../share/charging { Stars }
 import ../share/party_kinds { PartyKind, Trio }
 import ../share/wording { Wording }
 import ./access
+import ./disputes { Dispute }
 import ./parties { Party }
 import ./replies { ListedReply }
 import ./roles { Role }
@@ -36,6 +37,8 @@ pub data Review {
   written_at: Moment,
   replies: List<ListedReply>,
   may_reply: Bool,
+  disputes: List<Dispute>,
+  may_dispute: Bool,
 }
 
 // `next` is what to pass as `after` for the following page, if there is one.
@@ -120,6 +123,8 @@ pub fn of_sale(db: State, user: User, id: Str) -> Review? {
     written_at: saved.written_at,
     replies: replies.to_review(db, user, id, saved),
     may_reply: access.may_reply(db, user, id),
+    disputes: disputes.of_review(db, user, id, saved),
+    may_dispute: access.may_dispute(db, user, id),
   }
 }
 

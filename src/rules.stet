@@ -58,11 +58,14 @@ fn replies_are_own(before: State, after: State, tx: Tx) -> Bool {
 
 fn replies_follow_stars(before: State, after: State) -> Bool {
   after.replies.all_changes(before.replies, ((id, party_id), _, reply) => {
-    if reply is none { return true }
-    review = before.reviews.get(id) else return false
-    PartyKind.all.any(kind => {
-      review.parties.of(kind) == party_id and review.stars_for(kind) is not none
-    })
+    reply is none or receives_stars(before, id, party_id)
+  })
+}
+
+fn receives_stars(db: State, id: Str, party_id: Str) -> Bool {
+  review = db.reviews.get(id) else return false
+  PartyKind.all.any(kind => {
+    review.parties.of(kind) == party_id and review.stars_for(kind) is not none
   })
 }
 
@@ -93,9 +96,9 @@ fn ruled_by_outsiders(before: State, after: State, tx: Tx) -> Bool {
     ids = review.parties
     before.sales.get(id) is some(sale)
       and before.mailboxes.get(tx.user_id) != sale.buyer
-      and own != ids.maker
-      and own != ids.reseller
-      and own != ids.courier
+      and PartyKind.all.all(kind => {
+        own != ids.of(kind) and before.disputes.get((id, ids.of(kind)))?.user_id != tx.user_id
+      })
   })
 }
 
@@ -118,6 +121,42 @@ fn rulings_stay(before: State, after: State) -> Bool {
         and kept?.id == ruling_id
         and kept == before.reviews.get(id)?.ruling
         and kept != after.reviews.get(id)?.ruling
+    })
+}
+
+// ## Disputes
+
+// A dispute is saved under its review and its party, so a second one would have to replace the
+// first.
+fn disputes_stay(before: State, after: State) -> Bool {
+  after.disputes.all_old_rows(before.disputes, _ => false)
+}
+
+fn disputes_are_own(before: State, after: State, tx: Tx) -> Bool {
+  after.disputes.all_changes(before.disputes, ((id, party_id), _, saved) => {
+    saved is some(dispute)
+      and before.workplaces.get(tx.user_id) == party_id
+      and receives_stars(before, id, party_id)
+      and dispute.reason.owner == party_id
+      and dispute.user_id == tx.user_id
+      and dispute.written_at == tx.now
+  })
+}
+
+// A dispute joins its review's row in `waiting`, a ruling removes that row, and nothing else
+// changes it.
+fn disputes_wait_for_rulings(before: State, after: State, tx: Tx) -> Bool {
+  after.disputes.all_changes(before.disputes, ((id, party_id), _, _) => {
+    after.waiting.get(id)?.party_ids.has(party_id) == true
+  })
+    and all_new_rulings(before, after, (id, _, _) => not after.waiting.has(id))
+    and after.waiting.all_changes(before.waiting, (id, was, row) => {
+      waiting = row else return before.reviews.get(id)?.ruling != after.reviews.get(id)?.ruling
+      own = before.workplaces.get(tx.user_id) else return false
+      waiting.since == (was?.since else tx.now)
+        and waiting.party_ids == (was?.party_ids else []) + [own]
+        and after.disputes.has((id, own))
+        and not before.disputes.has((id, own))
     })
 }
 

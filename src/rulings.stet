@@ -13,18 +13,22 @@ pub data Charge { problem_id: Text, charged_to: PartyKind }
 pub type Decision = stand | charge(List<Charge>) | strike
 
 // What has come so far for one review. A ruling is refused if more has come since.
-pub data Version { review_id: Text, ruling_id: Text? }
+pub data Version { review_id: Text, ruling_id: Text?, dispute_count: Int }
 
 // `problems` has those that a ruling may give the review.
 pub data Case { version: Version, problems: List<Problem> }
 
 export query case(_staff: Staff, db: State, id: Text) -> Case {
   review = access.review(db, id)
-  Case { version: version_of(id, review), problems: chargeable(db, id, review) }
+  Case { version: version_of(db, id, review), problems: chargeable(db, id, review) }
 }
 
-fn version_of(id: Str, review: state.Review) -> Version {
-  Version { review_id: id, ruling_id: review.ruling?.id }
+fn version_of(db: State, id: Str, review: state.Review) -> Version {
+  Version {
+    review_id: id,
+    ruling_id: review.ruling?.id,
+    dispute_count: db.disputes.count_under(id),
+  }
 }
 
 // Gives the oldest first.
@@ -60,7 +64,7 @@ export mutation rule(
   review = access.review(db, id)
   if access.ruling_refusal(db, staff, id) is some(refusal) { fail refusal }
   seen.check_unchanged(
-    version_of(id, review),
+    version_of(db, id, review),
     message: "Another ruling or dispute has come. Read it, and then send yours again.",
   )
 
@@ -73,6 +77,7 @@ export mutation rule(
   if review.ruling is some(replaced) { db.earlier_rulings.insert((id, replaced.id), replaced) }
   ruling = Ruling { id: tx.new_id(), verdict, charges, note, staff_id: tx.user_id, at: tx.now }
   db.reviews.put(id, state.Review { ..review, ruling })
+  db.waiting.remove(id)
 }
 
 // Gives each chosen problem its present words.

@@ -27,6 +27,9 @@ pub type Comment = Text where it.char_count() <= 600, "Keep the comment to 600 c
 pub type ReplyText = Text
   where not it.is_blank() and it.char_count() <= 600, "Write a reply of up to 600 characters."
 
+pub type Reason = Text
+  where not it.is_blank() and it.char_count() <= 600, "Give a reason of up to 600 characters."
+
 pub type Note = Text
   where not it.is_blank() and it.char_count() <= 600, "Write a note of up to 600 characters."
 
@@ -62,6 +65,18 @@ pub data Contact { name: Name, email: Text }
 
 pub data Reply { text: ReplyText, written_at: Moment }
 
+// The reason's owner is the party in whose name `user_id` wrote it.
+pub data Dispute { reason: Private<Reason>, user_id: Text, written_at: Moment }
+
+// The parties whose disputes of one review are open, and when the first of those came.
+pub data Waiting { since: Moment, party_ids: List<Text> }
+
+pub data WaitingIndexes { since: store.Index<Moment> }
+
+pub WaitingIndexes is store.Indexes<Text, Waiting> {
+  fn add_keys(edit self, _id: Text, waiting: Waiting) { @since.add(waiting.since) }
+}
+
 pub type State {
   // By user id. Show these to others, and not email addresses.
   pub names: store.Table<Text, Name> = store.Table(),
@@ -85,6 +100,10 @@ pub type State {
   pub hidden_items: store.Table<Text, Text> = store.Table(),
   // Each ruling that a later one has replaced, by the sale's id and its own.
   pub earlier_rulings: store.Table<(Text, Text), Ruling> = store.Table(),
+  // by the sale's id and the party's
+  pub disputes: store.Table<(Text, Text), Dispute> = store.Table(),
+  // Each review that has open disputes, by the sale's id.
+  pub waiting: store.Table<Text, Waiting, store.InMemory, WaitingIndexes> = store.Table(),
 }
 
 // Returns what ticking this problem would put in a review now, or none if it can't be ticked.
@@ -184,6 +203,22 @@ pub State is saved_state.Stored {
     kept_rulings =
       tx.keeps_rule("a ruling is never changed or removed", rulings_stay(before, after))
     proved require kept_rulings
+
+    kept_disputes =
+      tx.keeps_rule("a dispute is never changed or removed", disputes_stay(before, after))
+    proved require kept_disputes
+
+    kept_disputers = tx.keeps_rule(
+      "only the people of a party that receives the stars dispute, in its name",
+      disputes_are_own(before, after, tx),
+    )
+    proved require kept_disputers
+
+    kept_waiting = tx.keeps_rule(
+      "a dispute is open until the next ruling",
+      disputes_wait_for_rulings(before, after, tx),
+    )
+    proved require kept_waiting
 
     kept_replies = tx.keeps_rule(
       "only a party's own people reply in its name",

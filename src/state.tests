@@ -410,10 +410,11 @@ test "a ruling changes nothing that the buyer wrote" {
 
 test "nobody rules on a review in which they have a part" {
   var before = sample_state()
-  if each(true, false) {
-    before.mailboxes.put("staff", sambal.buyer)
-  } else {
-    before.workplaces.put("staff", each("maker", "reseller", "courier"))
+  party_id = each("maker", "reseller", "courier")
+  match each("wrote", "works", "disputed") {
+    "wrote" => before.mailboxes.put("staff", sambal.buyer)
+    "works" => before.workplaces.put("staff", party_id)
+    else => before.disputes.put(("coffee", party_id), dispute_by("staff", party_id))
   }
 
   expect broken_from(before, "staff", db => db.reviews.put("coffee", ruled(struck)))
@@ -456,4 +457,75 @@ test "the right to reply follows a ruling" {
   before.reviews.put("coffee", ruled(each(struck, recharged)))
   expect broken_from(before, "joko", db => db.replies.put(("coffee", "courier"), apology))
     == "a party only replies to a review whose stars it received"
+}
+
+// ## Disputes
+
+fn dispute_by(user_id: Str, party_id: Str, reason: Reason = "It was on time.") -> Dispute {
+  Dispute { reason: Private(party_id, reason), user_id, written_at: Moment.epoch() }
+}
+
+const courier_waits = Waiting { since: Moment.epoch(), party_ids: ["courier"] }
+
+fn add_dispute(edit db: State, party_id: Str, dispute: Dispute) {
+  db.disputes.put(("coffee", party_id), dispute)
+  db.waiting.put("coffee", Waiting { ..courier_waits, party_ids: [party_id] })
+}
+
+fn disputed_state() -> State {
+  var sample = sample_state()
+  add_dispute(edit sample, "courier", dispute_by("joko", "courier"))
+  sample
+}
+
+test "a dispute is never changed or removed" {
+  (user, rule) = (each("joko", "staff"), "a dispute is never changed or removed")
+  second = dispute_by("joko", "courier", "It was early.")
+  expect broken_from(disputed_state(), user, db => add_dispute(edit db, "courier", second)) == rule
+  expect broken_from(disputed_state(), user, db => db.disputes.remove(("coffee", "courier")))
+    == rule
+}
+
+test "only the people of a party that receives the stars dispute, in its name" {
+  rule = "only the people of a party that receives the stars dispute, in its name"
+  fair = dispute_by("joko", "courier")
+  expect broken_by("joko", db => add_dispute(edit db, "courier", fair)) == ""
+  expect broken_from(struck_state(), "joko", db => add_dispute(edit db, "courier", fair)) == rule
+  for (user, party_id) in [("sari", "reseller"), ("sari", "courier"), ("staff", "courier")] {
+    expect broken_by(user, db => add_dispute(edit db, party_id, dispute_by(user, party_id))) == rule
+  }
+
+  forged = each(dispute_by("budi", "courier"), dispute_by("joko", "maker"), Dispute {
+    ..fair,
+    written_at: Moment.epoch() - 1h,
+  })
+
+  expect broken_by("joko", db => add_dispute(edit db, "courier", forged)) == rule
+}
+
+test "a dispute is open until the next ruling" {
+  rule = "a dispute is open until the next ruling"
+  fair = dispute_by("joko", "courier")
+  expect broken_by("joko", db => db.disputes.put(("coffee", "courier"), fair)) == rule
+  expect broken_by("joko", db => db.waiting.put("coffee", courier_waits)) == rule
+  for forged in [
+    Waiting { ..courier_waits, since: Moment.epoch() - 1h },
+    Waiting { ..courier_waits, party_ids: ["maker", "courier"] },
+  ] {
+    expect broken_by("joko", db => {
+      add_dispute(edit db, "courier", fair)
+      db.waiting.put("coffee", forged)
+    }) == rule
+  }
+
+  var before = disputed_state()
+  expect broken_from(before, "staff", db => db.waiting.remove("coffee")) == rule
+  expect broken_from(before, "staff", db => db.reviews.put("coffee", ruled(struck))) == rule
+  expect broken_from(before, "staff", db => {
+    db.reviews.put("coffee", ruled(struck))
+    db.waiting.remove("coffee")
+  }) == ""
+
+  before.waiting.remove("coffee")
+  expect broken_from(before, "joko", db => db.waiting.put("coffee", courier_waits)) == rule
 }

@@ -382,5 +382,9 @@
   "text: Staff struck it out": "Staf mencoretnya",
   "text: Ruled on": "Diputuskan",
   "text: Latest rulings": "Putusan terbaru",
-  "text: Older rulings": "Putusan lebih lama"
+  "text: Older rulings": "Putusan lebih lama",
+  "text: Give a reason of up to 600 characters.": "Tulis alasan, paling banyak 600 karakter.",
+  "text: Only a partner who receives these stars can dispute them.": "Hanya mitra yang menerima bintang ini yang bisa menyanggahnya.",
+  "text: You or a colleague have already disputed this review.": "Anda atau rekan Anda sudah menyanggah ulasan ini.",
+  "text: You disputed this review, so you can't rule on it.": "Anda pernah menyanggah ulasan ini, jadi tidak bisa memutuskannya."
 }

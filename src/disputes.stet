@@ -1,0 +1,36 @@
+// A party asks the staff to look at a review that counts for it. A dispute changes no figure, and
+// only staff and that party's people know of it.
+import server/backend { Tx, User }
+import server/private_rows { Private }
+import ../share/party_kinds { PartyKind }
+import ./access
+import ./state { State, Waiting }
+
+pub type Reason = state.Reason
+
+pub data Dispute { key kind: PartyKind, reason: Text, written_at: Moment, is_open: Bool }
+
+// Gives those that this user may read.
+pub fn of_review(db: State, user: User, id: Str, review: state.Review) -> List<Dispute> {
+  PartyKind.all.filter_map(kind => {
+    party_id = review.parties.of(kind)
+    (reason, written_at) = try access.dispute(db, user, id, party_id)
+    is_open = db.waiting.get(id) is some(waiting) and waiting.party_ids.has(party_id)
+    Dispute { kind, reason, written_at, is_open }
+  })
+}
+
+export mutation add(user: User, edit db: State, edit tx: Tx, id: Text, reason: Reason) {
+  party_id = access.disputing_party(db, user, id)
+  dispute = state.Dispute {
+    reason: Private(party_id, reason),
+    user_id: user.id,
+    written_at: tx.now,
+  }
+
+  db.disputes.insert((id, party_id), dispute)
+
+  var waiting = db.waiting.get(id) else Waiting { since: tx.now, party_ids: [] }
+  waiting.party_ids.push(party_id)
+  db.waiting.put(id, waiting)
+}

@@ -1,0 +1,67 @@
+import server/scenarios { TestClient, wait }
+import ./account { joined }
+import ./main { play }
+import ./market { open_market, ruling }
+import ./people { id_of, invited, placing }
+import ./reviews { whole_list }
+
+with scenarios
+
+// The disputes that this member is sent with the newest review that counts for a party.
+pub fn disputes_seen(member: TestClient, party_id: Str) -> List<(Text, Bool)> {
+  whole_list(member, party_id, :counted)[0].disputes.map(it => (copy it.reason, it.is_open))
+}
+
+test "each party reads its own dispute, which is open until the next ruling" {
+  play(() => {
+    (market, dewi) = (open_market(), joined("dewi"))
+    (budi, _) = invited("budi", party_id: market.ids.courier)
+    (id, maker) = (market.reviewed(dewi, 1), market.ids.maker)
+    figures = market.figures()
+    market.sari.send(Server.disputes.add(id, "Not mine."))
+    market.rule(id, :stand)
+    wait(1h)
+    budi.send(Server.disputes.add(id, "Nor mine."))
+
+    expect market.figures() == figures
+    expect disputes_seen(market.admin, maker) == [("Not mine.", false), ("Nor mine.", true)]
+    expect disputes_seen(invited("rina", party_id: market.ids.reseller).0, maker)
+      == [("Not mine.", false)]
+    expect disputes_seen(budi, maker) == [("Nor mine.", true)]
+    for outsider in [dewi, invited("agus", party_id: maker).0] {
+      expect disputes_seen(outsider, maker) == []
+    }
+
+    for outsider in [dewi, market.admin] {
+      expect outsider.send(Server.disputes.add(id, "Unfair.")) fails e and e.kind is :forbidden
+    }
+  })
+}
+
+test "someone who disputed a review and then left stops reading that, and as staff can't rule on it" {
+  play(() => {
+    (market, dewi) = (open_market(), joined("dewi"))
+    (other, id) = (market.reviewed(dewi, 1), market.reviewed(dewi, 1))
+    market.sari.send(Server.disputes.add(id, "Not mine."))
+    market.rule(id, :stand)
+    sari_id = id_of(market.admin, "sari")
+    _ = market.admin.send(placing(sari_id, market.ids.reseller, none))
+    expect disputes_seen(market.sari, market.ids.reseller) == []
+
+    market.admin.send(Server.people.set_role(sari_id, :staff))
+    expect market.sari.send(ruling(market.sari, id, :strike)) fails e
+      and e.message == "You disputed this review, so you can't rule on it."
+    market.sari.send(ruling(market.sari, other, :strike))
+  })
+}
+
+test "a ruling that was begun before a dispute came is refused" {
+  play(() => {
+    market = open_market()
+    id = market.reviewed(joined("dewi"), 1)
+    call = ruling(market.admin, id, :strike)
+    market.sari.send(Server.disputes.add(id, "Not mine."))
+    expect market.admin.send(call) fails e and e.code == "changed_elsewhere"
+    expect disputes_seen(market.sari, market.ids.reseller) == [("Not mine.", true)]
+  })
+}
