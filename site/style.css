@@ -46,6 +46,7 @@ label :has(> [role=combobox]), label [role=combobox] { width: 100% }
 h1, h2, hgroup, .party-chip { overflow-wrap: anywhere }
 .words { margin: 0; white-space: pre-line; overflow-wrap: anywhere }
 .reply { padding-inline-start: 0.8rem; border-inline-start: 3px solid var(--kind) }
+.dispute { padding-inline-start: 0.8rem; border-inline-start: 3px dashed var(--kind) }
 .short-form { max-width: 30rem }
 
 .sign-in { width: 100%; max-width: 24rem; margin-inline: auto }

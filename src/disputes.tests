@@ -1,3 +1,4 @@
+import test_tabs { css }
 import server/scenarios { TestClient, wait }
 import ./account { joined }
 import ./main { play }
@@ -63,5 +64,34 @@ test "a ruling that was begun before a dispute came is refused" {
     market.sari.send(Server.disputes.add(id, "Not mine."))
     expect market.admin.send(call) fails e and e.code == "changed_elsewhere"
     expect disputes_seen(market.sari, market.ids.reseller) == [("Not mine.", true)]
+  })
+}
+
+// ## Through the page
+
+const reason_field = "Your reason, which only the staff and your colleagues can read"
+
+test "a courier disputes a review from its card, and sees when that's answered" with test_tabs {
+  play(() => {
+    (market, dewi) = (open_market(), joined("dewi"))
+    id = market.reviewed(dewi, 1, ["Arrived late"])
+    expect not market.sari.open_tab("/sales/{id}").is_visible("Dispute")
+
+    tab = invited("budi", party_id: market.ids.courier).0.open_tab("/")
+    tab.click("Dispute")
+    tab.type(reason_field, each(Text(" "), "é".repeat(601)))
+    tab.click("Send the dispute")
+    expect tab.count(css(".field-error")) == 1
+      and disputes_seen(market.admin, market.ids.courier) == []
+
+    tab.type(reason_field, "It was handed over late.")
+    tab.click("Send the dispute")
+    shown = css(".dispute .party-chip, .dispute .badge, .dispute p")
+    expect tab.texts(shown) == ["Kilat", "Open dispute", "It was handed over late."]
+    expect tab.texts(css(".review button")) == ["Reply"]
+
+    market.rule(id, :stand)
+    expect test_tabs.becomes_true(2s, () => tab.is_visible("Answered dispute"))
+    expect tab.texts(css(".review button")) == ["Reply"]
   })
 }

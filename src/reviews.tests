@@ -122,7 +122,7 @@ test "staff hide a review's item from the courier, and then show it again" with 
     expect tab.count(css(".review > header .lit")) == 2
     expect not tab.received_text().contains("Melati")
     expect budi.send(Server.ratings.board()) == board
-    expect tab.texts(css(".review button")) == ["Reply"]
+    expect tab.texts(css(".review button")) == ["Reply", "Dispute"]
     for member in [budi, dewi, market.sari] {
       for is_hidden in [true, false] {
         expect member.send(Server.reviews.set_item_hidden(id, is_hidden)) fails e

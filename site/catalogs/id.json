@@ -386,5 +386,11 @@
   "text: Give a reason of up to 600 characters.": "Tulis alasan, paling banyak 600 karakter.",
   "text: Only a partner who receives these stars can dispute them.": "Hanya mitra yang menerima bintang ini yang bisa menyanggahnya.",
   "text: You or a colleague have already disputed this review.": "Anda atau rekan Anda sudah menyanggah ulasan ini.",
-  "text: You disputed this review, so you can't rule on it.": "Anda pernah menyanggah ulasan ini, jadi tidak bisa memutuskannya."
+  "text: You disputed this review, so you can't rule on it.": "Anda pernah menyanggah ulasan ini, jadi tidak bisa memutuskannya.",
+  "text: Open dispute": "Sanggahan terbuka",
+  "text: Answered dispute": "Sanggahan terjawab",
+  "text: Dispute": "Sanggah",
+  "text: Send the dispute": "Kirim sanggahan",
+  "text: Your reason, which only the staff and your colleagues can read": "Alasan Anda, yang hanya bisa dibaca staf dan rekan Anda",
+  "text: Your business can dispute this review once. It counts as before unless staff rule otherwise.": "Usaha Anda hanya bisa menyanggah ulasan ini sekali. Ulasan tetap dihitung, kecuali staf memutuskan lain."
 }

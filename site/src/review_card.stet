@@ -3,6 +3,7 @@ import icons { Icon }
 import locale
 import messages { translate }
 import ../../src/reviews { Review }
+import ./dispute_parts { DisputeForm, DisputeView }
 import ./kinds { KindIcon }
 import ./language { words }
 import ./reply_parts { ReplyForm, ReplyView }
@@ -12,6 +13,7 @@ import ./stars { StarRow }
 
 pub view ReviewCard(review: Review) {
   var is_replying = false
+  var is_disputing = false
 
   <article class="card stack review">
     <header class="row">
@@ -34,13 +36,25 @@ pub view ReviewCard(review: Review) {
     for listed in review.replies key listed.reply.kind {
       <ReplyView listed={listed} party={review.parties.of(listed.reply.kind)}/>
     }
+    for dispute in review.disputes {
+      <DisputeView dispute={dispute} party={review.parties.of(dispute.kind)}/>
+    }
     if @is_replying {
       <ReplyForm review_id={review.id} on.close={@is_replying = false}/>
-    } else if review.may_reply {
-      <div>
-        <button class="ghost small" on.click={@is_replying = true}>
-          <Icon name={icons.reply}/>{translate("Reply")}
-        </button>
+    } else if @is_disputing {
+      <DisputeForm review_id={review.id} on.close={@is_disputing = false}/>
+    } else if review.may_reply or review.may_dispute {
+      <div class="row">
+        if review.may_reply {
+          <button class="ghost small" on.click={@is_replying = true}>
+            <Icon name={icons.reply}/>{translate("Reply")}
+          </button>
+        }
+        if review.may_dispute {
+          <button class="ghost small" on.click={@is_disputing = true}>
+            <Icon name={icons.flag}/>{translate("Dispute")}
+          </button>
+        }
       </div>
     }
   </article>
