@@ -31,6 +31,7 @@ pub data Review {
   received: Trio<Stars?>,
   ruling: Ruling?,
   is_struck_out: Bool,
+  may_see_rulings: Bool,
   comment: Text,
   is_comment_hidden: Bool,
   may_hide_comment: Bool,
@@ -117,6 +118,7 @@ pub fn of_sale(db: State, user: User, id: Str) -> Review? {
     },
     ruling: saved.ruling.map(it => shown_ruling(it)),
     is_struck_out: saved.charges() is none,
+    may_see_rulings: is_staff,
     comment: if is_comment_hidden and not is_staff { "" } else { saved.comment },
     is_comment_hidden,
     may_hide_comment: is_staff and not saved.comment.is_blank(),

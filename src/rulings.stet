@@ -4,7 +4,9 @@ import calls { Seen }
 import server/backend { Staff, Tx, User }
 import ../share/party_kinds { PartyKind }
 import ./access
+import ./account
 import ./problems { Problem }
+import ./reviews { Review }
 import ./state { Complaint, Ruling, State }
 
 pub type Note = state.Note
@@ -15,12 +17,31 @@ pub type Decision = stand | charge(List<Charge>) | strike
 // What has come so far for one review. A ruling is refused if more has come since.
 pub data Version { review_id: Text, ruling_id: Text?, dispute_count: Int }
 
-// `problems` has those that a ruling may give the review.
-pub data Case { version: Version, problems: List<Problem> }
+pub data SignedRuling { key id: Text, staff_name: Text, ruling: reviews.Ruling }
 
-export query case(_staff: Staff, db: State, id: Text) -> Case {
-  review = access.review(db, id)
-  Case { version: version_of(db, id, review), problems: chargeable(db, id, review) }
+// `rulings` has the latest first, and `problems` has those that a ruling may give the review.
+// `refusal` says why this member of staff can't rule on it, if they can't.
+pub data Case {
+  version: Version,
+  review: Review,
+  rulings: List<SignedRuling>,
+  problems: List<Problem>,
+  refusal: Text?,
+}
+
+export query case(staff: Staff, db: State, id: Text) -> Case {
+  saved = access.review(db, id)
+  Case {
+    version: version_of(db, id, saved),
+    review: reviews.of_sale(db, User.of_staff(staff), id) else panic("it was just found"),
+    rulings: all_rulings(db, id, saved).reversed().map(it => SignedRuling {
+      id: it.id,
+      staff_name: account.name_of(db, it.staff_id),
+      ruling: reviews.shown_ruling(it),
+    }),
+    problems: chargeable(db, id, saved),
+    refusal: access.ruling_refusal(db, staff, id)?.message,
+  }
 }
 
 fn version_of(db: State, id: Str, review: state.Review) -> Version {

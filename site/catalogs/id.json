@@ -392,5 +392,20 @@
   "text: Dispute": "Sanggah",
   "text: Send the dispute": "Kirim sanggahan",
   "text: Your reason, which only the staff and your colleagues can read": "Alasan Anda, yang hanya bisa dibaca staf dan rekan Anda",
-  "text: Your business can dispute this review once. It counts as before unless staff rule otherwise.": "Usaha Anda hanya bisa menyanggah ulasan ini sekali. Ulasan tetap dihitung, kecuali staf memutuskan lain."
+  "text: Your business can dispute this review once. It counts as before unless staff rule otherwise.": "Usaha Anda hanya bisa menyanggah ulasan ini sekali. Ulasan tetap dihitung, kecuali staf memutuskan lain.",
+  "text: Rule on this review": "Putuskan ulasan ini",
+  "text: See its rulings, or rule again": "Lihat putusan, atau putuskan lagi",
+  "text: Your ruling has been saved.": "Putusan Anda sudah disimpan.",
+  "text: Every ruling, latest first": "Semua putusan, dari yang terbaru",
+  "site/src/ruling_form.Say.charged_to: Who is charged with “{name}”": "Yang menanggung “{name}”",
+  "site/src/ruling_form.Say.retired: {name} (retired)": "{name} (diarsipkan)",
+  "text: Your ruling": "Putusan Anda",
+  "text: What went wrong, and who is charged": "Masalahnya, dan siapa yang menanggung",
+  "text: Who would receive the stars": "Yang akan menerima bintangnya",
+  "text: Your note, which every member can read": "Catatan Anda, yang bisa dibaca semua anggota",
+  "text: Send the ruling": "Kirim putusan",
+  "text: Let it stand": "Biarkan tetap",
+  "text: Charge it afresh": "Tetapkan ulang penanggungnya",
+  "text: Strike it out": "Coret ulasan ini",
+  "text: New since you opened this form": "Yang baru sejak Anda membuka formulir ini"
 }

@@ -13,6 +13,7 @@ import ./people_screen
 import ./problems_screen
 import ./purchase_screens
 import ./reset_screens
+import ./ruling_screen
 import ./sale_screen
 import ./sales_screen
 import ./welcome { Welcome }

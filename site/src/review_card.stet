@@ -11,7 +11,7 @@ import ./ruling_parts { RulingView, StruckOutBadge }
 import ./sale_parts { Received, SaleParties }
 import ./stars { StarRow }
 
-pub view ReviewCard(review: Review) {
+pub view ReviewCard(review: Review, links_to_rulings: Bool = true) {
   var is_replying = false
   var is_disputing = false
 
@@ -55,6 +55,20 @@ pub view ReviewCard(review: Review) {
             <Icon name={icons.flag}/>{translate("Dispute")}
           </button>
         }
+      </div>
+    }
+    if review.may_see_rulings and links_to_rulings {
+      <div>
+        <a class="button small" href="/reviews/{review.id}">
+          <Icon name={icons.scale}/>
+          {
+            if review.ruling is none {
+              translate("Rule on this review")
+            } else {
+              translate("See its rulings, or rule again")
+            }
+          }
+        </a>
       </div>
     }
   </article>

@@ -12,11 +12,14 @@ pub view StruckOutBadge() {
   <span class="badge danger"><Icon name={icons.ban}/>{translate("Struck out")}</span>
 }
 
-pub view RulingView(ruling: Ruling, parties: Trio<Party>) {
+// `by` is who made it, which only staff are told.
+pub view RulingView(ruling: Ruling, parties: Trio<Party>, by: Text? = none) {
   <div class="stack ruling">
     <div class="row">
       <strong><Icon name={icons.scale}/>{headline(ruling.verdict)}</strong>
-      <small class="muted">{locale.moment_date(ruling.at)}</small>
+      <small class="muted">
+        if by is some(name) { "{name} · " } {locale.moment_date(ruling.at)}
+      </small>
     </div>
     <p class="words">{ruling.note}</p>
     <ul class="charges">
