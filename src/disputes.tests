@@ -95,3 +95,36 @@ test "a courier disputes a review from its card, and sees when that's answered" 
     expect tab.texts(css(".review button")) == ["Reply"]
   })
 }
+
+test "staff see each waiting review once, longest waiting first, ten at a time" with test_tabs {
+  play(() => {
+    (market, dewi) = (open_market(), joined("dewi"))
+    (budi, _) = invited("budi", party_id: market.ids.courier)
+    ids = List.filled_by(13, i => market.reviewed(dewi, 1, item: "Jar {i}"))
+    (tab, items, count) = (market.admin.open_tab("/disputes"), css(".review h3"), css(".nav-count"))
+    expect tab.is_visible("No review is waiting.") and tab.count(count) == 0
+
+    for i in reverse 1..13 {
+      market.sari.send(Server.disputes.add(ids[i], "Not mine."))
+      wait(1s)
+    }
+
+    // A second dispute leaves a review in its place, unless the first has been answered.
+    market.rule(ids[11], :stand)
+    for i in [12, 11] { budi.send(Server.disputes.add(ids[i], "Nor mine.")) }
+    expect test_tabs.becomes_true(
+      2s,
+      () => tab.count(css(".dispute")) == 11 and tab.texts(count) == ["12"],
+    )
+    expect tab.texts(items) == [12, 10, 9, 8, 7, 6, 5, 4, 3, 2].map(i => Text("Jar {i}"))
+    tab.click("Later disputes")
+    expect tab.texts(items) == ["Jar 1", "Jar 11"] and not tab.is_visible("Later disputes")
+
+    for i in [1, 11] { market.rule(ids[i], :strike) }
+    expect test_tabs.becomes_true(2s, () => tab.is_visible("No later review is waiting."))
+    expect tab.texts(count) == ["10"]
+    tab.click("Longest waiting")
+    expect tab.count(items) == 10 and not tab.is_visible("Later disputes")
+    expect not budi.open_tab("/").is_visible("Disputes")
+  })
+}

@@ -45,7 +45,7 @@ pub data Review {
 // `next` is what to pass as `after` for the following page, if there is one.
 pub data ReviewPage { reviews: List<Review>, next: Text? }
 
-const page_size = 10
+pub const page_size = 10
 
 pub type PartyList = counted | kept_off | ruled_on
 

@@ -6,7 +6,7 @@ import ../share/party_kinds { PartyKind }
 import ./access
 import ./account
 import ./problems { Problem }
-import ./reviews { Review }
+import ./reviews { Review, ReviewPage }
 import ./state { Complaint, Ruling, State }
 
 pub type Note = state.Note
@@ -28,6 +28,16 @@ pub data Case {
   problems: List<Problem>,
   refusal: Text?,
 }
+
+// Gives the reviews that have open disputes, longest waiting first.
+export query waiting(staff: Staff, db: State, after: Text) -> ReviewPage {
+  user = User.of_staff(staff)
+  oldest_first = db.waiting.all_by(it => it.since)
+  page = oldest_first.page(after, reviews.page_size, (id, _) => reviews.of_sale(db, user, id))
+  ReviewPage { reviews: page.items, next: page.next }
+}
+
+export query waiting_count(_staff: Staff, db: State) -> Int { db.waiting.size() }
 
 export query case(staff: Staff, db: State, id: Text) -> Case {
   saved = access.review(db, id)

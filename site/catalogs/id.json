@@ -407,5 +407,11 @@
   "text: Let it stand": "Biarkan tetap",
   "text: Charge it afresh": "Tetapkan ulang penanggungnya",
   "text: Strike it out": "Coret ulasan ini",
-  "text: New since you opened this form": "Yang baru sejak Anda membuka formulir ini"
+  "text: New since you opened this form": "Yang baru sejak Anda membuka formulir ini",
+  "text: Disputes": "Sanggahan",
+  "text: Reviews with open disputes, longest waiting first.": "Ulasan dengan sanggahan terbuka, dari yang paling lama menunggu.",
+  "text: No review is waiting.": "Tidak ada ulasan yang menunggu.",
+  "text: No later review is waiting.": "Tidak ada ulasan berikutnya yang menunggu.",
+  "text: Longest waiting": "Paling lama menunggu",
+  "text: Later disputes": "Sanggahan berikutnya"
 }

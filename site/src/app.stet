@@ -5,6 +5,7 @@ import messages { translate }
 import site
 import ./layout { Brand, Layout }
 import ./account_screen
+import ./disputes_screen
 import ./ratings_screen
 import ./home_screen
 import ./new_sale_screen

@@ -1,12 +1,14 @@
 // What the screens share.
 import avatar { Avatar }
 import icons { Icon }
+import locale
 import messages { translate }
 import router
 import widgets/dialog
 import widgets/toasts
 import widgets/tooltips
 import ../../src/account { Me }
+import ../../src/rulings
 import ./sign_in { SignInAgain }
 
 // Goes around every screen.
@@ -64,15 +66,25 @@ view Navigation(me: Me) {
     <NavLink to="/ratings" icon={icons.trophy} label={translate("Ratings")}/>
     <NavLink to="/problems" icon={icons.list_checks} label={translate("Problems")}/>
     if me.is_staff {
+      <DisputesLink/>
       <NavLink to="/people" icon={icons.users} label={translate("People")}/>
     }
   </nav>
 }
 
-view NavLink(to: Href, icon: icons.Drawing, label: Str) {
+view DisputesLink() {
+  live waiting = Server.rulings.waiting_count()
+
+  <NavLink to="/disputes" icon={icons.scale} label={translate("Disputes")} count={@waiting else 0}/>
+}
+
+view NavLink(to: Href, icon: icons.Drawing, label: Str, count: Int = 0) {
   <a href={to} aria-current={if router.url.starts_with("{to}") { "page" }}>
     <Icon name={icon}/>
     {label}
+    if count > 0 {
+      <span class="badge warning nav-count">{locale.number(count)}</span>
+    }
   </a>
 }
 
