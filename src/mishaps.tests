@@ -5,11 +5,14 @@ import server/scenarios { TestClient, wait }
 import ../share/charging
 import ./account { joined }
 import ./main { play }
-import ./market { open_market, reviewing }
+import ./people { invited }
+import ./market { open_market, reviewing, ruling }
 import ./problems { move_problem, retire }
 import ./purchases
 import ./ratings
 import ./sales
+import ./disputes
+import ./rulings
 
 with scenarios
 
@@ -60,6 +63,43 @@ test "if staff move a problem just as a buyer ticks it, no party that she wasn't
       expect star_count(dewi, market.ids.reseller) == 0
       expect star_count(dewi, market.ids.courier) == if won[0] { 2 } else { 0 }
     })
+  })
+}
+
+test "if two colleagues dispute just as staff rule, no dispute is doubled or answered unseen" {
+  set_time_limit(2m)
+  play(() => {
+    (market, dewi) = (open_market(), joined("dewi"))
+    id = market.reviewed(dewi, 1)
+    rivals = [
+      (market.admin, ruling(market.admin, id, :stand)),
+      (market.sari, Server.disputes.add(id, "Not mine.")),
+      (invited("rina", party_id: market.ids.reseller).0, Server.disputes.add(id, "Not ours.")),
+    ]
+    simulate(only: [], () => {
+      won = tasks.map_index(3, i => rivals[i].0.post_call(rivals[i].1).status() == 200)
+      case = market.admin.send(Server.rulings.case(id))
+      expect won[1] != won[2] and case.rulings.size == if won[0] { 1 } else { 0 }
+      expect case.review.disputes.map(it => it.is_open) == [true]
+      expect market.admin.send(Server.rulings.waiting_count()) == 1
+    })
+  })
+}
+
+test "a ruling is saved once and whole, even if the server crashes or its disk fails" {
+  set_time_limit(5m)
+  play(() => {
+    (market, dewi) = (open_market(), joined("dewi"))
+    id = market.reviewed(dewi, 2)
+    market.rule(id, :stand)
+    market.sari.send(Server.disputes.add(id, "Not mine."))
+    call = ruling(market.admin, id, :strike)
+    retrying = market.admin.with_header("idempotency-key", "the-ruling")
+    _ = simulate(() => retrying.post_call(call))
+    retrying.send(call)
+    expect market.admin.send(Server.rulings.case(id)).rulings.size == 2
+    expect star_count(dewi, market.ids.reseller) == 0
+    expect market.admin.send(Server.rulings.waiting_count()) == 0
   })
 }
 

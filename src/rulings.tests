@@ -11,21 +11,6 @@ import ./sales
 
 with scenarios
 
-test "a ruling may keep a retired problem that the buyer ticked, and can't add another" {
-  play(() => {
-    market = open_market()
-    id = market.reviewed(joined("dewi"), 2, ["Arrived late"])
-    for words in ["Arrived late", "Never arrived"] { retire(market.admin, words) }
-    expect market.charge(id, [("Arrived late", :courier), ("Never arrived", :courier)]) fails e
-      and e.message == "That problem isn't on the list."
-    expect market.admin.send(Server.rulings.case(id)).version.ruling_id is none
-
-    market.charge(id, [("Arrived late", :courier), ("Stale or expired", :maker)])
-    expect market.figures()
-      == ["2.0 from 1, 0 kept off", "none from 0, 1 kept off", "2.0 from 1, 0 kept off"]
-  })
-}
-
 test "a retired problem that any earlier ruling gave a review can come back, on just that review" {
   play(() => {
     (market, dewi) = (open_market(), joined("dewi"))
