@@ -10,9 +10,10 @@ import ./market { Market, add_party, charging_to, new_sale, open_market, reviewi
 import ./people { id_of, invited, placing }
 import ./problems { ProblemDetails }
 import ./roles { Role }
+import ./rulings { Decision, Note }
 import ./sales
 import ./replies { first_reply }
-import ./reviews { all_pages }
+import ./reviews { PartyList, all_pages, whole_list }
 import ./state { Comment, Item }
 import ./disputes
 
@@ -49,6 +50,9 @@ test "only staff can tell what a member's email address is" with scenarios {
       () => admin.post_call(Server.people.invite("Ann", "amy@example.com", :member)),
     )
     try_staff_calls([bo, anonymous()])
+
+    // two_worlds has too many values to try them all with each list.
+    for list in PartyList.all { expect whole_list(bo, id_of(admin, "bo"), list) == [] }
   })
 }
 
@@ -95,6 +99,7 @@ test "only staff can tell what a hidden comment says" with scenarios {
     for outsider in outsiders {
       for (party_id, is_counted) in [(market.ids.reseller, true), (market.ids.maker, false)] {
         expect all_pages(outsider, party_id, is_counted).map(it => it.is_comment_hidden) == [true]
+        expect whole_list(outsider, party_id, :ruled_on).map(it => it.is_comment_hidden) == [true]
       }
     }
   })
@@ -102,6 +107,7 @@ test "only staff can tell what a hidden comment says" with scenarios {
 
 fn write_and_hide(staff: TestClient, buyer: TestClient, id: Str, comment: Comment) -> Reply {
   buyer.send(reviewing(buyer, id, 1, ["Messages went unanswered"], comment))
+  staff.send(ruling(staff, id, :stand))
   staff.post_call(Server.reviews.set_hidden(id, true))
 }
 
@@ -128,6 +134,7 @@ test "a sale's maker, its courier and other members can't tell what a hidden ite
     for outsider in outsiders {
       for (party_id, is_counted) in [(market.ids.courier, true), (market.ids.maker, false)] {
         expect all_pages(outsider, party_id, is_counted).map(it => it.is_item_hidden) == [true]
+        expect whole_list(outsider, party_id, :ruled_on).map(it => it.is_item_hidden) == [true]
       }
     }
   })
@@ -135,7 +142,56 @@ test "a sale's maker, its courier and other members can't tell what a hidden ite
 
 fn sell_and_hide(market: Market, dewi: TestClient, item: Item) -> Reply {
   id = market.reviewed(dewi, 2, ["Arrived late"], item: item)
+  market.rule(id, :stand)
   market.admin.post_call(Server.reviews.set_item_hidden(id, true))
+}
+
+test "only staff and a party's own people can tell that it has disputed a review" with scenarios {
+  set_time_limit(5m)
+  two_worlds.run(play, worlds => {
+    (market, dewi) = (open_market(), joined("dewi"))
+    (budi, _) = invited("budi", party_id: market.ids.courier)
+    id = market.reviewed(dewi, 1)
+
+    // Sari is sent the review with her sale, and Dewi with her purchase.
+    outsiders = [copy market.sari, copy dewi]
+    _ = worlds.secretly(
+      owner: budi,
+      outsiders: outsiders,
+      () => budi.post_call(Server.disputes.add(id, "It was handed over late.")),
+    )
+    market.rule(id, :stand)
+    try_staff_calls(outsiders)
+    for outsider in outsiders {
+      for list in [PartyList.counted, :ruled_on] {
+        expect whole_list(outsider, market.ids.courier, list).size == 1
+      }
+    }
+  })
+}
+
+test "only staff can tell what an earlier ruling was, or who made any" with scenarios {
+  set_time_limit(5m)
+  two_worlds.run(play, worlds => {
+    (market, dewi, (ani, _)) = (open_market(), joined("dewi"), invited("ani", :staff))
+    (id, lateness) = (market.reviewed(dewi, 1), charging_to(ani, [("Arrived late", :maker)]))
+    outsiders = [copy market.sari, copy dewi]
+    _ = worlds.secretly_either(
+      owner: market.admin,
+      outsiders: outsiders,
+      () => rule_twice(market.admin, id, :strike, "Not a real sale"),
+      () => rule_twice(ani, id, lateness, "Sent late"),
+    )
+    try_staff_calls(outsiders)
+    for outsider in outsiders {
+      expect whole_list(outsider, market.ids.maker, :ruled_on).size == 1
+    }
+  })
+}
+
+fn rule_twice(staff: TestClient, id: Str, first: Decision, note: Note) -> Reply {
+  staff.send(ruling(staff, id, first, note))
+  staff.post_call(ruling(staff, id, :charge([]), "Receipt found"))
 }
 
 // two_worlds can't make these calls by itself.

@@ -1,23 +1,39 @@
-// Scenes that start on the data of an earlier release, which let staff work for a party.
+// Scenes that start on the data of an earlier release, which let staff work for a party, and had no
+// rulings.
 import test_tabs { css }
 import server/members
 import server/saved_state { Tx }
 import server/scenarios { start }
 import server/store
+import ../share/charging { Stars }
+import ../share/party_kinds { Trio }
 import ./account { signed_in }
 import ./main
-import ./market { add_party }
+import ./mailbox
+import ./market { add_party, ruling }
 import ./people { id_of, placing, standing }
+import ./reviews { whole_list }
 import ./roles { Role }
-import ./state { Name, Party }
+import ./state { Comment, Complaint, Name, Party, Sale }
+import ./disputes
 
 with scenarios
+
+data EarlierReview {
+  parties: Trio<Text>,
+  stars: Stars,
+  complaints: List<Complaint>,
+  comment: Comment,
+  written_at: Moment,
+}
 
 // Some of that release's tables, with none of today's rules.
 type EarlierState {
   names: store.Table<Text, Name> = store.Table(),
   parties: store.Table<Text, Party> = store.Table(),
   workplaces: store.Table<Text, Text> = store.Table(),
+  sales: store.Table<Text, Sale> = store.Table(),
+  reviews: store.Table<Text, EarlierReview> = store.Table(),
 }
 
 EarlierState is store.Tables
@@ -28,7 +44,8 @@ EarlierState is saved_state.Stored {
   fn rules(_before: EarlierState, _after: EarlierState, edit _tx: Tx) {}
 }
 
-// Saves Joko, who has this role and works for a courier whose id is "kilat".
+// Saves Joko, who has this role and works for a courier whose id is "kilat". It carried the sale
+// "sambal", which got one star.
 fn save_joko(role: Role) {
   earlier = saved_state.Database<EarlierState>.new()
   with saved_state.Store = earlier.open(state.store_options) {
@@ -41,9 +58,31 @@ fn save_joko(role: Role) {
         draft.state.names.insert(joko.id, "Joko")
         draft.state.parties.insert("kilat", Party { kind: :courier, name: "Kilat", town: "" })
         draft.state.workplaces.insert(joko.id, "kilat")
+        save_sambal(edit draft.state)
       },
     )
   }
+}
+
+fn save_sambal(edit db: EarlierState) {
+  db.parties.insert("dapur", Party { kind: :maker, name: "Dapur", town: "" })
+  db.parties.insert("warung", Party { kind: :reseller, name: "Warung", town: "" })
+  (parties, then) =
+    (Trio<Text> { maker: "dapur", reseller: "warung", courier: "kilat" }, Moment.epoch())
+  db.sales.insert("sambal", Sale {
+    item: "Sambal",
+    parties,
+    buyer: mailbox.of("dewi@example.com"),
+    recorded_at: then,
+  })
+
+  db.reviews.insert("sambal", EarlierReview {
+    parties,
+    stars: 1,
+    complaints: [],
+    comment: "Telat",
+    written_at: then,
+  })
 }
 
 pub fn play_with_joko(role: Role, scene: fn()) {
@@ -96,5 +135,19 @@ test "the list of people marks someone who is both, until either is cleared" wit
     }
 
     expect office.count(css("tbody .badge")) == 0
+  })
+}
+
+test "a review from before there were rulings is disputed and ruled on, but not by staff who work for its party" {
+  play_with_joko(each(:staff, :admin), () => {
+    (admin, joko) = (signed_in("admin"), signed_in("joko"))
+    expect whole_list(admin, "dapur", :counted).map(it => copy it.comment) == ["Telat"]
+    joko.send(Server.disputes.add("sambal", "Not ours."))
+    expect joko.send(ruling(joko, "sambal", :strike)) fails e
+      and e.message == "You work for one of this sale's partners, so you can't rule on it."
+
+    admin.send(ruling(admin, "sambal", :strike))
+    expect whole_list(admin, "dapur", :counted) == []
+    expect whole_list(admin, "dapur", :ruled_on).map(it => copy it.comment) == ["Telat"]
   })
 }
