@@ -36,6 +36,12 @@
 .brand { display: flex; align-items: center; gap: 0.5rem; color: inherit; font-weight: 650; text-decoration: none }
 .brand svg { color: var(--star); fill: currentColor }
 .account { margin-inline-start: auto; color: inherit; text-decoration: none }
+
+/* On a phone that's held sideways, five links leave the top bar no room for names. */
+@media (min-width: 40rem) and (max-width: 68rem) {
+  .shell > header:has(nav > :nth-child(5)) :is(.brand > span, .account > .wide-only) { display: none }
+}
+
 .thirds { display: grid; gap: 1rem; grid-template-columns: repeat(auto-fit, minmax(min(17rem, 100%), 1fr)) }
 .thirds > * { align-content: start }
 .halves { display: grid; gap: 1rem; grid-template-columns: repeat(auto-fit, minmax(min(16rem, 100%), 1fr)) }

@@ -4,9 +4,10 @@ import server/scenarios { TestClient, move_clock }
 import ../share/party_kinds { Trio }
 import ../share/wording { Label, Wording }
 import ./account { joined, signed_in }
+import ./disputes
 import ./earlier_data { play_with_joko }
 import ./main { play }
-import ./market { add_party, new_sale, open_market, reviewing }
+import ./market { Market, add_party, charging_to, new_sale, open_market, reviewing, ruling }
 import ./people { invited }
 import ./problems { ProblemDetails, start_history }
 import ./replies
@@ -94,5 +95,55 @@ test "the mark on staff who have a party fits in both languages" {
   set_time_limit(2m)
   play_with_joko(:staff, () => {
     expect too_wide(signed_in("admin"), ["/people?lang=en", "/people?lang=id"]) == []
+  })
+}
+
+test "disputes and rulings fit in both languages, when all that people type is as long as it may be" {
+  set_time_limit(5m)
+  play(() => {
+    (admin, dewi, language) = (signed_in("admin"), joined("dewi"), each("en", "id"))
+    (label, name, words) = ("W".repeat(60), "W".repeat(100), "W".repeat(600))
+    add_problem(admin, label)
+    ids = Trio {
+      maker: add_party(admin, :maker, name, name),
+      reseller: add_party(admin, :reseller, name, name),
+      courier: add_party(admin, :courier, name, name),
+    }
+
+    market = Market { admin, sari: invited("sari", party_id: ids.reseller).0, ids }
+    (id, struck) = (market.reviewed(dewi, 1, [label], words), market.reviewed(dewi, 1, item: name))
+    market.rule(struck, :strike, words)
+    market.charge(id, [(label, :reseller)], words)
+    market.sari.send(Server.disputes.add(id, words))
+
+    in_language = "lang={language}"
+    expect too_wide(dewi, ["/purchases?{in_language}", "/purchases/{struck}?{in_language}"])
+        + too_wide(market.sari, [
+          "/sales?{in_language}",
+          "/partners/{ids.maker}?ruled=true&{in_language}",
+        ])
+        + too_wide(admin, ["/disputes?{in_language}"])
+      == []
+
+    // The form, with its problems, its preview and what's new.
+    tab = admin.open_tab("/reviews/{id}?{in_language}")
+    tab.resize(360, 740)
+    tab.click(css("input[value=charge]"))
+    market.rule(id, :stand, words)
+    expect test_tabs.becomes_true(5s, () => tab.count(css(".news, .preview, .choice select")) == 3)
+    expect not tab.overflows_horizontally(css("html"))
+  })
+}
+
+test "the staff's navigation fits a phone that's held sideways" {
+  set_time_limit(2m)
+  play(() => {
+    market = open_market()
+    market.sari.send(Server.disputes.add(market.reviewed(joined("dewi"), 1), "Not mine."))
+    tab = market.admin.open_tab("/disputes?lang={each("en", "id")}")
+    for width in [640, 700, 740, 780, 844, 932, 1090] {
+      tab.resize(width, 360)
+      expect not tab.overflows_horizontally(css("html"))
+    }
   })
 }

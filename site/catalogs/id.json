@@ -413,5 +413,9 @@
   "text: No review is waiting.": "Tidak ada ulasan yang menunggu.",
   "text: No later review is waiting.": "Tidak ada ulasan berikutnya yang menunggu.",
   "text: Longest waiting": "Paling lama menunggu",
-  "text: Later disputes": "Sanggahan berikutnya"
+  "text: Later disputes": "Sanggahan berikutnya",
+  "text: A row": "Satu baris",
+  "text: {row} was removed while you were editing, and you've changed it.": "{row} dihapus saat Anda mengubahnya.",
+  "text: {row} changed while you were editing, and you've removed it.": "{row} berubah saat Anda menyunting, padahal Anda menghapusnya.",
+  "text: These were put in another order while you were editing.": "Urutannya diubah saat Anda menyunting."
 }

@@ -51,7 +51,9 @@ pub view Shell(children: view()) in Layout {
 }
 
 pub view Brand() {
-  <a class="brand" href="/"><Icon name={icons.star}/>"Whose Star Was Lost"</a>
+  <a class="brand" href="/" aria-label="Whose Star Was Lost">
+    <Icon name={icons.star}/><span>"Whose Star Was Lost"</span>
+  </a>
 }
 
 view Navigation(me: Me) {
@@ -83,7 +85,7 @@ view NavLink(to: Href, icon: icons.Drawing, label: Str, count: Int = 0) {
     <Icon name={icon}/>
     {label}
     if count > 0 {
-      <span class="badge warning nav-count">{locale.number(count)}</span>
+      <span class="badge nav-count">{locale.number(count)}</span>
     }
   </a>
 }
