@@ -1,6 +1,6 @@
 // Who may see and do what. Queries and mutations ask here, and don't test the user themselves.
 import calls { CallError }
-import server/backend { Staff, User }
+import server/backend { User }
 import server/private_rows
 import ../share/party_kinds { PartyKind }
 import ./roles { Role }
@@ -202,25 +202,39 @@ pub fn dispute(db: State, user: User, review_id: Str, party_id: Str) -> (Text, M
 
   if not is_staff(user) and not works_for(db, user, party_id) { return none }
   saved = try db.disputes.get((review_id, party_id))
-  reason = saved.reason.read(private_rows.read_as(party_id)) else panic("its party owns it")
+  reader = private_rows.read_as(saved.reason.owner)
+  reason = saved.reason.read(reader) else panic("its owner can read it")
   (reason, saved.written_at)
 }
 
 // Returns why this member of staff may not rule on the review, or none if they may.
-pub fn ruling_refusal(db: State, staff: Staff, review_id: Str) -> CallError? {
+pub fn ruling_refusal(db: State, staff_id: Str, review_id: Str) -> CallError? {
+  claim if succeeds { (result is none) == is_impartial(db, staff_id, review_id) }
+
   reviewed = db.sales.get(review_id) else panic("a sale is never removed")
-  if db.mailboxes.get(staff.id) == reviewed.buyer {
+  if db.mailboxes.get(staff_id) == reviewed.buyer {
     return calls.forbidden("You wrote this review, so you can't rule on it.")
   }
 
   ids = review(db, review_id).parties
-  if db.workplaces.get(staff.id) is some(party_id) and ids.has(party_id) {
+  if db.workplaces.get(staff_id) is some(party_id) and ids.has(party_id) {
     return calls.forbidden("You work for one of this sale's partners, so you can't rule on it.")
   }
 
-  if PartyKind.all.any(kind => db.disputes.get((review_id, ids.of(kind)))?.user_id == staff.id) {
+  if PartyKind.all.any(kind => db.disputes.get((review_id, ids.of(kind)))?.user_id == staff_id) {
     return calls.forbidden("You disputed this review, so you can't rule on it.")
   }
 
   none
+}
+
+// The user didn't write or dispute the review, and works for none of its parties.
+pub spec fn is_impartial(db: State, user_id: Text, review_id: Text) -> Bool {
+  db.sales.row(review_id) is some(bought)
+    and db.reviews.row(review_id) is some(saved)
+    and db.mailboxes.row(user_id) != bought.buyer
+    and every kind: PartyKind {
+      db.workplaces.row(user_id) != saved.parties.of(kind)
+        and db.disputes.row((review_id, saved.parties.of(kind)))?.user_id != user_id
+    }
 }

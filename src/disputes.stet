@@ -2,7 +2,7 @@
 // only staff and that party's people know of it.
 import server/backend { Tx, User }
 import server/private_rows { Private }
-import ../share/party_kinds { PartyKind }
+import ../share/party_kinds { PartyKind, Trio }
 import ./access
 import ./state { State, Waiting }
 
@@ -11,16 +11,31 @@ pub type Reason = state.Reason
 pub data Dispute { key kind: PartyKind, reason: Text, written_at: Moment, is_open: Bool }
 
 // Gives those that this user may read.
-pub fn of_review(db: State, user: User, id: Str, review: state.Review) -> List<Dispute> {
-  PartyKind.all.filter_map(kind => {
-    party_id = review.parties.of(kind)
-    (reason, written_at) = try access.dispute(db, user, id, party_id)
-    is_open = db.waiting.get(id) is some(waiting) and waiting.party_ids.has(party_id)
-    Dispute { kind, reason, written_at, is_open }
-  })
+pub fn of_review(db: State, user: User, id: Str, ids: Trio<Text>) -> List<Dispute> {
+  PartyKind.all.map(kind => find(db, user, id, ids.of(kind), kind)).filter_map(it => it)
+}
+
+pub fn find(db: State, user: User, id: Str, party_id: Str, kind: PartyKind) -> Dispute? {
+  (reason, written_at) = try access.dispute(db, user, id, party_id)
+  is_open = db.waiting.get(id) is some(waiting) and waiting.party_ids.has(party_id)
+  Dispute { kind, reason, written_at, is_open }
 }
 
 export mutation add(user: User, edit db: State, edit tx: Tx, id: Text, reason: Reason) {
+  // A party that receives the stars can always dispute them, unless it has done so.
+  claim succeeds
+    == (db.workplaces.row(user.id) is some(own)
+      and db.reviews.row(id) is some(review)
+      and review.is_owed_to(own)
+      and (old db).disputes.row((id, own)) is none)
+  claim if succeeds {
+    db.workplaces.row(user.id) is some(own)
+      and db.disputes.row((id, own))?.reason == Private(own, reason)
+  }
+
+  // Every figure is counted from this table.
+  claim identical(db.reviews, (old db).reviews)
+
   party_id = access.disputing_party(db, user, id)
   dispute = state.Dispute {
     reason: Private(party_id, reason),

@@ -1,11 +1,14 @@
 // Proofs about what a member isn't sent. Nothing calls this code.
 import calls
 import server/backend { User }
+import ../share/party_kinds { PartyKind }
+import ./access
+import ./disputes
 import ./purchases
 import ./reviews
 import ./roles { Role }
 import ./sales
-import ./state { Comment, Item, Review, Sale, State }
+import ./state { Comment, Dispute, Item, Review, Ruling, Sale, State, Waiting }
 
 // ## Someone else's sale
 
@@ -142,4 +145,77 @@ pub fn item_in_a_review(
   before = review(db, user, id)
   db.sales.put(sale_id, Sale { ..saved, item })
   proof_only(identical(before, review(db, user, id)))
+}
+
+// ## Another party's dispute
+
+// Whether a party has disputed a review, why, and whether that's open, make no difference to the
+// review that anyone but its people and the staff is sent.
+pub fn dispute_in_a_review(
+  edit db: State,
+  user: User,
+  key: (Text, Text),
+  dispute: Dispute,
+  waiting: Waiting,
+  id: Text,
+) -> ProofOnly<Bool> {
+  claim result
+
+  own = db.workplaces.get(user.id)
+  if user.role >= Role.staff.rank() or own == key.1 { return proof_only(true) }
+
+  // Their own party's dispute stays as open as it was.
+  if own is some(party_id)
+      and waiting.party_ids.has(party_id)
+        != (db.waiting.get(key.0)?.party_ids.has(party_id) == true) {
+    return proof_only(true)
+  }
+
+  original = copy db
+  db.disputes.put(key, dispute)
+  db.waiting.put(key.0, waiting)
+
+  // The reviews agree because each of their parts does.
+  prove every party_id: Text {
+    every kind: PartyKind {
+      identical(
+        disputes.find(original, user, id, party_id, kind),
+        disputes.find(db, user, id, party_id, kind),
+      )
+    }
+  }
+
+  prove access.may_dispute(original, user, id) == access.may_dispute(db, user, id)
+  (before, after) = (review(original, user, id), review(db, user, id))
+  proof_only(identical(before, after))
+}
+
+// ## Earlier rulings, and who made the latest
+
+// Neither makes a difference to the review that anyone is sent. Staff read them in `rulings.case`.
+pub fn rulings_in_a_review(
+  edit db: State,
+  user: User,
+  key: (Text, Text),
+  earlier: Ruling,
+  staff_id: Text,
+  id: Text,
+) -> ProofOnly<Bool> {
+  claim result
+
+  saved = db.reviews.get(key.0) else return proof_only(true)
+  latest = saved.ruling else return proof_only(true)
+  original = copy db
+  resigned = Ruling { ..latest, staff_id }
+  prove identical(reviews.shown_ruling(latest), reviews.shown_ruling(resigned))
+  db.earlier_rulings.put(key, earlier)
+  db.reviews.put(key.0, Review { ..saved, ruling: resigned })
+  prove every kind: PartyKind {
+    db.reviews.row(id)?.stars_for(kind) == original.reviews.row(id)?.stars_for(kind)
+  }
+
+  prove access.may_dispute(original, user, id) == access.may_dispute(db, user, id)
+  prove access.may_reply(original, user, id) == access.may_reply(db, user, id)
+  (before, after) = (review(original, user, id), review(db, user, id))
+  proof_only(identical(before, after))
 }

@@ -25,11 +25,11 @@ pub proof fn nothing_is_misfiled(db: State, party_id: Text, stars: Int, at: Mome
   }
 }
 
-// Each review of a party's sales is in exactly one of "counted" and "charged to others", and in the
-// same one for the figures as for the two lists.
+// Each review of a party's sales that isn't struck out is in exactly one of "counted" and "charged
+// to others", and in the same one for the figures as for the two lists.
 pub proof fn counted_or_kept_off(db: State, party_id: Text, id: Text, review: Review) {
   require db.has_distinct_parties() and db.reviews.row(id) == review
-  require review.parties.has(party_id) and is_indexed(db, id)
+  require review.parties.has(party_id) and not review.is_struck_out() and is_indexed(db, id)
 
   spec is_counted = db.reviews.rows_with(it => it.received, (party_id, review.stars)).has(id)
   claim is_counted == review.is_owed_to(party_id)
@@ -40,6 +40,26 @@ pub proof fn counted_or_kept_off(db: State, party_id: Text, id: Text, review: Re
   }
 }
 
+// A struck-out review costs nobody a star, and gives nobody one.
+pub proof fn struck_out_is_in_no_figure(db: State, id: Text, review: Review, ruling: state.Ruling) {
+  require db.reviews.row(id) == review and review.ruling == ruling and ruling.charges is none
+  claim every key: (Text, Int) {
+    not db.reviews.rows_with(it => it.received, key).has(id)
+      and not db.reviews.rows_with(it => it.spared, key).has(id)
+  }
+
+  claim every key: (Text, Bool, Moment) { not db.reviews.rows_with(it => it.timeline, key).has(id) }
+  claim every key: (Text, Text, Int) { not db.reviews.rows_with(it => it.complaints, key).has(id) }
+}
+
+// "Ruled on" has each review of a party's sales that has a ruling, only at its latest, and no
+// other.
+pub proof fn ruled_on_is_complete(db: State, key: (Text, Text), id: Text, review: Review) {
+  require db.reviews.row(id) == review and is_indexed(db, id)
+  claim db.reviews.rows_with(it => it.ruled, key).has(id)
+    == (review.parties.has(key.0) and review.ruling?.id == key.1)
+}
+
 // A problem's count has just the reviews of that party's sales in which it was charged that way.
 pub proof fn problems_are_counted(db: State, key: (Text, Text, Int), id: Text, review: Review) {
   require db.reviews.row(id) == review and is_indexed(db, id)
@@ -47,8 +67,9 @@ pub proof fn problems_are_counted(db: State, key: (Text, Text, Int), id: Text, r
     == (review.parties.has(key.0) and review.is_charged_with(key.1, key.2))
 }
 
-// This is true of every saved review, since `add_keys` gives each to someone. It has to be required
-// because a proof doesn't know that the store's call of `add_keys` returned.
+// This is true of every saved review, since `add_keys` gives each to someone, or has its ruling. It
+// has to be required because a proof doesn't know that the store's call of `add_keys` returned.
 spec fn is_indexed(db: State, id: Text) -> Bool {
-  any key: (Text, Int) { db.reviews.rows_with(it => it.received, key).has(id) }
+  (any key: (Text, Int) { db.reviews.rows_with(it => it.received, key).has(id) })
+    or any key: (Text, Text) { db.reviews.rows_with(it => it.ruled, key).has(id) }
 }

@@ -79,13 +79,19 @@ pub fn of_sale(db: State, user: User, id: Str) -> Review? {
     }
   }
 
-  // No review is held back, even if its comment is hidden, and each complaint is shown as charged.
+  // No review is held back, even if its comment is hidden, and each tick is shown as it was made.
   claim if succeeds { (result is none) == (db.reviews.row(id) is none) }
   claim if succeeds and result is some(shown) and db.reviews.row(id) is some(row) {
     shown.complaints.size == row.complaints.size and every i in 0..row.complaints.size {
       shown.complaints[i].wording == row.complaints[i].wording
         and shown.complaints[i].charged_to == row.complaints[i].charged_to
     }
+  }
+
+  // It has the latest ruling, with the charges as that left them, and says if it's struck out.
+  claim if succeeds and result is some(shown) and db.reviews.row(id) is some(row) {
+    shown.is_struck_out == row.is_struck_out()
+      and shown.ruling == row.ruling.map(it => shown_ruling(it))
   }
 
   // Its item is the sale's, unless that's hidden from this user.
@@ -125,12 +131,20 @@ pub fn of_sale(db: State, user: User, id: Str) -> Review? {
     written_at: saved.written_at,
     replies: replies.to_review(db, user, id, saved),
     may_reply: access.may_reply(db, user, id),
-    disputes: disputes.of_review(db, user, id, saved),
+    disputes: disputes.of_review(db, user, id, saved.parties),
     may_dispute: access.may_dispute(db, user, id),
   }
 }
 
 pub fn shown_ruling(saved: state.Ruling) -> Ruling {
+  claim result.verdict == saved.verdict and result.note == saved.note and result.at == saved.at
+  claim result.charges?.size == saved.charges?.size
+  claim if result.charges is some(shown) and saved.charges is some(given) {
+    every i in 0..given.size {
+      shown[i].wording == given[i].wording and shown[i].charged_to == given[i].charged_to
+    }
+  }
+
   charges = saved.charges.map(it => shown_complaints(it))
   Ruling { verdict: saved.verdict, charges, note: saved.note, at: saved.at }
 }

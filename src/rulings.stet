@@ -50,7 +50,7 @@ export query case(staff: Staff, db: State, id: Text) -> Case {
       ruling: reviews.shown_ruling(it),
     }),
     problems: chargeable(db, id, saved),
-    refusal: access.ruling_refusal(db, staff, id)?.message,
+    refusal: access.ruling_refusal(db, staff.id, id)?.message,
   }
 }
 
@@ -64,6 +64,16 @@ fn version_of(db: State, id: Str, review: state.Review) -> Version {
 
 // Gives the oldest first.
 fn all_rulings(db: State, id: Str, review: state.Review) -> List<Ruling> {
+  claim every it in result {
+    review.ruling == it
+      or any key: (Text, Text) { key.0 == id and db.earlier_rulings.row(key) == it }
+  }
+
+  claim if review.ruling is some(latest) { result.has(latest) }
+  claim every key: (Text, Text) {
+    if key.0 == id and db.earlier_rulings.row(key) is some(earlier) { result.has(earlier) }
+  }
+
   var found = db.earlier_rulings.all().under(id).values()
   if review.ruling is some(latest) { found.push(latest) }
   found
@@ -71,6 +81,10 @@ fn all_rulings(db: State, id: Str, review: state.Review) -> List<Ruling> {
 
 // Today's list, and any problem that the buyer ticked or a ruling gave this review.
 fn chargeable(db: State, id: Str, review: state.Review) -> List<Problem> {
+  claim every problem_id: Text {
+    (any it in result { it.id == problem_id }) == may_be_given(db, id, review, problem_id)
+  }
+
   rulings = all_rulings(db, id, review)
   problems.all(db).filter(problem => {
     not problem.is_retired
@@ -84,16 +98,47 @@ fn has_problem(complaints: [Complaint], problem_id: Str) -> Bool {
 }
 
 export mutation rule(
-  staff: Staff,
+  _staff: Staff,
   edit db: State,
   edit tx: Tx,
   seen: Seen<Version>,
   decision: Decision,
   note: Note,
 ) {
+  // It's accepted just when nothing has come since the form was opened, staff have no part in the
+  // review, and they chose each problem once, from those that it may be given.
+  spec key = seen.value.review_id
+  spec before = old db
+  claim succeeds
+    == (before.reviews.row(key) is some(was)
+      and access.is_impartial(before, tx.user_id, key)
+      and seen.value.ruling_id == was.ruling?.id
+      and seen.value.dispute_count == before.disputes.count_in(:under(key))
+      and if decision is :charge(chosen) {
+        are_distinct(chosen)
+          and every it in chosen { may_be_given(before, key, was, it.problem_id) }
+      })
+
+  // The review is left as they decided, with their note.
+  claim if succeeds {
+    before.reviews.row(key) is some(was)
+      and db.reviews.row(key)?.ruling is some(saved)
+      and saved.note == note
+      and match decision {
+        :stand => saved.verdict is :stand and saved.charges == was.charges()
+        :charge(chosen) =>
+          saved.verdict is :charge and saved.charges is some(all) and are_as_chosen(all, chosen)
+        :strike => saved.verdict is :strike and saved.charges is none
+      }
+  }
+
+  // It leaves every other review, the list and the replies alone.
+  claim db.reviews.differs_only_at(before.reviews, key)
+  claim identical(db.problems, before.problems) and identical(db.replies, before.replies)
+
   id = seen.value.review_id
   review = access.review(db, id)
-  if access.ruling_refusal(db, staff, id) is some(refusal) { fail refusal }
+  if access.ruling_refusal(db, tx.user_id, id) is some(refusal) { fail refusal }
   seen.check_unchanged(
     version_of(db, id, review),
     message: "Another ruling or dispute has come. Read it, and then send yours again.",
@@ -105,14 +150,25 @@ export mutation rule(
     :strike => (:strike, none)
   }
 
-  if review.ruling is some(replaced) { db.earlier_rulings.insert((id, replaced.id), replaced) }
   ruling = Ruling { id: tx.new_id(), verdict, charges, note, staff_id: tx.user_id, at: tx.now }
+  if review.ruling is some(replaced) {
+    if replaced.id == ruling.id { panic("an id is never given twice") }
+    db.earlier_rulings.insert((id, replaced.id), replaced)
+  }
+
   db.reviews.put(id, state.Review { ..review, ruling })
   db.waiting.remove(id)
 }
 
 // Gives each chosen problem its present words.
 fn complaints_for(offered: [Problem], chosen: [Charge]) -> List<Complaint> {
+  claim succeeds
+    == (are_distinct(chosen) and every it in chosen {
+      any problem in offered { problem.id == it.problem_id }
+    })
+
+  claim if succeeds { are_as_chosen(result, chosen) }
+
   var complaints = List<Complaint>()
   for charge in chosen {
     Charge { problem_id, charged_to } = charge
@@ -126,4 +182,31 @@ fn complaints_for(offered: [Problem], chosen: [Charge]) -> List<Complaint> {
   }
 
   complaints
+}
+
+spec fn are_distinct(chosen: [Charge]) -> Bool {
+  every j in 0..chosen.size {
+    every i in 0..j { chosen[i].problem_id != chosen[j].problem_id }
+  }
+}
+
+spec fn are_as_chosen(saved: [Complaint], chosen: [Charge]) -> Bool {
+  saved.size == chosen.size and every i in 0..chosen.size {
+    saved[i].problem_id == chosen[i].problem_id and saved[i].charged_to == chosen[i].charged_to
+  }
+}
+
+// Which problems a ruling may give a review.
+spec fn may_be_given(db: State, id: Text, review: state.Review, problem_id: Text) -> Bool {
+  db.problems.row(problem_id) is some(problem)
+    and (not problem.is_retired
+      or (any it in review.complaints { it.problem_id == problem_id })
+      or gave(review.ruling, problem_id)
+      or any key: (Text, Text) {
+        key.0 == id and gave(db.earlier_rulings.row(key), problem_id)
+      })
+}
+
+spec fn gave(ruling: Ruling?, problem_id: Text) -> Bool {
+  ruling?.charges is some(charges) and any it in charges { it.problem_id == problem_id }
 }

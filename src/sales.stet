@@ -77,6 +77,10 @@ pub fn ledger_row(db: State, user: User, id: Str) -> LedgerRow {
 
   // Here a reseller sees whether a late parcel counted against her.
   claim if succeeds { result.own_stars == db.reviews.row(id)?.stars_for(:reseller) }
+  claim if succeeds {
+    (result.status is :struck_out)
+      == (db.reviews.row(id) is some(review) and review.is_struck_out())
+  }
 
   (saved, buyer) = (access.sale(db, user, id), access.buyer_contact(db, user, id))
   LedgerRow {
