@@ -13,6 +13,7 @@ import time
 PORT = int(os.environ["PORT"])
 SALES = 2000
 REWORDINGS = 2000
+RULINGS = 300  # on one review, as well as one on each
 PASSWORD = "a-long-password"
 
 
@@ -109,6 +110,28 @@ def reword(admin):
         was = admin.call("problems/update", id=problem["id"], change={"was": was, "now": now})
 
 
+def dispute_all(seller):
+    """Sari disputes each review that counts for her, newest first. Returns their ids."""
+    ids = [it["id"] for it in seller.call("sales/ledger")["sales"] if it.get("own_stars")]
+    for sale_id in ids:
+        seller.call("disputes/add", id=sale_id, reason="r" * 600)
+    return ids
+
+
+def rule(admin, version, decision):
+    admin.call("rulings/rule", seen=version, decision=decision, note="n" * 600)
+
+
+def rule_on_all(admin, reseller_id):
+    """Strikes out the late parcels, and charges the rest to the maker with every problem."""
+    charges = [{"problem_id": it["id"], "charged_to": "maker"} for it in admin.call("problems/list")]
+    sales = admin.call("sales/ledger", wanted_id=reseller_id)["sales"]
+    for sale in sales:
+        decision = {"charge": charges} if sale.get("own_stars") else "strike"
+        rule(admin, admin.call("rulings/case", id=sale["id"])["version"], decision)
+    return [it["id"] for it in sales]
+
+
 def all_pages(client, export, field, **arguments):
     found, page = [], {"next": ""}
     while page.get("next") is not None:
@@ -117,9 +140,9 @@ def all_pages(client, export, field, **arguments):
     return found
 
 
-def timed(client, export):
+def timed(client, export, **arguments):
     started = time.monotonic()
-    result = client.call(export)
+    result = client.call(export, **arguments)
     print(f"{export} took {1000 * (time.monotonic() - started):.0f} ms")
     return result
 
@@ -131,6 +154,7 @@ with tempfile.TemporaryDirectory() as folder:
         trade(seller, dewi, ids)
         hide_items(admin, ids["reseller"])
         reword(admin)
+        disputed = dispute_all(seller)
 
     with server(folder):
         seller = signed_in("sari")
@@ -144,3 +168,24 @@ with tempfile.TemporaryDirectory() as folder:
         assert [it["item"] for it in reviews] == [""] * SALES
         changes = [it["id"] for it in all_pages(seller, "problems/history", "entries")]
         assert len(changes) == 9 + REWORDINGS and changes == sorted(set(changes), reverse=True)
+
+        admin = signed_in("admin")
+        assert timed(admin, "rulings/waiting_count") == len(disputed) == 1500
+        waiting = [it["id"] for it in all_pages(admin, "rulings/waiting", "reviews")]
+        assert sorted(waiting) == sorted(disputed)
+        ruled = rule_on_all(admin, ids["reseller"])
+        for _ in range(RULINGS):
+            rule(admin, admin.call("rulings/case", id=ruled[-1])["version"], "stand")
+
+    with server(folder):
+        admin = signed_in("admin")
+        assert admin.call("rulings/waiting_count") == 0
+        assert len(timed(admin, "rulings/case", id=ruled[-1])["rulings"]) == 1 + RULINGS
+        timed(admin, "sales/ledger", wanted_id=ids["reseller"])
+        for it in timed(admin, "ratings/board"):
+            counted = 1500 if it["party"]["kind"] == "maker" else 0
+            assert it["rating"]["counts"] == [0, 0, 0, 0, counted], it
+            assert it["spared"]["counts"] == [0, 0, 0, 0, 1500 - counted], it
+
+        reviews = all_pages(admin, "reviews/of_party", "reviews", party_id=ids["courier"], list="ruled_on")
+        assert [it["id"] for it in reviews] == ruled[::-1]
