@@ -67,7 +67,7 @@ A *party* is a maker, a reseller or a courier. The screens call them *partners*.
 - A reseller can't name herself, or anyone else from her shop, as a sale's buyer.
 - Once a reseller can no longer cancel a sale that's waiting for its review, its screen tells her to ask the staff.
 - Someone who may cancel a sale in two capacities is recorded as the first of buyer, staff and reseller.
-- Five stars with a ticked problem go only to the party at fault. One star with nothing ticked counts for all three.
+- Until there's a ruling, five stars with a ticked problem go only to the party at fault, and one star with nothing ticked counts for all three.
 - Moving a problem to another party leaves old reviews alone.
 - A rating is the plain average of the stars that a party has received, to a tenth, with a half rounded up. A party that has received none has no rating.
 - "Stars lost" is how far each review fell short of five, for each party that received it.
@@ -88,7 +88,7 @@ A *party* is a maker, a reseller or a courier. The screens call them *partners*.
 - A dispute's reason and a ruling's note can't be blank, and have 600 characters at most. There's no deadline for either, and neither is mailed to anyone.
 - The staff's screen of disputes has each waiting review once, 10 at a time. A review has waited since the oldest of its open disputes.
 - A ruling that charges afresh may use today's list, and any problem that the buyer ticked or that any earlier ruling gave that review. It gives each problem once, to any one of the three parties, and keeps the words that the problem had on the day of the ruling.
-- The form for a ruling starts from the present charges. A struck-out review has none, so its form starts with nothing ticked.
+- The form for a ruling starts from the present charges. A struck-out review has none, so its form starts with nothing ticked. A problem that's retired after staff have ticked it stays on their form, and the ruling is refused until they untick it, unless the review may keep it.
 - When a ruling is refused because another ruling or dispute has come, the form shows what's new and keeps the note. It can then be sent again.
 - "Ruled on" has each review of a party's sales that has a ruling, once, latest ruling first, 10 at a time. In the other two lists a review keeps the place that its own date gives it.
 - Staff read a review's earlier rulings on the screen where they rule on it, even if they may not rule on that one.

@@ -1,10 +1,12 @@
 # Whose Star Was Lost
 
-Reviews for goods that are sold through neighborhood resellers. A reseller records a sale with its maker and its courier. The buyer gets a link, rates the sale, and ticks what went wrong. The stars go only to whoever answers for those problems, by a list that staff keep, or to all three if nothing went wrong. Each party has its own rating, so a reseller can see that late parcels haven't spoiled her name.
+Reviews for goods that are sold through neighborhood resellers. A reseller records a sale with its maker and its courier. The buyer gets a link, rates the sale, and ticks what went wrong. The stars go only to whoever answers for those problems, by a list that staff keep, or to all three if nothing went wrong. Each party has its own rating, so a reseller can see that late parcels haven't spoiled her name. A party can dispute a review that counts for it, and staff can let any review stand, charge it afresh or strike it out.
 
 The page is in English and Indonesian, and fits a phone. NOTES.md has the rules.
 
-**Nobody checks that a sale happened, and the app can't know that two addresses are one person's.** A reseller who names a second address of her own as the buyer can give herself five stars, or a maker or a courier one, as often as she likes. She can also leave a bad sale unrecorded. Staff can read her sales and pause her, but no review can be struck out. In the same way, the rule that staff work for no party is about accounts, and not about the people behind them.
+**Nobody checks that a sale happened, and the app can't know that two addresses are one person's.** A reseller who names a second address of her own as the buyer can give herself five stars, or a maker or a courier one, as often as she likes. She can also leave a bad sale unrecorded. Staff can read her sales, pause her, and strike out the false reviews that they find. In the same way, the rules that staff work for no party, and don't rule on their own reviews, are about accounts, and not about the people behind them.
+
+Every member reads a review's latest note. A note can't be edited or hidden, so if one quotes something private, such as a hidden comment, let the review stand again with another.
 
 ## Starting it
 It needs Stet, and Node 22.15 or later. The tests of a phone's layout also need Chromium.
@@ -21,15 +23,18 @@ Anyone can join as a buyer, with a code that's mailed to them. Staff say who wor
 
 ## What's proved
 No change to the saved data can break these, whichever mutation makes it (src/state.stet):
-- Only an account with the sale's mailbox, which is a hash of the buyer's address, reviews that sale. It does so once, and the review is never changed or removed.
-- A review names its own sale's three parties, and charges each problem as the list did at that moment. Nobody reviews a party that they work for at that moment.
+- Only an account with the sale's mailbox, which is a hash of the buyer's address, reviews that sale. It does so once, and what it wrote is never changed or removed.
+- A review names its own sale's three parties, and has each tick under the party that the list gave it at that moment. Nobody reviews a party that they work for at that moment.
 - Only a reseller's own people record its sales, each with an active party of each kind, and the time at which it's saved. A sale is never removed or rewritten.
 - Each sale is saved with its buyer's details, which belong to its reseller. Their address gives that sale's mailbox.
 - Only the buyer, staff, or the reseller cancel a sale, and none is recorded as one of the others. The reseller can do so only while it's less than 15 minutes old. No sale is both canceled and reviewed.
 - Only staff change the list, the parties and who works for them, or hide a comment or an item.
 - Nobody who is staff or an admin is given a party. Anyone whom an earlier release saved as both stays so until either is cleared.
 - No problem is removed. Each change to one gets an entry in the history, which says truly what changed, who changed it and when, and is never rewritten.
-- Only a party's own people reply in its name, and only to a review whose stars it received.
+- Only a party's own people reply in its name, and only to a review whose stars it receives at that moment.
+- The same goes for a dispute. Each party makes one at most on a review, and it's never changed or removed. It's open until the next ruling, which answers all that are open.
+- Only staff rule, and a ruling says truly who made it and when. Nobody rules on a review that they wrote or disputed, or while they work for one of its parties.
+- A review that's let stand is charged, or struck out, just as before. A ruling is never changed or removed, and is kept when a later one replaces it.
 
 `people.set_role` never makes someone staff or an admin while they have a party, and an invitation never has both.
 
@@ -37,13 +42,17 @@ A server that refused everything would keep all of those too. So these say just 
 - A sale is accepted from a reseller's people if all three parties are active, unless the account that's found for the buyer works for that shop. It's saved with the item, the buyer, the maker and the courier that were sent.
 - A review is accepted from the named buyer if they work for none of its parties, the sale is neither reviewed nor canceled, and they ticked from today's list. That list has every problem that isn't retired.
 - It's saved with the buyer's stars and comment, the time, and just the problems that they ticked, each under the party that their form's list gave it.
-- Whoever may cancel an open sale can, a party that received the stars can reply once, and staff can hide or show any review's comment or item.
+- Whoever may cancel an open sale can, a party that receives the stars can reply once and dispute once, and staff can hide or show any review's comment or item.
+- A dispute is saved with the reason that was sent, and changes no review, so it changes no figure.
+- A ruling is accepted from staff who have no part in the review, if it names the review's latest ruling and its number of disputes. Each problem that it gives has to be there once, and be on today's list, or one that the buyer ticked or an earlier ruling gave.
+- It's saved with its note and its verdict, and with just the chosen problems, each under the chosen party. It changes no other review, no reply and nothing on the list.
 - Staff can clear anyone's party and give any party to a member, unless it has changed since they looked. It's saved as they sent it.
 - A problem that staff add, edit, retire or restore is saved as they sent it, and no other problem changes. When those calls are accepted is only tested.
 
-These are proved of the figures:
-- A party that answers for a ticked problem receives the stars and the others receive none. With no problems, all three receive them. A review's card has just those stars for each party, and each complaint under the party that was charged. A row in a reseller's list of sales has just the stars that she received.
-- Each review of a party's sales is in exactly one of its rating and "Kept off this rating", as that rule says, and no other review is in either. The index behind its two lists files the review the same way. Reading that index a page at a time is only tested.
+These are proved of the figures. Each goes by a review's problems as its rulings have left them, or as the buyer ticked them if it has none:
+- A party that's charged with a problem receives the stars and the others receive none. With no problems, all three receive them. A review's card has just those stars for each party, the buyer's own ticks, the latest ruling, and whether it's struck out. A row in a reseller's list of sales has just the stars that she receives, and says if the review is struck out.
+- A struck-out review is in no rating, in no count of problems, and in neither "Counted" nor "Charged to others". Nor is it kept off.
+- Each other review of a party's sales is in exactly one of its rating and "Kept off this rating", as that rule says, and no other review is in either. The index behind those two lists files the review the same way. The one behind "Ruled on" has just the party's reviews that have a ruling, each once. Reading an index a page at a time is only tested.
 - A scorecard counts each problem under the party that was charged with it, even once it's moved or retired.
 - An average is right to the nearest tenth. The stars lost and the sum behind "If every review counted" are exact.
 
@@ -52,6 +61,8 @@ These are proved of who is sent what:
 - A buyer's saved name and address are only given out to staff and to that sale's reseller. The compiler checks that no other code reads them, but for the job that mails the buyer and the rule that compares their address with the sale's.
 - For anyone but staff, the words of a hidden comment make no difference to those four queries, even to a refusal (src/privacy.stet). That's also proved of the function that makes each review for a party's lists, but not of a whole page.
 - That function gives a hidden item only to staff, and what the item is makes no other difference to anyone else's review. It gives every other item as the sale has it. This too isn't proved of a whole page.
+- A dispute's reason is only given out to staff and to its party's people. The compiler checks that no other code reads it.
+- For anyone else, a dispute makes no difference to the review that that function makes, so they can't tell from it that there is one. Nor do earlier rulings, or who made the latest, make a difference to anyone's. Again, these aren't proved of a whole page.
 
 Where the proofs stop:
 - They take Stet's store on trust. That no figure misses a review also assumes that the store has finished indexing it.
@@ -65,17 +76,18 @@ These aren't proved, but a change that broke one wouldn't be saved:
 - Only staff set someone else's name.
 
 ## What's only tested
-- Everything on the page: its figures, lists, forms and messages, and that it sends what the buyer ticked.
+- Everything on the page: its figures, lists, forms and messages, and that it sends what the buyer ticked and what staff chose. That an open form for a ruling is stopped once by a new ruling or dispute, shows it, and keeps the note.
 - Signing in, and that an address has to be confirmed. That two spellings of one give the same mailbox and find the same account, and that addresses which only look alike have different mailboxes.
-- That the pages of a party's two lists have each review once, newest first, and that the board has every party. They and the figures are compared with a plain tally.
-- That no other route gives away a hidden comment or item, and that none tells other members who a buyer is. These tests find each route by themselves, so they cover new ones too.
+- That the pages of a party's three lists have each review once, in order, and that the board has every party. They and the figures are compared with a plain tally.
+- The staff's list of waiting reviews and their count, their list of a review's rulings, and that a party is shown its own dispute as open or answered.
+- That no other route gives away a hidden comment or item, a dispute, an earlier ruling or who ruled, and that none tells other members who a buyer is. These tests find each route by themselves, so they cover new ones too.
 - That the history's pages have each change once, newest first. How it's shown, removing a reply, that no two parties or problems read alike, and the mail.
 - That a party and an invitation are saved as staff sent them, and that an invitation which can't be mailed is refused.
-- That someone who was saved as both staff and a party's worker is marked, and can be made a member.
+- That someone who was saved as both staff and a party's worker is marked, and can be made a member. That a review from before there were rulings can be disputed and ruled on.
 - That each screen fits a phone with the longest texts, and that an unsent review comes back after Back or a reload.
-- People acting at once, lost replies, crashes and restarts. The built server is run with 2,000 sales and 2,000 changes to the list.
+- People acting at once, lost replies, crashes and restarts. The built server is run with 2,000 sales, 2,000 changes to the list, 1,500 disputes and 2,300 rulings.
 
-No native speaker has read the Indonesian. The mail for joining, invitations and passwords is only in English. An address with letters such as é before its @ is accepted, but needs a mail relay that offers SMTPUTF8. The lists of accounts, of parties, of one reseller's sales and of one buyer's purchases are each sent whole, so they'd need paging on the server beyond a few thousand rows. Before compression, 20,000 accounts come to 3.3 MB, and the ratings of 5,000 parties to 1 MB.
+No native speaker has read the Indonesian. The mail for joining, invitations and passwords is only in English. An address with letters such as é before its @ is accepted, but needs a mail relay that offers SMTPUTF8. The lists of accounts, of parties, of one reseller's sales, of one buyer's purchases and of one review's rulings are each sent whole, so they'd need paging on the server beyond a few thousand rows. Before compression, 20,000 accounts come to 3.3 MB, and the ratings of 5,000 parties to 1 MB.
 
 ## Reading the code
 - share/charging.stet is the rule for who receives a rating.
@@ -94,4 +106,4 @@ For a hosting service, run `stet release --verify --target x86_64-linux-gnu` and
 - ADMIN_EMAIL and ADMIN_PASSWORD add an admin. Use an address that's yours, since its mail can reset the password. If no admin can sign in, a new address adds another.
 - SMTP is the mail relay's HOST:PORT, and SMTP_LOGIN is user:password@HOST if it needs a login. MAIL_FROM is the sender's address, and SITE_URL is where a mail's links lead.
 
-Once an item has been hidden, a release from before that was possible refuses the data, since it would show the item (`stet doc STORE-MIGRATIONS.back`).
+Once an item has been hidden, or a review disputed or ruled on, a release from before that was possible refuses the data, since it would lose that (`stet doc STORE-MIGRATIONS.back`).
