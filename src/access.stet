@@ -1,10 +1,10 @@
 // Who may see and do what. Queries and mutations ask here, and don't test the user themselves.
 import calls { CallError }
 import server/backend { User }
-import server/private_rows
+import server/private_rows { Private }
 import ../share/party_kinds { PartyKind }
 import ./roles { Role }
-import ./state { Canceler, Contact, Review, Sale, State }
+import ./state { Canceler, Contact, Reason, Review, Sale, State }
 
 pub fn is_staff(user: User) -> Bool { user.role >= Role.staff.rank() }
 pub fn is_admin(user: User) -> Bool { user.role >= Role.admin.rank() }
@@ -195,9 +195,12 @@ pub fn may_dispute(db: State, user: User, review_id: Str) -> Bool {
 
 // Returns the reason and the time of a party's dispute, or none if there's none that this user may
 // know of.
-pub fn dispute(db: State, user: User, review_id: Str, party_id: Str) -> (Text, Moment)? {
-  claim if result is not none {
-    user.role >= Role.staff.rank() or db.workplaces.row(user.id) == party_id
+pub fn dispute(db: State, user: User, review_id: Str, party_id: Str) -> (Reason, Moment)? {
+  claim (result is not none)
+    == (db.disputes.row((review_id, party_id)) is not none
+      and (user.role >= Role.staff.rank() or db.workplaces.row(user.id) == party_id))
+  claim if result is some((given, _)) and db.disputes.row((review_id, party_id)) is some(row) {
+    row.reason == Private(row.reason.owner, given)
   }
 
   if not is_staff(user) and not works_for(db, user, party_id) { return none }
