@@ -1,5 +1,6 @@
 // A review as every member may see it, which says nothing of who wrote it.
 import server/backend { Staff, Tx, User }
+import server/store
 import ../share/charging { Stars }
 import ../share/party_kinds { PartyKind, Trio }
 import ../share/wording { Wording }
@@ -8,6 +9,7 @@ import ./disputes { Dispute }
 import ./parties { Party }
 import ./replies { ListedReply }
 import ./roles { Role }
+import ./search
 import ./state { State }
 
 pub data Complaint { key problem_id: Text, wording: Wording, charged_to: PartyKind }
@@ -42,32 +44,60 @@ pub data Review {
   may_dispute: Bool,
 }
 
-// `next` is what to pass as `after` for the following page, if there is one.
-pub data ReviewPage { reviews: List<Review>, next: Text? }
+// `next` is what to pass as `after` for the following page, if there is one. `match_count` is for
+// all the pages together, and is none unless there's a search.
+pub data ReviewPage { reviews: List<Review>, next: Text?, match_count: Int? = none }
 
 pub const page_size = 10
 
 pub type PartyList = counted | kept_off | ruled_on
 
+pub type Search = Text where it.char_count() <= 100, "Keep the search to 100 characters."
+
 // Gives the reviews of a party's sales that count for it, or those that are charged to others,
-// newest first. Or it gives those that have a ruling, with the latest ruling first.
+// newest first. Or it gives those that have a ruling, with the latest ruling first. A search that
+// isn't blank leaves only its matches.
 export query of_party(
   user: User,
   db: State,
   party_id: Text,
   list: PartyList,
   after: Text,
+  typed: Search = "",
 ) -> ReviewPage {
-  page = if list is :ruled_on {
+  words = search.words_of(typed)
+  if list is :ruled_on {
     latest_first = db.reviews.all_by(it => it.ruled).under(party_id).reversed()
-    latest_first.page(after, page_size, (id, _) => of_sale(db, user, id))
+    page_of(db, user, latest_first, after, words)
   } else {
     newest_first =
       db.reviews.all_by(it => it.timeline).under((party_id, list is :counted)).reversed()
-    newest_first.page(after, page_size, (id, _) => of_sale(db, user, id))
+    page_of(db, user, newest_first, after, words)
+  }
+}
+
+type Listing<Key: store.SavedKey> =
+  store.Iter<Text, state.Review, store.InMemory, store.ByIndex<Key>>
+
+fn page_of<Key: store.SavedKey>(
+  db: State,
+  user: User,
+  take listing: Listing<Key>,
+  after: Str,
+  words: [Text],
+) -> ReviewPage {
+  // Only a search has to read the whole list.
+  if words.is_empty() {
+    page = listing.page(after, page_size, (id, _) => of_sale(db, user, id))
+    return ReviewPage { reviews: page.items, next: page.next }
   }
 
-  ReviewPage { reviews: page.items, next: page.next }
+  matches = Set.of((copy listing).keys().filter(id => search.is_match(db, user, id, words)))
+  page = listing.page(after, page_size, (id, _) => {
+    if matches.has(id) { of_sale(db, user, id) } else { none }
+  })
+
+  ReviewPage { reviews: page.items, next: page.next, match_count: matches.size }
 }
 
 pub fn of_sale(db: State, user: User, id: Str) -> Review? {
