@@ -4,7 +4,7 @@ import server/backend { User }
 import server/private_rows { Private }
 import ../share/party_kinds { PartyKind }
 import ./roles { Role }
-import ./state { Canceler, Contact, Reason, Review, Sale, State }
+import ./state { Canceler, Contact, Item, Reason, Review, Sale, State }
 
 pub fn is_staff(user: User) -> Bool { user.role >= Role.staff.rank() }
 pub fn is_admin(user: User) -> Bool { user.role >= Role.admin.rank() }
@@ -85,6 +85,13 @@ pub fn purchase(db: State, user: User, id: Str) -> Sale {
   fail calls.not_found(
     "That purchase isn't in your name. Sign in with the email address that you gave the reseller."
   )
+}
+
+// Returns what was sold to someone who can see the sale itself, even if its review hides that.
+pub fn own_item(db: State, user: User, id: Str) -> Item? {
+  saved = try db.sales.get(id)
+  is_buyer = db.mailboxes.get(user.id) == saved.buyer
+  if is_buyer or sees_sales_of(db, user, saved.parties.reseller) { saved.item } else { none }
 }
 
 // Returns why its buyer may not review this sale, or none if they may.
@@ -208,6 +215,12 @@ pub fn dispute(db: State, user: User, review_id: Str, party_id: Str) -> (Reason,
   reader = private_rows.read_as(saved.reason.owner)
   reason = saved.reason.read(reader) else panic("its owner can read it")
   (reason, saved.written_at)
+}
+
+// Gives the notes of the rulings that a later one has replaced, which only staff may read.
+pub fn earlier_notes(db: State, user: User, review_id: Str) -> List<Text> {
+  if not is_staff(user) { return [] }
+  db.earlier_rulings.all().under(review_id).values().map(it => Text(it.note))
 }
 
 // Returns why this member of staff may not rule on the review, or none if they may.

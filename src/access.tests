@@ -2,7 +2,7 @@ import calls { Seen }
 import server/access_test { Customer }
 import server/scenarios { Reply, TestClient, anonymous }
 import server/two_worlds
-import ../share/party_kinds { Trio }
+import ../share/party_kinds { PartyKind, Trio }
 import ../share/wording { Wording }
 import ./account { joined, signed_in }
 import ./main { play }
@@ -13,7 +13,7 @@ import ./roles { Role }
 import ./rulings { Decision, Note }
 import ./sales
 import ./replies { first_reply }
-import ./reviews { PartyList, all_pages, whole_list }
+import ./reviews { PartyList, Search, all_pages, whole_list }
 import ./state { Comment, Item }
 import ./disputes
 
@@ -72,6 +72,7 @@ test "a sale's maker, its courier and other members can't tell who the buyer is"
       () => budi.post_call(reviewing(budi, market.sell("budi"), 2, ["Arrived late"])),
     )
     try_staff_calls(outsiders)
+    try_searches(outsiders, market.ids, ["dewi", "budi@example.com"])
     for outsider in outsiders {
       expect outsider.send(Server.reviews.of_party(market.ids.courier, :counted, "")).reviews.size
         == 1
@@ -94,6 +95,7 @@ test "only staff can tell what a hidden comment says" with scenarios {
       () => write_and_hide(market.admin, dewi, id, ""),
     )
     try_staff_calls(outsiders)
+    try_searches(outsiders, market.ids, ["0812", "sambal number"])
 
     // two_worlds doesn't know which lists have the review.
     for outsider in outsiders {
@@ -129,6 +131,7 @@ test "a sale's maker, its courier and other members can't tell what a hidden ite
       () => sell_and_hide(market, dewi, "Keripik"),
     )
     try_staff_calls(outsiders)
+    try_searches(outsiders, market.ids, ["melati", "keripik"])
 
     // two_worlds doesn't know which lists have the review.
     for outsider in outsiders {
@@ -162,6 +165,7 @@ test "only staff and a party's own people can tell that it has disputed a review
     )
     market.rule(id, :stand)
     try_staff_calls(outsiders)
+    try_searches(outsiders, market.ids, ["handed", "sambal late"])
     for outsider in outsiders {
       for list in [PartyList.counted, :ruled_on] {
         expect whole_list(outsider, market.ids.courier, list).size == 1
@@ -183,6 +187,7 @@ test "only staff can tell what an earlier ruling was, or who made any" with scen
       () => rule_twice(ani, id, lateness, "Sent late"),
     )
     try_staff_calls(outsiders)
+    try_searches(outsiders, market.ids, ["real", "receipt sent", "ani"])
     for outsider in outsiders {
       expect whole_list(outsider, market.ids.maker, :ruled_on).size == 1
     }
@@ -192,6 +197,20 @@ test "only staff can tell what an earlier ruling was, or who made any" with scen
 fn rule_twice(staff: TestClient, id: Str, first: Decision, note: Note) -> Reply {
   staff.send(ruling(staff, id, first, note))
   staff.post_call(ruling(staff, id, :charge([]), "Receipt found"))
+}
+
+// two_worlds doesn't try a query's inputs in every combination once it has four. So this asks for
+// each party's lists, whole and with each search.
+fn try_searches(outsiders: [TestClient], ids: Trio<Text>, searches: List<Search>) {
+  for outsider in outsiders {
+    for kind in PartyKind.all {
+      for list in PartyList.all {
+        for typed in searches + [Search("")] {
+          _ = outsider.send(Server.reviews.of_party(ids.of(kind), list, "", typed))
+        }
+      }
+    }
+  }
 }
 
 // two_worlds can't make these calls by itself.

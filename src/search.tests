@@ -1,9 +1,14 @@
+import calls { Seen }
 import tasks
 import server/scenarios { TestClient }
 import ./account { joined }
 import ./main { play }
 import ./market { Market, open_market, reviewing }
+import ./disputes
+import ./people { invited, placing }
+import ./replies { first_reply }
 import ./reviews { PartyList, Review, Search, whole_list }
+import ./rulings { Note }
 
 with scenarios
 
@@ -89,5 +94,55 @@ test "matches that were written in the same millisecond are each on just one pag
     shown = all_matches(dewi, market.ids.maker, :counted, "sambal")
     expect shown == whole_list(dewi, market.ids.maker, :counted).filter(it => it.item == "Sambal")
     expect shown.size == 12 and shown[9].written_at == shown[10].written_at
+  })
+}
+
+// ## Who finds what
+
+test "each person finds just the words that they may read" {
+  play(() => {
+    (market, dewi) = (open_market(), joined("dewi"))
+    (budi, _) = invited("budi", party_id: market.ids.courier)
+    id = market.reviewed(dewi, 1, comment: "Kasar", item: "Melati")
+    budi.send(Server.replies.add(id, "Maaf"))
+    budi.send(Server.disputes.add(id, "Banjir"))
+    market.sari.send(Server.disputes.add(id, "Fitnah"))
+    for note in [Note("Pertama"), "Kedua", "Ketiga"] { market.rule(id, :stand, note) }
+    market.admin.send(Server.reviews.set_hidden(id, true))
+    market.admin.send(Server.reviews.set_item_hidden(id, true))
+
+    words: [Search] = ["melati", "kasar", "maaf", "banjir", "fitnah", "pertama", "kedua", "ketiga"]
+    for (member, readable) in [
+      (invited("ani", :staff).0, "melati kasar maaf banjir fitnah pertama kedua ketiga"),
+      (copy market.sari, "melati maaf fitnah ketiga"),
+      (copy dewi, "melati maaf ketiga"),
+      (copy budi, "maaf banjir ketiga"),
+      (invited("agus", party_id: market.ids.maker).0, "maaf ketiga"),
+      (joined("bo"), "maaf ketiga"),
+    ] {
+      expect words.filter(word => market.found(member, word) == [id]).join(" ") == readable
+    }
+
+    // Nor is the sentence that stands in for hidden words searched.
+    expect market.found(budi, "hidden") == []
+  })
+}
+
+test "a search follows what's shown again, a removed reply and a change of workplace" {
+  play(() => {
+    (market, dewi) = (open_market(), joined("dewi"))
+    (budi, budi_id) = invited("budi", party_id: market.ids.courier)
+    id = market.reviewed(dewi, 1, comment: "Kasar")
+    budi.send(Server.replies.add(id, "Maaf"))
+    budi.send(Server.disputes.add(id, "Banjir"))
+    for is_hidden in [true, false] {
+      market.admin.send(Server.reviews.set_hidden(id, is_hidden))
+      market.admin.send(Server.reviews.set_item_hidden(id, is_hidden))
+    }
+
+    expect market.found(budi, "sambal kasar maaf banjir") == [id]
+    budi.send(Server.replies.remove(Seen.of(first_reply(dewi, id) else panic("it was added"))))
+    _ = market.admin.send(placing(budi_id, market.ids.courier, market.ids.maker))
+    expect market.found(budi, "maaf") == [] and market.found(budi, "banjir") == []
   })
 }
