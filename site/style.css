@@ -53,6 +53,8 @@ h1, h2, hgroup, .party-chip { overflow-wrap: anywhere }
 .words { margin: 0; white-space: pre-line; overflow-wrap: anywhere }
 .reply { padding-inline-start: 0.8rem; border-inline-start: 3px solid var(--kind) }
 .dispute { padding-inline-start: 0.8rem; border-inline-start: 3px dashed var(--kind) }
+.search { display: grid; gap: 0.5rem; grid-template-columns: minmax(0, 1fr) auto }
+.search > .field-error { grid-area: 2 / 1 / auto / -1 }
 .short-form { max-width: 30rem }
 
 .sign-in { width: 100%; max-width: 24rem; margin-inline: auto }

@@ -147,3 +147,22 @@ test "the staff's navigation fits a phone that's held sideways" {
     }
   })
 }
+
+test "the search box fits in both languages, with matches, with none and when it's refused" {
+  set_time_limit(2m)
+  play(() => {
+    market = open_market()
+    _ = market.reviewed(joined("dewi"), 1, comment: "W".repeat(600))
+    tab = market.sari.open_tab("/partners/{market.ids.courier}?lang={each("en", "id")}")
+    tab.resize(360, 740)
+    for (typed, shown) in [
+      ("W".repeat(100), css(".review")),
+      ("M".repeat(100), css("[role=status].empty")),
+      ("W".repeat(101), css(".field-error")),
+    ] {
+      tab.type(css("[role=search] input"), typed)
+      tab.click(css("[role=search] button"))
+      expect tab.count(shown) == 1 and not tab.overflows_horizontally(css("html"))
+    }
+  })
+}

@@ -40,6 +40,7 @@
   "site/src/problems_screen.Say.reworded: “{was}” was reworded as “{name}”.": "“{was}” diubah namanya menjadi “{name}”.",
   "site/src/problems_screen.Say.retired: “{name}” was retired.": "“{name}” diarsipkan.",
   "site/src/problems_screen.Say.restored: “{name}” was restored.": "“{name}” dipulihkan.",
+  "site/src/party_screen.Say.matches: {count, plural, =0 {No review in this list matches your search.} one {# review matches your search.} other {# reviews match your search.}}": "{count, plural, =0 {Tidak ada ulasan di daftar ini yang cocok dengan pencarian Anda.} other {# ulasan cocok dengan pencarian Anda.}}",
   "site/src/purchase_screens.Say.bought: From {reseller}, {day}": "Dari {reseller}, {day}",
   "site/src/purchase_screens.Say.review: Write a review of {item}": "Tulis ulasan untuk {item}",
   "site/src/sale_screen.Say.sold: Sold to {name} ({email}) on {day}": "Dijual kepada {name} ({email}) pada {day}",
@@ -157,6 +158,9 @@
   "text: Record a sale": "Catat penjualan",
   "text: Staff have paused this partner, so it can't be on a new sale.": "Staf menjeda mitra ini, jadi ia tidak bisa ikut dalam penjualan baru.",
   "text: Reviews": "Ulasan",
+  "text: Search the reviews": "Cari ulasan",
+  "text: Search": "Cari",
+  "text: Keep the search to 100 characters.": "Pencarian paling banyak 100 karakter.",
   "text: Counted": "Dihitung",
   "text: Charged to others": "Ditanggung mitra lain",
   "text: There are no such reviews yet.": "Belum ada ulasan seperti itu.",

@@ -4,22 +4,29 @@ import messages { translate }
 import widgets/tabs
 import ../../src/account
 import ../../src/ratings
-import ../../src/reviews { PartyList }
+import ../../src/reviews { PartyList, Search }
 import ./kinds { KindTile }
 import ./layout { Shell }
 import ./party_forms { StaffButtons }
 import ./review_card { ReviewCard }
 import ./scorecard { ScorecardView }
 
+table Say             | text: Literal? {
+  matches(count: Int) | `{count, plural, =0 {No review in this list matches your search.} one {# review matches your search.} other {# reviews match your search.}}`
+}
+
+Say is translated
+
 view PartyScreen(
   id: Text,
   edit counted: Bool = true,
   edit ruled: Bool = false,
   edit after: Text = "",
+  edit search: Text = "",
 ) at "/partners/{id}" in Shell {
   live me = await Server.account.me()
   live card = await Server.ratings.scorecard(id)
-  live page = await Server.reviews.of_party(id, list_for(@counted, @ruled), @after)
+  live page = await Server.reviews.of_party(id, list_for(@counted, @ruled), @after, Search.of(@search) else "")
   live party = @card.standing.party
 
   fn turn_to(cursor: Str) {
@@ -54,6 +61,11 @@ view PartyScreen(
     <ScorecardView card={@card}/>
     <section class="stack">
       <h2 id="reviews-heading" tabindex="-1">{translate("Reviews")}</h2>
+      <SearchBox search={@search} on.search={(@search, @after) = (value, "")}/>
+      // The box refuses a long search by itself, but an address can have one too.
+      if Search.of(@search) is none {
+        <p class="alert danger">{translate("Keep the search to 100 characters.")}</p>
+      }
       <tabs.Tabs
         id="reviews"
         aria-label={translate("Reviews")}
@@ -64,7 +76,14 @@ view PartyScreen(
         view label(list) { {title_of(list)} }
       </tabs.Tabs>
       <tabs.Panel id="reviews" class="stack">
-        if @page.reviews.is_empty() {
+        <p
+          role="status"
+          class.sr-only={@page.match_count is none}
+          class.empty={@page.match_count == 0}
+        >
+          if @page.match_count is some(count) { {say(:matches(count))} }
+        </p>
+        if @page.reviews.is_empty() and @page.match_count is none {
           <p class="empty">{translate("There are no such reviews yet.")}</p>
         }
         for review in @page.reviews { <ReviewCard review={review}/> }
@@ -83,6 +102,31 @@ view PartyScreen(
       </tabs.Panel>
     </section>
   </div>
+}
+
+view SearchBox(search: Str, on.search: Search) {
+  fn send(typed: Search) { on.search(typed) }
+
+  // After a reset, the field shows the address's search again, even when a link changes that.
+  // allow(unchecked-edit): a search saves nothing
+  <form
+    role="search"
+    on.submit={
+      send(form)
+      form.reset()
+    }
+  >
+    <div class="search">
+      <input
+        type="search"
+        name="typed"
+        value={search}
+        aria-label={translate("Search the reviews")}
+        placeholder={translate("Search the reviews")}
+      />
+      <button>{translate("Search")}</button>
+    </div>
+  </form>
 }
 
 // The address has two flags, so that links from before there was a third list still work.
