@@ -14,6 +14,7 @@ import ./market { add_party, ruling }
 import ./people { id_of, placing, standing }
 import ./reviews { whole_list }
 import ./roles { Role }
+import ./search { all_matches }
 import ./state { Comment, Complaint, Name, Party, Sale }
 import ./disputes
 
@@ -149,5 +150,12 @@ test "a review from before there were rulings is disputed and ruled on, but not 
     admin.send(ruling(admin, "sambal", :strike))
     expect whole_list(admin, "dapur", :counted) == []
     expect whole_list(admin, "dapur", :ruled_on).map(it => copy it.comment) == ["Telat"]
+  })
+}
+
+test "a review that an earlier release saved is found by a search" {
+  play_with_joko(:staff, () => {
+    found = all_matches(signed_in("admin"), "dapur", :counted, "telat sambal")
+    expect found.map(it => copy it.id) == ["sambal"]
   })
 }
