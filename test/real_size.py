@@ -1,5 +1,8 @@
 #!/usr/bin/env python3
-"""Runs the built server with years of one reseller's sales, and checks its ratings after a kill."""
+"""Runs the built server with years of one reseller's sales, and checks its ratings after a kill.
+
+Then it searches a list of 10,000 reviews.
+"""
 import contextlib
 import http.client
 import json
@@ -14,6 +17,7 @@ PORT = int(os.environ["PORT"])
 SALES = 2000
 REWORDINGS = 2000
 RULINGS = 300  # on one review, as well as one on each
+SEARCHED = 10000
 PASSWORD = "a-long-password"
 
 
@@ -132,6 +136,31 @@ def rule_on_all(admin, reseller_id):
     return [it["id"] for it in sales]
 
 
+def fill_for_search(seller, dewi, ids):
+    """Every 400th review says "Telat", and has the most bytes that it can. Returns their ids, newest first."""
+    listed, late = dewi.call("problems/to_tick"), []
+    sale = {"buyer_name": "Dewi", "buyer_email": "dewi@example.com", "item": "Sambal ijo! " * 10}
+    sale |= {"maker_id": ids["maker"], "courier_id": ids["courier"]}
+    for number in range(SEARCHED):
+        is_late = number % 400 == 0
+        comment = "😡" * 595 + "Telat" if is_late else "Enak sekali, 😋 " * 40
+        sale_id = seller.call("sales/record", sale=sale)
+        written = {"stars": 3, "ticked": [], "comment": comment}
+        dewi.call("purchases/review", id=sale_id, seen_list=listed, written=written)
+        if is_late:
+            seller.call("replies/add", id=sale_id, text="🙏" * 600)
+            seller.call("disputes/add", id=sale_id, reason="🙅" * 600)
+            late.insert(0, sale_id)
+    return late
+
+
+def search(client, party_id, typed, after=""):
+    started = time.monotonic()
+    page = timed(client, "reviews/of_party", party_id=party_id, list="counted", after=after, typed=typed)
+    assert time.monotonic() - started < 1, typed
+    return page
+
+
 def all_pages(client, export, field, **arguments):
     found, page = [], {"next": ""}
     while page.get("next") is not None:
@@ -189,3 +218,20 @@ with tempfile.TemporaryDirectory() as folder:
 
         reviews = all_pages(admin, "reviews/of_party", "reviews", party_id=ids["courier"], list="ruled_on")
         assert [it["id"] for it in reviews] == ruled[::-1]
+
+with tempfile.TemporaryDirectory() as folder:
+    with server(folder):
+        admin, seller, dewi = signed_in("admin"), joined(folder, "sari"), joined(folder, "dewi")
+        ids = open_shop(admin)
+        late = fill_for_search(seller, dewi, ids)
+
+    with server(folder):
+        seller, after = signed_in("sari"), ""
+        for expected in [late[:10], late[10:20], late[20:]]:
+            page = search(seller, ids["courier"], "TELAT sambal", after)
+            assert [it["id"] for it in page["reviews"]] == expected and page["match_count"] == 25
+            after = page.get("next")
+        assert after is None
+
+        for typed, count in [("sambal", SEARCHED), ("😋 " * 50, SEARCHED - 25), ("a" * 100, 0)]:
+            assert search(seller, ids["courier"], typed)["match_count"] == count
