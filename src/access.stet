@@ -87,13 +87,6 @@ pub fn purchase(db: State, user: User, id: Str) -> Sale {
   )
 }
 
-// Returns what was sold to someone who can see the sale itself, even if its review hides that.
-pub fn own_item(db: State, user: User, id: Str) -> Item? {
-  saved = try db.sales.get(id)
-  is_buyer = db.mailboxes.get(user.id) == saved.buyer
-  if is_buyer or sees_sales_of(db, user, saved.parties.reseller) { saved.item } else { none }
-}
-
 // Returns why its buyer may not review this sale, or none if they may.
 pub fn review_refusal(db: State, user: User, id: Str, bought: Sale) -> CallError? {
   // The store's rules would all hold if every review were refused, so this says when one isn't.
@@ -150,6 +143,15 @@ pub fn canceler(db: State, user: User, id: Str, now: Moment) -> Canceler {
 // Every member may read every review.
 pub fn review(db: State, id: Str) -> Review {
   db.reviews.get(id) else fail calls.not_found("There's no such review.")
+}
+
+// Returns what was sold, or none if that's hidden and this user can't see the sale itself.
+pub fn item(db: State, user: User, review_id: Str) -> Item? {
+  saved = try db.sales.get(review_id)
+  may_read = not db.hidden_items.has(review_id)
+    or db.mailboxes.get(user.id) == saved.buyer
+    or sees_sales_of(db, user, saved.parties.reseller)
+  if may_read { saved.item } else { none }
 }
 
 // Returns the id of the party that this user works for, if it now receives the review's stars.
@@ -219,6 +221,13 @@ pub fn dispute(db: State, user: User, review_id: Str, party_id: Str) -> (Reason,
 
 // Gives the notes of the rulings that a later one has replaced, which only staff may read.
 pub fn earlier_notes(db: State, user: User, review_id: Str) -> List<Text> {
+  claim every note: Text {
+    result.has(note)
+      == (user.role >= Role.staff.rank() and any key: (Text, Text) {
+        key.0 == review_id and db.earlier_rulings.row(key)?.note == note
+      })
+  }
+
   if not is_staff(user) { return [] }
   db.earlier_rulings.all().under(review_id).values().map(it => Text(it.note))
 }

@@ -8,6 +8,7 @@ import ./purchases
 import ./reviews
 import ./roles { Role }
 import ./sales
+import ./search
 import ./state { Comment, Dispute, Item, Review, Ruling, Sale, State, Waiting }
 
 // ## Someone else's sale
@@ -65,6 +66,27 @@ pub fn in_a_review(edit db: State, user: User, rewording: Rewording, id: Text) -
   claim result
 
   cannot_tell(edit db, user, rewording, it => reviews.of_sale(it, user, id))
+}
+
+// A search's matches and its count both come from this.
+pub fn in_a_match(
+  edit db: State,
+  user: User,
+  rewording: Rewording,
+  id: Text,
+  words: List<Text>,
+) -> ProofOnly<Bool> {
+  claim result
+
+  original = copy db
+  if not reword_if_hidden(edit db, user, rewording) { return proof_only(true) }
+  prove every text: Text {
+    search.may_read(original, user, id, text) == search.may_read(db, user, id, text)
+  }
+
+  proof_only(
+    search.should_match(original, user, id, words) == search.should_match(db, user, id, words)
+  )
 }
 
 pub fn in_a_sale(edit db: State, user: User, rewording: Rewording, id: Text) -> ProofOnly<Bool> {

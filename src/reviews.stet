@@ -65,6 +65,12 @@ export query of_party(
   after: Text,
   typed: Search = "",
 ) -> ReviewPage {
+  claim if succeeds {
+    result.reviews.size <= 10 and every shown in result.reviews {
+      search.should_match(db, user, shown.id, search.words_of(typed))
+    }
+  }
+
   words = search.words_of(typed)
   if list is :ruled_on {
     latest_first = db.reviews.all_by(it => it.ruled).under(party_id).reversed()
@@ -86,18 +92,30 @@ fn page_of<Key: store.SavedKey>(
   after: Str,
   words: [Text],
 ) -> ReviewPage {
+  claim if succeeds {
+    result.reviews.size <= 10
+      and every shown in result.reviews { search.should_match(db, user, shown.id, words) }
+  }
+
+  claim if succeeds and not words.is_empty() {
+    result.match_count == (old listing).keys().count(id => search.should_match(db, user, id, words))
+  }
+
   // Only a search has to read the whole list.
   if words.is_empty() {
     page = listing.page(after, page_size, (id, _) => of_sale(db, user, id))
     return ReviewPage { reviews: page.items, next: page.next }
   }
 
-  matches = Set.of((copy listing).keys().filter(id => search.is_match(db, user, id, words)))
-  page = listing.page(after, page_size, (id, _) => {
-    if matches.has(id) { of_sale(db, user, id) } else { none }
-  })
-
-  ReviewPage { reviews: page.items, next: page.next, match_count: matches.size }
+  found = search.matches_among(db, user, (copy listing).keys(), words)
+  matches = Set.of(found)
+  page =
+    listing.page(after, page_size, (id, _) => if matches.has(id) { some(copy id) } else { none })
+  ReviewPage {
+    reviews: page.items.map(id => of_sale(db, user, id) else panic("it's in the list")),
+    next: page.next,
+    match_count: found.size,
+  }
 }
 
 pub fn of_sale(db: State, user: User, id: Str) -> Review? {

@@ -2,28 +2,85 @@
 // they may read.
 import unicode
 import server/backend { User }
+import ../share/party_kinds { PartyKind }
 import ./access
-import ./reviews
+import ./roles { Role }
 import ./state { State }
 
-// Gives the words to look for, in the form that `is_match` takes. A blank search has none.
+// Gives the words to look for, in the form that `matches_among` takes. A blank search has none.
 pub fn words_of(typed: Str) -> List<Text> {
   unicode.words(typed).map(word => unicode.fold_full(word))
 }
 
-pub fn is_match(db: State, user: User, id: Str, words: [Text]) -> Bool {
+// Gives the ids of those reviews that have every word.
+pub fn matches_among(db: State, user: User, ids: [Text], words: [Text]) -> List<Text> {
+  claim result == ids.filter(id => should_match(db, user, id, words))
+
+  var found = List<Text>()
+  for id in ids {
+    if is_match(db, user, id, words) { found.push(id) }
+  }
+
+  found
+}
+
+fn is_match(db: State, user: User, id: Str, words: [Text]) -> Bool {
+  claim result == should_match(db, user, id, words)
+
   texts = readable_texts(db, user, id).map(text => unicode.fold_full(text))
   words.all(word => texts.any(text => text.contains(word)))
 }
 
-// Those on the card that this user is sent, and those that they can read on another screen.
 fn readable_texts(db: State, user: User, id: Str) -> List<Text> {
-  shown = reviews.of_sale(db, user, id) else return []
-  var texts: List<Text> = [shown.item, shown.comment]
-  texts.append(shown.replies.map(it => copy it.reply.text))
-  texts.append(shown.disputes.map(it => copy it.reason))
-  if shown.ruling is some(latest) { texts.push(latest.note) }
-  if shown.is_item_hidden and access.own_item(db, user, id) is some(item) { texts.push(item) }
-  texts.append(access.earlier_notes(db, user, id))
+  claim every text: Text { result.has(text) == may_read(db, user, id, text) }
+
+  review = db.reviews.get(id) else return []
+  var texts = access.earlier_notes(db, user, id)
+  if access.item(db, user, id) is some(item) { texts.push(item) }
+  if access.is_staff(user) or not db.hidden_comments.has(id) { texts.push(review.comment) }
+  if review.ruling is some(latest) { texts.push(latest.note) }
+  for kind in PartyKind.all {
+    party_id = review.parties.of(kind)
+    if db.replies.get((id, party_id)) is some(reply) { texts.push(reply.text) }
+    if access.dispute(db, user, id, party_id) is some((reason, _)) { texts.push(reason) }
+  }
+
   texts
+}
+
+// The ticket's rule, for proofs.
+pub spec fn should_match(db: State, user: User, id: Text, words: [Text]) -> Bool {
+  require id.size <= Size.max_items()
+
+  every word in words {
+    any text: Text {
+      may_read(db, user, id, text) and unicode.fold_full(text).contains(word)
+    }
+  }
+}
+
+// Whether this is one of the review's texts, and the user may read it. It tests for staff by
+// itself, so that a mistake in access.stet can't change the rule along with the code.
+pub spec fn may_read(db: State, user: User, id: Text, text: Text) -> Bool {
+  review = db.reviews.row(id) else return false
+  is_staff = user.role >= Role.staff.rank()
+  (db.sales.row(id) is some(sale)
+      and text == sale.item
+      and (db.hidden_items.row(id) is none
+        or is_staff
+        or db.workplaces.row(user.id) == sale.parties.reseller
+        or db.mailboxes.row(user.id) == sale.buyer))
+    or (text == review.comment and (is_staff or db.hidden_comments.row(id) is none))
+    or review.ruling?.note == text
+    or (is_staff
+      and any key: (Text, Text) { key.0 == id and db.earlier_rulings.row(key)?.note == text })
+    or is_answer(db, user, id, review.parties.maker, text)
+    or is_answer(db, user, id, review.parties.reseller, text)
+    or is_answer(db, user, id, review.parties.courier, text)
+}
+
+// It's this party's reply, or its dispute's reason. `access.dispute` has claims of its own.
+spec fn is_answer(db: State, user: User, id: Text, party_id: Text, text: Text) -> Bool {
+  db.replies.row((id, party_id))?.text == text
+    or (access.dispute(db, user, id, party_id) is some((reason, _)) and reason == text)
 }

@@ -26,7 +26,12 @@ view PartyScreen(
 ) at "/partners/{id}" in Shell {
   live me = await Server.account.me()
   live card = await Server.ratings.scorecard(id)
-  live page = await Server.reviews.of_party(id, list_for(@counted, @ruled), @after, Search.of(@search) else "")
+  live page = await Server.reviews.of_party(
+    id,
+    list_for(@counted, @ruled),
+    @after,
+    Search.of(@search) else "",
+  )
   live party = @card.standing.party
 
   fn turn_to(cursor: Str) {
