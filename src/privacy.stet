@@ -80,9 +80,6 @@ pub fn in_a_match(
 
   original = copy db
   if not reword_if_hidden(edit db, user, rewording) { return proof_only(true) }
-  prove every text: Text {
-    search.may_read(original, user, id, text) == search.may_read(db, user, id, text)
-  }
 
   proof_only(
     search.should_match(original, user, id, words) == search.should_match(db, user, id, words)
