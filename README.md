@@ -1,6 +1,6 @@
 # Whose Star Was Lost
 
-Reviews for goods that are sold through neighborhood resellers. A reseller records a sale with its maker and its courier. The buyer gets a link, rates the sale, and ticks what went wrong. The stars go only to whoever answers for those problems, by a list that staff keep, or to all three if nothing went wrong. Each party has its own rating, so a reseller can see that late parcels haven't spoiled her name. A party can dispute a review that counts for it, and staff can let any review stand, charge it afresh or strike it out.
+Reviews for goods that are sold through neighborhood resellers. A reseller records a sale with its maker and its courier. The buyer gets a link, rates the sale, and ticks what went wrong. The stars go only to whoever answers for those problems, by a list that staff keep, or to all three if nothing went wrong. Each party has its own rating, so a reseller can see that late parcels haven't spoiled her name. A party can dispute a review that counts for it, and staff can let any review stand, charge it afresh or strike it out. Any member can search a party's reviews by the words that they may read.
 
 The page is in English and Indonesian, and fits a phone. NOTES.md has the rules.
 
@@ -64,6 +64,12 @@ These are proved of who is sent what:
 - A dispute's reason is only given out to staff and to its party's people. The compiler checks that no other code reads it.
 - For anyone else, a dispute makes no difference to the review that that function makes, so they can't tell from it that there is one. Nor do earlier rulings, or who made the latest, make a difference to anyone's. Again, these aren't proved of a whole page.
 
+These are proved of a search (src/search.stet):
+- A review matches just when each word is part of its item, its comment, a reply, a dispute's reason or a ruling's note that the person may read. So a hidden comment and an earlier ruling's note are found only by staff, a reason only by staff and its party's people, and a hidden item only by staff, the buyer and the reseller's people.
+- For anyone but staff, the words of a hidden comment make no difference to which reviews match.
+- A page has at most 10 reviews, and each is a match. The count is the number of matches in the whole list that's searched. That the pages have every match, and that it's the right list, are only tested.
+- A search is a query, so the compiler doesn't let it change the saved data.
+
 Where the proofs stop:
 - They take Stet's store on trust. That no figure misses a review also assumes that the store has finished indexing it.
 - They say nothing of a call that panics, or that the store turns down, as when its disk is full.
@@ -79,22 +85,25 @@ These aren't proved, but a change that broke one wouldn't be saved:
 - Everything on the page: its figures, lists, forms and messages, and that it sends what the buyer ticked and what staff chose. That an open form for a ruling is stopped once by a new ruling or dispute, shows it, and keeps the note.
 - Signing in, and that an address has to be confirmed. That two spellings of one give the same mailbox and find the same account, and that addresses which only look alike have different mailboxes.
 - That the pages of a party's three lists have each review once, in order, and that the board has every party. They and the figures are compared with a plain tally.
+- That a search's pages have each match once, in order, with each but the last full. They're compared with a plain model for each kind of person. Splitting what's typed into words, that capitals make no difference, the limit of 100 characters, and that the search stays in the address.
 - The staff's list of waiting reviews and their count, their list of a review's rulings, and that a party is shown its own dispute as open or answered.
 - That no other route gives away a hidden comment or item, a dispute, an earlier ruling or who ruled, and that none tells other members who a buyer is. These tests find each route by themselves, so they cover new ones too.
 - That the history's pages have each change once, newest first. How it's shown, removing a reply, that no two parties or problems read alike, and the mail.
 - That a party and an invitation are saved as staff sent them, and that an invitation which can't be mailed is refused.
 - That someone who was saved as both staff and a party's worker is marked, and can be made a member. That a review from before there were rulings can be disputed and ruled on.
 - That each screen fits a phone with the longest texts, and that an unsent review comes back after Back or a reload.
-- People acting at once, lost replies, crashes and restarts. The built server is run with 2,000 sales, 2,000 changes to the list, 1,500 disputes and 2,300 rulings.
+- People acting at once, lost replies, crashes and restarts. The built server is run with 2,000 sales, 2,000 changes to the list, 1,500 disputes and 2,300 rulings, and has to search 10,000 reviews within a second.
 
 No native speaker has read the Indonesian. The mail for joining, invitations and passwords is only in English. An address with letters such as é before its @ is accepted, but needs a mail relay that offers SMTPUTF8. The lists of accounts, of parties, of one reseller's sales, of one buyer's purchases and of one review's rulings are each sent whole, so they'd need paging on the server beyond a few thousand rows. Before compression, 20,000 accounts come to 3.3 MB, and the ratings of 5,000 parties to 1 MB.
 
+A search has no index, and reads its whole list. For 10,000 reviews with the longest items and comments that takes under 0.1 s. If each also has three replies, three disputes and a ruling, all at their longest, it takes about 0.2 s, or 0.9 s if they're all emoji. A tab that shows a search runs it again after every save, so many of those at once would keep the server busy.
+
 ## Reading the code
 - share/charging.stet is the rule for who receives a rating.
-- src/ is the server. state.stet has its data and rules, and access.stet says who may see and do what. privacy.stet and rating_proofs.stet hold only proofs. The other files export what the page calls, and each .tests file tests its part through the page too.
+- src/ is the server. state.stet has its data and rules, and access.stet says who may see and do what. search.stet says which reviews a search finds. privacy.stet and rating_proofs.stet hold only proofs. The other files export what the page calls, and each .tests file tests its part through the page too.
 - site/src/ has the screens, and site/catalogs/id.json their Indonesian.
 
-The page uses Stet's look, data table, tabs, dialogs, menus, combobox, toasts, tooltips and icons. It leaves out extra/sortable, which could move problems between the list's three columns, since a slip of the finger shouldn't change who is charged. The stars and the bars are drawn by hand, since Stet has no part for them.
+The page uses Stet's look, data table, tabs, dialogs, menus, combobox, toasts, tooltips and icons. It leaves out extra/sortable, which could move problems between the list's three columns, since a slip of the finger shouldn't change who is charged. The search box is a plain form, since the data table's needs a table, and the reviews are cards. The stars and the bars are drawn by hand, since Stet has no part for them.
 
 ## Putting it online
 Stet's pages are experimental.
