@@ -22,8 +22,10 @@ Sign in at http://127.0.0.1:8081, and the first screen lists the three steps tha
 Anyone can join as a buyer, with a code that's mailed to them. Staff say who works for each party, and can't work for one themselves, so use a second account to try a reseller's screens. Admins give roles, and can demote or disable each other.
 
 ## What's proved
-No change to the saved data can break these, whichever mutation makes it (src/state.stet):
-- Only an account with the sale's mailbox, which is a hash of the buyer's address, reviews that sale. It does so once, and what it wrote is never changed or removed.
+The proofs are about the server: what it accepts, saves and sends. What the page shows, and that it sends what a person chose, are only tested.
+
+No change to the saved data can break these (src/state.stet):
+- Only the buyer who is named on a sale reviews it. The buyer is whoever has the sale's *mailbox*, which is a hash of their email address. They review it once, and what they wrote is never changed or removed.
 - A review names its own sale's three parties, and has each tick under the party that the list gave it at that moment. Nobody reviews a party that they work for at that moment.
 - Only a reseller's own people record its sales, each with an active party of each kind, and the time at which it's saved. A sale is never removed or rewritten.
 - Each sale is saved with its buyer's details, which belong to its reseller. Their address gives that sale's mailbox.
@@ -36,41 +38,49 @@ No change to the saved data can break these, whichever mutation makes it (src/st
 - Only staff rule, and a ruling says truly who made it and when. Nobody rules on a review that they wrote or disputed, or while they work for one of its parties.
 - A review that's let stand is charged, or struck out, just as before. A ruling is never changed or removed, and is kept when a later one replaces it.
 
-`people.set_role` never makes someone staff or an admin while they have a party, and an invitation never has both.
+It's also proved that changing someone's role never makes them staff or an admin while they have a party, and that an invitation never has both.
 
-A server that refused everything would keep all of those too. So these say just when a call is accepted, and what it saves:
+A server that refused everything would keep all of those rules too. So these say when a call is accepted, and what it saves:
 - A sale is accepted from a reseller's people if all three parties are active, unless the account that's found for the buyer works for that shop. It's saved with the item, the buyer, the maker and the courier that were sent.
 - A review is accepted from the named buyer if they work for none of its parties, the sale is neither reviewed nor canceled, and they ticked from today's list. That list has every problem that isn't retired.
 - It's saved with the buyer's stars and comment, the time, and just the problems that they ticked, each under the party that their form's list gave it.
 - Whoever may cancel an open sale can, a party that receives the stars can reply once and dispute once, and staff can hide or show any review's comment or item.
 - A dispute is saved with the reason that was sent, and changes no review, so it changes no figure.
-- A ruling is accepted from staff who have no part in the review, if it names the review's latest ruling and its number of disputes. Each problem that it gives has to be there once, and be on today's list, or one that the buyer ticked or an earlier ruling gave.
-- It's saved with its note and its verdict, and with just the chosen problems, each under the chosen party. It changes no other review, no reply and nothing on the list.
+- A ruling is accepted from staff who have no part in the review, unless there's a ruling or a dispute that their page hasn't yet received. That the page stops them to read one that it has received is only tested.
+- A ruling gives each problem once at most. The problem has to be on today's list, or be one that the buyer ticked or an earlier ruling gave.
+- A ruling is saved with the note, the verdict and just the problems that the page sent, each under the party that it sent. It changes no other review, no reply and nothing on the list.
 - Staff can clear anyone's party and give any party to a member, unless it has changed since they looked. It's saved as they sent it.
 - A problem that staff add, edit, retire or restore is saved as they sent it, and no other problem changes. When those calls are accepted is only tested.
 
 These are proved of the figures. Each goes by a review's problems as its rulings have left them, or as the buyer ticked them if it has none:
-- A party that's charged with a problem receives the stars and the others receive none. With no problems, all three receive them. A review's card has just those stars for each party, the buyer's own ticks, the latest ruling, and whether it's struck out. A row in a reseller's list of sales has just the stars that she receives, and says if the review is struck out.
-- A struck-out review is in no rating, in no count of problems, and in neither "Counted" nor "Charged to others". Nor is it kept off.
-- Each other review of a party's sales is in exactly one of its rating and "Kept off this rating", as that rule says, and no other review is in either. The index behind those two lists files the review the same way. The one behind "Ruled on" has just the party's reviews that have a ruling, each once. Reading an index a page at a time is only tested.
+- A party that's charged with a problem receives the stars and the others receive none. With no problems, all three receive them.
+- A review's card has just those stars for each party, the buyer's own ticks, the latest ruling, and whether it's struck out. A row in a reseller's list of sales has just the stars that she receives, and says if the review is struck out.
+- A struck-out review is in no rating, in no count of problems, and in neither "Counted" nor "Charged to others". Nor is it in "Kept off this rating".
+- Every other review of a party's sales is in that party's rating if the party receives the stars, and otherwise in "Kept off this rating". No review is in both, and no review of anyone else's sale is in either.
+- Reviews are filed under "Counted" and "Charged to others" in the same way. "Ruled on" has just the party's reviews that have a ruling, each once. Reading those lists a page at a time is only tested.
 - A scorecard counts each problem under the party that was charged with it, even once it's moved or retired.
 - An average is right to the nearest tenth. The stars lost and the sum behind "If every review counted" are exact.
 
-These are proved of who is sent what:
-- `purchases.one` and `purchases.mine` send a buyer only their own sales, and `sales.one` and `sales.ledger` send a reseller's only to her people and the staff. Neither list leaves one out.
-- A buyer's saved name and address are only given out to staff and to that sale's reseller. The compiler checks that no other code reads them, but for the job that mails the buyer and the rule that compares their address with the sale's.
-- For anyone but staff, the words of a hidden comment make no difference to those four queries, even to a refusal (src/privacy.stet). That's also proved of the function that makes each review for a party's lists, but not of a whole page.
-- That function gives a hidden item only to staff, and what the item is makes no other difference to anyone else's review. It gives every other item as the sale has it. This too isn't proved of a whole page.
+These are proved of who is sent what (src/privacy.stet and src/access.stet):
+- A buyer is sent only their own purchases. A reseller's sales go only to her people and the staff. Neither list leaves one out.
+- Only staff and a sale's reseller can look up its buyer's name and address. That they get that sale's buyer, and not another's, is only tested. The compiler checks that no other code reads those details, but for the job that mails the buyer and the rule that compares their address with the sale's.
 - A dispute's reason is only given out to staff and to its party's people. The compiler checks that no other code reads it.
-- For anyone else, a dispute makes no difference to the review that that function makes, so they can't tell from it that there is one. Nor do earlier rulings, or who made the latest, make a difference to anyone's. Again, these aren't proved of a whole page.
+- For anyone but staff, the words of a hidden comment make no difference to a sale, a purchase or a list of either, even when it's refused.
+
+These are proved of each review's card. That the rest of a party's page gives nothing away is only tested.
+- Only staff can tell from it what a hidden comment says, or what a hidden item is. Every other item is as the sale has it.
+- Only staff and a party's own people can tell from it that the party has disputed the review.
+- It never has an earlier ruling, or who made the latest.
 
 These are proved of a search (src/search.stet):
-- A review matches just when each word is part of its item, its comment, a reply, a dispute's reason or a ruling's note that the person may read. So a hidden comment and an earlier ruling's note are found only by staff, a reason only by staff and its party's people, and a hidden item only by staff, the buyer and the reseller's people.
+- A review matches just when each word is part of its item, its comment, a reply, a dispute's reason or a ruling's note that the person may read. Splitting what's typed into words, and ignoring capitals, are only tested.
+- So a hidden comment and an earlier ruling's note are found only by staff, a reason only by staff and its party's people, and a hidden item only by staff, the buyer and the reseller's people.
 - For anyone but staff, the words of a hidden comment make no difference to which reviews match.
 - A page has at most 10 reviews, and each is a match. The count is the number of matches in the whole list that's searched. That the pages have every match, and that it's the right list, are only tested.
-- A search is a query, so the compiler doesn't let it change the saved data.
+- A search saves nothing, which the compiler checks.
 
 Where the proofs stop:
+- They say what a sale, a purchase, a list or a search holds when it's sent. That someone who may see it isn't refused is only tested.
 - They take Stet's store on trust. That no figure misses a review also assumes that the store has finished indexing it.
 - They say nothing of a call that panics, or that the store turns down, as when its disk is full.
 - The rules are about this build's changes, and rows that another release saved aren't checked again.
@@ -82,7 +92,7 @@ These aren't proved, but a change that broke one wouldn't be saved:
 - Only staff set someone else's name.
 
 ## What's only tested
-- Everything on the page: its figures, lists, forms and messages, and that it sends what the buyer ticked and what staff chose. That an open form for a ruling is stopped once by a new ruling or dispute, shows it, and keeps the note.
+- Everything on the page: its figures, lists, forms and messages, and that it sends what the buyer ticked and what staff chose. That an open form for a ruling is stopped once by a new ruling or dispute, shows it, and keeps the note. REVIEWS.md has cases in which that form isn't stopped, or sends charges that staff didn't choose.
 - Signing in, and that an address has to be confirmed. That two spellings of one give the same mailbox and find the same account, and that addresses which only look alike have different mailboxes.
 - That the pages of a party's three lists have each review once, in order, and that the board has every party. They and the figures are compared with a plain tally.
 - That a search's pages have each match once, in order, with each but the last full. They're compared with a plain model for each kind of person. Splitting what's typed into words, that capitals make no difference, the limit of 100 characters, and that the search stays in the address.
@@ -94,7 +104,7 @@ These aren't proved, but a change that broke one wouldn't be saved:
 - That each screen fits a phone with the longest texts, and that an unsent review comes back after Back or a reload.
 - People acting at once, lost replies, crashes and restarts. The built server is run with 2,000 sales, 2,000 changes to the list, 1,500 disputes and 2,300 rulings, and has to search 10,000 reviews within a second.
 
-No native speaker has read the Indonesian. The mail for joining, invitations and passwords is only in English. An address with letters such as é before its @ is accepted, but needs a mail relay that offers SMTPUTF8. The lists of accounts, of parties, of one reseller's sales, of one buyer's purchases and of one review's rulings are each sent whole, so they'd need paging on the server beyond a few thousand rows. Before compression, 20,000 accounts come to 3.3 MB, and the ratings of 5,000 parties to 1 MB.
+No native speaker has read the Indonesian. The mail for joining, invitations and passwords is only in English. A sale can't name a buyer whose address has letters such as é before its @. The server does let such an address join, given a mail relay that offers SMTPUTF8, but Chromium's form refuses it. The lists of accounts, of parties, of one reseller's sales, of one buyer's purchases and of one review's rulings are each sent whole, so they'd need paging on the server beyond a few thousand rows. Before compression, 20,000 accounts come to 3.3 MB, and the ratings of 5,000 parties to 1 MB.
 
 A search has no index, and reads its whole list. For 10,000 reviews with the longest items and comments that takes under 0.1 s. If each also has three replies, three disputes and a ruling, all at their longest, it takes about 0.2 s, or 0.9 s if they're all emoji. A tab that shows a search runs it again after every save, so many of those at once would keep the server busy.
 
