@@ -80,7 +80,8 @@ A *party* is a maker, a reseller or a courier. The screens call them *partners*.
 - If the list of problems changes while a buyer's form is open, their review is stopped once, so that they can look again.
 - The history comes 30 changes at a time, newest first, and has each change once.
 - The history shows a rewording with its old and new words, in each language that was changed.
-- An unsent review is put back after Back or a reload. If the list has changed by then, the form starts blank, and the comment is quoted in a notice.
+- An unsent review is put back whole after Back or a reload. If the list has changed since its form was opened, even if it was changed back, the form starts blank, and a notice above it quotes the review until that's discarded.
+- An unsent review stays on its device, for the same account's next sign-in, until it's sent or discarded, or hasn't been opened for six months.
 - A review keeps the words that its buyer ticked. A scorecard counts them under the problem's present words.
 - A problem needs words in both languages, and no two that can be ticked read alike.
 - No two parties of one kind have the same name in the same town.

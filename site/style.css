@@ -57,6 +57,9 @@ h1, h2, hgroup, .party-chip { overflow-wrap: anywhere }
 .search > .field-error { grid-area: 2 / 1 / auto / -1 }
 .short-form { max-width: 30rem }
 
+/* An unsent form that can't be put back is quoted above the screen. */
+main > .draft { width: 100%; max-width: 44rem; margin-inline: auto; padding: 0.8rem; border: 2px solid var(--star); border-radius: var(--radius); overflow-wrap: anywhere }
+
 .sign-in { width: 100%; max-width: 24rem; margin-inline: auto }
 .sign-in button { width: 100% }
 .signed-out { visibility: hidden }

@@ -14,11 +14,13 @@ const for_kilat_alone: List<Text> = [
   "1.0 from 1, 0 kept off",
 ]
 
-pub fn is_quoted(tab: BrowserTab, text: Str) -> Bool { tab.has_text(css("#notices"), text) }
+pub fn is_quoted(tab: BrowserTab, text: Str) -> Bool {
+  tab.count(css("#notices, main > .draft"), showing: text) > 0
+}
 
 // ## The buyer's form
 
-test "if a ticked problem is changed and changed back, her review returns whole or not at all" {
+test "if a ticked problem is changed and changed back, her review starts over" {
   set_time_limit(3m)
   play(() => {
     (market, dewi, is_moved) = (open_market(), joined("dewi"), each(true, false))
@@ -41,12 +43,23 @@ test "if a ticked problem is changed and changed back, her review returns whole 
 
     if leaves_at == 2 { tab.reload() } else { tab.back() }
     wait(2s)
-    if tab.count(css("form :checked")) == 0 {
-      expect is_quoted(tab, "Nine days.") and tab.value("Anything to add?") == ""
-    } else {
-      expect tab.value("Anything to add?") == "Nine days."
-      tab.click("Send my review")
-      expect market.figures() == for_kilat_alone
-    }
+    expect tab.count(css("form :checked")) == 0 and tab.value("Anything to add?") == ""
+    expect is_quoted(tab, "Nine days.")
+  })
+}
+
+test "a review returns whole after she has changed her mind, or her language" {
+  play(() => {
+    (market, dewi) = (open_market(), joined("dewi"))
+    tab = dewi.open_tab("/purchases/{market.sell("dewi")}")
+    for target in ["4 stars", "Arrived late"] { tab.click(target) }
+    tab.type("Anything to add?", "Nine days.")
+    tab.click("1 star")
+    tab.click("Your account")
+    if each(true, false) { tab.click("Bahasa Indonesia") }
+    while not tab.address().starts_with("/purchases") { tab.back() }
+    tab.click(css("form .primary"))
+    expect market.figures() == for_kilat_alone and tab.is_visible("Nine days.")
+    expect not is_quoted(tab, "Nine days.")
   })
 }

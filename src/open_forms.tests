@@ -124,7 +124,7 @@ test "a review comes back whole, or else blank with its comment quoted" (
           absence.take_place(tab, () => if meanwhile is some(change) { change.make(market.admin) })
           if shown_review(tab, dewi) != left {
             expect shown_review(tab, dewi) == ShownReview {} and is_quoted(tab, left.comment)
-            expect has_list_changed or meanwhile is not none or absence is :other_language
+            expect has_list_changed or meanwhile is not none
           }
         }
       }

@@ -11,6 +11,9 @@ import ./state { State }
 pub data ProblemDetails { wording: Wording, charged_to: PartyKind }
 pub data Problem { key id: Text, details: ProblemDetails, is_retired: Bool }
 
+// What a buyer ticks from.
+pub data Checklist { revision: Int, problems: List<Problem> }
+
 // `reworded` has the old and the new words in one language.
 pub type Event = added | reworded(Label, Label) | moved(PartyKind) | retired | restored
 
@@ -59,9 +62,16 @@ pub fn tickable(db: State) -> List<Problem> {
   all(db).filter(problem => not problem.is_retired)
 }
 
+// It goes up with every change to the list, even one that undoes another.
+pub fn revision(db: State) -> Int { db.list_history.size() }
+
+pub fn checklist(db: State) -> Checklist {
+  Checklist { revision: revision(db), problems: tickable(db) }
+}
+
 export query list(_user: User, db: State) -> List<Problem> { all(db) }
 
-export query to_tick(_user: User, db: State) -> List<Problem> { tickable(db) }
+export query to_tick(_user: User, db: State) -> Checklist { checklist(db) }
 
 // Gives the newest first.
 export query history(_user: User, db: State, after: Text) -> HistoryPage {

@@ -5,7 +5,7 @@ import ../share/charging { Stars }
 import ../share/party_kinds { Trio }
 import ./access
 import ./parties { Party }
-import ./problems { Problem }
+import ./problems { Checklist }
 import ./reviews { Review }
 import ./state { Complaint, State }
 
@@ -59,13 +59,13 @@ export mutation review(
   edit db: State,
   edit tx: Tx,
   id: Text,
-  seen_list: Seen<List<Problem>>,
+  seen_list: Seen<Checklist>,
   written: NewReview,
 ) {
   // It's accepted just when the named buyer sends the sale's first review, from today's list.
   claim succeeds
     == (awaits_review_by(old db, user, id)
-      and seen_list.value == problems.tickable(old db)
+      and seen_list.value == problems.checklist(old db)
       and every ticked in written.ticked { (old db).problems.row(ticked)?.is_retired == false })
 
   // What's saved has the buyer's own stars and comment, the time, each problem that they ticked,
@@ -84,7 +84,7 @@ export mutation review(
   // No party is charged with a problem unless the buyer's form had it under that party.
   claim if succeeds and db.reviews.row(id) is some(saved) {
     every it in saved.complaints {
-      any seen in seen_list.value {
+      any seen in seen_list.value.problems {
         seen.id == it.problem_id
           and seen.details.wording == it.wording
           and seen.details.charged_to == it.charged_to
@@ -95,7 +95,7 @@ export mutation review(
   sale = access.purchase(db, user, id)
   if access.review_refusal(db, user, id, sale) is some(refusal) { fail refusal }
   seen_list.check_unchanged(
-    problems.tickable(db),
+    problems.checklist(db),
     message: "The list of problems has just changed. Check who gets your stars, and send it again.",
   )
 

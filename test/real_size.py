@@ -91,7 +91,7 @@ def open_shop(admin):
 def trade(seller, dewi, ids):
     """Every fourth parcel is late and gets one star, and the rest get five."""
     listed = dewi.call("problems/to_tick")
-    late = next(it["id"] for it in listed if it["details"]["wording"]["english"] == "Arrived late")
+    late = next(it["id"] for it in listed["problems"] if it["details"]["wording"]["english"] == "Arrived late")
     sale = {"buyer_name": "Dewi", "buyer_email": "dewi@example.com", "item": "s" * 120}
     sale |= {"maker_id": ids["maker"], "courier_id": ids["courier"]}
     for number in range(SALES):

@@ -421,5 +421,27 @@
   "text: A row": "Satu baris",
   "text: {row} was removed while you were editing, and you've changed it.": "{row} dihapus saat Anda mengubahnya.",
   "text: {row} changed while you were editing, and you've removed it.": "{row} berubah saat Anda menyunting, padahal Anda menghapusnya.",
-  "text: These were put in another order while you were editing.": "Urutannya diubah saat Anda menyunting."
+  "text: These were put in another order while you were editing.": "Urutannya diubah saat Anda menyunting.",
+  "text: The form that you sent before this page loaded was saved.": "Formulir yang Anda kirim sebelum halaman ini dimuat sudah tersimpan.",
+  "text: You removed a row.": "Anda menghapus satu baris.",
+  "text: This wasn't sent, because you've continued it in another tab.": "Ini tidak dikirim karena Anda sudah melanjutkannya di tab lain.",
+  "text: This device can't store all of your changes, so keep this page open.": "Perangkat ini tidak bisa menyimpan semua perubahan Anda, jadi biarkan halaman ini terbuka.",
+  "text: This wasn't sent, because what you sent before may have been saved.": "Ini tidak dikirim karena kiriman Anda sebelumnya mungkin sudah tersimpan.",
+  "text: These couldn't be put back:": "Yang berikut tidak bisa dikembalikan:",
+  "text: It was saved": "Sudah tersimpan",
+  "text: It wasn't saved": "Tidak tersimpan",
+  "text: Continue here": "Lanjutkan di sini",
+  "text: Discard all of your changes, including the ones that you've just made?": "Buang semua perubahan Anda, termasuk yang baru saja dibuat?",
+  "text: Keep them": "Jangan dibuang",
+  "text: Discard": "Buang",
+  "text: Discard them all": "Buang semuanya",
+  "text: Something that you sent earlier may not have been saved.": "Ada kiriman Anda sebelumnya yang mungkin belum tersimpan.",
+  "text: Something that you sent earlier wasn't saved.": "Ada kiriman Anda sebelumnya yang tidak tersimpan.",
+  "text: See it": "Lihat",
+  "text: You typed this earlier, and it hasn't been saved.": "Anda mengetik ini sebelumnya, dan belum tersimpan.",
+  "text: This page is finding out whether this was saved.": "Halaman ini sedang memeriksa apakah ini sudah tersimpan.",
+  "text: This may already have been saved. Please check once you have a connection, and then say which.": "Ini mungkin sudah tersimpan. Periksa setelah Anda terhubung, lalu pilih jawabannya.",
+  "text: This wasn't saved. Please send it again.": "Ini tidak tersimpan. Silakan kirim lagi.",
+  "text: You typed this in another tab, and it hasn't been saved.": "Anda mengetik ini di tab lain, dan belum tersimpan.",
+  "text: Another tab is sending this.": "Tab lain sedang mengirim ini."
 }

@@ -1,36 +1,36 @@
 // The buyer's form, which shows where their stars will go as they fill it in.
 import calls
+import drafts
 import editing { Draft }
 import messages { translate }
 import ../../share/charging { Stars }
 import ../../share/party_kinds { PartyKind }
-import ../../src/problems { Problem }
+import ../../src/problems { Checklist }
 import ../../src/purchases { NewReview, Purchase }
 import ./kinds { KindIcon }
 import ./language { words }
 import ./sale_parts { Received, SaleParties }
 import ./stars { StarPicker }
 
-pub view ReviewForm(purchase: Purchase, listed: List<Problem>) {
-  // After Back or a reload, the page puts entries back into a draft, but not into a set of our own.
+pub view ReviewForm(purchase: Purchase, listed: Checklist) {
   var draft = Draft<NewReview>.blank()
 
-  // This is in the form's key, so nothing is put back once the list has changed. Stars that came
-  // back without their ticks would count against all three.
-  var first_listed = copy listed
-  live ticked = listed.filter(problem => @draft.ticked.value()?.has(problem.id) == true)
+  // This is in the draft's name, so once the list has changed, the draft is only quoted.
+  var first_revision = listed.revision
+  live ticked = listed.problems.filter(problem => @draft.ticked.value()?.has(problem.id) == true)
   live at_fault = @ticked.map(problem => problem.details.charged_to)
   live decision = calls.deciding_on(listed)
 
-  action send(written: NewReview) {
-    skip if running
-
-    // The draft still has a ticked problem that has since been retired.
-    shown = NewReview { ..written, ticked: @ticked.map(problem => problem.id) }
-    await Server.purchases.review(purchase.id, @decision.seen, shown)
-  }
-
-  <form class="card" edits={edit @draft} key={(purchase.id, @first_listed)} on.submit={send(form)}>
+  <form
+    class="card"
+    edits={edit @draft}
+    key={purchase.id}
+    on.submit={
+      // The draft still has a ticked problem that has since been retired.
+      @draft.ticked.set(@ticked.map(problem => problem.id))
+      await Server.purchases.review(purchase.id, @decision.seen, form)
+    }
+  >
     <StarPicker stars={edit @draft.stars}/>
     <fieldset>
       <legend>{translate("Did anything go wrong?")}</legend>
@@ -38,7 +38,7 @@ pub view ReviewForm(purchase: Purchase, listed: List<Problem>) {
         for kind in PartyKind.all {
           <div class="group kind-{kind.name}">
             <span class="party-chip"><KindIcon kind={kind}/>{kinds.label(kind)}</span>
-            for problem in listed if problem.details.charged_to == kind {
+            for problem in listed.problems if problem.details.charged_to == kind {
               <label>
                 <input type="checkbox" value={problem.id} checked={edit @draft.ticked}/>
                 {words(problem.details.wording)}
@@ -61,6 +61,7 @@ pub view ReviewForm(purchase: Purchase, listed: List<Problem>) {
     if @draft.stars.value() is some(given) {
       <Preview purchase={purchase} given={given} at_fault={@at_fault}/>
     }
+    <drafts.Autosave name="review {@first_revision}"/>
     <footer>
       <small class="muted">
         {translate(
