@@ -1,10 +1,14 @@
 // The owner's cases for forms that stay open while things change, each from start to finish.
 import test_tabs { BrowserTab, css }
 import server/scenarios { wait }
-import ./account { joined }
+import ./account { end_sessions, joined, sign_in_by_form }
+import ./disputes { disputes_seen }
 import ./main { play }
-import ./market { open_market }
+import ./market { Market, open_market, ruling }
+import ./people { invited }
 import ./problems { move_problem, retire }
+import ./replies
+import ./rulings { note_field }
 
 with scenarios, test_tabs
 
@@ -13,6 +17,10 @@ const for_kilat_alone: List<Text> = [
   "none from 0, 1 kept off",
   "1.0 from 1, 0 kept off",
 ]
+
+const unrated: List<Text> = List.filled(3, Text("none from 0, 0 kept off"))
+
+fn refusals(tab: BrowserTab) -> List<Text> { tab.texts(css(".form-error")) }
 
 pub fn is_quoted(tab: BrowserTab, text: Str) -> Bool {
   tab.count(css("#notices, main > .draft"), showing: text) > 0
@@ -61,5 +69,91 @@ test "a review returns whole after she has changed her mind, or her language" {
     tab.click(css("form .primary"))
     expect market.figures() == for_kilat_alone and tab.is_visible("Nine days.")
     expect not is_quoted(tab, "Nine days.")
+  })
+}
+
+test "after she signs in again, a buyer is stopped just if the list has changed" {
+  set_time_limit(2m)
+  play(() => {
+    (market, dewi) = (open_market(), joined("dewi"))
+    tab = dewi.open_tab("/purchases/{market.sell("dewi")}")
+    for target in ["1 star", "Arrived late"] { tab.click(target) }
+    end_sessions("dewi")
+    wait(5s)
+    change = each("none", "moved", "retired")
+    if change == "moved" { move_problem(market.admin, "Arrived late", :reseller) }
+    if change == "retired" { retire(market.admin, "Arrived late") }
+    sign_in_by_form(tab, "dewi", "a-password")
+    wait(2s)
+    tab.click("Send my review")
+    if change == "none" {
+      expect market.figures() == for_kilat_alone
+    } else {
+      expect market.figures() == unrated
+      expect refusals(tab)
+        == ["The list of problems has just changed. Check who gets your stars, and send it again."]
+    }
+  })
+}
+
+// ## The form for a ruling
+
+const has_moved_on = "Another ruling or dispute has come. Read it, and then send yours again."
+
+test "a striking out that comes while the admin hides the comment stops her ruling once" {
+  play(() => {
+    (market, (agus, _)) = (open_market(), invited("agus", :staff))
+    id = market.reviewed(joined("dewi"), 1, ["Arrived late"], "Nine days.")
+    tab = market.admin.open_tab("/reviews/{id}")
+    for target in ["Charge it afresh", "Stale or expired"] { tab.click(target) }
+    tab.type(note_field, "Stale too")
+    tab.set_network(:late_request(2s))
+    tab.click("Hide this comment")
+    agus.send(ruling(agus, id, :strike, "Not a real sale"))
+    wait(10s)
+    tab.set_network(:ok)
+    tab.click("Send the ruling")
+    expect refusals(tab) == [has_moved_on] and market.figures() == unrated
+    expect tab.texts(css(".news p")) == ["Not a real sale"] and tab.value(note_field) == "Stale too"
+
+    tab.click("Send the ruling")
+    expect tab.texts(css(".history p")) == ["Stale too", "Not a real sale"]
+  })
+}
+
+test "a dispute stops a ruling once, though the admin has removed a reply since" {
+  play(() => {
+    market = open_market()
+    (budi, _) = invited("budi", party_id: market.ids.courier)
+    id = market.reviewed(joined("dewi"), 1, ["Arrived late"])
+    budi.send(Server.replies.add(id, "Sorry."))
+    tab = market.admin.open_tab("/reviews/{id}")
+    tab.click("Let it stand")
+    tab.type(note_field, "It was late.")
+    budi.send(Server.disputes.add(id, "The road was flooded."))
+    wait(11m)
+    for target in ["Remove this reply", "Remove", "Send the ruling"] { tab.click(target) }
+    expect refusals(tab) == [has_moved_on]
+    expect disputes_seen(budi, market.ids.courier) == [("The road was flooded.", true)]
+
+    tab.click("Send the ruling")
+    expect disputes_seen(budi, market.ids.courier) == [("The road was flooded.", false)]
+  })
+}
+
+test "a striking out that comes while Agus is signed out stops his ruling" {
+  play(() => {
+    (market, (agus, _)) = (open_market(), invited("agus", :staff))
+    id = market.reviewed(joined("dewi"), 1)
+    tab = agus.open_tab("/reviews/{id}")
+    for target in ["Charge it afresh", "Arrived late"] { tab.click(target) }
+    tab.type(note_field, "It was late.")
+    end_sessions("agus")
+    wait(5s)
+    market.rule(id, :strike)
+    sign_in_by_form(tab, "agus", "a-password")
+    wait(2s)
+    tab.click("Send the ruling")
+    expect refusals(tab) == [has_moved_on] and market.figures() == unrated
   })
 }
