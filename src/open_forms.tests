@@ -1,14 +1,20 @@
-// Whatever happens around an open form, it keeps what its writer chose. These tests draw the steps.
+// Whatever happens around an open form, it sends what its writer chose or is stopped. These tests
+// draw the steps.
 import calls { Edit, Seen }
 import test_tabs { BrowserTab, css }
 import server/scenarios { TestClient, wait }
 import ../share/party_kinds { PartyKind }
 import ../share/wording { Wording }
-import ./account { joined }
+import ./account { end_sessions, joined, sign_in_by_form }
+import ./disputes
 import ./form_cases { is_quoted }
 import ./main { play }
-import ./market { open_market }
+import ./market { Market, charging_to, open_market, ruling }
+import ./people { invited }
 import ./problems { Problem, ProblemDetails }
+import ./replies
+import ./rulings
+import ./sales
 
 with scenarios, test_tabs
 
@@ -64,6 +70,19 @@ fn Absence.take_place(self, tab: BrowserTab, meanwhile: fn()) {
   wait(2s)
 }
 
+fn sign_in_again(tab: BrowserTab, name: Str, meanwhile: fn()) {
+  end_sessions(name)
+  wait(5s)
+  meanwhile()
+  sign_in_by_form(tab, name, "a-password")
+  wait(2s)
+}
+
+fn press_send(tab: BrowserTab) {
+  tab.click(css("form .primary"))
+  wait(2s)
+}
+
 const text_field = "form textarea"
 
 // ## The buyer's form
@@ -74,60 +93,173 @@ type BuyerStep =
   | staff_change(ListChange)
   | staff_change_and_undo(ListChange)
   | leave(Absence, meanwhile: ListChange?)
+  | sign_in_again(meanwhile: ListChange?)
+  | send_if_behind
 
 type BuyerSteps = List<BuyerStep> where it.size <= 6
 
 data ShownReview { stars: Int? = none, ticked: List<Fault> = [], comment: Text = "" }
 
+fn star_box(stars: Int) -> Text { css("[name=stars][value='{stars}']") }
+
 fn tick_box(fault: Fault, member: TestClient) -> Text {
   css("form input[value='{fault.now(member).id}']")
 }
 
-fn shown_review(tab: BrowserTab, buyer: TestClient) -> ShownReview {
+fn shown_review(tab: BrowserTab, member: TestClient) -> ShownReview {
   ShownReview {
-    stars: [1, 4].first_where(it => tab.is_checked(css("[name=stars][value='{it}']"))),
+    stars: [1, 4].first_where(it => tab.is_checked(star_box(it))),
     ticked: Fault.all.filter(
-      it => not it.now(buyer).is_retired and tab.is_checked(tick_box(it, buyer))
+      it => not it.now(member).is_retired and tab.is_checked(tick_box(it, member))
     ),
     comment: tab.value(css(text_field)),
   }
 }
 
-test "a review comes back whole, or else blank with its comment quoted" (
+fn fill_in_review(tab: BrowserTab, member: TestClient, comment: Str) {
+  tab.click(star_box(1))
+  if not Fault.late.now(member).is_retired { tab.click(tick_box(:late, member)) }
+  tab.type(css(text_field), comment)
+}
+
+test "a review comes back whole or blank, and is stopped once by any change to the list" (
   steps: BuyerSteps,
-  last_absence: Absence,
 ) {
   set_time_limit(5m)
   play(() => {
     (market, dewi) = (open_market(), joined("dewi"))
-    tab = dewi.open_tab("/purchases/{market.sell("dewi")}")
-    var has_list_changed = false
-    for i, step in steps + [BuyerStep.leave(last_absence, none)] {
-      if shown_review(tab, dewi) == ShownReview {} {
-        tab.click(css("[name=stars][value='1']"))
-        if not Fault.late.now(dewi).is_retired { tab.click(tick_box(:late, dewi)) }
-        tab.type(css(text_field), "Comment {i}")
-        has_list_changed = false
-      }
+    id = market.sell("dewi")
+    tab = dewi.open_tab("/purchases/{id}")
+    fill_in_review(tab, market.admin, "First")
 
+    // She's behind until she has been stopped, or has a new form.
+    var has_list_changed = false, is_behind = false
+    for i, step in steps + [BuyerStep.send_if_behind] {
       match step {
-        :choose_stars(is_high) =>
-          tab.click(css("[name=stars][value='{if is_high { 4 } else { 1 }}']"))
-        :tick(fault) => if not fault.now(dewi).is_retired { tab.click(tick_box(fault, dewi)) }
+        :choose_stars(is_high) => tab.click(star_box(if is_high { 4 } else { 1 }))
+        :tick(fault) => if not fault.now(market.admin).is_retired {
+          tab.click(tick_box(fault, market.admin))
+        }
         :staff_change(change) | :staff_change_and_undo(change) => {
           change.make(market.admin)
           if step is :staff_change_and_undo(_) { change.make(market.admin) }
-          has_list_changed = true
+          (has_list_changed, is_behind) = (true, true)
         }
         :leave(absence, meanwhile) => {
-          left = shown_review(tab, dewi)
+          left = shown_review(tab, market.admin)
           absence.take_place(tab, () => if meanwhile is some(change) { change.make(market.admin) })
-          if shown_review(tab, dewi) != left {
-            expect shown_review(tab, dewi) == ShownReview {} and is_quoted(tab, left.comment)
-            expect has_list_changed or meanwhile is not none
+          if has_list_changed or meanwhile is not none {
+            expect shown_review(tab, market.admin) == ShownReview {}
+              and is_quoted(tab, left.comment)
+            fill_in_review(tab, market.admin, "Again {i}")
+            (has_list_changed, is_behind) = (false, false)
+          } else {
+            expect shown_review(tab, market.admin) == left
           }
+        }
+        :sign_in_again(meanwhile) => {
+          sign_in_again(tab, "dewi", () => if meanwhile is some(change) {
+            change.make(market.admin)
+          })
+
+          if meanwhile is not none { (has_list_changed, is_behind) = (true, true) }
+        }
+        :send_if_behind => if is_behind {
+          press_send(tab)
+          expect market.admin.send(Server.sales.one(id)).review is none
+          is_behind = false
         }
       }
     }
+
+    shown = shown_review(tab, market.admin)
+    press_send(tab)
+    saved = market.admin.send(Server.rulings.case(id)).review
+    expect saved.stars == shown.stars and saved.comment == shown.comment
+    expect saved.complaints.map(it => (copy it.problem_id, it.charged_to))
+      == shown.ticked.map(it => it.now(market.admin)).map(it => (copy it.id, it.details.charged_to))
+  })
+}
+
+// ## The form for a ruling
+
+type News = struck_out | let_stand | charged(Fault, PartyKind) | disputed(PartyKind)
+
+// One review, its three parties' workers, and a colleague of the admin's.
+data Office { market: Market, id: Text, agus: TestClient, workers: List<TestClient> }
+
+fn open_office() -> Office {
+  market = open_market()
+  id = market.reviewed(joined("dewi"), 1, ["Arrived late"], "Nine days.")
+  workers = PartyKind.all.map(kind => invited(kind.name, party_id: market.ids.of(kind)).0)
+  workers[Int(PartyKind.courier)].send(Server.replies.add(id, "Sorry."))
+  Office { market, id, agus: invited("agus", :staff).0, workers }
+}
+
+// Returns false if it's refused, as a second dispute is.
+fn Office.bring(self, news: News?) -> Bool {
+  (sender, call) = match news else return false {
+    :struck_out => (@agus, ruling(@agus, @id, :strike))
+    :let_stand => (@agus, ruling(@agus, @id, :stand))
+    :charged(fault, kind) => (
+      @agus,
+      ruling(@agus, @id, charging_to(@agus, [(fault.now(@agus).details.wording.english, kind)])),
+    )
+    :disputed(kind) => (@workers[Int(kind)], Server.disputes.add(@id, "Not ours."))
+  }
+
+  sender.post_call(call).status() == 200
+}
+
+fn Office.has_note(self, note: Str) -> Bool {
+  @agus.send(Server.rulings.case(@id)).rulings.any(it => it.ruling.note == note)
+}
+
+type StaffStep =
+  | come(News)
+  | hide_or_show_slowly(meanwhile: News?)
+  | remove_reply_much_later
+  | sign_in_again(meanwhile: News?)
+  | send_if_behind
+
+type StaffSteps = List<StaffStep> where it.size <= 6
+
+test "a ruling is stopped once by any ruling or dispute that has come" (steps: StaffSteps) {
+  set_time_limit(5m)
+  play(() => {
+    office = open_office()
+    tab = office.market.admin.open_tab("/reviews/{office.id}")
+    tab.click("Let it stand")
+    tab.type(css(text_field), "Hers")
+
+    var is_behind = false
+    for step in steps + [StaffStep.send_if_behind] {
+      match step {
+        :come(news) => if office.bring(news) { is_behind = true }
+        :hide_or_show_slowly(meanwhile) => {
+          tab.set_network(:late_request(2s))
+          tab.click(css(".review > .words + .row button"))
+          if office.bring(meanwhile) { is_behind = true }
+          wait(10s)
+          tab.set_network(:ok)
+        }
+        :remove_reply_much_later => if tab.count(css(".reply")) > 0 {
+          wait(11m)
+          for target in [".reply button", "dialog .danger"] { tab.click(css(target)) }
+        }
+        :sign_in_again(meanwhile) =>
+          sign_in_again(tab, "admin", () => if office.bring(meanwhile) { is_behind = true })
+        :send_if_behind => if is_behind {
+          press_send(tab)
+          expect not office.has_note("Hers")
+          is_behind = false
+        }
+      }
+
+      wait(2s)
+    }
+
+    press_send(tab)
+    expect office.has_note("Hers")
   })
 }
