@@ -26,7 +26,7 @@ A *party* is a maker, a reseller or a courier. The screens call them *partners*.
 - A dispute is open until the next ruling on its review, which answers every open one.
 - Only staff rule. Nobody rules on a review that they wrote or disputed, or while they work for one of its parties.
 - A ruling lets a review stand just as it was, charges it afresh, or strikes it out. A struck-out review's sale still can't be reviewed again or canceled.
-- A ruling is refused if another ruling or dispute has come since its form was opened.
+- A ruling is refused once if another ruling or dispute has come since its form was opened, whatever else its sender has done since.
 - Nothing changes or removes a dispute's reason or an earlier ruling.
 - Rulings don't change the list of problems, and changes to the list leave them alone.
 - Only staff see earlier rulings, and who made any ruling.
@@ -77,7 +77,7 @@ A *party* is a maker, a reseller or a courier. The screens call them *partners*.
 - A rating is the plain average of the stars that a party has received, to a tenth, with a half rounded up. A party that has received none has no rating.
 - "Stars lost" is how far each review fell short of five, for each party that received it.
 - There's no deadline for a review, and the app doesn't know when a parcel arrives.
-- If the list of problems changes while a buyer's form is open, their review is stopped once, so that they can look again.
+- If the list of problems changes while a buyer's form is open, their review is stopped once, so that they can look again. That's so even if it was changed back, or they've signed in again since.
 - The history comes 30 changes at a time, newest first, and has each change once.
 - The history shows a rewording with its old and new words, in each language that was changed.
 - An unsent review is put back whole after Back or a reload. If the list has changed since its form was opened, even if it was changed back, the form starts blank, and a notice above it quotes the review until that's discarded.

@@ -46,7 +46,7 @@ test "if a ticked problem is changed and changed back, her review starts over" {
         retire(market.admin, "Arrived late", step == 0)
       }
 
-      wait(2s)
+      wait(3s)
     }
 
     if leaves_at == 2 { tab.reload() } else { tab.back() }

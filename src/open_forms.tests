@@ -5,7 +5,7 @@ import test_tabs { BrowserTab, css }
 import server/scenarios { TestClient, wait }
 import ../share/party_kinds { PartyKind }
 import ../share/wording { Wording }
-import ./account { end_sessions, joined, sign_in_by_form }
+import ./account { end_sessions, joined }
 import ./disputes
 import ./form_cases { is_quoted }
 import ./main { play }
@@ -48,7 +48,7 @@ fn ListChange.make(self, staff: TestClient) {
     _ = staff.send(Server.problems.update(problem.id, Edit.of(problem.details, details)))
   }
 
-  wait(2s)
+  wait(3s)
 }
 
 type Absence = reload | back | link | other_language
@@ -56,7 +56,7 @@ type Absence = reload | back | link | other_language
 // Leaves the screen, and comes back to it.
 fn Absence.take_place(self, tab: BrowserTab, meanwhile: fn()) {
   path = Text(tab.address().cut('?').0)
-  wait(2s)
+  wait(3s)
   if self is :reload { tab.set_network(:offline) } else { tab.click(css("a.account")) }
   if self is :other_language { tab.click(css("main a[lang]")) }
   meanwhile()
@@ -67,20 +67,22 @@ fn Absence.take_place(self, tab: BrowserTab, meanwhile: fn()) {
     else => while not tab.address().starts_with(path) { tab.back() }
   }
 
-  wait(2s)
+  wait(3s)
 }
 
 fn sign_in_again(tab: BrowserTab, name: Str, meanwhile: fn()) {
   end_sessions(name)
   wait(5s)
   meanwhile()
-  sign_in_by_form(tab, name, "a-password")
-  wait(2s)
+  tab.type(css("[name=email]"), "{name}@example.com")
+  tab.type(css("[name=password]"), "a-password")
+  tab.press("enter")
+  wait(3s)
 }
 
 fn press_send(tab: BrowserTab) {
   tab.click(css("form .primary"))
-  wait(2s)
+  wait(3s)
 }
 
 const text_field = "form textarea"
@@ -256,7 +258,7 @@ test "a ruling is stopped once by any ruling or dispute that has come" (steps: S
         }
       }
 
-      wait(2s)
+      wait(3s)
     }
 
     press_send(tab)

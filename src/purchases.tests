@@ -126,7 +126,8 @@ test "a buyer is stopped if a problem that she has ticked is retired meanwhile" 
     retire(market.admin, "Arrived late")
     wait(2s)
     tab.click("Send my review")
-    expect tab.has_text(css("body"), "has changed since") and lit(tab) == [1, 1, 1]
+    expect tab.has_text(css("body"), "The list of problems has just changed.")
+      and lit(tab) == [1, 1, 1]
     expect received(dewi, id) is none
 
     tab.click("Never arrived")

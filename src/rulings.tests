@@ -222,7 +222,7 @@ test "an open form follows the list, and keeps a retired problem that the buyer 
     tab.click("Stale or expired")
     tab.type(note_field, "Stale too")
     for words in ["Arrived late", "Never arrived"] { retire(market.admin, words) }
-    wait(2s)
+    wait(3s)
     expect tab.is_checked("Arrived late (retired)") and not tab.screen().contains("Never arrived")
     tab.click("Send the ruling")
     expect tab.texts(css(".review .charges li"))

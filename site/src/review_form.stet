@@ -1,5 +1,4 @@
 // The buyer's form, which shows where their stars will go as they fill it in.
-import calls
 import drafts
 import editing { Draft }
 import messages { translate }
@@ -11,6 +10,7 @@ import ./kinds { KindIcon }
 import ./language { words }
 import ./sale_parts { Received, SaleParties }
 import ./stars { StarPicker }
+import ./stopping
 
 pub view ReviewForm(purchase: Purchase, listed: Checklist) {
   var draft = Draft<NewReview>.blank()
@@ -19,7 +19,7 @@ pub view ReviewForm(purchase: Purchase, listed: Checklist) {
   var first_revision = listed.revision
   live ticked = listed.problems.filter(problem => @draft.ticked.value()?.has(problem.id) == true)
   live at_fault = @ticked.map(problem => problem.details.charged_to)
-  live decision = calls.deciding_on(listed)
+  live stop = stopping.once_on_change(listed)
 
   <form
     class="card"
@@ -28,7 +28,10 @@ pub view ReviewForm(purchase: Purchase, listed: Checklist) {
     on.submit={
       // The draft still has a ticked problem that has since been retired.
       @draft.ticked.set(@ticked.map(problem => problem.id))
-      await Server.purchases.review(purchase.id, @decision.seen, form)
+      await Server.purchases.review(purchase.id, @stop.seen, form) catch error {
+        @stop.note_refusal(error)
+        fail error
+      }
     }
   >
     <StarPicker stars={edit @draft.stars}/>

@@ -1,5 +1,4 @@
 // The staff's form for a ruling, which shows who would receive the stars as they fill it in.
-import calls
 import editing { Draft }
 import messages { translate }
 import ../../share/charging { Stars }
@@ -13,6 +12,7 @@ import ./kinds { KindOptions }
 import ./language { words }
 import ./ruling_parts { RulingView }
 import ./sale_parts { Received, SaleParties }
+import ./stopping
 
 table Say                | text: Literal? {
   charged_to(name: Text) | `Who is charged with “{name}”`
@@ -58,18 +58,22 @@ fn decision_of(entries: Entries) -> Decision? {
 }
 
 pub view RulingForm(case: Case, on.save) {
-  // allow(unchecked-edit): only a ruling changes the charges, and `deciding` stops at a new one.
+  // allow(unchecked-edit): only a ruling changes the charges, and `stop` catches a new one.
   var draft = Draft.of(first_entries(case))
 
   // Its version is the form's key, so that entries aren't put back into a case that has moved on.
   var opened = copy case
-  live deciding = calls.deciding_on(case.version)
+  live stop = stopping.once_on_change(case.version)
 
   action send(entries: Entries, note: Note) {
     skip if running
 
     decision = decision_of(entries) else panic("the verdict's field is required")
-    await Server.rulings.rule(@deciding.seen, decision, note)
+    await Server.rulings.rule(@stop.seen, decision, note) catch error {
+      @stop.note_refusal(error)
+      fail error
+    }
+
     await on.save()
   }
 
