@@ -6,7 +6,7 @@ import ./disputes { disputes_seen }
 import ./main { play }
 import ./market { Market, open_market, ruling }
 import ./people { invited }
-import ./problems { move_problem, retire }
+import ./problems { listed, move_problem, retire }
 import ./replies
 import ./rulings { note_field }
 
@@ -115,8 +115,11 @@ test "a striking out that comes while the admin hides the comment stops her ruli
     tab.click("Send the ruling")
     expect refusals(tab) == [has_moved_on] and market.figures() == unrated
     expect tab.texts(css(".news p")) == ["Not a real sale"] and tab.value(note_field) == "Stale too"
+    expect tab.is_checked("Arrived late") and tab.is_checked("Stale or expired")
 
     tab.click("Send the ruling")
+    expect market.figures()
+      == ["1.0 from 1, 0 kept off", "none from 0, 1 kept off", "1.0 from 1, 0 kept off"]
     expect tab.texts(css(".history p")) == ["Stale too", "Not a real sale"]
   })
 }
@@ -155,5 +158,57 @@ test "a striking out that comes while Agus is signed out stops his ruling" {
     wait(2s)
     tab.click("Send the ruling")
     expect refusals(tab) == [has_moved_on] and market.figures() == unrated
+  })
+}
+
+test "a ticked problem keeps its party when a colleague moves it on the list" {
+  play(() => {
+    (market, (agus, _), crushed) = (open_market(), invited("agus", :staff), "Parcel crushed or wet")
+    tab = market.admin.open_tab("/reviews/{market.reviewed(joined("dewi"), 1)}")
+    for target in ["Charge it afresh", crushed] { tab.click(target) }
+    tab.type(note_field, "The courier crushed it.")
+    move_problem(agus, crushed, :maker)
+    wait(5s)
+    expect tab.value("Who is charged with “{crushed}”") == "courier"
+    tab.click("Send the ruling")
+    expect market.figures() == for_kilat_alone
+      and listed(agus, crushed).details.charged_to is :maker
+  })
+}
+
+// Returns her tab, once she has given a late parcel to the maker.
+fn Market.begin_ruling(self) -> BrowserTab {
+  tab = @admin.open_tab("/reviews/{@reviewed(joined("dewi"), 1)}")
+  for target in ["Charge it afresh", "Arrived late"] { tab.click(target) }
+  tab.type("Who is charged with “Arrived late”", "maker")
+  tab.type(note_field, "Sent late")
+  tab
+}
+
+test "an unsent ruling returns whole in the other language" {
+  play(() => {
+    market = open_market()
+    tab = market.begin_ruling()
+    for target in ["Your account", "Bahasa Indonesia"] { tab.click(target) }
+    while not tab.address().starts_with("/reviews") { tab.back() }
+    expect tab.value(css(".choice select")) == "maker" and tab.value(css("textarea")) == "Sent late"
+    tab.click(css("form .primary"))
+    expect tab.texts(css(".review .charges li")) == ["Datang terlambat · Dapur Nenek"]
+  })
+}
+
+test "an unsent ruling returns whole after she rewords its problem" {
+  play(() => {
+    market = open_market()
+    tab = market.begin_ruling()
+    for target in ["Problems", "Edit Arrived late"] { tab.click(target) }
+    tab.type("In English", "Came late")
+    tab.click("Save")
+    tab.back()
+    wait(3s)
+    expect tab.value("Who is charged with “Came late”") == "maker"
+    expect tab.value(note_field) == "Sent late"
+    tab.click("Send the ruling")
+    expect tab.texts(css(".review .charges li")) == ["Came late · Dapur Nenek"]
   })
 }
