@@ -31,6 +31,9 @@ A *party* is a maker, a reseller or a courier. The screens call them *partners*.
 - Rulings don't change the list of problems, and changes to the list leave them alone.
 - Only staff see earlier rulings, and who made any ruling.
 
+### Forms
+- A review or a ruling is saved with just the ticks and parties that its sender chose, or else they're stopped to look again.
+
 ### Searching
 - A search only narrows a list. Its pages have each match once, in the list's order, and their number is the count that it shows.
 - Searching saves nothing, and changes no figure.
@@ -81,7 +84,7 @@ A *party* is a maker, a reseller or a courier. The screens call them *partners*.
 - The history comes 30 changes at a time, newest first, and has each change once.
 - The history shows a rewording with its old and new words, in each language that was changed.
 - An unsent review is put back whole after Back or a reload. If the list has changed since its form was opened, even if it was changed back, the form starts blank, and a notice above it quotes the review until that's discarded.
-- An unsent review stays on its device, for the same account's next sign-in, until it's sent or discarded, or hasn't been opened for six months.
+- An unsent review or ruling stays on its device, for the same account's next sign-in, until it's sent or discarded, or hasn't been opened for six months.
 - A review keeps the words that its buyer ticked. A scorecard counts them under the problem's present words.
 - A problem needs words in both languages, and no two that can be ticked read alike.
 - No two parties of one kind have the same name in the same town.
@@ -95,7 +98,9 @@ A *party* is a maker, a reseller or a courier. The screens call them *partners*.
 - The staff's screen of disputes has each waiting review once, 10 at a time. A review has waited since the oldest of its open disputes.
 - A ruling that charges afresh may use today's list, and any problem that the buyer ticked or that any earlier ruling gave that review. It gives each problem once, to any one of the three parties, and keeps the words that the problem had on the day of the ruling.
 - The form for a ruling starts from the present charges. A struck-out review has none, so its form starts with nothing ticked. A problem that's retired after staff have ticked it stays on their form, and the ruling is refused until they untick it, unless the review may keep it.
-- When a ruling is refused because another ruling or dispute has come, the form shows what's new and keeps the note. It can then be sent again.
+- A problem that staff tick starts with the party that's now charged with it, or else with the list's, and keeps that until they change it. Once they've begun, changes to the list and other rulings don't alter their verdict, ticks or parties.
+- When a ruling is refused because another ruling or dispute has come, the form shows what's new and keeps all that it had. It can then be sent again.
+- An unsent ruling is put back whole after Back or a reload. If another ruling or a dispute has come since its form was opened, the form starts over, and a notice above it quotes the note.
 - "Ruled on" has each review of a party's sales that has a ruling, once, latest ruling first, 10 at a time. In the other two lists a review keeps the place that its own date gives it.
 - Staff read a review's earlier rulings on the screen where they rule on it, even if they may not rule on that one.
 - Any member can search the open list on a party's page. What's typed is split into words at white space. A review matches if each word is somewhere in its item, its comment, a reply, a dispute's reason or a ruling's note, in any order. Parties' names and problems' words aren't searched.

@@ -279,6 +279,20 @@ test "if another ruling has come, the form shows it and keeps the note" with tes
   })
 }
 
+test "a form that she hasn't begun starts from the charges of a ruling that has come"
+    with test_tabs {
+  play(() => {
+    market = open_market()
+    id = market.reviewed(joined("dewi"), 2, ["Arrived late"])
+    tab = market.admin.open_tab("/reviews/{id}")
+    market.charge(id, [("Stale or expired", :reseller)])
+    wait(3s)
+    tab.click("Charge it afresh")
+    expect tab.texts(css(".choice:has(:checked) label")) == ["Stale or expired"]
+    expect previewed(tab) == ["Reseller"]
+  })
+}
+
 test "a reload never brings back a ruling without its ticks" with test_tabs {
   play(() => {
     market = open_market()

@@ -1,12 +1,12 @@
 // The staff's form for a ruling, which shows who would receive the stars as they fill it in.
+import drafts
 import editing { Draft }
 import messages { translate }
 import ../../share/charging { Stars }
 import ../../share/party_kinds { PartyKind }
-import ../../share/wording { Wording }
-import ../../src/problems { Problem }
-import ../../src/reviews { Review, Verdict }
-import ../../src/rulings { Case, Charge, Decision, Note }
+import ../../src/problems { Problem, ProblemDetails }
+import ../../src/reviews { Complaint, Review, Verdict }
+import ../../src/rulings { Case, Charge, Decision, Note, Version }
 import ./dispute_parts { DisputeView }
 import ./kinds { KindOptions }
 import ./language { words }
@@ -21,63 +21,52 @@ table Say                | text: Literal? {
 
 Say is translated
 
-data Choice { key problem_id: Text, wording: Wording, is_ticked: Bool, charged_to: PartyKind }
+// `ticked` has each problem's own party, so that nothing here follows the list or the review.
+data Entries { verdict: Verdict?, ticked: List<Complaint>, note: Note }
 
-// There's a choice for each problem that the review may be given.
-data Entries { verdict: Verdict?, choices: List<Choice> }
-
-// The present charges are ticked, and every other problem is under the list's party.
-fn first_entries(case: Case) -> Entries {
-  charges = if case.review.ruling is some(ruling) {
-    ruling.charges else []
-  } else {
-    case.review.complaints
-  }
-
-  choices = case.problems.map(problem => {
-    present = charges.first_where(it => it.problem_id == problem.id)
-    Choice {
-      problem_id: problem.id,
-      wording: problem.details.wording,
-      is_ticked: present is not none,
-      charged_to: present?.charged_to else problem.details.charged_to,
-    }
-  })
-
-  Entries { verdict: none, choices }
+fn present_charges(review: Review) -> List<Complaint> {
+  if review.ruling is some(ruling) { ruling.charges else [] } else { review.complaints }
 }
 
-fn decision_of(entries: Entries) -> Decision? {
-  ticked = entries.choices.filter(it => it.is_ticked)
-  match try entries.verdict {
+// Gives the problems in the list's order, which is that of their ids.
+fn decision_of(verdict: Verdict, ticked: [Complaint]) -> Decision {
+  charges = ticked.map(it => Charge { problem_id: it.problem_id, charged_to: it.charged_to })
+  match verdict {
     :stand => :stand
-    :charge =>
-      :charge(ticked.map(it => Charge { problem_id: it.problem_id, charged_to: it.charged_to }))
+    :charge => :charge(charges.sorted_by(it => it.problem_id[..]))
     :strike => :strike
   }
 }
 
-pub view RulingForm(case: Case, on.save) {
-  // allow(unchecked-edit): only a ruling changes the charges, and `stop` catches a new one.
-  var draft = Draft.of(first_entries(case))
+// Once another ruling or a dispute has come, an earlier draft is only quoted.
+fn draft_name(version: Version) -> Text {
+  "ruling {version.ruling_id else "none"} {version.dispute_count}"
+}
 
-  // Its version is the form's key, so that entries aren't put back into a case that has moved on.
+pub view RulingForm(case: Case, on.save) {
+  var draft = Draft<Entries>.blank().preset((edit it) => it.ticked.set(present_charges(case.review)))
   var opened = copy case
   live stop = stopping.once_on_change(case.version)
 
-  action send(entries: Entries, note: Note) {
-    skip if running
-
-    decision = decision_of(entries) else panic("the verdict's field is required")
-    await Server.rulings.rule(@stop.seen, decision, note) catch error {
+  fn send(entries: Entries) {
+    verdict = entries.verdict else panic("the verdict's field is required")
+    decision = decision_of(verdict, entries.ticked)
+    await Server.rulings.rule(@stop.seen, decision, entries.note) catch error {
       @stop.note_refusal(error)
       fail error
     }
-
-    await on.save()
   }
 
-  <form class="card" edits={edit @draft} key={@opened.version} on.submit={send(form)}>
+  <form
+    class="card"
+    edits={edit @draft}
+    key={case.review.id}
+    on.submit={
+      await send(form)
+      form.reset()
+      await on.save()
+    }
+  >
     <fieldset class="verdicts" name="verdict">
       <legend>{translate("Your ruling")}</legend>
       for verdict in Verdict.all {
@@ -96,12 +85,13 @@ pub view RulingForm(case: Case, on.save) {
     if @draft.verdict.value() == Verdict.charge {
       <fieldset class="choices">
         <legend>{translate("What went wrong, and who is charged")}</legend>
-        for i, choice in @draft.choices {
-          <ChoiceRow offered={case.problems} choice={edit @draft.choices[i]}/>
+        for problem in rows(case, @draft.ticked.value() else []) {
+          <ChoiceRow problem={problem} review={case.review} ticked={edit @draft.ticked}/>
         }
       </fieldset>
     }
-    if @draft.value() is some(entries) and decision_of(entries) is some(decision) {
+    if @draft.verdict.value() is some(verdict) and @draft.ticked.value() is some(ticked) {
+      decision = decision_of(verdict, ticked)
       <div class="stack preview" aria-live="polite">
         <h2>{translate("Who would receive the stars")}</h2>
         <SaleParties parties={case.review.parties}>
@@ -114,10 +104,11 @@ pub view RulingForm(case: Case, on.save) {
     <div>
       <label>
         {translate("Your note, which every member can read")}
-        <textarea name="note" rows="2" required></textarea>
+        <textarea value={edit @draft.note} rows="2" required></textarea>
       </label>
     </div>
     if case.version != @opened.version { <News opened={@opened} case={case}/> }
+    <drafts.Autosave name={draft_name(@opened.version)}/>
     <footer><button class="primary">{translate("Send the ruling")}</button></footer>
   </form>
 }
@@ -140,15 +131,41 @@ fn stars_after(review: Review, decision: Decision, kind: PartyKind) -> Stars? {
 
 // A problem that's ticked and then retired stays in the draft, though it's no longer offered. It
 // has to be drawn, so that it can be unticked.
-view ChoiceRow(offered: [Problem], edit choice: Draft<Choice>) {
-  live listed = @choice.wording.value().map(it => words(it)) else ""
-  live is_current = offered.any(it => it.id == @choice.problem_id.value() and not it.is_retired)
-  live name = if @is_current { @listed } else { say(:retired(@listed)) }
+fn rows(case: Case, ticked: [Complaint]) -> List<Problem> {
+  gone = ticked.filter(charge => not case.problems.any(it => it.id == charge.problem_id))
+  retired = gone.map(it => Problem {
+    id: it.problem_id,
+    details: ProblemDetails { wording: it.wording, charged_to: it.charged_to },
+    is_retired: true,
+  })
+
+  (case.problems + retired).sorted_by(it => it.id[..])
+}
+
+// A tick starts with the party that's now charged with the problem, or else with the list's.
+fn new_tick(problem: Problem, review: Review) -> Complaint {
+  present = present_charges(review).first_where(it => it.problem_id == problem.id)?.charged_to
+  ProblemDetails { wording, charged_to } = problem.details
+  Complaint { problem_id: problem.id, wording, charged_to: present else charged_to }
+}
+
+view ChoiceRow(problem: Problem, review: Review, edit ticked: Draft<List<Complaint>>) {
+  live listed = words(problem.details.wording)
+  live name = if problem.is_retired { say(:retired(@listed)) } else { @listed }
+  live position = @ticked.find_where(it => it.problem_id.value() == problem.id)
+
+  fn toggle() {
+    if @position is some(at) {
+      _ = @ticked.remove(at)
+    } else {
+      @ticked.push(Draft.of(new_tick(problem, review)))
+    }
+  }
 
   <div class="choice">
-    <label><input type="checkbox" checked={edit @choice.is_ticked}/>{@name}</label>
-    if @choice.is_ticked.value() == true {
-      <select aria-label={say(:charged_to(@name))} value={edit @choice.charged_to}>
+    <label><input type="checkbox" checked={@position is not none} on.change={toggle()}/>{@name}</label>
+    if @position is some(at) {
+      <select aria-label={say(:charged_to(@name))} value={edit @ticked[at].charged_to}>
         <KindOptions/>
       </select>
     }
