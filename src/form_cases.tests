@@ -1,14 +1,15 @@
 // The owner's cases for forms that stay open while things change, each from start to finish.
 import test_tabs { BrowserTab, css }
-import server/scenarios { wait }
+import server/scenarios { checkpoint, wait }
 import ./account { end_sessions, joined, sign_in_by_form }
 import ./disputes { disputes_seen }
 import ./main { play }
-import ./market { Market, open_market, ruling }
-import ./people { invited }
+import ./market { Market, add_party, open_market, ruling }
+import ./people { id_of, invited, placing }
 import ./problems { listed, move_problem, retire }
-import ./replies
+import ./replies { first_reply }
 import ./rulings { note_field }
+import ./sales
 
 with scenarios, test_tabs
 
@@ -210,5 +211,72 @@ test "an unsent ruling returns whole after she rewords its problem" {
     expect tab.value(note_field) == "Sent late"
     tab.click("Send the ruling")
     expect tab.texts(css(".review .charges li")) == ["Came late · Dapur Nenek"]
+  })
+}
+
+// ## Writing in a party's name
+
+const has_left = "You no longer work for the partner that this form names, so nothing was saved. You can still copy what you typed."
+
+test "Budi's dispute or reply for Kilat isn't saved once he works for Dapur Nenek" {
+  play(() => {
+    (market, dewi, opener) = (open_market(), joined("dewi"), each("Dispute", "Reply"))
+    (budi, budi_id) = invited("budi", party_id: market.ids.courier)
+    id = market.reviewed(dewi, 1)
+    tab = budi.open_tab("/partners/{market.ids.courier}")
+    tab.click(opener)
+    tab.type(css("textarea"), "Dapur packs badly")
+    _ = market.admin.send(placing(budi_id, market.ids.courier, market.ids.maker))
+    for _ in 0..2 {
+      wait(3s)
+      tab.click(css(".review form .primary"))
+      expect disputes_seen(market.admin, market.ids.maker) == [] and first_reply(dewi, id) is none
+      expect refusals(tab) == [has_left] and tab.value(css("textarea")) == "Dapur packs badly"
+      expect tab.texts(css("form .party-chip")) == ["Kilat"]
+    }
+
+    // Both parties still can.
+    tab.click("Cancel")
+    for writer in [tab, invited("joko", party_id: market.ids.courier).0.open_tab("/")] {
+      writer.click(opener)
+      writer.type(css("textarea"), "Not ours.")
+      writer.click(css(".review form .primary"))
+    }
+
+    written = css(".reply .party-chip, .dispute .party-chip")
+    expect market.admin.open_tab("/sales/{id}").texts(written) == ["Dapur Nenek", "Kilat"]
+  })
+}
+
+pub fn type_sale(tab: BrowserTab) {
+  tab.type("What was sold", "Sambal")
+  tab.type("Buyer's name", "Dewi")
+  tab.type("Buyer's email", "dewi@example.com")
+  for (field, typed) in [("Maker", "nenek"), ("Courier", "kil")] {
+    tab.type(field, typed)
+    tab.press("enter")
+  }
+}
+
+test "Sari's sale isn't recorded once she works for another reseller, but her next is" {
+  play(() => {
+    market = open_market()
+    (shop, other) = (market.ids.reseller, add_party(market.admin, :reseller, "Toko Rina", "Garut"))
+    (tab, since) = (market.sari.open_tab("/sales/new"), checkpoint())
+    type_sale(tab)
+    _ = market.admin.send(placing(id_of(market.admin, "sari"), shop, other))
+    wait(3s)
+    tab.click("Record the sale")
+    wait(1m)
+    expect [shop, other].all(it => market.admin.send(Server.sales.ledger(it)).sales.is_empty())
+    expect since.outgoing_calls("MAIL dewi@example.com").is_empty()
+    expect refusals(tab) == [has_left] and tab.value("Buyer's email") == "dewi@example.com"
+    expect tab.texts(css("form .party-chip")) == ["Warung Sari"]
+
+    for target in ["Cancel", "Record a sale"] { tab.click(target) }
+    expect tab.texts(css("form .party-chip")) == ["Toko Rina, Garut"]
+    type_sale(tab)
+    tab.click("Record the sale")
+    expect market.admin.send(Server.sales.ledger(other)).sales.size == 1
   })
 }
