@@ -2,7 +2,7 @@
 import calls { CallError }
 import server/backend { User }
 import server/private_rows { Private }
-import ../share/party_kinds { PartyKind }
+import ../share/party_kinds { PartyKind, Trio }
 import ./roles { Role }
 import ./state { Canceler, Contact, Item, Reason, Review, Sale, State }
 
@@ -152,6 +152,15 @@ pub fn item(db: State, user: User, review_id: Str) -> Item? {
     or db.mailboxes.get(user.id) == saved.buyer
     or sees_sales_of(db, user, saved.parties.reseller)
   if may_read { saved.item } else { none }
+}
+
+// Returns which of a sale's parties this user works for, if any.
+pub fn own_kind(db: State, user: User, ids: Trio<Text>) -> PartyKind? {
+  for kind in PartyKind.all {
+    if works_for(db, user, ids.of(kind)) { return kind }
+  }
+
+  none
 }
 
 // Returns the id of the party that this user works for, if it now receives the review's stars.

@@ -161,7 +161,7 @@ test "only staff and a party's own people can tell that it has disputed a review
     _ = worlds.secretly(
       owner: budi,
       outsiders: outsiders,
-      () => budi.post_call(Server.disputes.add(id, "It was handed over late.")),
+      () => budi.post_call(Server.disputes.add(id, market.ids.courier, "It was handed over late.")),
     )
     market.rule(id, :stand)
     try_staff_calls(outsiders)
@@ -266,14 +266,14 @@ fn set_up_users(name: Str) -> Customer {
   (leaver, leaver_id) = invited("left-{name}", :staff)
   reviewed = seller.send(Server.sales.record(new_sale(ids, "buyer-{name}")))
   buyer.send(reviewing(buyer, reviewed, 4, ["Arrived late", "Messages went unanswered"]))
-  seller.send(Server.replies.add(reviewed, "Oops."))
+  seller.send(Server.replies.add(reviewed, ids.reseller, "Oops."))
   seller.send(
     Server.replies.remove(Seen.of(first_reply(buyer, reviewed) else panic("it was added")))
   )
-  seller.send(Server.replies.add(reviewed, "Sorry."))
+  seller.send(Server.replies.add(reviewed, ids.reseller, "Sorry."))
   charges = charging_to(admin, [("Arrived late", :maker), ("Messages went unanswered", :reseller)])
   admin.send(ruling(admin, reviewed, charges))
-  seller.send(Server.disputes.add(reviewed, "Unfair to {name}."))
+  seller.send(Server.disputes.add(reviewed, ids.reseller, "Unfair to {name}."))
   _ = seller.send(Server.sales.record(new_sale(ids, "buyer-{name}", "Tea for {name}")))
   Customer {
     people: [buyer, seller],

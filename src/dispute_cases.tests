@@ -43,7 +43,7 @@ test "a late parcel that nobody ticked is charged to its courier, who disputes t
     id = market.reviewed(dewi, 1, comment: "Kurir telat seminggu")
     expect market.figures() == for_all_three("4.5 from 8, 0 kept off")
 
-    market.sari.send(Server.disputes.add(id, "I sent it the same day."))
+    market.sari.send(Server.disputes.add(id, market.ids.reseller, "I sent it the same day."))
     expect market.figures() == for_all_three("4.5 from 8, 0 kept off") and market.waiting() == 1
     for tab in [budi.open_tab("/"), dewi.open_tab("/purchases/{id}")] {
       expect tab.is_visible("Kurir telat seminggu") and not tab.received_text().contains("same day")
@@ -64,8 +64,12 @@ test "a late parcel that nobody ticked is charged to its courier, who disputes t
     }
 
     board = dewi.send(Server.ratings.board())
-    disputing = Server.disputes.add(id, "The road was flooded.")
-    expect market.agus().send(disputing) fails e and e.kind is :forbidden
+    disputing = Server.disputes.add(id, market.ids.courier, "The road was flooded.")
+    agus = market.agus()
+    for call in [disputing, Server.disputes.add(id, market.ids.maker, "Not ours.")] {
+      expect agus.send(call) fails e and e.kind is :forbidden
+    }
+
     budi.send(disputing)
     market.rule(id, :stand)
     expect dewi.send(Server.ratings.board()) == board
@@ -86,8 +90,8 @@ test "a crushed parcel is charged to its maker, and the list stays as it was" wi
     (agus, budi) = (market.agus(), market.budi())
     id = market.reviewed(dewi, 2, [crushed])
     history = dewi.send(Server.problems.history(""))
-    budi.send(Server.replies.add(id, "It came to us like that."))
-    budi.send(Server.disputes.add(id, "Bad packing."))
+    budi.send(Server.replies.add(id, market.ids.courier, "It came to us like that."))
+    budi.send(Server.disputes.add(id, market.ids.courier, "Bad packing."))
     market.charge(id, [(crushed, :maker)])
 
     expect market.figures()
@@ -95,8 +99,8 @@ test "a crushed parcel is charged to its maker, and the list stays as it was" wi
     expect market.to_work_on(market.ids.maker) == [crushed, "1"]
     expect market.to_work_on(market.ids.courier) == []
     expect first_reply(dewi, id)?.text == "It came to us like that."
-    agus.send(Server.replies.add(id, "Sorry."))
-    agus.send(Server.disputes.add(id, "It was well packed."))
+    agus.send(Server.replies.add(id, market.ids.maker, "Sorry."))
+    agus.send(Server.disputes.add(id, market.ids.maker, "It was well packed."))
     expect listed(dewi, crushed).details.charged_to is :courier
     expect dewi.send(Server.problems.history("")) == history
 
@@ -123,7 +127,10 @@ test "a review is struck out with no dispute, and then brought back" with test_t
     }
 
     expect dewi.send(reviewing(dewi, first, 5)) fails e and e.kind is :invalid
-    for call in [Server.disputes.add(first, "It was real."), Server.replies.add(first, "Thanks!")] {
+    for call in [
+      Server.disputes.add(first, market.ids.reseller, "It was real."),
+      Server.replies.add(first, market.ids.reseller, "Thanks!"),
+    ] {
       expect market.sari.send(call) fails e and e.kind is :forbidden
     }
 
@@ -148,7 +155,7 @@ test "a second dispute stops an open form once, and one ruling answers both" wit
   play(() => {
     market = open_market()
     (id, budi) = (market.reviewed(joined("dewi"), 1), market.budi())
-    market.sari.send(Server.disputes.add(id, "Not mine."))
+    market.sari.send(Server.disputes.add(id, market.ids.reseller, "Not mine."))
     tab = market.admin.open_tab("/disputes")
     for target in ["Rule on this review", "Let it stand"] { tab.click(target) }
     tab.type(note_field, "Nobody knows.")
@@ -160,7 +167,7 @@ test "a second dispute stops an open form once, and one ruling answers both" wit
       tab.click("Send the ruling")
     }
 
-    budi.send(Server.disputes.add(id, "Nor mine."))
+    budi.send(Server.disputes.add(id, market.ids.courier, "Nor mine."))
     wait(3s)
     tab.set_network(:ok)
     if is_heard { tab.click("Send the ruling") }
@@ -231,7 +238,10 @@ test "staff who bought it can't rule, and a reason has 1 to 600 characters" with
       ("é".repeat(600), 200),
     ] {
       expect market.waiting() == 0
-      body = `{"id":"ID","reason":"TEXT"}`.replace("ID", id).replace("TEXT", text)
+      body = `{"id":"ID","named_id":"SHOP","reason":"TEXT"}`
+        .replace("ID", id)
+        .replace("SHOP", market.ids.reseller)
+        .replace("TEXT", text)
       expect market.sari.post("/_calls/disputes/add", body).status() == status
     }
 

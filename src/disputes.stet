@@ -21,17 +21,27 @@ pub fn find(db: State, user: User, id: Str, party_id: Str, kind: PartyKind) -> D
   Dispute { kind, reason, written_at, is_open }
 }
 
-export mutation add(user: User, edit db: State, edit tx: Tx, id: Text, reason: Reason) {
+// `named_id` is the party that the form named.
+export mutation add(
+  user: User,
+  edit db: State,
+  edit tx: Tx,
+  id: Text,
+  named_id: Text,
+  reason: Reason,
+) {
   // A party that receives the stars can always dispute them, unless it has done so.
   claim succeeds
-    == (db.workplaces.row(user.id) is some(own)
+    == (db.workplaces.row(user.id) == named_id
       and db.reviews.row(id) is some(review)
-      and review.is_owed_to(own)
-      and (old db).disputes.row((id, own)) is none)
+      and review.is_owed_to(named_id)
+      and (old db).disputes.row((id, named_id)) is none)
   claim if succeeds {
-    db.workplaces.row(user.id) is some(own)
-      and db.disputes.row((id, own))?.reason == Private(own, reason)
+    db.disputes.row((id, named_id))?.reason == Private(named_id, reason)
   }
+
+  // No other party's dispute is used up.
+  claim db.disputes.differs_only_at((old db).disputes, (id, named_id))
 
   // Every figure is counted from this table.
   claim identical(db.reviews, (old db).reviews)

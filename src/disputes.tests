@@ -19,10 +19,10 @@ test "each party reads its own dispute, which is open until the next ruling" {
     (budi, _) = invited("budi", party_id: market.ids.courier)
     (id, maker) = (market.reviewed(dewi, 1), market.ids.maker)
     figures = market.figures()
-    market.sari.send(Server.disputes.add(id, "Not mine."))
+    market.sari.send(Server.disputes.add(id, market.ids.reseller, "Not mine."))
     market.rule(id, :stand)
     wait(1h)
-    budi.send(Server.disputes.add(id, "Nor mine."))
+    budi.send(Server.disputes.add(id, market.ids.courier, "Nor mine."))
 
     expect market.figures() == figures
     expect disputes_seen(market.admin, maker) == [("Not mine.", false), ("Nor mine.", true)]
@@ -34,7 +34,8 @@ test "each party reads its own dispute, which is open until the next ruling" {
     }
 
     for outsider in [dewi, market.admin] {
-      expect outsider.send(Server.disputes.add(id, "Unfair.")) fails e and e.kind is :forbidden
+      expect outsider.send(Server.disputes.add(id, maker, "Unfair.")) fails e
+        and e.kind is :forbidden
     }
   })
 }
@@ -43,7 +44,7 @@ test "someone who disputed a review and then left stops reading that, and as sta
   play(() => {
     (market, dewi) = (open_market(), joined("dewi"))
     (other, id) = (market.reviewed(dewi, 1), market.reviewed(dewi, 1))
-    market.sari.send(Server.disputes.add(id, "Not mine."))
+    market.sari.send(Server.disputes.add(id, market.ids.reseller, "Not mine."))
     market.rule(id, :stand)
     sari_id = id_of(market.admin, "sari")
     _ = market.admin.send(placing(sari_id, market.ids.reseller, none))
@@ -61,7 +62,7 @@ test "a ruling that was begun before a dispute came is refused" {
     market = open_market()
     id = market.reviewed(joined("dewi"), 1)
     call = ruling(market.admin, id, :strike)
-    market.sari.send(Server.disputes.add(id, "Not mine."))
+    market.sari.send(Server.disputes.add(id, market.ids.reseller, "Not mine."))
     expect market.admin.send(call) fails e and e.code == "changed_elsewhere"
     expect disputes_seen(market.sari, market.ids.reseller) == [("Not mine.", true)]
   })
@@ -105,13 +106,16 @@ test "staff see each waiting review once, longest waiting first, ten at a time" 
     expect tab.is_visible("No review is waiting.") and tab.count(count) == 0
 
     for i in reverse 1..13 {
-      market.sari.send(Server.disputes.add(ids[i], "Not mine."))
+      market.sari.send(Server.disputes.add(ids[i], market.ids.reseller, "Not mine."))
       wait(1s)
     }
 
     // A second dispute leaves a review in its place, unless the first has been answered.
     market.rule(ids[11], :stand)
-    for i in [12, 11] { budi.send(Server.disputes.add(ids[i], "Nor mine.")) }
+    for i in [12, 11] {
+      budi.send(Server.disputes.add(ids[i], market.ids.courier, "Nor mine."))
+    }
+
     expect test_tabs.becomes_true(
       2s,
       () => tab.count(css(".dispute")) == 11 and tab.texts(count) == ["12"],

@@ -143,7 +143,7 @@ test "a review from before there were rulings is disputed and ruled on, but not 
   play_with_joko(each(:staff, :admin), () => {
     (admin, joko) = (signed_in("admin"), signed_in("joko"))
     expect whole_list(admin, "dapur", :counted).map(it => copy it.comment) == ["Telat"]
-    joko.send(Server.disputes.add("sambal", "Not ours."))
+    joko.send(Server.disputes.add("sambal", "kilat", "Not ours."))
     expect joko.send(ruling(joko, "sambal", :strike)) fails e
       and e.message == "You work for one of this sale's partners, so you can't rule on it."
 

@@ -130,11 +130,11 @@ test "a dispute stops a ruling once, though the admin has removed a reply since"
     market = open_market()
     (budi, _) = invited("budi", party_id: market.ids.courier)
     id = market.reviewed(joined("dewi"), 1, ["Arrived late"])
-    budi.send(Server.replies.add(id, "Sorry."))
+    budi.send(Server.replies.add(id, market.ids.courier, "Sorry."))
     tab = market.admin.open_tab("/reviews/{id}")
     tab.click("Let it stand")
     tab.type(note_field, "It was late.")
-    budi.send(Server.disputes.add(id, "The road was flooded."))
+    budi.send(Server.disputes.add(id, market.ids.courier, "The road was flooded."))
     wait(11m)
     for target in ["Remove this reply", "Remove", "Send the ruling"] { tab.click(target) }
     expect refusals(tab) == [has_moved_on]

@@ -36,7 +36,14 @@ pub fn add_party(staff: TestClient, kind: PartyKind, name: Name, town: Town = ""
 
 pub fn new_sale(ids: Trio<Text>, buyer: Name, item: Item = "Sambal") -> NewSale {
   buyer_email = Email.read("{buyer}@example.com") else panic("that isn't an address")
-  NewSale { buyer_name: buyer, buyer_email, item, maker_id: ids.maker, courier_id: ids.courier }
+  NewSale {
+    buyer_name: buyer,
+    buyer_email,
+    item,
+    maker_id: ids.maker,
+    reseller_id: ids.reseller,
+    courier_id: ids.courier,
+  }
 }
 
 // Has Sari record a sale, and returns its id.

@@ -73,8 +73,11 @@ test "if two colleagues dispute just as staff rule, no dispute is doubled or ans
     id = market.reviewed(dewi, 1)
     rivals = [
       (market.admin, ruling(market.admin, id, :stand)),
-      (market.sari, Server.disputes.add(id, "Not mine.")),
-      (invited("rina", party_id: market.ids.reseller).0, Server.disputes.add(id, "Not ours.")),
+      (market.sari, Server.disputes.add(id, market.ids.reseller, "Not mine.")),
+      (
+        invited("rina", party_id: market.ids.reseller).0,
+        Server.disputes.add(id, market.ids.reseller, "Not ours."),
+      ),
     ]
     simulate(only: [], () => {
       won = tasks.map_index(3, i => rivals[i].0.post_call(rivals[i].1).status() == 200)
@@ -92,7 +95,7 @@ test "a ruling is saved once and whole, even if the server crashes or its disk f
     (market, dewi) = (open_market(), joined("dewi"))
     id = market.reviewed(dewi, 2)
     market.rule(id, :stand)
-    market.sari.send(Server.disputes.add(id, "Not mine."))
+    market.sari.send(Server.disputes.add(id, market.ids.reseller, "Not mine."))
     call = ruling(market.admin, id, :strike)
     retrying = market.admin.with_header("idempotency-key", "the-ruling")
     _ = simulate(() => retrying.post_call(call))

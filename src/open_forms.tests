@@ -195,7 +195,7 @@ fn open_office() -> Office {
   market = open_market()
   id = market.reviewed(joined("dewi"), 1, ["Arrived late"], "Nine days.")
   workers = PartyKind.all.map(kind => invited(kind.name, party_id: market.ids.of(kind)).0)
-  workers[Int(PartyKind.courier)].send(Server.replies.add(id, "Sorry."))
+  workers[Int(PartyKind.courier)].send(Server.replies.add(id, market.ids.courier, "Sorry."))
   Office { market, id, agus: invited("agus", :staff).0, workers }
 }
 
@@ -208,7 +208,8 @@ fn Office.bring(self, news: News?) -> Bool {
       @agus,
       ruling(@agus, @id, charging_to(@agus, [(fault.now(@agus).details.wording.english, kind)])),
     )
-    :disputed(kind) => (@workers[Int(kind)], Server.disputes.add(@id, "Not ours."))
+    :disputed(kind) =>
+      (@workers[Int(kind)], Server.disputes.add(@id, @market.ids.of(kind), "Not ours."))
   }
 
   sender.post_call(call).status() == 200

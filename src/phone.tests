@@ -60,7 +60,7 @@ test "every screen fits a phone when all that people type is as long as it may b
     (reviewed, waiting) =
       (sari.send(Server.sales.record(sale)), sari.send(Server.sales.record(sale)))
     dewi.send(reviewing(dewi, reviewed, 1, [label], words))
-    invited("joko", party_id: ids.courier).0.send(Server.replies.add(reviewed, words))
+    invited("joko", party_id: ids.courier).0.send(Server.replies.add(reviewed, ids.courier, words))
 
     expect too_wide(dewi, ["/purchases", "/purchases/{reviewed}", "/purchases/{waiting}"])
         + too_wide(sari, ["/sales", "/sales/new", "/sales/{reviewed}", "/sales/{waiting}"])
@@ -114,7 +114,7 @@ test "disputes and rulings fit in both languages, when all that people type is a
     (id, struck) = (market.reviewed(dewi, 1, [label], words), market.reviewed(dewi, 1, item: name))
     market.rule(struck, :strike, words)
     market.charge(id, [(label, :reseller)], words)
-    market.sari.send(Server.disputes.add(id, words))
+    market.sari.send(Server.disputes.add(id, market.ids.reseller, words))
 
     in_language = "lang={language}"
     expect too_wide(dewi, ["/purchases?{in_language}", "/purchases/{struck}?{in_language}"])
@@ -139,7 +139,8 @@ test "the staff's navigation fits a phone that's held sideways" {
   set_time_limit(2m)
   play(() => {
     market = open_market()
-    market.sari.send(Server.disputes.add(market.reviewed(joined("dewi"), 1), "Not mine."))
+    id = market.reviewed(joined("dewi"), 1)
+    market.sari.send(Server.disputes.add(id, market.ids.reseller, "Not mine."))
     tab = market.admin.open_tab("/disputes?lang={each("en", "id")}")
     for width in [640, 700, 740, 780, 844, 932, 1090] {
       tab.resize(width, 360)

@@ -23,16 +23,25 @@ pub fn to_review(db: State, user: User, id: Str, review: state.Review) -> List<L
   })
 }
 
-export mutation add(user: User, edit db: State, edit tx: Tx, id: Text, text: ReplyText) {
+// `named_id` is the party that the form named.
+export mutation add(
+  user: User,
+  edit db: State,
+  edit tx: Tx,
+  id: Text,
+  named_id: Text,
+  text: ReplyText,
+) {
   // A party that received the stars can always answer, unless its reply is already there.
   claim succeeds
-    == (db.workplaces.row(user.id) is some(own)
+    == (db.workplaces.row(user.id) == named_id
       and db.reviews.row(id) is some(review)
-      and review.is_owed_to(own)
-      and (old db).replies.row((id, own)) is none)
-  claim if succeeds {
-    db.workplaces.row(user.id) is some(own) and db.replies.row((id, own))?.text == text
-  }
+      and review.is_owed_to(named_id)
+      and (old db).replies.row((id, named_id)) is none)
+  claim if succeeds { db.replies.row((id, named_id))?.text == text }
+
+  // No other party has words put in its mouth.
+  claim db.replies.differs_only_at((old db).replies, (id, named_id))
 
   party_id = access.replying_party(db, user, id)
   db.replies.insert((id, party_id), state.Reply { text, written_at: tx.now })

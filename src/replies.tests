@@ -17,7 +17,10 @@ test "only a party that received the stars replies, and only once" {
   play(() => {
     (market, dewi) = (open_market(), joined("dewi"))
     (joko, _) = invited("joko", party_id: market.ids.courier)
-    replying = Server.replies.add(market.reviewed(dewi, 1, ["Arrived late"]), "Sorry.")
+    id = market.reviewed(dewi, 1, ["Arrived late"])
+    expect market.sari.send(Server.replies.add(id, market.ids.reseller, "Sorry.")) fails e
+      and e.kind is :forbidden
+    replying = Server.replies.add(id, market.ids.courier, "Sorry.")
     for other in [market.sari, market.admin, dewi] {
       expect other.send(replying) fails e and e.kind is :forbidden
     }
@@ -31,14 +34,14 @@ test "a reply is removed only by its party or by staff, and only as they saw it"
   play(() => {
     (market, dewi) = (open_market(), joined("dewi"))
     id = market.reviewed(dewi, 3)
-    market.sari.send(Server.replies.add(id, "Nonsense!"))
+    market.sari.send(Server.replies.add(id, market.ids.reseller, "Nonsense!"))
     removing = Server.replies.remove(Seen.of(first_reply(dewi, id) else panic("it was added")))
     for other in [dewi, invited("joko", party_id: market.ids.courier).0] {
       expect other.send(removing) fails e and e.kind is :forbidden
     }
 
     market.admin.send(removing)
-    market.sari.send(Server.replies.add(id, "Thank you."))
+    market.sari.send(Server.replies.add(id, market.ids.reseller, "Thank you."))
     expect market.admin.send(removing) fails e and e.code == "changed_elsewhere"
     expect first_reply(dewi, id)?.text == "Thank you."
   })

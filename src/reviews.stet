@@ -21,13 +21,14 @@ pub type Verdict = state.Verdict
 pub data Ruling { verdict: Verdict, charges: List<Complaint>?, note: Text, at: Moment }
 
 // Its id is its sale's. A hidden item or comment is sent here only to staff. `complaints` has what
-// the buyer ticked, and `ruling` is the latest.
+// the buyer ticked, and `ruling` is the latest. `own_kind` is the party that the reader works for.
 pub data Review {
   key id: Text,
   item: Text,
   is_item_hidden: Bool,
   may_hide_item: Bool,
   parties: Trio<Party>,
+  own_kind: PartyKind?,
   stars: Stars,
   complaints: List<Complaint>,
   received: Trio<Stars?>,
@@ -163,6 +164,7 @@ pub fn of_sale(db: State, user: User, id: Str) -> Review? {
     is_item_hidden,
     may_hide_item: is_staff,
     parties: parties.find_all(db, saved.parties),
+    own_kind: access.own_kind(db, user, saved.parties),
     stars: saved.stars,
     complaints: shown_complaints(saved.complaints),
     received: Trio {

@@ -50,7 +50,8 @@ test "a struck-out review stays so if it's let stand, takes no reply, and keeps 
     for decision in [Decision.strike, :stand] {
       market.rule(id, decision)
       expect market.figures() == List.filled(3, Text("none from 0, 0 kept off"))
-      expect market.sari.send(Server.replies.add(id, "Thanks!")) fails e and e.kind is :forbidden
+      expect market.sari.send(Server.replies.add(id, market.ids.reseller, "Thanks!")) fails e
+        and e.kind is :forbidden
       expect dewi.send(reviewing(dewi, id, 5)) fails e and e.kind is :invalid
       for member in [dewi, market.sari, market.admin] {
         expect member.send(Server.sales.cancel(id)) fails e and e.kind is :invalid

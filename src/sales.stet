@@ -18,11 +18,13 @@ import ./state { Contact, Item, Name, State }
 pub type Canceler = state.Canceler
 pub type Status = waiting | reviewed | struck_out | canceled
 
+// `reseller_id` is the shop that the form named.
 pub data NewSale {
   buyer_name: Name,
   buyer_email: Email,
   item: Item,
   maker_id: Text,
+  reseller_id: Text,
   courier_id: Text,
 }
 
@@ -136,24 +138,31 @@ export query suppliers(user: User, db: State) -> List<Party> {
 }
 
 export mutation record(user: User, edit db: State, edit tx: Tx, sale: NewSale) -> Text {
-  // It's accepted just when all three parties are active, and the buyer isn't from the user's shop.
+  // It's accepted just when the user works for the shop that it names, all three parties are
+  // active, and the buyer isn't from that shop.
+  spec shop = sale.reseller_id
   spec buyer_account = (old tx).members.by_name("{sale.buyer_email}")
   claim succeeds
-    == (db.workplaces.row(user.id) is some(shop)
+    == (db.workplaces.row(user.id) == shop
       and db.is_active(shop, :reseller)
       and db.is_active(sale.maker_id, :maker)
       and db.is_active(sale.courier_id, :courier)
       and not (buyer_account is some(account) and db.workplaces.row(account.id) == shop))
 
-  // What's saved is what was typed, and the buyer's details belong to the user's own shop.
+  // What's saved is what was typed, and the buyer's details belong to that shop.
   claim if succeeds {
-    db.workplaces.row(user.id) is some(shop)
-      and db.sales.row(result) is some(saved)
+    db.sales.row(result) is some(saved)
       and saved.item == sale.item
       and saved.parties == Trio { maker: sale.maker_id, reseller: shop, courier: sale.courier_id }
       and saved.buyer == mailbox.of("{sale.buyer_email}")
       and db.contacts.row(result)
         == Private(shop, Contact { name: sale.buyer_name, email: "{sale.buyer_email}" })
+  }
+
+  // No other shop gets the sale, or the buyer's details.
+  claim if succeeds {
+    db.sales.differs_only_at((old db).sales, result)
+      and db.contacts.differs_only_at((old db).contacts, result)
   }
 
   reseller_id = access.own_shop(db, user)

@@ -125,9 +125,9 @@ test "each person finds just the words that they may read" {
     (market, dewi) = (open_market(), joined("dewi"))
     (budi, _) = invited("budi", party_id: market.ids.courier)
     id = market.reviewed(dewi, 1, comment: "Kasar", item: "Melati")
-    budi.send(Server.replies.add(id, "Maaf"))
-    budi.send(Server.disputes.add(id, "Banjir"))
-    market.sari.send(Server.disputes.add(id, "Fitnah"))
+    budi.send(Server.replies.add(id, market.ids.courier, "Maaf"))
+    budi.send(Server.disputes.add(id, market.ids.courier, "Banjir"))
+    market.sari.send(Server.disputes.add(id, market.ids.reseller, "Fitnah"))
     for note in [Note("Pertama"), "Kedua", "Ketiga"] { market.rule(id, :stand, note) }
     market.admin.send(Server.reviews.set_hidden(id, true))
     market.admin.send(Server.reviews.set_item_hidden(id, true))
@@ -154,8 +154,8 @@ test "a search follows what's shown again, a removed reply and a change of workp
     (market, dewi) = (open_market(), joined("dewi"))
     (budi, budi_id) = invited("budi", party_id: market.ids.courier)
     id = market.reviewed(dewi, 1, comment: "Kasar")
-    budi.send(Server.replies.add(id, "Maaf"))
-    budi.send(Server.disputes.add(id, "Banjir"))
+    budi.send(Server.replies.add(id, market.ids.courier, "Maaf"))
+    budi.send(Server.disputes.add(id, market.ids.courier, "Banjir"))
     for is_hidden in [true, false] {
       market.admin.send(Server.reviews.set_hidden(id, is_hidden))
       market.admin.send(Server.reviews.set_item_hidden(id, is_hidden))
@@ -276,11 +276,15 @@ fn act_out(market: Market, clients: Map<Reader, TestClient>, story: Story) -> Li
       }
       // A party is refused a second one, and one on a review that doesn't count for it.
       :reply(kind, word) => {
-        reply = clients[:worker(kind)].post_call(Server.replies.add(sale_id, word.written))
+        reply = clients[:worker(kind)].post_call(
+          Server.replies.add(sale_id, market.ids.of(kind), word.written)
+        )
         if reply.status() == 200 { scraps.push(Scrap { sale_id, word, readers: everyone }) }
       }
       :dispute(kind, word) => {
-        reply = clients[:worker(kind)].post_call(Server.disputes.add(sale_id, word.written))
+        reply = clients[:worker(kind)].post_call(
+          Server.disputes.add(sale_id, market.ids.of(kind), word.written)
+        )
         if reply.status() == 200 {
           scraps.push(Scrap { sale_id, word, readers: [:staff, :worker(kind)] })
         }

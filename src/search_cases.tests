@@ -121,8 +121,8 @@ test "a reply, a dispute's reason and a ruling's note are searched" {
     market = open_market()
     (budi, _) = invited("budi", party_id: market.ids.courier)
     id = market.reviewed(joined("dewi"), 1)
-    budi.send(Server.replies.add(id, "Maaf, jalan banjir"))
-    budi.send(Server.disputes.add(id, "Jembatan putus"))
+    budi.send(Server.replies.add(id, market.ids.courier, "Maaf, jalan banjir"))
+    budi.send(Server.disputes.add(id, market.ids.courier, "Jembatan putus"))
     depot = budi.open_tab("/")
     for typed in ["banjir", "jembatan sambal"] {
       search(depot, typed)

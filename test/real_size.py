@@ -93,7 +93,7 @@ def trade(seller, dewi, ids):
     listed = dewi.call("problems/to_tick")
     late = next(it["id"] for it in listed["problems"] if it["details"]["wording"]["english"] == "Arrived late")
     sale = {"buyer_name": "Dewi", "buyer_email": "dewi@example.com", "item": "s" * 120}
-    sale |= {"maker_id": ids["maker"], "courier_id": ids["courier"]}
+    sale |= {f"{kind}_id": party_id for kind, party_id in ids.items()}
     for number in range(SALES):
         stars, ticked = (1, [late]) if number % 4 == 0 else (5, [])
         written = {"stars": stars, "ticked": ticked, "comment": "c" * 600}
@@ -114,11 +114,11 @@ def reword(admin):
         was = admin.call("problems/update", id=problem["id"], change={"was": was, "now": now})
 
 
-def dispute_all(seller):
+def dispute_all(seller, reseller_id):
     """Sari disputes each review that counts for her, newest first. Returns their ids."""
     ids = [it["id"] for it in seller.call("sales/ledger")["sales"] if it.get("own_stars")]
     for sale_id in ids:
-        seller.call("disputes/add", id=sale_id, reason="r" * 600)
+        seller.call("disputes/add", id=sale_id, named_id=reseller_id, reason="r" * 600)
     return ids
 
 
@@ -140,7 +140,7 @@ def fill_for_search(seller, dewi, ids):
     """Every 400th review says "Telat", and has the most bytes that it can. Returns their ids, newest first."""
     listed, late = dewi.call("problems/to_tick"), []
     sale = {"buyer_name": "Dewi", "buyer_email": "dewi@example.com", "item": "Sambal ijo! " * 10}
-    sale |= {"maker_id": ids["maker"], "courier_id": ids["courier"]}
+    sale |= {f"{kind}_id": party_id for kind, party_id in ids.items()}
     for number in range(SEARCHED):
         is_late = number % 400 == 0
         comment = "😡" * 595 + "Telat" if is_late else "Enak sekali, 😋 " * 40
@@ -148,8 +148,8 @@ def fill_for_search(seller, dewi, ids):
         written = {"stars": 3, "ticked": [], "comment": comment}
         dewi.call("purchases/review", id=sale_id, seen_list=listed, written=written)
         if is_late:
-            seller.call("replies/add", id=sale_id, text="🙏" * 600)
-            seller.call("disputes/add", id=sale_id, reason="🙅" * 600)
+            seller.call("replies/add", id=sale_id, named_id=ids["reseller"], text="🙏" * 600)
+            seller.call("disputes/add", id=sale_id, named_id=ids["reseller"], reason="🙅" * 600)
             late.insert(0, sale_id)
     return late
 
@@ -183,7 +183,7 @@ with tempfile.TemporaryDirectory() as folder:
         trade(seller, dewi, ids)
         hide_items(admin, ids["reseller"])
         reword(admin)
-        disputed = dispute_all(seller)
+        disputed = dispute_all(seller, ids["reseller"])
 
     with server(folder):
         seller = signed_in("sari")

@@ -18,11 +18,11 @@ pub view DisputeView(dispute: Dispute, party: Party) {
   </div>
 }
 
-pub view DisputeForm(review_id: Str, on.close) {
+pub view DisputeForm(review_id: Str, party: Party, on.close) {
   <form
     key={review_id}
     on.submit={
-      await Server.disputes.add(review_id, form)
+      await Server.disputes.add(review_id, party.id, form)
       on.close()
     }
   >

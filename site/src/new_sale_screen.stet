@@ -4,6 +4,7 @@ import router
 import text_search
 import widgets/combobox
 import ../../share/party_kinds { PartyKind }
+import ../../src/account
 import ../../src/parties { Party }
 import ../../src/sales
 import ./kinds
@@ -11,6 +12,7 @@ import ./layout { Field, Shell }
 
 view NewSaleScreen() at "/sales/new" in Shell {
   live suppliers = await Server.sales.suppliers()
+  live me = await Server.account.me()
 
   <title>{translate("New sale")}</title>
   <div class="stack sheet">
@@ -30,6 +32,7 @@ view NewSaleScreen() at "/sales/new" in Shell {
         router.replace("/sales/{id}")
       }
     >
+      <input type="hidden" name="reseller_id" value={@me.workplace?.id else ""}/>
       <Field label={translate("What was sold")} name="item" required autofocus/>
       <div class="halves">
         <Field label={translate("Buyer's name")} name="buyer_name" required autocomplete="off"/>

@@ -42,11 +42,11 @@ pub view ReplyView(listed: ListedReply, party: Party) {
   </div>
 }
 
-pub view ReplyForm(review_id: Str, on.close) {
+pub view ReplyForm(review_id: Str, party: Party, on.close) {
   <form
     key={review_id}
     on.submit={
-      await Server.replies.add(review_id, form)
+      await Server.replies.add(review_id, party.id, form)
       on.close()
     }
   >

@@ -39,10 +39,18 @@ pub view ReviewCard(review: Review, links_to_rulings: Bool = true) {
     for dispute in review.disputes {
       <DisputeView dispute={dispute} party={review.parties.of(dispute.kind)}/>
     }
-    if @is_replying {
-      <ReplyForm review_id={review.id} on.close={@is_replying = false}/>
-    } else if @is_disputing {
-      <DisputeForm review_id={review.id} on.close={@is_disputing = false}/>
+    if @is_replying and review.own_kind is some(kind) {
+      <ReplyForm
+        review_id={review.id}
+        party={review.parties.of(kind)}
+        on.close={@is_replying = false}
+      />
+    } else if @is_disputing and review.own_kind is some(kind) {
+      <DisputeForm
+        review_id={review.id}
+        party={review.parties.of(kind)}
+        on.close={@is_disputing = false}
+      />
     } else if review.may_reply or review.may_dispute {
       <div class="row">
         if review.may_reply {

@@ -44,7 +44,8 @@ fn draft_name(version: Version) -> Text {
 }
 
 pub view RulingForm(case: Case, on.save) {
-  var draft = Draft<Entries>.blank().preset((edit it) => it.ticked.set(present_charges(case.review)))
+  var draft =
+    Draft<Entries>.blank().preset((edit it) => it.ticked.set(present_charges(case.review)))
   var opened = copy case
   live stop = stopping.once_on_change(case.version)
 
@@ -163,7 +164,9 @@ view ChoiceRow(problem: Problem, review: Review, edit ticked: Draft<List<Complai
   }
 
   <div class="choice">
-    <label><input type="checkbox" checked={@position is not none} on.change={toggle()}/>{@name}</label>
+    <label>
+      <input type="checkbox" checked={@position is not none} on.change={toggle()}/>{@name}
+    </label>
     if @position is some(at) {
       <select aria-label={say(:charged_to(@name))} value={edit @ticked[at].charged_to}>
         <KindOptions/>
