@@ -33,6 +33,7 @@ A *party* is a maker, a reseller or a courier. The screens call them *partners*.
 
 ### Forms
 - A review or a ruling is saved with just the ticks and parties that its sender chose, or else they're stopped to look again.
+- Nothing is saved in the name of a party other than the one that its form named.
 
 ### Searching
 - A search only narrows a list. Its pages have each match once, in the list's order, and their number is the count that it shows.
@@ -94,6 +95,8 @@ A *party* is a maker, a reseller or a courier. The screens call them *partners*.
 - A review shows every member what was sold, unless staff hide that item. The reseller and the staff can tell who wrote it.
 - An item is hidden, and shown again, apart from the comment. Staff still read it on the review, marked as hidden. For everyone else the review says that staff hid it, though the buyer and the reseller's people still see it as part of their own sale.
 - A party has at most one reply under a review. Once it's removed, by them or by staff, they can write another.
+- The form for a dispute, a reply or a new sale names the party that its writer worked for when they opened it. If they no longer do, it's refused and keeps their text. If the move takes the form's screen away, a notice quotes the text.
+- Someone whom staff move from a party while their page is open is told so, in a message that stays until it's dismissed.
 - A dispute's reason and a ruling's note can't be blank, and have 600 characters at most. There's no deadline for either, and neither is mailed to anyone.
 - The staff's screen of disputes has each waiting review once, 10 at a time. A review has waited since the oldest of its open disputes.
 - A ruling that charges afresh may use today's list, and any problem that the buyer ticked or that any earlier ruling gave that review. It gives each problem once, to any one of the three parties, and keeps the words that the problem had on the day of the ruling.

@@ -13,6 +13,15 @@ pub fn works_for(db: State, user: User, party_id: Str) -> Bool {
   db.workplaces.get(user.id) == party_id
 }
 
+// What's typed in a form belongs to the party that it named, even if its writer has been moved.
+pub fn check_still_works_for(db: State, user: User, named_id: Str) {
+  if not works_for(db, user, named_id) {
+    fail calls.forbidden(
+      "You no longer work for the partner that this form names, so nothing was saved. You can still copy what you typed."
+    )
+  }
+}
+
 // ## A reseller's sales
 
 const no_such_sale = "There's no such sale among yours."

@@ -46,6 +46,7 @@ export mutation add(
   // Every figure is counted from this table.
   claim identical(db.reviews, (old db).reviews)
 
+  access.check_still_works_for(db, user, named_id)
   party_id = access.disputing_party(db, user, id)
   dispute = state.Dispute {
     reason: Private(party_id, reason),

@@ -248,7 +248,7 @@ test "Budi's dispute or reply for Kilat isn't saved once he works for Dapur Nene
   })
 }
 
-pub fn type_sale(tab: BrowserTab) {
+fn type_sale(tab: BrowserTab) {
   tab.type("What was sold", "Sambal")
   tab.type("Buyer's name", "Dewi")
   tab.type("Buyer's email", "dewi@example.com")
@@ -278,5 +278,45 @@ test "Sari's sale isn't recorded once she works for another reseller, but her ne
     type_sale(tab)
     tab.click("Record the sale")
     expect market.admin.send(Server.sales.ledger(other)).sales.size == 1
+  })
+}
+
+test "if a move takes her form away, Sari is told why, and her words are quoted" {
+  set_time_limit(2m)
+  play(() => {
+    market = open_market()
+    (id, is_sale) = (market.reviewed(joined("dewi"), 1), each(true, false))
+    tab = market.sari.open_tab(if is_sale { "/sales/new" } else { "/sales/{id}" })
+    if is_sale { type_sale(tab) } else { tab.click("Dispute") }
+    if not is_sale { tab.type(css("textarea"), "The Sambal was fine.") }
+    workplace: Text? = each(none, some(market.ids.maker))
+    _ = market.admin.send(placing(id_of(market.admin, "sari"), market.ids.reseller, workplace))
+    wait(1m)
+    expect tab.count(css("form")) == 0 and is_quoted(tab, "Sambal")
+    expect tab.is_visible(
+      "You no longer work for Warung Sari, so you can't send anything in its name."
+    )
+  })
+}
+
+test "a sale that Sari typed for one reseller doesn't come back in another's form" {
+  play(() => {
+    market = open_market()
+    other = add_party(market.admin, :reseller, "Toko Rina")
+    tab = market.sari.open_tab("/sales/new")
+    tab.type("What was sold", "Sambal")
+    tab.click("Ratings")
+    is_moved = each(true, false)
+    if is_moved {
+      _ = market.admin.send(placing(id_of(market.admin, "sari"), market.ids.reseller, other))
+    }
+
+    wait(each(0s, 3s))
+    tab.back()
+    wait(3s)
+    expect tab.texts(css("form .party-chip"))
+      == [if is_moved { "Toko Rina" } else { "Warung Sari" }]
+    expect tab.value("What was sold") == if is_moved { "" } else { "Sambal" }
+    expect is_quoted(tab, "Sambal") == is_moved
   })
 }

@@ -5,8 +5,8 @@ import server/scenarios { TestClient, wait }
 import ../share/charging
 import ./account { joined }
 import ./main { play }
-import ./people { invited }
-import ./market { open_market, reviewing, ruling }
+import ./people { id_of, invited, placing }
+import ./market { add_party, new_sale, open_market, reviewing, ruling }
 import ./problems { move_problem, retire }
 import ./purchases
 import ./ratings
@@ -85,6 +85,30 @@ test "if two colleagues dispute just as staff rule, no dispute is doubled or ans
       expect won[1] != won[2] and case.rulings.size == if won[0] { 1 } else { 0 }
       expect case.review.disputes.map(it => it.is_open) == [true]
       expect market.admin.send(Server.rulings.waiting_count()) == 1
+    })
+  })
+}
+
+test "if staff move Sari just as she writes, nothing is saved in her new shop's name" {
+  set_time_limit(2m)
+  play(() => {
+    market = open_market()
+    (shop, other) = (market.ids.reseller, add_party(market.admin, :reseller, "Toko Rina"))
+    moving = placing(id_of(market.admin, "sari"), shop, other)
+    recording = Server.sales.record(new_sale(market.ids, "dewi"))
+    simulate(only: [], () => {
+      statuses = tasks.map_index(2, i => {
+        reply = if i == 0 {
+          market.sari.post_call(recording)
+        } else {
+          market.admin.post_call(moving)
+        }
+
+        reply.status()
+      })
+
+      counts = [shop, other].map(it => market.admin.send(Server.sales.ledger(it)).sales.size)
+      expect statuses[1] == 200 and counts == [if statuses[0] == 200 { 1 } else { 0 }, 0]
     })
   })
 }

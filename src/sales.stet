@@ -165,6 +165,7 @@ export mutation record(user: User, edit db: State, edit tx: Tx, sale: NewSale) -
       and db.contacts.differs_only_at((old db).contacts, result)
   }
 
+  access.check_still_works_for(db, user, sale.reseller_id)
   reseller_id = access.own_shop(db, user)
   check_available(db, sale.maker_id, :maker)
   check_available(db, sale.courier_id, :courier)

@@ -10,14 +10,15 @@ with scenarios
 test "only someone who works for a reseller records a sale" {
   play(() => {
     market = open_market()
-    for outsider in [
-      joined("dewi"),
-      invited("joko", party_id: market.ids.courier).0,
-      market.admin,
-    ] {
+    (joko, _) = invited("joko", party_id: market.ids.courier)
+    for outsider in [joined("dewi"), joko, market.admin] {
       expect outsider.send(Server.sales.record(new_sale(market.ids, "budi"))) fails e
-        and e.message == "Only a reseller can record a sale."
+        and e.message.starts_with("You no longer work for the partner")
     }
+
+    own_name = new_sale(Trio { ..market.ids, reseller: market.ids.courier }, "budi")
+    expect joko.send(Server.sales.record(own_name)) fails e
+      and e.message == "Only a reseller can record a sale."
   })
 }
 

@@ -3,7 +3,7 @@ import locale
 import messages { translate }
 import ../../src/disputes { Dispute }
 import ../../src/parties { Party }
-import ./kinds { PartyChip }
+import ./kinds { InNameOf, PartyChip }
 
 pub view DisputeView(dispute: Dispute, party: Party) {
   <div class="dispute kind-{party.kind.name}">
@@ -20,12 +20,14 @@ pub view DisputeView(dispute: Dispute, party: Party) {
 
 pub view DisputeForm(review_id: Str, party: Party, on.close) {
   <form
-    key={review_id}
+    key={(review_id, party.id)}
     on.submit={
+      // allow(unchecked-edit): This form starts blank, and only names its party.
       await Server.disputes.add(review_id, party.id, form)
       on.close()
     }
   >
+    <InNameOf party={party}/>
     <div>
       <label>
         {translate("Your reason, which only the staff and your colleagues can read")}

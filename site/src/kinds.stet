@@ -45,4 +45,12 @@ pub view PartyChip(party: Party) {
   </span>
 }
 
+// Says on a form whose it is.
+pub view InNameOf(party: Party) {
+  <div class="row">
+    <small class="muted">{translate("In the name of")}</small>
+    <PartyChip party={party}/>
+  </div>
+}
+
 pub fn full_name(party: Party) -> Text { party_names.in_full(party.name, party.town) }

@@ -10,7 +10,14 @@ import widgets/toasts
 import widgets/tooltips
 import ../../src/account { Me }
 import ../../src/rulings
+import ./kinds
 import ./sign_in { SignInAgain }
+
+table Say          | text: Literal? {
+  left(name: Text) | `You no longer work for {name}, so you can't send anything in its name.`
+}
+
+Say is translated
 
 // Goes around every screen.
 pub view Layout(children: view()) {
@@ -32,8 +39,20 @@ pub view Lobby(children: view()) in Layout {
 // Goes around the screens that need an account.
 pub view Shell(children: view()) in Layout {
   live me = await Server.account.me()
+  var last_workplace = @me.workplace
 
   task live { await Server.follow_changes() }
+
+  // A move can take away the screen that a form is on, and then no refusal would say why.
+  task announce_move {
+    restart on @me.workplace
+
+    if @last_workplace is some(left) and left.id != @me.workplace?.id {
+      toasts.show(say(:left(kinds.full_name(left))), kind: :warning, duration: 0s)
+    }
+
+    @last_workplace = @me.workplace
+  }
 
   <div class="shell">
     <header>

@@ -7,12 +7,15 @@ import ../../share/party_kinds { PartyKind }
 import ../../src/account
 import ../../src/parties { Party }
 import ../../src/sales
-import ./kinds
+import ./kinds { InNameOf }
 import ./layout { Field, Shell }
 
 view NewSaleScreen() at "/sales/new" in Shell {
   live suppliers = await Server.sales.suppliers()
   live me = await Server.account.me()
+
+  // The form keeps the shop that she worked for when she opened it.
+  var shop = @me.workplace
 
   <title>{translate("New sale")}</title>
   <div class="stack sheet">
@@ -26,13 +29,17 @@ view NewSaleScreen() at "/sales/new" in Shell {
     </hgroup>
     <form
       class="card"
+      key={@shop?.id}
       on.submit={
         // allow(unchecked-edit): This form starts blank, and only its options come from the server.
         id = await Server.sales.record(form)
         router.replace("/sales/{id}")
       }
     >
-      <input type="hidden" name="reseller_id" value={@me.workplace?.id else ""}/>
+      if @shop is some(party) {
+        <InNameOf party={party}/>
+        <input type="hidden" name="reseller_id" value={party.id}/>
+      }
       <Field label={translate("What was sold")} name="item" required autofocus/>
       <div class="halves">
         <Field label={translate("Buyer's name")} name="buyer_name" required autocomplete="off"/>

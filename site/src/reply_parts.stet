@@ -6,7 +6,7 @@ import messages { translate }
 import widgets/dialog
 import ../../src/parties { Party }
 import ../../src/replies { ListedReply }
-import ./kinds { PartyChip }
+import ./kinds { InNameOf, PartyChip }
 
 pub view ReplyView(listed: ListedReply, party: Party) {
   live decision = calls.deciding_on(listed.reply)
@@ -44,12 +44,14 @@ pub view ReplyView(listed: ListedReply, party: Party) {
 
 pub view ReplyForm(review_id: Str, party: Party, on.close) {
   <form
-    key={review_id}
+    key={(review_id, party.id)}
     on.submit={
+      // allow(unchecked-edit): This form starts blank, and only names its party.
       await Server.replies.add(review_id, party.id, form)
       on.close()
     }
   >
+    <InNameOf party={party}/>
     <div>
       <label>
         {translate("Your reply, which every member can read")}

@@ -2,6 +2,7 @@
 import icons { Icon }
 import locale
 import messages { translate }
+import ../../share/party_kinds { PartyKind }
 import ../../src/reviews { Review }
 import ./dispute_parts { DisputeForm, DisputeView }
 import ./kinds { KindIcon }
@@ -12,8 +13,9 @@ import ./sale_parts { Received, SaleParties }
 import ./stars { StarRow }
 
 pub view ReviewCard(review: Review, links_to_rulings: Bool = true) {
-  var is_replying = false
-  var is_disputing = false
+  // An open form keeps the party that its writer worked for when they opened it.
+  var replying_as: PartyKind? = none
+  var disputing_as: PartyKind? = none
 
   <article class="card stack review">
     <header class="row">
@@ -39,27 +41,27 @@ pub view ReviewCard(review: Review, links_to_rulings: Bool = true) {
     for dispute in review.disputes {
       <DisputeView dispute={dispute} party={review.parties.of(dispute.kind)}/>
     }
-    if @is_replying and review.own_kind is some(kind) {
+    if @replying_as is some(kind) {
       <ReplyForm
         review_id={review.id}
         party={review.parties.of(kind)}
-        on.close={@is_replying = false}
+        on.close={@replying_as = none}
       />
-    } else if @is_disputing and review.own_kind is some(kind) {
+    } else if @disputing_as is some(kind) {
       <DisputeForm
         review_id={review.id}
         party={review.parties.of(kind)}
-        on.close={@is_disputing = false}
+        on.close={@disputing_as = none}
       />
     } else if review.may_reply or review.may_dispute {
       <div class="row">
         if review.may_reply {
-          <button class="ghost small" on.click={@is_replying = true}>
+          <button class="ghost small" on.click={@replying_as = review.own_kind}>
             <Icon name={icons.reply}/>{translate("Reply")}
           </button>
         }
         if review.may_dispute {
-          <button class="ghost small" on.click={@is_disputing = true}>
+          <button class="ghost small" on.click={@disputing_as = review.own_kind}>
             <Icon name={icons.flag}/>{translate("Dispute")}
           </button>
         }

@@ -7,6 +7,8 @@ import calls { CallError, Seen }
 pub helper once_on_change<T: Owned + Copy + Equal>(shown: T) {
   var last_seen = copy shown
   var stops = 0
+
+  // allow(unchecked-edit): no refresh changes `last_seen`
   pub live seen = Seen.of(@last_seen)
 
   // When a refusal is caught, `shown` doesn't yet have what came with it. A task sees what's drawn.
