@@ -210,3 +210,43 @@ test "the box, its count and its refusal are in Indonesian too" {
     }
   })
 }
+
+// ## Words that look alike
+
+test "a word is found however its accent or apostrophe was typed, and through a soft hyphen" {
+  play(() => {
+    (market, dewi) = (open_market(), joined("dewi"))
+    _ = market.reviewed(dewi, 5, comment: "Enak cafe\u{301}", item: "Kopi")
+    friday = market.reviewed(dewi, 5, comment: "Hari Jum\u{2019}at", item: "Tempe")
+    _ = market.reviewed(dewi, 5, comment: "ter\u{ad}lambat", item: "Sambal")
+    path = "/partners/{market.ids.maker}"
+    tab = market.sari.open_tab(path)
+    for (typed, item) in [
+      ("caf\u{e9}", "Kopi"),
+      ("CAF\u{c9}", "Kopi"),
+      ("jum'at", "Tempe"),
+      ("jum\u{2019}at", "Tempe"),
+      ("terlambat", "Sambal"),
+    ] {
+      search(tab, typed)
+      expect listed(tab) == [one_match, item]
+    }
+
+    for typed in ["cafe", "jumat"] {
+      search(tab, typed)
+      expect listed(tab) == [no_matches]
+    }
+
+    search(tab, "\u{ad}")
+    expect listed(tab) == ["Sambal", "Tempe", "Kopi"]
+    expect tab.texts(css(".review > .words"))
+      == ["ter\u{ad}lambat", "Hari Jum\u{2019}at", "Enak cafe\u{301}"]
+
+    market.admin.send(Server.reviews.set_hidden(friday, true))
+    for (member, is_staff) in [(market.admin, true), (market.sari, false), (dewi, false)] {
+      theirs = member.open_tab(path)
+      search(theirs, "jum'at")
+      expect listed(theirs)[0] == if is_staff { one_match } else { no_matches }
+    }
+  })
+}
