@@ -1,7 +1,7 @@
 # Notes
 
 ## Open questions
-- The ticket has a search look in every item, comment, reason and note, but some of those aren't for every member, and a match would give their words away. So each person searches just what they may read. That includes two texts that aren't on their card: an earlier ruling's note for staff, and a hidden item for its buyer and its reseller's people. Should a search keep to what the card shows?
+None.
 
 ## Rules that must always hold
 A *party* is a maker, a reseller or a courier. The screens call them *partners*.
@@ -107,7 +107,9 @@ A *party* is a maker, a reseller or a courier. The screens call them *partners*.
 - "Ruled on" has each review of a party's sales that has a ruling, once, latest ruling first, 10 at a time. In the other two lists a review keeps the place that its own date gives it.
 - Staff read a review's earlier rulings on the screen where they rule on it, even if they may not rule on that one.
 - Any member can search the open list on a party's page. What's typed is split into words at white space. A review matches if each word is somewhere in its item, its comment, a reply, a dispute's reason or a ruling's note, in any order. Parties' names and problems' words aren't searched.
-- Capitals make no difference to a search, but accents do. Part of a word is enough, and no character has a special meaning.
+- Each person searches all that they may read. That includes two texts that aren't on their card: an earlier ruling's note for staff, and a hidden item for its buyer and its reseller's people.
+- In what's typed and what's searched alike, ‘ and ’ count as ', an accented letter is the same however it's encoded, and invisible characters are ignored. A search that has only invisible characters is blank. Saved text isn't altered.
+- Capitals make no difference to a search, but accents do, even on a letter that has no accented character of its own. Part of a word is enough, and no character has a special meaning.
 - A search is sent by its button or by Enter. It says how many match in the whole list, and they come 10 at a time, with each page but the last full. A blank one shows the whole list, with no count.
 - A search has 100 characters at most, counting its spaces, and a longer one is refused.
 - A search is in the page's address, so it stays through other pages, other lists, a reload and Back. A new one starts at the first page. The figures beside the lists stay those of all the party's reviews.

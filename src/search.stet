@@ -4,12 +4,13 @@ import unicode
 import server/backend { User }
 import ../share/party_kinds { PartyKind }
 import ./access
+import ./likeness
 import ./roles { Role }
 import ./state { State }
 
 // Gives the words to look for, in the form that `matches_among` takes. A blank search has none.
 pub fn words_of(typed: Str) -> List<Text> {
-  unicode.words(typed).map(word => unicode.fold_full(word))
+  unicode.words(likeness.searched(typed)).map(word => Text(word))
 }
 
 // Gives the ids of those reviews that have every word.
@@ -27,8 +28,8 @@ pub fn matches_among(db: State, user: User, ids: [Text], words: [Text]) -> List<
 fn is_match(db: State, user: User, id: Str, words: [Text]) -> Bool {
   claim result == should_match(db, user, id, words)
 
-  texts = readable_texts(db, user, id).map(text => unicode.fold_full(text))
-  words.all(word => texts.any(text => text.contains(word)))
+  texts = readable_texts(db, user, id).map(text => likeness.searched(text))
+  words.all(word => texts.any(text => likeness.has_part(text, word)))
 }
 
 fn readable_texts(db: State, user: User, id: Str) -> List<Text> {
@@ -54,7 +55,7 @@ pub spec fn should_match(db: State, user: User, id: Text, words: [Text]) -> Bool
 
   every word in words {
     any text: Text {
-      may_read(db, user, id, text) and unicode.fold_full(text).contains(word)
+      may_read(db, user, id, text) and likeness.has_part(likeness.searched(text), word)
     }
   }
 }

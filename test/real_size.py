@@ -143,7 +143,7 @@ def fill_for_search(seller, dewi, ids):
     sale |= {f"{kind}_id": party_id for kind, party_id in ids.items()}
     for number in range(SEARCHED):
         is_late = number % 400 == 0
-        comment = "😡" * 595 + "Telat" if is_late else "Enak sekali, 😋 " * 40
+        comment = "😡" * 595 + "Telat" if is_late else "Cafe\u0301 ju\u00adm\u2019at 😋" * 40
         sale_id = seller.call("sales/record", sale=sale)
         written = {"stars": 3, "ticked": [], "comment": comment}
         dewi.call("purchases/review", id=sale_id, seen_list=listed, written=written)
@@ -233,5 +233,6 @@ with tempfile.TemporaryDirectory() as folder:
             after = page.get("next")
         assert after is None
 
-        for typed, count in [("sambal", SEARCHED), ("😋 " * 50, SEARCHED - 25), ("a" * 100, 0)]:
+        look_alikes = [("CAF\u00c9 jum'at", SEARCHED - 25), ("cafe", 0)]
+        for typed, count in [("sambal", SEARCHED), ("😋 " * 50, SEARCHED - 25), ("a" * 100, 0)] + look_alikes:
             assert search(seller, ids["courier"], typed)["match_count"] == count
