@@ -63,13 +63,27 @@ fn with_accent(text: Str, accent: Char) -> Char? {
 // Takes searched forms. Some accented letters have no single character, and a word that ends in the
 // bare letter isn't part of those.
 pub fn has_part(text: Str, word: Str) -> Bool {
-  var rest = text.bytes
-  while rest.find_bytes(word) is some(at) {
-    if not starts_with_accent(rest[at + word.size..]) { return true }
-    rest = rest[at + 1..]
+  claim result == any at in 0..=text.size { is_part_at(text, word, at) }
+
+  var from = 0
+  while from <= text.size {
+    invariant 0 <= from and every at in 0..from { not is_part_at(text, word, at) }
+
+    rest = text.bytes[from..]
+    prove every at in from..=text.size {
+      appears_at(text, word, at) == appears_at(rest, word, at - from)
+    }
+
+    at = from + (rest.find_bytes(word) else return false)
+    if not starts_with_accent(text.bytes[at + word.size..]) { return true }
+    from = at + 1
   }
 
   false
+}
+
+spec fn is_part_at(text: [u8], word: [u8], at: Int) -> Bool {
+  appears_at(text, word, at) and not starts_with_accent(text[at + word.size..])
 }
 
 // The combining accents are U+0300 to U+036F.

@@ -11,7 +11,7 @@ import ./state { State }
 pub data ProblemDetails { wording: Wording, charged_to: PartyKind }
 pub data Problem { key id: Text, details: ProblemDetails, is_retired: Bool }
 
-// What a buyer ticks from.
+// What a buyer ticks from. `revision` goes up with every change, even one that undoes another.
 pub data Checklist { revision: Int, problems: List<Problem> }
 
 // `reworded` has the old and the new words in one language.
@@ -62,11 +62,8 @@ pub fn tickable(db: State) -> List<Problem> {
   all(db).filter(problem => not problem.is_retired)
 }
 
-// It goes up with every change to the list, even one that undoes another.
-pub fn revision(db: State) -> Int { db.list_history.size() }
-
 pub fn checklist(db: State) -> Checklist {
-  Checklist { revision: revision(db), problems: tickable(db) }
+  Checklist { revision: db.list_history.size(), problems: tickable(db) }
 }
 
 export query list(_user: User, db: State) -> List<Problem> { all(db) }

@@ -65,7 +65,8 @@ export mutation review(
   // It's accepted just when the named buyer sends the sale's first review, from today's list.
   claim succeeds
     == (awaits_review_by(old db, user, id)
-      and seen_list.value == problems.checklist(old db)
+      and seen_list.value.problems == problems.tickable(old db)
+      and seen_list.value.revision == (old db).list_history.size()
       and every ticked in written.ticked { (old db).problems.row(ticked)?.is_retired == false })
 
   // What's saved has the buyer's own stars and comment, the time, each problem that they ticked,
