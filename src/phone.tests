@@ -8,7 +8,7 @@ import ./disputes
 import ./earlier_data { play_with_joko }
 import ./main { play }
 import ./market { Market, add_party, charging_to, new_sale, open_market, reviewing, ruling }
-import ./people { invited }
+import ./people { id_of, invited, placing }
 import ./problems { ProblemDetails, start_history }
 import ./replies
 import ./reviews
@@ -132,6 +132,36 @@ test "disputes and rulings fit in both languages, when all that people type is a
     market.rule(id, :stand, words)
     expect test_tabs.becomes_true(5s, () => tab.count(css(".news, .preview, .choice select")) == 3)
     expect not tab.overflows_horizontally(css("html"))
+  })
+}
+
+test "a form that names its party, the news of a move and a quoted draft fit in both languages" {
+  set_time_limit(5m)
+  play(() => {
+    (market, dewi, language) = (open_market(), joined("dewi"), each("en", "id"))
+    (name, words) = ("W".repeat(100), "W".repeat(600))
+    shop = add_party(market.admin, :reseller, name, name)
+    sari_id = id_of(market.admin, "sari")
+    _ = market.admin.send(placing(sari_id, market.ids.reseller, shop))
+    moved = Market { ..market, ids: Trio { ..market.ids, reseller: shop } }
+
+    _ = moved.reviewed(dewi, 1)
+    tab = moved.sari.open_tab("/partners/{shop}?lang={language}")
+    tab.resize(360, 740)
+    tab.click(css(".review button:last-child"))
+    _ = moved.admin.send(placing(sari_id, shop, none))
+    expect test_tabs.becomes_true(5s, () => tab.count(css("[data-kind=warning]")) == 1)
+    expect not tab.overflows_horizontally(css("html"))
+    expect not tab.overflows_horizontally(css("[data-kind=warning]"))
+
+    _ = moved.admin.send(placing(sari_id, none, shop))
+    phone = dewi.open_tab("/purchases/{moved.sell("dewi")}?lang={language}")
+    phone.resize(360, 740)
+    phone.type(css("textarea"), words)
+    add_problem(moved.admin, "Too salty")
+    phone.reload()
+    expect test_tabs.becomes_true(5s, () => phone.count(css("main > .draft")) == 1)
+    expect not phone.overflows_horizontally(css("html"))
   })
 }
 
