@@ -49,12 +49,13 @@
 @media (min-width: 64rem) { .sidebar-first { grid-template-columns: 24rem minmax(0, 1fr) } }
 .sheet { --gap: 1.25rem; width: 100%; max-width: 44rem; margin-inline: auto }
 label :has(> [role=combobox]), label [role=combobox] { width: 100% }
-h1, h2, hgroup, .party-chip, [data-kind=warning] { overflow-wrap: anywhere }
+h1, h2, hgroup, .party-chip { overflow-wrap: anywhere }
 .words { margin: 0; white-space: pre-line; overflow-wrap: anywhere }
 .reply { padding-inline-start: 0.8rem; border-inline-start: 3px solid var(--kind) }
 .dispute { padding-inline-start: 0.8rem; border-inline-start: 3px dashed var(--kind) }
 .search { display: grid; gap: 0.5rem; grid-template-columns: minmax(0, 1fr) auto }
 .search > .field-error { grid-area: 2 / 1 / auto / -1 }
+.moved { display: grid; align-items: center; gap: 0.5rem; grid-template-columns: minmax(0, 1fr) auto; overflow-wrap: anywhere }
 .short-form { max-width: 30rem }
 
 /* An unsent form that can't be put back is quoted above the screen. */

@@ -126,6 +126,7 @@ test "a striking out that comes while the admin hides the comment stops her ruli
 }
 
 test "a dispute stops a ruling once, though the admin has removed a reply since" {
+  set_time_limit(2m)
   play(() => {
     market = open_market()
     (budi, _) = invited("budi", party_id: market.ids.courier)

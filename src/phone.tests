@@ -150,9 +150,9 @@ test "a form that names its party, the news of a move and a quoted draft fit in 
     tab.resize(360, 740)
     tab.click(css(".review button:last-child"))
     _ = moved.admin.send(placing(sari_id, shop, none))
-    expect test_tabs.becomes_true(5s, () => tab.count(css("[data-kind=warning]")) == 1)
+    expect test_tabs.becomes_true(5s, () => tab.count(css(".moved")) == 1)
     expect not tab.overflows_horizontally(css("html"))
-    expect not tab.overflows_horizontally(css("[data-kind=warning]"))
+    expect not tab.overflows_horizontally(css(".moved"))
 
     _ = moved.admin.send(placing(sari_id, none, shop))
     phone = dewi.open_tab("/purchases/{moved.sell("dewi")}?lang={language}")

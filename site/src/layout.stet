@@ -9,6 +9,7 @@ import widgets/dialog
 import widgets/toasts
 import widgets/tooltips
 import ../../src/account { Me }
+import ../../src/parties { Party }
 import ../../src/rulings
 import ./kinds
 import ./sign_in { SignInAgain }
@@ -39,20 +40,8 @@ pub view Lobby(children: view()) in Layout {
 // Goes around the screens that need an account.
 pub view Shell(children: view()) in Layout {
   live me = await Server.account.me()
-  var last_workplace = @me.workplace
 
   task live { await Server.follow_changes() }
-
-  // A move can take away the screen that a form is on, and then no refusal would say why.
-  task announce_move {
-    restart on @me.workplace
-
-    if @last_workplace is some(left) and left.id != @me.workplace?.id {
-      toasts.show(say(:left(kinds.full_name(left))), kind: :warning, duration: 0s)
-    }
-
-    @last_workplace = @me.workplace
-  }
 
   <div class="shell">
     <header>
@@ -63,11 +52,32 @@ pub view Shell(children: view()) in Layout {
         <span class="wide-only">{@me.name}</span>
       </a>
     </header>
-    <main class="flow"><drafts.UnsavedDrafts/>children()</main>
+    <main class="flow"><MoveNotice key={1} workplace={@me.workplace}/><drafts.UnsavedDrafts/>children()</main>
   </div>
   <dialog.ConfirmDialog/>
   <toasts.ToastList/>
   <tooltips.Tooltips/>
+}
+
+// A move can take away the screen that a form is on, and then no refusal would say why. This isn't
+// a toast, since on a phone the notice that quotes the form's text would cover that.
+view MoveNotice(workplace: Party?) {
+  var last = copy workplace
+  var left: Party? = none
+
+  task notice_move {
+    restart on workplace?.id
+
+    if @last?.id != workplace?.id { @left = @last }
+    @last = workplace
+  }
+
+  if @left is some(party) {
+    <div class="alert warning moved" role="alert">
+      <p>{say(:left(kinds.full_name(party)))}</p>
+      <button class="small" on.click={@left = none}>{translate("Dismiss")}</button>
+    </div>
+  }
 }
 
 pub view Brand() {
