@@ -1,4 +1,5 @@
 # Reviews
+Each review describes the commit that it names. Of the bugs below, only 4 and 5 of the second review are still there.
 
 ## 2027-01-08, of 414f045
 
