@@ -52,7 +52,9 @@ pub view Shell(children: view()) in Layout {
         <span class="wide-only">{@me.name}</span>
       </a>
     </header>
-    <main class="flow"><MoveNotice key={1} workplace={@me.workplace}/><drafts.UnsavedDrafts/>children()</main>
+    <main class="flow">
+      <MoveNotice key={1} workplace={@me.workplace}/><drafts.UnsavedDrafts/>children()
+    </main>
   </div>
   <dialog.ConfirmDialog/>
   <toasts.ToastList/>
