@@ -2,20 +2,21 @@ import calls { Seen }
 import server/access_test { Customer }
 import server/scenarios { Reply, TestClient, anonymous }
 import server/two_worlds
-import ../share/party_kinds { PartyKind, Trio }
 import ../share/wording { Wording }
 import ./account { joined, signed_in }
+import ./disputes
+import ./lookups { first_reply, whole_list }
 import ./main { play }
-import ./market { Market, add_party, charging_to, new_sale, open_market, reviewing, ruling }
-import ./people { id_of, invited, placing }
+import ./market {
+  Market, add_party, charging_to, new_sale, open_market, placing, reviewing, ruling,
+}
+import ./people { id_of, invited }
 import ./problems { ProblemDetails }
-import ./roles { Role }
+import ./replies
+import ./reviews { PartyList, Search }
 import ./rulings { Decision, Note }
 import ./sales
-import ./replies { first_reply }
-import ./reviews { PartyList, Search, all_pages, whole_list }
-import ./state { Comment, Item }
-import ./disputes
+import ./state { Comment }
 
 // This fails if a user can see or change what's another's, or use what's only for staff. It finds
 // each export by itself. What the app is meant to share is listed here.
@@ -99,8 +100,11 @@ test "only staff can tell what a hidden comment says" with scenarios {
 
     // two_worlds doesn't know which lists have the review.
     for outsider in outsiders {
-      for (party_id, is_counted) in [(market.ids.reseller, true), (market.ids.maker, false)] {
-        expect all_pages(outsider, party_id, is_counted).map(it => it.is_comment_hidden) == [true]
+      for (party_id, list) in [
+        (market.ids.reseller, PartyList.counted),
+        (market.ids.maker, PartyList.kept_off),
+      ] {
+        expect whole_list(outsider, party_id, list).map(it => it.is_comment_hidden) == [true]
         expect whole_list(outsider, party_id, :ruled_on).map(it => it.is_comment_hidden) == [true]
       }
     }
@@ -135,8 +139,11 @@ test "a sale's maker, its courier and other members can't tell what a hidden ite
 
     // two_worlds doesn't know which lists have the review.
     for outsider in outsiders {
-      for (party_id, is_counted) in [(market.ids.courier, true), (market.ids.maker, false)] {
-        expect all_pages(outsider, party_id, is_counted).map(it => it.is_item_hidden) == [true]
+      for (party_id, list) in [
+        (market.ids.courier, PartyList.counted),
+        (market.ids.maker, PartyList.kept_off),
+      ] {
+        expect whole_list(outsider, party_id, list).map(it => it.is_item_hidden) == [true]
         expect whole_list(outsider, party_id, :ruled_on).map(it => it.is_item_hidden) == [true]
       }
     }

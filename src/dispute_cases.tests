@@ -3,19 +3,19 @@ import tasks
 import test_tabs { BrowserTab, css }
 import server/scenarios { TestClient, wait }
 import ./account { joined }
-import ./disputes { disputes_seen }
+import ./disputes
+import ./lookups { disputes_seen, first_reply, problem_named, whole_list }
 import ./main { play }
-import ./market { Market, open_market, reviewing, ruling }
+import ./market { Market, for_all_three, open_market, retire, reviewing, ruling }
 import ./people { invited }
-import ./problems { listed, retire }
+import ./problems
 import ./ratings
-import ./replies { first_reply }
-import ./reviews { whole_list }
-import ./rulings { note_field }
+import ./replies
+import ./rulings
+import ./screens { note_field }
 
 with scenarios
 
-fn Market.waiting(self) -> Int { @admin.send(Server.rulings.waiting_count()) }
 fn Market.agus(self) -> TestClient { invited("agus", party_id: @ids.maker).0 }
 fn Market.budi(self) -> TestClient { invited("budi", party_id: @ids.courier).0 }
 
@@ -24,8 +24,6 @@ fn Market.page_of(self, party_id: Str) -> BrowserTab { @sari.open_tab("/partners
 fn Market.to_work_on(self, party_id: Str) -> List<Text> {
   @page_of(party_id).texts(css(".own-problems .name, .own-problems .number"))
 }
-
-fn for_all_three(figure: Text) -> List<Text> { List.filled(3, figure) }
 
 const after_late_parcel: List<Text> = [
   "5.0 from 7, 1 kept off",
@@ -101,7 +99,7 @@ test "a crushed parcel is charged to its maker, and the list stays as it was" wi
     expect first_reply(dewi, id)?.text == "It came to us like that."
     agus.send(Server.replies.add(id, market.ids.maker, "Sorry."))
     agus.send(Server.disputes.add(id, market.ids.maker, "It was well packed."))
-    expect listed(dewi, crushed).details.charged_to is :courier
+    expect problem_named(dewi, crushed).details.charged_to is :courier
     expect dewi.send(Server.problems.history("")) == history
 
     // Budi can still take his reply back, but can't write another.

@@ -1,17 +1,12 @@
 import test_tabs { css }
-import server/scenarios { TestClient, wait }
+import server/scenarios { wait }
 import ./account { joined }
+import ./lookups { disputes_seen }
 import ./main { play }
-import ./market { open_market, ruling }
-import ./people { id_of, invited, placing }
-import ./reviews { whole_list }
+import ./market { open_market, placing, ruling }
+import ./people { id_of, invited }
 
 with scenarios
-
-// The disputes that this member is sent with the newest review that counts for a party.
-pub fn disputes_seen(member: TestClient, party_id: Str) -> List<(Text, Bool)> {
-  whole_list(member, party_id, :counted)[0].disputes.map(it => (copy it.reason, it.is_open))
-}
 
 test "each party reads its own dispute, which is open until the next ruling" {
   play(() => {

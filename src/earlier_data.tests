@@ -8,15 +8,14 @@ import server/store
 import ../share/charging { Stars }
 import ../share/party_kinds { Trio }
 import ./account { signed_in }
-import ./main
-import ./mailbox
-import ./market { add_party, ruling }
-import ./people { id_of, placing, standing }
-import ./reviews { whole_list }
-import ./roles { Role }
-import ./search { all_matches }
-import ./state { Comment, Complaint, Name, Party, Sale }
 import ./disputes
+import ./lookups { all_matches, standing, whole_list }
+import ./mailbox
+import ./main
+import ./market { add_party, placing, ruling }
+import ./people { id_of }
+import ./roles { Role }
+import ./state { Comment, Complaint, Name, Party, Sale }
 
 with scenarios
 

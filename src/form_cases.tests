@@ -2,30 +2,18 @@
 import test_tabs { BrowserTab, css }
 import server/scenarios { checkpoint, wait }
 import ./account { end_sessions, joined, sign_in_by_form }
-import ./disputes { disputes_seen }
+import ./disputes
+import ./lookups { disputes_seen, first_reply, problem_named }
 import ./main { play }
-import ./market { Market, add_party, open_market, ruling }
-import ./people { id_of, invited, placing }
-import ./problems { listed, move_problem, retire }
-import ./replies { first_reply }
-import ./rulings { note_field }
+import ./market {
+  Market, add_party, for_kilat_alone, move_problem, open_market, placing, retire, ruling, unrated,
+}
+import ./people { id_of, invited }
+import ./replies
 import ./sales
+import ./screens { is_quoted, note_field, refusals, type_sale }
 
 with scenarios, test_tabs
-
-const for_kilat_alone: List<Text> = [
-  "none from 0, 1 kept off",
-  "none from 0, 1 kept off",
-  "1.0 from 1, 0 kept off",
-]
-
-const unrated: List<Text> = List.filled(3, Text("none from 0, 0 kept off"))
-
-fn refusals(tab: BrowserTab) -> List<Text> { tab.texts(css(".form-error")) }
-
-pub fn is_quoted(tab: BrowserTab, text: Str) -> Bool {
-  tab.count(css("#notices, main > .draft"), showing: text) > 0
-}
 
 // ## The buyer's form
 
@@ -174,7 +162,7 @@ test "a ticked problem keeps its party when a colleague moves it on the list" {
     expect tab.value("Who is charged with “{crushed}”") == "courier"
     tab.click("Send the ruling")
     expect market.figures() == for_kilat_alone
-      and listed(agus, crushed).details.charged_to is :maker
+      and problem_named(agus, crushed).details.charged_to is :maker
   })
 }
 
@@ -247,16 +235,6 @@ test "Budi's dispute or reply for Kilat isn't saved once he works for Dapur Nene
     written = css(".reply .party-chip, .dispute .party-chip")
     expect market.admin.open_tab("/sales/{id}").texts(written) == ["Dapur Nenek", "Kilat"]
   })
-}
-
-fn type_sale(tab: BrowserTab) {
-  tab.type("What was sold", "Sambal")
-  tab.type("Buyer's name", "Dewi")
-  tab.type("Buyer's email", "dewi@example.com")
-  for (field, typed) in [("Maker", "nenek"), ("Courier", "kil")] {
-    tab.type(field, typed)
-    tab.press("enter")
-  }
 }
 
 test "Sari's sale isn't recorded once she works for another reseller, but her next is" {

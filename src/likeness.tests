@@ -3,9 +3,11 @@ import calls { Edit }
 import server/scenarios
 import ../share/wording { Label, Wording }
 import ./account { signed_in }
+import ./lookups { problem_named }
 import ./main { play }
+import ./market { retire }
 import ./parties { PartyDetails }
-import ./problems { ProblemDetails, listed, retire }
+import ./problems { ProblemDetails }
 
 with scenarios
 
@@ -47,7 +49,7 @@ test "a problem is refused just when it reads like another" (first: Typing, seco
     for details in [late, other] { admin.send(Server.problems.add(details)) }
     for twin in [problem(second.of("came late"), "c"), problem("c", second.of("datang telat"))] {
       expect admin.send(Server.problems.add(twin)) fails e and e.message == refusal
-      rewording = Server.problems.update(listed(admin, "a").id, Edit.of(other, twin))
+      rewording = Server.problems.update(problem_named(admin, "a").id, Edit.of(other, twin))
       expect admin.send(rewording) fails e and e.message == refusal
     }
 

@@ -1,13 +1,15 @@
 // The small market that most scenes start from.
-import calls { ExportCall, Seen }
+import calls { Edit, ExportCall, Seen }
 import email { Email }
 import server/scenarios { TestClient }
 import ../share/charging { Stars }
 import ../share/party_kinds { PartyKind, Trio }
+import ../share/wording { Label, Wording }
 import ./account { signed_in }
+import ./lookups { problem_named }
 import ./parties { PartyDetails }
 import ./people { invited }
-import ./problems { listed }
+import ./problems { Problem, ProblemDetails }
 import ./purchases { NewReview }
 import ./ratings
 import ./rulings { Charge, Decision, Note }
@@ -34,6 +36,11 @@ pub fn add_party(staff: TestClient, kind: PartyKind, name: Name, town: Town = ""
   staff.send(Server.parties.add(kind, PartyDetails { name, town }))
 }
 
+// Returns the call that moves an account from one party to another.
+pub fn placing(id: Str, was: Text?, party_id: Text?) -> ExportCall<Text?> {
+  Server.people.set_workplace(id, Edit<Text?>.of(was, party_id))
+}
+
 pub fn new_sale(ids: Trio<Text>, buyer: Name, item: Item = "Sambal") -> NewSale {
   buyer_email = Email.read("{buyer}@example.com") else panic("that isn't an address")
   NewSale {
@@ -51,6 +58,32 @@ pub fn Market.sell(self, buyer: Name, item: Item = "Sambal") -> Text {
   @sari.send(Server.sales.record(new_sale(@ids, buyer, item)))
 }
 
+pub fn move_problem(staff: TestClient, english: Str, to: PartyKind) {
+  Problem { id, details, .. } = problem_named(staff, english)
+  _ = staff.send(Server.problems.update(id, Edit.of(details, ProblemDetails {
+    ..details,
+    charged_to: to,
+  })))
+}
+
+pub fn retire(staff: TestClient, english: Str, is_retired: Bool = true) {
+  staff.send(Server.problems.set_retired(Seen.of(problem_named(staff, english)), is_retired))
+}
+
+// Adds a problem called "Late 0", and moves it to the maker. The rewordings count up from there.
+pub fn start_history(staff: TestClient, rewordings: Int) {
+  wording = Wording { english: "Late 0", indonesian: "Telat" }
+  staff.send(Server.problems.add(ProblemDetails { wording, charged_to: :courier }))
+  move_problem(staff, "Late 0", :maker)
+  for number in 0..rewordings { reword(staff, "Late {number}", "Late {number + 1}") }
+}
+
+fn reword(staff: TestClient, was: Str, english: Label) {
+  Problem { id, details, .. } = problem_named(staff, was)
+  became = ProblemDetails { ..details, wording: Wording { ..details.wording, english } }
+  _ = staff.send(Server.problems.update(id, Edit.of(details, became)))
+}
+
 // Returns the call that the buyer's page would make now. `ticked` has problems' English words.
 pub fn reviewing(
   buyer: TestClient,
@@ -60,7 +93,12 @@ pub fn reviewing(
   comment: Comment = "",
 ) -> ExportCall<()> {
   seen_list = Seen.of(buyer.send(Server.problems.to_tick()))
-  written = NewReview { stars, ticked: ticked.map(words => listed(buyer, words).id), comment }
+  written = NewReview {
+    stars,
+    ticked: ticked.map(words => problem_named(buyer, words).id),
+    comment,
+  }
+
   Server.purchases.review(sale_id, seen_list, written)
 }
 
@@ -91,7 +129,7 @@ pub fn ruling(
 // `charges` has problems' English words.
 pub fn charging_to(member: TestClient, charges: [(Str, PartyKind)]) -> Decision {
   :charge(charges.map(((words, charged_to)) => Charge {
-    problem_id: listed(member, words).id,
+    problem_id: problem_named(member, words).id,
     charged_to,
   }))
 }
@@ -114,3 +152,17 @@ pub fn Market.figures(self) -> List<Text> {
     )
   })
 }
+
+pub fn for_all_three(figure: Text) -> List<Text> { List.filled(3, figure) }
+
+pub const unrated: List<Text> = for_all_three("none from 0, 0 kept off")
+
+// The figures after one review, whose one star went just to the courier.
+pub const for_kilat_alone: List<Text> = [
+  "none from 0, 1 kept off",
+  "none from 0, 1 kept off",
+  "1.0 from 1, 0 kept off",
+]
+
+// How many reviews have open disputes.
+pub fn Market.waiting(self) -> Int { @admin.send(Server.rulings.waiting_count()) }

@@ -4,15 +4,16 @@ import test_tabs { BrowserTab, css }
 import server/scenarios { TestClient, wait }
 import ../share/charging
 import ./account { joined }
+import ./disputes
 import ./main { play }
-import ./people { id_of, invited, placing }
-import ./market { add_party, new_sale, open_market, reviewing, ruling }
-import ./problems { move_problem, retire }
+import ./market {
+  add_party, move_problem, new_sale, open_market, placing, retire, reviewing, ruling,
+}
+import ./people { id_of, invited }
 import ./purchases
 import ./ratings
-import ./sales
-import ./disputes
 import ./rulings
+import ./sales
 
 with scenarios
 
@@ -84,7 +85,7 @@ test "if two colleagues dispute just as staff rule, no dispute is doubled or ans
       case = market.admin.send(Server.rulings.case(id))
       expect won[1] != won[2] and case.rulings.size == if won[0] { 1 } else { 0 }
       expect case.review.disputes.map(it => it.is_open) == [true]
-      expect market.admin.send(Server.rulings.waiting_count()) == 1
+      expect market.waiting() == 1
     })
   })
 }
@@ -126,7 +127,7 @@ test "a ruling is saved once and whole, even if the server crashes or its disk f
     retrying.send(call)
     expect market.admin.send(Server.rulings.case(id)).rulings.size == 2
     expect star_count(dewi, market.ids.reseller) == 0
-    expect market.admin.send(Server.rulings.waiting_count()) == 0
+    expect market.waiting() == 0
   })
 }
 

@@ -7,15 +7,15 @@ import ../share/party_kinds { PartyKind }
 import ../share/wording { Wording }
 import ./account { end_sessions, joined }
 import ./disputes
-import ./form_cases { is_quoted }
 import ./main { play }
-import ./market { Market, charging_to, open_market, ruling }
+import ./market { Market, charging_to, open_market, retire, ruling }
 import ./people { invited }
 import ./problems { Problem, ProblemDetails }
 import ./replies
 import ./reviews { Verdict }
 import ./rulings
 import ./sales
+import ./screens { is_quoted }
 
 with scenarios, test_tabs
 

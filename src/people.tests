@@ -2,12 +2,11 @@ import tasks
 import test_tabs { css }
 import server/scenarios { TestClient, anonymous, checkpoint, wait }
 import ./account { mailed_code, signed_in }
+import ./lookups { standing }
 import ./main { play }
-import ./market { Market, add_party, open_market }
+import ./market { Market, add_party, open_market, placing }
 import ./parties { PartyDetails }
-import ./people
 import ./reset
-import ./roles { Role }
 import ./sales
 import ./setup
 
@@ -136,16 +135,6 @@ test "an invitation gives just what its form said, whatever an earlier one did" 
 }
 
 // ## Staff work for no party
-
-pub fn placing(id: Str, was: Text?, party_id: Text?) -> calls.ExportCall<Text?> {
-  Server.people.set_workplace(id, Edit<Text?>.of(was, party_id))
-}
-
-pub fn standing(staff: TestClient, name: Str) -> (Role, Text?) {
-  everyone = staff.send(Server.people.list())
-  person = everyone.first_where(it => it.email == "{name}@example.com") else panic("not listed")
-  (person.role, person.workplace?.id)
-}
 
 const clear_role = "Staff and admins can't work for a partner. An admin has to clear their role first, by making them a member."
 const clear_party = "Staff and admins can't work for a partner. Clear their partner first."

@@ -7,9 +7,9 @@ import ./account { joined, signed_in }
 import ./disputes
 import ./earlier_data { play_with_joko }
 import ./main { play }
-import ./market { Market, add_party, charging_to, new_sale, open_market, reviewing, ruling }
-import ./people { id_of, invited, placing }
-import ./problems { ProblemDetails, start_history }
+import ./market { Market, add_party, new_sale, open_market, placing, reviewing, start_history }
+import ./people { id_of, invited }
+import ./problems { ProblemDetails }
 import ./replies
 import ./reviews
 import ./sales { NewSale }
@@ -19,6 +19,21 @@ with scenarios, test_tabs
 fn add_problem(staff: TestClient, words: Label) {
   wording = Wording { english: words, indonesian: words }
   staff.send(Server.problems.add(ProblemDetails { wording, charged_to: :courier }))
+}
+
+// Opens a market whose one problem and three parties are named with as much of `text` as they may
+// have. Returns it with that problem's words.
+fn longest_named_market(text: Str) -> (Market, Label) {
+  admin = signed_in("admin")
+  (label, name) = (text.first_bytes(60), text.first_bytes(100))
+  add_problem(admin, label)
+  ids = Trio {
+    maker: add_party(admin, :maker, name, name),
+    reseller: add_party(admin, :reseller, name, name),
+    courier: add_party(admin, :courier, name, name),
+  }
+
+  (Market { admin, sari: invited("sari", party_id: ids.reseller).0, ids }, label)
 }
 
 // Returns those of the screens that have to be scrolled sideways.
@@ -45,17 +60,10 @@ test "a review fits a phone when its problem takes a whole sentence" {
 test "every screen fits a phone when all that people type is as long as it may be" {
   set_time_limit(5m)
   play(() => {
-    (admin, dewi) = (signed_in("admin"), joined("dewi"))
     text = each("W", "Wide word ").repeat(600)
-    (label, name, words) = (text.first_bytes(60), text.first_bytes(100), text.first_bytes(600))
-    add_problem(admin, label)
-    ids = Trio {
-      maker: add_party(admin, :maker, name, name),
-      reseller: add_party(admin, :reseller, name, name),
-      courier: add_party(admin, :courier, name, name),
-    }
-
-    (sari, _) = invited("sari", party_id: ids.reseller)
+    ((market, label), dewi) = (longest_named_market(text), joined("dewi"))
+    Market { admin, sari, ids } = market
+    (name, words) = (text.first_bytes(100), text.first_bytes(600))
     sale = NewSale { ..new_sale(ids, "dewi", text.first_bytes(120)), buyer_name: name }
     (reviewed, waiting) =
       (sari.send(Server.sales.record(sale)), sari.send(Server.sales.record(sale)))
@@ -101,16 +109,8 @@ test "the mark on staff who have a party fits in both languages" {
 test "disputes and rulings fit in both languages, when all that people type is as long as it may be" {
   set_time_limit(5m)
   play(() => {
-    (admin, dewi, language) = (signed_in("admin"), joined("dewi"), each("en", "id"))
-    (label, name, words) = ("W".repeat(60), "W".repeat(100), "W".repeat(600))
-    add_problem(admin, label)
-    ids = Trio {
-      maker: add_party(admin, :maker, name, name),
-      reseller: add_party(admin, :reseller, name, name),
-      courier: add_party(admin, :courier, name, name),
-    }
-
-    market = Market { admin, sari: invited("sari", party_id: ids.reseller).0, ids }
+    (name, words, language) = ("W".repeat(100), "W".repeat(600), each("en", "id"))
+    ((market, label), dewi) = (longest_named_market(words), joined("dewi"))
     (id, struck) = (market.reviewed(dewi, 1, [label], words), market.reviewed(dewi, 1, item: name))
     market.rule(struck, :strike, words)
     market.charge(id, [(label, :reseller)], words)
@@ -120,13 +120,13 @@ test "disputes and rulings fit in both languages, when all that people type is a
     expect too_wide(dewi, ["/purchases?{in_language}", "/purchases/{struck}?{in_language}"])
         + too_wide(market.sari, [
           "/sales?{in_language}",
-          "/partners/{ids.maker}?ruled=true&{in_language}",
+          "/partners/{market.ids.maker}?ruled=true&{in_language}",
         ])
-        + too_wide(admin, ["/disputes?{in_language}"])
+        + too_wide(market.admin, ["/disputes?{in_language}"])
       == []
 
     // The form, with its problems, its preview and what's new.
-    tab = admin.open_tab("/reviews/{id}?{in_language}")
+    tab = market.admin.open_tab("/reviews/{id}?{in_language}")
     tab.resize(360, 740)
     tab.click(css("input[value=charge]"))
     market.rule(id, :stand, words)

@@ -1,27 +1,11 @@
 import test_tabs { css }
-import server/scenarios { TestClient }
+import server/scenarios
 import ./account { joined, signed_in }
+import ./lookups { problem_named }
 import ./main { play }
+import ./market { move_problem, retire, start_history }
 
 with scenarios
-
-// Returns the problem with these English words, as it's listed now.
-pub fn listed(member: TestClient, english: Str) -> Problem {
-  problems = member.send(Server.problems.list())
-  copy (problems.first_where(it => it.details.wording.english == english) else panic("not listed"))
-}
-
-pub fn move_problem(staff: TestClient, english: Str, to: PartyKind) {
-  Problem { id, details, .. } = listed(staff, english)
-  _ = staff.send(Server.problems.update(id, Edit.of(details, ProblemDetails {
-    ..details,
-    charged_to: to,
-  })))
-}
-
-pub fn retire(staff: TestClient, english: Str, is_retired: Bool = true) {
-  staff.send(Server.problems.set_retired(Seen.of(listed(staff, english)), is_retired))
-}
 
 test "only staff change the list" {
   play(() => {
@@ -30,7 +14,7 @@ test "only staff change the list" {
     admin.send(Server.problems.add_usual())
     expect move_problem(ann, "Arrived late", :maker) fails e and e.kind is :forbidden
     expect retire(ann, "Arrived late") fails e and e.kind is :forbidden
-    expect ann.send(Server.problems.add(listed(ann, "Arrived late").details)) fails e
+    expect ann.send(Server.problems.add(problem_named(ann, "Arrived late").details)) fails e
       and e.kind is :forbidden
   })
 }
@@ -69,7 +53,7 @@ test "a screen that's behind can't undo another's move, or retire what it hasn't
   play(() => {
     admin = signed_in("admin")
     admin.send(Server.problems.add_usual())
-    stale = listed(admin, "Arrived late")
+    stale = problem_named(admin, "Arrived late")
     move_problem(admin, "Arrived late", :maker)
     change = Edit.of(stale.details, ProblemDetails { ..stale.details, charged_to: :reseller })
     expect admin.send(Server.problems.update(stale.id, change)) fails e
@@ -85,7 +69,7 @@ test "moving a retired problem doesn't put it back on the buyer's form" {
     admin.send(Server.problems.add_usual())
     retire(admin, "Arrived late")
     move_problem(admin, "Arrived late", :maker)
-    expect listed(admin, "Arrived late").is_retired
+    expect problem_named(admin, "Arrived late").is_retired
   })
 }
 
@@ -100,20 +84,6 @@ test "the history has each change, newest first, and no save that changed nothin
     events = entries.flat_map(entry => entry.events)
     expect events.size == 12 and events[..4] == [Event.restored, :retired, :moved(:courier), :added]
   })
-}
-
-// Adds a problem called "Late 0", and moves it to the maker. The rewordings count up from there.
-pub fn start_history(staff: TestClient, rewordings: Int) {
-  wording = Wording { english: "Late 0", indonesian: "Telat" }
-  staff.send(Server.problems.add(ProblemDetails { wording, charged_to: :courier }))
-  move_problem(staff, "Late 0", :maker)
-  for number in 0..rewordings { reword(staff, "Late {number}", "Late {number + 1}") }
-}
-
-fn reword(staff: TestClient, was: Str, english: Label) {
-  Problem { id, details, .. } = listed(staff, was)
-  became = ProblemDetails { ..details, wording: Wording { ..details.wording, english } }
-  _ = staff.send(Server.problems.update(id, Edit.of(details, became)))
 }
 
 test "the history's pages have each change once, even if staff make more between them" {
@@ -198,7 +168,7 @@ test "a problem that's reworded as it's moved can still be followed in the histo
   play(() => {
     admin = signed_in("admin")
     admin.send(Server.problems.add_usual())
-    late = listed(admin, "Arrived late")
+    late = problem_named(admin, "Arrived late")
     wording = Wording { ..late.details.wording, english: "Kept me waiting" }
     change = Edit.of(late.details, ProblemDetails { wording, charged_to: :reseller })
     _ = admin.send(Server.problems.update(late.id, change))
@@ -223,7 +193,7 @@ test "the history gives the old and new value of all that an edit changed, and o
     admin.send(Server.problems.add(was))
     wording = Wording { english: each("Late", "Slow"), indonesian: each("Telat", "Lambat") }
     became = ProblemDetails { wording, charged_to: each(:courier, :maker) }
-    _ = admin.send(Server.problems.update(listed(admin, "Late").id, Edit.of(was, became)))
+    _ = admin.send(Server.problems.update(problem_named(admin, "Late").id, Edit.of(was, became)))
 
     tab = joined("sari").open_tab("/problems")
     expect tab.count(css(".history li")) == if became == was { 1 } else { 2 }

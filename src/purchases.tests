@@ -3,9 +3,8 @@ import server/scenarios { TestClient, anonymous, wait }
 import ../share/party_kinds { PartyKind }
 import ./account { joined }
 import ./main { play }
-import ./market { open_market, reviewing }
+import ./market { move_problem, open_market, retire, reviewing }
 import ./people { invited }
-import ./problems { move_problem, retire }
 
 with scenarios
 

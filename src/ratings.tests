@@ -2,10 +2,10 @@ import test_tabs { css }
 import server/scenarios { TestClient, becomes_true, kill, start }
 import ../share/party_kinds { Trio }
 import ./account { joined }
+import ./lookups { whole_list }
 import ./main { play }
-import ./market { Market, add_party, new_sale, open_market, reviewing }
-import ./problems { move_problem, retire }
-import ./reviews { all_pages, whole_list }
+import ./market { Market, add_party, move_problem, new_sale, open_market, retire, reviewing }
+import ./reviews { PartyList }
 import ./sales
 
 with scenarios
@@ -148,9 +148,12 @@ fn check_against_tally(steps: [Step]) {
 }
 
 fn check_party(member: TestClient, standing: Standing, marks: [Mark]) {
-  for (is_counted, figures) in [(true, standing.rating), (false, standing.spared)] {
-    expected = marks.filter(it => it.is_counted == is_counted)
-    expect all_pages(member, standing.party.id, is_counted).map(it => copy it.id)
+  for (list, figures) in [
+    (PartyList.counted, standing.rating),
+    (PartyList.kept_off, standing.spared),
+  ] {
+    expected = marks.filter(it => it.is_counted == (list is :counted))
+    expect whole_list(member, standing.party.id, list).map(it => copy it.id)
       == expected.reversed().map(it => copy it.sale_id)
     for stars in 1..=5 {
       expect figures.counts[stars - 1] == expected.count(it => it.stars == stars)

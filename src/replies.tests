@@ -1,17 +1,12 @@
 import test_tabs { css }
-import server/scenarios { TestClient }
+import server/scenarios
 import ./account { joined }
+import ./lookups { first_reply }
 import ./main { play }
 import ./market { open_market }
 import ./people { invited }
-import ./purchases
 
 with scenarios
-
-pub fn first_reply(buyer: TestClient, id: Str) -> Reply? {
-  review = try buyer.send(Server.purchases.one(id)).review
-  review.replies.first()?.reply
-}
 
 test "only a party that received the stars replies, and only once" {
   play(() => {

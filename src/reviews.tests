@@ -1,29 +1,16 @@
 import calls { Edit }
 import tasks
 import test_tabs { css }
-import server/scenarios { TestClient }
+import server/scenarios
 import ./account { joined }
+import ./lookups { problem_named, whole_list }
 import ./main { play }
 import ./market { open_market, reviewing }
 import ./people { invited }
-import ./problems { ProblemDetails, listed }
+import ./problems { ProblemDetails }
 import ./ratings
 
 with scenarios
-
-// Reads every page of the reviews that count for a party, or of those that are charged to others.
-pub fn all_pages(member: TestClient, party_id: Str, is_counted: Bool) -> List<Review> {
-  whole_list(member, party_id, if is_counted { :counted } else { :kept_off })
-}
-
-pub fn whole_list(member: TestClient, party_id: Str, list: PartyList) -> List<Review> {
-  var found = List<Review>(), cursor: Text = ""
-  loop {
-    page = member.send(Server.reviews.of_party(party_id, list, cursor))
-    found.extend(page.reviews)
-    cursor = page.next else return found
-  }
-}
 
 test "each person starts on their own screen" with test_tabs {
   play(() => {
@@ -57,7 +44,7 @@ test "reviews that were written in the same millisecond are each on just one pag
     ids = List.filled_by(12, _ => market.sell("dewi"))
     sending = ids.map(id => reviewing(dewi, id, 5))
     _ = tasks.map_index(ids.size, i => dewi.post_call(sending[i]).status())
-    shown = all_pages(dewi, market.ids.maker, true)
+    shown = whole_list(dewi, market.ids.maker, :counted)
     expect shown.map(it => copy it.id).sorted() == ids
     expect shown[page_size - 1].written_at == shown[page_size].written_at
   })
@@ -67,7 +54,7 @@ test "a review keeps the words and the party that were ticked, and a scorecard h
   play(() => {
     (market, dewi) = (open_market(), joined("dewi"))
     _ = market.reviewed(dewi, 2, ["Arrived late"])
-    late = listed(dewi, "Arrived late")
+    late = problem_named(dewi, "Arrived late")
     slow = ProblemDetails {
       wording: Wording { english: "Sent late", indonesian: "Telat dikirim" },
       charged_to: :maker,
@@ -75,7 +62,7 @@ test "a review keeps the words and the party that were ticked, and a scorecard h
 
     _ = market.admin.send(Server.problems.update(late.id, Edit.of(late.details, slow)))
 
-    shown = all_pages(dewi, market.ids.courier, true)
+    shown = whole_list(dewi, market.ids.courier, :counted)
     expect shown[0].complaints
       == [Complaint { problem_id: late.id, wording: late.details.wording, charged_to: :courier }]
     card = dewi.send(Server.ratings.scorecard(market.ids.courier))
@@ -160,7 +147,7 @@ test "an item and a comment are hidden apart, each on just its own review" {
       market.admin.send(Server.reviews.set_hidden(id, comment))
     }
 
-    shown = all_pages(dewi, market.ids.maker, true)
+    shown = whole_list(dewi, market.ids.maker, :counted)
     expect shown.map(it => copy it.item) == ["Sambal", if hides_item { "" } else { "Sambal" }]
     expect shown.map(it => copy it.comment) == ["Remuk", if hides_comment { "" } else { "Remuk" }]
     expect market.admin.send(Server.reviews.set_item_hidden(market.sell("dewi"), true)) fails e

@@ -1,13 +1,12 @@
 import test_tabs { BrowserTab, css }
-import server/scenarios { TestClient, move_clock, wait }
+import server/scenarios { move_clock, wait }
 import ./account { joined }
 import ./main { play }
-import ./market { Market, charging_to, open_market, reviewing, ruling }
+import ./market { charging_to, move_problem, open_market, retire, reviewing, ruling, unrated }
 import ./people { invited }
-import ./problems { listed, move_problem, retire }
 import ./replies
-import ./reviews { all_pages }
 import ./sales
+import ./screens { note_field, refusals }
 
 with scenarios
 
@@ -49,7 +48,7 @@ test "a struck-out review stays so if it's let stand, takes no reply, and keeps 
     id = market.reviewed(dewi, 5)
     for decision in [Decision.strike, :stand] {
       market.rule(id, decision)
-      expect market.figures() == List.filled(3, Text("none from 0, 0 kept off"))
+      expect market.figures() == unrated
       expect market.sari.send(Server.replies.add(id, market.ids.reseller, "Thanks!")) fails e
         and e.kind is :forbidden
       expect dewi.send(reviewing(dewi, id, 5)) fails e and e.kind is :invalid
@@ -168,8 +167,6 @@ test "a party's page lists what was ruled on, once, latest ruling first, ten at 
 
 // ## The staff's form
 
-pub const note_field = "Your note, which every member can read"
-
 // The kinds of party that the form says would receive the stars.
 fn previewed(tab: BrowserTab) -> List<Text> { tab.texts(css(".preview li:has(.rated) small")) }
 
@@ -242,7 +239,7 @@ test "a problem that's retired after it was ticked in the form is refused, and c
     retire(market.admin, "Stale or expired")
     wait(2s)
     tab.click("Send the ruling")
-    expect tab.texts(css(".form-error")) == ["That problem isn't on the list."]
+    expect refusals(tab) == ["That problem isn't on the list."]
     tab.click("Stale or expired (retired)")
     expect previewed(tab) == ["Courier"]
     tab.click("Send the ruling")

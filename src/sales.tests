@@ -4,6 +4,7 @@ import ./account { joined }
 import ./main { play }
 import ./market { add_party, new_sale, open_market, reviewing }
 import ./people { invited }
+import ./screens { type_sale }
 
 with scenarios
 
@@ -154,14 +155,7 @@ test "a reseller records a sale, and finds it first in her list" with test_tabs 
     _ = market.sell("budi", "Coffee")
 
     tab.click("Record a sale")
-    tab.type("What was sold", "Sambal")
-    tab.type("Buyer's name", "Dewi")
-    tab.type("Buyer's email", "sari@example.com")
-    for (field, typed) in [("Maker", "nenek"), ("Courier", "kil")] {
-      tab.type(field, typed)
-      tab.press("enter")
-    }
-
+    type_sale(tab, buyer_email: "sari@example.com")
     tab.click("Record the sale")
     expect tab.is_visible("The buyer can't be you, or anyone else from your shop.")
     tab.type("Buyer's email", "Dewi@example.com")

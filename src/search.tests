@@ -1,39 +1,17 @@
 import calls { Seen }
 import tasks
 import server/scenarios { TestClient }
-import ../share/party_kinds { PartyKind }
 import ./account { joined }
-import ./main { play }
-import ./market { Market, open_market, reviewing }
 import ./disputes
-import ./people { invited, placing }
-import ./replies { first_reply }
-import ./reviews { PartyList, Review, Search, whole_list }
+import ./lookups { all_matches, first_reply, whole_list }
+import ./main { play }
+import ./market { Market, open_market, placing, reviewing }
+import ./people { invited }
+import ./replies
+import ./reviews { PartyList, Search }
 import ./rulings { Note }
 
 with scenarios
-
-// Reads every page of a search that isn't blank. Each but the last has to be full, and each has to
-// give the count of them all.
-pub fn all_matches(
-  member: TestClient,
-  party_id: Str,
-  list: PartyList,
-  typed: Search,
-) -> List<Review> {
-  var found = List<Review>(), counts = List<Int?>(), cursor: Text = ""
-  loop {
-    page = member.send(Server.reviews.of_party(party_id, list, cursor, typed))
-    expect cursor == "" or page.reviews.size > 0
-    found.extend(page.reviews)
-    counts.push(page.match_count)
-    cursor = page.next else break
-    expect page.reviews.size == 10
-  }
-
-  expect counts.all(count => count == found.size)
-  found
-}
 
 // The ids of the matches among the reviews that count for the courier.
 fn Market.found(self, member: TestClient, typed: Search) -> List<Text> {

@@ -21,7 +21,7 @@ fn search(tab: BrowserTab, typed: Str) {
 }
 
 // What the open list says of its matches, and then its items.
-fn listed(tab: BrowserTab) -> List<Text> {
+fn results(tab: BrowserTab) -> List<Text> {
   tab.texts(css("[role=tabpanel] > p, .review h3")).filter(text => text != "")
 }
 
@@ -41,10 +41,10 @@ test "part of a word is enough, the words may be anywhere, and the figures stay"
     figures = css(".own-rating p, .spread .number")
     expect tab.texts(figures) == ["3.0", "From 3 reviews", "1", "0", "0", "2", "0"]
     search(tab, "lambat")
-    expect listed(tab) == ["2 reviews match your search.", "Sambal ijo", "Keripik tempe"]
+    expect results(tab) == ["2 reviews match your search.", "Sambal ijo", "Keripik tempe"]
     expect tab.texts(figures) == ["3.0", "From 3 reviews", "1", "0", "0", "2", "0"]
     search(tab, "terlambat sambal")
-    expect listed(tab) == [one_match, "Sambal ijo"]
+    expect results(tab) == [one_match, "Sambal ijo"]
     expect tab.texts(figures) == ["3.0", "From 3 reviews", "1", "0", "0", "2", "0"]
   })
 }
@@ -54,16 +54,16 @@ test "a name or a pattern finds nothing, a blank finds all, and 101 letters are 
     tab = three_reviews().kilat()
     for typed in ["Kilat", "s.mbal", "%", "a".repeat(100)] {
       search(tab, typed)
-      expect listed(tab) == [no_matches]
+      expect results(tab) == [no_matches]
       search(tab, "   ")
-      expect listed(tab) == ["Sambal ijo", "Keripik tempe", "Sambal"]
+      expect results(tab) == ["Sambal ijo", "Keripik tempe", "Sambal"]
     }
 
     search(tab, "a".repeat(101))
     expect tab.is_visible("Keep the search to 100 characters.")
-    expect tab.value(box) == "a".repeat(101) and listed(tab).size == 3
+    expect tab.value(box) == "a".repeat(101) and results(tab).size == 3
     search(tab, "enak")
-    expect listed(tab) == [one_match, "Sambal"] and tab.count(css(".field-error")) == 0
+    expect results(tab) == [one_match, "Sambal"] and tab.count(css(".field-error")) == 0
   })
 }
 
@@ -85,13 +85,13 @@ test "matches come ten at a time, a reload keeps the page, and a new search star
   play(() => {
     tab = twenty_five_reviews().kilat()
     search(tab, "telat")
-    expect listed(tab) == page_of(13, [25, 23, 21, 19, 17, 15, 13, 11, 9, 7])
+    expect results(tab) == page_of(13, [25, 23, 21, 19, 17, 15, 13, 11, 9, 7])
     tab.click("Older reviews")
-    expect listed(tab) == page_of(13, [5, 3, 1]) and not tab.is_visible("Older reviews")
+    expect results(tab) == page_of(13, [5, 3, 1]) and not tab.is_visible("Older reviews")
     tab.reload()
-    expect listed(tab) == page_of(13, [5, 3, 1]) and tab.value(box) == "telat"
+    expect results(tab) == page_of(13, [5, 3, 1]) and tab.value(box) == "telat"
     search(tab, "enak")
-    expect listed(tab) == page_of(12, [24, 22, 20, 18, 16, 14, 12, 10, 8, 6])
+    expect results(tab) == page_of(12, [24, 22, 20, 18, 16, 14, 12, 10, 8, 6])
   })
 }
 
@@ -102,16 +102,16 @@ test "a search stays in each of the three lists, and doesn't look at a problem's
     _ = market.reviewed(dewi, 2, [], "Telat", "Second")
     tab = market.sari.open_tab("/partners/{market.ids.reseller}")
     search(tab, "telat")
-    expect listed(tab) == [one_match, "Second"]
+    expect results(tab) == [one_match, "Second"]
     tab.click("Charged to others")
-    expect listed(tab) == [one_match, "First"] and tab.value(box) == "telat"
+    expect results(tab) == [one_match, "First"] and tab.value(box) == "telat"
     tab.click("Ruled on")
-    expect listed(tab) == [no_matches]
+    expect results(tab) == [no_matches]
 
     search(tab, "arrived")
     for list in ["Counted", "Charged to others", "Ruled on"] {
       tab.click(list)
-      expect listed(tab) == [no_matches]
+      expect results(tab) == [no_matches]
     }
   })
 }
@@ -126,15 +126,15 @@ test "a reply, a dispute's reason and a ruling's note are searched" {
     depot = budi.open_tab("/")
     for typed in ["banjir", "jembatan sambal"] {
       search(depot, typed)
-      expect listed(depot) == [one_match, "Sambal"]
+      expect results(depot) == [one_match, "Sambal"]
     }
 
     market.rule(id, :strike, "Pesanan ganda")
     tab = market.kilat()
     search(tab, "ganda")
-    expect listed(tab) == [no_matches]
+    expect results(tab) == [no_matches]
     tab.click("Ruled on")
-    expect listed(tab) == [one_match, "Sambal"]
+    expect results(tab) == [one_match, "Sambal"]
   })
 }
 
@@ -150,15 +150,15 @@ test "Back returns to a search and its page, and a link to the party's page star
     for link in ["Ratings", "My rating"] {
       tab.click(link)
       if link == "My rating" {
-        expect tab.value(box) == "" and listed(tab)[0] == "Sambal 25"
+        expect tab.value(box) == "" and results(tab)[0] == "Sambal 25"
       }
 
       tab.back()
-      expect listed(tab) == page_of(13, [5, 3, 1]) and tab.value(box) == "telat"
+      expect results(tab) == page_of(13, [5, 3, 1]) and tab.value(box) == "telat"
     }
 
     tab.click("Newest reviews")
-    expect listed(tab) == page_of(13, [25, 23, 21, 19, 17, 15, 13, 11, 9, 7])
+    expect results(tab) == page_of(13, [25, 23, 21, 19, 17, 15, 13, 11, 9, 7])
   })
 }
 
@@ -169,7 +169,7 @@ test "a search survives the address, whatever its characters" {
     tab = market.kilat()
     search(tab, typed)
     tab.reload()
-    expect listed(tab) == [one_match, "Sambal"] and tab.value(box) == typed
+    expect results(tab) == [one_match, "Sambal"] and tab.value(box) == typed
   })
 }
 
@@ -177,9 +177,9 @@ test "a search that's too long is refused in an address too" {
   play(() => {
     market = three_reviews()
     tab = market.sari.open_tab("/partners/{market.ids.courier}?search={"a".repeat(101)}")
-    expect tab.is_visible("Keep the search to 100 characters.") and listed(tab).size == 3
+    expect tab.is_visible("Keep the search to 100 characters.") and results(tab).size == 3
     search(tab, "enak")
-    expect listed(tab) == [one_match, "Sambal"] and tab.count(css(".alert")) == 0
+    expect results(tab) == [one_match, "Sambal"] and tab.count(css(".alert")) == 0
   })
 }
 
@@ -189,9 +189,9 @@ test "an open search follows a new review, and a comment that's hidden" {
     tab = market.kilat()
     search(tab, "telat")
     id = market.reviewed(dewi, 2, comment: "Telat")
-    expect becomes_true(2s, () => listed(tab) == [one_match, "Sambal"])
+    expect becomes_true(2s, () => results(tab) == [one_match, "Sambal"])
     market.admin.send(Server.reviews.set_hidden(id, true))
-    expect becomes_true(2s, () => listed(tab) == [no_matches])
+    expect becomes_true(2s, () => results(tab) == [no_matches])
   })
 }
 
@@ -229,16 +229,16 @@ test "a word is found however its accent or apostrophe was typed, and through a 
       ("terlambat", "Sambal"),
     ] {
       search(tab, typed)
-      expect listed(tab) == [one_match, item]
+      expect results(tab) == [one_match, item]
     }
 
     for typed in ["cafe", "jumat"] {
       search(tab, typed)
-      expect listed(tab) == [no_matches]
+      expect results(tab) == [no_matches]
     }
 
     search(tab, "\u{ad}")
-    expect listed(tab) == ["Sambal", "Tempe", "Kopi"]
+    expect results(tab) == ["Sambal", "Tempe", "Kopi"]
     expect tab.texts(css(".review > .words"))
       == ["ter\u{ad}lambat", "Hari Jum\u{2019}at", "Enak cafe\u{301}"]
 
@@ -246,7 +246,7 @@ test "a word is found however its accent or apostrophe was typed, and through a 
     for (member, is_staff) in [(market.admin, true), (market.sari, false), (dewi, false)] {
       theirs = member.open_tab(path)
       search(theirs, "jum'at")
-      expect listed(theirs)[0] == if is_staff { one_match } else { no_matches }
+      expect results(theirs)[0] == if is_staff { one_match } else { no_matches }
     }
   })
 }
