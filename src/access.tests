@@ -8,7 +8,7 @@ import ./disputes
 import ./lookups { first_reply, whole_list }
 import ./main { play }
 import ./market {
-  Market, add_party, charging_to, new_sale, open_market, placing, reviewing, ruling,
+  Market, add_party, charging_to, invite_ani, new_sale, open_market, placing, reviewing, ruling,
 }
 import ./people { id_of, invited }
 import ./problems { ProblemDetails }
@@ -60,20 +60,20 @@ test "only staff can tell what a member's email address is" with scenarios {
 test "a sale's maker, its courier and other members can't tell who the buyer is" with scenarios {
   set_time_limit(5m)
   two_worlds.run(play, worlds => {
-    (market, dewi, budi) = (open_market(), joined("dewi"), joined("budi"))
+    (market, dewi, rina) = (open_market(), joined("dewi"), joined("rina"))
     outsiders = [
-      invited("nenek", party_id: market.ids.maker).0,
-      invited("joko", party_id: market.ids.courier).0,
+      market.invite_agus(),
+      market.invite_budi(),
       joined("bo"),
     ]
     _ = worlds.secretly_either(
       owner: market.sari,
       outsiders: outsiders,
       () => dewi.post_call(reviewing(dewi, market.sell("dewi"), 2, ["Arrived late"])),
-      () => budi.post_call(reviewing(budi, market.sell("budi"), 2, ["Arrived late"])),
+      () => rina.post_call(reviewing(rina, market.sell("rina"), 2, ["Arrived late"])),
     )
     try_staff_calls(outsiders)
-    try_searches(outsiders, market.ids, ["dewi", "budi@example.com"])
+    try_searches(outsiders, market.ids, ["dewi", "rina@example.com"])
     for outsider in outsiders {
       expect outsider.send(Server.reviews.of_party(market.ids.courier, :counted, "")).reviews.size
         == 1
@@ -122,12 +122,8 @@ test "a sale's maker, its courier and other members can't tell what a hidden ite
   set_time_limit(5m)
   two_worlds.run(play, worlds => {
     (market, dewi) = (open_market(), joined("dewi"))
-    rival = add_party(market.admin, :reseller, "Toko Rina")
-    outsiders = [
-      invited("nenek", party_id: market.ids.maker).0,
-      invited("budi", party_id: market.ids.courier).0,
-      invited("rina", party_id: rival).0,
-    ]
+    rival = add_party(market.admin, :reseller, "Toko Wati")
+    outsiders = [market.invite_agus(), market.invite_budi(), invited("wati", party_id: rival).0]
     _ = worlds.secretly_either(
       owner: market.admin,
       outsiders: outsiders,
@@ -160,7 +156,7 @@ test "only staff and a party's own people can tell that it has disputed a review
   set_time_limit(5m)
   two_worlds.run(play, worlds => {
     (market, dewi) = (open_market(), joined("dewi"))
-    (budi, _) = invited("budi", party_id: market.ids.courier)
+    budi = market.invite_budi()
     id = market.reviewed(dewi, 1)
 
     // Sari is sent the review with her sale, and Dewi with her purchase.
@@ -184,7 +180,7 @@ test "only staff and a party's own people can tell that it has disputed a review
 test "only staff can tell what an earlier ruling was, or who made any" with scenarios {
   set_time_limit(5m)
   two_worlds.run(play, worlds => {
-    (market, dewi, (ani, _)) = (open_market(), joined("dewi"), invited("ani", :staff))
+    (market, dewi, ani) = (open_market(), joined("dewi"), invite_ani())
     (id, lateness) = (market.reviewed(dewi, 1), charging_to(ani, [("Arrived late", :maker)]))
     outsiders = [copy market.sari, copy dewi]
     _ = worlds.secretly_either(

@@ -1,12 +1,12 @@
 // The owner's seven cases for disputes and rulings, each from start to finish.
 import tasks
 import test_tabs { BrowserTab, css }
-import server/scenarios { TestClient, wait }
+import server/scenarios { wait }
 import ./account { joined }
 import ./disputes
 import ./lookups { disputes_seen, first_reply, problem_named, whole_list }
 import ./main { play }
-import ./market { Market, for_all_three, open_market, retire, reviewing, ruling }
+import ./market { Market, for_all_three, invite_ani, open_market, retire, reviewing, ruling }
 import ./people { invited }
 import ./problems
 import ./ratings
@@ -15,9 +15,6 @@ import ./rulings
 import ./screens { note_field }
 
 with scenarios
-
-fn Market.agus(self) -> TestClient { invited("agus", party_id: @ids.maker).0 }
-fn Market.budi(self) -> TestClient { invited("budi", party_id: @ids.courier).0 }
 
 fn Market.page_of(self, party_id: Str) -> BrowserTab { @sari.open_tab("/partners/{party_id}") }
 
@@ -36,7 +33,7 @@ test "a late parcel that nobody ticked is charged to its courier, who disputes t
   set_time_limit(2m)
   play(() => {
     (market, dewi) = (open_market(), joined("dewi"))
-    budi = market.budi()
+    budi = market.invite_budi()
     for _ in 0..7 { _ = market.reviewed(dewi, 5) }
     id = market.reviewed(dewi, 1, comment: "Kurir telat seminggu")
     expect market.figures() == for_all_three("4.5 from 8, 0 kept off")
@@ -63,7 +60,7 @@ test "a late parcel that nobody ticked is charged to its courier, who disputes t
 
     board = dewi.send(Server.ratings.board())
     disputing = Server.disputes.add(id, market.ids.courier, "The road was flooded.")
-    agus = market.agus()
+    agus = market.invite_agus()
     for call in [disputing, Server.disputes.add(id, market.ids.maker, "Not ours.")] {
       expect agus.send(call) fails e and e.kind is :forbidden
     }
@@ -85,7 +82,7 @@ test "a late parcel that nobody ticked is charged to its courier, who disputes t
 test "a crushed parcel is charged to its maker, and the list stays as it was" with test_tabs {
   play(() => {
     (market, dewi, crushed) = (open_market(), joined("dewi"), "Parcel crushed or wet")
-    (agus, budi) = (market.agus(), market.budi())
+    (agus, budi) = (market.invite_agus(), market.invite_budi())
     id = market.reviewed(dewi, 2, [crushed])
     history = dewi.send(Server.problems.history(""))
     budi.send(Server.replies.add(id, market.ids.courier, "It came to us like that."))
@@ -138,7 +135,7 @@ test "a review is struck out with no dispute, and then brought back" with test_t
       expect whole_list(dewi, party_id, :counted).map(it => it.stars) == [3, 5]
     }
 
-    budi = market.budi()
+    budi = market.invite_budi()
     tab = budi.open_tab("/")
     tab.click("Ruled on")
     expect tab.texts(css(".ruling p")) == ["Receipt found"]
@@ -152,7 +149,7 @@ test "a review is struck out with no dispute, and then brought back" with test_t
 test "a second dispute stops an open form once, and one ruling answers both" with test_tabs {
   play(() => {
     market = open_market()
-    (id, budi) = (market.reviewed(joined("dewi"), 1), market.budi())
+    (id, budi) = (market.reviewed(joined("dewi"), 1), market.invite_budi())
     market.sari.send(Server.disputes.add(id, market.ids.reseller, "Not mine."))
     tab = market.admin.open_tab("/disputes")
     for target in ["Rule on this review", "Let it stand"] { tab.click(target) }
@@ -184,7 +181,7 @@ test "a second dispute stops an open form once, and one ruling answers both" wit
 test "of two rulings that are sent at the same moment, just one is saved" {
   set_time_limit(2m)
   play(() => {
-    (market, (ani, _)) = (open_market(), invited("ani", :staff))
+    (market, ani) = (open_market(), invite_ani())
     id = market.reviewed(joined("dewi"), 1)
     market.rule(id, :stand, "first")
     rivals = [

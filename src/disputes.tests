@@ -11,7 +11,7 @@ with scenarios
 test "each party reads its own dispute, which is open until the next ruling" {
   play(() => {
     (market, dewi) = (open_market(), joined("dewi"))
-    (budi, _) = invited("budi", party_id: market.ids.courier)
+    budi = market.invite_budi()
     (id, maker) = (market.reviewed(dewi, 1), market.ids.maker)
     figures = market.figures()
     market.sari.send(Server.disputes.add(id, market.ids.reseller, "Not mine."))
@@ -21,12 +21,10 @@ test "each party reads its own dispute, which is open until the next ruling" {
 
     expect market.figures() == figures
     expect disputes_seen(market.admin, maker) == [("Not mine.", false), ("Nor mine.", true)]
-    expect disputes_seen(invited("rina", party_id: market.ids.reseller).0, maker)
+    expect disputes_seen(invited("tini", party_id: market.ids.reseller).0, maker)
       == [("Not mine.", false)]
     expect disputes_seen(budi, maker) == [("Nor mine.", true)]
-    for outsider in [dewi, invited("agus", party_id: maker).0] {
-      expect disputes_seen(outsider, maker) == []
-    }
+    for outsider in [dewi, market.invite_agus()] { expect disputes_seen(outsider, maker) == [] }
 
     for outsider in [dewi, market.admin] {
       expect outsider.send(Server.disputes.add(id, maker, "Unfair.")) fails e
@@ -73,7 +71,7 @@ test "a courier disputes a review from its card, and sees when that's answered" 
     id = market.reviewed(dewi, 1, ["Arrived late"])
     expect not market.sari.open_tab("/sales/{id}").is_visible("Dispute")
 
-    tab = invited("budi", party_id: market.ids.courier).0.open_tab("/")
+    tab = market.invite_budi().open_tab("/")
     tab.click("Dispute")
     tab.type(reason_field, each(Text(" "), "é".repeat(601)))
     tab.click("Send the dispute")
@@ -95,7 +93,7 @@ test "a courier disputes a review from its card, and sees when that's answered" 
 test "staff see each waiting review once, longest waiting first, ten at a time" with test_tabs {
   play(() => {
     (market, dewi) = (open_market(), joined("dewi"))
-    (budi, _) = invited("budi", party_id: market.ids.courier)
+    budi = market.invite_budi()
     ids = List.filled_by(13, i => market.reviewed(dewi, 1, item: "Jar {i}"))
     (tab, items, count) = (market.admin.open_tab("/disputes"), css(".review h3"), css(".nav-count"))
     expect tab.is_visible("No review is waiting.") and tab.count(count) == 0

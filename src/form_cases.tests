@@ -6,9 +6,10 @@ import ./disputes
 import ./lookups { disputes_seen, first_reply, problem_named }
 import ./main { play }
 import ./market {
-  Market, add_party, for_kilat_alone, move_problem, open_market, placing, retire, ruling, unrated,
+  Market, add_party, for_kilat_alone, invite_ani, move_problem, open_market, retire, ruling,
+  unrated,
 }
-import ./people { id_of, invited }
+import ./people { invited }
 import ./replies
 import ./sales
 import ./screens { is_quoted, note_field, refusals, type_sale }
@@ -91,14 +92,14 @@ const has_moved_on = "Another ruling or dispute has come. Read it, and then send
 
 test "a striking out that comes while the admin hides the comment stops her ruling once" {
   play(() => {
-    (market, (agus, _)) = (open_market(), invited("agus", :staff))
+    (market, ani) = (open_market(), invite_ani())
     id = market.reviewed(joined("dewi"), 1, ["Arrived late"], "Nine days.")
     tab = market.admin.open_tab("/reviews/{id}")
     for target in ["Charge it afresh", "Stale or expired"] { tab.click(target) }
     tab.type(note_field, "Stale too")
     tab.set_network(:late_request(2s))
     tab.click("Hide this comment")
-    agus.send(ruling(agus, id, :strike, "Not a real sale"))
+    ani.send(ruling(ani, id, :strike, "Not a real sale"))
     wait(10s)
     tab.set_network(:ok)
     tab.click("Send the ruling")
@@ -117,7 +118,7 @@ test "a dispute stops a ruling once, though the admin has removed a reply since"
   set_time_limit(2m)
   play(() => {
     market = open_market()
-    (budi, _) = invited("budi", party_id: market.ids.courier)
+    budi = market.invite_budi()
     id = market.reviewed(joined("dewi"), 1, ["Arrived late"])
     budi.send(Server.replies.add(id, market.ids.courier, "Sorry."))
     tab = market.admin.open_tab("/reviews/{id}")
@@ -134,17 +135,17 @@ test "a dispute stops a ruling once, though the admin has removed a reply since"
   })
 }
 
-test "a striking out that comes while Agus is signed out stops his ruling" {
+test "a striking out that comes while Ani is signed out stops her ruling" {
   play(() => {
-    (market, (agus, _)) = (open_market(), invited("agus", :staff))
+    (market, ani) = (open_market(), invite_ani())
     id = market.reviewed(joined("dewi"), 1)
-    tab = agus.open_tab("/reviews/{id}")
+    tab = ani.open_tab("/reviews/{id}")
     for target in ["Charge it afresh", "Arrived late"] { tab.click(target) }
     tab.type(note_field, "It was late.")
-    end_sessions("agus")
+    end_sessions("ani")
     wait(5s)
     market.rule(id, :strike)
-    sign_in_by_form(tab, "agus", "a-password")
+    sign_in_by_form(tab, "ani", "a-password")
     wait(2s)
     tab.click("Send the ruling")
     expect refusals(tab) == [has_moved_on] and market.figures() == unrated
@@ -153,16 +154,16 @@ test "a striking out that comes while Agus is signed out stops his ruling" {
 
 test "a ticked problem keeps its party when a colleague moves it on the list" {
   play(() => {
-    (market, (agus, _), crushed) = (open_market(), invited("agus", :staff), "Parcel crushed or wet")
+    (market, ani, crushed) = (open_market(), invite_ani(), "Parcel crushed or wet")
     tab = market.admin.open_tab("/reviews/{market.reviewed(joined("dewi"), 1)}")
     for target in ["Charge it afresh", crushed] { tab.click(target) }
     tab.type(note_field, "The courier crushed it.")
-    move_problem(agus, crushed, :maker)
+    move_problem(ani, crushed, :maker)
     wait(5s)
     expect tab.value("Who is charged with “{crushed}”") == "courier"
     tab.click("Send the ruling")
     expect market.figures() == for_kilat_alone
-      and problem_named(agus, crushed).details.charged_to is :maker
+      and problem_named(ani, crushed).details.charged_to is :maker
   })
 }
 
@@ -210,12 +211,12 @@ const has_left = "You no longer work for the partner that this form names, so no
 test "Budi's dispute or reply for Kilat isn't saved once he works for Dapur Nenek" {
   play(() => {
     (market, dewi, opener) = (open_market(), joined("dewi"), each("Dispute", "Reply"))
-    (budi, budi_id) = invited("budi", party_id: market.ids.courier)
+    budi = market.invite_budi()
     id = market.reviewed(dewi, 1)
     tab = budi.open_tab("/partners/{market.ids.courier}")
     tab.click(opener)
     tab.type(css("textarea"), "Dapur packs badly")
-    _ = market.admin.send(placing(budi_id, market.ids.courier, market.ids.maker))
+    market.move_worker("budi", market.ids.courier, market.ids.maker)
     for _ in 0..2 {
       wait(3s)
       tab.click(css(".review form .primary"))
@@ -240,10 +241,10 @@ test "Budi's dispute or reply for Kilat isn't saved once he works for Dapur Nene
 test "Sari's sale isn't recorded once she works for another reseller, but her next is" {
   play(() => {
     market = open_market()
-    (shop, other) = (market.ids.reseller, add_party(market.admin, :reseller, "Toko Rina", "Garut"))
+    (shop, other) = (market.ids.reseller, add_party(market.admin, :reseller, "Toko Wati", "Garut"))
     (tab, since) = (market.sari.open_tab("/sales/new"), checkpoint())
     type_sale(tab)
-    _ = market.admin.send(placing(id_of(market.admin, "sari"), shop, other))
+    market.move_worker("sari", shop, other)
     wait(3s)
     tab.click("Record the sale")
     wait(1m)
@@ -253,7 +254,7 @@ test "Sari's sale isn't recorded once she works for another reseller, but her ne
     expect tab.texts(css("form .party-chip")) == ["Warung Sari"]
 
     for target in ["Cancel", "Record a sale"] { tab.click(target) }
-    expect tab.texts(css("form .party-chip")) == ["Toko Rina, Garut"]
+    expect tab.texts(css("form .party-chip")) == ["Toko Wati, Garut"]
     type_sale(tab)
     tab.click("Record the sale")
     expect market.admin.send(Server.sales.ledger(other)).sales.size == 1
@@ -269,7 +270,7 @@ test "if a move takes her form away, Sari is told why, and her words are quoted"
     if is_sale { type_sale(tab) } else { tab.click("Dispute") }
     if not is_sale { tab.type(css("textarea"), "The Sambal was fine.") }
     workplace: Text? = each(none, some(market.ids.maker))
-    _ = market.admin.send(placing(id_of(market.admin, "sari"), market.ids.reseller, workplace))
+    market.move_worker("sari", market.ids.reseller, workplace)
     wait(1m)
     expect tab.count(css("form")) == 0 and is_quoted(tab, "Sambal")
     expect tab.is_visible(
@@ -281,20 +282,18 @@ test "if a move takes her form away, Sari is told why, and her words are quoted"
 test "a sale that Sari typed for one reseller doesn't come back in another's form" {
   play(() => {
     market = open_market()
-    other = add_party(market.admin, :reseller, "Toko Rina")
+    other = add_party(market.admin, :reseller, "Toko Wati")
     tab = market.sari.open_tab("/sales/new")
     tab.type("What was sold", "Sambal")
     tab.click("Ratings")
     is_moved = each(true, false)
-    if is_moved {
-      _ = market.admin.send(placing(id_of(market.admin, "sari"), market.ids.reseller, other))
-    }
+    if is_moved { market.move_worker("sari", market.ids.reseller, other) }
 
     wait(each(0s, 3s))
     tab.back()
     wait(3s)
     expect tab.texts(css("form .party-chip"))
-      == [if is_moved { "Toko Rina" } else { "Warung Sari" }]
+      == [if is_moved { "Toko Wati" } else { "Warung Sari" }]
     expect tab.value("What was sold") == if is_moved { "" } else { "Sambal" }
     expect is_quoted(tab, "Sambal") == is_moved
   })

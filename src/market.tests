@@ -1,4 +1,10 @@
-// The small market that most scenes start from.
+// The small market that most scenes start from, and what people do in it. In a market, each name
+// always has the same part:
+// - Dapur Nenek is the maker, and Agus works for it.
+// - Warung Sari is the reseller, and Sari and Tini work for it. Wati works for its rival, Toko
+//   Wati.
+// - Kilat is the courier, and Budi and Joko work for it.
+// - Dewi and Rina are buyers, Ani is staff, and Bo is a member with no part in anything.
 import calls { Edit, ExportCall, Seen }
 import email { Email }
 import server/scenarios { TestClient }
@@ -8,7 +14,7 @@ import ../share/wording { Label, Wording }
 import ./account { signed_in }
 import ./lookups { problem_named }
 import ./parties { PartyDetails }
-import ./people { invited }
+import ./people { id_of, invited }
 import ./problems { Problem, ProblemDetails }
 import ./purchases { NewReview }
 import ./ratings
@@ -16,7 +22,6 @@ import ./rulings { Charge, Decision, Note }
 import ./sales { NewSale }
 import ./state { Comment, Item, Name, Town }
 
-// Sari works for the reseller.
 pub data Market { admin: TestClient, sari: TestClient, ids: Trio<Text> }
 
 // Adds the usual problems, and one party of each kind.
@@ -36,9 +41,17 @@ pub fn add_party(staff: TestClient, kind: PartyKind, name: Name, town: Town = ""
   staff.send(Server.parties.add(kind, PartyDetails { name, town }))
 }
 
+pub fn Market.invite_agus(self) -> TestClient { invited("agus", party_id: @ids.maker).0 }
+pub fn Market.invite_budi(self) -> TestClient { invited("budi", party_id: @ids.courier).0 }
+pub fn invite_ani() -> TestClient { invited("ani", :staff).0 }
+
 // Returns the call that moves an account from one party to another.
 pub fn placing(id: Str, was: Text?, party_id: Text?) -> ExportCall<Text?> {
   Server.people.set_workplace(id, Edit<Text?>.of(was, party_id))
+}
+
+pub fn Market.move_worker(self, name: Str, was: Text?, party_id: Text?) {
+  _ = @admin.send(placing(id_of(@admin, name), was, party_id))
 }
 
 pub fn new_sale(ids: Trio<Text>, buyer: Name, item: Item = "Sambal") -> NewSale {

@@ -76,7 +76,7 @@ test "if two colleagues dispute just as staff rule, no dispute is doubled or ans
       (market.admin, ruling(market.admin, id, :stand)),
       (market.sari, Server.disputes.add(id, market.ids.reseller, "Not mine.")),
       (
-        invited("rina", party_id: market.ids.reseller).0,
+        invited("tini", party_id: market.ids.reseller).0,
         Server.disputes.add(id, market.ids.reseller, "Not ours."),
       ),
     ]
@@ -94,7 +94,7 @@ test "if staff move Sari just as she writes, nothing is saved in her new shop's 
   set_time_limit(2m)
   play(() => {
     market = open_market()
-    (shop, other) = (market.ids.reseller, add_party(market.admin, :reseller, "Toko Rina"))
+    (shop, other) = (market.ids.reseller, add_party(market.admin, :reseller, "Toko Wati"))
     moving = placing(id_of(market.admin, "sari"), shop, other)
     recording = Server.sales.record(new_sale(market.ids, "dewi"))
     simulate(only: [], () => {

@@ -8,7 +8,7 @@ import ../share/wording { Wording }
 import ./account { end_sessions, joined }
 import ./disputes
 import ./main { play }
-import ./market { Market, charging_to, open_market, retire, ruling }
+import ./market { Market, charging_to, invite_ani, open_market, retire, ruling }
 import ./people { invited }
 import ./problems { Problem, ProblemDetails }
 import ./replies
@@ -189,24 +189,24 @@ test "a review comes back whole or blank, and is stopped once by any change to t
 type News = struck_out | let_stand | charged(Fault, PartyKind) | disputed(PartyKind)
 
 // One review, its three parties' workers, and a colleague of the admin's.
-data Office { market: Market, id: Text, agus: TestClient, workers: List<TestClient> }
+data Office { market: Market, id: Text, ani: TestClient, workers: List<TestClient> }
 
 fn open_office() -> Office {
   market = open_market()
   id = market.reviewed(joined("dewi"), 1, ["Arrived late"], "Nine days.")
   workers = PartyKind.all.map(kind => invited(kind.name, party_id: market.ids.of(kind)).0)
   workers[Int(PartyKind.courier)].send(Server.replies.add(id, market.ids.courier, "Sorry."))
-  Office { market, id, agus: invited("agus", :staff).0, workers }
+  Office { market, id, ani: invite_ani(), workers }
 }
 
 // Returns false if it's refused, as a second dispute is.
 fn Office.bring(self, news: News?) -> Bool {
   (sender, call) = match news else return false {
-    :struck_out => (@agus, ruling(@agus, @id, :strike))
-    :let_stand => (@agus, ruling(@agus, @id, :stand))
+    :struck_out => (@ani, ruling(@ani, @id, :strike))
+    :let_stand => (@ani, ruling(@ani, @id, :stand))
     :charged(fault, kind) => (
-      @agus,
-      ruling(@agus, @id, charging_to(@agus, [(fault.now(@agus).details.wording.english, kind)])),
+      @ani,
+      ruling(@ani, @id, charging_to(@ani, [(fault.now(@ani).details.wording.english, kind)])),
     )
     :disputed(kind) =>
       (@workers[Int(kind)], Server.disputes.add(@id, @market.ids.of(kind), "Not ours."))
@@ -216,7 +216,7 @@ fn Office.bring(self, news: News?) -> Bool {
 }
 
 fn Office.has_note(self, note: Str) -> Bool {
-  @agus.send(Server.rulings.case(@id)).rulings.any(it => it.ruling.note == note)
+  @ani.send(Server.rulings.case(@id)).rulings.any(it => it.ruling.note == note)
 }
 
 type StaffStep =
@@ -240,7 +240,7 @@ fn verdict_box(verdict: Verdict) -> Text { css("[name=verdict][value={verdict.na
 
 // Finds a control in this problem's row, in either language, if the form has that row.
 fn Office.control(self, tab: BrowserTab, fault: Fault, tag: Str) -> Text? {
-  Wording { english, indonesian } = fault.now(@agus).details.wording
+  Wording { english, indonesian } = fault.now(@ani).details.wording
   labels = tab.texts(css(".choice label"))
   at = try labels.find_where(it => it.starts_with(english) or it.starts_with(indonesian))
   css(".choice:nth-of-type({at + 1}) {tag}")
@@ -248,7 +248,7 @@ fn Office.control(self, tab: BrowserTab, fault: Fault, tag: Str) -> Text? {
 
 // Returns the party that's now charged with this problem, if there is one.
 fn Office.present_party(self, fault: Fault) -> PartyKind? {
-  (review, id) = (@agus.send(Server.rulings.case(@id)).review, fault.now(@agus).id)
+  (review, id) = (@ani.send(Server.rulings.case(@id)).review, fault.now(@ani).id)
   charges = if review.ruling is some(latest) { latest.charges else [] } else { review.complaints }
   charges.first_where(it => it.problem_id == id)?.charged_to
 }
@@ -289,7 +289,7 @@ test "a ruling keeps what she chose, and is stopped once by any other ruling or 
         :tick(fault) => if office.control(tab, fault, "input") is some(box) {
           tab.click(box)
           chosen.parties[Int(fault)] = if chosen.parties[Int(fault)] is none {
-            office.present_party(fault) else fault.now(office.agus).details.charged_to
+            office.present_party(fault) else fault.now(office.ani).details.charged_to
           } else {
             none
           }
@@ -299,11 +299,11 @@ test "a ruling keeps what she chose, and is stopped once by any other ruling or 
           tab.type(select, kind.name)
           chosen.parties[Int(fault)] = kind
         }
-        :change_list(change) => change.make(office.agus)
+        :change_list(change) => change.make(office.ani)
         :come(news) => is_news = office.bring(news)
         :leave(absence, change, news) => {
           absence.take_place(tab, () => {
-            if change is some(made) { made.make(office.agus) }
+            if change is some(made) { made.make(office.ani) }
             if office.bring(news) { has_news = true }
           })
 
@@ -341,11 +341,11 @@ test "a ruling keeps what she chose, and is stopped once by any other ruling or 
 
     // rulings.tests has what happens if a problem that she ticked is still retired.
     for fault in Fault.all {
-      if fault.now(office.agus).is_retired { ListChange.retire(fault).make(office.agus) }
+      if fault.now(office.ani).is_retired { ListChange.retire(fault).make(office.ani) }
     }
 
     press_send(tab)
-    saved = office.agus.send(Server.rulings.case(office.id)).review.ruling
+    saved = office.ani.send(Server.rulings.case(office.id)).review.ruling
     expect saved?.verdict == chosen.verdict and saved?.note == chosen.note
     if chosen.verdict is :charge {
       expect Fault.all.map(it => office.present_party(it)) == chosen.parties

@@ -38,10 +38,10 @@ test "a doubled space, or a town that's typed in the name, doesn't make a twin" 
 
 test "a member can't add a partner" with scenarios, test_tabs {
   play(() => {
-    ann = joined("ann")
-    expect not ann.open_tab("/ratings").is_visible("Add a partner")
-    adding = Server.parties.add(:maker, PartyDetails { name: "Ann's", town: "" })
-    expect ann.send(adding) fails e and e.kind is :forbidden
+    bo = joined("bo")
+    expect not bo.open_tab("/ratings").is_visible("Add a partner")
+    adding = Server.parties.add(:maker, PartyDetails { name: "Bo's", town: "" })
+    expect bo.send(adding) fails e and e.kind is :forbidden
   })
 }
 

@@ -7,8 +7,8 @@ import ./account { joined, signed_in }
 import ./disputes
 import ./earlier_data { play_with_joko }
 import ./main { play }
-import ./market { Market, add_party, new_sale, open_market, placing, reviewing, start_history }
-import ./people { id_of, invited }
+import ./market { Market, add_party, new_sale, open_market, reviewing, start_history }
+import ./people { invited }
 import ./problems { ProblemDetails }
 import ./replies
 import ./reviews
@@ -68,7 +68,7 @@ test "every screen fits a phone when all that people type is as long as it may b
     (reviewed, waiting) =
       (sari.send(Server.sales.record(sale)), sari.send(Server.sales.record(sale)))
     dewi.send(reviewing(dewi, reviewed, 1, [label], words))
-    invited("joko", party_id: ids.courier).0.send(Server.replies.add(reviewed, ids.courier, words))
+    market.invite_budi().send(Server.replies.add(reviewed, ids.courier, words))
 
     expect too_wide(dewi, ["/purchases", "/purchases/{reviewed}", "/purchases/{waiting}"])
         + too_wide(sari, ["/sales", "/sales/new", "/sales/{reviewed}", "/sales/{waiting}"])
@@ -141,20 +141,19 @@ test "a form that names its party, the news of a move and a quoted draft fit in 
     (market, dewi, language) = (open_market(), joined("dewi"), each("en", "id"))
     (name, words) = ("W".repeat(100), "W".repeat(600))
     shop = add_party(market.admin, :reseller, name, name)
-    sari_id = id_of(market.admin, "sari")
-    _ = market.admin.send(placing(sari_id, market.ids.reseller, shop))
+    market.move_worker("sari", market.ids.reseller, shop)
     moved = Market { ..market, ids: Trio { ..market.ids, reseller: shop } }
 
     _ = moved.reviewed(dewi, 1)
     tab = moved.sari.open_tab("/partners/{shop}?lang={language}")
     tab.resize(360, 740)
     tab.click(css(".review button:last-child"))
-    _ = moved.admin.send(placing(sari_id, shop, none))
+    moved.move_worker("sari", shop, none)
     expect test_tabs.becomes_true(5s, () => tab.count(css(".moved")) == 1)
     expect not tab.overflows_horizontally(css("html"))
     expect not tab.overflows_horizontally(css(".moved"))
 
-    _ = moved.admin.send(placing(sari_id, none, shop))
+    moved.move_worker("sari", none, shop)
     phone = dewi.open_tab("/purchases/{moved.sell("dewi")}?lang={language}")
     phone.resize(360, 740)
     phone.type(css("textarea"), words)

@@ -9,12 +9,12 @@ with scenarios
 
 test "only staff change the list" {
   play(() => {
-    (admin, ann) = (signed_in("admin"), joined("ann"))
-    expect ann.send(Server.problems.add_usual()) fails e and e.kind is :forbidden
+    (admin, bo) = (signed_in("admin"), joined("bo"))
+    expect bo.send(Server.problems.add_usual()) fails e and e.kind is :forbidden
     admin.send(Server.problems.add_usual())
-    expect move_problem(ann, "Arrived late", :maker) fails e and e.kind is :forbidden
-    expect retire(ann, "Arrived late") fails e and e.kind is :forbidden
-    expect ann.send(Server.problems.add(problem_named(ann, "Arrived late").details)) fails e
+    expect move_problem(bo, "Arrived late", :maker) fails e and e.kind is :forbidden
+    expect retire(bo, "Arrived late") fails e and e.kind is :forbidden
+    expect bo.send(Server.problems.add(problem_named(bo, "Arrived late").details)) fails e
       and e.kind is :forbidden
   })
 }
@@ -79,7 +79,7 @@ test "the history has each change, newest first, and no save that changed nothin
     admin.send(Server.problems.add_usual())
     for _ in 0..2 { move_problem(admin, "Arrived late", :maker) }
     for is_retired in [true, false] { retire(admin, "Arrived late", is_retired) }
-    entries = joined("ann").send(Server.problems.history("")).entries
+    entries = joined("bo").send(Server.problems.history("")).entries
     expect entries.all(entry => entry.staff_name == "Admin")
     events = entries.flat_map(entry => entry.events)
     expect events.size == 12 and events[..4] == [Event.restored, :retired, :moved(:courier), :added]
@@ -89,11 +89,11 @@ test "the history has each change, newest first, and no save that changed nothin
 test "the history's pages have each change once, even if staff make more between them" {
   set_time_limit(2m)
   play(() => {
-    (admin, ann, size) = (signed_in("admin"), joined("ann"), each(29, 30, 31, 60))
+    (admin, bo, size) = (signed_in("admin"), joined("bo"), each(29, 30, 31, 60))
     start_history(admin, size - 2)
     var ids = List<Text>(), cursor: Text? = "", turns = 0
     while cursor is some(after) {
-      page = ann.send(Server.problems.history(after))
+      page = bo.send(Server.problems.history(after))
       expect page.entries.size == min(30, size - ids.size)
       ids.extend(page.entries.map(it => copy it.id))
       cursor = page.next
@@ -115,7 +115,7 @@ test "a member reads 65 changes as 30, 30 and 5, back to the move and the adding
     all = List.filled_by(63, i => Text("“Late {62 - i}” was reworded as “Late {63 - i}”."))
       + ["“Late 0” moved from Courier to Maker.", "“Late 0” was added under Courier."]
 
-    (tab, lines) = (joined("ann").open_tab("/problems"), css(".history li p"))
+    (tab, lines) = (joined("bo").open_tab("/problems"), css(".history li p"))
     expect tab.texts(lines) == all[..30] and not tab.is_visible("Newest changes")
     tab.click("Older changes")
     expect tab.texts(lines) == all[30..60] and tab.is_focused(css("h2", text: "Earlier changes"))
@@ -157,7 +157,7 @@ test "staff start the list, and then add, move and retire a problem" with test_t
 test "a member reads the list, and is offered no way to change it" with test_tabs {
   play(() => {
     signed_in("admin").send(Server.problems.add_usual())
-    tab = joined("ann").open_tab("/problems")
+    tab = joined("bo").open_tab("/problems")
     expect tab.texts(css("section.kind-maker li p"))
       == ["Poor quality or faulty", "Stale or expired", "Not like the catalog"]
     expect tab.count(css("main button")) == 0
@@ -173,7 +173,7 @@ test "a problem that's reworded as it's moved can still be followed in the histo
     change = Edit.of(late.details, ProblemDetails { wording, charged_to: :reseller })
     _ = admin.send(Server.problems.update(late.id, change))
 
-    expect joined("sari").open_tab("/problems").texts(css(".history li:first-child p")) == [
+    expect joined("bo").open_tab("/problems").texts(css(".history li:first-child p")) == [
       "“Arrived late” was reworded as “Kept me waiting”.",
       "“Kept me waiting” moved from Courier to Reseller.",
     ]
@@ -195,7 +195,7 @@ test "the history gives the old and new value of all that an edit changed, and o
     became = ProblemDetails { wording, charged_to: each(:courier, :maker) }
     _ = admin.send(Server.problems.update(problem_named(admin, "Late").id, Edit.of(was, became)))
 
-    tab = joined("sari").open_tab("/problems")
+    tab = joined("bo").open_tab("/problems")
     expect tab.count(css(".history li")) == if became == was { 1 } else { 2 }
     for (is_changed, old_value, new_value) in [
       (wording.english != "Late", "Late", "Slow"),

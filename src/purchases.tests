@@ -4,7 +4,6 @@ import ../share/party_kinds { PartyKind }
 import ./account { joined }
 import ./main { play }
 import ./market { move_problem, open_market, retire, reviewing }
-import ./people { invited }
 
 with scenarios
 
@@ -31,10 +30,10 @@ test "only the named buyer reviews, once, even if she joins later and spells her
   play(() => {
     market = open_market()
     id = market.sell("dewi")
-    (dewi, budi) = (joined("DEWI"), joined("budi"))
+    (dewi, rina) = (joined("DEWI"), joined("rina"))
     call = reviewing(dewi, id, 5)
     expect anonymous().send(call) fails e and e.kind is :signed_out
-    for other in [budi, market.sari, market.admin] {
+    for other in [rina, market.sari, market.admin] {
       expect other.send(call) fails e and e.message.starts_with("That purchase isn't in your name.")
       expect other.send(Server.purchases.mine()).is_empty()
     }
@@ -49,8 +48,8 @@ test "only the named buyer reviews, once, even if she joins later and spells her
 test "a courier's own driver can't review a parcel that it delivered to him" {
   play(() => {
     market = open_market()
-    (joko, _) = invited("joko", party_id: market.ids.courier)
-    expect joko.send(reviewing(joko, market.sell("joko"), 5)) fails e
+    budi = market.invite_budi()
+    expect budi.send(reviewing(budi, market.sell("budi"), 5)) fails e
       and e.message.starts_with("You work for one")
   })
 }

@@ -227,7 +227,7 @@ test "the board has each kind's ratings, with the unrated last, and adds up the 
   play(() => {
     market = busy_market()
     _ = add_party(market.admin, :courier, "Andalan")
-    tab = joined("budi").open_tab("/ratings")
+    tab = joined("bo").open_tab("/ratings")
     expect tab.texts(css(".legend strong")) == ["3 stars", "1 star", "10 stars"]
     expect tab.attribute(css(".band .kind-courier"), "style")?.contains("71%") == true
     cells = css("tbody th, tbody td")

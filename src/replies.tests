@@ -4,14 +4,13 @@ import ./account { joined }
 import ./lookups { first_reply }
 import ./main { play }
 import ./market { open_market }
-import ./people { invited }
 
 with scenarios
 
 test "only a party that received the stars replies, and only once" {
   play(() => {
     (market, dewi) = (open_market(), joined("dewi"))
-    (joko, _) = invited("joko", party_id: market.ids.courier)
+    budi = market.invite_budi()
     id = market.reviewed(dewi, 1, ["Arrived late"])
     expect market.sari.send(Server.replies.add(id, market.ids.reseller, "Sorry.")) fails e
       and e.kind is :forbidden
@@ -20,8 +19,8 @@ test "only a party that received the stars replies, and only once" {
       expect other.send(replying) fails e and e.kind is :forbidden
     }
 
-    joko.send(replying)
-    expect joko.send(replying) fails e and e.message == "You or a colleague have already replied."
+    budi.send(replying)
+    expect budi.send(replying) fails e and e.message == "You or a colleague have already replied."
   })
 }
 
@@ -31,7 +30,7 @@ test "a reply is removed only by its party or by staff, and only as they saw it"
     id = market.reviewed(dewi, 3)
     market.sari.send(Server.replies.add(id, market.ids.reseller, "Nonsense!"))
     removing = Server.replies.remove(Seen.of(first_reply(dewi, id) else panic("it was added")))
-    for other in [dewi, invited("joko", party_id: market.ids.courier).0] {
+    for other in [dewi, market.invite_budi()] {
       expect other.send(removing) fails e and e.kind is :forbidden
     }
 
@@ -48,7 +47,7 @@ test "a courier answers a complaint, the buyer reads it, and he takes it back" w
     id = market.reviewed(dewi, 1, ["Arrived late"])
     expect not market.sari.open_tab("/sales/{id}").is_visible("Reply")
 
-    tab = invited("joko", party_id: market.ids.courier).0.open_tab("/")
+    tab = market.invite_budi().open_tab("/")
     tab.click("Reply")
     tab.type("Your reply, which every member can read", "The road was flooded.")
     tab.click("Send the reply")

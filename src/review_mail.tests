@@ -45,12 +45,12 @@ test "a buyer who reviews before her mail has gone isn't asked again" {
     (market, dewi) = (open_market(), joined("dewi"))
     start(["MAIL_FROM=broken"])
     since = checkpoint()
-    _ = (market.reviewed(dewi, 5), market.sell("budi"))
+    _ = (market.reviewed(dewi, 5), market.sell("rina"))
 
     start(["MAIL_FROM=app@example.com"])
     wait(1m)
     expect since.outgoing_calls("MAIL").size == 1
-    expect since.outgoing_calls("MAIL budi@example.com").size == 1
+    expect since.outgoing_calls("MAIL rina@example.com").size == 1
   })
 }
 

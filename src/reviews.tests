@@ -6,7 +6,6 @@ import ./account { joined }
 import ./lookups { problem_named, whole_list }
 import ./main { play }
 import ./market { open_market, reviewing }
-import ./people { invited }
 import ./problems { ProblemDetails }
 import ./ratings
 
@@ -96,7 +95,7 @@ const item_is_hidden = "Staff have hidden this item."
 test "staff hide a review's item from the courier, and then show it again" with test_tabs {
   play(() => {
     (market, dewi) = (open_market(), joined("dewi"))
-    (budi, _) = invited("budi", party_id: market.ids.courier)
+    budi = market.invite_budi()
     id = market.reviewed(dewi, 2, comment: "Remuk", item: keripik)
     board = budi.send(Server.ratings.board())
     office = market.admin.open_tab("/partners/{market.ids.maker}")

@@ -2,7 +2,9 @@ import test_tabs { BrowserTab, css }
 import server/scenarios { move_clock, wait }
 import ./account { joined }
 import ./main { play }
-import ./market { charging_to, move_problem, open_market, retire, reviewing, ruling, unrated }
+import ./market {
+  charging_to, invite_ani, move_problem, open_market, retire, reviewing, ruling, unrated,
+}
 import ./people { invited }
 import ./replies
 import ./sales
@@ -173,7 +175,7 @@ fn previewed(tab: BrowserTab) -> List<Text> { tab.texts(css(".preview li:has(.ra
 test "the form starts from the present charges, and shows who would receive the stars"
     with test_tabs {
   play(() => {
-    (market, (ani, _)) = (open_market(), invited("ani", :staff))
+    (market, ani) = (open_market(), invite_ani())
     _ = market.reviewed(joined("dewi"), 2, ["Parcel crushed or wet"])
     expect not market.sari.open_tab("/partners/{market.ids.courier}")
       .is_visible("Rule on this review")
@@ -249,7 +251,7 @@ test "a problem that's retired after it was ticked in the form is refused, and c
 
 test "if another ruling has come, the form shows it and keeps the note" with test_tabs {
   play(() => {
-    (market, (ani, _)) = (open_market(), invited("ani", :staff))
+    (market, ani) = (open_market(), invite_ani())
     id = market.reviewed(joined("dewi"), 2)
     market.rule(id, :stand, "An old one")
     tab = ani.open_tab("/reviews/{id}")

@@ -11,14 +11,14 @@ with scenarios
 test "only someone who works for a reseller records a sale" {
   play(() => {
     market = open_market()
-    (joko, _) = invited("joko", party_id: market.ids.courier)
-    for outsider in [joined("dewi"), joko, market.admin] {
-      expect outsider.send(Server.sales.record(new_sale(market.ids, "budi"))) fails e
+    budi = market.invite_budi()
+    for outsider in [joined("dewi"), budi, market.admin] {
+      expect outsider.send(Server.sales.record(new_sale(market.ids, "rina"))) fails e
         and e.message.starts_with("You no longer work for the partner")
     }
 
-    own_name = new_sale(Trio { ..market.ids, reseller: market.ids.courier }, "budi")
-    expect joko.send(Server.sales.record(own_name)) fails e
+    own_name = new_sale(Trio { ..market.ids, reseller: market.ids.courier }, "rina")
+    expect budi.send(Server.sales.record(own_name)) fails e
       and e.message == "Only a reseller can record a sale."
   })
 }
@@ -43,11 +43,11 @@ test "a reseller can't sell to herself or to a colleague" {
     market = open_market()
     _ = invited("tini", party_id: market.ids.reseller)
 
-    // Wati hasn't accepted yet.
+    // Yuni hasn't accepted yet.
     market.admin.send(
-      Server.people.invite("Wati", "wati@example.com", :member, market.ids.reseller)
+      Server.people.invite("Yuni", "yuni@example.com", :member, market.ids.reseller)
     )
-    for buyer in ["sari", "SARI", "tini", "wati"] {
+    for buyer in ["sari", "SARI", "tini", "yuni"] {
       expect market.sell(buyer) fails e and e.message.starts_with("The buyer can't be you")
     }
   })
@@ -62,11 +62,8 @@ test "a sale's buyer is shown to its reseller and the staff, and not to its make
       expect insider.send(Server.sales.ledger(market.ids.reseller)).sales.size == 1
     }
 
-    rival = add_party(market.admin, :reseller, "Toko Rina")
-    for outsider in [
-      invited("rina", party_id: rival).0,
-      invited("nenek", party_id: market.ids.maker).0,
-    ] {
+    rival = add_party(market.admin, :reseller, "Toko Wati")
+    for outsider in [invited("wati", party_id: rival).0, market.invite_agus()] {
       expect outsider.send(Server.sales.one(id)) fails e and e.kind is :not_found
       expect outsider.send(Server.sales.ledger(market.ids.reseller)) fails e
         and e.kind is :forbidden
@@ -78,7 +75,7 @@ test "a reseller can't cancel a reviewed sale, or one that's 15 minutes old, and
   play(() => {
     (market, dewi) = (open_market(), joined("dewi"))
     (reviewed, first, second) = (market.reviewed(dewi, 1), market.sell("dewi"), market.sell("dewi"))
-    expect joined("budi").send(Server.sales.cancel(first)) fails e and e.kind is :not_found
+    expect joined("rina").send(Server.sales.cancel(first)) fails e and e.kind is :not_found
     for anyone in [market.sari, market.admin, dewi] {
       expect anyone.send(Server.sales.cancel(reviewed)) fails e
         and e.message.starts_with("This sale has been reviewed")
@@ -152,7 +149,7 @@ test "a reseller records a sale, and finds it first in her list" with test_tabs 
     market = open_market()
     tab = market.sari.open_tab("/sales")
     expect tab.is_visible("No sales have been recorded yet.")
-    _ = market.sell("budi", "Coffee")
+    _ = market.sell("rina", "Coffee")
 
     tab.click("Record a sale")
     type_sale(tab, buyer_email: "sari@example.com")

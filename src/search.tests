@@ -5,7 +5,7 @@ import ./account { joined }
 import ./disputes
 import ./lookups { all_matches, first_reply, whole_list }
 import ./main { play }
-import ./market { Market, open_market, placing, reviewing }
+import ./market { Market, invite_ani, open_market, reviewing }
 import ./people { invited }
 import ./replies
 import ./reviews { PartyList, Search }
@@ -166,7 +166,7 @@ test "any part of a word is found, however either was typed" (
 test "each person finds just the words that they may read" {
   play(() => {
     (market, dewi) = (open_market(), joined("dewi"))
-    (budi, _) = invited("budi", party_id: market.ids.courier)
+    budi = market.invite_budi()
     id = market.reviewed(dewi, 1, comment: "Kasar", item: "Melati")
     budi.send(Server.replies.add(id, market.ids.courier, "Maaf"))
     budi.send(Server.disputes.add(id, market.ids.courier, "Banjir"))
@@ -177,11 +177,11 @@ test "each person finds just the words that they may read" {
 
     words: [Search] = ["melati", "kasar", "maaf", "banjir", "fitnah", "pertama", "kedua", "ketiga"]
     for (member, readable) in [
-      (invited("ani", :staff).0, "melati kasar maaf banjir fitnah pertama kedua ketiga"),
+      (invite_ani(), "melati kasar maaf banjir fitnah pertama kedua ketiga"),
       (copy market.sari, "melati maaf fitnah ketiga"),
       (copy dewi, "melati maaf ketiga"),
       (copy budi, "maaf banjir ketiga"),
-      (invited("agus", party_id: market.ids.maker).0, "maaf ketiga"),
+      (market.invite_agus(), "maaf ketiga"),
       (joined("bo"), "maaf ketiga"),
     ] {
       expect words.filter(word => market.found(member, word) == [id]).join(" ") == readable
@@ -195,7 +195,7 @@ test "each person finds just the words that they may read" {
 test "a search follows what's shown again, a removed reply and a change of workplace" {
   play(() => {
     (market, dewi) = (open_market(), joined("dewi"))
-    (budi, budi_id) = invited("budi", party_id: market.ids.courier)
+    budi = market.invite_budi()
     id = market.reviewed(dewi, 1, comment: "Kasar")
     budi.send(Server.replies.add(id, market.ids.courier, "Maaf"))
     budi.send(Server.disputes.add(id, market.ids.courier, "Banjir"))
@@ -206,7 +206,7 @@ test "a search follows what's shown again, a removed reply and a change of workp
 
     expect market.found(budi, "sambal kasar maaf banjir") == [id]
     budi.send(Server.replies.remove(Seen.of(first_reply(dewi, id) else panic("it was added"))))
-    _ = market.admin.send(placing(budi_id, market.ids.courier, market.ids.maker))
+    market.move_worker("budi", market.ids.courier, market.ids.maker)
     expect market.found(budi, "maaf") == [] and market.found(budi, "banjir") == []
   })
 }

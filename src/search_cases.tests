@@ -5,7 +5,6 @@ import ./account { joined }
 import ./disputes
 import ./main { play }
 import ./market { Market, open_market }
-import ./people { invited }
 import ./replies
 import ./reviews
 
@@ -119,7 +118,7 @@ test "a search stays in each of the three lists, and doesn't look at a problem's
 test "a reply, a dispute's reason and a ruling's note are searched" {
   play(() => {
     market = open_market()
-    (budi, _) = invited("budi", party_id: market.ids.courier)
+    budi = market.invite_budi()
     id = market.reviewed(joined("dewi"), 1)
     budi.send(Server.replies.add(id, market.ids.courier, "Maaf, jalan banjir"))
     budi.send(Server.disputes.add(id, market.ids.courier, "Jembatan putus"))

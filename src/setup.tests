@@ -13,7 +13,7 @@ test "staff are shown the steps to set up, until they're done" with test_tabs {
     expect tab.count(css(".setup li")) == 3
     expect not joined("dewi").open_tab("/ratings").is_visible("Before the first sale")
 
-    _ = invited("joko", party_id: add_party(signed_in("admin"), :courier, "Merpati"))
+    _ = invited("budi", party_id: add_party(signed_in("admin"), :courier, "Merpati"))
     tab.reload()
     expect tab.count(css(".setup li")) == 3
     _ = open_market()

@@ -2,7 +2,7 @@
 // would notice if a rule were weakened or removed.
 
 // Sari works for the reseller, and has sold Dewi some sambal. Dewi has reviewed her coffee, which
-// Joko, who works for the courier, brought late.
+// Budi, who works for the courier, brought late.
 fn sample_state() -> State {
   var sample = State {}
   for kind in PartyKind.all { sample.parties.insert(kind.name, party(kind)) }
@@ -16,7 +16,7 @@ fn sample_state() -> State {
   })
 
   sample.workplaces.insert("sari", "reseller")
-  sample.workplaces.insert("joko", "courier")
+  sample.workplaces.insert("budi", "courier")
   sample.mailboxes.insert("dewi", mailbox.of("dewi@example.com"))
   sell(edit sample, "sambal", sambal)
   sell(edit sample, "coffee", Sale { ..sambal, item: "Coffee" })
@@ -206,8 +206,8 @@ test "a sale is dated when it's recorded" {
 
 test "a sale has its own buyer's details, which belong to its reseller" {
   rule = "a sale has its own buyer's details, which belong to its reseller"
-  budi = Contact { ..dewi, email: "budi@example.com" }
-  expect broken_by("sari", db => sell(edit db, "new", sambal, buyer: budi)) == rule
+  bo = Contact { ..dewi, email: "bo@example.com" }
+  expect broken_by("sari", db => sell(edit db, "new", sambal, buyer: bo)) == rule
   expect broken_by("sari", db => sell(edit db, "new", sambal, owner: "maker")) == rule
   expect broken_by("sari", db => db.sales.put("new", sambal)) == rule
   expect broken_by("sari", db => db.contacts.put("new", Private("reseller", dewi))) == rule
@@ -281,7 +281,7 @@ test "only the buyer, staff, or the reseller within 15 minutes, cancel a sale, i
     ("sari", "sambal", :reseller),
   ]
 
-  (user, id) = (each("dewi", "sari", "staff", "joko", "budi", ""), each("sambal", "old", "unsold"))
+  (user, id) = (each("dewi", "sari", "staff", "budi", "bo", ""), each("sambal", "old", "unsold"))
   for saved_as in Canceler.all {
     expect broken_from(before, user, db => db.cancellations.put(id, saved_as))
       == if allowed.has((user, id, saved_as)) { "" } else { rule }
@@ -293,12 +293,12 @@ const apology = Reply { text: "Sorry.", written_at: Moment.epoch() }
 test "only a party's own people reply in its name" {
   rule = "only a party's own people reply in its name"
   key: (Text, Text) = ("coffee", "courier")
-  expect broken_by("joko", db => db.replies.put(key, apology)) == ""
+  expect broken_by("budi", db => db.replies.put(key, apology)) == ""
   expect broken_by(each("sari", "staff"), db => db.replies.put(key, apology)) == rule
 
   var before = sample_state()
   before.replies.put(key, apology)
-  expect broken_from(before, each("joko", "staff"), db => db.replies.remove(key)) == ""
+  expect broken_from(before, each("budi", "staff"), db => db.replies.remove(key)) == ""
   expect broken_from(before, each("sari", "dewi"), db => db.replies.remove(key)) == rule
   expect broken_from(before, "staff", db => db.replies.put(key, Reply { ..apology, text: "No." }))
     == rule
@@ -306,11 +306,11 @@ test "only a party's own people reply in its name" {
 
 test "a party only replies to a review whose stars it received" {
   var before = sample_state()
-  before.workplaces.put("rina", "rival")
+  before.workplaces.put("wati", "rival")
   (user, id, party_id) = each(
     ("sari", "coffee", "reseller"),  // The stars went to the courier alone.
-    ("rina", "coffee", "rival"),     // She took no part in the sale.
-    ("joko", "sambal", "courier"),   // It has no review yet.
+    ("wati", "coffee", "rival"),     // She took no part in the sale.
+    ("budi", "sambal", "courier"),   // It has no review yet.
   )
   expect broken_from(before, user, db => db.replies.put((id, party_id), apology))
     == "a party only replies to a review whose stars it received"
@@ -381,7 +381,7 @@ expect shares(ruled(struck)) == [0, 0, 0]
 test "only staff rule, in their own name" {
   rule = "only staff rule, in their own name"
   expect broken_by("staff", db => db.reviews.put("coffee", ruled(struck))) == ""
-  user = each("dewi", "joko", "budi", "")
+  user = each("dewi", "budi", "bo", "")
   expect broken_by(user, db => db.reviews.put("coffee", ruled(Ruling { ..struck, staff_id: user })))
     == rule
   for forged in [
@@ -455,7 +455,7 @@ test "a ruling is never changed or removed" {
 test "the right to reply follows a ruling" {
   var before = sample_state()
   before.reviews.put("coffee", ruled(each(struck, recharged)))
-  expect broken_from(before, "joko", db => db.replies.put(("coffee", "courier"), apology))
+  expect broken_from(before, "budi", db => db.replies.put(("coffee", "courier"), apology))
     == "a party only replies to a review whose stars it received"
 }
 
@@ -474,13 +474,13 @@ fn add_dispute(edit db: State, party_id: Str, dispute: Dispute) {
 
 fn disputed_state() -> State {
   var sample = sample_state()
-  add_dispute(edit sample, "courier", dispute_by("joko", "courier"))
+  add_dispute(edit sample, "courier", dispute_by("budi", "courier"))
   sample
 }
 
 test "a dispute is never changed or removed" {
-  (user, rule) = (each("joko", "staff"), "a dispute is never changed or removed")
-  second = dispute_by("joko", "courier", "It was early.")
+  (user, rule) = (each("budi", "staff"), "a dispute is never changed or removed")
+  second = dispute_by("budi", "courier", "It was early.")
   expect broken_from(disputed_state(), user, db => add_dispute(edit db, "courier", second)) == rule
   expect broken_from(disputed_state(), user, db => db.disputes.remove(("coffee", "courier")))
     == rule
@@ -488,31 +488,31 @@ test "a dispute is never changed or removed" {
 
 test "only the people of a party that receives the stars dispute, in its name" {
   rule = "only the people of a party that receives the stars dispute, in its name"
-  fair = dispute_by("joko", "courier")
-  expect broken_by("joko", db => add_dispute(edit db, "courier", fair)) == ""
-  expect broken_from(struck_state(), "joko", db => add_dispute(edit db, "courier", fair)) == rule
+  fair = dispute_by("budi", "courier")
+  expect broken_by("budi", db => add_dispute(edit db, "courier", fair)) == ""
+  expect broken_from(struck_state(), "budi", db => add_dispute(edit db, "courier", fair)) == rule
   for (user, party_id) in [("sari", "reseller"), ("sari", "courier"), ("staff", "courier")] {
     expect broken_by(user, db => add_dispute(edit db, party_id, dispute_by(user, party_id))) == rule
   }
 
-  forged = each(dispute_by("budi", "courier"), dispute_by("joko", "maker"), Dispute {
+  forged = each(dispute_by("bo", "courier"), dispute_by("budi", "maker"), Dispute {
     ..fair,
     written_at: Moment.epoch() - 1h,
   })
 
-  expect broken_by("joko", db => add_dispute(edit db, "courier", forged)) == rule
+  expect broken_by("budi", db => add_dispute(edit db, "courier", forged)) == rule
 }
 
 test "a dispute is open until the next ruling" {
   rule = "a dispute is open until the next ruling"
-  fair = dispute_by("joko", "courier")
-  expect broken_by("joko", db => db.disputes.put(("coffee", "courier"), fair)) == rule
-  expect broken_by("joko", db => db.waiting.put("coffee", courier_waits)) == rule
+  fair = dispute_by("budi", "courier")
+  expect broken_by("budi", db => db.disputes.put(("coffee", "courier"), fair)) == rule
+  expect broken_by("budi", db => db.waiting.put("coffee", courier_waits)) == rule
   for forged in [
     Waiting { ..courier_waits, since: Moment.epoch() - 1h },
     Waiting { ..courier_waits, party_ids: ["maker", "courier"] },
   ] {
-    expect broken_by("joko", db => {
+    expect broken_by("budi", db => {
       add_dispute(edit db, "courier", fair)
       db.waiting.put("coffee", forged)
     }) == rule
@@ -527,5 +527,5 @@ test "a dispute is open until the next ruling" {
   }) == ""
 
   before.waiting.remove("coffee")
-  expect broken_from(before, "joko", db => db.waiting.put("coffee", courier_waits)) == rule
+  expect broken_from(before, "budi", db => db.waiting.put("coffee", courier_waits)) == rule
 }
