@@ -6,8 +6,7 @@ import ./disputes
 import ./lookups { disputes_seen, first_reply, problem_named }
 import ./main { play }
 import ./market {
-  Market, add_party, for_kilat_alone, invite_ani, move_problem, open_market, retire, ruling,
-  unrated,
+  Market, add_party, for_kilat_alone, invite_ani, move_problem, open_market, ruling, unrated,
 }
 import ./people { invited }
 import ./replies
@@ -15,76 +14,6 @@ import ./sales
 import ./screens { is_quoted, note_field, refusals, type_sale }
 
 with scenarios, test_tabs
-
-// ## The buyer's form
-
-test "if a ticked problem is changed and changed back, her review starts over" {
-  set_time_limit(3m)
-  play(() => {
-    (market, dewi, is_moved) = (open_market(), joined("dewi"), each(true, false))
-    tab = dewi.open_tab("/purchases/{market.sell("dewi")}")
-    for target in ["1 star", "Arrived late"] { tab.click(target) }
-    tab.type("Anything to add?", "Nine days.")
-
-    // She stays and reloads, or leaves before one of the two changes and comes back.
-    leaves_at = each(0..3)
-    for step in 0..2 {
-      if step == leaves_at { tab.click("Kilat") }
-      if is_moved {
-        move_problem(market.admin, "Arrived late", if step == 0 { :maker } else { :courier })
-      } else {
-        retire(market.admin, "Arrived late", step == 0)
-      }
-
-      wait(3s)
-    }
-
-    if leaves_at == 2 { tab.reload() } else { tab.back() }
-    wait(2s)
-    expect tab.count(css("form :checked")) == 0 and tab.value("Anything to add?") == ""
-    expect is_quoted(tab, "Nine days.")
-  })
-}
-
-test "a review returns whole after she has changed her mind, or her language" {
-  play(() => {
-    (market, dewi) = (open_market(), joined("dewi"))
-    tab = dewi.open_tab("/purchases/{market.sell("dewi")}")
-    for target in ["4 stars", "Arrived late"] { tab.click(target) }
-    tab.type("Anything to add?", "Nine days.")
-    tab.click("1 star")
-    tab.click("Your account")
-    if each(true, false) { tab.click("Bahasa Indonesia") }
-    while not tab.address().starts_with("/purchases") { tab.back() }
-    tab.click(css("form .primary"))
-    expect market.figures() == for_kilat_alone and tab.is_visible("Nine days.")
-    expect not is_quoted(tab, "Nine days.")
-  })
-}
-
-test "after she signs in again, a buyer is stopped just if the list has changed" {
-  set_time_limit(2m)
-  play(() => {
-    (market, dewi) = (open_market(), joined("dewi"))
-    tab = dewi.open_tab("/purchases/{market.sell("dewi")}")
-    for target in ["1 star", "Arrived late"] { tab.click(target) }
-    end_sessions("dewi")
-    wait(5s)
-    change = each("none", "moved", "retired")
-    if change == "moved" { move_problem(market.admin, "Arrived late", :reseller) }
-    if change == "retired" { retire(market.admin, "Arrived late") }
-    sign_in_by_form(tab, "dewi", "a-password")
-    wait(2s)
-    tab.click("Send my review")
-    if change == "none" {
-      expect market.figures() == for_kilat_alone
-    } else {
-      expect market.figures() == unrated
-      expect refusals(tab)
-        == ["The list of problems has just changed. Check who gets your stars, and send it again."]
-    }
-  })
-}
 
 // ## The form for a ruling
 

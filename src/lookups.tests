@@ -1,8 +1,10 @@
 // What scenes read back from the server.
 import server/scenarios { TestClient }
+import ../share/party_kinds { Trio }
 import ./people
 import ./problems { Problem }
 import ./purchases
+import ./ratings
 import ./replies { Reply }
 import ./reviews { PartyList, Review, Search }
 import ./roles { Role }
@@ -18,6 +20,17 @@ pub fn standing(staff: TestClient, name: Str) -> (Role, Text?) {
 pub fn problem_named(member: TestClient, english: Str) -> Problem {
   problems = member.send(Server.problems.list())
   copy (problems.first_where(it => it.details.wording.english == english) else panic("not listed"))
+}
+
+// What the maker, the reseller and the courier received, with 0 for nothing.
+pub fn received(buyer: TestClient, id: Str) -> (Int, Int, Int)? {
+  Trio { maker, reseller, courier } = try buyer.send(Server.purchases.one(id)).review?.received
+  (Int(maker else 0), Int(reseller else 0), Int(courier else 0))
+}
+
+// The sum of the stars that a party has received.
+pub fn star_count(member: TestClient, party_id: Str) -> Int {
+  member.send(Server.ratings.scorecard(party_id)).standing.rating.star_count()
 }
 
 // Reads every page of one of a party's lists.

@@ -1,25 +1,17 @@
 // What happens when people act at once, replies are lost, or the server stops.
 import tasks
-import test_tabs { BrowserTab, css }
-import server/scenarios { TestClient, wait }
+import server/scenarios
 import ../share/charging
 import ./account { joined }
 import ./disputes
+import ./lookups { star_count }
 import ./main { play }
-import ./market {
-  add_party, move_problem, new_sale, open_market, placing, retire, reviewing, ruling,
-}
+import ./market { add_party, move_problem, new_sale, open_market, placing, reviewing, ruling }
 import ./people { id_of, invited }
-import ./purchases
-import ./ratings
 import ./rulings
 import ./sales
 
 with scenarios
-
-fn star_count(member: TestClient, party_id: Str) -> Int {
-  member.send(Server.ratings.scorecard(party_id)).standing.rating.star_count()
-}
 
 test "of five reviews of one sale that are sent at once, exactly one counts" {
   set_time_limit(2m)
@@ -140,121 +132,5 @@ test "a review counts once, even if the server crashes or its disk fails" {
     _ = simulate(() => retrying.post_call(call))
     retrying.send(call)
     expect star_count(dewi, market.ids.courier) == 2 and star_count(dewi, market.ids.reseller) == 0
-  })
-}
-
-test "a buyer on a bad connection is thanked, and her review counts once" with test_tabs {
-  play(() => {
-    (market, dewi) = (open_market(), joined("dewi"))
-    tab = dewi.open_tab("/purchases/{market.sell("dewi")}")
-    tab.click("4 stars")
-    tab.set_network(each(:lost_request(1), :lost_reply(1), :repeat(5s)))
-    tab.click("Send my review")
-    wait(45s)
-    expect tab.is_visible("Thank you. This is where your stars went.")
-    expect not tab.has_text(css("body"), "already reviewed")
-    expect star_count(dewi, market.ids.maker) == 4
-  })
-}
-
-test "a second device is told that the purchase has been reviewed" with test_tabs {
-  play(() => {
-    (market, dewi) = (open_market(), joined("dewi"))
-    id = market.sell("dewi")
-    tab = dewi.open_tab("/purchases/{id}")
-    tab.click("1 star")
-    tab.set_network(:late_request(1s))
-    tab.click("Send my review")
-    dewi.send(reviewing(dewi, id, 5))
-    wait(3s)
-    expect tab.has_text(css("body"), "You've already reviewed this purchase.")
-    expect star_count(dewi, market.ids.maker) == 5
-  })
-}
-
-test "a reload never brings back a buyer's stars without her ticks" with test_tabs {
-  play(() => {
-    (market, dewi) = (open_market(), joined("dewi"))
-    tab = dewi.open_tab("/purchases/{market.sell("dewi")}")
-    tab.click("1 star")
-    tab.click("Arrived late")
-    tab.type("Anything to add?", "Nine days.")
-    wait(2s)
-    tab.reload()
-    expect tab.is_checked("1 star") == tab.is_checked("Arrived late")
-  })
-}
-
-test "a buyer who looks at her courier's rating comes back to her review" with test_tabs {
-  play(() => {
-    (market, dewi) = (open_market(), joined("dewi"))
-    tab = dewi.open_tab("/purchases/{market.sell("dewi")}")
-    tab.click("1 star")
-    tab.click("Arrived late")
-    tab.type("Anything to add?", "Nine days.")
-    tab.click("Kilat")
-    tab.back()
-    expect tab.is_checked("1 star") and tab.is_checked("Arrived late")
-    expect tab.value("Anything to add?") == "Nine days."
-  })
-}
-
-type Absence = reload | link_and_back | link_and_return
-
-// Fills in the form, and leaves it for a while.
-fn write_and_leave(buyer: TestClient, id: Str, absence: Absence, meanwhile: fn()) -> BrowserTab {
-  tab = buyer.open_tab("/purchases/{id}")
-  for target in ["2 stars", "Stale or expired", "Never arrived", "Arrived late", "Never arrived"] {
-    tab.click(target)
-  }
-
-  tab.type("Anything to add?", "Nine days.")
-  wait(2s)
-  if absence is :reload { tab.set_network(:offline) } else { tab.click("Purchases") }
-  meanwhile()
-  match absence {
-    :reload => {
-      tab.set_network(:ok)
-      tab.reload()
-    }
-    :link_and_back => tab.back()
-    :link_and_return => tab.click("Write a review of Sambal")
-  }
-
-  wait(2s)
-  tab
-}
-
-test "however a buyer leaves her form, she can send it as it was when she returns" with test_tabs {
-  play(() => {
-    (market, dewi) = (open_market(), joined("dewi"))
-    id = market.sell("dewi")
-    tab = write_and_leave(dewi, id, each(:reload, :link_and_back, :link_and_return), () => {})
-    tab.click("Send my review")
-    review = dewi.send(Server.purchases.one(id)).review
-    expect review?.stars == 2 and review?.comment == "Nine days."
-    expect tab.texts(css(".complaint")) == ["Stale or expired", "Arrived late"]
-  })
-}
-
-test "if the list changed while she was away, one press doesn't charge a party that she hadn't"
-    with test_tabs {
-  set_time_limit(2m)
-  play(() => {
-    (market, dewi) = (open_market(), joined("dewi"))
-    tab = write_and_leave(
-      dewi,
-      market.sell("dewi"),
-      each(:reload, :link_and_back, :link_and_return),
-      () => if each(true, false) {
-        for words in ["Stale or expired", "Arrived late"] { retire(market.admin, words) }
-      } else {
-        move_problem(market.admin, "Arrived late", :reseller)
-      },
-    )
-
-    expect tab.screen().contains("Nine days.")
-    tab.click("Send my review")
-    expect star_count(dewi, market.ids.reseller) == 0
   })
 }

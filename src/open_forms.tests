@@ -1,188 +1,21 @@
 // Whatever happens around an open form, it sends what its writer chose or is stopped. These tests
 // draw the steps.
-import calls { Edit, Seen }
 import test_tabs { BrowserTab, css }
 import server/scenarios { TestClient, wait }
 import ../share/party_kinds { PartyKind }
 import ../share/wording { Wording }
-import ./account { end_sessions, joined }
+import ./account { joined }
 import ./disputes
+import ./interruptions { Absence, Fault, ListChange, sign_in_again }
 import ./main { play }
-import ./market { Market, charging_to, invite_ani, open_market, retire, ruling }
+import ./market { Market, charging_to, invite_ani, open_market, ruling }
 import ./people { invited }
-import ./problems { Problem, ProblemDetails }
 import ./replies
 import ./reviews { Verdict }
 import ./rulings
-import ./sales
-import ./screens { is_quoted }
+import ./screens { is_quoted, press_send, text_field }
 
 with scenarios, test_tabs
-
-// Two problems are enough, and with so few, the steps often meet at one.
-table Fault | position: Size {
-  stale     | 1
-  late      | 6
-}
-
-fn Fault.now(self, member: TestClient) -> Problem {
-  copy member.send(Server.problems.list())[@position]
-}
-
-// Making one of these twice leaves the list as it was.
-type ListChange = move(Fault) | reword(Fault) | retire(Fault)
-
-fn ListChange.make(self, staff: TestClient) {
-  (:move(fault) | :reword(fault) | :retire(fault)) = self
-  problem = fault.now(staff)
-  ProblemDetails { wording, charged_to } = problem.details
-  if self is :retire(_) {
-    staff.send(Server.problems.set_retired(Seen.of(problem), not problem.is_retired))
-  } else {
-    details = if self is :move(_) {
-      ProblemDetails { wording, charged_to: if charged_to is :maker { :courier } else { :maker } }
-    } else {
-      swapped = Wording { english: wording.indonesian, indonesian: wording.english }
-      ProblemDetails { wording: swapped, charged_to }
-    }
-
-    _ = staff.send(Server.problems.update(problem.id, Edit.of(problem.details, details)))
-  }
-
-  wait(3s)
-}
-
-type Absence = reload | back | link | other_language
-
-// Leaves the screen, and comes back to it.
-fn Absence.take_place(self, tab: BrowserTab, meanwhile: fn()) {
-  path = Text(tab.address().cut('?').0)
-  wait(3s)
-  if self is :reload { tab.set_network(:offline) } else { tab.click(css("a.account")) }
-  if self is :other_language { tab.click(css("main a[lang]")) }
-  meanwhile()
-  tab.set_network(:ok)
-  match self {
-    :reload => tab.reload()
-    :link => tab.visit(path)
-    else => while not tab.address().starts_with(path) { tab.back() }
-  }
-
-  wait(3s)
-}
-
-fn sign_in_again(tab: BrowserTab, name: Str, meanwhile: fn()) {
-  end_sessions(name)
-  wait(5s)
-  meanwhile()
-  tab.type(css("[name=email]"), "{name}@example.com")
-  tab.type(css("[name=password]"), "a-password")
-  tab.press("enter")
-  wait(3s)
-}
-
-fn press_send(tab: BrowserTab) {
-  tab.click(css("form .primary"))
-  wait(3s)
-}
-
-const text_field = "form textarea"
-
-// ## The buyer's form
-
-type BuyerStep =
-  | choose_stars(is_high: Bool)
-  | tick(Fault)
-  | staff_change(ListChange)
-  | staff_change_and_undo(ListChange)
-  | leave(Absence, meanwhile: ListChange?)
-  | sign_in_again(meanwhile: ListChange?)
-  | send_if_behind
-
-type BuyerSteps = List<BuyerStep> where it.size <= 6
-
-data ShownReview { stars: Int? = none, ticked: List<Fault> = [], comment: Text = "" }
-
-fn star_box(stars: Int) -> Text { css("[name=stars][value='{stars}']") }
-
-fn tick_box(fault: Fault, member: TestClient) -> Text {
-  css("form input[value='{fault.now(member).id}']")
-}
-
-fn shown_review(tab: BrowserTab, member: TestClient) -> ShownReview {
-  ShownReview {
-    stars: [1, 4].first_where(it => tab.is_checked(star_box(it))),
-    ticked: Fault.all.filter(
-      it => not it.now(member).is_retired and tab.is_checked(tick_box(it, member))
-    ),
-    comment: tab.value(css(text_field)),
-  }
-}
-
-fn fill_in_review(tab: BrowserTab, member: TestClient, comment: Str) {
-  tab.click(star_box(1))
-  if not Fault.late.now(member).is_retired { tab.click(tick_box(:late, member)) }
-  tab.type(css(text_field), comment)
-}
-
-test "a review comes back whole or blank, and is stopped once by any change to the list" (
-  steps: BuyerSteps,
-) {
-  set_time_limit(5m)
-  play(() => {
-    (market, dewi) = (open_market(), joined("dewi"))
-    id = market.sell("dewi")
-    tab = dewi.open_tab("/purchases/{id}")
-    fill_in_review(tab, market.admin, "First")
-
-    // She's behind until she has been stopped, or has a new form.
-    var has_list_changed = false, is_behind = false
-    for i, step in steps + [BuyerStep.send_if_behind] {
-      match step {
-        :choose_stars(is_high) => tab.click(star_box(if is_high { 4 } else { 1 }))
-        :tick(fault) => if not fault.now(market.admin).is_retired {
-          tab.click(tick_box(fault, market.admin))
-        }
-        :staff_change(change) | :staff_change_and_undo(change) => {
-          change.make(market.admin)
-          if step is :staff_change_and_undo(_) { change.make(market.admin) }
-          (has_list_changed, is_behind) = (true, true)
-        }
-        :leave(absence, meanwhile) => {
-          left = shown_review(tab, market.admin)
-          absence.take_place(tab, () => if meanwhile is some(change) { change.make(market.admin) })
-          if has_list_changed or meanwhile is not none {
-            expect shown_review(tab, market.admin) == ShownReview {}
-              and is_quoted(tab, left.comment)
-            fill_in_review(tab, market.admin, "Again {i}")
-            (has_list_changed, is_behind) = (false, false)
-          } else {
-            expect shown_review(tab, market.admin) == left
-          }
-        }
-        :sign_in_again(meanwhile) => {
-          sign_in_again(tab, "dewi", () => if meanwhile is some(change) {
-            change.make(market.admin)
-          })
-
-          if meanwhile is not none { (has_list_changed, is_behind) = (true, true) }
-        }
-        :send_if_behind => if is_behind {
-          press_send(tab)
-          expect market.admin.send(Server.sales.one(id)).review is none
-          is_behind = false
-        }
-      }
-    }
-
-    shown = shown_review(tab, market.admin)
-    press_send(tab)
-    saved = market.admin.send(Server.rulings.case(id)).review
-    expect saved.stars == shown.stars and saved.comment == shown.comment
-    expect saved.complaints.map(it => (copy it.problem_id, it.charged_to))
-      == shown.ticked.map(it => it.now(market.admin)).map(it => (copy it.id, it.details.charged_to))
-  })
-}
 
 // ## The form for a ruling
 

@@ -1,7 +1,10 @@
 // What scenes type on the page, and read back from it.
 import test_tabs { BrowserTab, css }
+import server/scenarios { wait }
 
 pub const note_field = "Your note, which every member can read"
+
+pub const text_field = "form textarea"
 
 // Fills in a sale of sambal to Dewi.
 pub fn type_sale(tab: BrowserTab, buyer_email: Str = "dewi@example.com") {
@@ -12,6 +15,12 @@ pub fn type_sale(tab: BrowserTab, buyer_email: Str = "dewi@example.com") {
     tab.type(field, typed)
     tab.press("enter")
   }
+}
+
+// Sends the screen's one form, in either language.
+pub fn press_send(tab: BrowserTab) {
+  tab.click(css("form .primary"))
+  wait(3s)
 }
 
 // The messages at the foot of any form.
