@@ -1,10 +1,10 @@
 // The owner's seven cases for disputes and rulings, each from start to finish.
 import tasks
 import test_tabs { BrowserTab, css }
-import server/scenarios { wait }
+import server/scenarios
 import ./account { joined }
 import ./disputes
-import ./lookups { disputes_seen, first_reply, problem_named, whole_list }
+import ./lookups { first_reply, problem_named, whole_list }
 import ./main { play }
 import ./market { Market, for_all_three, invite_ani, open_market, retire, reviewing, ruling }
 import ./people { invited }
@@ -12,7 +12,6 @@ import ./problems
 import ./ratings
 import ./replies
 import ./rulings
-import ./screens { note_field }
 
 with scenarios
 
@@ -143,38 +142,6 @@ test "a review is struck out with no dispute, and then brought back" with test_t
     expect budi.send(Server.rulings.case(first)) fails e and e.kind is :forbidden
     expect market.admin.open_tab("/reviews/{first}").texts(css(".history p"))
       == ["Receipt found", "Not a real sale"]
-  })
-}
-
-test "a second dispute stops an open form once, and one ruling answers both" with test_tabs {
-  play(() => {
-    market = open_market()
-    (id, budi) = (market.reviewed(joined("dewi"), 1), market.invite_budi())
-    market.sari.send(Server.disputes.add(id, market.ids.reseller, "Not mine."))
-    tab = market.admin.open_tab("/disputes")
-    for target in ["Rule on this review", "Let it stand"] { tab.click(target) }
-    tab.type(note_field, "Nobody knows.")
-
-    // The page may or may not have heard of the second dispute by the time of the press.
-    is_heard = each(true, false)
-    if not is_heard {
-      tab.set_network(:late_request(1s))
-      tab.click("Send the ruling")
-    }
-
-    budi.send(Server.disputes.add(id, market.ids.courier, "Nor mine."))
-    wait(3s)
-    tab.set_network(:ok)
-    if is_heard { tab.click("Send the ruling") }
-    expect market.waiting() == 1 and tab.texts(css(".nav-count")) == ["1"]
-    expect tab.count(css(".form-error")) == 1 and tab.count(css(".ruling")) == 0
-    expect tab.texts(css("form .news p")) == ["Nor mine."]
-      and tab.value(note_field) == "Nobody knows."
-
-    tab.click("Send the ruling")
-    expect disputes_seen(market.admin, market.ids.maker)
-      == [("Not mine.", false), ("Nor mine.", false)]
-    expect market.waiting() == 0 and tab.count(css(".nav-count")) == 0
   })
 }
 

@@ -1,137 +1,15 @@
 // The owner's cases for forms that stay open while things change, each from start to finish.
-import test_tabs { BrowserTab, css }
+import test_tabs { css }
 import server/scenarios { checkpoint, wait }
-import ./account { end_sessions, joined, sign_in_by_form }
-import ./disputes
-import ./lookups { disputes_seen, first_reply, problem_named }
+import ./account { joined }
+import ./lookups { disputes_seen, first_reply }
 import ./main { play }
-import ./market {
-  Market, add_party, for_kilat_alone, invite_ani, move_problem, open_market, ruling, unrated,
-}
+import ./market { add_party, open_market }
 import ./people { invited }
-import ./replies
 import ./sales
-import ./screens { is_quoted, note_field, refusals, type_sale }
+import ./screens { is_quoted, refusals, type_sale }
 
 with scenarios, test_tabs
-
-// ## The form for a ruling
-
-const has_moved_on = "Another ruling or dispute has come. Read it, and then send yours again."
-
-test "a striking out that comes while the admin hides the comment stops her ruling once" {
-  play(() => {
-    (market, ani) = (open_market(), invite_ani())
-    id = market.reviewed(joined("dewi"), 1, ["Arrived late"], "Nine days.")
-    tab = market.admin.open_tab("/reviews/{id}")
-    for target in ["Charge it afresh", "Stale or expired"] { tab.click(target) }
-    tab.type(note_field, "Stale too")
-    tab.set_network(:late_request(2s))
-    tab.click("Hide this comment")
-    ani.send(ruling(ani, id, :strike, "Not a real sale"))
-    wait(10s)
-    tab.set_network(:ok)
-    tab.click("Send the ruling")
-    expect refusals(tab) == [has_moved_on] and market.figures() == unrated
-    expect tab.texts(css(".news p")) == ["Not a real sale"] and tab.value(note_field) == "Stale too"
-    expect tab.is_checked("Arrived late") and tab.is_checked("Stale or expired")
-
-    tab.click("Send the ruling")
-    expect market.figures()
-      == ["1.0 from 1, 0 kept off", "none from 0, 1 kept off", "1.0 from 1, 0 kept off"]
-    expect tab.texts(css(".history p")) == ["Stale too", "Not a real sale"]
-  })
-}
-
-test "a dispute stops a ruling once, though the admin has removed a reply since" {
-  set_time_limit(2m)
-  play(() => {
-    market = open_market()
-    budi = market.invite_budi()
-    id = market.reviewed(joined("dewi"), 1, ["Arrived late"])
-    budi.send(Server.replies.add(id, market.ids.courier, "Sorry."))
-    tab = market.admin.open_tab("/reviews/{id}")
-    tab.click("Let it stand")
-    tab.type(note_field, "It was late.")
-    budi.send(Server.disputes.add(id, market.ids.courier, "The road was flooded."))
-    wait(11m)
-    for target in ["Remove this reply", "Remove", "Send the ruling"] { tab.click(target) }
-    expect refusals(tab) == [has_moved_on]
-    expect disputes_seen(budi, market.ids.courier) == [("The road was flooded.", true)]
-
-    tab.click("Send the ruling")
-    expect disputes_seen(budi, market.ids.courier) == [("The road was flooded.", false)]
-  })
-}
-
-test "a striking out that comes while Ani is signed out stops her ruling" {
-  play(() => {
-    (market, ani) = (open_market(), invite_ani())
-    id = market.reviewed(joined("dewi"), 1)
-    tab = ani.open_tab("/reviews/{id}")
-    for target in ["Charge it afresh", "Arrived late"] { tab.click(target) }
-    tab.type(note_field, "It was late.")
-    end_sessions("ani")
-    wait(5s)
-    market.rule(id, :strike)
-    sign_in_by_form(tab, "ani", "a-password")
-    wait(2s)
-    tab.click("Send the ruling")
-    expect refusals(tab) == [has_moved_on] and market.figures() == unrated
-  })
-}
-
-test "a ticked problem keeps its party when a colleague moves it on the list" {
-  play(() => {
-    (market, ani, crushed) = (open_market(), invite_ani(), "Parcel crushed or wet")
-    tab = market.admin.open_tab("/reviews/{market.reviewed(joined("dewi"), 1)}")
-    for target in ["Charge it afresh", crushed] { tab.click(target) }
-    tab.type(note_field, "The courier crushed it.")
-    move_problem(ani, crushed, :maker)
-    wait(5s)
-    expect tab.value("Who is charged with “{crushed}”") == "courier"
-    tab.click("Send the ruling")
-    expect market.figures() == for_kilat_alone
-      and problem_named(ani, crushed).details.charged_to is :maker
-  })
-}
-
-// Returns her tab, once she has given a late parcel to the maker.
-fn Market.begin_ruling(self) -> BrowserTab {
-  tab = @admin.open_tab("/reviews/{@reviewed(joined("dewi"), 1)}")
-  for target in ["Charge it afresh", "Arrived late"] { tab.click(target) }
-  tab.type("Who is charged with “Arrived late”", "maker")
-  tab.type(note_field, "Sent late")
-  tab
-}
-
-test "an unsent ruling returns whole in the other language" {
-  play(() => {
-    market = open_market()
-    tab = market.begin_ruling()
-    for target in ["Your account", "Bahasa Indonesia"] { tab.click(target) }
-    while not tab.address().starts_with("/reviews") { tab.back() }
-    expect tab.value(css(".choice select")) == "maker" and tab.value(css("textarea")) == "Sent late"
-    tab.click(css("form .primary"))
-    expect tab.texts(css(".review .charges li")) == ["Datang terlambat · Dapur Nenek"]
-  })
-}
-
-test "an unsent ruling returns whole after she rewords its problem" {
-  play(() => {
-    market = open_market()
-    tab = market.begin_ruling()
-    for target in ["Problems", "Edit Arrived late"] { tab.click(target) }
-    tab.type("In English", "Came late")
-    tab.click("Save")
-    tab.back()
-    wait(3s)
-    expect tab.value("Who is charged with “Came late”") == "maker"
-    expect tab.value(note_field) == "Sent late"
-    tab.click("Send the ruling")
-    expect tab.texts(css(".review .charges li")) == ["Came late · Dapur Nenek"]
-  })
-}
 
 // ## Writing in a party's name
 

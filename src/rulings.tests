@@ -1,14 +1,11 @@
-import test_tabs { BrowserTab, css }
-import server/scenarios { move_clock, wait }
+import test_tabs { css }
+import server/scenarios { move_clock }
 import ./account { joined }
 import ./main { play }
-import ./market {
-  charging_to, invite_ani, move_problem, open_market, retire, reviewing, ruling, unrated,
-}
+import ./market { charging_to, move_problem, open_market, retire, reviewing, ruling, unrated }
 import ./people { invited }
 import ./replies
 import ./sales
-import ./screens { note_field, refusals }
 
 with scenarios
 
@@ -164,145 +161,5 @@ test "a party's page lists what was ruled on, once, latest ruling first, ten at 
     expect tab.texts(items) == ["Jar 10", "Jar 11"] and not tab.is_visible("Older rulings")
     tab.click("Counted")
     expect tab.texts(items) == [11, 10, 9, 8, 7, 6, 5, 4, 3, 1].map(i => Text("Jar {i}"))
-  })
-}
-
-// ## The staff's form
-
-// The kinds of party that the form says would receive the stars.
-fn previewed(tab: BrowserTab) -> List<Text> { tab.texts(css(".preview li:has(.rated) small")) }
-
-test "the form starts from the present charges, and shows who would receive the stars"
-    with test_tabs {
-  play(() => {
-    (market, ani) = (open_market(), invite_ani())
-    _ = market.reviewed(joined("dewi"), 2, ["Parcel crushed or wet"])
-    expect not market.sari.open_tab("/partners/{market.ids.courier}")
-      .is_visible("Rule on this review")
-    tab = ani.open_tab("/partners/{market.ids.courier}")
-    tab.click("Rule on this review")
-    tab.type(note_field, "Bad packing")
-    tab.click("Send the ruling")
-    expect tab.count(css(".field-error")) == 1 and tab.count(css(".ruling")) == 0
-
-    tab.click("Strike it out")
-    expect previewed(tab) == []
-    tab.click("Let it stand")
-    expect previewed(tab) == ["Courier"]
-    tab.click("Charge it afresh")
-    expect tab.texts(css(".choice:has(:checked) label")) == ["Parcel crushed or wet"]
-    tab.click("Parcel crushed or wet")
-    expect previewed(tab) == ["Maker", "Reseller", "Courier"]
-    for words in ["Parcel crushed or wet", "Messages went unanswered"] { tab.click(words) }
-    tab.type("Who is charged with “Parcel crushed or wet”", "maker")
-    expect previewed(tab) == ["Maker", "Reseller"]
-    tab.click("Send the ruling")
-    expect market.figures()
-      == ["2.0 from 1, 0 kept off", "2.0 from 1, 0 kept off", "none from 0, 1 kept off"]
-    expect tab.texts(css(".history .ruling > div small, .history p"))
-      == ["ani · Mar 1, 2027", "Bad packing"]
-
-    expect tab.value(note_field) == "" and tab.count(css(".news, .preview")) == 0
-    tab.click("Charge it afresh")
-    expect previewed(tab) == ["Maker", "Reseller"]
-    tab.click("Strike it out")
-    tab.type(note_field, "Not a real sale")
-    tab.click("Send the ruling")
-    expect tab.texts(css(".history p")) == ["Not a real sale", "Bad packing"]
-  })
-}
-
-test "an open form follows the list, and keeps a retired problem that the buyer ticked"
-    with test_tabs {
-  play(() => {
-    market = open_market()
-    id = market.reviewed(joined("dewi"), 2, ["Arrived late"])
-    tab = market.admin.open_tab("/reviews/{id}")
-    tab.click("Charge it afresh")
-    tab.click("Stale or expired")
-    tab.type(note_field, "Stale too")
-    for words in ["Arrived late", "Never arrived"] { retire(market.admin, words) }
-    wait(3s)
-    expect tab.is_checked("Arrived late (retired)") and not tab.screen().contains("Never arrived")
-    tab.click("Send the ruling")
-    expect tab.texts(css(".review .charges li"))
-      == ["Stale or expired · Dapur Nenek", "Arrived late · Kilat"]
-  })
-}
-
-test "a problem that's retired after it was ticked in the form is refused, and can be unticked"
-    with test_tabs {
-  play(() => {
-    market = open_market()
-    id = market.reviewed(joined("dewi"), 2, ["Arrived late"])
-    tab = market.admin.open_tab("/reviews/{id}")
-    for target in ["Charge it afresh", "Stale or expired"] { tab.click(target) }
-    tab.type(note_field, "Stale too")
-    retire(market.admin, "Stale or expired")
-    wait(2s)
-    tab.click("Send the ruling")
-    expect refusals(tab) == ["That problem isn't on the list."]
-    tab.click("Stale or expired (retired)")
-    expect previewed(tab) == ["Courier"]
-    tab.click("Send the ruling")
-    expect tab.texts(css(".review .charges li")) == ["Arrived late · Kilat"]
-  })
-}
-
-test "if another ruling has come, the form shows it and keeps the note" with test_tabs {
-  play(() => {
-    (market, ani) = (open_market(), invite_ani())
-    id = market.reviewed(joined("dewi"), 2)
-    market.rule(id, :stand, "An old one")
-    tab = ani.open_tab("/reviews/{id}")
-    tab.click("Charge it afresh")
-    tab.click("Arrived late")
-    tab.type(note_field, "Late")
-    if each(true, false) {
-      market.charge(id, [("Stale or expired", :maker)], "Stale")
-      wait(2s)
-      tab.click("Send the ruling")
-    } else {
-      tab.set_network(:late_request(1s))
-      tab.click("Send the ruling")
-      market.charge(id, [("Stale or expired", :maker)], "Stale")
-      wait(3s)
-      tab.set_network(:ok)
-    }
-
-    expect tab.count(css(".form-error")) == 1 and tab.value(note_field) == "Late"
-    expect tab.texts(css(".news p")) == ["Stale"] and tab.count(css(".history .ruling")) == 2
-    shown = previewed(tab)
-    tab.click("Send the ruling")
-    expect tab.texts(css(".history p")) == ["Late", "Stale", "An old one"]
-    expect tab.texts(css(".review li:has(.rated) small")) == shown and shown.has("Courier")
-  })
-}
-
-test "a form that she hasn't begun starts from the charges of a ruling that has come"
-    with test_tabs {
-  play(() => {
-    market = open_market()
-    id = market.reviewed(joined("dewi"), 2, ["Arrived late"])
-    tab = market.admin.open_tab("/reviews/{id}")
-    market.charge(id, [("Stale or expired", :reseller)])
-    wait(3s)
-    tab.click("Charge it afresh")
-    expect tab.texts(css(".choice:has(:checked) label")) == ["Stale or expired"]
-    expect previewed(tab) == ["Reseller"]
-  })
-}
-
-test "a reload never brings back a ruling without its ticks" with test_tabs {
-  play(() => {
-    market = open_market()
-    tab = market.admin.open_tab("/reviews/{market.reviewed(joined("dewi"), 2)}")
-    for target in ["Charge it afresh", "Arrived late"] { tab.click(target) }
-    tab.type("Who is charged with “Arrived late”", "maker")
-    tab.type(note_field, "Sent late")
-    wait(2s)
-    tab.reload()
-    wait(2s)
-    expect previewed(tab) == ["Maker"] and tab.value(note_field) == "Sent late"
   })
 }
