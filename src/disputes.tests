@@ -61,6 +61,30 @@ test "a ruling that was begun before a dispute came is refused" {
   })
 }
 
+test "a reason has 1 to 600 characters" {
+  play(() => {
+    market = open_market()
+    id = market.reviewed(joined("dewi"), 4)
+
+    // The page's own calls can't hold such a text, so these are written by hand.
+    for (text, status) in [
+      (Text(""), 400),
+      (Text(" "), 400),
+      ("é".repeat(601), 400),
+      ("é".repeat(600), 200),
+    ] {
+      expect market.waiting() == 0
+      body = `{"id":"ID","named_id":"SHOP","reason":"TEXT"}`
+        .replace("ID", id)
+        .replace("SHOP", market.ids.reseller)
+        .replace("TEXT", text)
+      expect market.sari.post("/_calls/disputes/add", body).status() == status
+    }
+
+    expect market.waiting() == 1
+  })
+}
+
 // ## Through the page
 
 const reason_field = "Your reason, which only the staff and your colleagues can read"

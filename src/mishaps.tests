@@ -1,4 +1,4 @@
-// What happens when people act at once, replies are lost, or the server stops.
+// What the server saves when people act at once, or it crashes, or its disk fails.
 import tasks
 import server/scenarios
 import ../share/charging
@@ -6,7 +6,9 @@ import ./account { joined }
 import ./disputes
 import ./lookups { star_count }
 import ./main { play }
-import ./market { add_party, move_problem, new_sale, open_market, placing, reviewing, ruling }
+import ./market {
+  add_party, invite_ani, move_problem, new_sale, open_market, placing, reviewing, ruling,
+}
 import ./people { id_of, invited }
 import ./rulings
 import ./sales
@@ -78,6 +80,26 @@ test "if two colleagues dispute just as staff rule, no dispute is doubled or ans
       expect won[1] != won[2] and case.rulings.size == if won[0] { 1 } else { 0 }
       expect case.review.disputes.map(it => it.is_open) == [true]
       expect market.waiting() == 1
+    })
+  })
+}
+
+test "of two rulings that are sent at the same moment, just one is saved" {
+  set_time_limit(2m)
+  play(() => {
+    (market, ani) = (open_market(), invite_ani())
+    id = market.reviewed(joined("dewi"), 1)
+    market.rule(id, :stand, "first")
+    rivals = [
+      (ani, ruling(ani, id, :strike, "ani")),
+      (market.admin, ruling(market.admin, id, :stand, "admin")),
+    ]
+    simulate(only: [], () => {
+      won = tasks.map_index(2, i => rivals[i].0.post_call(rivals[i].1).status() == 200)
+      case = ani.send(Server.rulings.case(id))
+      expect won[0] != won[1] and case.review.is_struck_out == won[0]
+      expect case.rulings.map(it => copy it.ruling.note)
+        == [if won[0] { "ani" } else { "admin" }, "first"]
     })
   })
 }

@@ -1,4 +1,5 @@
-// The owner's cases for forms that stay open while things change, each from start to finish.
+// The forms for a reply, a dispute and a sale. Each keeps the party that it was opened for, even if
+// staff move its writer.
 import test_tabs { css }
 import server/scenarios { checkpoint, wait }
 import ./account { joined }
@@ -10,8 +11,6 @@ import ./sales
 import ./screens { is_quoted, refusals, type_sale }
 
 with scenarios, test_tabs
-
-// ## Writing in a party's name
 
 const has_left = "You no longer work for the partner that this form names, so nothing was saved. You can still copy what you typed."
 
