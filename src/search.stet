@@ -4,13 +4,13 @@ import unicode
 import server/backend { User }
 import ../share/party_kinds { PartyKind }
 import ./access
-import ./likeness
 import ./roles { Role }
 import ./state { State }
+import ./word_matching
 
 // Gives the words to look for, in the form that `matches_among` takes. A blank search has none.
 pub fn words_of(typed: Str) -> List<Text> {
-  unicode.words(likeness.searched(typed)).map(word => Text(word))
+  unicode.words(word_matching.searched(typed)).map(word => Text(word))
 }
 
 // Gives the ids of those reviews that have every word.
@@ -28,8 +28,8 @@ pub fn matches_among(db: State, user: User, ids: [Text], words: [Text]) -> List<
 fn is_match(db: State, user: User, id: Str, words: [Text]) -> Bool {
   claim result == should_match(db, user, id, words)
 
-  texts = readable_texts(db, user, id).map(text => likeness.searched(text))
-  words.all(word => texts.any(text => likeness.has_part(text, word)))
+  texts = readable_texts(db, user, id).map(text => word_matching.searched(text))
+  words.all(word => texts.any(text => word_matching.has_part(text, word)))
 }
 
 fn readable_texts(db: State, user: User, id: Str) -> List<Text> {
@@ -55,7 +55,7 @@ pub spec fn should_match(db: State, user: User, id: Text, words: [Text]) -> Bool
 
   every word in words {
     any text: Text {
-      may_read(db, user, id, text) and likeness.has_part(likeness.searched(text), word)
+      may_read(db, user, id, text) and word_matching.has_part(word_matching.searched(text), word)
     }
   }
 }
