@@ -7,17 +7,19 @@
 // - Dewi and Rina are buyers, Ani is staff, and Bo is a member with no part in anything.
 import calls { Edit, ExportCall, Seen }
 import email { Email }
+import test_tabs { BrowserTab }
 import server/scenarios { TestClient }
 import ../share/charging { Stars }
 import ../share/party_kinds { PartyKind, Trio }
 import ../share/wording { Label, Wording }
 import ./account { signed_in }
-import ./lookups { problem_named }
+import ./lookups { all_matches, problem_named }
 import ./parties { PartyDetails }
 import ./people { id_of, invited }
 import ./problems { Problem, ProblemDetails }
 import ./purchases { NewReview }
 import ./ratings
+import ./reviews { Search }
 import ./rulings { Charge, Decision, Note }
 import ./sales { NewSale }
 import ./state { Comment, Item, Name, Town }
@@ -179,3 +181,13 @@ pub const for_kilat_alone: List<Text> = [
 
 // How many reviews have open disputes.
 pub fn Market.waiting(self) -> Int { @admin.send(Server.rulings.waiting_count()) }
+
+// The ids of a search's matches among the reviews that count for the courier.
+pub fn Market.found(self, member: TestClient, typed: Search) -> List<Text> {
+  all_matches(member, @ids.courier, :counted, typed).map(it => copy it.id)
+}
+
+// Opens a party's page as Sari.
+pub fn Market.open_party(self, kind: PartyKind) -> BrowserTab {
+  @sari.open_tab("/partners/{@ids.of(kind)}")
+}

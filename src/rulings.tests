@@ -1,4 +1,4 @@
-import test_tabs { BrowserTab, css }
+import test_tabs { css }
 import server/scenarios { move_clock }
 import ./account { joined }
 import ./disputes
@@ -122,10 +122,8 @@ test "a note has 1 to 600 characters" {
 
 // ## Through the page
 
-fn Market.page_of(self, party_id: Str) -> BrowserTab { @sari.open_tab("/partners/{party_id}") }
-
-fn Market.to_work_on(self, party_id: Str) -> List<Text> {
-  @page_of(party_id).texts(css(".own-problems .name, .own-problems .number"))
+fn Market.to_work_on(self, kind: PartyKind) -> List<Text> {
+  @open_party(kind).texts(css(".own-problems .name, .own-problems .number"))
 }
 
 const after_late_parcel: List<Text> = [
@@ -152,12 +150,11 @@ test "a late parcel that nobody ticked is charged to its courier, who disputes t
 
     market.charge(id, [("Arrived late", :courier)])
     expect market.figures() == after_late_parcel and market.waiting() == 0
-    for party_id in [market.ids.maker, market.ids.reseller] {
-      expect market.page_of(party_id)
-        .is_visible("If every review counted, the rating would be 4.5.")
+    for kind in [PartyKind.maker, :reseller] {
+      expect market.open_party(kind).is_visible("If every review counted, the rating would be 4.5.")
     }
 
-    expect market.to_work_on(market.ids.courier) == ["Arrived late", "1"]
+    expect market.to_work_on(:courier) == ["Arrived late", "1"]
     sale = market.sari.open_tab("/sales/{id}")
     expect sale.count(css(".review > header .lit")) == 1
     for text in ["Kurir telat seminggu", "The buyer ticked nothing.", "Answered dispute"] {
@@ -174,7 +171,7 @@ test "a late parcel that nobody ticked is charged to its courier, who disputes t
     budi.send(disputing)
     market.rule(id, :stand)
     expect dewi.send(Server.ratings.board()) == board
-    expect market.to_work_on(market.ids.courier) == ["Arrived late", "1"]
+    expect market.to_work_on(:courier) == ["Arrived late", "1"]
     expect whole_list(dewi, market.ids.courier, :ruled_on).map(it => copy it.id) == [id]
     for worker in [budi, invited("joko", party_id: market.ids.courier).0] {
       expect worker.send(disputing) fails e
@@ -197,8 +194,8 @@ test "a crushed parcel is charged to its maker, and the list stays as it was" wi
 
     expect market.figures()
       == ["2.0 from 1, 0 kept off", "none from 0, 1 kept off", "none from 0, 1 kept off"]
-    expect market.to_work_on(market.ids.maker) == [crushed, "1"]
-    expect market.to_work_on(market.ids.courier) == []
+    expect market.to_work_on(:maker) == [crushed, "1"]
+    expect market.to_work_on(:courier) == []
     expect first_reply(dewi, id)?.text == "It came to us like that."
     agus.send(Server.replies.add(id, market.ids.maker, "Sorry."))
     agus.send(Server.disputes.add(id, market.ids.maker, "It was well packed."))

@@ -30,3 +30,21 @@ pub fn refusals(tab: BrowserTab) -> List<Text> { tab.texts(css(".form-error")) }
 pub fn is_quoted(tab: BrowserTab, text: Str) -> Bool {
   tab.count(css("#notices, main > .draft"), showing: text) > 0
 }
+
+// ## Searching
+
+pub const search_box = "Search the reviews"
+
+pub const no_matches = "No review in this list matches your search."
+
+pub const one_match = "1 review matches your search."
+
+pub fn search_for(tab: BrowserTab, typed: Str) {
+  tab.type(search_box, typed)
+  tab.click("Search")
+}
+
+// What the open list says of its matches, and then its items.
+pub fn search_results(tab: BrowserTab) -> List<Text> {
+  tab.texts(css("[role=tabpanel] > p, .review h3")).filter(text => text != "")
+}

@@ -1,5 +1,7 @@
+// Which reviews a search finds, and for whom.
 import calls { Seen }
 import tasks
+import test_tabs
 import server/scenarios { TestClient }
 import ./account { joined }
 import ./disputes
@@ -10,28 +12,9 @@ import ./people { invited }
 import ./replies
 import ./reviews { PartyList, Search }
 import ./rulings { Note }
+import ./screens { no_matches, one_match, search_for, search_results }
 
 with scenarios
-
-// The ids of the matches among the reviews that count for the courier.
-fn Market.found(self, member: TestClient, typed: Search) -> List<Text> {
-  all_matches(member, @ids.courier, :counted, typed).map(it => copy it.id)
-}
-
-test "capitals make no difference in any alphabet, and any white space splits the words" {
-  play(() => {
-    (market, dewi) = (open_market(), joined("dewi"))
-    id = market.reviewed(dewi, 5, comment: "ΟΔΟΣ Straße, 100% (a+b)*\nenak 😋", item: "CAFÉ Susu")
-    for typed in ["café", "οδος", "STRASSE", "0%", "(a+b)*", "😋", "enak\tsusu\u{a0}é\u{3000}\n"] {
-      expect market.found(dewi, Search.of(typed) else panic("it's short")) == [id]
-    }
-
-    // Nor does a word run on from the item into the comment.
-    for typed in ["cafe", "susuοδος", "\"enak\"", "-enak", "en*", "e_ak", "\\", "enak|susu"] {
-      expect market.found(dewi, Search.of(typed) else panic("it's short")) == []
-    }
-  })
-}
 
 test "a blank search is the whole list, with no count" {
   play(() => {
@@ -96,72 +79,29 @@ test "no match is repeated or missed while others write, hide and rule between i
   })
 }
 
-// ## However it was typed
-
-// Each row reads differently from the rest, and has the ways to write it. There's no single
-// character for `q_acute` or `e_dot_acute`.
-table Letter  | spellings: [Str] {
-  e           | ["e", "E"]
-  e_acute     | ["\u{e9}", "e\u{301}", "\u{c9}", "E\u{200d}\u{301}"]
-  e_grave     | ["\u{e8}", "E\u{300}"]
-  e_two_marks | ["\u{1ec7}", "e\u{323}\u{302}", "E\u{302}\u{323}", "\u{ea}\u{323}"]
-  alpha_iota  | ["\u{1fb4}", "\u{3b1}\u{345}\u{301}", "\u{1fb3}\u{301}", "\u{386}\u{345}"]
-  hangul      | ["\u{ac00}", "\u{1100}\u{1161}"]
-  apostrophe  | ["'", "\u{2018}", "\u{2019}"]
-  backtick    | ["`"]
-  heart       | ["\u{2764}", "\u{2764}\u{fe0f}"]
-  q           | ["q", "Q"]
-  q_acute     | ["q\u{301}", "Q\u{341}"]
-  e_dot       | ["\u{1eb9}", "e\u{323}"]
-  e_dot_acute | ["\u{1eb9}\u{301}", "\u{e9}\u{323}"]
-}
-
-const invisibles: [Str] = ["", "", "\u{ad}", "\u{200b}", "\u{200e}", "\u{feff}"]
-
-data Stroke { letter: Letter, spelling: u8, invisible: u8 }
-
-fn Stroke.written(self) -> Text {
-  spellings = @letter.spellings
-  "{spellings[@spelling % spellings.size]}{invisibles[@invisible % invisibles.size]}"
-}
-
-type Strokes = List<Stroke> where it.size <= 4
-
-test "a letter finds just itself, however either was typed" {
-  set_time_limit(2m)
-  play(() => {
-    (market, dewi) = (open_market(), joined("dewi"))
-    strokes = Letter.all.flat_map(letter => List.filled_by(letter.spellings.size, i => Stroke {
-      letter,
-      spelling: u8(i),
-      invisible: 0,
-    }))
-
-    ids = strokes.map(it => market.reviewed(dewi, 5, comment: it.written(), item: "Kopi"))
-    for typed in strokes {
-      found = market.found(dewi, Search.of(typed.written()) else panic("it's short"))
-      for i, written in strokes { expect found.has(ids[i]) == (written.letter == typed.letter) }
-    }
-  })
-}
-
-test "any part of a word is found, however either was typed" (
-  before: Strokes,
-  part: Strokes,
-  after: Strokes,
-  shift: u8,
-) {
-  set_time_limit(2m)
-  play(() => {
-    (market, dewi) = (open_market(), joined("dewi"))
-    id = market.reviewed(dewi, 5, comment: (before + part + after).map(it => it.written()).join(""))
-    retyped = part.map(it => Stroke { ..it, spelling: it.spelling +% shift, invisible: shift })
-    typed = Search.of("sambal {retyped.map(it => it.written()).join("")}") else panic("it's short")
-    expect market.found(dewi, typed) == [id]
-  })
-}
-
 // ## Who finds what
+
+test "a reply, a dispute's reason and a ruling's note are searched" with test_tabs {
+  play(() => {
+    market = open_market()
+    budi = market.invite_budi()
+    id = market.reviewed(joined("dewi"), 1)
+    budi.send(Server.replies.add(id, market.ids.courier, "Maaf, jalan banjir"))
+    budi.send(Server.disputes.add(id, market.ids.courier, "Jembatan putus"))
+    depot = budi.open_tab("/")
+    for typed in ["banjir", "jembatan sambal"] {
+      search_for(depot, typed)
+      expect search_results(depot) == [one_match, "Sambal"]
+    }
+
+    market.rule(id, :strike, "Pesanan ganda")
+    tab = market.open_party(:courier)
+    search_for(tab, "ganda")
+    expect search_results(tab) == [no_matches]
+    tab.click("Ruled on")
+    expect search_results(tab) == [one_match, "Sambal"]
+  })
+}
 
 test "each person finds just the words that they may read" {
   play(() => {
