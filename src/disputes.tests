@@ -140,6 +140,7 @@ test "staff see each waiting review once, longest waiting first, ten at a time" 
     expect tab.texts(items) == [12, 10, 9, 8, 7, 6, 5, 4, 3, 2].map(i => Text("Jar {i}"))
     tab.click("Later disputes")
     expect tab.texts(items) == ["Jar 1", "Jar 11"] and not tab.is_visible("Later disputes")
+    expect tab.is_focused(css("h1"))
 
     for i in [1, 11] { market.rule(ids[i], :strike) }
     expect test_tabs.becomes_true(2s, () => tab.is_visible("No later review is waiting."))

@@ -7,7 +7,9 @@ import ./account { end_sessions, joined, sign_in_by_form }
 import ./interruptions { Absence, Fault, ListChange, sign_in_again }
 import ./lookups { received, star_count }
 import ./main { play }
-import ./market { for_kilat_alone, move_problem, open_market, retire, reviewing, unrated }
+import ./market {
+  for_all_three, for_kilat_alone, move_problem, open_market, retire, reviewing, unrated,
+}
 import ./purchases
 import ./rulings
 import ./sales
@@ -287,6 +289,65 @@ test "if a ticked problem is changed and changed back, her review starts over" {
     if leaves_at == 2 { tab.reload() } else { tab.back() }
     wait(2s)
     expect is_blank(tab) and is_quoted(tab, "Nine days.")
+  })
+}
+
+test "an unsent review waits in its own form while she reviews another purchase" {
+  play(() => {
+    (market, dewi) = (open_market(), joined("dewi"))
+    (sambal, _) = (market.sell("dewi", "Sambal"), market.sell("dewi", "Kopi"))
+    tab = dewi.open_tab("/purchases/{sambal}")
+    complain(tab)
+    for target in ["Purchases", "Write a review of Kopi"] { tab.click(target) }
+    expect is_blank(tab)
+    for target in ["5 stars", "Send my review"] { tab.click(target) }
+
+    for target in ["Purchases", "Write a review of Sambal"] { tab.click(target) }
+    expect has_complaint(tab)
+    tab.click("Send my review")
+    expect market.figures()
+      == ["5.0 from 1, 1 kept off", "5.0 from 1, 1 kept off", "3.0 from 2, 0 kept off"]
+  })
+}
+
+test "on a shared phone, an unsent review outlasts a sign-out, and only its writer sees it" {
+  play(() => {
+    (market, dewi, _) = (open_market(), joined("dewi"), joined("rina"))
+    _ = market.sell("rina", "Kopi")
+    tab = dewi.open_tab("/purchases/{market.sell("dewi")}")
+    complain(tab)
+    for target in ["Your account", "Sign out"] { tab.click(target) }
+    expect tab.is_visible("Sign in") and not tab.screen().contains("Nine days.")
+
+    sign_in_by_form(tab, "rina", "a-password")
+    expect tab.address() == "/purchases" and not tab.screen().contains("Nine days.")
+    tab.click("Write a review of Kopi")
+    expect is_blank(tab) and not tab.screen().contains("Nine days.")
+    for target in ["Your account", "Sign out"] { tab.click(target) }
+
+    sign_in_by_form(tab, "dewi", "a-password")
+    tab.click("Write a review of Sambal")
+    expect has_complaint(tab)
+  })
+}
+
+test "a quoted review stays after she sends another, until she discards it" {
+  play(() => {
+    (market, dewi) = (open_market(), joined("dewi"))
+    tab = dewi.open_tab("/purchases/{market.sell("dewi")}")
+    complain(tab)
+    move_problem(market.admin, "Never arrived", :maker)
+    tab.reload()
+    quoted = ["1 star", "Arrived late", "Nine days."]
+    expect is_blank(tab) and quoted.all(it => is_quoted(tab, it))
+
+    for target in ["4 stars", "Send my review"] { tab.click(target) }
+    expect market.figures() == for_all_three("4.0 from 1, 0 kept off")
+    expect quoted.all(it => is_quoted(tab, it))
+
+    tab.click("Discard")
+    tab.reload()
+    expect not quoted.any(it => is_quoted(tab, it)) and not tab.screen().contains("Nine days.")
   })
 }
 

@@ -31,9 +31,39 @@ test "a party's reviews come ten at a time, apart from those charged to others" 
     expect tab.texts(items) == List.filled_by(10, i => Text("Jar {12 - i}"))
     tab.click("Older reviews")
     expect tab.texts(items) == ["Jar 2", "Jar 1"] and not tab.is_visible("Older reviews")
+    expect tab.is_focused(css("h2", text: "Reviews"))
     tab.click("Charged to others")
     expect tab.texts(items) == ["Late jar"]
     expect tab.texts(css(".trio .kind-reseller .outcome")) == ["Not counted"]
+  })
+}
+
+test "the address's two flags choose a party's list, and its tabs set them" with test_tabs {
+  play(() => {
+    (market, dewi) = (open_market(), joined("dewi"))
+    _ = market.reviewed(dewi, 5, item: "Kopi")
+    _ = market.reviewed(dewi, 2, ["Arrived late"], item: "Tempe")
+    market.rule(market.reviewed(dewi, 4, item: "Sambal"), :strike)
+    path = "/partners/{market.ids.maker}"
+    (tab, shown) = (dewi.open_tab(path), css("[role=tab][aria-selected=true], .review h3"))
+    for (query, list, item) in [
+      ("?counted=true", "Counted", "Kopi"),
+      ("?counted=false", "Charged to others", "Tempe"),
+      ("?ruled=true", "Ruled on", "Sambal"),
+      ("?counted=false&ruled=true", "Ruled on", "Sambal"),
+    ] {
+      tab.visit("{path}{query}")
+      expect tab.texts(shown) == [list, item]
+    }
+
+    for (list, query) in [
+      ("Counted", ""),
+      ("Charged to others", "?counted=false"),
+      ("Ruled on", "?ruled=true"),
+    ] {
+      tab.click(list)
+      expect tab.address() == "{path}{query}"
+    }
   })
 }
 

@@ -307,6 +307,27 @@ test "an unsent ruling returns whole after she rewords its problem" {
   })
 }
 
+test "an unsent ruling waits in its own form while she rules on another review" {
+  play(() => {
+    (market, dewi) = (open_market(), joined("dewi"))
+    (first, second) = (market.reviewed(dewi, 1), market.reviewed(dewi, 2))
+    tab = market.admin.open_tab("/reviews/{first}")
+    for target in ["Charge it afresh", "Arrived late"] { tab.click(target) }
+    tab.type(note_field, "It was late.")
+
+    tab.visit("/reviews/{second}")
+    expect tab.count(css("form :checked")) == 0 and tab.value(note_field) == ""
+    tab.click("Strike it out")
+    tab.type(note_field, "Not a real sale")
+    tab.click("Send the ruling")
+
+    tab.visit("/reviews/{first}")
+    expect tab.is_checked("Arrived late") and tab.value(note_field) == "It was late."
+    tab.click("Send the ruling")
+    expect market.figures() == for_kilat_alone
+  })
+}
+
 // ## Against a model, through drawn steps
 
 type News = struck_out | let_stand | charged(Fault, PartyKind) | disputed(PartyKind)

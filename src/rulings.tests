@@ -335,6 +335,7 @@ test "a party's page lists what was ruled on, once, latest ruling first, ten at 
     expect tab.texts(items) == [Text("Jar 12")] + List.filled_by(9, i => Text("Jar {i + 1}"))
     tab.click("Older rulings")
     expect tab.texts(items) == ["Jar 10", "Jar 11"] and not tab.is_visible("Older rulings")
+    expect tab.is_visible("Latest rulings")
     tab.click("Counted")
     expect tab.texts(items) == [11, 10, 9, 8, 7, 6, 5, 4, 3, 1].map(i => Text("Jar {i}"))
   })

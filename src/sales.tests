@@ -144,6 +144,16 @@ test "a reseller cancels at 14:59, and at 15:00 her screen tells her to ask the 
   })
 }
 
+test "staff who are a sale's buyer cancel it as its buyer, even on the staff's screen"
+    with test_tabs {
+  play(() => {
+    (market, (dewi, _)) = (open_market(), invited("dewi", :staff))
+    tab = dewi.open_tab("/sales/{market.sell("dewi")}")
+    for target in ["Cancel this sale", "Yes, cancel it"] { tab.click(target) }
+    expect tab.is_visible("The buyer canceled this sale, saying that it wasn't theirs.")
+  })
+}
+
 test "a reseller records a sale, and finds it first in her list" with test_tabs {
   play(() => {
     market = open_market()
