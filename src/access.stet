@@ -2,9 +2,10 @@
 import calls { CallError }
 import server/backend { User }
 import server/private_rows { Private }
+import ../share/answers { Answer }
 import ../share/party_kinds { PartyKind, Trio }
 import ./roles { Role }
-import ./state { Canceler, Contact, Item, Reason, Review, Sale, State }
+import ./state { Canceler, Contact, Item, Party, Reason, Review, Sale, State }
 
 pub fn is_staff(user: User) -> Bool { user.role >= Role.staff.rank() }
 pub fn is_admin(user: User) -> Bool { user.role >= Role.admin.rank() }
@@ -14,8 +15,8 @@ pub fn works_for(db: State, user: User, party_id: Str) -> Bool {
 }
 
 // What's typed in a form belongs to the party that it named, even if its writer has been moved.
-pub fn check_still_works_for(db: State, user: User, named_id: Str) {
-  if not works_for(db, user, named_id) {
+fn check_still_works_for(db: State, user: User, party_id: Str) {
+  if not works_for(db, user, party_id) {
     fail calls.forbidden(
       "You no longer work for the partner that this form names, so nothing was saved. You can still copy what you typed."
     )
@@ -26,19 +27,22 @@ pub fn check_still_works_for(db: State, user: User, named_id: Str) {
 
 const no_such_sale = "There's no such sale among yours."
 
-// Returns the id of the reseller in whose name this user may record a sale.
-pub fn own_shop(db: State, user: User) -> Text {
-  if db.workplaces.get(user.id) is some(id)
-      and db.parties.get(id) is some(party)
-      and party.kind is :reseller {
-    if party.is_paused {
-      fail calls.forbidden("Staff have paused your shop, so it can't record sales.")
-    }
+// Fails unless this user may record a sale in that shop's name.
+pub fn check_may_record(db: State, user: User, shop_id: Str) {
+  check_still_works_for(db, user, shop_id)
+  check_can_sell(db.parties.get(shop_id))
+}
 
-    return id
+// The same, for whichever party they now work for.
+pub fn check_has_shop(db: State, user: User) {
+  check_can_sell(if db.workplaces.get(user.id) is some(id) { db.parties.get(id) } else { none })
+}
+
+fn check_can_sell(party: Party?) {
+  if party?.kind != :reseller { fail calls.forbidden("Only a reseller can record a sale.") }
+  if party?.is_paused == true {
+    fail calls.forbidden("Staff have paused your shop, so it can't record sales.")
   }
-
-  fail calls.forbidden("Only a reseller can record a sale.")
 }
 
 fn sees_sales_of(db: State, user: User, reseller_id: Str) -> Bool {
@@ -147,7 +151,7 @@ pub fn canceler(db: State, user: User, id: Str, now: Moment) -> Canceler {
   )
 }
 
-// ## Reviews and replies
+// ## Reviews
 
 // Every member may read every review.
 pub fn review(db: State, id: Str) -> Review {
@@ -172,29 +176,37 @@ pub fn own_kind(db: State, user: User, ids: Trio<Text>) -> PartyKind? {
   none
 }
 
-// Returns the id of the party that this user works for, if it now receives the review's stars.
-fn receiving_party(db: State, user: User, saved: Review) -> Text? {
-  for kind in PartyKind.all {
-    party_id = saved.parties.of(kind)
-    if saved.stars_for(kind) is not none and works_for(db, user, party_id) { return party_id }
+// ## Replying and disputing
+
+// Fails unless this user may answer the review that way, in that party's name.
+pub fn check_may_answer(db: State, user: User, answer: Answer, review_id: Str, party_id: Str) {
+  check_still_works_for(db, user, party_id)
+  saved = review(db, review_id)
+  receives_stars = PartyKind.all.any(kind => {
+    saved.parties.of(kind) == party_id and saved.stars_for(kind) is not none
+  })
+
+  if not receives_stars {
+    fail match answer {
+      :reply => calls.forbidden("Only a partner who received these stars can reply.")
+      :dispute => calls.forbidden("Only a partner who receives these stars can dispute them.")
+    }
   }
 
-  none
-}
-
-// Returns the id of the party in whose name this user may reply, or fails with why they may not.
-pub fn replying_party(db: State, user: User, review_id: Str) -> Text {
-  party_id = receiving_party(db, user, review(db, review_id))
-    else fail calls.forbidden("Only a partner who received these stars can reply.")
-  if db.replies.has((review_id, party_id)) {
-    fail calls.invalid("You or a colleague have already replied.")
+  match answer {
+    :reply => if db.replies.has((review_id, party_id)) {
+      fail calls.invalid("You or a colleague have already replied.")
+    }
+    :dispute => if db.disputes.has((review_id, party_id)) {
+      fail calls.invalid("You or a colleague have already disputed this review.")
+    }
   }
-
-  party_id
 }
 
-pub fn may_reply(db: State, user: User, review_id: Str) -> Bool {
-  _ = replying_party(db, user, review_id) catch _ { return false }
+// Whether they may do so for the party that they now work for.
+pub fn may_answer(db: State, user: User, answer: Answer, review_id: Str) -> Bool {
+  party_id = db.workplaces.get(user.id) else return false
+  check_may_answer(db, user, answer, review_id, party_id) catch _ { return false }
   true
 }
 
@@ -202,23 +214,7 @@ pub fn may_remove_reply(db: State, user: User, party_id: Str) -> Bool {
   is_staff(user) or works_for(db, user, party_id)
 }
 
-// ## Disputes and rulings
-
-// Returns the id of the party in whose name this user may dispute, or fails with why they may not.
-pub fn disputing_party(db: State, user: User, review_id: Str) -> Text {
-  party_id = receiving_party(db, user, review(db, review_id))
-    else fail calls.forbidden("Only a partner who receives these stars can dispute them.")
-  if db.disputes.has((review_id, party_id)) {
-    fail calls.invalid("You or a colleague have already disputed this review.")
-  }
-
-  party_id
-}
-
-pub fn may_dispute(db: State, user: User, review_id: Str) -> Bool {
-  _ = disputing_party(db, user, review_id) catch _ { return false }
-  true
-}
+// ## Reading disputes, and ruling
 
 // Returns the reason and the time of a party's dispute, or none if there's none that this user may
 // know of.

@@ -46,17 +46,16 @@ export mutation add(
   // Every figure is counted from this table.
   claim identical(db.reviews, (old db).reviews)
 
-  access.check_still_works_for(db, user, named_id)
-  party_id = access.disputing_party(db, user, id)
+  access.check_may_answer(db, user, :dispute, id, named_id)
   dispute = state.Dispute {
-    reason: Private(party_id, reason),
+    reason: Private(named_id, reason),
     user_id: user.id,
     written_at: tx.now,
   }
 
-  db.disputes.insert((id, party_id), dispute)
+  db.disputes.insert((id, named_id), dispute)
 
   var waiting = db.waiting.get(id) else Waiting { since: tx.now, party_ids: [] }
-  waiting.party_ids.push(party_id)
+  waiting.party_ids.push(named_id)
   db.waiting.put(id, waiting)
 }

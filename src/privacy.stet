@@ -204,7 +204,7 @@ pub fn dispute_in_a_review(
     }
   }
 
-  prove access.may_dispute(original, user, id) == access.may_dispute(db, user, id)
+  prove access.may_answer(original, user, :dispute, id) == access.may_answer(db, user, :dispute, id)
   (before, after) = (review(original, user, id), review(db, user, id))
   proof_only(identical(before, after))
 }
@@ -233,8 +233,8 @@ pub fn rulings_in_a_review(
     db.reviews.row(id)?.stars_for(kind) == original.reviews.row(id)?.stars_for(kind)
   }
 
-  prove access.may_dispute(original, user, id) == access.may_dispute(db, user, id)
-  prove access.may_reply(original, user, id) == access.may_reply(db, user, id)
+  prove access.may_answer(original, user, :dispute, id) == access.may_answer(db, user, :dispute, id)
+  prove access.may_answer(original, user, :reply, id) == access.may_answer(db, user, :reply, id)
   (before, after) = (review(original, user, id), review(db, user, id))
   proof_only(identical(before, after))
 }

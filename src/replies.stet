@@ -43,9 +43,8 @@ export mutation add(
   // No other party has words put in its mouth.
   claim db.replies.differs_only_at((old db).replies, (id, named_id))
 
-  access.check_still_works_for(db, user, named_id)
-  party_id = access.replying_party(db, user, id)
-  db.replies.insert((id, party_id), state.Reply { text, written_at: tx.now })
+  access.check_may_answer(db, user, :reply, id, named_id)
+  db.replies.insert((id, named_id), state.Reply { text, written_at: tx.now })
 }
 
 export mutation remove(user: User, edit db: State, seen: Seen<Reply>) {

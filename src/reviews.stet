@@ -180,9 +180,9 @@ pub fn of_sale(db: State, user: User, id: Str) -> Review? {
     may_hide_comment: is_staff and not saved.comment.is_blank(),
     written_at: saved.written_at,
     replies: replies.to_review(db, user, id, saved),
-    may_reply: access.may_reply(db, user, id),
+    may_reply: access.may_answer(db, user, :reply, id),
     disputes: disputes.of_review(db, user, id, saved.parties),
-    may_dispute: access.may_dispute(db, user, id),
+    may_dispute: access.may_answer(db, user, :dispute, id),
   }
 }
 

@@ -133,7 +133,7 @@ export query one(user: User, db: State, id: Text) -> Sale { shown(db, user, id) 
 
 // The makers and couriers that this reseller can put on a new sale.
 export query suppliers(user: User, db: State) -> List<Party> {
-  _ = access.own_shop(db, user)
+  access.check_has_shop(db, user)
   parties.all(db).filter(party => party.kind is not :reseller and not party.is_paused)
 }
 
@@ -165,8 +165,8 @@ export mutation record(user: User, edit db: State, edit tx: Tx, sale: NewSale) -
       and db.contacts.differs_only_at((old db).contacts, result)
   }
 
-  access.check_still_works_for(db, user, sale.reseller_id)
-  reseller_id = access.own_shop(db, user)
+  reseller_id = sale.reseller_id
+  access.check_may_record(db, user, reseller_id)
   check_available(db, sale.maker_id, :maker)
   check_available(db, sale.courier_id, :courier)
 
