@@ -1,4 +1,4 @@
-// The replies under a review, and the form for adding one.
+// A reply under a review.
 import calls
 import icons { Icon }
 import locale
@@ -6,7 +6,7 @@ import messages { translate }
 import widgets/dialog
 import ../../src/parties { Party }
 import ../../src/replies { ListedReply }
-import ./kinds { InNameOf, PartyChip }
+import ./kinds { PartyChip }
 
 pub view ReplyView(listed: ListedReply, party: Party) {
   live decision = calls.deciding_on(listed.reply)
@@ -40,27 +40,4 @@ pub view ReplyView(listed: ListedReply, party: Party) {
     </div>
     <p class="words">{listed.reply.text}</p>
   </div>
-}
-
-pub view ReplyForm(review_id: Str, party: Party, on.close) {
-  <form
-    key={(review_id, party.id)}
-    on.submit={
-      // allow(unchecked-edit): This form starts blank, and only names its party.
-      await Server.replies.add(review_id, party.id, form)
-      on.close()
-    }
-  >
-    <InNameOf party={party}/>
-    <div>
-      <label>
-        {translate("Your reply, which every member can read")}
-        <textarea name="text" rows="2" required autofocus></textarea>
-      </label>
-    </div>
-    <div class="row">
-      <button class="primary">{translate("Send the reply")}</button>
-      <button type="button" on.click={on.close()}>{translate("Cancel")}</button>
-    </div>
-  </form>
 }

@@ -2,21 +2,19 @@
 import icons { Icon }
 import locale
 import messages { translate }
+import ../../share/answers { Answer }
 import ../../share/party_kinds { PartyKind }
 import ../../src/reviews { Review }
-import ./dispute_parts { DisputeForm, DisputeView }
+import ./answer_form { AnswerForm }
+import ./dispute_parts { DisputeView }
 import ./kinds { KindIcon }
 import ./language { words }
-import ./reply_parts { ReplyForm, ReplyView }
+import ./reply_parts { ReplyView }
 import ./ruling_parts { RulingView, StruckOutBadge }
 import ./sale_parts { Received, SaleParties }
 import ./stars { StarRow }
 
 pub view ReviewCard(review: Review, links_to_rulings: Bool = true) {
-  // An open form keeps the party that its writer worked for when they opened it.
-  var replying_as: PartyKind? = none
-  var disputing_as: PartyKind? = none
-
   <article class="card stack review">
     <header class="row">
       <StarRow stars={review.stars}/>
@@ -41,32 +39,7 @@ pub view ReviewCard(review: Review, links_to_rulings: Bool = true) {
     for dispute in review.disputes {
       <DisputeView dispute={dispute} party={review.parties.of(dispute.kind)}/>
     }
-    if @replying_as is some(kind) {
-      <ReplyForm
-        review_id={review.id}
-        party={review.parties.of(kind)}
-        on.close={@replying_as = none}
-      />
-    } else if @disputing_as is some(kind) {
-      <DisputeForm
-        review_id={review.id}
-        party={review.parties.of(kind)}
-        on.close={@disputing_as = none}
-      />
-    } else if review.may_reply or review.may_dispute {
-      <div class="row">
-        if review.may_reply {
-          <button class="ghost small" on.click={@replying_as = review.own_kind}>
-            <Icon name={icons.reply}/>{translate("Reply")}
-          </button>
-        }
-        if review.may_dispute {
-          <button class="ghost small" on.click={@disputing_as = review.own_kind}>
-            <Icon name={icons.flag}/>{translate("Dispute")}
-          </button>
-        }
-      </div>
-    }
+    <Answering review={review}/>
     if review.may_see_rulings and links_to_rulings {
       <div>
         <a class="button small" href="/reviews/{review.id}">
@@ -82,6 +55,40 @@ pub view ReviewCard(review: Review, links_to_rulings: Bool = true) {
       </div>
     }
   </article>
+}
+
+// A form keeps the party that its writer worked for when they opened it.
+data OpenForm { answer: Answer, kind: PartyKind }
+
+// The buttons to reply and to dispute, or the form that one of them has opened.
+view Answering(review: Review) {
+  var opened: OpenForm? = none
+
+  fn open(answer: Answer) {
+    @opened = review.own_kind.map(kind => OpenForm { answer, kind })
+  }
+
+  if @opened is some(opened) {
+    <AnswerForm
+      answer={opened.answer}
+      review_id={review.id}
+      party={review.parties.of(opened.kind)}
+      on.close={@opened = none}
+    />
+  } else if review.may_reply or review.may_dispute {
+    <div class="row">
+      if review.may_reply {
+        <button class="ghost small" on.click={open(:reply)}>
+          <Icon name={icons.reply}/>{translate("Reply")}
+        </button>
+      }
+      if review.may_dispute {
+        <button class="ghost small" on.click={open(:dispute)}>
+          <Icon name={icons.flag}/>{translate("Dispute")}
+        </button>
+      }
+    </div>
+  }
 }
 
 // Once there's a ruling, these no longer say who is charged, so they lose their party's color.
