@@ -5,7 +5,7 @@ import server/private_rows { Private }
 import ../share/answers { Answer }
 import ../share/party_kinds { PartyKind, Trio }
 import ./roles { Role }
-import ./state { Canceler, Contact, Item, Party, Reason, Review, Sale, State }
+import ./state { Canceler, Contact, Party, Reason, Review, Sale, State }
 
 pub fn is_staff(user: User) -> Bool { user.role >= Role.staff.rank() }
 pub fn is_admin(user: User) -> Bool { user.role >= Role.admin.rank() }
@@ -158,15 +158,6 @@ pub fn review(db: State, id: Str) -> Review {
   db.reviews.get(id) else fail calls.not_found("There's no such review.")
 }
 
-// Returns what was sold, or none if that's hidden and this user can't see the sale itself.
-pub fn item(db: State, user: User, review_id: Str) -> Item? {
-  saved = try db.sales.get(review_id)
-  may_read = not db.hidden_items.has(review_id)
-    or db.mailboxes.get(user.id) == saved.buyer
-    or sees_sales_of(db, user, saved.parties.reseller)
-  if may_read { saved.item } else { none }
-}
-
 // Returns which of a sale's parties this user works for, if any.
 pub fn own_kind(db: State, user: User, ids: Trio<Text>) -> PartyKind? {
   for kind in PartyKind.all {
@@ -174,6 +165,26 @@ pub fn own_kind(db: State, user: User, ids: Trio<Text>) -> PartyKind? {
   }
 
   none
+}
+
+// ## What staff have hidden
+
+// Once a comment is hidden, not even its author may read it.
+pub fn may_read_comment(db: State, user: User, review_id: Str) -> Bool {
+  is_staff(user) or not db.hidden_comments.has(review_id)
+}
+
+// An item has two rules, and they differ on purpose. On a review's card, a hidden item is for staff
+// alone, so that its buyer and its reseller see that card as other members do.
+pub fn may_read_item_on_card(db: State, user: User, review_id: Str) -> Bool {
+  is_staff(user) or not db.hidden_items.has(review_id)
+}
+
+// The buyer and the reseller's people still read it in their own sale, so their searches find it.
+pub fn may_search_item(db: State, user: User, review_id: Str, sold: Sale) -> Bool {
+  may_read_item_on_card(db, user, review_id)
+    or db.mailboxes.get(user.id) == sold.buyer
+    or works_for(db, user, sold.parties.reseller)
 }
 
 // ## Replying and disputing

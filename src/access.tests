@@ -16,7 +16,7 @@ import ./replies
 import ./reviews { PartyList, Search }
 import ./rulings { Decision, Note }
 import ./sales
-import ./state { Comment }
+import ./state { Comment, Item }
 
 // This fails if a user can see or change what's another's, or use what's only for staff. It finds
 // each export by itself. What the app is meant to share is listed here.

@@ -62,14 +62,19 @@ inline fn cannot_tell<T: Owned, E>(
 
 // `reviews.of_party` sends a page of these. A proof doesn't know which rows are on a page, so that
 // query is left to the test in access.tests, which also tries every other.
-pub fn in_a_review(edit db: State, user: User, rewording: Rewording, id: Text) -> ProofOnly<Bool> {
+pub fn comment_in_a_review(
+  edit db: State,
+  user: User,
+  rewording: Rewording,
+  id: Text,
+) -> ProofOnly<Bool> {
   claim result
 
   cannot_tell(edit db, user, rewording, it => reviews.of_sale(it, user, id))
 }
 
 // A search's matches and its count both come from this.
-pub fn in_a_match(
+pub fn comment_in_a_match(
   edit db: State,
   user: User,
   rewording: Rewording,
@@ -86,13 +91,23 @@ pub fn in_a_match(
   )
 }
 
-pub fn in_a_sale(edit db: State, user: User, rewording: Rewording, id: Text) -> ProofOnly<Bool> {
+pub fn comment_in_a_sale(
+  edit db: State,
+  user: User,
+  rewording: Rewording,
+  id: Text,
+) -> ProofOnly<Bool> {
   claim result
 
   cannot_tell(edit db, user, rewording, it => sales.one(user, it, id))
 }
 
-pub fn in_a_ledger(edit db: State, user: User, rewording: Rewording, id: Text?) -> ProofOnly<Bool> {
+pub fn comment_in_a_ledger(
+  edit db: State,
+  user: User,
+  rewording: Rewording,
+  id: Text?,
+) -> ProofOnly<Bool> {
   claim result
 
   original = copy db
@@ -106,7 +121,7 @@ pub fn in_a_ledger(edit db: State, user: User, rewording: Rewording, id: Text?) 
   proof_only(identical(before, after))
 }
 
-pub fn in_a_purchase(
+pub fn comment_in_a_purchase(
   edit db: State,
   user: User,
   rewording: Rewording,
@@ -117,7 +132,7 @@ pub fn in_a_purchase(
   cannot_tell(edit db, user, rewording, it => purchases.one(user, it, id))
 }
 
-pub fn in_purchases(edit db: State, user: User, rewording: Rewording) -> ProofOnly<Bool> {
+pub fn comment_in_purchases(edit db: State, user: User, rewording: Rewording) -> ProofOnly<Bool> {
   claim result
 
   original = copy db

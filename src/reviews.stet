@@ -156,12 +156,11 @@ pub fn of_sale(db: State, user: User, id: Str) -> Review? {
 
   saved = try db.reviews.get(id)
   sale = db.sales.get(id) else panic("a sale is never removed")
-  is_item_hidden = db.hidden_items.has(id)
-  (is_comment_hidden, is_staff) = (db.hidden_comments.has(id), access.is_staff(user))
+  is_staff = access.is_staff(user)
   Review {
     id,
-    item: if is_item_hidden and not is_staff { "" } else { sale.item },
-    is_item_hidden,
+    item: if access.may_read_item_on_card(db, user, id) { sale.item } else { "" },
+    is_item_hidden: db.hidden_items.has(id),
     may_hide_item: is_staff,
     parties: parties.find_all(db, saved.parties),
     own_kind: access.own_kind(db, user, saved.parties),
@@ -175,8 +174,8 @@ pub fn of_sale(db: State, user: User, id: Str) -> Review? {
     ruling: saved.ruling.map(it => shown_ruling(it)),
     is_struck_out: saved.charges() is none,
     may_see_rulings: is_staff,
-    comment: if is_comment_hidden and not is_staff { "" } else { saved.comment },
-    is_comment_hidden,
+    comment: if access.may_read_comment(db, user, id) { saved.comment } else { "" },
+    is_comment_hidden: db.hidden_comments.has(id),
     may_hide_comment: is_staff and not saved.comment.is_blank(),
     written_at: saved.written_at,
     replies: replies.to_review(db, user, id, saved),

@@ -37,8 +37,11 @@ fn readable_texts(db: State, user: User, id: Str) -> List<Text> {
 
   review = db.reviews.get(id) else return []
   var texts = access.earlier_notes(db, user, id)
-  if access.item(db, user, id) is some(item) { texts.push(item) }
-  if access.is_staff(user) or not db.hidden_comments.has(id) { texts.push(review.comment) }
+  if db.sales.get(id) is some(sale) and access.may_search_item(db, user, id, sale) {
+    texts.push(sale.item)
+  }
+
+  if access.may_read_comment(db, user, id) { texts.push(review.comment) }
   if review.ruling is some(latest) { texts.push(latest.note) }
   for kind in PartyKind.all {
     party_id = review.parties.of(kind)
