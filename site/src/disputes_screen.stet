@@ -3,15 +3,11 @@ import icons { Icon }
 import messages { translate }
 import ../../src/rulings
 import ./layout { Shell }
+import ./paging { PageButtons }
 import ./review_card { ReviewCard }
 
 view DisputesScreen(edit after: Text = "") at "/disputes" in Shell {
   live page = await Server.rulings.waiting(@after)
-
-  fn turn_to(cursor: Str) {
-    @after = cursor
-    Window.focus("disputes-heading")
-  }
 
   <title>{translate("Disputes")}</title>
   <div class="stack sheet">
@@ -34,13 +30,12 @@ view DisputesScreen(edit after: Text = "") at "/disputes" in Shell {
       </div>
     }
     for review in @page.reviews { <ReviewCard review={review}/> }
-    <div class="row">
-      if @after != "" {
-        <button on.click={turn_to("")}>{translate("Longest waiting")}</button>
-      }
-      if @page.next is some(next) {
-        <button class="end" on.click={turn_to(next)}>{translate("Later disputes")}</button>
-      }
-    </div>
+    <PageButtons
+      after={edit @after}
+      next={@page.next}
+      heading_id="disputes-heading"
+      first_label={translate("Longest waiting")}
+      next_label={translate("Later disputes")}
+    />
   </div>
 }

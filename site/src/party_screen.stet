@@ -4,9 +4,10 @@ import messages { translate }
 import widgets/tabs
 import ../../src/account
 import ../../src/ratings
-import ../../src/reviews { PartyList, Search }
+import ../../src/reviews { PartyList, ReviewPage, Search }
 import ./kinds { KindTile }
 import ./layout { Shell }
+import ./paging { PageButtons }
 import ./party_forms { StaffButtons }
 import ./review_card { ReviewCard }
 import ./scorecard { ScorecardView }
@@ -17,6 +18,8 @@ table Say             | text: Literal? {
 
 Say is translated
 
+// The address gives the list as two flags, so that links from before there was a third list still
+// work. Everything else goes by a PartyList.
 view PartyScreen(
   id: Text,
   edit counted: Bool = true,
@@ -34,9 +37,9 @@ view PartyScreen(
   )
   live party = @card.standing.party
 
-  fn turn_to(cursor: Str) {
-    @after = cursor
-    Window.focus("reviews-heading")
+  fn open_list(wanted: PartyList) {
+    (@counted, @ruled) = flags_for(wanted)
+    @after = ""
   }
 
   <title>{@party.name}</title>
@@ -64,49 +67,66 @@ view PartyScreen(
   }
   <div class="sidebar-first">
     <ScorecardView card={@card}/>
-    <section class="stack">
-      <h2 id="reviews-heading" tabindex="-1">{translate("Reviews")}</h2>
-      <SearchBox search={@search} on.search={(@search, @after) = (value, "")}/>
-      // The box refuses a long search by itself, but an address can have one too.
-      if Search.of(@search) is none {
-        <p class="alert danger">{translate("Keep the search to 100 characters.")}</p>
-      }
-      <tabs.Tabs
-        id="reviews"
-        aria-label={translate("Reviews")}
-        items={PartyList.all}
-        selected={list_for(@counted, @ruled)}
-        on.select={(@counted, @ruled, @after) = (value != :kept_off, value == :ruled_on, "")}
-      >
-        view label(list) { {title_of(list)} }
-      </tabs.Tabs>
-      <tabs.Panel id="reviews" class="stack">
-        <p
-          role="status"
-          class.sr-only={@page.match_count is none}
-          class.empty={@page.match_count == 0}
-        >
-          if @page.match_count is some(count) { {say(:matches(count))} }
-        </p>
-        if @page.reviews.is_empty() and @page.match_count is none {
-          <p class="empty">{translate("There are no such reviews yet.")}</p>
-        }
-        for review in @page.reviews { <ReviewCard review={review}/> }
-        <div class="row">
-          if @after != "" {
-            <button on.click={turn_to("")}>
-              {if @ruled { translate("Latest rulings") } else { translate("Newest reviews") }}
-            </button>
-          }
-          if @page.next is some(next) {
-            <button class="end" on.click={turn_to(next)}>
-              {if @ruled { translate("Older rulings") } else { translate("Older reviews") }}
-            </button>
-          }
-        </div>
-      </tabs.Panel>
-    </section>
+    <ReviewLists
+      list={list_for(@counted, @ruled)}
+      page={@page}
+      after={edit @after}
+      search={edit @search}
+      on.select={open_list(value)}
+    />
   </div>
+}
+
+fn list_for(counted: Bool, ruled: Bool) -> PartyList {
+  if ruled { :ruled_on } else if counted { :counted } else { :kept_off }
+}
+
+table flags_for(list: PartyList) -> (Bool, Bool) {
+  :counted  => (true, false)
+  :kept_off => (false, false)
+  :ruled_on => (true, true)
+}
+
+view ReviewLists(
+  list: PartyList,
+  page: ReviewPage,
+  edit after: Text,
+  edit search: Text,
+  on.select: PartyList,
+) {
+  <section class="stack">
+    <h2 id="reviews-heading" tabindex="-1">{translate("Reviews")}</h2>
+    <SearchBox search={@search} on.search={(@search, @after) = (value, "")}/>
+    // The box refuses a long search by itself, but an address can have one too.
+    if Search.of(@search) is none {
+      <p class="alert danger">{translate("Keep the search to 100 characters.")}</p>
+    }
+    <tabs.Tabs
+      id="reviews"
+      aria-label={translate("Reviews")}
+      items={PartyList.all}
+      selected={list}
+      on.select={on.select(value)}
+    >
+      view label(tab) { {title_of(tab)} }
+    </tabs.Tabs>
+    <tabs.Panel id="reviews" class="stack">
+      <p role="status" class.sr-only={page.match_count is none} class.empty={page.match_count == 0}>
+        if page.match_count is some(count) { {say(:matches(count))} }
+      </p>
+      if page.reviews.is_empty() and page.match_count is none {
+        <p class="empty">{translate("There are no such reviews yet.")}</p>
+      }
+      for review in page.reviews { <ReviewCard review={review}/> }
+      <PageButtons
+        after={edit @after}
+        next={page.next}
+        heading_id="reviews-heading"
+        first_label={first_page_label(list)}
+        next_label={next_page_label(list)}
+      />
+    </tabs.Panel>
+  </section>
 }
 
 view SearchBox(search: Str, on.search: Search) {
@@ -134,15 +154,18 @@ view SearchBox(search: Str, on.search: Search) {
   </form>
 }
 
-// The address has two flags, so that links from before there was a third list still work.
-fn list_for(counted: Bool, ruled: Bool) -> PartyList {
-  if ruled { :ruled_on } else if counted { :counted } else { :kept_off }
-}
-
 fn title_of(list: PartyList) -> Text {
   match list {
     :counted => translate("Counted")
     :kept_off => translate("Charged to others")
     :ruled_on => translate("Ruled on")
   }
+}
+
+fn first_page_label(list: PartyList) -> Text {
+  if list is :ruled_on { translate("Latest rulings") } else { translate("Newest reviews") }
+}
+
+fn next_page_label(list: PartyList) -> Text {
+  if list is :ruled_on { translate("Older rulings") } else { translate("Older reviews") }
 }

@@ -9,6 +9,7 @@ import ../../src/problems { Event, HistoryPage, Problem, ProblemDetails }
 import ./kinds { KindTile }
 import ./language { words }
 import ./layout { Shell }
+import ./paging { PageButtons }
 import ./problem_forms { EditProblemDialog, NewProblemDialog }
 
 table Say                                  | text: Literal? {
@@ -129,11 +130,6 @@ view ProblemRow(problem: Problem, may_change: Bool) {
 }
 
 view History(page: HistoryPage, edit after: Text) {
-  fn turn_to(cursor: Str) {
-    @after = cursor
-    Window.focus("history-heading")
-  }
-
   <section class="history">
     <h2 id="history-heading" tabindex="-1">
       {if @after == "" { translate("Latest changes") } else { translate("Earlier changes") }}
@@ -150,14 +146,13 @@ view History(page: HistoryPage, edit after: Text) {
         </li>
       }
     </ul>
-    <div class="row">
-      if @after != "" {
-        <button on.click={turn_to("")}>{translate("Newest changes")}</button>
-      }
-      if page.next is some(next) {
-        <button class="end" on.click={turn_to(next)}>{translate("Older changes")}</button>
-      }
-    </div>
+    <PageButtons
+      after={edit @after}
+      next={page.next}
+      heading_id="history-heading"
+      first_label={translate("Newest changes")}
+      next_label={translate("Older changes")}
+    />
   </section>
 }
 
