@@ -444,7 +444,7 @@
   "text: This wasn't saved. Please send it again.": "Ini tidak tersimpan. Silakan kirim lagi.",
   "text: You typed this in another tab, and it hasn't been saved.": "Anda mengetik ini di tab lain, dan belum tersimpan.",
   "text: Another tab is sending this.": "Tab lain sedang mengirim ini.",
-  "site/src/layout.Say.left: You no longer work for {name}, so you can't send anything in its name.": "Anda tidak lagi bekerja untuk {name}, jadi Anda tidak bisa mengirim apa pun atas namanya.",
+  "site/src/move_notice.Say.left: You no longer work for {name}, so you can't send anything in its name.": "Anda tidak lagi bekerja untuk {name}, jadi Anda tidak bisa mengirim apa pun atas namanya.",
   "text: In the name of": "Atas nama",
   "text: You no longer work for the partner that this form names, so nothing was saved. You can still copy what you typed.": "Anda tidak lagi bekerja untuk mitra yang disebut di formulir ini, jadi tidak ada yang tersimpan. Anda masih bisa menyalin tulisan Anda."
 }

@@ -1,8 +1,9 @@
 // A user's own account.
 import messages { translate }
 import ../../src/account
+import ./form_parts { Field }
 import ./language { LanguageLink }
-import ./layout { Field, Shell }
+import ./layout { Shell }
 
 view AccountScreen() at "/account" in Shell {
   live me = await Server.account.me()

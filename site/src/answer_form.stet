@@ -4,7 +4,7 @@ import ../../share/answers { Answer }
 import ../../src/disputes
 import ../../src/parties { Party }
 import ../../src/replies
-import ./kinds { InNameOf }
+import ./party_parts { InNameOf }
 
 pub view AnswerForm(answer: Answer, review_id: Str, party: Party, on.close) {
   <form

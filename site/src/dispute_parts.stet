@@ -3,7 +3,7 @@ import locale
 import messages { translate }
 import ../../src/disputes { Dispute }
 import ../../src/parties { Party }
-import ./kinds { PartyChip }
+import ./party_parts { PartyChip }
 
 pub view DisputeView(dispute: Dispute, party: Party) {
   <div class="dispute kind-{party.kind.name}">

@@ -2,8 +2,6 @@
 import icons { Icon }
 import messages { translate }
 import ../../share/party_kinds { PartyKind }
-import ../../share/party_names
-import ../../src/parties { Party }
 
 pub fn label(kind: PartyKind) -> Text {
   match kind {
@@ -37,20 +35,3 @@ pub view KindTile(kind: PartyKind) {
 pub view KindOptions() {
   for kind in PartyKind.all { <option value={kind.name}>{label(kind)}</option> }
 }
-
-// A party's name, in its kind's color.
-pub view PartyChip(party: Party) {
-  <span class="party-chip kind-{party.kind.name}">
-    <KindIcon kind={party.kind}/>{full_name(party)}
-  </span>
-}
-
-// Says on a form whose it is.
-pub view InNameOf(party: Party) {
-  <div class="row">
-    <small class="muted">{translate("In the name of")}</small>
-    <PartyChip party={party}/>
-  </div>
-}
-
-pub fn full_name(party: Party) -> Text { party_names.in_full(party.name, party.town) }

@@ -1,4 +1,4 @@
-// What the screens share.
+// What goes around the screens.
 import avatar { Avatar }
 import drafts
 import icons { Icon }
@@ -9,16 +9,9 @@ import widgets/dialog
 import widgets/toasts
 import widgets/tooltips
 import ../../src/account { Me }
-import ../../src/parties { Party }
 import ../../src/rulings
-import ./kinds
+import ./move_notice { MoveNotice }
 import ./sign_in { SignInAgain }
-
-table Say          | text: Literal? {
-  left(name: Text) | `You no longer work for {name}, so you can't send anything in its name.`
-}
-
-Say is translated
 
 // Goes around every screen.
 pub view Layout(children: view()) {
@@ -61,27 +54,6 @@ pub view Shell(children: view()) in Layout {
   <tooltips.Tooltips/>
 }
 
-// A move can take away the screen that a form is on, and then no refusal would say why. This isn't
-// a toast, since on a phone the notice that quotes the form's text would cover that.
-view MoveNotice(workplace: Party?) {
-  var last = copy workplace
-  var left: Party? = none
-
-  task notice_move {
-    restart on workplace?.id
-
-    if @last?.id != workplace?.id { @left = @last }
-    @last = workplace
-  }
-
-  if @left is some(party) {
-    <div class="alert warning moved" role="alert">
-      <p>{say(:left(kinds.full_name(party)))}</p>
-      <button class="small" on.click={@left = none}>{translate("Dismiss")}</button>
-    </div>
-  }
-}
-
 pub view Brand() {
   <a class="brand" href="/" aria-label="Whose Star Was Lost">
     <Icon name={icons.star}/><span>"Whose Star Was Lost"</span>
@@ -120,16 +92,4 @@ view NavLink(to: Href, icon: icons.Drawing, label: Str, count: Int = 0) {
       <span class="badge nav-count">{locale.number(count)}</span>
     }
   </a>
-}
-
-// An input and its label. If what's typed is refused, Stet puts the reason after the label, inside
-// the div.
-pub view Field(label: Str, ...input) {<div><label>{label} <input .../></label></div>}
-
-// The foot of a form in a dialog.
-pub view FormButtons(on.cancel) {
-  <footer>
-    <button type="button" on.click={on.cancel()}>{translate("Cancel")}</button>
-    <button class="primary">{translate("Save")}</button>
-  </footer>
 }

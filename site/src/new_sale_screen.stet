@@ -7,8 +7,10 @@ import ../../share/party_kinds { PartyKind }
 import ../../src/account
 import ../../src/parties { Party }
 import ../../src/sales
-import ./kinds { InNameOf }
-import ./layout { Field, Shell }
+import ./form_parts { Field }
+import ./kinds
+import ./layout { Shell }
+import ./party_parts { InNameOf, full_name }
 
 view NewSaleScreen() at "/sales/new" in Shell {
   live suppliers = await Server.sales.suppliers()
@@ -64,8 +66,8 @@ view NewSaleScreen() at "/sales/new" in Shell {
 view SupplierField(name: HtmlName, kind: PartyKind, suppliers: [Party]) {
   var search = ""
   live options = suppliers
-    .filter(party => party.kind == kind and text_search.contains(kinds.full_name(party), @search))
-    .map(party => combobox.Option { value: party.id, label: kinds.full_name(party) })
+    .filter(party => party.kind == kind and text_search.contains(full_name(party), @search))
+    .map(party => combobox.Option { value: party.id, label: full_name(party) })
 
   <div>
     <label>

@@ -5,8 +5,8 @@ import messages { translate }
 import widgets/dialog
 import ../../share/party_kinds { PartyKind }
 import ../../src/parties { Party, PartyDetails }
+import ./form_parts { Field, FormButtons }
 import ./kinds { KindOptions }
-import ./layout { Field, FormButtons }
 
 pub view NewPartyDialog(suggested: PartyKind, on.add: PartyKind, on.close) {
   action add(kind: PartyKind, details: PartyDetails) {

@@ -7,8 +7,9 @@ import widgets/dialog
 import ../../src/parties { Party }
 import ../../src/people { Person }
 import ../../src/roles { Role }
+import ./form_parts { Field, FormButtons }
 import ./kinds
-import ./layout { Field, FormButtons }
+import ./party_parts { full_name }
 
 pub fn role_label(role: Role) -> Text {
   match role {
@@ -102,5 +103,5 @@ fn matching(everyone: [Party], search: Str) -> List<combobox.Option> {
 }
 
 fn option_for(party: Party) -> combobox.Option {
-  combobox.Option { value: party.id, label: "{kinds.full_name(party)} ({kinds.label(party.kind)})" }
+  combobox.Option { value: party.id, label: "{full_name(party)} ({kinds.label(party.kind)})" }
 }

@@ -6,8 +6,8 @@ import widgets/menus
 import ../../src/account
 import ../../src/people { Person }
 import ../../src/roles { Role }
-import ./kinds { PartyChip }
 import ./layout { Shell }
+import ./party_parts { PartyChip }
 import ./people_forms { InviteDialog, WorkplaceDialog, role_label }
 
 table Say              | text: Literal? {

@@ -3,8 +3,8 @@ import editing { Draft }
 import messages { translate }
 import widgets/dialog
 import ../../src/problems { Problem, ProblemDetails }
+import ./form_parts { Field, FormButtons }
 import ./kinds { KindOptions }
-import ./layout { Field, FormButtons }
 
 pub view NewProblemDialog(on.close) {
   var draft = Draft<ProblemDetails>.blank()

@@ -6,7 +6,7 @@ import messages { translate }
 import widgets/dialog
 import ../../src/parties { Party }
 import ../../src/replies { ListedReply }
-import ./kinds { PartyChip }
+import ./party_parts { PartyChip }
 
 pub view ReplyView(listed: ListedReply, party: Party) {
   live decision = calls.deciding_on(listed.reply)

@@ -2,7 +2,8 @@
 import messages { translate }
 import router
 import ../../src/reset
-import ./layout { Field, Lobby }
+import ./form_parts { Field }
+import ./layout { Lobby }
 
 view ForgotPassword() at "/forgot-password" in Lobby {
   var is_sent = false

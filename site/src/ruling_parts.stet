@@ -5,8 +5,8 @@ import messages { translate }
 import ../../share/party_kinds { Trio }
 import ../../src/parties { Party }
 import ../../src/reviews { Ruling, Verdict }
-import ./kinds { PartyChip }
 import ./language { words }
+import ./party_parts { PartyChip }
 
 pub view StruckOutBadge() {
   <span class="badge danger"><Icon name={icons.ban}/>{translate("Struck out")}</span>

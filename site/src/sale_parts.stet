@@ -7,6 +7,7 @@ import ../../share/party_kinds { PartyKind, Trio }
 import ../../src/parties { Party }
 import ../../src/sales
 import ./kinds { KindTile }
+import ./party_parts { full_name }
 import ./stars { StarRow }
 
 // `outcome` draws what goes under each name.
@@ -17,7 +18,7 @@ pub view SaleParties(parties: Trio<Party>, outcome: view(PartyKind)) {
         <KindTile kind={kind}/>
         <div class="who">
           <small>{kinds.label(kind)}</small>
-          <a href="/partners/{parties.of(kind).id}">{kinds.full_name(parties.of(kind))}</a>
+          <a href="/partners/{parties.of(kind).id}">{full_name(parties.of(kind))}</a>
         </div>
         outcome(kind)
       </li>

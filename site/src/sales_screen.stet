@@ -4,8 +4,8 @@ import locale
 import messages { translate }
 import extra/data_table
 import ../../src/sales { LedgerRow, Status }
-import ./kinds
 import ./layout { Shell }
+import ./party_parts { full_name }
 import ./ruling_parts { StruckOutBadge }
 import ./stars { StarRow }
 
@@ -23,7 +23,7 @@ view SalesScreen(reseller: Text? = none) at "/sales" in Shell {
 
   <title>{translate("Sales")}</title>
   <header>
-    <hgroup><h1>{translate("Sales")}</h1><p>{kinds.full_name(@ledger.reseller)}</p></hgroup>
+    <hgroup><h1>{translate("Sales")}</h1><p>{full_name(@ledger.reseller)}</p></hgroup>
     if @ledger.may_record {
       <a class="button primary" href="/sales/new">
         <Icon name={icons.plus}/>{translate("Record a sale")}
