@@ -361,7 +361,6 @@
   "text: Those details don't match an account.": "Data itu tidak cocok dengan akun mana pun.",
   "text: You aren't allowed to do that.": "Anda tidak diizinkan melakukan itu.",
   "text: You don't have enough storage left for that.": "Ruang penyimpanan Anda tidak cukup.",
-  "text: You need an invitation to join.": "Anda perlu undangan untuk mendaftar.",
   "text: You or a colleague have already replied.": "Anda atau rekan Anda sudah membalas.",
   "text: You sign in with your organization's account, so you can't add another way to sign in.": "Anda masuk dengan akun organisasi, jadi tidak bisa menambah cara masuk lain.",
   "text: You work for one of this sale's partners, so you can't review it.": "Anda bekerja pada salah satu mitra penjualan ini, jadi tidak bisa mengulasnya.",

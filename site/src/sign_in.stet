@@ -1,7 +1,6 @@
 // Signing in and joining. Either one loads the page afresh, at the same address.
 import calls
 import messages { translate }
-import ../../share/joining { anyone_may_join }
 import ../../src/account
 import ./form_parts { Field }
 
@@ -36,11 +35,9 @@ pub view SignInForm() {
         <a href="/forgot-password" rel="external">{translate("Forgot your password?")}</a>
       </form>
     }
-    if anyone_may_join {
-      <button on.click={@is_joining = not @is_joining}>
-        if @is_joining { {translate("Back")} } else { {translate("Create an account")} }
-      </button>
-    }
+    <button on.click={@is_joining = not @is_joining}>
+      if @is_joining { {translate("Back")} } else { {translate("Create an account")} }
+    </button>
   </div>
 }
 
