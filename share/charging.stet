@@ -5,10 +5,10 @@ pub type Stars = Int where 1 <= it <= 5, "Choose from 1 to 5 stars."
 
 pub const all_stars: List<Stars> = [1, 2, 3, 4, 5]
 
-// Returns what one party receives from a review. `at_fault` has the party that answers for each
-// ticked problem.
+// Returns what one party receives from a review. `at_fault` has the party that's charged with
+// each problem.
 pub fn stars_for(party: PartyKind, stars: Stars, at_fault: [PartyKind]) -> Stars? {
-  // These three are the brief's rule.
+  // These three are the rule in SPEC.md.
   spec is_at_fault = any other in at_fault { other == party }
   claim if is_at_fault { result == some(stars) }
   claim if at_fault.size > 0 and not is_at_fault { result is none }
@@ -17,7 +17,7 @@ pub fn stars_for(party: PartyKind, stars: Stars, at_fault: [PartyKind]) -> Stars
   if at_fault.is_empty() or at_fault.has(party) { stars } else { none }
 }
 
-// Whatever a buyer ticks, their rating reaches someone.
+// Whoever is charged, the buyer's rating reaches someone.
 pub proof fn no_review_is_wasted(stars: Stars, at_fault: [PartyKind]) {
   claim stars_for(:maker, stars, at_fault) == some(stars)
     or stars_for(:reseller, stars, at_fault) == some(stars)

@@ -16,7 +16,7 @@ pub data Standing { party: Party, rating: Rating, spared: Rating }
 
 pub data ProblemCount { problem_id: Text, wording: Wording, charged_to: PartyKind, count: Int }
 
-// `problems` has what was ticked on this party's sales, whoever answered for it, commonest first.
+// `problems` has those that were charged on this party's sales, to any party, commonest first.
 pub data Scorecard { standing: Standing, problems: List<ProblemCount> }
 
 export query board(_user: User, db: State) -> List<Standing> {
@@ -63,13 +63,13 @@ fn counted(count: fn(Int) -> Size) -> Rating {
   Rating { counts: [count(1), count(2), count(3), count(4), count(5)] }
 }
 
-spec fn times_ticked(db: State, party_id: Text, problem_id: Text, kind: PartyKind) -> Int {
+spec fn times_charged(db: State, party_id: Text, problem_id: Text, kind: PartyKind) -> Int {
   min(db.reviews.rows_with(it => it.complaints, (party_id, problem_id, Int(kind))).size(), 1 << 50)
 }
 
 spec fn are_right(db: State, party_id: Text, counts: [ProblemCount]) -> Bool {
   every it in counts {
-    it.count == times_ticked(db, party_id, it.problem_id, it.charged_to)
+    it.count == times_charged(db, party_id, it.problem_id, it.charged_to)
   }
 }
 
@@ -80,7 +80,7 @@ spec fn leaves_out(
   id: Text,
   kind: PartyKind,
 ) -> Bool {
-  times_ticked(db, party_id, id, kind) > 0
+  times_charged(db, party_id, id, kind) > 0
     and not any it in counts { it.problem_id == id and it.charged_to == kind }
 }
 

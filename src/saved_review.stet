@@ -42,7 +42,7 @@ pub fn Review.stars_for(self, party: PartyKind) -> Stars? {
   charging.stars_for(party, @stars, charges.map(complaint => complaint.charged_to))
 }
 
-// The brief's rule, for proofs: a party is owed a review of its sale if it's charged with a
+// The rule in SPEC.md, for proofs: a party is owed a review of its sale if it's charged with a
 // problem, or if nobody is, unless the review is struck out.
 pub spec fn Review.is_owed_to(self, party_id: Text) -> Bool {
   (@parties.maker == party_id and @counts_for(:maker))

@@ -52,7 +52,7 @@ fn readable_texts(db: State, user: User, id: Str) -> List<Text> {
   texts
 }
 
-// The ticket's rule, for proofs.
+// For proofs: a review matches if each word is part of some text of it that the user may read.
 pub spec fn should_match(db: State, user: User, id: Text, words: [Text]) -> Bool {
   require id.size <= Size.max_items()
 

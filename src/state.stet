@@ -78,7 +78,7 @@ pub WaitingIndexes is store.Indexes<Text, Waiting> {
 }
 
 pub type State {
-  // By user id. Show these to others, and not email addresses.
+  // By user id. Other members are shown these, and never email addresses.
   pub names: store.Table<Text, Name> = store.Table(),
   pub mailboxes: store.Table<Text, Mailbox> = store.Table(),  // by user id
   pub parties: store.Table<Text, Party> = store.Table(),      // by id
@@ -147,7 +147,7 @@ pub const store_options: saved_state.Options = saved_state.Options {
     token_transport: :cookie,
     names: :confirmed_emails,
     // So that an admin who leaves can be removed by another. Any admin can then demote or disable
-    // the rest, so say that in your README.
+    // the rest.
     top_role: Role.admin.rank(),
   },
 }
@@ -328,7 +328,7 @@ pub State is saved_state.Stored {
       mailboxes_are_own(before, after, tx),
     )
 
-    // The rules above make this so, and the proofs in ratings.stet rest on it.
+    // The rules above make this so, and the proofs in rating_proofs.stet rest on it.
     if not tx.skips_proof {
       proved require if before.has_distinct_parties() { after.has_distinct_parties() }
     }

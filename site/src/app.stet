@@ -19,7 +19,7 @@ import ./sale_screen
 import ./sales_screen
 import ./welcome { Welcome }
 
-// The page's settings, which an ordinary app leaves as they are.
+// The page has Stet's default settings, by which an unsent review or ruling outlasts a sign-out.
 const config = site.Config {}
 
 // This takes a screen's place if there's no such address, or if a query that the screen awaits is
