@@ -72,7 +72,7 @@ A *party* is a maker, a reseller or a courier. The screens call them *partners*.
 - The history comes 30 changes at a time, newest first. It shows a rewording with its old and new words, in each language that was changed.
 
 ### Sales
-- A buyer is named by an email address, and needs no account when the sale is recorded. They're mailed a link, unless the sale is canceled or reviewed before the mail goes.
+- A buyer is named by an email address, and needs no account when the sale is recorded. It's waiting for them when they join with that address. They're mailed a link, unless the sale is canceled or reviewed before the mail goes.
 - A reseller can't name herself, or anyone else from her shop, as the buyer.
 - Once a reseller can no longer cancel a sale that's waiting for its review, its screen tells her to ask the staff.
 - Someone who may cancel a sale in two capacities is recorded as the first of buyer, staff and reseller.
@@ -94,7 +94,6 @@ A *party* is a maker, a reseller or a courier. The screens call them *partners*.
 
 ### Forms
 - An unsent review or ruling is put back whole after Back or a reload. After a change that would have stopped it, its form starts over instead, and a notice above quotes it until that's discarded.
-- An unsent review or ruling stays on its device, for the same account's next sign-in, until it's sent or discarded, or hasn't been opened for six months.
 - The form for a ruling starts from the present charges, of which a struck-out review has none. A new tick starts with the party that's now charged with that problem, or else with the list's.
 - Once staff have begun a ruling, only they alter their verdict, ticks and parties. If another ruling or a dispute comes, the form shows it. If a problem that they ticked is retired, and the review may not keep it, the ruling is refused until they untick it.
 - The form for a reply, a dispute or a sale names the party that its writer worked for when they opened it. If they no longer do, it's refused and keeps their text. If the move takes the form's screen away, a notice quotes the text.
